@@ -1,0 +1,22 @@
+# Notes
+
+## Open questions about the spec
+- **Does a circle that only touches a border cross it?** Taken as yes, since the caller could be
+  standing on the border, and it may belong to the neighbor.
+- **Is a sliver that holds no integer point an overlap?** Taken as no. No call can name a place in
+  it, and an audit has no place there to report.
+- **Who may load boundaries?** The spec doesn't say. Loading and reading audits need a staff token,
+  and anyone may look up.
+
+## Rules that must always hold
+1. If I stand on a border that two districts share, I'm in exactly one of them.
+2. Every district that I could be in is named, and one is called certain only if I'm in it wherever
+   in my circle I really am.
+3. I'm answered from the borders that are in force on my date, islands and holes included.
+4. My whole bulk list is answered from one set of boundaries: each row once, in order, and never
+   more rows than I gave credit for.
+5. My single lookup isn't queued behind a bulk list.
+6. An audit reports every two districts of one kind that hold the same place on the same date, and
+   no others.
+7. Only staff change the boundaries. A load takes effect whole or not at all, and one that was
+   confirmed survives a crash.
