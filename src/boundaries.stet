@@ -1,0 +1,26 @@
+// The boundaries that staff load, in the form in which they're saved.
+import time
+import ./plane { Point }
+
+const max_name_size = 100
+
+pub type Kind = council | school | office
+
+// A name is one word of a reply, so it can't hold anything that would split or disguise it.
+pub type Name = Text where 1 <= it.size <= max_name_size and is_one_word(it)
+
+fn is_one_word(text: Str) -> Bool {
+  text.char_list().all(char => not char.is_space() and not char.is_unsafe_to_print())
+}
+
+pub data District { kind: Kind, name: Name }
+
+// The days from `from` up to the day before `until`, or for good if there's no `until`.
+pub data Period { from: time.Date, until: time.Date? }
+
+// A closed line, whose last corner joins its first.
+pub type Ring = List<Point> where it.size >= 3
+
+// A district's shape during one period. A ring inside another is a hole, and a ring inside a hole
+// is an island.
+pub data Boundary { district: District, period: Period, rings: List<Ring> }
