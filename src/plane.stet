@@ -6,3 +6,75 @@ pub const max_coordinate = 1_000_000_000
 pub type Coordinate = Int where -max_coordinate <= it <= max_coordinate
 
 pub data Point { x: Coordinate, y: Coordinate }
+
+pub data Edge { from: Point, to: Point }
+
+// Positive if the point is to the left of someone who walks along the edge, negative if it's to
+// their right, and zero if it's on the edge's line.
+fn Edge.side_of(self, point: Point) -> Int {
+  (@to.x - @from.x) * (point.y - @from.y) - (@to.y - @from.y) * (point.x - @from.x)
+}
+
+// ## Inside and outside
+
+// Whether a ray that goes east from the point crosses this edge. The ray starts a hair east of the
+// point, and a far smaller hair north of it, so it never starts on an edge or meets a corner. That
+// is what gives a point on a border to just one side.
+pub fn Edge.is_east_of(self, point: Point) -> Bool {
+  if @from.y <= point.y < @to.y { return @side_of(point) > 0 }
+  if @to.y <= point.y < @from.y { return @side_of(point) < 0 }
+  false
+}
+
+// The meaning of "inside", for an area that these edges go around.
+pub spec fn encloses(edges: [Edge], point: Point) -> Bool {
+  edges.count(edge => edge.is_east_of(point)) % 2 == 1
+}
+
+// The edges of the closed line through these corners.
+pub fn edges_around(corners: [Point]) -> List<Edge> {
+  List.filled_by(corners.size, i => Edge {
+    from: corners[i],
+    to: corners[if i + 1 < corners.size { i + 1 } else { 0 }],
+  })
+}
+
+// ## Shared borders
+
+pub spec fn backward(edge: Edge) -> Edge { Edge { from: edge.to, to: edge.from } }
+
+// Two districts share `border`, and each has other edges of its own. Without the border, those go
+// around both districts together. A point inside them is in exactly one of the two districts, even
+// if it's on the border, and whichever way each of them goes along it.
+pub proof fn border_gives_each_point_to_one(
+  own: [Edge],
+  other: [Edge],
+  border: [Edge],
+  point: Point,
+) {
+  require encloses(own + other, point)
+
+  claim encloses(own + border, point) != encloses(other + border, point)
+  claim encloses(own + border, point)
+    != encloses(other + border.map(edge => backward(edge)).reversed(), point)
+
+  direction_changes_nothing(border, point)
+}
+
+proof fn direction_changes_nothing(edges: [Edge], point: Point) {
+  claim edges.map(edge => backward(edge)).reversed().count(edge => edge.is_east_of(point))
+    == edges.count(edge => edge.is_east_of(point))
+
+  prove every edge in edges { backward(edge).is_east_of(point) == edge.is_east_of(point) }
+  prove edges.map(edge => backward(edge)).count(edge => edge.is_east_of(point))
+    == edges.count(edge => edge.is_east_of(point))
+}
+
+// Nor does it matter if only one of the two has a corner partway along an edge of the border.
+pub proof fn extra_corner_changes_nothing(edge: Edge, corner: Point, point: Point) {
+  require edge.side_of(corner) == 0
+
+  claim edge.is_east_of(point)
+    == (Edge { from: edge.from, to: corner }.is_east_of(point)
+      != Edge { from: corner, to: edge.to }.is_east_of(point))
+}
