@@ -4,6 +4,7 @@
 pub const max_coordinate = 1_000_000_000
 
 pub type Coordinate = Int where -max_coordinate <= it <= max_coordinate
+pub type Radius = Int where 0 <= it <= max_coordinate
 
 pub data Point { x: Coordinate, y: Coordinate }
 
@@ -77,4 +78,59 @@ pub proof fn extra_corner_changes_nothing(edge: Edge, corner: Point, point: Poin
   claim edge.is_east_of(point)
     == (Edge { from: edge.from, to: corner }.is_east_of(point)
       != Edge { from: corner, to: edge.to }.is_east_of(point))
+}
+
+// ## Bounds
+
+// A rectangle, which includes its sides.
+pub data Bounds { west: Coordinate, south: Coordinate, east: Coordinate, north: Coordinate }
+
+pub fn Point.bounds(self) -> Bounds { Bounds { west: @x, south: @y, east: @x, north: @y } }
+
+pub fn Edge.bounds(self) -> Bounds { @from.bounds().joined(@to.bounds()) }
+
+// The smallest rectangle that covers both.
+pub fn Bounds.joined(self, other: Bounds) -> Bounds {
+  Bounds {
+    west: min(@west, other.west),
+    south: min(@south, other.south),
+    east: max(@east, other.east),
+    north: max(@north, other.north),
+  }
+}
+
+// Everywhere that's within `margin` of a rectangle. It's what an index is searched with.
+pub data Zone { bounds: Bounds, margin: Radius = 0 }
+
+pub fn Zone.meets(self, other: Bounds) -> Bool {
+  gap_x = max(max(@bounds.west - other.east, other.west - @bounds.east), 0)
+  gap_y = max(max(@bounds.south - other.north, other.south - @bounds.north), 0)
+  gap_x * gap_x + gap_y * gap_y <= @margin * @margin
+}
+
+// ## Circles
+
+// Where a caller may be, which includes the rim.
+pub data Circle { center: Point, radius: Radius }
+
+pub fn Circle.zone(self) -> Zone { Zone { bounds: @center.bounds(), margin: @radius } }
+
+pub fn Circle.holds(self, point: Point) -> Bool {
+  dx = point.x - @center.x
+  dy = point.y - @center.y
+  dx * dx + dy * dy <= @radius * @radius
+}
+
+// Whether any part of the edge is in the circle.
+pub fn Circle.touches(self, edge: Edge) -> Bool {
+  if not @zone().meets(edge.bounds()) { return false }
+  if @holds(edge.from) or @holds(edge.to) { return true }
+
+  // Otherwise the nearest point of the edge's line has to be between its ends, and near enough.
+  dx = edge.to.x - edge.from.x
+  dy = edge.to.y - edge.from.y
+  length_squared = dx * dx + dy * dy
+  along = (@center.x - edge.from.x) * dx + (@center.y - edge.from.y) * dy
+  across = i128(edge.side_of(@center))
+  0 < along < length_squared and across * across <= i128(@radius * @radius) * length_squared
 }
