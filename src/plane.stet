@@ -99,6 +99,10 @@ pub fn Bounds.joined(self, other: Bounds) -> Bounds {
   }
 }
 
+pub spec fn Bounds.covers(self, other: Bounds) -> Bool {
+  @west <= other.west and @south <= other.south and other.east <= @east and other.north <= @north
+}
+
 // Everywhere that's within `margin` of a rectangle. It's what an index is searched with.
 pub data Zone { bounds: Bounds, margin: Radius = 0 }
 

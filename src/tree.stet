@@ -1,0 +1,96 @@
+// The spatial index: a tree of nested rectangles, which is built once and then only searched.
+import ./plane { Bounds, Zone }
+
+const max_leaf_size = 8
+
+pub trait Bounded { bounds(self) -> Bounds }
+
+type Content<T: Bounded + Copy + Owned> = leaf(List<T>) | fork(Tree<T>, Tree<T>)
+
+pub type Tree<T: Bounded + Copy + Owned> { pub readonly bounds: Bounds, content: Content<T> }
+  claim every item in @items() { @bounds.covers(item.bounds()) }
+
+pub spec fn Tree.items(self) -> [T] {
+  match @content {
+    :leaf(items) => items
+    :fork(first, second) => first.items() + second.items()
+  }
+}
+
+pub fn Tree.of(take items: List<T>) -> Tree<T> {
+  require items.size > 0
+
+  claim is_permutation(result.items(), old items)
+
+  items.sort_by_int(item => z_order(item.bounds()))
+  Tree.of_sorted(items)
+}
+
+fn Tree.of_sorted(items: [T]) -> Tree<T> {
+  require items.size > 0
+
+  claim result.items() == items
+
+  if items.size <= max_leaf_size {
+    var bounds = items[0].bounds()
+    for at, item in items {
+      invariant every earlier in items[..at] { bounds.covers(earlier.bounds()) }
+
+      bounds = bounds.joined(item.bounds())
+    }
+
+    return Tree { bounds, content: :leaf(copy items) }
+  }
+
+  first = Tree.of_sorted(items[..items.size / 2])
+  second = Tree.of_sorted(items[items.size / 2..])
+  Tree { bounds: first.bounds.joined(second.bounds), content: :fork(first, second) }
+}
+
+// Interleaves the bits of the middle's x and y, so that sorting brings neighbors together. The
+// order only affects how fast a search is.
+fn z_order(bounds: Bounds) -> Int {
+  x = (bounds.west + bounds.east) / 2 + plane.max_coordinate
+  y = (bounds.south + bounds.north) / 2 + plane.max_coordinate
+  var key = 0
+  for bit in reverse 0..31 { key = key * 4 + ((y >> bit) & 1) * 2 + ((x >> bit) & 1) }
+
+  key
+}
+
+// The items whose bounds meet the zone.
+pub fn Tree.search(self, zone: Zone) -> List<T> {
+  claim result == @items().filter(item => zone.meets(item.bounds()))
+
+  var found = List<T>()
+  @search_into(zone, edit found)
+  found
+}
+
+fn Tree.search_into(self, zone: Zone, edit found: List<T>) {
+  claim found == old found + @items().filter(item => zone.meets(item.bounds()))
+
+  if not zone.meets(@bounds) { return }
+
+  match @content {
+    :leaf(items) => for item in items {
+      if zone.meets(item.bounds()) { found.push(item) }
+    }
+    :fork(first, second) => {
+      first.search_into(zone, edit found)
+      second.search_into(zone, edit found)
+    }
+  }
+}
+
+// Whether any item that `search` would find passes the test. It stops at the first.
+pub fn Tree.has_any(self, zone: Zone, test: pure fn(T) -> Bool) -> Bool {
+  claim result == any item in @items() { zone.meets(item.bounds()) and test(item) }
+
+  if not zone.meets(@bounds) { return false }
+
+  match @content {
+    :leaf(items) => items.any(item => zone.meets(item.bounds()) and test(item))
+    :fork(first, second) => first.has_any(zone, test) or second.has_any(zone, test)
+  }
+}
