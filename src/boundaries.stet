@@ -18,9 +18,14 @@ pub data District { kind: Kind, name: Name }
 // The days from `from` up to the day before `until`, or for good if there's no `until`.
 pub data Period { from: time.Date, until: time.Date? }
 
+pub fn Period.has(self, date: time.Date) -> Bool {
+  if @until is some(until) { @from <= date < until } else { @from <= date }
+}
+
 // A closed line, whose last corner joins its first.
 pub type Ring = List<Point> where it.size >= 3
+pub type Rings = List<Ring> where it.size >= 1
 
 // A district's shape during one period. A ring inside another is a hole, and a ring inside a hole
 // is an island.
-pub data Boundary { district: District, period: Period, rings: List<Ring> }
+pub data Boundary { district: District, period: Period, rings: Rings }

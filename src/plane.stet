@@ -87,7 +87,11 @@ pub data Bounds { west: Coordinate, south: Coordinate, east: Coordinate, north: 
 
 pub fn Point.bounds(self) -> Bounds { Bounds { west: @x, south: @y, east: @x, north: @y } }
 
-pub fn Edge.bounds(self) -> Bounds { @from.bounds().joined(@to.bounds()) }
+pub trait Bounded { bounds(self) -> Bounds }
+
+pub Edge is Bounded {
+  fn bounds(self) -> Bounds { @from.bounds().joined(@to.bounds()) }
+}
 
 // The smallest rectangle that covers both.
 pub fn Bounds.joined(self, other: Bounds) -> Bounds {

@@ -1,9 +1,7 @@
 // The spatial index: a tree of nested rectangles, which is built once and then only searched.
-import ./plane { Bounds, Zone }
+import ./plane { Bounded, Bounds, Zone }
 
 const max_leaf_size = 8
-
-pub trait Bounded { bounds(self) -> Bounds }
 
 type Content<T: Bounded + Copy + Owned> = leaf(List<T>) | fork(Tree<T>, Tree<T>)
 
