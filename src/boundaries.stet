@@ -15,6 +15,8 @@ fn is_one_word(text: Str) -> Bool {
 
 pub data District { kind: Kind, name: Name }
 
+pub fn District.label(self) -> Text { "{@kind.name}/{@name}" }
+
 // The days from `from` up to the day before `until`, or for good if there's no `until`.
 pub data Period { from: time.Date, until: time.Date? }
 

@@ -1,0 +1,82 @@
+// Collects the lines of a load into boundaries, and checks them.
+import ./boundaries { Boundary, District, Period, Ring }
+import ./protocol { Rejection }
+
+// A load of this size fits in one change to the store.
+pub data Limits { boundaries: Size = 100_000, corners: Size = 4_000_000 }
+
+// `place` is the number of the line at fault, or else the district.
+pub data Fault { reason: Rejection, place: Text }
+
+pub type Draft {
+  limits: Limits,
+  boundaries: List<Boundary> = [],
+  awaiting_ring: (District, Period)? = none,  // a BOUNDARY line that no RING has followed yet
+  corner_count: Size = 0,
+  line_count: Size = 0,
+  fault: Fault? = none,  // the first, after which lines are only skipped
+}
+
+pub fn Draft.new(limits: Limits = Limits {}) -> Draft { Draft { limits } }
+
+// Takes the next line, which is none if it was too long to read. Returns true if it ends the load.
+pub fn Draft.add_line(edit self, line: [u8]?) -> Bool {
+  @line_count += 1
+  is_last = line is some(text) and protocol.ends_load(text)
+  if @fault is none {
+    @apply(protocol.parse_load_line(line else fail Rejection.too_long)) catch reason {
+      @fault = Fault { reason, place: "{@line_count}" }
+    }
+  }
+
+  is_last
+}
+
+fn Draft.apply(edit self, take line: protocol.LoadLine) {
+  if @awaiting_ring is not none and line is not :ring(_) { fail Rejection.order }
+
+  match take line {
+    :boundary(district, period) => {
+      if @boundaries.size >= @limits.boundaries { fail Rejection.too_large }
+      @awaiting_ring = (district, period)
+    }
+    :ring(corners) => {
+      @count_corners(corners.size)
+      ring = Ring.of(corners) else fail Rejection.bad
+      if @awaiting_ring.take() is some((district, period)) {
+        @boundaries.push(Boundary { district, period, rings: [ring] })
+      } else {
+        edit boundary = @boundaries.last() else fail Rejection.order
+        boundary.rings.push(ring)
+      }
+    }
+    :more(corners) => {
+      @count_corners(corners.size)
+      edit boundary = @boundaries.last() else fail Rejection.order
+      boundary.rings[boundary.rings.size - 1].append(corners)
+    }
+    :commit => if @boundaries.is_empty() { fail Rejection.empty }
+  }
+}
+
+fn Draft.count_corners(edit self, count: Size) {
+  if count > @limits.corners - @corner_count { fail Rejection.too_large }
+  @corner_count += count
+}
+
+// Call this after the last line. It returns the boundaries in order of kind, name and date.
+pub fn Draft.finish(take self) -> List<Boundary> {
+  if @fault is some(fault) { fail fault }
+
+  var all = take @boundaries
+  all.sort_by(each => (Int(each.district.kind), each.district.name[..], each.period.from))
+  for i in 1..all.size {
+    earlier = all[i - 1]
+    later = all[i]
+    if earlier.district == later.district and earlier.period.has(later.period.from) {
+      fail Fault { reason: :clash, place: later.district.label() }
+    }
+  }
+
+  all
+}

@@ -1,0 +1,65 @@
+import ./samples { boundary, square }
+
+fn read(lines: Str, limits: Limits = Limits {}) -> List<Boundary> {
+  var draft = Draft(limits)
+  for line in lines.split(';') { expect not draft.add_line(line.bytes) }
+
+  expect draft.add_line("COMMIT".bytes)
+  draft.finish()
+}
+
+fn fault_in(lines: Str, limits: Limits = Limits {}) -> Text {
+  _ = read(lines, limits) catch fault { return "{fault.reason.name} {fault.place}" }
+  "none"
+}
+
+const ring = "RING 0 0 9 0 9 9 0 9"
+const header = "BOUNDARY council a 2020-01-01 -"
+
+test "boundaries come out sorted, with all of their rings and corners" {
+  school = "BOUNDARY school Môn 2021-02-03 2022-01-01;{ring}"
+  expect read("{school};{header};{ring};RING 3 3 6 3 6 6;MORE 3 6") == [
+    boundary("a", [square(0, 0, 9), square(3, 3, 3)]),
+    boundary("Môn", [square(0, 0, 9)], :school, "2021-02-03", "2022-01-01"),
+  ]
+}
+
+test fault_in {
+  "BOUNDARY parish a 2020-01-01 -"           => "bad 1"
+  "BOUNDARY council a 2020-02-30 -"          => "bad 1"
+  "BOUNDARY council a 2020-01-01 2020-01-01" => "bad 1"
+  "BOUNDARY council a 2020-01-01"            => "bad 1"
+  "BOUNDARY council a\u{202e} 2020-01-01 -"  => "bad 1"
+  "{header};RING 0 0 9 0"                    => "bad 2"
+  "{header};RING 0 0 9 0 9 9 0"              => "bad 2"
+  "{header};RING 0 0 9 0 9 1000000001"       => "bad 2"
+  "{header};RING 0 0 9 0 9 -1000000000"      => "none"
+  "{header};{ring};MORE"                     => "bad 3"
+  "{header}"                                 => "order 2"
+  "{header};{header}"                        => "order 2"
+  "{header};MORE 1 1"                        => "order 2"
+  "{ring}"                                   => "order 1"
+  "MORE 1 1"                                 => "order 1"
+  "STATUS;{ring}"                            => "unknown 1"
+}
+
+test "a district has one shape on any date" {
+  later = "BOUNDARY council a 2021-01-01 -;{ring}"
+  expect fault_in("{later};BOUNDARY council a 2020-01-01 2021-01-01;{ring}") == "none"
+  expect fault_in("{later};BOUNDARY council a 2020-01-01 2021-01-02;{ring}") == "clash council/a"
+  expect fault_in("{later};{later}") == "clash council/a"
+  expect fault_in("{later};BOUNDARY school a 2020-01-01 -;{ring}") == "none"
+}
+
+test "a load may reach its limits, but not pass them" {
+  limits = Limits { boundaries: 1, corners: 5 }
+  expect fault_in("{header};{ring};MORE 0 5", limits) == "none"
+  expect fault_in("{header};{ring};MORE 0 5 0 4", limits) == "too_large 3"
+  expect fault_in("{header};{ring};{header}", limits) == "too_large 3"
+}
+
+test "a load with nothing in it is refused" {
+  var draft = Draft()
+  expect draft.add_line("COMMIT".bytes)
+  expect draft.finish() fails Fault { reason: :empty, .. }
+}

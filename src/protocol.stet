@@ -1,0 +1,72 @@
+// The words of the protocol: how a line is read, and why one is rejected.
+import time
+import ./boundaries { District, Kind, Name, Period }
+import ./plane { Coordinate, Point }
+
+// The client gets "ERR" and the case's name.
+pub type Rejection =
+  | unknown    // There's no such command.
+  | bad        // An argument is missing, extra, malformed or out of range.
+  | order      // The line isn't allowed at this point.
+  | too_long   // The line is too long.
+  | too_large  // The load has too many boundaries or corners.
+  | empty      // The load has no boundaries.
+  | clash      // The load gives a district two shapes on one date.
+
+// ## Loads
+
+pub type LoadLine = boundary(District, Period) | ring(List<Point>) | more(List<Point>) | commit
+
+pub fn parse_load_line(line: [u8]) -> LoadLine {
+  words = words_of(line)
+  match words {
+    ["BOUNDARY", kind, name, from, until] =>
+      :boundary(parse_district(kind, name), parse_period(from, until))
+    ["RING", ..] => :ring(parse_points(words[1..]))
+    ["MORE", ..] => :more(parse_points(words[1..]))
+    ["COMMIT"] => :commit
+    ["BOUNDARY" | "COMMIT", ..] => fail Rejection.bad
+    else => fail Rejection.unknown
+  }
+}
+
+// Whether this is a load's COMMIT, even a malformed one.
+pub fn ends_load(line: [u8]) -> Bool { line.words().first() is some(word) and word == "COMMIT" }
+
+// ## Values
+
+fn words_of(line: [u8]) -> List<Str> { (line.utf8() else fail Rejection.bad).words().list() }
+
+fn parse_district(kind: Str, name: Str) -> District {
+  District {
+    kind: Kind.from_name(kind) else fail Rejection.bad,
+    name: Name.of(name) else fail Rejection.bad,
+  }
+}
+
+fn parse_date(word: Str) -> time.Date { time.Date.parse(word) else fail Rejection.bad }
+
+fn parse_period(from: Str, until: Str) -> Period {
+  period = Period {
+    from: parse_date(from),
+    until: if until == "-" { none } else { parse_date(until) },
+  }
+
+  if not period.has(period.from) { fail Rejection.bad }
+
+  period
+}
+
+fn parse_int(word: Str) -> Int { word.to_int() else fail Rejection.bad }
+
+fn parse_point(x: Str, y: Str) -> Point {
+  Point {
+    x: Coordinate.of(parse_int(x)) else fail Rejection.bad,
+    y: Coordinate.of(parse_int(y)) else fail Rejection.bad,
+  }
+}
+
+fn parse_points(words: [Str]) -> List<Point> {
+  if words.is_empty() or words.size % 2 != 0 { fail Rejection.bad }
+  List.filled_by(words.size / 2, i => parse_point(words[2 * i], words[2 * i + 1]))
+}
