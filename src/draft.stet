@@ -24,15 +24,14 @@ pub fn Draft.add_line(edit self, line: [u8]?) -> Bool {
   @line_count += 1
   is_last = line is some(text) and protocol.ends_load(text)
   if @fault is none {
-    @apply(protocol.parse_load_line(line else fail Rejection.too_long)) catch reason {
-      @fault = Fault { reason, place: "{@line_count}" }
-    }
+    @apply(line) catch reason { @fault = Fault { reason, place: "{@line_count}" } }
   }
 
   is_last
 }
 
-fn Draft.apply(edit self, take line: protocol.LoadLine) {
+fn Draft.apply(edit self, text: [u8]?) {
+  line = protocol.parse_load_line(text else fail Rejection.too_long)
   if @awaiting_ring is not none and line is not :ring(_) { fail Rejection.order }
 
   match take line {

@@ -10,8 +10,26 @@ pub type Rejection =
   | order      // The line isn't allowed at this point.
   | too_long   // The line is too long.
   | too_large  // The load has too many boundaries or corners.
+  | denied     // The token is wrong, or the command is only for staff.
+  | busy       // The server has no room for this now.
+  | unsaved    // The load couldn't be saved.
+  | unsure     // The load may or may not have been saved.
   | empty      // The load has no boundaries.
   | clash      // The load gives a district two shapes on one date.
+
+// ## Commands
+
+pub type Command = status | auth(token: Text) | load
+
+pub fn parse_command(line: [u8]) -> Command {
+  match (line.utf8() else fail Rejection.unknown).words().list() {
+    ["STATUS"] => :status
+    ["AUTH", token] => :auth(token)
+    ["LOAD"] => :load
+    ["STATUS" | "AUTH" | "LOAD", ..] => fail Rejection.bad
+    else => fail Rejection.unknown
+  }
+}
 
 // ## Loads
 

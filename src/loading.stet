@@ -1,0 +1,40 @@
+// Carries out a LOAD: it reads the lines up to COMMIT, saves them, and sends the one reply.
+import error
+import tasks
+import server/listener
+import ./draft { Draft, Fault }
+import ./protocol { Rejection }
+import ./staff { Staff }
+import ./state
+
+const max_line_size = 64 << 10
+
+pub fn receive(edit connection: listener.Connection, staff: Staff) {
+  boundaries = read_draft(edit connection).finish() catch Fault(fault) {
+    return connection.send("ERR {fault.reason.name} {fault.place}\n")
+  }
+
+  edition = state.publish(staff, boundaries) catch error.Error(failure) {
+    Log.line("can't save a load: {failure}")
+    fail if failure.had_no_effect() { Rejection.unsaved } else { Rejection.unsure }
+  }
+
+  Log.line("{staff.owner()} loaded edition {edition}, with {boundaries.size} boundaries")
+  connection.send("LOADED {edition} {boundaries.size}\n")
+  connection.flush()
+}
+
+// It reads on past a fault, since a client that's still sending wouldn't see a reply.
+fn read_draft(edit connection: listener.Connection) -> Draft {
+  var lines = Draft()
+  loop {
+    connection.mark_idle()  // A shutdown drops a load that hasn't all arrived.
+    line: List<u8>? = connection.read_line(max_line_size) catch :too_long {
+      connection.skip_line()
+      none
+    }
+
+    if lines.add_line(line) { return lines }
+    if not tasks.yield_now() { fail listener.EndReason.aborted }
+  }
+}
