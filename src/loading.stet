@@ -1,7 +1,9 @@
-// Carries out a LOAD: it reads the lines up to COMMIT, saves them, and sends the one reply.
+// Carries out a LOAD: it reads the lines up to COMMIT, indexes and saves them, and replies.
+import cores
 import error
 import tasks
 import server/listener
+import ./atlas { Atlas }
 import ./draft { Draft, Fault }
 import ./protocol { Rejection }
 import ./staff { Staff }
@@ -14,7 +16,9 @@ pub fn receive(edit connection: listener.Connection, staff: Staff) {
     return connection.send("ERR {fault.reason.name} {fault.place}\n")
   }
 
-  edition = state.publish(staff, boundaries) catch error.Error(failure) {
+  // The index is built on another thread, while lookups go on with the old one.
+  atlas = cores.compute(() => Frozen.of(Atlas.of(boundaries))) else fail Rejection.busy
+  edition = state.publish(staff, boundaries, atlas) catch error.Error(failure) {
     Log.line("can't save a load: {failure}")
     fail if failure.had_no_effect() { Rejection.unsaved } else { Rejection.unsure }
   }

@@ -36,6 +36,7 @@ fn main() {
   tokens = config.tokens_from_env("TOKENS")
   folder: Path = options.data?.path() else "data"
   with saved_state.Store = database.open_in(folder) {
+    state.restore()
     database.upkeep().run(() => serve(options.listen, tokens))
   }
 }

@@ -81,6 +81,7 @@ test "a load replaces every boundary, and survives a power failure" {
     power_loss()
     start([])
     expect send("after", "STATUS") == "STATUS 2 1"
+    expect send("after", "FIND 5 5 2027-01-09 0") == "FOUND 2 certain:school/one"
   })
 }
 
@@ -98,5 +99,64 @@ test "a load that's faulty, dropped or not saved changes nothing" {
     expect load(two_councils()) == "ERR unsaved"
     set_disk_fault(:ok)
     expect send("client", "STATUS") == "STATUS 1 1"
+  })
+}
+
+test "whatever fails, a load happens whole or not at all, and a confirmed one is kept" {
+  with_server(() => {
+    expect load(block("council all", 0)) == "LOADED 1 1"
+    reply = simulate(() => send("staff", "LOAD\n{two_councils()}COMMIT"))
+
+    answer = send("reader", "FIND 100 50 2027-01-09 1")
+    was_saved = answer == "FOUND 2 possible:council/east possible:council/west"
+    was_dropped = answer == "FOUND 1 possible:council/all"
+    if reply == "LOADED 2 2" { expect was_saved }
+    if reply == "ERR unsaved" { expect was_dropped }
+    expect was_saved or was_dropped
+  })
+}
+
+test "loads at the same time get different editions, and the later one is served" {
+  with_server(() => {
+    replies = simulate(only: [], () => {
+      tasks.map_index(3, i => load(block("office o{i}", 0), "staff-{i}"))
+    })
+
+    expect replies.sorted() == ["LOADED 1 1", "LOADED 2 1", "LOADED 3 1"]
+
+    last = replies.find("LOADED 3 1") else panic("it's in the list")
+    expect send("reader", "FIND 5 5 2027-01-09 0") == "FOUND 3 certain:office/o{last}"
+  })
+}
+
+// ## Single lookups
+
+test "a lookup names each kind of district, for its own date" {
+  with_server(() => {
+    expect send("client", "FIND 5 5 2027-01-09 0") == "ERR unloaded"
+
+    schools =
+      block("school elm", 50, "2020-01-01 2027-09-01") + block("school oak", 50, "2027-09-01 -")
+    expect load(schools + two_councils()) == "LOADED 1 4"
+    expect send("client", "FIND 100 50 2027-08-31 0")
+      == "FOUND 1 certain:council/east certain:school/elm"
+    expect send("client", "FIND 100 50 2027-09-01 5")
+      == "FOUND 1 possible:council/east possible:council/west certain:school/oak"
+    expect send("client", "FIND -1000000000 1000000000 2027-09-01 1000000000") == "FOUND 1"
+  })
+}
+
+test "a lookup with a bad argument is refused, and the connection stays open" {
+  with_server(() => {
+    for arguments in [
+      "5 5 2027-01-09",
+      "5 5 2027-01-09 -1",
+      "5 5 2027-01-09 1000000001",
+      "5.5 5 2027-01-09 0",
+      "5 99999999999999999999 2027-01-09 0",
+      "5 5 2027-02-29 0",
+    ] {
+      expect send("client", "FIND {arguments}") == "ERR bad"
+    }
   })
 }

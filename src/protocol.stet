@@ -1,7 +1,8 @@
 // The words of the protocol: how a line is read, and why one is rejected.
 import time
+import ./atlas { Match, Query }
 import ./boundaries { District, Kind, Name, Period }
-import ./plane { Coordinate, Point }
+import ./plane { Circle, Coordinate, Point, Radius }
 
 // The client gets "ERR" and the case's name.
 pub type Rejection =
@@ -10,6 +11,7 @@ pub type Rejection =
   | order      // The line isn't allowed at this point.
   | too_long   // The line is too long.
   | too_large  // The load has too many boundaries or corners.
+  | unloaded   // No boundaries have been loaded yet.
   | denied     // The token is wrong, or the command is only for staff.
   | busy       // The server has no room for this now.
   | unsaved    // The load couldn't be saved.
@@ -19,16 +21,25 @@ pub type Rejection =
 
 // ## Commands
 
-pub type Command = status | auth(token: Text) | load
+pub type Command = find(Query) | status | auth(token: Text) | load
 
 pub fn parse_command(line: [u8]) -> Command {
   match (line.utf8() else fail Rejection.unknown).words().list() {
+    ["FIND", x, y, date, radius] => :find(parse_query(x, y, date, radius))
     ["STATUS"] => :status
     ["AUTH", token] => :auth(token)
     ["LOAD"] => :load
-    ["STATUS" | "AUTH" | "LOAD", ..] => fail Rejection.bad
+    ["FIND" | "STATUS" | "AUTH" | "LOAD", ..] => fail Rejection.bad
     else => fail Rejection.unknown
   }
+}
+
+// What follows the start of a reply: a space and a word for each district.
+pub fn describe(matches: [Match]) -> Text {
+  var words = ""
+  for found in matches { words.add(" {found.presence.name}:{found.district.label()}") }
+
+  words
 }
 
 // ## Loads
@@ -87,4 +98,13 @@ fn parse_point(x: Str, y: Str) -> Point {
 fn parse_points(words: [Str]) -> List<Point> {
   if words.is_empty() or words.size % 2 != 0 { fail Rejection.bad }
   List.filled_by(words.size / 2, i => parse_point(words[2 * i], words[2 * i + 1]))
+}
+
+fn parse_query(x: Str, y: Str, date: Str, radius: Str) -> Query {
+  circle = Circle {
+    center: parse_point(x, y),
+    radius: Radius.of(parse_int(radius)) else fail Rejection.bad,
+  }
+
+  Query { circle, date: parse_date(date) }
 }

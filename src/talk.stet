@@ -37,6 +37,10 @@ fn Session.run(
   tokens: config.Tokens,
 ) {
   match command {
+    :find(query) => {
+      edition = state.current() else fail Rejection.unloaded
+      connection.send("FOUND {edition.number}{protocol.describe(edition.atlas.look_up(query))}\n")
+    }
     :status => {
       saved = database.state()
       connection.send("STATUS {saved.edition} {saved.boundaries.size()}\n")
