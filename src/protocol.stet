@@ -10,6 +10,7 @@ pub type Rejection =
   | bad        // An argument is missing, extra, malformed or out of range.
   | order      // The line isn't allowed at this point.
   | too_long   // The line is too long.
+  | overrun    // A point was sent without credit.
   | too_large  // The load has too many boundaries or corners.
   | unloaded   // No boundaries have been loaded yet.
   | denied     // The token is wrong, or the command is only for staff.

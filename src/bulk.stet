@@ -1,0 +1,82 @@
+// One bulk call: its edition, the points that await an answer, and the credit in each direction.
+// Nothing here waits.
+import ./atlas { Query }
+import ./protocol { Rejection }
+import ./state { Edition }
+
+// The client's credit at the start. It gets one back for each row.
+pub const window = 1024
+
+// A batch is kept small, because other work waits for its turn.
+const max_batch_rows = 256
+const max_batch_bytes = 64 << 10
+
+pub type Bulk {
+  pub readonly edition: Edition,
+  pub readonly waiting: List<Query?> = [],  // A malformed point is none, and still gets its row.
+  pub readonly rows_granted: Size = 0,
+  pub readonly rows_sent: Size = 0,
+  pub readonly has_all_points: Bool = false,
+}
+  claim @rows_sent <= @rows_granted and @waiting.size <= window
+  claim every method { identical(@edition, old @edition) }
+
+pub fn Bulk.new(take edition: Edition) -> Bulk { Bulk { edition } }
+
+pub fn Bulk.add_point(edit self, point: Query?) {
+  claim succeeds == (not old @has_all_points and old @waiting.size < window)
+  claim @waiting == if succeeds { old @waiting + [point] } else { old @waiting }
+  claim @rows_granted == old @rows_granted and @rows_sent == old @rows_sent
+
+  if @has_all_points { fail Rejection.order }
+  if @waiting.size >= window { fail Rejection.overrun }
+  @waiting.push(point)
+}
+
+pub fn Bulk.add_credit(edit self, rows: Size) {
+  claim @rows_granted == old @rows_granted + if succeeds { rows } else { 0 }
+  claim @waiting == old @waiting and @rows_sent == old @rows_sent
+
+  @rows_granted = Size.of(@rows_granted + rows) else fail Rejection.bad
+}
+
+pub fn Bulk.end_points(edit self) {
+  if @has_all_points { fail Rejection.order }
+  @has_all_points = true
+}
+
+// How many rows have both a point and credit.
+pub fn Bulk.rows_due(self) -> Size { min(@waiting.size, @rows_granted - @rows_sent) }
+
+pub fn Bulk.is_done(self) -> Bool { @has_all_points and @waiting.is_empty() }
+
+// Works out some of the rows that are due. Call `mark_sent` with their number.
+pub fn Bulk.next_rows(self) -> List<Text> {
+  claim result.size <= @rows_due() and (result.size > 0) == (@rows_due() > 0)
+  claim every i, row in result { row == row_for(@edition, @rows_sent + i + 1, @waiting[i]) }
+
+  var rows = List<Text>(), bytes = 0
+  for i in 0..min(@rows_due(), max_batch_rows) {
+    row = row_for(@edition, @rows_sent + i + 1, @waiting[i])
+    bytes += row.size
+    rows.push(row)
+    if bytes >= max_batch_bytes { break }
+  }
+
+  rows
+}
+
+fn row_for(edition: Edition, number: Int, point: Query?) -> Text {
+  query = point else return "ROW {number} ERR bad\n"
+  "ROW {number}{protocol.describe(edition.atlas.look_up(query))}\n"
+}
+
+pub fn Bulk.mark_sent(edit self, count: Size) {
+  require count <= @rows_due()
+
+  claim @waiting == (old @waiting)[count..] and @rows_sent == old @rows_sent + count
+  claim @rows_granted == old @rows_granted
+
+  @waiting.remove_range(0, count)
+  @rows_sent += count
+}
