@@ -37,7 +37,7 @@ pub fn Bulk.add_credit(edit self, rows: Size) {
   claim @rows_granted == old @rows_granted + if succeeds { rows } else { 0 }
   claim @waiting == old @waiting and @rows_sent == old @rows_sent
 
-  @rows_granted = Size.of(@rows_granted + rows) else fail Rejection.bad
+  @rows_granted = Size.of(@rows_granted + rows) else fail Rejection.overrun
 }
 
 pub fn Bulk.end_points(edit self) {

@@ -1,7 +1,7 @@
 // These tests run the real main on a simulated network, disk and clock.
 import tasks
 import server/scenarios {
-  checkpoint, close, power_loss, send_sigterm, set_disk_fault, start, write_bytes,
+  checkpoint, close, power_loss, send_sigterm, set_disk_fault, start, wait, write_bytes,
 }
 
 with scenarios
@@ -158,5 +158,95 @@ test "a lookup with a bad argument is refused, and the connection stays open" {
     ] {
       expect send("client", "FIND {arguments}") == "ERR bad"
     }
+  })
+}
+
+// ## Bulk lists
+
+const in_west = "POINT 50 50 2027-01-09 0\n"
+const in_east = "POINT 150 50 2027-01-09 0\n"
+
+test "rows wait for credit, and each gives the client credit for another point" {
+  with_server(() => {
+    expect send("client", "BULK") == "ERR unloaded"
+    expect load(two_councils()) == "LOADED 1 2"
+
+    expect send("client", "BULK\n{in_west}POINT nowhere\n{in_east}CREDIT 0") == "READY 1 1024"
+    expect send("client", "CREDIT 2") == "ROW 1 certain:council/west\nROW 2 ERR bad\nCREDIT 2"
+    expect send("client", "POINT 900 0 2027-01-09 0\nEND") == ""
+    expect send("client", "CREDIT 5") == "ROW 3 certain:council/east\nROW 4\nDONE 4"
+
+    // Neither spare credit nor late credit carries over to the next call.
+    expect send("client", "CREDIT 5\nCANCEL\nBULK\n{in_west}END") == "READY 1 1024"
+    expect send("client", "CANCEL\nBULK\nEND") == "CANCELED 0\nREADY 1 1024\nDONE 0"
+  })
+}
+
+test "a single lookup overtakes a bulk list, on its own connection too" {
+  with_server(() => {
+    expect load(two_councils()) == "LOADED 1 2"
+    lines = "BULK\nCREDIT 1024\n{in_west.repeat(1024)}END\nFIND 150 50 2027-01-09 0"
+    replies = send("client", lines).lines()
+    expect replies[..2] == ["READY 1 1024", "FOUND 1 certain:council/east"]
+    expect replies[2..].filter(line => not line.starts_with("CREDIT")).join("\n")
+      == "{List.filled_by(1024, i => "ROW {i + 1} certain:council/west\n").join("")}DONE 1024"
+  })
+}
+
+test "a bulk call keeps its boundaries while others are loaded" {
+  with_server(() => {
+    expect load(two_councils()) == "LOADED 1 2"
+    expect send("client", "BULK\nCREDIT 9\n{in_west.trim_end()}")
+      == "READY 1 1024\nROW 1 certain:council/west\nCREDIT 1"
+
+    expect load(block("council merged", 0)) == "LOADED 2 1"
+    expect send("client", "FIND 50 50 2027-01-09 0") == "FOUND 2 certain:council/merged"
+    expect send("client", "{in_west}END") == "ROW 2 certain:council/west\nDONE 2"
+    expect send("client", "BULK\nCREDIT 1\n{in_west}END")
+      == "READY 2 1024\nROW 1 certain:council/merged\nDONE 1"
+  })
+}
+
+test "bulk calls that race with a load each use the edition that they name" {
+  with_server(() => {
+    expect load(block("council c1", 0)) == "LOADED 1 1"
+    replies = simulate(only: [], () => tasks.map_index(4, i => {
+      if i == 0 { return send("staff", "LOAD\n{block("council c2", 0)}COMMIT") }
+      opening = send("client-{i}", "BULK\n{in_west}{in_west}END\nCREDIT 1")
+      "{opening}\n{send("client-{i}", "CREDIT 1")}"
+    }))
+
+    expect replies[0] == "LOADED 2 1"
+    whole_calls = [1, 2].map(n => {
+      "READY {n} 1024\nROW 1 certain:council/c{n}\nROW 2 certain:council/c{n}\nDONE 2"
+    })
+
+    for reply in replies[1..] { expect whole_calls.has(reply) }
+  })
+}
+
+test "a client that's out of step is disconnected" {
+  with_server(() => {
+    expect load(two_councils()) == "LOADED 1 2"
+    expect last_words("a", "BULK\n{in_west.repeat(1025)}END") == "READY 1 1024\nERR overrun"
+    expect last_words("b", "{in_west}END") == "ERR order"
+    expect last_words("c", "BULK\nBULK") == "READY 1 1024\nERR order"
+    expect last_words("d", "BULK\n{in_west}END\n{in_west}END") == "READY 1 1024\nERR order"
+    expect last_words("e", "BULK\nCREDIT -1") == "READY 1 1024\nERR unknown"
+    expect last_words("f", "BULK\nCREDIT {1 << 56}\nCREDIT 1") == "READY 1 1024\nERR overrun"
+  })
+}
+
+test "a bulk call can't hold its edition for more than an hour" {
+  with_server(() => {
+    expect load(two_councils()) == "LOADED 1 2"
+    expect send("client", "BULK") == "READY 1 1024"
+    for _ in 0..65 {
+      wait(55s)
+      expect send("client", "STATUS") == "STATUS 1 2"
+    }
+
+    wait(55s)
+    expect last_words("client", "STATUS") == "STATUS 1 2\nERR expired"
   })
 }

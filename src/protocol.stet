@@ -6,11 +6,12 @@ import ./plane { Circle, Coordinate, Point, Radius }
 
 // The client gets "ERR" and the case's name.
 pub type Rejection =
-  | unknown    // There's no such command.
+  | unknown    // There's no such command, or it's a malformed line that steers a bulk call.
   | bad        // An argument is missing, extra, malformed or out of range.
   | order      // The line isn't allowed at this point.
   | too_long   // The line is too long.
-  | overrun    // A point was sent without credit.
+  | overrun    // A point was sent without credit, or too much credit was given to count.
+  | expired    // The bulk call has been open for too long.
   | too_large  // The load has too many boundaries or corners.
   | unloaded   // No boundaries have been loaded yet.
   | denied     // The token is wrong, or the command is only for staff.
@@ -20,9 +21,21 @@ pub type Rejection =
   | empty      // The load has no boundaries.
   | clash      // The load gives a district two shapes on one date.
 
+// After these, the client may be speaking another protocol, guessing at tokens, or out of step.
+pub fn Rejection.ends_connection(self) -> Bool {
+  self is :unknown | :denied | :order | :overrun | :expired
+}
+
 // ## Commands
 
-pub type Command = find(Query) | status | auth(token: Text) | load
+pub type Command = find(Query) | status | auth(token: Text) | load | bulk(BulkLine)
+
+pub type BulkLine =
+  | begin
+  | point(Query?)  // A malformed point is none, so that it spoils only its own row.
+  | credit(Size)
+  | end
+  | cancel
 
 pub fn parse_command(line: [u8]) -> Command {
   match (line.utf8() else fail Rejection.unknown).words().list() {
@@ -31,6 +44,12 @@ pub fn parse_command(line: [u8]) -> Command {
     ["AUTH", token] => :auth(token)
     ["LOAD"] => :load
     ["FIND" | "STATUS" | "AUTH" | "LOAD", ..] => fail Rejection.bad
+    ["BULK"] => :bulk(:begin)
+    ["POINT", x, y, date, radius] => :bulk(:point(parse_query(x, y, date, radius) catch _ { none }))
+    ["POINT", ..] => :bulk(:point(none))
+    ["CREDIT", rows] => :bulk(:credit(parse_credit(rows) else fail Rejection.unknown))
+    ["END"] => :bulk(:end)
+    ["CANCEL"] => :bulk(:cancel)
     else => fail Rejection.unknown
   }
 }
@@ -88,6 +107,8 @@ fn parse_period(from: Str, until: Str) -> Period {
 }
 
 fn parse_int(word: Str) -> Int { word.to_int() else fail Rejection.bad }
+
+fn parse_credit(word: Str) -> Size? { Size.of(try word.to_int()) }
 
 fn parse_point(x: Str, y: Str) -> Point {
   Point {

@@ -1,33 +1,57 @@
 // Handles one connection: it reads each line, carries it out, and sends the reply.
 import net
+import tasks
 import server/config
 import server/listener
 import ./loading
 import ./protocol { Command, Rejection }
 import ./staff { Staff }
 import ./state { database }
+import ./stream { Stream }
 
 const max_line_size = 512
 
 pub const options: listener.Options = listener.Options {
   request_read_timeout: 30s,
   shutdown_timeout: 4s,
+  files_per_connection: 0,
+  memory_per_connection: 512 << 10,  // a bulk call's input, its points and a batch of rows
 }
 
-type Session { staff: Staff? = none }
+type Session { staff: Staff? = none, stream: Stream = Stream() }
 
 pub fn handle_connection(edit connection: listener.Connection, tokens: config.Tokens) {
   var session = Session {}
   loop {
-    connection.mark_idle()  // A shutdown doesn't wait for a connection that is between requests.
-    line = connection.read_line(max_line_size)
-    session.run(edit connection, protocol.parse_command(line), tokens) catch Rejection(reason) {
+    session.take_turn(edit connection, tokens) catch Rejection(reason) {
       connection.send("ERR {reason.name}\n")
-
-      // The client may be speaking another protocol, or guessing at tokens.
-      if reason is :unknown | :denied { return }
+      if reason.ends_connection() { return }
     }
+
+    // A client that sends many lines at once mustn't keep the others waiting.
+    if not tasks.yield_now() { return }
   }
+}
+
+// Every line that has arrived is handled before any more of a bulk list, so that a FIND overtakes
+// the points that were sent before it.
+fn Session.take_turn(edit self, edit connection: listener.Connection, tokens: config.Tokens) {
+  @stream.check_age()
+  if @stream.has_work() and not has_line_arrived(edit connection) {
+    return @stream.send_batch(edit connection)
+  }
+
+  connection.mark_idle()  // A shutdown doesn't wait for a connection that is between requests.
+  line = connection.read_line(max_line_size)
+  @run(edit connection, protocol.parse_command(line), tokens)
+}
+
+const no_news = tasks.Notify.new()
+
+// Takes in what the client has sent, without waiting for more.
+fn has_line_arrived(edit connection: listener.Connection) -> Bool {
+  if not connection.buffered().has('\n') { _ = connection.wait_for(no_news, 0s, () => false) }
+  connection.buffered().has('\n')
 }
 
 fn Session.run(
@@ -41,6 +65,7 @@ fn Session.run(
       edition = state.current() else fail Rejection.unloaded
       connection.send("FOUND {edition.number}{protocol.describe(edition.atlas.look_up(query))}\n")
     }
+    :bulk(line) => @stream.handle(edit connection, line)
     :status => {
       saved = database.state()
       connection.send("STATUS {saved.edition} {saved.boundaries.size()}\n")
