@@ -11,6 +11,9 @@ pub fn Shape.of(rings: Rings) -> Shape {
 
 pub fn Shape.bounds(self) -> Bounds { @edges.bounds }
 
+// The edges whose bounds meet the zone.
+pub fn Shape.edges_near(self, zone: Zone) -> List<Edge> { @edges.search(zone) }
+
 pub fn Shape.contains(self, point: Point) -> Bool {
   ray = Zone { bounds: Bounds { ..point.bounds(), east: plane.max_coordinate } }
   @edges.search(ray).count(edge => edge.is_east_of(point)) % 2 == 1

@@ -1,0 +1,138 @@
+// Finds an integer point that's in two shapes, if there is one.
+//
+// It sweeps from south to north in bands of rows, where no edge begins, ends or crosses another.
+// Within a band, the gap between two neighboring edges is either wholly in a shape or wholly out of
+// it. The points in a gap are counted by arithmetic, so even a long sliver takes only a few steps.
+import ./plane { Bounds, Edge, Point, Zone }
+import ./shape { Shape }
+
+// An edge that isn't level. As in `Edge.is_east_of`, it has its bottom row and not its top one.
+type Wall { bottom: Point, top: Point, is_of_first: Bool } where bottom.y < top.y
+
+fn Wall.rise(self) -> Int { @top.y - @bottom.y }
+fn Wall.run(self) -> Int { @top.x - @bottom.x }
+
+// The wall's x in a row, multiplied by its rise to make it whole.
+fn Wall.scaled_x(self, row: Int) -> Int { @bottom.x * @rise() + (row - @bottom.y) * @run() }
+
+// Positive if the other wall is east of this one in that row, and zero if they meet there.
+fn Wall.gap_to(self, other: Wall, row: Int) -> i128 {
+  i128(other.scaled_x(row)) * @rise() - i128(@scaled_x(row)) * other.rise()
+}
+
+// Of two walls that meet in this row, the one that goes on to the west comes first.
+fn Wall.comes_before(self, other: Wall, row: Int) -> Bool {
+  gap = @gap_to(other, row)
+  if gap != 0 { gap > 0 } else { @run() * other.rise() < other.run() * @rise() }
+}
+
+// The x of the first point that's on the wall or east of it, added up over the rows first..=last.
+fn Wall.column_sum(self, first: Int, last: Int) -> i128 {
+  floor_sum(last - first + 1, @run(), @scaled_x(first) + @rise() - 1, @rise())
+}
+
+// The sum of (step * i + start) / divisor, each rounded down, for i in 0..count. Once the whole
+// parts are taken out, the same points are counted with the axes swapped, as in Euclid's algorithm.
+fn floor_sum(count: Int, step: Int, start: Int, divisor: Int) -> i128 {
+  whole_parts =
+    i128(count * (count - 1) / 2) * step.floor_div(divisor) + i128(count) * start.floor_div(divisor)
+  small_step = step.floor_mod(divisor)
+  reach = small_step * count + start.floor_mod(divisor)
+  if reach < divisor { return whole_parts }
+
+  whole_parts + floor_sum(reach / divisor, divisor, reach % divisor, small_step)
+}
+
+// The southernmost point in the rows first..=last that's on or east of `west`, and west of `east`.
+fn point_between(west: Wall, east: Wall, first: Int, last: Int) -> Point? {
+  is_shared_border = west.gap_to(east, first) == 0 and west.gap_to(east, last) == 0
+  if is_shared_border or east.column_sum(first, last) == west.column_sum(first, last) {
+    return none
+  }
+
+  var low = first, high = last
+  while low < high {
+    middle = low + (high - low) / 2
+    if east.column_sum(low, middle) > west.column_sum(low, middle) {
+      high = middle
+    } else {
+      low = middle + 1
+    }
+  }
+
+  Point { x: Int(west.column_sum(low, low)), y: low }
+}
+
+// `walls` is in order from west to east, in all of the rows first..=last.
+fn point_in_band(walls: [Wall], first: Int, last: Int) -> Point? {
+  var is_in_first = false, is_in_second = false
+  for i in 1..walls.size {
+    west = walls[i - 1]
+    if west.is_of_first { is_in_first = not is_in_first } else { is_in_second = not is_in_second }
+    if is_in_first and is_in_second and point_between(west, walls[i], first, last) is some(point) {
+      return point
+    }
+  }
+
+  none
+}
+
+fn is_in_order(walls: [Wall], row: Int) -> Bool {
+  for i in 1..walls.size {
+    if walls[i - 1].gap_to(walls[i], row) < 0 { return false }
+  }
+
+  true
+}
+
+fn walls_of(edges: [Edge], is_of_first: Bool) -> List<Wall> {
+  edges.filter(edge => edge.from.y != edge.to.y).map(edge => if edge.from.y < edge.to.y {
+    Wall { bottom: edge.from, top: edge.to, is_of_first }
+  } else {
+    Wall { bottom: edge.to, top: edge.from, is_of_first }
+  })
+}
+
+fn sweep(first: Shape, second: Shape) -> Point? {
+  south = max(first.bounds().south, second.bounds().south)
+  north = min(first.bounds().north, second.bounds().north)
+  far = plane.max_coordinate
+  rows = Zone { bounds: Bounds { west: -far, south, east: far, north } }
+
+  // The next wall to begin is at the end.
+  var ahead = walls_of(first.edges_near(rows), true) + walls_of(second.edges_near(rows), false)
+  ahead.sort_by_int(wall => -wall.bottom.y)
+
+  var walls = List<Wall>(), row: Int = south
+  while row < north {
+    while ahead.last() is some(wall) and wall.bottom.y <= row {
+      walls.push(wall)
+      _ = ahead.pop()
+    }
+
+    walls.retain(wall => wall.top.y > row)
+    walls.sort_with((a, b) => a.comes_before(b, row))
+
+    var last = (ahead.last()?.bottom.y else north) - 1
+    for wall in walls { last = min(last, wall.top.y - 1) }
+
+    // Walls are straight, so if they're in order at both ends of a band, none cross within it.
+    while not is_in_order(walls, last) { last = row + (last - row) / 2 }
+
+    if point_in_band(walls, row, last) is some(point) { return point }
+    row = last + 1
+  }
+
+  none
+}
+
+pub fn shared_point(first: Shape, second: Shape) -> Point? {
+  claim if result is some(point) { first.contains(point) and second.contains(point) }
+
+  point = try sweep(first, second)
+  if not (first.contains(point) and second.contains(point)) {
+    panic("the sweep found a false overlap")
+  }
+
+  point
+}

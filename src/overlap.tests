@@ -1,0 +1,64 @@
+import random
+import ./boundaries { Rings }
+import ./samples { at, model_contains, scribble, square }
+
+fn shared_by(first: Rings, second: Rings) -> Point? {
+  shared_point(Shape.of(first), Shape.of(second))
+}
+
+test "neighbors don't overlap, but a copy or a district within another does" {
+  expect shared_by([square(0, 0, 9)], [square(9, 0, 9)]) is none
+  expect shared_by([square(0, 0, 9)], [square(0, 9, 9)]) is none
+  expect shared_by([square(0, 0, 9)], [square(9, 9, 9)]) is none
+  expect shared_by([square(0, 0, 9), square(3, 3, 3)], [square(3, 3, 3)]) is none
+  expect shared_by([square(0, 0, 9)], [square(3, 3, 3)]) == at(3, 3)
+  expect shared_by([square(0, 0, 9)], [square(0, 0, 9)]) == at(0, 0)
+  expect shared_by([square(0, 0, 9)], [square(8, 8, 9)]) == at(8, 8)
+}
+
+test "a sliver across the whole plane is an overlap only if it holds a point" {
+  far = plane.max_coordinate
+  southeast = [at(-far, -far), at(far, -far), at(far, far)]
+  expect shared_by([southeast], [[at(-far, -far), at(0, 0), at(far, far), at(-far, far)]]) is none
+
+  // The diagonal's points are the southeast's, and this border is a little east of them.
+  expect shared_by([southeast], [[at(-far, -far), at(far, far - 1), at(-far, far)]])
+    == at(-far + 1, -far + 1)
+
+  // Both borders here are between two diagonals of points, so the sliver between them is empty.
+  leaning = [at(-far, -far), at(far, -far), at(far, far - 1)]
+  expect shared_by([leaning], [[at(-far + 1, -far), at(far, far - 1), at(-far, far)]]) is none
+}
+
+test "floor_sum adds up what it says" (count: u8, step: i16, start: i16, divisor: u8) {
+  var total = 0
+  for i in 0..Int(count) { total += (Int(step) * i + start).floor_div(Int(divisor) + 1) }
+
+  expect floor_sum(count, step, start, Int(divisor) + 1) == total
+}
+
+// Thin triangles, which often overlap in area without sharing a point.
+fn splinter(edit rng: random.Rng, size: Int) -> Rings {
+  base = at(rng.below(size), rng.below(size))
+  tip = at(rng.below(size), rng.below(size))
+  [[base, at(base.x + rng.below(2), base.y + rng.below(2)), tip]]
+}
+
+test "a shared point is found exactly when trying every point finds one" (seed: u16) {
+  var rng = random.new(seed)
+  for _ in 0..20 {
+    size = 2 + rng.below(24)
+    first = if rng.below(2) == 0 { scribble(edit rng, size) } else { splinter(edit rng, size) }
+    second = if rng.below(3) == 0 { scribble(edit rng, size) } else { splinter(edit rng, size) }
+    var in_both = List<Point>()
+    for x in 0..=size {
+      for y in 0..=size {
+        point = at(x, y)
+        if model_contains(first, point) and model_contains(second, point) { in_both.push(point) }
+      }
+    }
+
+    found = shared_by(first, second)
+    expect if found is some(point) { in_both.has(point) } else { in_both.is_empty() }
+  }
+}
