@@ -24,6 +24,13 @@ pub fn Period.has(self, date: time.Date) -> Bool {
   if @until is some(until) { @from <= date < until } else { @from <= date }
 }
 
+// The days that are in both, or none if there aren't any.
+pub fn Period.shared_with(self, other: Period) -> Period? {
+  from = if @from < other.from { other.from } else { @from }
+  until = if @until is some(end) and other.has(end) { @until } else { other.until }
+  if @has(from) and other.has(from) { Period { from, until } } else { none }
+}
+
 // A closed line, whose last corner joins its first.
 pub type Ring = List<Point> where it.size >= 3
 pub type Rings = List<Ring> where it.size >= 1

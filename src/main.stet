@@ -8,6 +8,7 @@ import tasks
 import server/config
 import server/listener
 import server/saved_state
+import ./auditor { Reports }
 import ./state { database }
 import ./talk
 
@@ -24,6 +25,7 @@ fn serve(address: net.Address, tokens: config.Tokens) {
     port => Console.line("listening on {address.line_with_port(port)}"),
     connection => talk.handle_connection(edit connection, tokens),
     talk.send_goodbye,
+    background: auditor.run,
   )
   if not has_listened { tasks.quit(1) }
 }
@@ -35,7 +37,7 @@ fn main() {
   options = cli.read<Options>("districts")
   tokens = config.tokens_from_env("TOKENS")
   folder: Path = options.data?.path() else "data"
-  with saved_state.Store = database.open_in(folder) {
+  with saved_state.Store = database.open_in(folder), Reports = auditor.Board() {
     state.restore()
     database.upkeep().run(() => serve(options.listen, tokens))
   }

@@ -250,3 +250,37 @@ test "a bulk call can't hold its edition for more than an hour" {
     expect last_words("client", "STATUS") == "STATUS 1 2\nERR expired"
   })
 }
+
+// ## Audits
+
+test "each load is audited, and so are the saved boundaries after a restart" {
+  with_server(() => {
+    expect send("staff", "AUTH {token}\nAUDIT") == "OK\nERR unloaded"
+    expect load(two_councils()) == "LOADED 1 2"
+    expect send("staff", "AUDIT") == "AUDIT 1 complete 0"
+    expect last_words("stranger", "AUDIT") == "ERR denied"
+
+    expect load(two_councils() + block("council new", 199, "2028-01-01 -")) == "LOADED 2 3"
+    report = "AUDIT 2 complete 1\nOVERLAP council/east council/new 199 0 2028-01-01 -"
+    expect send("staff", "AUDIT") == report
+    expect send("client", "FIND 199 0 2028-01-01 0")
+      == "FOUND 2 certain:council/east certain:council/new"
+
+    start([])
+    expect send("after", "AUTH {token}") == "OK"
+    expect send("after", "AUDIT") == report
+  })
+}
+
+test "an edition is never given the report of the one before it" {
+  with_server(() => {
+    expect load(two_councils()) == "LOADED 1 2"
+    twins = "LOAD\n{block("office a", 0)}{block("office b", 0)}COMMIT"
+    replies = simulate(only: [], () => send("staff", "{twins}\n{twins}\nAUDIT"))
+
+    report = "AUDIT 3 complete 1\nOVERLAP office/a office/b 0 0 2020-01-01 -"
+    loaded = "LOADED 2 2\nLOADED 3 2\n"
+    expect replies == "{loaded}AUDIT 3 running 0" or replies == "{loaded}{report}"
+    expect send("staff", "AUDIT") == report
+  })
+}

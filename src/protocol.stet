@@ -28,7 +28,7 @@ pub fn Rejection.ends_connection(self) -> Bool {
 
 // ## Commands
 
-pub type Command = find(Query) | status | auth(token: Text) | load | bulk(BulkLine)
+pub type Command = find(Query) | status | auth(token: Text) | load | audit | bulk(BulkLine)
 
 pub type BulkLine =
   | begin
@@ -43,7 +43,8 @@ pub fn parse_command(line: [u8]) -> Command {
     ["STATUS"] => :status
     ["AUTH", token] => :auth(token)
     ["LOAD"] => :load
-    ["FIND" | "STATUS" | "AUTH" | "LOAD", ..] => fail Rejection.bad
+    ["AUDIT"] => :audit
+    ["FIND" | "STATUS" | "AUTH" | "LOAD" | "AUDIT", ..] => fail Rejection.bad
     ["BULK"] => :bulk(:begin)
     ["POINT", x, y, date, radius] => :bulk(:point(parse_query(x, y, date, radius) catch _ { none }))
     ["POINT", ..] => :bulk(:point(none))

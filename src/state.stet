@@ -1,4 +1,6 @@
 // The saved boundaries. Each load replaces all of them, and makes a new edition.
+import error
+import tasks
 import server/rules
 import server/saved_state
 import server/store
@@ -57,4 +59,18 @@ pub fn current() -> Edition? {
 
   atlas = state.atlases.get(state.edition) else panic("every edition is indexed before it's served")
   Edition { number: state.edition, atlas }
+}
+
+// Returns false if the task is canceled first.
+pub fn wait_for_edition_after(number: Int) -> Bool {
+  while database.state().edition <= number {
+    news = database.watch(state => state.edition > number) catch error.Error(failure) {
+      if tasks.is_canceled() { return false }
+      panic("the edition's number is in memory, so reading it can't fail: {failure}")
+    }
+
+    if not news.key.wait_until(forever, () => news.is_due()) { return false }
+  }
+
+  not tasks.is_canceled()
 }

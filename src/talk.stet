@@ -3,6 +3,7 @@ import net
 import tasks
 import server/config
 import server/listener
+import ./auditor
 import ./loading
 import ./protocol { Command, Rejection }
 import ./staff { Staff }
@@ -75,6 +76,7 @@ fn Session.run(
       connection.send("OK\n")
     }
     :load => loading.receive(edit connection, @staff else fail Rejection.denied)
+    :audit => auditor.send_report(edit connection, @staff else fail Rejection.denied)
   }
 }
 

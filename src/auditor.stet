@@ -1,0 +1,75 @@
+// Audits each edition in the background, and keeps the latest report for staff to read.
+import cores
+import tasks
+import server/listener
+import ./audit { Overlap, Report }
+import ./protocol { Rejection }
+import ./staff { Staff }
+import ./state { Edition }
+
+pub type Outcome = running | failed | finished(Frozen<Report>)
+
+pub shared port Reports = Board { post, outcome_for }
+
+pub type Board { edition: Int = 0, outcome: Outcome = :running }
+
+pub fn Board.new() -> Board { Board {} }
+
+fn Board.post(edit self, edition: Int, take outcome: Outcome) {
+  @edition = edition
+  @outcome = outcome
+}
+
+fn Board.outcome_for(self, edition: Int) -> Outcome {
+  if edition == @edition { @outcome } else { :running }
+}
+
+// Runs until the server stops. A load cancels the audit of the edition that it replaces.
+pub fn run() {
+  var audited = 0
+  while state.wait_for_edition_after(audited) {
+    edition = state.current() else panic("there has been a load")
+    audited = edition.number
+    tasks.cancel_when(
+      () => audit_edition(edition),
+      () => { _ = state.wait_for_edition_after(edition.number) },
+    )
+  }
+}
+
+fn audit_edition(edition: Edition) {
+  number = edition.number
+  outcome = tasks.isolated(
+    () => cores.compute(() => Frozen.of(audit.report_on(edition.atlas)))
+  ) catch tasks.StopReport(stop) {
+    Log.line("the audit of edition {number} failed: {stop}")
+    return Reports.post(number, :failed)
+  }
+
+  report = outcome else return  // It was canceled.
+
+  Log.line("the audit of edition {number} reports {report.overlaps.size} overlaps")
+  Reports.post(number, :finished(report))
+}
+
+// Replies to AUDIT.
+pub fn send_report(edit connection: listener.Connection, _staff: Staff) {
+  number = state.current()?.number else fail Rejection.unloaded
+  match Reports.outcome_for(number) {
+    :running => connection.send("AUDIT {number} running 0\n")
+    :failed => connection.send("AUDIT {number} failed 0\n")
+    :finished(report) => {
+      extent = if report.is_complete { "complete" } else { "partial" }
+      connection.send("AUDIT {number} {extent} {report.overlaps.size}\n")
+      for some_overlaps in report.overlaps.chunks(256) {
+        connection.send(some_overlaps.map(found => line_for(found)).join(""))
+      }
+    }
+  }
+}
+
+fn line_for(found: Overlap) -> Text {
+  districts = "{found.first.label()} {found.second.label()}"
+  until = found.period.until.map(date => "{date}") else "-"
+  "OVERLAP {districts} {found.place.x} {found.place.y} {found.period.from} {until}\n"
+}
