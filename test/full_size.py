@@ -1,0 +1,208 @@
+#!/usr/bin/env python3
+"""Runs the built server on the largest loads that it allows, and prints how long things take.
+
+The test runner starts this in an empty folder, and sets PROGRAM and PORT.
+"""
+import math
+import os
+import random
+import socket
+import subprocess
+import time
+
+PORT = int(os.environ["PORT"])
+TOKEN = "a-token-made-up-for-tests"
+DATE = "2027-01-09"
+FAR = 1_000_000_000
+
+# A grid of 100,000 districts with 40 corners each, which covers most of the plane.
+COLUMNS, ROWS, STEPS, STEP = 400, 250, 10, 480_000
+SIDE = STEPS * STEP
+ORIGIN = -COLUMNS * SIDE // 2
+
+
+class Client:
+    def __init__(self):
+        self.socket = socket.create_connection(("127.0.0.1", PORT), timeout=120)
+        self.socket.setsockopt(socket.IPPROTO_TCP, socket.TCP_NODELAY, 1)
+        self.lines = self.socket.makefile(encoding="utf-8")
+
+    def send(self, text):
+        self.socket.sendall(text.encode())
+
+    def read(self):
+        line = self.lines.readline()
+        assert line, "the server closed the connection"
+        return line.rstrip("\n")
+
+    def ask(self, request):
+        self.send(request + "\n")
+        return self.read()
+
+
+def staff():
+    client = Client()
+    assert client.ask(f"AUTH {TOKEN}") == "OK"
+    return client
+
+
+def start():
+    command = [os.environ["PROGRAM"], "--listen", f"127.0.0.1:{PORT}"]
+    environment = {**os.environ, "TOKENS": f"clerk:{TOKEN}"}
+    server = subprocess.Popen(command, env=environment, stdout=subprocess.PIPE)
+    assert server.stdout.readline().startswith(b"listening")
+    return server
+
+
+def timed(label, work):
+    began = time.monotonic()
+    result = work()
+    print(f"{label}: {time.monotonic() - began:.2f} s", flush=True)
+    return result
+
+
+def boundary(kind, name, corners):
+    lines = [f"BOUNDARY {kind} {name} 2020-01-01 9999-12-31\n"]
+    for at in range(0, len(corners), 2000):
+        lines.append(f"{'MORE' if at else 'RING'} {' '.join(corners[at:at + 2000])}\n")
+    return "".join(lines)
+
+
+def name_of(column, row):
+    return f"{column:03}-{row:03}".ljust(100, "x")
+
+
+def grid():
+    """Each border zigzags, in the same way for the districts on its two sides."""
+    steps = range(STEPS)
+    outline = [(i, 0) for i in steps] + [(STEPS, i) for i in steps]
+    outline += [(STEPS - i, STEPS) for i in steps] + [(0, STEPS - i) for i in steps]
+    outline = [(x * STEP + y % 2 * 99_991, y * STEP + x % 2 * 77_773) for x, y in outline]
+    return "".join(
+        boundary(
+            "council",
+            name_of(column, row),
+            [f"{ORIGIN + column * SIDE + x} {ORIGIN + row * SIDE + y}" for x, y in outline],
+        )
+        for column in range(COLUMNS)
+        for row in range(ROWS)
+    )
+
+
+def query_in(cell):
+    column, row = divmod(cell % (COLUMNS * ROWS), ROWS)
+    x, y = (ORIGIN + index * SIDE + SIDE // 2 for index in (column, row))
+    return f"{x} {y} {DATE} 1000", f"certain:council/{name_of(column, row)}"
+
+
+def two_banks():
+    """Two districts of 2,000,000 corners, on the banks of a wandering river. One crosses it once."""
+    rng, y, river = random.Random(1), 0, []
+    for i in range(1_999_998):
+        y += rng.randint(-2000, 2100)
+        river.append(f"{i * 400} {y}")
+    north = river + ["799998800 900000000", "0 900000000"]
+    south = river + ["799998800 -900000000", "0 -900000000"]
+    highest = max(range(len(river)), key=lambda i: int(river[i].split()[1]))
+    x, y = map(int, river[highest].split())
+    south[highest] = f"{x} {y + 1}"
+    return boundary("school", "north", north) + boundary("school", "south", south)
+
+
+def finished_audit():
+    client = staff()
+    for _ in range(3000):
+        head = client.ask("AUDIT")
+        if "running" not in head:
+            return [head] + [client.read() for _ in range(int(head.split()[-1]))]
+        time.sleep(0.1)
+    raise AssertionError("the audit didn't finish")
+
+
+def run_bulk(count, edition):
+    client = Client()
+    assert client.ask("BULK") == f"READY {edition} 1024"
+    queries = [query_in(cell * 7919) for cell in range(1000)]
+    client.send(f"CREDIT {count}\n")
+    sent, answered, credit = 0, 0, 1024
+    while True:
+        if credit and sent < count:
+            batch = range(sent, min(sent + credit, count))
+            client.send("".join(f"POINT {queries[i % 1000][0]}\n" for i in batch))
+            sent, credit = batch.stop, 0
+            if sent == count:
+                client.send("END\n")
+        line = client.read()
+        if line.startswith("CREDIT"):
+            credit += int(line.split()[1])
+        elif line == f"DONE {count}":
+            assert answered == count
+            return
+        else:
+            assert line == f"ROW {answered + 1} {queries[answered % 1000][1]}", line
+            answered += 1
+
+
+def check_grid():
+    lines = grid()
+    assert timed("load the grid", lambda: staff().ask(f"LOAD\n{lines}COMMIT")) == "LOADED 1 100000"
+    assert timed("audit it", finished_audit) == ["AUDIT 1 complete 0"]
+    timed("500,000 bulk rows", lambda: run_bulk(500_000, 1))
+
+
+def check_widest_circle():
+    reply = timed("the widest circle", lambda: Client().ask(f"FIND 0 0 {DATE} {FAR}"))
+    named = set(reply.split()[2:])
+    for cell in range(COLUMNS * ROWS):
+        query, answer = query_in(cell)
+        distance = math.hypot(*map(int, query.split()[:2]))
+        if abs(distance - FAR) > SIDE:
+            assert (answer.replace("certain", "possible") in named) == (distance < FAR)
+
+
+def check_overtaking():
+    """A FIND that's sent once a slow list is under way is answered before most of that list."""
+    client = Client()
+    assert client.ask("BULK") == "READY 1 1024"
+    client.send("CREDIT 1024\n" + f"POINT 0 0 {DATE} 100000000\n" * 1024 + "END\n")
+    assert client.read().startswith("ROW 1 ")
+
+    query, answer = query_in(0)
+    client.send(f"FIND {query}\n")
+    rows = 1
+    while (line := client.read()) != f"FOUND 1 {answer}":
+        rows += line.startswith("ROW")
+        assert rows < 512, "the FIND waited behind the list"
+
+
+def check_banks():
+    lines = two_banks()
+    assert timed("load two banks", lambda: staff().ask(f"LOAD\n{lines}COMMIT")) == "LOADED 2 2"
+    head, found = timed("audit them", finished_audit)
+    assert head == "AUDIT 2 complete 1"
+    x, y = found.split()[3:5]
+    both = "FOUND 2 certain:school/north certain:school/south"
+    assert Client().ask(f"FIND {x} {y} {DATE} 0") == both
+
+
+def main():
+    server = start()
+    try:
+        check_grid()
+        check_widest_circle()
+        check_overtaking()
+        server.kill()
+        server.wait()
+        server = timed("restart", start)
+        query, answer = query_in(12345)
+        assert Client().ask(f"FIND {query}") == f"FOUND 1 {answer}"
+
+        check_banks()
+        server.terminate()
+        assert server.wait(20) == 0
+    finally:
+        server.kill()
+
+
+if __name__ == "__main__":
+    main()
