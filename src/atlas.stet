@@ -34,6 +34,8 @@ pub fn Atlas.areas_near(self, zone: Zone) -> List<Size> {
   @index.search(zone).map(entry => entry.position).sorted()
 }
 
+pub fn Atlas.count_near(self, zone: Zone) -> Size { @index.search(zone).size }
+
 pub data Query { circle: Circle, date: time.Date }
 pub data Match { district: District, presence: Presence }
 

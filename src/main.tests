@@ -146,6 +146,15 @@ test "a lookup names each kind of district, for its own date" {
   })
 }
 
+test "a circle over hundreds of districts names them all" {
+  with_server(() => {
+    expect load(List.filled_by(300, i => block("office {i.zero_pad(3)}", i * 100)).join(""))
+      == "LOADED 1 300"
+    everyone = List.filled_by(300, i => " possible:office/{i.zero_pad(3)}").join("")
+    expect send("client", "FIND 0 0 2027-01-09 30000\nSTATUS") == "FOUND 1{everyone}\nSTATUS 1 300"
+  })
+}
+
 test "a lookup with a bad argument is refused, and the connection stays open" {
   with_server(() => {
     for arguments in [

@@ -1,9 +1,7 @@
-// Runs a connection's bulk calls, one at a time. Their rows are worked out on other threads, which
-// leaves the serving thread free for single lookups.
-import cores
+// Runs a connection's bulk calls, one at a time.
 import server/listener
-import server/slots
 import ./bulk { Bulk }
+import ./lanes
 import ./protocol { BulkLine, Rejection }
 import ./state
 
@@ -50,20 +48,15 @@ pub fn Stream.has_work(self) -> Bool { @call is some(call) and call.progress.row
 pub fn Stream.send_batch(edit self, edit connection: listener.Connection) {
   edit call = @call else panic("a batch is only sent when there's work")
   connection.flush()  // Replies that are ready mustn't wait for the batch.
-  (count, text) = work_out_batch(call.progress) else fail listener.EndReason.aborted
+  (count, text) = lanes.run(:bulk, () => {
+    rows = call.progress.next_rows()
+    (rows.size, rows.join(""))
+  })
+
   call.progress.mark_sent(count)
   connection.send(text)
   if not call.progress.has_all_points { connection.send("CREDIT {count}\n") }
   @finish_if_done(edit connection)
-}
-
-// All bulk calls take turns on one thread fewer than there are cores. Returns none at a shutdown.
-fn work_out_batch(progress: Bulk) -> (Size, Text)? {
-  lanes = max(cores.count() - 1, 1)
-  try slots.run_when_free("bulk", () => lanes, forever, () => cores.compute(() => {
-    rows = progress.next_rows()
-    (rows.size, rows.join(""))
-  }))
 }
 
 fn Stream.finish_if_done(edit self, edit connection: listener.Connection) {

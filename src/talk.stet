@@ -3,20 +3,27 @@ import net
 import tasks
 import server/config
 import server/listener
+import ./atlas { Query }
 import ./auditor
+import ./lanes
 import ./loading
 import ./protocol { Command, Rejection }
 import ./staff { Staff }
-import ./state { database }
+import ./state { database, Edition }
 import ./stream { Stream }
 
 const max_line_size = 512
+const max_areas_for_quick_find = 256  // A circle that's near more is worked out on another thread.
+const memory_per_match = 512
 
 pub const options: listener.Options = listener.Options {
   request_read_timeout: 30s,
   shutdown_timeout: 4s,
   files_per_connection: 0,
   memory_per_connection: 512 << 10,  // a bulk call's input, its points and a batch of rows
+
+  // Bulk lists can keep the server busy for good, and a new caller mustn't wait for them to end.
+  queues_new_callers: false,
 }
 
 type Session { staff: Staff? = none, stream: Stream = Stream() }
@@ -62,10 +69,7 @@ fn Session.run(
   tokens: config.Tokens,
 ) {
   match command {
-    :find(query) => {
-      edition = state.current() else fail Rejection.unloaded
-      connection.send("FOUND {edition.number}{protocol.describe(edition.atlas.look_up(query))}\n")
-    }
+    :find(query) => answer_find(edit connection, query)
     :bulk(line) => @stream.handle(edit connection, line)
     :status => {
       saved = database.state()
@@ -78,6 +82,20 @@ fn Session.run(
     :load => loading.receive(edit connection, @staff else fail Rejection.denied)
     :audit => auditor.send_report(edit connection, @staff else fail Rejection.denied)
   }
+}
+
+fn answer_find(edit connection: listener.Connection, query: Query) {
+  edition = state.current() else fail Rejection.unloaded
+  nearby = edition.atlas.count_near(query.circle.zone())
+  if nearby <= max_areas_for_quick_find { return connection.send(found_line(edition, query)) }
+
+  connection.flush()
+  connection.reserve_memory(nearby * memory_per_match)
+  connection.send(lanes.run(:wide_circles, () => found_line(edition, query)))
+}
+
+fn found_line(edition: Edition, query: Query) -> Text {
+  "FOUND {edition.number}{protocol.describe(edition.atlas.look_up(query))}\n"
 }
 
 // The listener calls this whenever a connection ends, unless handle_connection returned normally.

@@ -4,8 +4,10 @@
 The test runner starts this in an empty folder, and sets PROGRAM and PORT.
 """
 import math
+import multiprocessing
 import os
 import random
+import select
 import socket
 import subprocess
 import time
@@ -175,6 +177,37 @@ def check_overtaking():
         assert rows < 512, "the FIND waited behind the list"
 
 
+def flood(stop):
+    """Keeps 32 bulk calls as busy as their credit allows."""
+    point = f"POINT {query_in(0)[0]}\n".encode()
+    clients = [Client() for _ in range(32)]
+    for client in clients:
+        assert client.ask("BULK") == "READY 1 1024"
+    for client in clients:
+        client.socket.sendall(b"CREDIT 1000000000\n" + point * 1024)
+    while not stop.is_set():
+        for ready in select.select([client.socket for client in clients], [], [], 1)[0]:
+            ready.sendall(point * ready.recv(1 << 20).count(b"ROW "))
+
+
+def check_new_callers_in_a_flood():
+    stop = multiprocessing.Event()
+    flooder = multiprocessing.Process(target=flood, args=(stop,), daemon=True)
+    flooder.start()
+    waits = []
+    for cell in range(200):
+        time.sleep(0.01)
+        query, answer = query_in(cell)
+        began = time.monotonic()
+        assert Client().ask(f"FIND {query}") == f"FOUND 1 {answer}"
+        waits.append(time.monotonic() - began)
+        assert waits[-1] < 2, "a new caller waited behind the bulk lists"
+    stop.set()
+    flooder.join()
+    assert flooder.exitcode == 0
+    print(f"a new caller's median wait in a flood: {sorted(waits)[100] * 1000:.1f} ms")
+
+
 def check_banks():
     lines = two_banks()
     assert timed("load two banks", lambda: staff().ask(f"LOAD\n{lines}COMMIT")) == "LOADED 2 2"
@@ -191,6 +224,7 @@ def main():
         check_grid()
         check_widest_circle()
         check_overtaking()
+        check_new_callers_in_a_flood()
         server.kill()
         server.wait()
         server = timed("restart", start)
