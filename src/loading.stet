@@ -2,8 +2,10 @@
 import cores
 import error
 import tasks
+import server/config
 import server/listener
 import ./atlas { Atlas }
+import ./boundaries { Boundary }
 import ./draft { Draft, Fault }
 import ./protocol { Rejection }
 import ./staff { Staff }
@@ -16,6 +18,8 @@ pub fn receive(edit connection: listener.Connection, staff: Staff) {
     return connection.send("ERR {fault.reason.name} {fault.place}\n")
   }
 
+  if not config.has_memory_for_growth(memory_to_publish(boundaries)) { fail Rejection.busy }
+
   // The index is built on another thread, while lookups go on with the old one.
   atlas = cores.compute(() => Frozen.of(Atlas.of(boundaries))) else fail Rejection.busy
   edition = state.publish(staff, boundaries, atlas) catch error.Error(failure) {
@@ -26,6 +30,11 @@ pub fn receive(edit connection: listener.Connection, staff: Staff) {
   Log.line("{staff.owner()} loaded edition {edition}, with {boundaries.size} boundaries")
   connection.send("LOADED {edition} {boundaries.size}\n")
   connection.flush()
+}
+
+// The most that indexing and saving were measured to take, in bytes.
+fn memory_to_publish(boundaries: [Boundary]) -> Int {
+  boundaries.sum(boundary => 1000 + 140 * boundary.rings.sum(ring => ring.size))
 }
 
 // It reads on past a fault, since a client that's still sending wouldn't see a reply.

@@ -3,6 +3,7 @@
 
 The test runner starts this in an empty folder, and sets PROGRAM and PORT.
 """
+import functools
 import math
 import multiprocessing
 import os
@@ -48,9 +49,9 @@ def staff():
     return client
 
 
-def start():
+def start(**settings):
     command = [os.environ["PROGRAM"], "--listen", f"127.0.0.1:{PORT}"]
-    environment = {**os.environ, "TOKENS": f"clerk:{TOKEN}"}
+    environment = {**os.environ, "TOKENS": f"clerk:{TOKEN}", **settings}
     server = subprocess.Popen(command, env=environment, stdout=subprocess.PIPE)
     assert server.stdout.readline().startswith(b"listening")
     return server
@@ -74,6 +75,7 @@ def name_of(column, row):
     return f"{column:03}-{row:03}".ljust(100, "x")
 
 
+@functools.cache
 def grid():
     """Each border zigzags, in the same way for the districts on its two sides."""
     steps = range(STEPS)
@@ -219,8 +221,13 @@ def check_banks():
 
 
 def main():
-    server = start()
+    server = start(STET_MEMORY="400M")
     try:
+        assert staff().ask(f"LOAD\n{grid()}COMMIT") == "ERR busy"
+        server.kill()
+        server.wait()
+
+        server = start()
         check_grid()
         check_widest_circle()
         check_overtaking()
