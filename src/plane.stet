@@ -1,4 +1,7 @@
 // Exact geometry on a plane of integer coordinates. x grows to the east, and y to the north.
+must not panic
+
+part proofs/circles
 
 // With this limit, the product of two differences fits in an Int, and its square in an i128.
 pub const max_coordinate = 1_000_000_000
@@ -33,7 +36,14 @@ pub spec fn encloses(edges: [Edge], point: Point) -> Bool {
 }
 
 // The edges of the closed line through these corners.
+pub spec fn ring_edges(corners: [Point]) -> [Edge] {
+  range_list(0, corners.size)
+    .map(i => Edge { from: corners[i], to: corners[(i + 1) % corners.size] })
+}
+
 pub fn edges_around(corners: [Point]) -> List<Edge> {
+  claim result == ring_edges(corners)
+
   List.filled_by(corners.size, i => Edge {
     from: corners[i],
     to: corners[if i + 1 < corners.size { i + 1 } else { 0 }],
@@ -141,4 +151,14 @@ pub fn Circle.touches(self, edge: Edge) -> Bool {
   along = (@center.x - edge.from.x) * dx + (@center.y - edge.from.y) * dy
   across = i128(edge.side_of(@center))
   0 < along < length_squared and across * across <= i128(@radius * @radius) * length_squared
+}
+
+// If a circle touches none of a ring's edges, all of it is on the same side of the ring.
+pub proof fn clear_circle_is_on_one_side(corners: [Point], circle: Circle, point: Point) {
+  require circle.holds(point)
+  require every edge in ring_edges(corners) { not circle.touches(edge) }
+
+  claim encloses(ring_edges(corners), point) == encloses(ring_edges(corners), circle.center)
+
+  if corners.size > 0 { changes_cancel(corners, circle, point, corners.size) }
 }
