@@ -1,7 +1,7 @@
 // A whole set of boundaries, indexed for lookups. It never changes once it's built.
 import time
 import ./boundaries { Boundary, District, Period }
-import ./plane { Bounded, Bounds, Circle, Zone }
+import ./plane { Bounded, Bounds, Circle, Point, Zone }
 import ./shape { Presence, Shape }
 import ./tree { Tree }
 
@@ -15,9 +15,20 @@ Entry is Bounded {
 }
 
 pub type Atlas { pub readonly areas: List<Area>, index: Tree<Entry> }
+  claim every entry in @index.items() { entry.position < @areas.size }
+  claim every position, area in @areas {
+    @index.items().has(Entry { position, extent: area.shape.bounds() })
+  }
 
 pub fn Atlas.of(boundaries: [Boundary]) -> Atlas {
   require boundaries.size > 0
+
+  claim result.areas.size == boundaries.size
+  claim every i, area in result.areas {
+    area.district == boundaries[i].district
+      and area.period == boundaries[i].period
+      and area.shape.rings == boundaries[i].rings
+  }
 
   areas = boundaries.map(boundary => Area {
     district: boundary.district,
@@ -31,6 +42,11 @@ pub fn Atlas.of(boundaries: [Boundary]) -> Atlas {
 
 // The positions of the areas whose bounds meet the zone, in rising order.
 pub fn Atlas.areas_near(self, zone: Zone) -> List<Size> {
+  claim every position in result { position < @areas.size }
+  claim every position, area in @areas {
+    if zone.meets(area.shape.bounds()) { result.has(position) }
+  }
+
   @index.search(zone).map(entry => entry.position).sorted()
 }
 
@@ -39,10 +55,44 @@ pub fn Atlas.count_near(self, zone: Zone) -> Size { @index.search(zone).size }
 pub data Query { circle: Circle, date: time.Date }
 pub data Match { district: District, presence: Presence }
 
+pub spec fn is_reported(area: Area, query: Query, matches: [Match]) -> Bool {
+  if area.period.has(query.date) and area.shape.answer_for(query.circle) is some(presence) {
+    matches.has(Match { district: area.district, presence })
+  } else {
+    true
+  }
+}
+
+pub spec fn explains(area: Area, query: Query, found: Match) -> Bool {
+  area.district == found.district
+    and area.period.has(query.date)
+    and area.shape.answer_for(query.circle) == found.presence
+}
+
 // The districts that the caller is in or may be in, in the order of the atlas's boundaries.
 pub fn Atlas.look_up(self, query: Query) -> List<Match> {
+  // The index changes nothing: these are the answers of the areas that are in force on the date.
+  claim every area in @areas { is_reported(area, query, result) }
+  claim every found in result {
+    any area in @areas { explains(area, query, found) }
+  }
+
+  prove every area in @areas {
+    if not query.circle.zone().meets(area.shape.bounds()) {
+      area.shape.answer_for(query.circle) is none
+    }
+  } by {
+    shape.distant_shape_has_no_answer(area.shape, query.circle)
+  }
+
   var matches = List<Match>()
-  for position in @areas_near(query.circle.zone()) {
+  positions = @areas_near(query.circle.zone())
+  for done, position in positions {
+    invariant every earlier in positions[..done] { is_reported(@areas[earlier], query, matches) }
+    invariant every found in matches {
+      any each in @areas { explains(each, query, found) }
+    }
+
     area = @areas[position]
     if area.period.has(query.date) and area.shape.presence(query.circle) is some(presence) {
       matches.push(Match { district: area.district, presence })
@@ -50,4 +100,33 @@ pub fn Atlas.look_up(self, query: Query) -> List<Match> {
   }
 
   matches
+}
+
+// Wherever in the circle the caller really is, they aren't misled.
+pub proof fn nobody_is_misled(atlas: Atlas, query: Query, place: Point) {
+  require query.circle.holds(place)
+
+  // Each district that they're in is named.
+  claim every area in atlas.areas {
+    if area.period.has(query.date) and area.shape.holds(place) {
+      any found in atlas.look_up(query) { found.district == area.district }
+    }
+  }
+
+  // They're in each district that's called certain.
+  claim every found in atlas.look_up(query) {
+    if found.presence is :certain {
+      any area in atlas.areas {
+        area.district == found.district and area.period.has(query.date) and area.shape.holds(place)
+      }
+    }
+  }
+
+  prove every area in atlas.areas {
+    if area.shape.answer_for(query.circle) != :possible {
+      area.shape.holds(place) == (area.shape.answer_for(query.circle) == :certain)
+    }
+  } by {
+    shape.answer_is_true_everywhere(area.shape, query.circle, place)
+  }
 }

@@ -40,31 +40,40 @@ pub fn Shape.contains(self, point: Point) -> Bool {
 
 pub type Presence = certain | possible
 
+// The answer for a circle, with no index involved. It's in doubt just when it touches a border.
+pub spec fn Shape.answer_for(self, circle: Circle) -> Presence? {
+  if circle.radius > 0 and (any edge in outline(@rings) { circle.touches(edge) }) {
+    return :possible
+  }
+
+  if @holds(circle.center) { :certain } else { none }
+}
+
+// Unless the answer is in doubt, it's true of wherever the caller really is.
+pub proof fn answer_is_true_everywhere(shape: Shape, circle: Circle, place: Point) {
+  require circle.holds(place), shape.answer_for(circle) != :possible
+
+  claim shape.holds(place) == (shape.answer_for(circle) == :certain)
+
+  if circle.radius > 0 {
+    clear_circle(shape.rings, circle, place)
+  } else {
+    prove place == circle.center
+  }
+}
+
+// This is what lets an index skip a shape.
+pub proof fn distant_shape_has_no_answer(shape: Shape, circle: Circle) {
+  claim if not circle.zone().meets(shape.bounds()) { shape.answer_for(circle) is none }
+
+  if not circle.zone().meets(shape.bounds()) {
+    outside_bounds(shape.rings, shape.bounds(), circle.center)
+  }
+}
+
 // Whether someone who is somewhere in the circle is in this shape, or none if they can't be.
 pub fn Shape.presence(self, circle: Circle) -> Presence? {
-  // The answer is in doubt just when there's a circle and it touches a border.
-  claim (result == :possible)
-    == (circle.radius > 0 and any edge in outline(@rings) { circle.touches(edge) })
-
-  // Wherever the caller really is, the answer doesn't mislead them.
-  claim every point: Point {
-    if circle.holds(point) and result != :possible { @holds(point) == (result == :certain) }
-  }
-
-  // The atlas's index relies on this.
-  claim if not circle.zone().meets(@bounds()) { result is none }
-
-  prove every point: Point {
-    if circle.holds(point) and (every edge in outline(@rings) { not circle.touches(edge) }) {
-      @holds(point) == @holds(circle.center)
-    }
-  } by {
-    clear_circle(@rings, circle, point)
-  }
-
-  prove if not circle.zone().meets(@bounds()) { not @holds(circle.center) } by {
-    outside_bounds(@rings, @bounds(), circle.center)
-  }
+  claim result == @answer_for(circle)
 
   // An exact position is never in doubt, even on a border.
   if circle.radius > 0 and @edges.has_any(circle.zone(), edge => circle.touches(edge)) {
