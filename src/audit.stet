@@ -29,6 +29,15 @@ pub fn report_on(atlas: Atlas, limit: Size = max_overlaps) -> Report {
 }
 
 fn overlap_of(first: Area, second: Area) -> Overlap? {
+  // There are no false alarms.
+  claim if result is some(found) {
+    found.first.kind == found.second.kind
+      and first.period.has(found.period.from)
+      and second.period.has(found.period.from)
+      and first.shape.holds(found.place)
+      and second.shape.holds(found.place)
+  }
+
   if first.district.kind != second.district.kind { return none }
 
   period = try first.period.shared_with(second.period)

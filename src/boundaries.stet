@@ -26,6 +26,12 @@ pub fn Period.has(self, date: time.Date) -> Bool {
 
 // The days that are in both, or none if there aren't any.
 pub fn Period.shared_with(self, other: Period) -> Period? {
+  claim every date: time.Date {
+    (result is some(both) and both.has(date)) == (@has(date) and other.has(date))
+  }
+
+  claim if result is some(both) { both.has(both.from) }
+
   from = if @from < other.from { other.from } else { @from }
   until = if @until is some(end) and other.has(end) { @until } else { other.until }
   if @has(from) and other.has(from) { Period { from, until } } else { none }

@@ -34,12 +34,18 @@ fn Wall.column_sum(self, first: Int, last: Int) -> i128 {
 // The sum of (step * i + start) / divisor, each rounded down, for i in 0..count. Once the whole
 // parts are taken out, the same points are counted with the axes swapped, as in Euclid's algorithm.
 fn floor_sum(count: Int, step: Int, start: Int, divisor: Int) -> i128 {
+  require count >= 0, divisor > 0
+
+  claim terminates
+  decreases divisor
+
   whole_parts =
     i128(count * (count - 1) / 2) * step.floor_div(divisor) + i128(count) * start.floor_div(divisor)
   small_step = step.floor_mod(divisor)
   reach = small_step * count + start.floor_mod(divisor)
   if reach < divisor { return whole_parts }
 
+  // allow(deep-input): the divisor at least halves with every second call.
   whole_parts + floor_sum(reach / divisor, divisor, reach % divisor, small_step)
 }
 
@@ -127,7 +133,7 @@ fn sweep(first: Shape, second: Shape) -> Point? {
 }
 
 pub fn shared_point(first: Shape, second: Shape) -> Point? {
-  claim if result is some(point) { first.contains(point) and second.contains(point) }
+  claim if result is some(point) { first.holds(point) and second.holds(point) }
 
   point = try sweep(first, second)
   if not (first.contains(point) and second.contains(point)) {

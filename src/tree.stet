@@ -28,6 +28,7 @@ fn Tree.of_sorted(items: [T]) -> Tree<T> {
   require items.size > 0
 
   claim result.items() == items
+  claim terminates
 
   if items.size <= max_leaf_size {
     var bounds = items[0].bounds()
@@ -40,6 +41,7 @@ fn Tree.of_sorted(items: [T]) -> Tree<T> {
     return Tree { bounds, content: :leaf(copy items) }
   }
 
+  // allow(deep-input): each level has half as many items.
   first = Tree.of_sorted(items[..items.size / 2])
   second = Tree.of_sorted(items[items.size / 2..])
   Tree { bounds: first.bounds.joined(second.bounds), content: :fork(first, second) }
