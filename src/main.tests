@@ -102,6 +102,15 @@ test "a load that's faulty, dropped or not saved changes nothing" {
   })
 }
 
+test "a server whose disk is full still starts, and answers lookups" {
+  with_server(() => {
+    expect load(two_councils()) == "LOADED 1 2"
+    set_disk_fault(:full)
+    start([])
+    expect send("client", "FIND 5 5 2027-01-09 0") == "FOUND 1 certain:council/west"
+  })
+}
+
 test "whatever fails, a load happens whole or not at all, and a confirmed one is kept" {
   with_server(() => {
     expect load(block("council all", 0)) == "LOADED 1 1"
