@@ -20,3 +20,18 @@
    no others.
 7. Only staff change the boundaries. A load takes effect whole or not at all, and one that was
    confirmed survives a crash.
+
+## Other rules
+- A reply lists councils, then schools, then offices, each in the order of their names' bytes.
+- A name is one word of up to 100 bytes, with no control characters. Names are compared exactly.
+- A load is refused if it has no boundaries, or gives one district two shapes on the same date.
+- A load isn't refused for overlaps. A lookup in one names both districts, even as certain.
+- Rings may go either way round, and may cross. A place that an even number of one district's rings
+  go around is outside it, and every ring counts as a border, even where two of them adjoin.
+- Of two loads at the same time, the one that's saved later stays.
+- Before the first load, FIND, BULK and AUDIT get `ERR unloaded`, and not an empty answer.
+- An audit gives one place for each pair of boundaries, with the dates that they share.
+- A connection has one bulk call at a time. CREDIT and CANCEL are ignored if none is open.
+- A FIND on a bulk call's own connection waits for the batch in hand, which is at most 256 rows.
+- A bulk call is ended after an hour, and a connection after a minute of silence. A list without its
+  DONE, as after a shutdown, is incomplete.

@@ -1,3 +1,125 @@
 # Which District Am I In
 
-A TCP server that tells people which council, school district and local office serve them.
+A TCP server that tells people which council, school district and local office serve them. Staff
+load dated boundaries, which it saves, indexes and audits for overlaps. Anyone can then ask about a
+point, a date and how uncertain the position is, singly or in bulk.
+
+## Running it
+
+    stet build
+    TOKENS=clerk:replace-this-with-a-secret tmp/main --listen 127.0.0.1:7400 --data data
+
+`TOKENS` lists the staff, as `name:token` pairs with commas between. There's no TLS, so staff
+should connect from the same machine or through a tunnel. To try it, in bash:
+
+    exec 3<> /dev/tcp/127.0.0.1/7400
+    cat >&3 <<END_OF_INPUT
+    AUTH replace-this-with-a-secret
+    LOAD
+    BOUNDARY council west 2020-01-01 -
+    RING 0 0 100 0 100 100 0 100
+    BOUNDARY council east 2020-01-01 -
+    RING 100 0 200 0 200 100 100 100
+    COMMIT
+    FIND 100 50 2027-01-09 0
+    FIND 95 50 2027-01-09 10
+    BULK
+    CREDIT 10
+    POINT 50 50 2027-01-09 5
+    POINT 50 50 2019-01-09 5
+    END
+    END_OF_INPUT
+    head -n 8 <&3
+
+That prints:
+
+    OK
+    LOADED 1 2
+    FOUND 1 certain:council/east
+    FOUND 1 possible:council/east possible:council/west
+    READY 1 1024
+    ROW 1 certain:council/west
+    ROW 2
+    DONE 2
+
+## The protocol
+
+Each message is a line of UTF-8 words, of up to 256 bytes. Coordinates are integers within
+±1,000,000,000 on a flat map, in whatever unit the boundaries use. A radius is from 0 to
+1,000,000,000 of that unit, and a date is `yyyy-mm-dd`. Each load makes a new *edition*.
+
+| Send | Reply |
+|-|-|
+| `FIND x y date radius` | `FOUND edition`, and `certain:kind/name` or `possible:kind/name` for each district |
+| `STATUS` | `STATUS edition boundaries` |
+| `BULK` | `READY edition 1024`, which opens a bulk call |
+| `AUTH token` | `OK` |
+| `LOAD` … `COMMIT` (staff) | `LOADED edition boundaries`, once they're on disk |
+| `AUDIT` (staff) | `AUDIT edition state n`, and n lines of `OVERLAP kind/name kind/name x y from until` |
+
+A district is possible if the circle touches its border, and certain if the circle is wholly inside
+it. With a radius of 0, a point on a border belongs to the district on its east, or on a level
+border to the one on its north.
+
+**Bulk calls** have credit in both directions, and keep the edition that READY names.
+
+| Send | To |
+|-|-|
+| `POINT x y date radius` | Add a point. You may send 1024, and n more for each `CREDIT n` from the server |
+| `CREDIT n` | Allow n more rows. Each is `ROW number` and the districts, or `ROW number ERR bad` |
+| `END` | End the list. `DONE rows` follows the last row |
+| `CANCEL` | Drop the rest. The reply is `CANCELED rows`, unless DONE was already sent |
+
+A FIND may be sent during a bulk call. It's answered from the latest edition, ahead of the points
+that are waiting.
+
+**A load** replaces all of the boundaries. Its lines may have 64 KB, and only COMMIT gets a reply.
+
+| Line | Meaning |
+|-|-|
+| `BOUNDARY kind name from until` | A district's shape from one date to the day before another, or `-` for no end. The kind is `council`, `school` or `office` |
+| `RING x y x y x y …` | A closed line of that shape. One inside another is a hole, and any other is an island |
+| `MORE x y …` | More corners for the latest ring |
+
+**An audit** starts by itself after each load and restart. Its state is `running`, `complete`,
+`partial` (there are over 10,000 overlaps) or `failed`.
+
+**Errors** are `ERR word`, and src/protocol.stet explains each word. A faulty load's error also has
+the line's number, counting from the one after LOAD, or the district. Outside a load, the server
+closes the connection after `unknown`, `denied`, `order`, `overrun`, `expired` and `too_long`.
+
+## What's proved
+
+- If you're in a district on your date, wherever in your circle you really are, it's named. If a
+  district is called certain, you're in it. That covers a lookup from the boundaries' rings through
+  both indexes to the list of districts, and its geometry can't overflow.
+- Where two districts share a border, a point within the two together is in exactly one. An extra
+  corner partway along an edge changes nothing.
+- A bulk call's record never changes its edition, counts more rows than it was given credit for or
+  holds over 1024 points. Each batch of rows answers the oldest waiting points, from that edition.
+
+"Inside" means that a ray crosses an odd number of edges. That the ray test matches ordinary
+geometry is tested against a separate model. So is that a circle *only* touches edges that it
+really reaches, which is what keeps a certain answer from being called possible.
+
+That both districts hold an overlap's point is checked each time that one is reported. That an audit
+misses none is only tested, against trying every point. Parsing and wording the lines, sending the
+rows and credit, single lookups going first, sign-in and surviving crashes are only tested too.
+
+## Size and speed
+
+A load may have 100,000 boundaries and 4,000,000 corners. At that size, on four cores, it takes
+about 3 s, and pauses lookups for about 60 ms while it's saved. Allow 2 GB of memory. Bulk lists run
+at over a million rows a second. A FIND takes 0.1 ms when the server is idle, 1 ms beside 32 bulk
+lists at full speed, and 7 ms beside 200.
+
+An audit of that size usually takes a second or two. Its time grows with the corners multiplied by
+the edges that one east-west line crosses, so a jagged east-west border of 2,000,000 corners took
+36 s. Lookups go on meanwhile, and the next load cancels it.
+
+## The code
+
+In src/, `plane`, `tree`, `shape` and `atlas` are the geometry and the index, and `overlap` and
+`audit` find overlaps. `protocol`, `draft` and `bulk` have the protocol's rules, and never wait.
+`talk` runs a connection, with `loading`, `stream`, `lanes` and `staff`. `state` is what's saved,
+and `auditor` is the background work.
