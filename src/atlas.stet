@@ -89,9 +89,6 @@ pub fn Atlas.look_up(self, query: Query) -> List<Match> {
   positions = @areas_near(query.circle.zone())
   for done, position in positions {
     invariant every earlier in positions[..done] { is_reported(@areas[earlier], query, matches) }
-    invariant every found in matches {
-      any each in @areas { explains(each, query, found) }
-    }
 
     area = @areas[position]
     if area.period.has(query.date) and area.shape.presence(query.circle) is some(presence) {

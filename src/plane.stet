@@ -76,7 +76,6 @@ proof fn direction_changes_nothing(edges: [Edge], point: Point) {
   claim edges.map(edge => backward(edge)).reversed().count(edge => edge.is_east_of(point))
     == edges.count(edge => edge.is_east_of(point))
 
-  prove every edge in edges { backward(edge).is_east_of(point) == edge.is_east_of(point) }
   prove edges.map(edge => backward(edge)).count(edge => edge.is_east_of(point))
     == edges.count(edge => edge.is_east_of(point))
 }

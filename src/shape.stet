@@ -28,11 +28,6 @@ pub fn Shape.contains(self, point: Point) -> Bool {
   claim result == @holds(point)
 
   ray = Zone { bounds: Bounds { ..point.bounds(), east: plane.max_coordinate } }
-  prove every edge in @edges.items() {
-    if edge.is_east_of(point) { ray.meets(edge.bounds()) }
-  } by {
-    east_edge_meets_ray(edge, point)
-  }
 
   proof search_keeps_crossings(@edges.items(), ray, point)
   @edges.search(ray).count(edge => edge.is_east_of(point)) % 2 == 1

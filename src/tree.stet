@@ -32,11 +32,7 @@ fn Tree.of_sorted(items: [T]) -> Tree<T> {
 
   if items.size <= max_leaf_size {
     var bounds = items[0].bounds()
-    for at, item in items {
-      invariant every earlier in items[..at] { bounds.covers(earlier.bounds()) }
-
-      bounds = bounds.joined(item.bounds())
-    }
+    for item in items { bounds = bounds.joined(item.bounds()) }
 
     return Tree { bounds, content: :leaf(copy items) }
   }

@@ -41,8 +41,9 @@ proof fn first_leg(edge: Edge, circle: Circle, point: Point) {
   if edge.is_east_of(turn) != edge.is_east_of(center) {
     spec part = (center.y - edge.from.y).abs()
     spec whole = (edge.to.y - edge.from.y).abs()
+
+    // That's where the edge meets the center's row.
     prove offset_y(edge, center, part, whole) == 0
-    prove offset_x(edge, center, part, whole).abs() <= whole * (point.x - center.x).abs()
     touches_if_nearer(edge, circle, point, part, whole)
   }
 }
@@ -60,9 +61,9 @@ proof fn second_leg(edge: Edge, circle: Circle, point: Point) {
     meets_column(edge, turn, point)
     spec part = (point.x - edge.from.x).abs()
     spec whole = (edge.to.x - edge.from.x).abs()
+
+    // That's where the edge meets the point's column.
     prove offset_x(edge, center, part, whole).abs() == whole * (point.x - center.x).abs()
-    prove offset_y(edge, center, part, whole).abs() == edge.side_of(turn).abs()
-    prove edge.side_of(turn).abs() <= whole * (point.y - center.y).abs()
     touches_if_nearer(edge, circle, point, part, whole)
   }
 }
@@ -139,11 +140,8 @@ proof fn touches_if_nearer(edge: Edge, circle: Circle, point: Point, part: Int, 
   spec gap_y = gap(edge.from.y - center.y, edge.to.y - center.y)
   gap_is_least(edge.from.x - center.x, edge.to.x - center.x, part, whole)
   gap_is_least(edge.from.y - center.y, edge.to.y - center.y, part, whole)
-  prove gap_x <= (point.x - center.x).abs()
-  prove gap_y <= (point.y - center.y).abs()
   squares_keep_order(gap_x, point.x - center.x)
   squares_keep_order(gap_y, point.y - center.y)
-  prove circle.zone().meets(edge.bounds())
 }
 
 // How far 0 is from the numbers between a and b.
@@ -185,12 +183,4 @@ proof fn start_is_nearest(x: Int, y: Int, dx: Int, dy: Int, radius: Int, part: I
   require part >= 0, whole > 0, x * dx + y * dy >= 0, distance <= square(whole) * square(radius)
 
   claim square(x) + square(y) <= square(radius)
-
-  prove distance
-    == square(whole) * (square(x) + square(y))
-      + 2 * part * whole * (x * dx + y * dy)
-      + square(part * dx)
-      + square(part * dy)
-  prove 2 * part * whole * (x * dx + y * dy) >= 0
-  prove square(whole) * (square(x) + square(y)) <= square(whole) * square(radius)
 }

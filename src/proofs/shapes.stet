@@ -22,7 +22,6 @@ proof fn clear_circle(rings: [Ring], circle: Circle, point: Point) {
   claim encloses(outline(rings), point) == encloses(outline(rings), circle.center)
 
   if rings.last() is some(ring) {
-    prove outline(rings) == outline(rings[..rings.size - 1]) + ring_edges(ring)
     clear_circle(rings[..rings.size - 1], circle, point)
     plane.clear_circle_is_on_one_side(ring, circle, point)
   }
@@ -60,6 +59,5 @@ proof fn crossings_from_the_west(ring: [Point], point: Point, done: Int) {
     crossings_from_the_west(ring, point, done - 1)
     spec edge = ring_edges(ring)[done - 1]
     prove edge.is_east_of(point) == ((edge.from.y > point.y) != (edge.to.y > point.y))
-    prove ring_edges(ring)[..done] == ring_edges(ring)[..done - 1] + [edge]
   }
 }
