@@ -32,6 +32,7 @@
 - Before the first load, FIND, BULK and AUDIT get `ERR unloaded`, and not an empty answer.
 - An audit gives one place for each pair of boundaries, with the dates that they share.
 - A connection has one bulk call at a time. CREDIT and CANCEL are ignored if none is open.
-- A FIND on a bulk call's own connection waits for the batch in hand, which is at most 256 rows.
+- A FIND on a bulk call's own connection waits for the batch in hand, of at most 256 rows, which
+  takes its turn among other connections' batches.
 - A bulk call is ended after an hour, and a connection after a minute of silence. A list without its
   DONE, as after a shutdown, is incomplete.

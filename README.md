@@ -95,12 +95,13 @@ closes the connection after `unknown`, `denied`, `order`, `overrun`, `expired` a
   both indexes to the list of districts, and its geometry can't overflow.
 - Where two districts share a border, a point within the two together is in exactly one. An extra
   corner partway along an edge changes nothing.
-- A bulk call's record never changes its edition, counts more rows than it was given credit for or
-  holds over 1024 points. Each batch of rows answers the oldest waiting points, from that edition.
+- A bulk call keeps one edition, and holds at most 1024 points. Each batch of rows answers the
+  oldest waiting points, in order and from that edition, and is within the credit that's left.
 
 "Inside" means that a ray crosses an odd number of edges. That the ray test matches ordinary
 geometry is tested against a separate model. So is that a circle *only* touches edges that it
-really reaches, which is what keeps a certain answer from being called possible.
+really reaches, which is what keeps a certain answer from being called possible, and so is
+which days a boundary's two dates cover.
 
 That both districts hold an overlap's point is checked each time that one is reported. That an audit
 misses none is only tested, against trying every point. Parsing and wording the lines, sending the
