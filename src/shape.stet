@@ -19,7 +19,7 @@ pub fn Shape.of(rings: Rings) -> Shape {
   Shape { rings: proof_only(rings), edges: Tree.of(rings.flat_map(ring => edges_around(ring))) }
 }
 
-pub fn Shape.bounds(self) -> Bounds { @edges.bounds }
+pub fn Shape.bounds(self) -> Bounds { @edges.bounds() }
 
 // The edges whose bounds meet the zone.
 pub fn Shape.edges_near(self, zone: Zone) -> List<Edge> { @edges.search(zone) }

@@ -3,16 +3,37 @@ import ./plane { Bounded, Bounds, Zone }
 
 const max_leaf_size = 8
 
-type Content<T: Bounded + Copy + Owned> = leaf(List<T>) | fork(Tree<T>, Tree<T>)
+type Content<T: Bounded + Copy + Owned> = leaf(List<T>) | fork(Node<T>, Node<T>)
+type Node<T: Bounded + Copy + Owned> { bounds: Bounds, content: Content<T> }
 
-pub type Tree<T: Bounded + Copy + Owned> { pub readonly bounds: Bounds, content: Content<T> }
-  claim every item in @items() { @bounds.covers(item.bounds()) }
+// The claim is here and not on Node, since a proof can't follow a table's rows if they hold a
+// recursive type that has a recursive claim.
+pub type Tree<T: Bounded + Copy + Owned> { root: Node<T> }
+  claim @root.is_nested()
 
-pub spec fn Tree.items(self) -> [T] {
+pub spec fn Tree.items(self) -> [T] { @root.items() }
+
+spec fn Node.items(self) -> [T] {
   match @content {
     :leaf(items) => items
     :fork(first, second) => first.items() + second.items()
   }
+}
+
+// Each rectangle, from this one down, covers all of the items below it.
+spec fn Node.is_nested(self) -> Bool {
+  (every item in @items() { @bounds.covers(item.bounds()) })
+    and if @content is :fork(first, second) {
+      first.is_nested() and second.is_nested()
+    } else {
+      true
+    }
+}
+
+pub fn Tree.bounds(self) -> Bounds {
+  claim every item in @items() { result.covers(item.bounds()) }
+
+  @root.bounds
 }
 
 pub fn Tree.of(take items: List<T>) -> Tree<T> {
@@ -21,26 +42,26 @@ pub fn Tree.of(take items: List<T>) -> Tree<T> {
   claim is_permutation(result.items(), old items)
 
   items.sort_by_int(item => z_order(item.bounds()))
-  Tree.of_sorted(items)
+  Tree { root: Node.of_sorted(items) }
 }
 
-fn Tree.of_sorted(items: [T]) -> Tree<T> {
+fn Node.of_sorted(items: [T]) -> Node<T> {
   require items.size > 0
 
-  claim result.items() == items
+  claim result.items() == items and result.is_nested()
   claim terminates
 
   if items.size <= max_leaf_size {
     var bounds = items[0].bounds()
     for item in items { bounds = bounds.joined(item.bounds()) }
 
-    return Tree { bounds, content: :leaf(copy items) }
+    return Node { bounds, content: :leaf(copy items) }
   }
 
   // allow(deep-input): each level has half as many items.
-  first = Tree.of_sorted(items[..items.size / 2])
-  second = Tree.of_sorted(items[items.size / 2..])
-  Tree { bounds: first.bounds.joined(second.bounds), content: :fork(first, second) }
+  first = Node.of_sorted(items[..items.size / 2])
+  second = Node.of_sorted(items[items.size / 2..])
+  Node { bounds: first.bounds.joined(second.bounds), content: :fork(first, second) }
 }
 
 // Interleaves the bits of the middle's x and y, so that sorting brings neighbors together. The
@@ -59,11 +80,13 @@ pub fn Tree.search(self, zone: Zone) -> List<T> {
   claim result == @items().filter(item => zone.meets(item.bounds()))
 
   var found = List<T>()
-  @search_into(zone, edit found)
+  @root.search_into(zone, edit found)
   found
 }
 
-fn Tree.search_into(self, zone: Zone, edit found: List<T>) {
+fn Node.search_into(self, zone: Zone, edit found: List<T>) {
+  proved require @is_nested()
+
   claim found == old found + @items().filter(item => zone.meets(item.bounds()))
 
   if not zone.meets(@bounds) { return }
@@ -81,6 +104,14 @@ fn Tree.search_into(self, zone: Zone, edit found: List<T>) {
 
 // Whether any item that `search` would find passes the test. It stops at the first.
 pub fn Tree.has_any(self, zone: Zone, test: pure fn(T) -> Bool) -> Bool {
+  claim result == any item in @items() { zone.meets(item.bounds()) and test(item) }
+
+  @root.has_any(zone, test)
+}
+
+fn Node.has_any(self, zone: Zone, test: pure fn(T) -> Bool) -> Bool {
+  proved require @is_nested()
+
   claim result == any item in @items() { zone.meets(item.bounds()) and test(item) }
 
   if not zone.meets(@bounds) { return false }
