@@ -20,15 +20,19 @@ pub type Atlas { pub readonly areas: List<Area>, index: Tree<Entry> }
     @index.items().has(Entry { position, extent: area.shape.bounds() })
   }
 
-pub fn Atlas.of(boundaries: [Boundary]) -> Atlas {
-  require boundaries.size > 0
-
-  claim result.areas.size == boundaries.size
-  claim every i, area in result.areas {
+// It has just these boundaries, in this order, each with all of its rings.
+pub spec fn Atlas.is_index_of(self, boundaries: [Boundary]) -> Bool {
+  @areas.size == boundaries.size and every i, area in @areas {
     area.district == boundaries[i].district
       and area.period == boundaries[i].period
       and area.shape.rings == boundaries[i].rings
   }
+}
+
+pub fn Atlas.of(boundaries: [Boundary]) -> Atlas {
+  require boundaries.size > 0
+
+  claim result.is_index_of(boundaries)
 
   areas = boundaries.map(boundary => Area {
     district: boundary.district,

@@ -20,8 +20,7 @@ pub fn receive(edit connection: listener.Connection, staff: Staff) {
 
   if not config.has_memory_for_growth(memory_to_publish(boundaries)) { fail Rejection.busy }
 
-  // The index is built on another thread, while lookups go on with the old one.
-  atlas = cores.compute(() => Frozen.of(Atlas.of(boundaries))) else fail Rejection.busy
+  atlas = build_index(boundaries)
   edition = state.publish(staff, boundaries, atlas) catch error.Error(failure) {
     Log.line("can't save a load: {failure}")
     fail if failure.had_no_effect() { Rejection.unsaved } else { Rejection.unsure }
@@ -30,6 +29,13 @@ pub fn receive(edit connection: listener.Connection, staff: Staff) {
   Log.line("{staff.owner()} loaded edition {edition}, with {boundaries.size} boundaries")
   connection.send("LOADED {edition} {boundaries.size}\n")
   connection.flush()
+}
+
+// It's built on another thread, while lookups go on with the old one.
+fn build_index(boundaries: [Boundary]) -> Frozen<Atlas> {
+  claim if succeeds { result.is_index_of(boundaries) }
+
+  cores.compute(() => Frozen.of(Atlas.of(boundaries))) else fail Rejection.busy
 }
 
 // The most that indexing and saving were measured to take, in bytes.

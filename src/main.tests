@@ -1,7 +1,7 @@
 // These tests run the real main on a simulated network, disk and clock.
 import tasks
 import server/scenarios {
-  checkpoint, close, power_loss, send_sigterm, set_disk_fault, start, wait, write_bytes,
+  checkpoint, close, kill, power_loss, send_sigterm, set_disk_fault, start, wait, write_bytes,
 }
 
 with scenarios
@@ -82,6 +82,48 @@ test "a load replaces every boundary, and survives a power failure" {
     start([])
     expect send("after", "STATUS") == "STATUS 2 1"
     expect send("after", "FIND 5 5 2027-01-09 0") == "FOUND 2 certain:school/one"
+  })
+}
+
+test "holes, islands, added corners and dates all survive a restart" {
+  with_server(() => {
+    shire = """
+      BOUNDARY council shire 2020-01-01 2030-01-01
+      RING 0 0 90 0 90 90
+      MORE 0 90
+      RING 30 30 60 30 60 60 30 60
+      RING 40 40 50 40 50 50 40 50
+      RING 200 0 209 0 209 9 200 9
+
+      """
+    expect load(shire + block("office far", 900)) == "LOADED 1 2"
+
+    stop = each(0..3)
+    if stop == 1 { kill() }
+    if stop == 2 { power_loss() }
+    start([])
+    for (query, districts) in [
+      ("5 80 2027-01-09", " certain:council/shire"),   // It takes the corner from MORE.
+      ("35 35 2027-01-09", ""),                        // the hole
+      ("45 45 2027-01-09", " certain:council/shire"),  // the island in the hole
+      ("205 5 2027-01-09", " certain:council/shire"),  // the island offshore
+      ("5 80 2019-12-31", ""),
+      ("5 80 2030-01-01", ""),
+      ("905 5 2030-01-01", " certain:office/far"),
+    ] {
+      expect send("after", "FIND {query} 0") == "FOUND 1{districts}"
+    }
+
+    expect load(two_councils(), "after") == "LOADED 2 2"
+  })
+}
+
+test "a load whose sync fails isn't confirmed, and the old boundaries are still served" {
+  with_server(() => {
+    expect load(block("school one", 0)) == "LOADED 1 1"
+    set_disk_fault(:error)
+    expect load(two_councils()) == "ERR unsure"
+    expect send("client", "FIND 5 5 2027-01-09 0") == "FOUND 1 certain:school/one"
   })
 }
 

@@ -21,32 +21,83 @@ pub State is store.Tables
 
 pub const database = saved_state.Database<State>.new()
 
+spec fn State.saved_boundaries(self) -> [Boundary] { @boundaries.entries().map(entry => entry.1) }
+
+// The only index is the latest edition's, and it's of just what's saved. So a restart, which builds
+// it again, changes no answer.
+spec fn State.serves_what_is_saved(self) -> Bool {
+  every number: Int {
+    if @atlases.row(number) is some(atlas) {
+      number == @edition and atlas.is_index_of(@saved_boundaries())
+    }
+  }
+}
+
+// The server starts with no index, whatever it had saved.
+pub proof fn starts_out_valid(edition: Int, boundaries: store.Table<Int, Boundary>) {
+  claim State { edition, boundaries }.serves_what_is_saved()
+}
+
 pub State is saved_state.Stored {
   fn rules(before: State, after: State, edit tx: saved_state.Tx) {
-    tx.guard_rule("an edition's number is never used again", after.edition >= before.edition)
+    is_in_order =
+      tx.keeps_rule("an edition's number is never used again", after.edition >= before.edition)
+    proved require is_in_order
+
+    if not tx.skips_proof {
+      proved require if before.serves_what_is_saved() { after.serves_what_is_saved() }
+
+      // A new edition comes with its index.
+      proved require if after.edition != before.edition {
+        after.atlases.row(after.edition) is not none
+      }
+
+      // An edition's number always stands for the same boundaries.
+      proved require if after.edition == before.edition {
+        after.saved_boundaries() == before.saved_boundaries()
+      }
+    }
   }
 }
 
 // Replaces every boundary, and returns the new edition's number once it's on disk.
 pub fn publish(_staff: Staff, boundaries: [Boundary], atlas: Frozen<Atlas>) -> Int {
-  database.change(rules.no_caller(), (state, _) => {
-    state.boundaries.clear()
-    for position, boundary in boundaries { state.boundaries.insert(position, boundary) }
+  proved require atlas.is_index_of(boundaries)
 
-    state.edition += 1
-    state.atlases.clear()
-    state.atlases.insert(state.edition, atlas)
-    state.edition
-  })
+  claim if succeeds { State.begin_edition(_, boundaries, _) returned result }
+
+  database.change(rules.no_caller(), (state, _) => state.begin_edition(boundaries, atlas))
+}
+
+fn State.begin_edition(edit self, boundaries: [Boundary], atlas: Frozen<Atlas>) -> Int {
+  proved require atlas.is_index_of(boundaries)
+
+  claim @saved_boundaries() == boundaries
+  claim result == @edition and @edition == old @edition + 1
+
+  @boundaries.clear()
+  for position, boundary in boundaries {
+    invariant @boundaries.entries().size == position
+    invariant every i in 0..position { @boundaries.entries()[i] == (i, boundaries[i]) }
+
+    @boundaries.insert(position, boundary)
+  }
+
+  @edition += 1
+  @atlases.clear()
+  @atlases.insert(@edition, atlas)
+  @edition
 }
 
 // Rebuilds the index of the saved boundaries. Call it once, before serving.
 pub fn restore() {
-  boundaries = database.state().boundaries.all().values()
-  if boundaries.is_empty() { return }
+  database.change(rules.no_caller(), (state, _) => state.rebuild_index())
+}
 
-  atlas = Frozen.of(Atlas.of(boundaries))
-  database.change(rules.no_caller(), (state, _) => state.atlases.insert(state.edition, atlas))
+fn State.rebuild_index(edit self) {
+  boundaries = @boundaries.all().values()
+  if boundaries.is_empty() { return }
+  @atlases.insert(@edition, Frozen.of(Atlas.of(boundaries)))
 }
 
 // Whoever holds an Edition keeps its boundaries, whatever is loaded later.
