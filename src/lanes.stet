@@ -7,10 +7,13 @@ import server/slots
 // Each has its own line, so a single lookup is never queued behind bulk lists.
 pub type Lane = bulk | wide_circles
 
-// Waits for its turn, and runs `work` on another thread. A lane uses all but one of the cores.
+// How many lookups a lane runs at once: all but one of the cores.
+pub fn width() -> Int { max(cores.count() - 1, 1) }
+
+// Waits for its turn, and runs `work` on another thread.
 pub fn run<R: Copy + Owned>(lane: Lane, work: pure fn() -> R) -> R {
-  width = max(cores.count() - 1, 1)
-  outcome = slots.run_when_free(lane.name, () => width, forever, () => {
+  turns = width()
+  outcome = slots.run_when_free(lane.name, () => turns, forever, () => {
     // Everything else that's ready goes first. The turn is held meanwhile, or each busy connection
     // would get some work done between one single lookup and the next.
     _ = tasks.sleep(0s)

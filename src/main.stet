@@ -30,15 +30,17 @@ fn serve(address: net.Address, tokens: config.Tokens) {
   if not has_listened { tasks.quit(1) }
 }
 
-// The exit code is 2 for a bad setting, 3 if the data is in use, 4 if it's damaged, and 1 for any
-// other failure.
-fn main() {
-  system.private_file_modes()  // so that this machine's other users can't read what it saves
-  options = cli.read<Options>("districts")
-  tokens = config.tokens_from_env("TOKENS")
+fn run(options: Options, tokens: config.Tokens) {
   folder: Path = options.data?.path() else "data"
   with saved_state.Store = database.open_in(folder), Reports = auditor.Board() {
     state.restore()
     database.upkeep().run(() => serve(options.listen, tokens))
   }
+}
+
+// The exit code is 2 for a bad setting, 3 if the data is in use, 4 if it's damaged, and 1 for any
+// other failure.
+fn main() {
+  system.private_file_modes()  // so that this machine's other users can't read what it saves
+  run(cli.read<Options>("districts"), config.tokens_from_env("TOKENS"))
 }

@@ -3,18 +3,25 @@ import tasks
 import server/scenarios {
   checkpoint, close, kill, power_loss, send_sigterm, set_disk_fault, start, wait, write_bytes,
 }
+import server/slots
+import ./lanes { Lane }
 
 with scenarios
 
 const token = "a-token-made-up-for-tests"
 
-fn with_server(scenario: fn()) {
-  scenarios.run(main, settings: ["--listen", "127.0.0.1:8090", "TOKENS=clerk:{token}"], scenario)
-}
+const server_settings: [Str] = ["--listen", "127.0.0.1:8090", "TOKENS=clerk:{token}"]
+
+fn with_server(scenario: fn()) { scenarios.run(main, settings: server_settings, scenario) }
 
 // Sends lines on the named connection, which stays open, and returns the lines that come back.
 fn send(connection: Str, lines: Str) -> Text {
   write_bytes(connection, "{lines}\n", 5s).bytes().utf8_lossy().trim_end()
+}
+
+// Returns the lines that have come on the named connection since it was last used.
+fn listen(connection: Str) -> Text {
+  write_bytes(connection, "", 5s).bytes().utf8_lossy().trim_end()
 }
 
 // Sends lines on a new connection, and expects the server to reply and then close it.
@@ -197,12 +204,19 @@ test "a lookup names each kind of district, for its own date" {
   })
 }
 
+fn row_of_offices(count: Size) -> Text {
+  List.filled_by(count, i => block("office {i.zero_pad(3)}", i * 100)).join("")
+}
+
+fn all_possible(count: Size) -> Text {
+  List.filled_by(count, i => " possible:office/{i.zero_pad(3)}").join("")
+}
+
 test "a circle over hundreds of districts names them all" {
   with_server(() => {
-    expect load(List.filled_by(300, i => block("office {i.zero_pad(3)}", i * 100)).join(""))
-      == "LOADED 1 300"
-    everyone = List.filled_by(300, i => " possible:office/{i.zero_pad(3)}").join("")
-    expect send("client", "FIND 0 0 2027-01-09 30000\nSTATUS") == "FOUND 1{everyone}\nSTATUS 1 300"
+    expect load(row_of_offices(300)) == "LOADED 1 300"
+    expect send("client", "FIND 0 0 2027-01-09 30000\nSTATUS")
+      == "FOUND 1{all_possible(300)}\nSTATUS 1 300"
   })
 }
 
@@ -250,6 +264,56 @@ test "a single lookup overtakes a bulk list, on its own connection too" {
     expect replies[..2] == ["READY 1 1024", "FOUND 1 certain:council/east"]
     expect replies[2..].filter(line => not line.starts_with("CREDIT")).join("\n")
       == "{List.filled_by(1024, i => "ROW {i + 1} certain:council/west\n").join("")}DONE 1024"
+  })
+}
+
+// Work takes no time in a scene, so this stands in for slow lookups. They take every turn in the
+// lane for the server's first 30 seconds.
+fn with_full_lane(lane: Lane, scenario: fn()) {
+  scenarios.run(() => serve_beside_slow_lookups(lane), settings: server_settings, scenario)
+}
+
+// It can't call `main`, which would get lanes of its own.
+fn serve_beside_slow_lookups(lane: Lane) -> u8 {
+  tasks.cancel_when(
+    () => run(cli.read<Options>("districts"), config.tokens_from_env("TOKENS")),
+    () => {
+      _ = tasks.map_index(lanes.width(), _ => {
+        slots.run_when_free(lane.name, () => lanes.width(), forever, () => tasks.sleep(30s))
+      })
+
+      _ = tasks.sleep(forever)
+    },
+  ) catch _ {
+    return 1
+  }
+
+  0
+}
+
+test "no single lookup waits for the bulk lists' lane, however wide its circle" {
+  with_full_lane(:bulk, () => {
+    expect load(row_of_offices(300)) == "LOADED 1 300"
+    expect send("lister", "BULK\nCREDIT 1\n{in_west}END") == "READY 1 1024"
+    expect send("narrow", "FIND 50 50 2027-01-09 0") == "FOUND 1 certain:office/000"
+    expect send("wide", "FIND 0 0 2027-01-09 30000") == "FOUND 1{all_possible(300)}"
+    expect listen("lister") == ""
+
+    wait(30s)
+    expect listen("lister") == "ROW 1 certain:office/000\nDONE 1"
+  })
+}
+
+test "a wide circle holds up neither an ordinary lookup nor a bulk list" {
+  with_full_lane(:wide_circles, () => {
+    expect load(row_of_offices(300)) == "LOADED 1 300"
+    expect send("wide", "STATUS\nFIND 0 0 2027-01-09 30000") == "STATUS 1 300"
+    expect send("narrow", "FIND 50 50 2027-01-09 0") == "FOUND 1 certain:office/000"
+    expect send("lister", "BULK\nCREDIT 1\n{in_west}END")
+      == "READY 1 1024\nROW 1 certain:office/000\nDONE 1"
+
+    wait(30s)
+    expect listen("wide") == "FOUND 1{all_possible(300)}"
   })
 }
 

@@ -46,6 +46,8 @@ pub fn Stream.check_age(self) {
 pub fn Stream.has_work(self) -> Bool { @call is some(call) and call.progress.rows_due() > 0 }
 
 pub fn Stream.send_batch(edit self, edit connection: listener.Connection) {
+  claim before lanes.run(lane, _) { lane is :bulk }
+
   edit call = @call else panic("a batch is only sent when there's work")
   connection.flush()  // Replies that are ready mustn't wait for the batch.
   (count, text) = lanes.run(:bulk, () => {

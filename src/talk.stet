@@ -85,6 +85,9 @@ fn Session.run(
 }
 
 fn answer_find(edit connection: listener.Connection, query: Query) {
+  // A single lookup never joins the bulk lists' line.
+  claim before lanes.run(lane, _) { lane is not :bulk }
+
   edition = state.current() else fail Rejection.unloaded
   nearby = edition.atlas.count_near(query.circle.zone())
   if nearby <= max_areas_for_quick_find { return connection.send(found_line(edition, query)) }
