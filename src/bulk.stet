@@ -34,6 +34,7 @@ pub fn Bulk.add_point(edit self, point: Query?) {
 }
 
 pub fn Bulk.add_credit(edit self, rows: Size) {
+  claim succeeds == (old @rows_granted + rows <= 1 << 56)
   claim @rows_granted == old @rows_granted + if succeeds { rows } else { 0 }
   claim @waiting == old @waiting and @rows_sent == old @rows_sent
 
@@ -41,6 +42,9 @@ pub fn Bulk.add_credit(edit self, rows: Size) {
 }
 
 pub fn Bulk.end_points(edit self) {
+  claim succeeds == not old @has_all_points
+  claim identical(self, Bulk { ..old self, has_all_points: true })
+
   if @has_all_points { fail Rejection.order }
   @has_all_points = true
 }

@@ -256,6 +256,31 @@ test "rows wait for credit, and each gives the client credit for another point" 
   })
 }
 
+test "a canceled call says how many rows were sent, and sends no more" {
+  with_server(() => {
+    expect load(two_councils()) == "LOADED 1 2"
+    expect send("client", "BULK\n{in_west.repeat(5)}CREDIT 2")
+      == "READY 1 1024\nROW 1 certain:council/west\nROW 2 certain:council/west\nCREDIT 2"
+
+    // This credit is never used, so it isn't counted.
+    expect send("client", "CREDIT 9\nCANCEL") == "CANCELED 2"
+    expect send("client", "CREDIT 9\nCANCEL\nBULK\nCREDIT 1\n{in_east}END")
+      == "READY 1 1024\nROW 1 certain:council/east\nDONE 1"
+  })
+}
+
+test "a client gets back one point of credit for each row, over several batches" {
+  with_server(() => {
+    expect load(two_councils()) == "LOADED 1 2"
+    expect send("client", "BULK\n{in_west.repeat(1024)}CREDIT 0") == "READY 1 1024"
+    credits = send("client", "CREDIT 600").lines().filter(line => not line.starts_with("ROW"))
+    expect credits == ["CREDIT 256", "CREDIT 256", "CREDIT 88"]
+
+    expect send("client", "{in_west.repeat(600)}STATUS") == "STATUS 1 2"
+    expect last_words("client", in_west.trim_end()) == "ERR overrun"
+  })
+}
+
 test "a single lookup overtakes a bulk list, on its own connection too" {
   with_server(() => {
     expect load(two_councils()) == "LOADED 1 2"
@@ -356,6 +381,8 @@ test "a client that's out of step is disconnected" {
     expect last_words("b", "{in_west}END") == "ERR order"
     expect last_words("c", "BULK\nBULK") == "READY 1 1024\nERR order"
     expect last_words("d", "BULK\n{in_west}END\n{in_west}END") == "READY 1 1024\nERR order"
+    expect last_words("twice", "BULK\n{in_west}END\nEND") == "READY 1 1024\nERR order"
+    expect last_words("early", "END") == "ERR order"
     expect last_words("e", "BULK\nCREDIT -1") == "READY 1 1024\nERR unknown"
     expect last_words("f", "BULK\nCREDIT {1 << 56}\nCREDIT 1") == "READY 1 1024\nERR overrun"
   })

@@ -9,11 +9,47 @@ import ./state
 const max_age = 1h
 
 type OpenCall { progress: Bulk, began: MonotonicTime }
+
 pub type Stream { call: OpenCall? = none }
+  // Nothing swaps an open call's edition, or gives it more time.
+  claim every method {
+    if old @call is some(was) and @call is some(now) {
+      identical(now.progress.edition, was.progress.edition) and now.began == was.began
+    }
+  }
 
 pub fn Stream.new() -> Stream { Stream {} }
 
 pub fn Stream.handle(edit self, edit connection: listener.Connection, line: BulkLine) {
+  // Only CREDIT gives credit, and only sending a batch uses it.
+  claim if succeeds and old @call is some(was) and @call is some(now) {
+    now.progress.rows_sent == was.progress.rows_sent
+      and now.progress.rows_granted
+        == was.progress.rows_granted + if line is :credit(rows) { rows } else { 0 }
+  }
+
+  // Only POINT changes the list, and it goes at the end.
+  claim if succeeds and old @call is some(was) and @call is some(now) {
+    now.progress.waiting == was.progress.waiting + if line is :point(point) { [point] } else { [] }
+  }
+
+  // Only CANCEL drops a point that hasn't had its row.
+  claim if old @call is some(was) and @call is none {
+    line is :cancel or (line is :end and was.progress.waiting.is_empty())
+  }
+
+  // It says how many rows were sent.
+  claim if succeeds and line is :cancel and old @call is some(was) {
+    @call is none and any listener.Connection.send(_, bytes) returned _ {
+      bytes == "CANCELED {was.progress.rows_sent}\n".bytes
+    }
+  }
+
+  // A new call inherits nothing.
+  claim if old @call is none and @call is some(now) {
+    now.progress.rows_granted == 0 and now.progress.waiting.is_empty()
+  }
+
   match line {
     :begin => {
       if @call is not none { fail Rejection.order }
@@ -47,6 +83,25 @@ pub fn Stream.has_work(self) -> Bool { @call is some(call) and call.progress.row
 
 pub fn Stream.send_batch(edit self, edit connection: listener.Connection) {
   claim before lanes.run(lane, _) { lane is :bulk }
+
+  // It sends the next rows.
+  claim if succeeds and old @call is some(was) {
+    any listener.Connection.send(_, bytes) returned _ {
+      bytes == was.progress.next_rows().join("").bytes
+    }
+  }
+
+  // The call moves on by just that many, and only ends after its last row.
+  claim if succeeds and old @call is some(was) {
+    spec count = was.progress.next_rows().size
+    if @call is some(now) {
+      now.progress.waiting == was.progress.waiting[count..]
+        and now.progress.rows_sent == was.progress.rows_sent + count
+        and now.progress.rows_granted == was.progress.rows_granted
+    } else {
+      was.progress.has_all_points and count == was.progress.waiting.size
+    }
+  }
 
   edit call = @call else panic("a batch is only sent when there's work")
   connection.flush()  // Replies that are ready mustn't wait for the batch.
