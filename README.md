@@ -44,7 +44,7 @@ That prints:
 
 ## The protocol
 
-Each message is a line of UTF-8 words, of up to 256 bytes. Coordinates are integers within
+Each command is a line of UTF-8 words, of up to 512 bytes. Coordinates are integers within
 ±1,000,000,000 on a flat map, in whatever unit the boundaries use. A radius is from 0 to
 1,000,000,000 of that unit, and a date is `yyyy-mm-dd`. Each load makes a new *edition*.
 

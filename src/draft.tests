@@ -40,6 +40,7 @@ test fault_in {
   "{header};MORE 1 1"                        => "order 2"
   "{ring}"                                   => "order 1"
   "MORE 1 1"                                 => "order 1"
+  "{header};{ring};RING 0 0 9 0"             => "bad 3"
   "STATUS;{ring}"                            => "unknown 1"
 }
 
@@ -56,6 +57,17 @@ test "a load may reach its limits, but not pass them" {
   expect fault_in("{header};{ring};MORE 0 5", limits) == "none"
   expect fault_in("{header};{ring};MORE 0 5 0 4", limits) == "too_large 3"
   expect fault_in("{header};{ring};{header}", limits) == "too_large 3"
+}
+
+expect Limits {} == Limits { boundaries: 100_000, corners: 4_000_000 }
+
+test "districts are sorted by kind, and then by the bytes of their names" {
+  names = [
+    "office a", "school a", "council é", "council b", "council a9", "council a10", "council Z",
+  ]
+  lines = names.map(name => "BOUNDARY {name} 2020-01-01 -;{ring}").join(";")
+  expect read(lines).map(each => each.district.label())
+    == ["council/Z", "council/a10", "council/a9", "council/b", "council/é", "school/a", "office/a"]
 }
 
 test "a load with nothing in it is refused" {

@@ -57,6 +57,37 @@ test "a line that isn't a command closes the connection, and the lines after it 
   })
 }
 
+// The line, with spaces after its first word to bring it to this size.
+fn padded(line: Str, size: Int) -> Text {
+  (first, rest) = line.cut(' ')
+  "{first}{" ".repeat(size - line.size)} {rest else ""}"
+}
+
+test "a command may have 512 bytes, and no more" {
+  with_server(() => {
+    expect load(two_councils()) == "LOADED 1 2"
+    find = "FIND 5 5 2027-01-09 0"
+    ending = each("", "\r")
+    expect send("client", padded(find, 512) + ending) == "FOUND 1 certain:council/west"
+    expect last_words("client", padded(find, 513) + ending) == "ERR too_long"
+  })
+}
+
+test "a load's line may have 64 KB, and no more" {
+  with_server(() => {
+    expect load("{two_councils()}{padded("MORE 100 50", 65_536)}\n") == "LOADED 1 2"
+    expect load("{two_councils()}{padded("MORE 100 50", 65_537)}\n") == "ERR too_long 5"
+  })
+}
+
+test "a connection is closed after a minute of silence" {
+  with_server(() => {
+    expect send("client", "STATUS") == "STATUS 0 0"
+    expect not write_bytes("client", "", 59s).is_closed()
+    expect write_bytes("client", "", 2s).is_closed()
+  })
+}
+
 test "a shutdown doesn't wait for an idle client" {
   with_server(() => {
     expect send("client", "STATUS") == "STATUS 0 0"
