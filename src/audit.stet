@@ -13,8 +13,26 @@ pub data Overlap { first: District, second: District, place: Point, period: Peri
 // It isn't complete if there are more overlaps than it has room for.
 pub data Report { overlaps: List<Overlap>, is_complete: Bool }
 
+// It's no false alarm: they're of one kind, and both hold the place, on just those dates.
+pub spec fn Overlap.is_true_of(self, first: Area, second: Area) -> Bool {
+  @first == first.district
+    and @second == second.district
+    and @first.kind == @second.kind
+    and first.period.shared_with(second.period) == @period
+    and first.shape.holds(@place)
+    and second.shape.holds(@place)
+}
+
 // Reports one place for each pair of boundaries that overlap.
 pub fn report_on(atlas: Atlas, limit: Size = max_overlaps) -> Report {
+  claim every found in result.overlaps {
+    any later, second in atlas.areas {
+      any first in atlas.areas[..later] { found.is_true_of(first, second) }
+    }
+  }
+
+  claim result.overlaps.size <= limit and (result.is_complete or result.overlaps.size == limit)
+
   var overlaps = List<Overlap>()
   for position, area in atlas.areas {
     for other in atlas.areas_near(Zone { bounds: area.shape.bounds() }) {
@@ -29,14 +47,7 @@ pub fn report_on(atlas: Atlas, limit: Size = max_overlaps) -> Report {
 }
 
 fn overlap_of(first: Area, second: Area) -> Overlap? {
-  // There are no false alarms.
-  claim if result is some(found) {
-    found.first.kind == found.second.kind
-      and first.period.has(found.period.from)
-      and second.period.has(found.period.from)
-      and first.shape.holds(found.place)
-      and second.shape.holds(found.place)
-  }
+  claim if result is some(found) { found.is_true_of(first, second) }
 
   if first.district.kind != second.district.kind { return none }
 

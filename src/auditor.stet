@@ -21,6 +21,9 @@ fn Board.post(edit self, edition: Int, take outcome: Outcome) {
 }
 
 fn Board.outcome_for(self, edition: Int) -> Outcome {
+  // One edition is never given another's report.
+  claim result is :running or edition == @edition
+
   if edition == @edition { @outcome } else { :running }
 }
 
@@ -55,16 +58,28 @@ fn audit_edition(edition: Edition) {
 // Replies to AUDIT.
 pub fn send_report(edit connection: listener.Connection, _staff: Staff) {
   number = state.current()?.number else fail Rejection.unloaded
-  match Reports.outcome_for(number) {
-    :running => connection.send("AUDIT {number} running 0\n")
-    :failed => connection.send("AUDIT {number} failed 0\n")
-    :finished(report) => {
-      extent = if report.is_complete { "complete" } else { "partial" }
-      connection.send("AUDIT {number} {extent} {report.overlaps.size}\n")
-      for some_overlaps in report.overlaps.chunks(256) {
-        connection.send(some_overlaps.map(found => line_for(found)).join(""))
-      }
+  outcome = Reports.outcome_for(number)
+  connection.send(heading_for(number, outcome))
+  if outcome is :finished(report) {
+    for some_overlaps in report.overlaps.chunks(256) {
+      connection.send(some_overlaps.map(found => line_for(found)).join(""))
     }
+  }
+}
+
+fn heading_for(edition: Int, outcome: Outcome) -> Text {
+  count = if outcome is :finished(report) { report.overlaps.size } else { 0 }
+  "AUDIT {edition} {outcome.word()} {count}\n"
+}
+
+fn Outcome.word(self) -> Str {
+  // Staff are only told that they have it all when they do.
+  claim (result == "complete") == (self is :finished(report) and report.is_complete)
+
+  match self {
+    :running => "running"
+    :failed => "failed"
+    :finished(report) => if report.is_complete { "complete" } else { "partial" }
   }
 }
 
