@@ -3,6 +3,8 @@
 // It sweeps from south to north in bands of rows, where no edge begins, ends or crosses another.
 // Within a band, the gap between two neighboring edges is either wholly in a shape or wholly out of
 // it. The points in a gap are counted by arithmetic, so even a long sliver takes only a few steps.
+part proofs/sums
+
 import ./plane { Bounds, Edge, Point, Zone }
 import ./shape { Shape }
 
@@ -36,6 +38,7 @@ fn Wall.column_sum(self, first: Int, last: Int) -> i128 {
 fn floor_sum(count: Int, step: Int, start: Int, divisor: Int) -> i128 {
   require count >= 0, divisor > 0
 
+  claim result == plain_sum(count, step, start, divisor)
   claim terminates
   decreases divisor
 
@@ -43,7 +46,14 @@ fn floor_sum(count: Int, step: Int, start: Int, divisor: Int) -> i128 {
     i128(count * (count - 1) / 2) * step.floor_div(divisor) + i128(count) * start.floor_div(divisor)
   small_step = step.floor_mod(divisor)
   reach = small_step * count + start.floor_mod(divisor)
+  proof whole_parts_come_out(count, step, start, divisor)
+  proof axes_swap(count, small_step, start.floor_mod(divisor), divisor)
+  prove count * (count - 1) % 2 == 0
+  prove plain_sum(count, step, start, divisor)
+    == whole_parts + swapped_sum(reach, small_step, divisor)
   if reach < divisor { return whole_parts }
+
+  proof swapped_sum_is_plain(reach / divisor, reach % divisor, small_step, divisor)
 
   // allow(deep-input): the divisor at least halves with every second call.
   whole_parts + floor_sum(reach / divisor, divisor, reach % divisor, small_step)
