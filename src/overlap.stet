@@ -3,9 +3,9 @@
 // It sweeps from south to north in bands of rows, where no edge begins, ends or crosses another.
 // Within a band, the gap between two neighboring edges is either wholly in a shape or wholly out of
 // it. The points in a gap are counted by arithmetic, so even a long sliver takes only a few steps.
-part proofs/sums
+part proofs/bands, proofs/order, proofs/sums
 
-import ./plane { Bounds, Edge, Point, Zone }
+import ./plane { Bounds, Coordinate, Edge, Point, Zone }
 import ./shape { Shape }
 
 // An edge that isn't level. As in `Edge.is_east_of`, it has its bottom row and not its top one.
@@ -23,13 +23,18 @@ fn Wall.gap_to(self, other: Wall, row: Int) -> i128 {
 }
 
 // Of two walls that meet in this row, the one that goes on to the west comes first.
-fn Wall.comes_before(self, other: Wall, row: Int) -> Bool {
+fn Wall.comes_before(self, other: Wall, row: Coordinate) -> Bool {
+  claim result == precedes(self, other, row)
+  claim never panics
+
   gap = @gap_to(other, row)
   if gap != 0 { gap > 0 } else { @run() * other.rise() < other.run() * @rise() }
 }
 
 // The x of the first point that's on the wall or east of it, added up over the rows first..=last.
 fn Wall.column_sum(self, first: Int, last: Int) -> i128 {
+  claim result == column_total(self, first, last)
+
   floor_sum(last - first + 1, @run(), @scaled_x(first) + @rise() - 1, @rise())
 }
 
@@ -61,6 +66,14 @@ fn floor_sum(count: Int, step: Int, start: Int, divisor: Int) -> i128 {
 
 // The southernmost point in the rows first..=last that's on or east of `west`, and west of `east`.
 fn point_between(west: Wall, east: Wall, first: Int, last: Int) -> Point? {
+  claim every point: Point {
+    if stays_west(west, east, first, last) and is_between(west, east, first, last, point) {
+      result is not none
+    }
+  } by {
+    point_shows_in_totals(west, east, first, last, point)
+  }
+
   is_shared_border = west.gap_to(east, first) == 0 and west.gap_to(east, last) == 0
   if is_shared_border or east.column_sum(first, last) == west.column_sum(first, last) {
     return none
@@ -81,8 +94,22 @@ fn point_between(west: Wall, east: Wall, first: Int, last: Int) -> Point? {
 
 // `walls` is in order from west to east, in all of the rows first..=last.
 fn point_in_band(walls: [Wall], first: Int, last: Int) -> Point? {
+  proved require are_in_order(walls, first) and are_in_order(walls, last)
+
+  claim every point: Point {
+    if first <= point.y <= last and is_within_both(walls, point) { result is not none }
+  } by {
+    point_is_in_a_gap(walls, first, last, point)
+  }
+
   var is_in_first = false, is_in_second = false
   for i in 1..walls.size {
+    invariant walls.size == 0 or is_in_first == (count_of(walls[..i - 1], true) % 2 == 1)
+    invariant walls.size == 0 or is_in_second == (count_of(walls[..i - 1], false) % 2 == 1)
+    invariant every done in 1..i {
+      every point: Point { not gap_has(walls, done, first, last, point) }
+    }
+
     west = walls[i - 1]
     if west.is_of_first { is_in_first = not is_in_first } else { is_in_second = not is_in_second }
     if is_in_first and is_in_second and point_between(west, walls[i], first, last) is some(point) {
@@ -93,7 +120,16 @@ fn point_in_band(walls: [Wall], first: Int, last: Int) -> Point? {
   none
 }
 
+fn sort_in_row(edit walls: List<Wall>, row: Coordinate) {
+  claim is_permutation(walls, old walls) and are_in_order(walls, row)
+
+  proof walls_can_be_sorted(walls, row)
+  walls.sort_with((a, b) => a.comes_before(b, row))
+}
+
 fn is_in_order(walls: [Wall], row: Int) -> Bool {
+  claim result == are_in_order(walls, row)
+
   for i in 1..walls.size {
     if walls[i - 1].gap_to(walls[i], row) < 0 { return false }
   }
@@ -127,7 +163,7 @@ fn sweep(first: Shape, second: Shape) -> Point? {
     }
 
     walls.retain(wall => wall.top.y > row)
-    walls.sort_with((a, b) => a.comes_before(b, row))
+    sort_in_row(edit walls, row)
 
     var last = (ahead.last()?.bottom.y else north) - 1
     for wall in walls { last = min(last, wall.top.y - 1) }
