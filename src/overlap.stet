@@ -3,9 +3,9 @@
 // It sweeps from south to north in bands of rows, where no edge begins, ends or crosses another.
 // Within a band, the gap between two neighboring edges is either wholly in a shape or wholly out of
 // it. The points in a gap are counted by arithmetic, so even a long sliver takes only a few steps.
-part proofs/bands, proofs/order, proofs/sums
+part proofs/bands, proofs/order, proofs/sums, proofs/sweep
 
-import ./plane { Bounds, Coordinate, Edge, Point, Zone }
+import ./plane { Coordinate, Edge, Point }
 import ./shape { Shape }
 
 // An edge that isn't level. As in `Edge.is_east_of`, it has its bottom row and not its top one.
@@ -137,39 +137,141 @@ fn is_in_order(walls: [Wall], row: Int) -> Bool {
   true
 }
 
-fn walls_of(edges: [Edge], is_of_first: Bool) -> List<Wall> {
-  edges.filter(edge => edge.from.y != edge.to.y).map(edge => if edge.from.y < edge.to.y {
-    Wall { bottom: edge.from, top: edge.to, is_of_first }
-  } else {
-    Wall { bottom: edge.to, top: edge.from, is_of_first }
-  })
+fn wall_of(edge: Edge, is_of_first: Bool) -> Wall? {
+  if edge.from.y < edge.to.y { return Wall { bottom: edge.from, top: edge.to, is_of_first } }
+  if edge.to.y < edge.from.y { return Wall { bottom: edge.to, top: edge.from, is_of_first } }
+  none
+}
+
+// The shape's walls that reach the rows south..=north.
+fn walls_of(shape: Shape, south: Coordinate, north: Coordinate, is_of_first: Bool) -> List<Wall> {
+  claim every wall in result { wall.is_of_first == is_of_first }
+  claim every point: Point {
+    if south <= point.y <= north and shape.holds(point) { is_walled_in(result, is_of_first, point) }
+  }
+
+  edges = shape.edges_in_rows(south, north)
+  prove every point: Point {
+    if south <= point.y <= north and shape.holds(point) {
+      is_walled_in(edges.filter_map(edge => wall_of(edge, is_of_first)), is_of_first, point)
+    }
+  } by {
+    edges_wall_in(edges, is_of_first, point)
+  }
+
+  edges.filter_map(edge => wall_of(edge, is_of_first))
+}
+
+// The next wall to begin is at the end.
+fn walls_of_both(first: Shape, second: Shape, south: Coordinate, north: Coordinate) -> List<Wall> {
+  claim is_southernmost_last(result)
+  claim every point: Point {
+    if south <= point.y <= north and first.holds(point) and second.holds(point) {
+      surround(result, point)
+    }
+  }
+
+  own = walls_of(first, south, north, true)
+  other = walls_of(second, south, north, false)
+  prove every point: Point {
+    if is_walled_in(own, true, point) and is_walled_in(other, false, point) {
+      surround(own + other, point)
+    }
+  } by {
+    joined_walls_surround(own, other, point)
+  }
+
+  var walls = own + other
+  spec unsorted = walls
+  walls.sort_by_int(wall => -wall.bottom.y)
+  proof order_changes_nothing(unsorted, walls)
+  walls
+}
+
+// Brings in the walls that have begun by this row, and drops those that have ended.
+fn advance(edit walls: List<Wall>, edit ahead: List<Wall>, row: Coordinate) {
+  proved require is_southernmost_last(ahead), every wall in walls { wall.bottom.y <= row }
+
+  claim is_southernmost_last(ahead) and every wall in ahead { wall.bottom.y > row }
+  claim every wall in walls { spans(wall, row) }
+  claim every point: Point {
+    if point.y >= row and surround(old walls + old ahead, point) { surround(walls + ahead, point) }
+  }
+
+  while ahead.last() is some(wall) and wall.bottom.y <= row {
+    invariant is_permutation(walls + ahead, old walls + old ahead)
+    invariant is_southernmost_last(ahead) and every begun in walls { begun.bottom.y <= row }
+
+    walls.push(wall)
+    _ = ahead.pop()
+  }
+
+  prove every point: Point {
+    if point.y >= row and surround(old walls + old ahead, point) {
+      surround(walls.filter(wall => wall.top.y > row) + ahead, point)
+    }
+  } by {
+    ended_walls_change_nothing(walls, ahead, row, point)
+  }
+
+  walls.retain(wall => wall.top.y > row)
+}
+
+// The last row of the band that begins at this one.
+fn end_of_band(walls: [Wall], ahead: [Wall], row: Coordinate, north: Coordinate) -> Int {
+  proved require row < north, every wall in walls { spans(wall, row) }
+  proved require is_southernmost_last(ahead), every wall in ahead { wall.bottom.y > row }
+
+  claim result >= row and are_in_order(walls, result)
+  claim every wall in walls { spans(wall, result) }
+  claim every wall in ahead { wall.bottom.y > result }
+
+  var last = (ahead.last()?.bottom.y else north) - 1
+  for wall in walls { last = min(last, wall.top.y - 1) }
+
+  // Walls are straight, so if they're in order at both ends of a band, none cross within it.
+  while not is_in_order(walls, last) { last = row + (last - row) / 2 }
+
+  last
 }
 
 fn sweep(first: Shape, second: Shape) -> Point? {
+  claim every point: Point {
+    if first.holds(point) and second.holds(point) { result is not none }
+  }
+
   south = max(first.bounds().south, second.bounds().south)
   north = min(first.bounds().north, second.bounds().north)
-  far = plane.max_coordinate
-  rows = Zone { bounds: Bounds { west: -far, south, east: far, north } }
+  prove every point: Point {
+    if first.holds(point) and second.holds(point) { south <= point.y < north }
+  } by {
+    shape.held_point_is_in_bounds(first, point)
+    shape.held_point_is_in_bounds(second, point)
+  }
 
-  // The next wall to begin is at the end.
-  var ahead = walls_of(first.edges_near(rows), true) + walls_of(second.edges_near(rows), false)
-  ahead.sort_by_int(wall => -wall.bottom.y)
-
+  var ahead = walls_of_both(first, second, south, north)
   var walls = List<Wall>(), row: Int = south
   while row < north {
-    while ahead.last() is some(wall) and wall.bottom.y <= row {
-      walls.push(wall)
-      _ = ahead.pop()
+    invariant row >= south and is_southernmost_last(ahead)
+    invariant every wall in walls { wall.bottom.y <= row }
+    invariant every point: Point {
+      if first.holds(point) and second.holds(point) {
+        point.y >= row and surround(walls + ahead, point)
+      }
     }
 
-    walls.retain(wall => wall.top.y > row)
+    advance(edit walls, edit ahead, row)
+    spec unsorted = walls
     sort_in_row(edit walls, row)
-
-    var last = (ahead.last()?.bottom.y else north) - 1
-    for wall in walls { last = min(last, wall.top.y - 1) }
-
-    // Walls are straight, so if they're in order at both ends of a band, none cross within it.
-    while not is_in_order(walls, last) { last = row + (last - row) / 2 }
+    proof order_changes_nothing(unsorted + ahead, walls + ahead)
+    last = end_of_band(walls, ahead, row, north)
+    prove every point: Point {
+      if first.holds(point) and second.holds(point) and point.y <= last {
+        is_within_both(walls, point)
+      }
+    } by {
+      band_surrounds(walls, ahead, point)
+    }
 
     if point_in_band(walls, row, last) is some(point) { return point }
     row = last + 1
@@ -180,6 +282,11 @@ fn sweep(first: Shape, second: Shape) -> Point? {
 
 pub fn shared_point(first: Shape, second: Shape) -> Point? {
   claim if result is some(point) { first.holds(point) and second.holds(point) }
+
+  // However thin the overlap is, it isn't missed.
+  claim every point: Point {
+    if first.holds(point) and second.holds(point) { result is not none }
+  }
 
   point = try sweep(first, second)
   if not (first.contains(point) and second.contains(point)) {

@@ -1,5 +1,5 @@
 import random
-import ./boundaries { Rings }
+import ./boundaries { Ring, Rings }
 import ./samples { at, model_contains, scribble, square }
 
 fn shared_by(first: Rings, second: Rings) -> Point? {
@@ -60,5 +60,34 @@ test "a shared point is found exactly when trying every point finds one" (seed: 
 
     found = shared_by(first, second)
     expect if found is some(point) { in_both.has(point) } else { in_both.is_empty() }
+  }
+}
+
+// Three to six corners, each near the plane's edge, near its middle or anywhere.
+fn vast_ring(edit rng: random.Rng) -> Ring {
+  var corners = List<Point>()
+  for _ in 0..3 + rng.below(4) {
+    corners.push(at(vast_coordinate(edit rng), vast_coordinate(edit rng)))
+  }
+
+  corners
+}
+
+fn vast_coordinate(edit rng: random.Rng) -> Coordinate {
+  far = plane.max_coordinate
+  match rng.below(4) {
+    0 => -far + rng.below(3)
+    1 => far - rng.below(3)
+    2 => rng.below(3) - 1
+    else => rng.below(2 * far + 1) - far
+  }
+}
+
+// The proof is about sweeps that return, so this looks for one that overflows, loops or panics.
+test "a sweep over the whole plane finishes, and finds the same row from either side" (seed: u16) {
+  var rng = random.new(seed)
+  for _ in 0..20 {
+    (first, second) = (vast_ring(edit rng), vast_ring(edit rng))
+    expect shared_by([first], [second])?.y == shared_by([second], [first.reversed()])?.y
   }
 }

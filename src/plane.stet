@@ -30,6 +30,9 @@ pub fn Edge.is_east_of(self, point: Point) -> Bool {
   false
 }
 
+// Whether the edge goes through this row. As above, it has its bottom row and not its top one.
+pub spec fn Edge.spans(self, row: Int) -> Bool { (@from.y > row) != (@to.y > row) }
+
 // The meaning of "inside", for an area that these edges go around.
 pub spec fn encloses(edges: [Edge], point: Point) -> Bool {
   edges.count(edge => edge.is_east_of(point)) % 2 == 1

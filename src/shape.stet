@@ -2,7 +2,7 @@
 part proofs/shapes
 
 import ./boundaries { Ring, Rings }
-import ./plane { Bounds, Circle, Edge, Point, Zone, edges_around, encloses, ring_edges }
+import ./plane { Bounds, Circle, Coordinate, Edge, Point, Zone, edges_around, encloses, ring_edges }
 import ./tree { Tree }
 
 pub spec fn outline(rings: [Ring]) -> [Edge] { rings.flat_map(ring => ring_edges(ring)) }
@@ -21,8 +21,43 @@ pub fn Shape.of(rings: Rings) -> Shape {
 
 pub fn Shape.bounds(self) -> Bounds { @edges.bounds() }
 
-// The edges whose bounds meet the zone.
-pub fn Shape.edges_near(self, zone: Zone) -> List<Edge> { @edges.search(zone) }
+// The edges that reach the rows south..=north.
+pub fn Shape.edges_in_rows(self, south: Coordinate, north: Coordinate) -> List<Edge> {
+  // In those rows, they go around just what the whole shape does.
+  claim every point: Point {
+    if south <= point.y <= north {
+      encloses(result, point) == @holds(point)
+        and result.count(edge => edge.spans(point.y)) % 2 == 0
+    }
+  }
+
+  far = plane.max_coordinate
+  rows = Zone { bounds: Bounds { west: -far, south, east: far, north } }
+  prove every point: Point {
+    if south <= point.y <= north {
+      spec found = @edges.items().filter(edge => rows.meets(edge.bounds()))
+      encloses(found, point) == @holds(point) and found.count(edge => edge.spans(point.y)) % 2 == 0
+    }
+  } by {
+    search_keeps_crossings(@edges.items(), rows, point)
+    search_keeps_row(@edges.items(), rows, point.y)
+    row_is_crossed_evenly(@rings, point.y)
+  }
+
+  @edges.search(rows)
+}
+
+pub proof fn held_point_is_in_bounds(shape: Shape, point: Point) {
+  require shape.holds(point)
+
+  claim shape.bounds().covers(point.bounds()) and point.y < shape.bounds().north
+
+  if not shape.bounds().covers(point.bounds()) {
+    outside_bounds(shape.rings, shape.bounds(), point)
+  }
+
+  prove any edge in outline(shape.rings) { edge.is_east_of(point) }
+}
 
 pub fn Shape.contains(self, point: Point) -> Bool {
   claim result == @holds(point)
