@@ -1,4 +1,5 @@
 // Collects the lines of a load into boundaries, and checks them.
+import time
 import ./boundaries { Boundary, District, Period, Ring }
 import ./protocol { Rejection }
 
@@ -21,6 +22,10 @@ pub fn Draft.new(limits: Limits = Limits {}) -> Draft { Draft { limits } }
 
 // Takes the next line, which is none if it was too long to read. Returns true if it ends the load.
 pub fn Draft.add_line(edit self, line: [u8]?) -> Bool {
+  // No later line makes up for a fault.
+  claim if old @fault is some(first) { @fault == first }
+  claim if Draft.apply failed _ { @fault is not none }
+
   @line_count += 1
   is_last = line is some(text) and protocol.ends_load(text)
   if @fault is none {
@@ -63,8 +68,23 @@ fn Draft.count_corners(edit self, count: Size) {
   @corner_count += count
 }
 
+spec fn clash(a: Boundary, b: Boundary) -> Bool {
+  a.district == b.district and any date: time.Date { a.period.has(date) and b.period.has(date) }
+}
+
 // Call this after the last line. It returns the boundaries in order of kind, name and date.
 pub fn Draft.finish(take self) -> List<Boundary> {
+  claim if succeeds {
+    old @fault is none and is_permutation(result, old @boundaries)
+  }
+
+  // No district has two shapes on one date.
+  claim if succeeds {
+    every later in 0..result.size {
+      every earlier in 0..later { not clash(result[earlier], result[later]) }
+    }
+  }
+
   if @fault is some(fault) { fail fault }
 
   var all = take @boundaries

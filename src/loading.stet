@@ -14,6 +14,14 @@ import ./state
 const max_line_size = 64 << 10
 
 pub fn receive(edit connection: listener.Connection, staff: Staff) {
+  // What's saved is the whole of a draft that passed its checks.
+  claim before state.publish(_, saved, _) {
+    any Draft.finish(_) returned checked { saved == checked }
+  }
+
+  // A load is only confirmed once it's saved.
+  claim before confirm(_, number, _) { state.publish returned number }
+
   boundaries = read_draft(edit connection).finish() catch Fault(fault) {
     return connection.send("ERR {fault.reason.name} {fault.place}\n")
   }
@@ -27,7 +35,11 @@ pub fn receive(edit connection: listener.Connection, staff: Staff) {
   }
 
   Log.line("{staff.owner()} loaded edition {edition}, with {boundaries.size} boundaries")
-  connection.send("LOADED {edition} {boundaries.size}\n")
+  confirm(edit connection, edition, boundaries.size)
+}
+
+fn confirm(edit connection: listener.Connection, edition: Int, count: Size) {
+  connection.send("LOADED {edition} {count}\n")
   connection.flush()
 }
 

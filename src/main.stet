@@ -12,6 +12,10 @@ import ./auditor { Reports }
 import ./state { database }
 import ./talk
 
+// There's no way around the claims of these functions.
+claim never uses saved_state.Database.change except [state.publish, state.restore]
+claim never uses state.publish except [talk.handle_connection]
+
 data Options is cli.Cli {
   listen: net.Address,  // where clients connect
   data: cli.File?,      // the folder that holds the boundaries (data by default)

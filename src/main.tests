@@ -111,6 +111,56 @@ test "only staff may load" {
   })
 }
 
+// The replies are spelled out, so they can't depend on the token or on what an audit found.
+test "a stranger learns nothing of the token or the audit" {
+  secret = each("a-secret-of-one-server", "a-secret-that-another-has")
+  overlap = each("", block("council rival", 50))
+  scenarios.run(main, settings: ["--listen", "127.0.0.1:8090", "TOKENS=clerk:{secret}"], () => {
+    expect last_words("early", "AUDIT") == "ERR denied"
+    expect send("staff", "AUTH {secret}\nLOAD\n{two_councils()}{overlap}COMMIT")
+      .starts_with("OK\nLOADED 1")
+
+    for i, line in [
+      "AUDIT",
+      "LOAD",
+      "AUTH clerk",
+      "AUTH a-secret-",
+      "AUTH a-secret-of-one-serve",
+      "AUTH a-secret-of-one-server-",
+      "AUTH A-SECRET-OF-ONE-SERVER",
+      "AUTH clerk:a-secret-of-one-server",
+    ] {
+      expect last_words("stranger-{i}", line) == "ERR denied"
+    }
+  })
+}
+
+test "a token is never logged, saved or sent back, even from a mistyped line" {
+  with_server(() => {
+    since = checkpoint()
+    expect load(two_councils()) == "LOADED 1 2"
+    expect load("AUTH {token}\n") == "ERR unknown 1"
+    expect send("a", "AUTH {token} please") == "ERR bad"
+    expect last_words("b", "auth {token}") == "ERR unknown"
+    expect last_words("c", "AUTH {token}x") == "ERR denied"
+
+    expect since.places_reached("clerk") == [:log]
+    expect since.places_reached(token) == []
+    expect not since.output().contains(token)
+    expect scenarios.count_files_containing(token) == 0
+  })
+}
+
+test "wrong guesses never sign in, and don't lock staff out" {
+  with_server(() => {
+    for i in 0..40 {
+      expect last_words("guesser-{i}", "AUTH guess-{i}") == "ERR denied"
+    }
+
+    expect load(two_councils()) == "LOADED 1 2"
+  })
+}
+
 test "a load replaces every boundary, and survives a power failure" {
   with_server(() => {
     expect load(two_councils()) == "LOADED 1 2"

@@ -95,6 +95,9 @@ pub fn restore() {
 }
 
 fn State.rebuild_index(edit self) {
+  claim @edition == old @edition
+  claim @saved_boundaries().is_empty() or @atlases.row(@edition) is not none
+
   boundaries = @boundaries.all().values()
   if boundaries.is_empty() { return }
   @atlases.insert(@edition, Frozen.of(Atlas.of(boundaries)))

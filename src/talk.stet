@@ -4,7 +4,7 @@ import tasks
 import server/config
 import server/listener
 import ./atlas { Query }
-import ./auditor
+import ./auditor { Reports }
 import ./lanes
 import ./loading
 import ./protocol { Command, Rejection }
@@ -29,8 +29,14 @@ pub const options: listener.Options = listener.Options {
 type Session { staff: Staff? = none, stream: Stream = Stream() }
 
 pub fn handle_connection(edit connection: listener.Connection, tokens: config.Tokens) {
+  // Until it has signed in itself, a connection can't load boundaries or read an audit.
+  claim before state.publish(_, _, _) { staff.sign_in returned _ }
+  claim before Reports.outcome_for(_) { staff.sign_in returned _ }
+
   var session = Session {}
   loop {
+    invariant session.staff is none or staff.sign_in returned _
+
     session.take_turn(edit connection, tokens) catch Rejection(reason) {
       connection.send("ERR {reason.name}\n")
       if reason.ends_connection() { return }
