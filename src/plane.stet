@@ -155,6 +155,30 @@ pub fn Circle.touches(self, edge: Edge) -> Bool {
   0 < along < length_squared and across * across <= i128(@radius * @radius) * length_squared
 }
 
+// A place that's part/whole of the way along an edge. It needn't be an integer point.
+pub spec data Fraction { part: Int, whole: Int }
+
+pub spec fn Circle.reaches(self, edge: Edge, place: Fraction) -> Bool {
+  x = place.whole * (edge.from.x - @center.x) + place.part * (edge.to.x - edge.from.x)
+  y = place.whole * (edge.from.y - @center.y) + place.part * (edge.to.y - edge.from.y)
+  0 <= place.part <= place.whole
+    and place.whole > 0
+    and x * x + y * y <= (place.whole * place.whole) * (@radius * @radius)
+}
+
+// `touches` is exact, so a border that's out of reach never puts an answer in doubt.
+pub proof fn touching_means_reaching(circle: Circle, edge: Edge) {
+  claim circle.touches(edge) == any place: Fraction { circle.reaches(edge, place) }
+
+  prove every place: Fraction {
+    if circle.reaches(edge, place) { circle.touches(edge) }
+  } by {
+    touches_if_reached(edge, circle, place)
+  }
+
+  if circle.touches(edge) { nearest_place_is_reached(edge, circle) }
+}
+
 // If a circle touches none of a ring's edges, all of it is on the same side of the ring.
 pub proof fn clear_circle_is_on_one_side(corners: [Point], circle: Circle, point: Point) {
   require circle.holds(point)

@@ -94,6 +94,15 @@ fn answer_find(edit connection: listener.Connection, query: Query) {
   // A single lookup never joins the bulk lists' line.
   claim before lanes.run(lane, _) { lane is not :bulk }
 
+  // In either lane, the reply is the latest edition's answer to this query.
+  claim before found_line(used, asked) {
+    asked == query and any state.current() returned latest { identical(latest, some(used)) }
+  }
+
+  claim before listener.Connection.send(_, bytes) {
+    any found_line(_, _) returned line { bytes == line.bytes }
+  }
+
   edition = state.current() else fail Rejection.unloaded
   nearby = edition.atlas.count_near(query.circle.zone())
   if nearby <= max_areas_for_quick_find { return connection.send(found_line(edition, query)) }

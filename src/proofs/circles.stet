@@ -127,6 +127,18 @@ proof fn touches_if_nearer(edge: Edge, circle: Circle, point: Point, part: Int, 
     circle.radius,
     whole,
   )
+  touches_if_reached(edge, circle, Fraction { part, whole })
+}
+
+proof fn touches_if_reached(edge: Edge, circle: Circle, place: Fraction) {
+  spec center = circle.center
+  spec part = place.part
+  spec whole = place.whole
+
+  require circle.reaches(edge, place)
+
+  claim circle.touches(edge)
+
   nearest_place(
     edge.from.x - center.x,
     edge.from.y - center.y,
@@ -140,8 +152,46 @@ proof fn touches_if_nearer(edge: Edge, circle: Circle, point: Point, part: Int, 
   spec gap_y = gap(edge.from.y - center.y, edge.to.y - center.y)
   gap_is_least(edge.from.x - center.x, edge.to.x - center.x, part, whole)
   gap_is_least(edge.from.y - center.y, edge.to.y - center.y, part, whole)
-  squares_keep_order(gap_x, point.x - center.x)
-  squares_keep_order(gap_y, point.y - center.y)
+  squares_keep_order(whole * gap_x, offset_x(edge, center, part, whole))
+  squares_keep_order(whole * gap_y, offset_y(edge, center, part, whole))
+  prove square(whole) * (square(gap_x) + square(gap_y)) <= square(whole) * square(circle.radius)
+  prove square(gap_x) + square(gap_y) <= square(circle.radius)
+}
+
+// That's one of the edge's ends, or else the foot of the perpendicular from the center.
+proof fn nearest_place_is_reached(edge: Edge, circle: Circle) {
+  require circle.touches(edge)
+
+  claim any place: Fraction { circle.reaches(edge, place) }
+
+  if circle.holds(edge.from) {
+    prove circle.reaches(edge, Fraction { part: 0, whole: 1 })
+  } else if circle.holds(edge.to) {
+    prove circle.reaches(edge, Fraction { part: 1, whole: 1 })
+  } else {
+    spec dx = edge.to.x - edge.from.x
+    spec dy = edge.to.y - edge.from.y
+    spec along = (circle.center.x - edge.from.x) * dx + (circle.center.y - edge.from.y) * dy
+    foot_is_reached(edge, circle, Fraction { part: along, whole: dx * dx + dy * dy })
+  }
+}
+
+proof fn foot_is_reached(edge: Edge, circle: Circle, foot: Fraction) {
+  spec dx = edge.to.x - edge.from.x
+  spec dy = edge.to.y - edge.from.y
+  spec across = edge.side_of(circle.center)
+
+  require foot.part == (circle.center.x - edge.from.x) * dx + (circle.center.y - edge.from.y) * dy
+  require foot.whole == dx * dx + dy * dy, 0 < foot.part < foot.whole
+  require square(across) <= square(circle.radius) * foot.whole
+
+  claim circle.reaches(edge, foot)
+
+  spec x = offset_x(edge, circle.center, foot.part, foot.whole)
+  spec y = offset_y(edge, circle.center, foot.part, foot.whole)
+  prove x == dy * across and y == -dx * across
+  prove square(x) + square(y) == foot.whole * square(across)
+  prove foot.whole * square(across) <= foot.whole * (square(circle.radius) * foot.whole)
 }
 
 // How far 0 is from the numbers between a and b.
