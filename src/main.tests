@@ -1,10 +1,12 @@
 // These tests run the real main on a simulated network, disk and clock.
+import random
 import tasks
 import server/scenarios {
   checkpoint, close, kill, power_loss, send_sigterm, set_disk_fault, start, wait, write_bytes,
 }
 import server/slots
 import ./lanes { Lane }
+import ./model { Ask, Plot }
 
 with scenarios
 
@@ -552,5 +554,107 @@ test "an edition is never given the report of the one before it" {
     loaded = "LOADED 2 2\nLOADED 3 2\n"
     expect replies == "{loaded}AUDIT 3 running 0" or replies == "{loaded}{report}"
     expect send("staff", "AUDIT") == report
+  })
+}
+
+// ## Everything together
+
+// What the server should have in mind: its edition, and the client's open bulk call.
+data Expected {
+  edition: Int = 0,
+  plots: List<Plot> = [],
+  call: ExpectedCall? = none,
+  restarts: Int = 0,
+}
+
+data ExpectedCall { plots: List<Plot>, asks: List<Ask> = [], sent: Int = 0, credit: Int = 0 }
+
+// A restart closes every connection, so each run of the server has its own.
+fn Expected.client(self) -> Text { "client-{@restarts}" }
+fn Expected.staff(self) -> Text { "staff-{@restarts}" }
+
+fn Expected.load(edit self, plots: [Plot]) {
+  @edition += 1
+  @plots = plots
+  expect load(plots.map(plot => plot.lines()).join(""), @staff())
+    == "LOADED {@edition} {plots.size}"
+}
+
+fn Expected.restart(edit self) {
+  power_loss()
+  start([])
+  @restarts += 1
+  @call = none
+}
+
+fn Expected.check_audit(self) {
+  pairs = model.overlaps(@plots)
+  reply = send(@staff(), "AUTH {token}\nAUDIT")
+  lines = reply.lines()
+  expect lines[..2] == ["OK", "AUDIT {@edition} complete {pairs.size}"]
+  expect lines.size == 2 + pairs.size
+  for i, choices in pairs { expect choices.has(lines[2 + i]) }
+}
+
+// Sends more points and credit, in a new call if none is open.
+fn Expected.feed(edit self, asks: [Ask], credit: Int) {
+  if @call is none {
+    expect send(@client(), "BULK") == "READY {@edition} 1024"
+    @call = ExpectedCall { plots: @plots }
+  }
+
+  edit call = @call else panic("it was just opened")
+  call.asks.extend(asks)
+  call.credit += credit
+  rows = call.rows_due()
+  points = asks.map(ask => "POINT {ask.words()}\n").join("")
+  expect send(@client(), "{points}CREDIT {credit}")
+    == if rows.is_empty() { "" } else { "{rows.join("")}CREDIT {rows.size}" }
+}
+
+fn ExpectedCall.rows_due(edit self) -> List<Text> {
+  var rows = List<Text>()
+  while @sent < min(@asks.size, @credit) {
+    rows.push("ROW {@sent + 1}{model.districts(@plots, @asks[@sent])}\n")
+    @sent += 1
+  }
+
+  rows
+}
+
+fn Expected.end_call(edit self, is_canceled: Bool) {
+  var call = @call.take() else return
+  if is_canceled {
+    expect send(@client(), "CANCEL") == "CANCELED {call.sent}"
+  } else {
+    call.credit += 1024
+    expect send(@client(), "END\nCREDIT 1024") == "{call.rows_due().join("")}DONE {call.asks.size}"
+  }
+}
+
+test "the server agrees with a plain model, through loads, bulk calls and power failures" (
+  seed: u16,
+) {
+  set_time_limit(120s)
+  with_server(() => {
+    var rng = random.new(seed), expected = Expected {}
+    expected.load(model.random_plots(edit rng))
+    for _ in 0..12 {
+      var asks = List<Ask>()
+      for _ in 0..3 { asks.push(model.random_ask(edit rng)) }
+
+      match rng.below(10) {
+        0 | 1 => expected.load(model.random_plots(edit rng))
+        2 => expected.restart()
+        3 => expected.check_audit()
+        4 | 5 => expected.end_call(is_canceled: rng.below(2) == 0)
+        else => expected.feed(asks, credit: rng.below(5))
+      }
+
+      expect send(expected.client(), asks.map(ask => "FIND {ask.words()}").join("\n"))
+        == asks
+          .map(ask => "FOUND {expected.edition}{model.districts(expected.plots, ask)}")
+          .join("\n")
+    }
   })
 }
