@@ -55,10 +55,6 @@ pub fn report_on(atlas: Atlas, limit: Size = max_overlaps) -> Report {
 
   var overlaps = List<Overlap>()
   for position, area in atlas.areas {
-    invariant every i, first in atlas.areas[..position] {
-      every j in i + 1..atlas.areas.size { is_listed(first, atlas.areas[j], overlaps) }
-    }
-
     near = atlas.areas_near(Zone { bounds: area.shape.bounds() })
     prove every j, other in atlas.areas {
       if collide(area, other) { near.has(j) }
@@ -106,6 +102,7 @@ proof fn colliding_areas_are_near(first: Area, second: Area) {
   prove every place: Point {
     if first.shape.holds(place) and second.shape.holds(place) { zone.meets(second.shape.bounds()) }
   } by {
+    // The shared place is in both rectangles.
     shape.held_point_is_in_bounds(first.shape, place)
     shape.held_point_is_in_bounds(second.shape, place)
   }

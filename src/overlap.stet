@@ -206,14 +206,8 @@ fn advance(edit walls: List<Wall>, edit ahead: List<Wall>, row: Coordinate) {
     _ = ahead.pop()
   }
 
-  prove every point: Point {
-    if point.y >= row and surround(old walls + old ahead, point) {
-      surround(walls.filter(wall => wall.top.y > row) + ahead, point)
-    }
-  } by {
-    ended_walls_change_nothing(walls, ahead, row, point)
-  }
-
+  proof order_changes_nothing(old walls + old ahead, walls + ahead)
+  proof ended_walls_change_nothing(walls, ahead, row)
   walls.retain(wall => wall.top.y > row)
 }
 
@@ -242,6 +236,8 @@ fn sweep(first: Shape, second: Shape) -> Point? {
 
   south = max(first.bounds().south, second.bounds().south)
   north = min(first.bounds().north, second.bounds().north)
+
+  // A shared point is within both shapes' bounds.
   prove every point: Point {
     if first.holds(point) and second.holds(point) { south <= point.y < north }
   } by {
@@ -252,8 +248,7 @@ fn sweep(first: Shape, second: Shape) -> Point? {
   var ahead = walls_of_both(first, second, south, north)
   var walls = List<Wall>(), row: Int = south
   while row < north {
-    invariant row >= south and is_southernmost_last(ahead)
-    invariant every wall in walls { wall.bottom.y <= row }
+    // No shared point has been passed, and each still has its walls.
     invariant every point: Point {
       if first.holds(point) and second.holds(point) {
         point.y >= row and surround(walls + ahead, point)

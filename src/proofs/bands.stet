@@ -54,8 +54,6 @@ proof fn rounding_up_keeps_order(a: Int, a_scale: Int, b: Int, b_scale: Int) {
   spec b_up = (b + b_scale - 1).floor_div(b_scale)
   claim a_up <= b_up
 
-  prove (a_up - 1) * a_scale < a
-  prove b <= b_up * b_scale
   prove (a_up - 1) * a_scale * b_scale < b_up * b_scale * a_scale
 }
 
@@ -78,6 +76,8 @@ proof fn totals_show_each_row(west: Wall, east: Wall, first: Int, last: Int, row
 
   if first <= last {
     totals_show_each_row(west, east, first, last - 1, row)
+
+    // Each total gains the last row's column.
     total_grows(west, first, last)
     total_grows(east, first, last)
   }
@@ -87,8 +87,6 @@ proof fn total_grows(wall: Wall, first: Int, last: Int) {
   require first <= last
 
   claim column_total(wall, first, last) == column_total(wall, first, last - 1) + column(wall, last)
-
-  prove wall.run() * (last - first) + exact_x(wall, first) == exact_x(wall, last)
 }
 
 spec fn is_between(west: Wall, east: Wall, first: Int, last: Int, point: Point) -> Bool {
@@ -160,7 +158,6 @@ proof fn later_walls_are_east(walls: [Wall], point: Point, from: Int, to: Int) {
     later_walls_are_east(walls, point, from, to - 1)
     columns_keep_order(walls[to - 1], walls[to], point.y)
     east_means_before_column(walls[to - 1], point)
-    east_means_before_column(walls[to], point)
   }
 }
 
@@ -179,7 +176,6 @@ proof fn point_is_in_a_gap(walls: [Wall], first: Int, last: Int, point: Point) {
     later_walls_are_east(walls, point, place, i)
   }
 
-  prove walls == walls[..place] + walls[place..]
   prove count_west(walls[place..], true, point) == 0
     and count_west(walls[place..], false, point) == 0
   prove count_west(walls[..place], true, point) == count_of(walls[..place], true)

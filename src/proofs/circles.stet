@@ -155,7 +155,6 @@ proof fn touches_if_reached(edge: Edge, circle: Circle, place: Fraction) {
   squares_keep_order(whole * gap_x, offset_x(edge, center, part, whole))
   squares_keep_order(whole * gap_y, offset_y(edge, center, part, whole))
   prove square(whole) * (square(gap_x) + square(gap_y)) <= square(whole) * square(circle.radius)
-  prove square(gap_x) + square(gap_y) <= square(circle.radius)
 }
 
 // That's one of the edge's ends, or else the foot of the perpendicular from the center.

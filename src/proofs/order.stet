@@ -46,5 +46,6 @@ proof fn fractions_keep_order(a: Int, a_scale: Int, b: Int, b_scale: Int, c: Int
     a_to_c <= 0 and (a_to_c == 0) == (a_to_b == 0 and b_to_c == 0)
   }
 
+  // Over a common denominator, the two steps add up to the whole.
   prove a_to_c * b_scale == a_to_b * c_scale + b_to_c * a_scale
 }

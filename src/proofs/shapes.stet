@@ -76,7 +76,6 @@ proof fn row_is_crossed_evenly(rings: [Ring], row: Int) {
   claim outline(rings).count(edge => edge.spans(row)) % 2 == 0
 
   if rings.last() is some(ring) {
-    prove outline(rings) == outline(rings[..rings.size - 1]) + ring_edges(ring)
     row_is_crossed_evenly(rings[..rings.size - 1], row)
     crossings_of_a_row(ring, row, ring.size)
   }
@@ -89,8 +88,5 @@ proof fn crossings_of_a_row(ring: [Point], row: Int, done: Int) {
   claim (ring_edges(ring)[..done].count(edge => edge.spans(row)) % 2 == 1)
     == ((ring[0].y > row) != (ring[done % ring.size].y > row))
 
-  if done > 0 {
-    crossings_of_a_row(ring, row, done - 1)
-    prove ring_edges(ring)[..done] == ring_edges(ring)[..done - 1] + [ring_edges(ring)[done - 1]]
-  }
+  if done > 0 { crossings_of_a_row(ring, row, done - 1) }
 }

@@ -22,7 +22,6 @@ proof fn whole_parts_come_out(count: Int, step: Int, start: Int, divisor: Int) {
     whole_parts_come_out(count - 1, step, start, divisor)
     spec whole = step.floor_div(divisor) * (count - 1) + start.floor_div(divisor)
     spec rest = small_step * (count - 1) + small_start
-    prove step * (count - 1) + start == whole * divisor + rest
     multiple_comes_out(whole, rest, divisor)
   }
 }
@@ -46,13 +45,7 @@ proof fn one_more_step(reach: Int, step: Int, divisor: Int) {
   claim swapped_sum(reach + step, step, divisor)
     == swapped_sum(reach, step, divisor) + reach.floor_div(divisor)
 
-  if reach >= divisor {
-    one_more_step(reach - divisor, step, divisor)
-    multiple_comes_out(1, reach - divisor, step)
-    multiple_comes_out(1, reach - divisor, divisor)
-  } else {
-    prove swapped_sum(reach + step - divisor, step, divisor) == 0
-  }
+  if reach >= divisor { one_more_step(reach - divisor, step, divisor) }
 }
 
 proof fn axes_swap(count: Int, step: Int, start: Int, divisor: Int) {

@@ -61,15 +61,16 @@ proof fn band_surrounds(walls: [Wall], ahead: [Wall], point: Point) {
 }
 
 // The sweep gives up only walls that end before the point's row.
-proof fn ended_walls_change_nothing(walls: [Wall], ahead: [Wall], row: Int, point: Point) {
-  require point.y >= row, surround(walls + ahead, point)
-
+proof fn ended_walls_change_nothing(walls: [Wall], ahead: [Wall], row: Int) {
   spec kept = walls.filter(wall => wall.top.y > row)
-  claim surround(kept + ahead, point)
-
-  prove every is_of_first: Bool {
-    every is_east: Bool {
-      crossings(kept, is_of_first, is_east, point) == crossings(walls, is_of_first, is_east, point)
+  claim every point: Point {
+    if point.y >= row and surround(walls + ahead, point) { surround(kept + ahead, point) }
+  } by {
+    prove every is_of_first: Bool {
+      every is_east: Bool {
+        crossings(kept, is_of_first, is_east, point)
+          == crossings(walls, is_of_first, is_east, point)
+      }
     }
   }
 }
@@ -85,7 +86,6 @@ proof fn edges_wall_in(edges: [Edge], is_of_first: Bool, point: Point) {
   if edges.last() is some(edge) {
     spec rest = edges[..edges.size - 1]
     edges_wall_in(rest, is_of_first, point)
-    prove edges == rest + [edge]
     wall_is_like_edge(edge, is_of_first, point)
   }
 }
