@@ -41,6 +41,16 @@ pub fn run() {
 }
 
 fn audit_edition(edition: Edition) {
+  // A report is only ever posted for the edition that it was worked out from.
+  claim before Reports.post(posted, outcome) {
+    posted == edition.number
+      and if outcome is :finished(report) {
+        report.value == audit.report_on(edition.atlas)
+      } else {
+        true
+      }
+  }
+
   number = edition.number
   outcome = tasks.isolated(
     () => cores.compute(() => Frozen.of(audit.report_on(edition.atlas)))

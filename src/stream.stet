@@ -91,6 +91,13 @@ pub fn Stream.send_batch(edit self, edit connection: listener.Connection) {
     }
   }
 
+  // It sends them only once.
+  claim before listener.Connection.send(_, bytes) {
+    listener.Connection.send never called
+      or bytes.starts_with("CREDIT ")
+      or bytes.starts_with("DONE ")
+  }
+
   // The call moves on by just that many, and only ends after its last row.
   claim if succeeds and old @call is some(was) {
     spec count = was.progress.next_rows().size
