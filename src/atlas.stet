@@ -19,6 +19,7 @@ pub type Atlas { pub readonly areas: List<Area>, index: Tree<Entry> }
   claim every position, area in @areas {
     @index.items().has(Entry { position, extent: area.shape.bounds() })
   }
+  claim @index.items().all_distinct(entry => entry.position)
 
 // It has just these boundaries, in this order, each with all of its rings.
 pub spec fn Atlas.is_index_of(self, boundaries: [Boundary]) -> Bool {
@@ -47,17 +48,30 @@ pub fn Atlas.of(boundaries: [Boundary]) -> Atlas {
 // The positions of the areas whose bounds meet the zone, in rising order.
 pub fn Atlas.areas_near(self, zone: Zone) -> List<Size> {
   claim every position in result { position < @areas.size }
+  claim every i in 0..result.size {
+    every j in 0..i { result[j] < result[i] }
+  }
+
   claim every position, area in @areas {
     if zone.meets(area.shape.bounds()) { result.has(position) }
   }
 
-  @index.search(zone).map(entry => entry.position).sorted()
+  found = @index.search(zone)
+  prove found.all_distinct(entry => entry.position)
+  positions = found.map(entry => entry.position)
+  prove positions.all_distinct(position => position)
+  positions.sorted()
 }
 
 pub fn Atlas.count_near(self, zone: Zone) -> Size { @index.search(zone).size }
 
 pub data Query { circle: Circle, date: time.Date }
 pub data Match { district: District, presence: Presence }
+
+pub spec fn answer_of(area: Area, query: Query) -> Match? {
+  if not area.period.has(query.date) { return none }
+  Match { district: area.district, presence: try area.shape.answer_for(query.circle) }
+}
 
 pub spec fn is_reported(area: Area, query: Query, matches: [Match]) -> Bool {
   if area.period.has(query.date) and area.shape.answer_for(query.circle) is some(presence) {
@@ -81,6 +95,9 @@ pub fn Atlas.look_up(self, query: Query) -> List<Match> {
     any area in @areas { explains(area, query, found) }
   }
 
+  // No area is named twice, and they keep their order.
+  claim result == @areas.filter_map(area => answer_of(area, query))
+
   prove every area in @areas {
     if not query.circle.zone().meets(area.shape.bounds()) {
       area.shape.answer_for(query.circle) is none
@@ -93,6 +110,7 @@ pub fn Atlas.look_up(self, query: Query) -> List<Match> {
   positions = @areas_near(query.circle.zone())
   for done, position in positions {
     invariant every earlier in positions[..done] { is_reported(@areas[earlier], query, matches) }
+    invariant matches == positions[..done].filter_map(earlier => answer_of(@areas[earlier], query))
 
     area = @areas[position]
     if area.period.has(query.date) and area.shape.presence(query.circle) is some(presence) {
@@ -100,7 +118,38 @@ pub fn Atlas.look_up(self, query: Query) -> List<Match> {
     }
   }
 
+  proof skipping_changes_nothing(@areas, positions, query)
   matches
+}
+
+proof fn skipping_changes_nothing(areas: [Area], positions: [Size], query: Query) {
+  require every position in positions { position < areas.size }
+  require every i in 0..positions.size {
+    every j in 0..i { positions[j] < positions[i] }
+  }
+
+  require every position, area in areas {
+    answer_of(area, query) is none or positions.has(position)
+  }
+
+  decreases areas.size
+
+  claim positions.filter_map(position => answer_of(areas[position], query))
+    == areas.filter_map(area => answer_of(area, query))
+
+  if areas.last() is some(area) {
+    spec earlier = areas[..areas.size - 1]
+    spec rest = if positions.last() == earlier.size {
+      positions[..positions.size - 1]
+    } else {
+      positions
+    }
+
+    skipping_changes_nothing(earlier, rest, query)
+    prove rest.filter_map(position => answer_of(areas[position], query))
+      == rest.filter_map(position => answer_of(earlier[position], query))
+    prove areas == earlier + [area]
+  }
 }
 
 // Wherever in the circle the caller really is, they aren't misled.
