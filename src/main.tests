@@ -90,6 +90,14 @@ test "a connection is closed after a minute of silence" {
   })
 }
 
+test "a line has 30 seconds to arrive, however it's drawn out" {
+  with_server(() => {
+    expect not write_bytes("client", "STA", 20s).is_closed()
+    expect not write_bytes("client", "T", 9s).is_closed()
+    expect write_bytes("client", "U", 2s).is_closed()
+  })
+}
+
 test "a shutdown doesn't wait for an idle client" {
   with_server(() => {
     expect send("client", "STATUS") == "STATUS 0 0"
@@ -231,6 +239,20 @@ test "a load that's faulty, dropped or not saved changes nothing" {
     expect load(two_councils()) == "ERR unsaved"
     set_disk_fault(:ok)
     expect send("client", "STATUS") == "STATUS 1 1"
+  })
+}
+
+test "a shutdown drops a load that hasn't all arrived, and doesn't wait for it" {
+  with_server(() => {
+    expect load(block("school one", 0)) == "LOADED 1 1"
+    expect send("staff", "LOAD\n{two_councils().trim_end()}") == ""
+    since = checkpoint()
+    send_sigterm()
+    expect since.exit_codes() == [0]
+    expect checkpoint().at - since.at < 1000
+
+    start([])
+    expect send("after", "STATUS") == "STATUS 1 1"
   })
 }
 

@@ -17,6 +17,7 @@ PORT = int(os.environ["PORT"])
 TOKEN = "a-token-made-up-for-tests"
 DATE = "2027-01-09"
 FAR = 1_000_000_000
+FOLDER = "boundaries"
 
 # A grid of 100,000 districts with 40 corners each, which covers most of the plane.
 COLUMNS, ROWS, STEPS, STEP = 400, 250, 10, 480_000
@@ -50,7 +51,7 @@ def staff():
 
 
 def start(**settings):
-    command = [os.environ["PROGRAM"], "--listen", f"127.0.0.1:{PORT}"]
+    command = [os.environ["PROGRAM"], "--listen", f"127.0.0.1:{PORT}", "--data", FOLDER]
     environment = {**os.environ, "TOKENS": f"clerk:{TOKEN}", **settings}
     server = subprocess.Popen(command, env=environment, stdout=subprocess.PIPE)
     assert server.stdout.readline().startswith(b"listening")
@@ -111,6 +112,18 @@ def two_banks():
     x, y = map(int, river[highest].split())
     south[highest] = f"{x} {y + 1}"
     return boundary("school", "north", north) + boundary("school", "south", south)
+
+
+def tangle():
+    """A district that crosses itself billions of times, between two islands of another.
+
+    They don't overlap, so an audit has to go through every crossing, which would take days.
+    """
+    rng = random.Random(2)
+    corners = [f"{rng.randrange(FAR // 2)} {rng.randrange(FAR // 2)}" for _ in range(600_000)]
+    corners[0] = "0 0"  # so that a point due north of it is outside, but within the bounds
+    islands = "".join(f"RING {x} 0 {x + 100} 0 {x} {FAR}\n" for x in (-1000, FAR - 1000))
+    return boundary("office", "tangle", corners) + f"BOUNDARY office isles {DATE} -\n{islands}"
 
 
 def finished_audit():
@@ -220,7 +233,36 @@ def check_banks():
     assert Client().ask(f"FIND {x} {y} {DATE} 0") == both
 
 
+def check_slow_work():
+    """Neither a slow batch of rows nor an endless audit keeps a single lookup waiting."""
+    assert staff().ask(f"LOAD\n{tangle()}COMMIT") == "LOADED 3 2"
+    lister, caller = Client(), Client()
+    assert lister.ask("BULK") == "READY 3 1024"
+
+    # Each of these has to count 300,000 edges, and all of them fit in one batch.
+    assert lister.ask(f"POINT 0 {FAR // 4} {DATE} 0\n" * 256 + "END\nSTATUS") == "STATUS 3 2"
+    lister.send("CREDIT 256\n")
+    for _ in range(10):
+        assert caller.ask(f"FIND {FAR - 990} 5 {DATE} 0") == "FOUND 3 certain:office/isles"
+    assert not select.select([lister.socket], [], [], 0)[0], "the lookups waited for the batch"
+    assert timed("a slow batch", lister.read) == "ROW 1"
+
+    # The next load has to cancel this audit, or its own would never start.
+    assert staff().ask("AUDIT") == "AUDIT 3 running 0"
+    small = boundary("office", "small", ["0 0", "9 0", "9 9"])
+    assert staff().ask(f"LOAD\n{small}COMMIT") == "LOADED 4 1"
+    assert finished_audit() == ["AUDIT 4 complete 0"]
+
+
+def check_files_are_private():
+    names = os.listdir(FOLDER)
+    assert names
+    for name in names:
+        assert os.stat(os.path.join(FOLDER, name)).st_mode & 0o077 == 0, name
+
+
 def main():
+    os.umask(0o022)
     server = start(STET_MEMORY="400M")
     try:
         assert staff().ask(f"LOAD\n{grid()}COMMIT") == "ERR busy"
@@ -239,6 +281,8 @@ def main():
         assert Client().ask(f"FIND {query}") == f"FOUND 1 {answer}"
 
         check_banks()
+        check_slow_work()
+        check_files_are_private()
         server.terminate()
         assert server.wait(20) == 0
     finally:
