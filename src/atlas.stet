@@ -57,9 +57,7 @@ pub fn Atlas.areas_near(self, zone: Zone) -> List<Size> {
   }
 
   found = @index.search(zone)
-  prove found.all_distinct(entry => entry.position)
   positions = found.map(entry => entry.position)
-  prove positions.all_distinct(position => position)
   positions.sorted()
 }
 

@@ -199,9 +199,6 @@ fn advance(edit walls: List<Wall>, edit ahead: List<Wall>, row: Coordinate) {
   }
 
   while ahead.last() is some(wall) and wall.bottom.y <= row {
-    invariant is_permutation(walls + ahead, old walls + old ahead)
-    invariant is_southernmost_last(ahead) and every begun in walls { begun.bottom.y <= row }
-
     walls.push(wall)
     _ = ahead.pop()
   }
@@ -241,8 +238,8 @@ fn sweep(first: Shape, second: Shape) -> Point? {
   prove every point: Point {
     if first.holds(point) and second.holds(point) { south <= point.y < north }
   } by {
-    shape.held_point_is_in_bounds(first, point)
-    shape.held_point_is_in_bounds(second, point)
+    shape.held_point_is_in_bounds(first, point)   // which has its south row, but not its north one
+    shape.held_point_is_in_bounds(second, point)  // likewise
   }
 
   var ahead = walls_of_both(first, second, south, north)

@@ -77,8 +77,10 @@ proof fn totals_show_each_row(west: Wall, east: Wall, first: Int, last: Int, row
   if first <= last {
     totals_show_each_row(west, east, first, last - 1, row)
 
-    // Each total gains the last row's column.
+    // The west total gains its last row's column.
     total_grows(west, first, last)
+
+    // So does the east one, whose column is no smaller.
     total_grows(east, first, last)
   }
 }
