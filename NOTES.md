@@ -17,9 +17,10 @@
    more rows than I gave credit for.
 5. My single lookup isn't queued behind a bulk list.
 6. An audit reports every two districts of one kind that hold the same place on the same date, and
-   no others.
+   no others. If it has no room for them all, it doesn't say that it's complete.
 7. Only staff change the boundaries. A load takes effect whole or not at all, and one that was
-   confirmed survives a crash.
+   confirmed survives a crash. A restart changes no answer.
+8. Someone who isn't staff learns nothing of a token or an audit, and no token is logged or saved.
 
 ## Other rules
 - A reply lists councils, then schools, then offices, each in the order of their names' bytes.
@@ -34,5 +35,6 @@
 - A connection has one bulk call at a time. CREDIT and CANCEL are ignored if none is open.
 - A FIND on a bulk call's own connection waits for the batch in hand, of at most 256 rows, which
   takes its turn among other connections' batches.
+- A line has 30 seconds to arrive, from its first byte. Its ending doesn't count toward its size.
 - A bulk call is ended after an hour, and a connection after a minute of silence. A list without its
   DONE, as after a shutdown, is incomplete.

@@ -90,22 +90,53 @@ closes the connection after `unknown`, `denied`, `order`, `overrun`, `expired` a
 
 ## What's proved
 
+**Lookups**
 - If you're in a district on your date, wherever in your circle you really are, it's named. If a
-  district is called certain, you're in it. That covers a lookup from the boundaries' rings through
-  both indexes to the list of districts, and its geometry can't overflow.
+  district is called certain, you're in it. It's called possible just when your circle has a radius
+  and reaches one of its edges.
+- The indexes change nothing: the list is what a scan of every boundary would give, in the same
+  order. A lookup's geometry can't overflow.
 - Where two districts share a border, a point within the two together is in exactly one. An extra
   corner partway along an edge changes nothing.
-- A bulk call keeps one edition, and holds at most 1024 points. Each batch of rows answers the
-  oldest waiting points, in order and from that edition, and is within the credit that's left.
+- A FIND never joins the line in which bulk lists wait.
 
-"Inside" means that a ray crosses an odd number of edges. That the ray test matches ordinary
-geometry is tested against a separate model. So is that a circle *only* touches edges that it
-really reaches, which is what keeps a certain answer from being called possible, and so is
-which days a boundary's two dates cover.
+"Inside" means that a ray crosses an odd number of edges. That this matches ordinary geometry is
+tested against separate models, and so is which days a boundary's two dates cover. That a FIND
+really is answered first, on a busy server or a bulk call's own connection, is only tested.
 
-That both districts hold an overlap's point is checked each time that one is reported. That an audit
-misses none is only tested, against trying every point. Parsing and wording the lines, sending the
-rows and credit, single lookups going first, sign-in and surviving crashes are only tested too.
+**Bulk calls**
+- An open call keeps one edition, and holds at most 1024 points.
+- Each batch answers the oldest waiting points, in order, from that edition and within the credit
+  that's left. It's sent once, and the call moves on by just that many rows.
+- Only CANCEL drops a point from an open connection, and CANCELED counts the rows that were sent.
+
+That batches do get sent, and the numbers in READY, CREDIT and DONE, are only tested.
+
+**Loads**
+- A connection can't load boundaries or read an audit until its token has been accepted.
+- A load saves all of the boundaries that it read, each with all of its rings, and is confirmed only
+  after that. None is saved if a line was found faulty, or a district has two shapes on one date.
+- After every change to the store, including the one at startup, the index that's served is of just
+  the saved boundaries. They never change without a new edition number, and numbers never go down.
+  That last rule is also checked at each change.
+
+Finding the faulty lines, building boundaries from the rest and accepting a good load are only
+tested. The proofs trust Stet's store and its token check. Surviving crashes and disk faults is
+tested by simulation, and it's tested that a stranger learns nothing of a token or an audit.
+
+**Audits**
+- A report that's called `complete` lists every two boundaries of one kind that hold the same
+  integer point on the same date, however thin the overlap.
+- Each overlap names two such boundaries, and just the dates that they share. That both hold its
+  point is checked each time that one is reported.
+- A report is kept under the edition that it was worked out from, and given for no other.
+
+That's of audits that finish. That they do, with no overflow, and that a load cancels one, is only
+tested. One that panicked would be reported as `failed`.
+
+**The proofs stop at the protocol's words.** Reading and wording the lines, and fetching the latest
+edition, are tested by running the whole server against a plain model. The limits on sizes and times
+are only tested too, and test/full_size.py runs the built server at the largest sizes.
 
 ## Size and speed
 
@@ -123,4 +154,4 @@ the edges that one east-west line crosses, so a jagged east-west border of 2,000
 In src/, `plane`, `tree`, `shape` and `atlas` are the geometry and the index, and `overlap` and
 `audit` find overlaps. `protocol`, `draft` and `bulk` have the protocol's rules, and never wait.
 `talk` runs a connection, with `loading`, `stream`, `lanes` and `staff`. `state` is what's saved,
-and `auditor` is the background work.
+and `auditor` is the background work. The longer proofs are in src/proofs/.
