@@ -434,6 +434,17 @@ test "no single lookup waits for the bulk lists' lane, however wide its circle" 
   })
 }
 
+test "a single lookup doesn't wait while its own connection's batch is in line" {
+  with_full_lane(:bulk, () => {
+    expect load(two_councils()) == "LOADED 1 2"
+    expect send("client", "BULK\nCREDIT 1\n{in_west}END") == "READY 1 1024"
+    expect send("client", "FIND 150 50 2027-01-09 0") == "FOUND 1 certain:council/east"
+
+    wait(30s)
+    expect listen("client") == "ROW 1 certain:council/west\nDONE 1"
+  })
+}
+
 test "a wide circle holds up neither an ordinary lookup nor a bulk list" {
   with_full_lane(:wide_circles, () => {
     expect load(row_of_offices(300)) == "LOADED 1 300"
