@@ -445,6 +445,61 @@ test "a single lookup doesn't wait while its own connection's batch is in line" 
   })
 }
 
+// A client's bulk call while no batch can be worked out.
+data HeldCall { points: Int = 0, credit: Int = 0, has_ended: Bool = false }
+
+// A line that the client may send next, and its reply.
+fn next_move(edit call: HeldCall?, edit rng: random.Rng) -> (Text, Text) {
+  edit open = call else {
+    call = HeldCall {}
+    return ("BULK", "READY 1 1024\n")
+  }
+
+  match rng.below(10) {
+    0 => ("STATUS", "STATUS 1 300\n")
+    1 => ("FIND nowhere", "ERR bad\n")
+    2 => ("FIND 0 0 2027-01-09 30000", "FOUND 1{all_possible(300)}\n")
+    3 => {
+      call = none
+      ("CANCEL", "CANCELED 0\n")
+    }
+    4 if open.points > 0 and not open.has_ended => {
+      open.has_ended = true
+      ("END", "")
+    }
+    5..=7 if not open.has_ended => {
+      open.points += 1
+      ("POINT {open.points * 100} 50 2027-01-09 0", "")
+    }
+    else => {
+      open.credit += 1
+      ("CREDIT 1", "")
+    }
+  }
+}
+
+test "whatever a connection has sent, only its rows wait for the bulk lists' lane" (seed: u16) {
+  set_time_limit(120s)
+  with_full_lane(:bulk, () => {
+    expect load(row_of_offices(300)) == "LOADED 1 300"
+    var rng = random.new(seed), call: HeldCall? = none
+    for _ in 0..20 {
+      (line, reply) = next_move(edit call, edit rng)
+      expect send("client", "{line}\nFIND 50 50 2027-01-09 0")
+        == "{reply}FOUND 1 certain:office/000"
+    }
+
+    // Once the lane is free, the open call gets its rows, and a canceled one gets none.
+    wait(30s)
+    last = call else HeldCall {}
+    count = min(last.points, last.credit)
+    rows = List.filled_by(count, i => "ROW {i + 1} certain:office/{(i + 1).zero_pad(3)}")
+    ending: List<Text> = if last.has_ended and count == last.points { ["DONE {count}"] } else { [] }
+    expect listen("client").lines().filter(line => not line.starts_with("CREDIT")).join("\n")
+      == (rows + ending).join("\n")
+  })
+}
+
 test "a wide circle holds up neither an ordinary lookup nor a bulk list" {
   with_full_lane(:wide_circles, () => {
     expect load(row_of_offices(300)) == "LOADED 1 300"
