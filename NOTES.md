@@ -15,7 +15,7 @@
 3. I'm answered from the borders that are in force on my date, islands and holes included.
 4. My whole bulk list is answered from one set of boundaries: each row once, in order, and never
    more rows than I gave credit for.
-5. My single lookup isn't queued behind a bulk list.
+5. My single lookup isn't queued behind a bulk list, even one on my own connection.
 6. An audit reports every two districts of one kind that hold the same place on the same date, and
    no others. If it has no room for them all, it doesn't say that it's complete.
 7. Only staff change the boundaries. A load takes effect whole or not at all, and one that was
@@ -33,8 +33,6 @@
 - Before the first load, FIND, BULK and AUDIT get `ERR unloaded`, and not an empty answer.
 - An audit gives one place for each pair of boundaries, with the dates that they share.
 - A connection has one bulk call at a time. CREDIT and CANCEL are ignored if none is open.
-- A FIND on a bulk call's own connection waits for the batch in hand, of at most 256 rows, which
-  takes its turn among other connections' batches.
 - A line has 30 seconds to arrive, from its first byte. Its ending doesn't count toward its size.
 - A bulk call is ended after an hour, and a connection after a minute of silence. A list without its
   DONE, as after a shutdown, is incomplete.

@@ -107,7 +107,8 @@ really is answered first, on a busy server or a bulk call's own connection, is o
 **Bulk calls**
 - An open call keeps one edition, and holds at most 1024 points.
 - Each batch answers the oldest waiting points, in order, from that edition and within the credit
-  that's left. It's sent once, and the call moves on by just that many rows.
+  that's left, whatever lines arrive while it's worked out. It's sent once, and the call moves on by
+  just that many rows.
 - Only CANCEL drops a point from an open connection, and CANCELED counts the rows that were sent.
 
 That batches do get sent, and the numbers in READY, CREDIT and DONE, are only tested.
@@ -153,5 +154,5 @@ the edges that one east-west line crosses, so a jagged east-west border of 2,000
 
 In src/, `plane`, `tree`, `shape` and `atlas` are the geometry and the index, and `overlap` and
 `audit` find overlaps. `protocol`, `draft` and `bulk` have the protocol's rules, and never wait.
-`talk` runs a connection, with `loading`, `stream`, `lanes` and `staff`. `state` is what's saved,
-and `auditor` is the background work. The longer proofs are in src/proofs/.
+`talk` runs a connection, with `loading`, `stream`, `lanes`, `bell` and `staff`. `state` is what's
+saved, and `auditor` is the background work. The longer proofs are in src/proofs/.

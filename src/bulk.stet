@@ -70,6 +70,24 @@ pub fn Bulk.next_rows(self) -> List<Text> {
   rows
 }
 
+// Some rows, ready to send.
+pub data Batch { count: Size, text: Text }
+
+pub fn Bulk.next_batch(self) -> Batch {
+  claim result.count == @next_rows().size and result.text == @next_rows().join("")
+
+  rows = @next_rows()
+  Batch { count: rows.size, text: rows.join("") }
+}
+
+// It has only gained points and credit since, so the rows that were next then are still next.
+pub spec fn Bulk.extends(self, earlier: Bulk) -> Bool {
+  identical(@edition, earlier.edition)
+    and @rows_sent == earlier.rows_sent
+    and @rows_granted >= earlier.rows_granted
+    and @waiting.starts_with(earlier.waiting)
+}
+
 fn row_for(edition: Edition, number: Int, point: Query?) -> Text {
   query = point else return "ROW {number} ERR bad\n"
   "ROW {number}{protocol.describe(edition.atlas.look_up(query))}\n"

@@ -20,7 +20,7 @@ pub fn run<R: Copy + Owned>(lane: Lane, work: pure fn() -> R) -> R {
     cores.compute(work)
   })
 
-  // There's no answer only if a shutdown cancels the wait or the work.
+  // There's no answer only if a shutdown or a CANCEL stops the wait or the work.
   some(some(answer)) = outcome else fail listener.EndReason.aborted
   answer
 }

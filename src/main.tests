@@ -398,18 +398,18 @@ test "a single lookup overtakes a bulk list, on its own connection too" {
 }
 
 // Work takes no time in a scene, so this stands in for slow lookups. They take every turn in the
-// lane for the server's first 30 seconds.
-fn with_full_lane(lane: Lane, scenario: fn()) {
-  scenarios.run(() => serve_beside_slow_lookups(lane), settings: server_settings, scenario)
+// lane, for a while after the server starts.
+fn with_full_lane(lane: Lane, hold: Duration = 30s, scenario: fn()) {
+  scenarios.run(() => serve_beside_slow_lookups(lane, hold), settings: server_settings, scenario)
 }
 
 // It can't call `main`, which would get lanes of its own.
-fn serve_beside_slow_lookups(lane: Lane) -> u8 {
+fn serve_beside_slow_lookups(lane: Lane, hold: Duration) -> u8 {
   tasks.cancel_when(
     () => run(cli.read<Options>("districts"), config.tokens_from_env("TOKENS")),
     () => {
       _ = tasks.map_index(lanes.width(), _ => {
-        slots.run_when_free(lane.name, () => lanes.width(), forever, () => tasks.sleep(30s))
+        slots.run_when_free(lane.name, () => lanes.width(), forever, () => tasks.sleep(hold))
       })
 
       _ = tasks.sleep(forever)
@@ -442,6 +442,38 @@ test "a single lookup doesn't wait while its own connection's batch is in line" 
 
     wait(30s)
     expect listen("client") == "ROW 1 certain:council/west\nDONE 1"
+  })
+}
+
+test "a client isn't timed out while it waits for its batch" {
+  with_full_lane(:bulk, 200s, () => {
+    expect load(two_councils()) == "LOADED 1 2"
+    expect send("silent", "BULK\nCREDIT 9\n{in_west.trim_end()}") == "READY 1 1024"
+
+    // Each of this one's writes ends partway through a line, and none gets a reply.
+    expect write_bytes("steady", "BULK\nCREDIT 1\n{in_west}CRED", 1s).bytes() == "READY 1 1024\n"
+    for _ in 0..9 {
+      expect not write_bytes("steady", "IT 0\nCRED", 20s).is_closed()
+    }
+
+    expect send("steady", "IT 0\nEND") == ""
+    wait(30s)
+    expect listen("steady") == "ROW 1 certain:council/west\nDONE 1"
+    expect listen("silent") == "ROW 1 certain:council/west\nCREDIT 1"
+    expect send("silent", "{in_east}END") == "ROW 2 certain:council/east\nDONE 2"
+  })
+}
+
+test "part of a line doesn't hold up a batch, and an endless one isn't kept" {
+  with_full_lane(:bulk, 10s, () => {
+    expect load(two_councils()) == "LOADED 1 2"
+    for name in ["halting", "rambler"] {
+      expect send(name, "BULK\nCREDIT 1\n{in_west}END") == "READY 1 1024"
+    }
+
+    expect write_bytes("rambler", "x".repeat(600), 1s).bytes() == "ERR too_long\n"
+    expect write_bytes("halting", "STA", 20s).bytes() == "ROW 1 certain:council/west\nDONE 1\n"
+    expect send("halting", "TUS") == "STATUS 1 2"
   })
 }
 

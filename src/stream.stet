@@ -1,6 +1,6 @@
 // Runs a connection's bulk calls, one at a time.
 import server/listener
-import ./bulk { Bulk }
+import ./bulk { Batch, Bulk }
 import ./lanes
 import ./protocol { BulkLine, Rejection }
 import ./state
@@ -19,6 +19,11 @@ pub type Stream { call: OpenCall? = none }
   }
 
 pub fn Stream.new() -> Stream { Stream {} }
+
+// Whether a call is open, and has only gained points and credit since it was as given.
+pub spec fn Stream.extends(self, earlier: Bulk) -> Bool {
+  @call is some(now) and now.progress.extends(earlier)
+}
 
 pub fn Stream.handle(edit self, edit connection: listener.Connection, line: BulkLine) {
   // Only CREDIT gives credit, and only sending a batch uses it.
@@ -81,14 +86,23 @@ pub fn Stream.check_age(self) {
 
 pub fn Stream.has_work(self) -> Bool { @call is some(call) and call.progress.rows_due() > 0 }
 
-pub fn Stream.send_batch(edit self, edit connection: listener.Connection) {
-  claim before lanes.run(lane, _) { lane is :bulk }
+pub fn Stream.progress(self) -> Bulk { @call?.progress else panic("a call is open") }
 
-  // It sends the next rows.
-  claim if succeeds and old @call is some(was) {
-    any listener.Connection.send(_, bytes) returned _ {
-      bytes == was.progress.next_rows().join("").bytes
-    }
+// Waits for the call's turn among the bulk lists.
+pub fn work_out(progress: Bulk) -> Batch {
+  claim before lanes.run(lane, _) { lane is :bulk }
+  claim if succeeds { result == progress.next_batch() }
+
+  lanes.run(:bulk, () => progress.next_batch())
+}
+
+pub fn Stream.send_batch(edit self, edit connection: listener.Connection, batch: Batch) {
+  // Whatever lines came while the batch was worked out, it's still the call's next rows.
+  proved require any earlier: Bulk { @extends(earlier) and batch == earlier.next_batch() }
+
+  // It sends those rows.
+  claim if succeeds {
+    any listener.Connection.send(_, bytes) returned _ { bytes == batch.text.bytes }
   }
 
   // It sends them only once.
@@ -100,26 +114,19 @@ pub fn Stream.send_batch(edit self, edit connection: listener.Connection) {
 
   // The call moves on by just that many, and only ends after its last row.
   claim if succeeds and old @call is some(was) {
-    spec count = was.progress.next_rows().size
     if @call is some(now) {
-      now.progress.waiting == was.progress.waiting[count..]
-        and now.progress.rows_sent == was.progress.rows_sent + count
+      now.progress.waiting == was.progress.waiting[batch.count..]
+        and now.progress.rows_sent == was.progress.rows_sent + batch.count
         and now.progress.rows_granted == was.progress.rows_granted
     } else {
-      was.progress.has_all_points and count == was.progress.waiting.size
+      was.progress.has_all_points and batch.count == was.progress.waiting.size
     }
   }
 
   edit call = @call else panic("a batch is only sent when there's work")
-  connection.flush()  // Replies that are ready mustn't wait for the batch.
-  (count, text) = lanes.run(:bulk, () => {
-    rows = call.progress.next_rows()
-    (rows.size, rows.join(""))
-  })
-
-  call.progress.mark_sent(count)
-  connection.send(text)
-  if not call.progress.has_all_points { connection.send("CREDIT {count}\n") }
+  call.progress.mark_sent(batch.count)
+  connection.send(batch.text)
+  if not call.progress.has_all_points { connection.send("CREDIT {batch.count}\n") }
   @finish_if_done(edit connection)
 }
 

@@ -5,6 +5,8 @@ import server/config
 import server/listener
 import ./atlas { Query }
 import ./auditor { Reports }
+import ./bell { Bell }
+import ./bulk { Batch }
 import ./lanes
 import ./loading
 import ./protocol { Command, Rejection }
@@ -38,8 +40,7 @@ pub fn handle_connection(edit connection: listener.Connection, tokens: config.To
     invariant session.staff is none or staff.sign_in returned _
 
     session.take_turn(edit connection, tokens) catch Rejection(reason) {
-      connection.send("ERR {reason.name}\n")
-      if reason.ends_connection() { return }
+      return send_error(edit connection, reason)
     }
 
     // A client that sends many lines at once mustn't keep the others waiting.
@@ -47,25 +48,81 @@ pub fn handle_connection(edit connection: listener.Connection, tokens: config.To
   }
 }
 
+fn send_error(edit connection: listener.Connection, reason: Rejection) {
+  connection.send("ERR {reason.name}\n")
+}
+
 // Every line that has arrived is handled before any more of a bulk list, so that a FIND overtakes
 // the points that were sent before it.
 fn Session.take_turn(edit self, edit connection: listener.Connection, tokens: config.Tokens) {
   @stream.check_age()
   if @stream.has_work() and not has_line_arrived(edit connection) {
-    return @stream.send_batch(edit connection)
+    @serve_batch(edit connection, tokens)
+  } else {
+    @handle_line(edit connection, tokens)
+  }
+}
+
+// A batch may be in line behind many other lists, so the client's lines are handled meanwhile.
+fn Session.serve_batch(edit self, edit connection: listener.Connection, tokens: config.Tokens) {
+  progress = @stream.progress()
+  key = tasks.Notify.new()
+  with Bell = bell.Chime() {
+    (_, outcome) = tasks.all(
+      () => {
+        while wait_for_line(edit connection, key) {
+          invariant @stream.extends(progress)
+
+          @handle_line(edit connection, tokens)
+          if not @stream.has_work() { return tasks.cancel_siblings() }  // The line was CANCEL.
+        }
+      },
+      () => {
+        batch: Batch? = stream.work_out(progress) catch :aborted { none }
+        Bell.ring(key)
+        batch
+      },
+    )
+
+    if @stream.has_work() {
+      @stream.send_batch(edit connection, outcome else fail listener.EndReason.aborted)
+    }
+  }
+}
+
+// Returns false once the batch is ready, or the client has sent all that it's going to.
+fn wait_for_line(edit connection: listener.Connection, key: tasks.Notify) -> Bool {
+  while not Bell.has_rung() {
+    if has_line_buffered(connection) { return true }
+    _ = connection.wait_for_more_input_or(key, forever, () => Bell.has_rung()) catch :closed {
+      return false
+    }
   }
 
-  connection.mark_idle()  // A shutdown doesn't wait for a connection that is between requests.
-  line = connection.read_line(max_line_size)
-  @run(edit connection, protocol.parse_command(line), tokens)
+  false
 }
 
 const no_news = tasks.Notify.new()
 
 // Takes in what the client has sent, without waiting for more.
 fn has_line_arrived(edit connection: listener.Connection) -> Bool {
-  if not connection.buffered().has('\n') { _ = connection.wait_for(no_news, 0s, () => false) }
-  connection.buffered().has('\n')
+  if not has_line_buffered(connection) { _ = connection.wait_for(no_news, 0s, () => false) }
+  has_line_buffered(connection)
+}
+
+// Whether reading a line would end without a wait, even if that's because it's too long.
+fn has_line_buffered(connection: listener.Connection) -> Bool {
+  connection.buffered().has('\n') or connection.buffered_size() >= max_line_size + "\r\n".size
+}
+
+// It only fails with a Rejection that ends the connection.
+fn Session.handle_line(edit self, edit connection: listener.Connection, tokens: config.Tokens) {
+  connection.mark_idle()  // A shutdown doesn't wait for a connection that is between requests.
+  line = connection.read_line(max_line_size)
+  @run(edit connection, protocol.parse_command(line), tokens) catch Rejection(reason) {
+    if reason.ends_connection() { fail reason }
+    send_error(edit connection, reason)
+  }
 }
 
 fn Session.run(

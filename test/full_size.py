@@ -192,6 +192,15 @@ def check_overtaking():
         assert rows < 512, "the FIND waited behind the list"
 
 
+def check_half_closed_list():
+    """A client that has sent all of its list, as `nc -N` does, still gets all of its rows."""
+    client = Client()
+    client.send("BULK\nCREDIT 1024\n" + f"POINT 0 0 {DATE} 20000000\n" * 1024 + "END\n")
+    client.socket.shutdown(socket.SHUT_WR)
+    replies = client.lines.read().splitlines()
+    assert sum(line.startswith("ROW") for line in replies) == 1024 and replies[-1] == "DONE 1024"
+
+
 def flood(stop):
     """Keeps 32 bulk calls as busy as their credit allows."""
     point = f"POINT {query_in(0)[0]}\n".encode()
@@ -273,6 +282,7 @@ def main():
         check_grid()
         check_widest_circle()
         check_overtaking()
+        check_half_closed_list()
         check_new_callers_in_a_flood()
         server.kill()
         server.wait()
