@@ -65,11 +65,15 @@ def timed(label, work):
     return result
 
 
+def ring(corners):
+    return "".join(
+        f"{'MORE' if at else 'RING'} {' '.join(corners[at:at + 2000])}\n"
+        for at in range(0, len(corners), 2000)
+    )
+
+
 def boundary(kind, name, corners):
-    lines = [f"BOUNDARY {kind} {name} 2020-01-01 9999-12-31\n"]
-    for at in range(0, len(corners), 2000):
-        lines.append(f"{'MORE' if at else 'RING'} {' '.join(corners[at:at + 2000])}\n")
-    return "".join(lines)
+    return f"BOUNDARY {kind} {name} 2020-01-01 9999-12-31\n{ring(corners)}"
 
 
 def name_of(column, row):
@@ -126,9 +130,21 @@ def tangle():
     return boundary("office", "tangle", corners) + f"BOUNDARY office isles {DATE} -\n{islands}"
 
 
-def finished_audit():
+def shire_with_towns():
+    """A district with a hole for each of 4,900 towns, of 400 corners. The last hole is missing."""
+    rng, towns = random.Random(3), []
+    for place in range(70 * 70):
+        x, y = (index * 100_000 + rng.randrange(40_000, 60_000) for index in divmod(place, 70))
+        angles = (math.tau * i / 400 for i in range(400))
+        towns.append([f"{x + 33_000 * math.cos(a):.0f} {y + 33_000 * math.sin(a):.0f}" for a in angles])
+    shire = boundary("council", "shire", ["0 0", "7000000 0", "7000000 7000000", "0 7000000"])
+    holes = "".join(ring(town) for town in towns[:-1])
+    return shire + holes + "".join(boundary("council", f"t{i}", town) for i, town in enumerate(towns))
+
+
+def finished_audit(seconds=300):
     client = staff()
-    for _ in range(3000):
+    for _ in range(seconds * 10):
         head = client.ask("AUDIT")
         if "running" not in head:
             return [head] + [client.read() for _ in range(int(head.split()[-1]))]
@@ -263,6 +279,14 @@ def check_slow_work():
     assert finished_audit() == ["AUDIT 4 complete 0"]
 
 
+def check_towns():
+    lines = shire_with_towns()
+    assert timed("load the towns", lambda: staff().ask(f"LOAD\n{lines}COMMIT")) == "LOADED 5 4901"
+    head, found = timed("audit them", lambda: finished_audit(seconds=30))
+    assert head == "AUDIT 5 complete 1"
+    assert found.startswith("OVERLAP council/shire council/t4899 ")
+
+
 def check_files_are_private():
     names = os.listdir(FOLDER)
     assert names
@@ -292,6 +316,7 @@ def main():
 
         check_banks()
         check_slow_work()
+        check_towns()
         check_files_are_private()
         server.terminate()
         assert server.wait(20) == 0
