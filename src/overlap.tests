@@ -91,3 +91,42 @@ test "a sweep over the whole plane finishes, and finds the same row from either 
     expect shared_by([first], [second])?.y == shared_by([second], [first.reversed()])?.y
   }
 }
+
+// Whether the edge's rectangle meets the shape's. If it doesn't, they can't cross.
+fn is_near(edge: Edge, other: Shape) -> Bool {
+  plane.Zone { bounds: other.bounds() }.meets(edge.bounds())
+}
+
+fn edges_near(rings: Rings, other: Shape) -> List<Edge> {
+  rings.flat_map(ring => plane.edges_around(ring)).filter(edge => is_near(edge, other))
+}
+
+// Up to a dozen scribbles, scattered over a wider map.
+fn archipelago(edit rng: random.Rng) -> Rings {
+  var rings = List<Ring>()
+  for _ in 0..=rng.below(12) {
+    (x, y) = (rng.below(40), rng.below(10))
+    for ring in scribble(edit rng, 1 + rng.below(20)) {
+      rings.push(ring.map(corner => at(corner.x + x, corner.y + y)))
+    }
+  }
+
+  rings
+}
+
+// A sweep's time is its bands, of which there are about as many as walls, times the walls in each.
+test "a sweep's work doesn't grow with the edges that are far from the other shape" (seed: u16) {
+  var rng = random.new(seed)
+  (own, other) = (archipelago(edit rng), archipelago(edit rng))
+  (first, second) = (Shape.of(own), Shape.of(other))
+  near = edges_near(own, second) + edges_near(other, first)
+
+  south = max(first.bounds().south, second.bounds().south)
+  north = min(first.bounds().north, second.bounds().north)
+  walls = walls_of_both(first, second, south, north)
+  expect walls.size <= 4 * near.size + 8
+  for row in south..north {
+    expect walls.count(wall => wall.bottom.y <= row < wall.top.y)
+      <= near.count(edge => (edge.from.y > row) != (edge.to.y > row)) + 6
+  }
+}
