@@ -146,9 +146,11 @@ about 3 s, and pauses lookups for about 60 ms while it's saved. Allow 2 GB of me
 at over a million rows a second. A FIND takes 0.1 ms when the server is idle, 1 ms beside 32 bulk
 lists at full speed, and 7 ms beside 200.
 
-An audit of that size usually takes a second or two. Its time grows with the corners multiplied by
-the edges that one east-west line crosses, so a jagged east-west border of 2,000,000 corners took
-36 s. Lookups go on meanwhile, and the next load cancels it.
+An audit of that size usually takes a few seconds. It compares each two districts whose bounding
+rectangles overlap, and the time for one pair grows with the corners in that overlap, multiplied by
+the edges that one east-west line crosses there. So a jagged east-west border of 2,000,000 corners
+took 50 s, and a ring that crosses itself billions of times could take days. Lookups go on
+meanwhile, and the next load cancels it.
 
 ## The code
 

@@ -1,11 +1,12 @@
 // Finds an integer point that's in two shapes, if there is one.
 //
-// It sweeps from south to north in bands of rows, where no edge begins, ends or crosses another.
-// Within a band, the gap between two neighboring edges is either wholly in a shape or wholly out of
-// it. The points in a gap are counted by arithmetic, so even a long sliver takes only a few steps.
+// It sweeps the window where their bounds overlap from south to north, in bands of rows where no
+// edge begins, ends or crosses another. Within a band, the gap between two neighboring edges is
+// either wholly in a shape or wholly out of it. The points in a gap are counted by arithmetic, so
+// even a long sliver takes only a few steps.
 part proofs/bands, proofs/order, proofs/sums, proofs/sweep
 
-import ./plane { Coordinate, Edge, Point }
+import ./plane { Bounds, Coordinate, Edge, Point }
 import ./shape { Shape }
 
 // An edge that isn't level. As in `Edge.is_east_of`, it has its bottom row and not its top one.
@@ -143,16 +144,15 @@ fn wall_of(edge: Edge, is_of_first: Bool) -> Wall? {
   none
 }
 
-// The shape's walls that reach the rows south..=north.
-fn walls_of(shape: Shape, south: Coordinate, north: Coordinate, is_of_first: Bool) -> List<Wall> {
+fn walls_of(shape: Shape, window: Bounds, is_of_first: Bool) -> List<Wall> {
   claim every wall in result { wall.is_of_first == is_of_first }
   claim every point: Point {
-    if south <= point.y <= north and shape.holds(point) { is_walled_in(result, is_of_first, point) }
+    if window.holds(point) and shape.holds(point) { is_walled_in(result, is_of_first, point) }
   }
 
-  edges = shape.edges_in_rows(south, north)
+  edges = shape.outline_within(window)
   prove every point: Point {
-    if south <= point.y <= north and shape.holds(point) {
+    if window.holds(point) and shape.holds(point) {
       is_walled_in(edges.filter_map(edge => wall_of(edge, is_of_first)), is_of_first, point)
     }
   } by {
@@ -163,16 +163,16 @@ fn walls_of(shape: Shape, south: Coordinate, north: Coordinate, is_of_first: Boo
 }
 
 // The next wall to begin is at the end.
-fn walls_of_both(first: Shape, second: Shape, south: Coordinate, north: Coordinate) -> List<Wall> {
+fn walls_of_both(first: Shape, second: Shape, window: Bounds) -> List<Wall> {
   claim is_southernmost_last(result)
   claim every point: Point {
-    if south <= point.y <= north and first.holds(point) and second.holds(point) {
+    if window.holds(point) and first.holds(point) and second.holds(point) {
       surround(result, point)
     }
   }
 
-  own = walls_of(first, south, north, true)
-  other = walls_of(second, south, north, false)
+  own = walls_of(first, window, true)
+  other = walls_of(second, window, false)
   prove every point: Point {
     if is_walled_in(own, true, point) and is_walled_in(other, false, point) {
       surround(own + other, point)
@@ -231,20 +231,20 @@ fn sweep(first: Shape, second: Shape) -> Point? {
     if first.holds(point) and second.holds(point) { result is not none }
   }
 
-  south = max(first.bounds().south, second.bounds().south)
-  north = min(first.bounds().north, second.bounds().north)
-
   // A shared point is within both shapes' bounds.
   prove every point: Point {
-    if first.holds(point) and second.holds(point) { south <= point.y < north }
+    if first.holds(point) and second.holds(point) {
+      first.bounds().holds(point) and second.bounds().holds(point)
+    }
   } by {
-    shape.held_point_is_in_bounds(first, point)   // which has its south row, but not its north one
-    shape.held_point_is_in_bounds(second, point)  // likewise
+    shape.held_point_is_in_bounds(first, point)
+    shape.held_point_is_in_bounds(second, point)
   }
 
-  var ahead = walls_of_both(first, second, south, north)
-  var walls = List<Wall>(), row: Int = south
-  while row < north {
+  window = try first.bounds().shared_with(second.bounds())
+  var ahead = walls_of_both(first, second, window)
+  var walls = List<Wall>(), row: Int = window.south
+  while row < window.north {
     // No shared point has been passed, and each still has its walls.
     invariant every point: Point {
       if first.holds(point) and second.holds(point) {
@@ -256,7 +256,7 @@ fn sweep(first: Shape, second: Shape) -> Point? {
     spec unsorted = walls
     sort_in_row(edit walls, row)
     proof order_changes_nothing(unsorted + ahead, walls + ahead)
-    last = end_of_band(walls, ahead, row, north)
+    last = end_of_band(walls, ahead, row, window.north)
     prove every point: Point {
       if first.holds(point) and second.holds(point) and point.y <= last {
         is_within_both(walls, point)

@@ -101,17 +101,40 @@ fn edges_near(rings: Rings, other: Shape) -> List<Edge> {
   rings.flat_map(ring => plane.edges_around(ring)).filter(edge => is_near(edge, other))
 }
 
+fn scribble_at(edit rng: random.Rng, size: Int, x: Int, y: Int) -> Rings {
+  var rings = List<Ring>()
+  for ring in scribble(edit rng, size) {
+    rings.push(ring.map(corner => at(corner.x + x, corner.y + y)))
+  }
+
+  rings
+}
+
 // Up to a dozen scribbles, scattered over a wider map.
 fn archipelago(edit rng: random.Rng) -> Rings {
   var rings = List<Ring>()
   for _ in 0..=rng.below(12) {
-    (x, y) = (rng.below(40), rng.below(10))
-    for ring in scribble(edit rng, 1 + rng.below(20)) {
-      rings.push(ring.map(corner => at(corner.x + x, corner.y + y)))
-    }
+    (x, y, size) = (rng.below(40), rng.below(10), 1 + rng.below(20))
+    rings.extend(scribble_at(edit rng, size, x, y))
   }
 
   rings
+}
+
+test "a shared point is found just when there is one, however the shapes' bounds meet" (seed: u16) {
+  var rng = random.new(seed)
+  for _ in 0..10 {
+    (x, y) = (rng.below(40), rng.below(20))
+    wide = archipelago(edit rng)
+    small = scribble_at(edit rng, 8, x, y)
+    in_both = List
+      .filled_by(8 * 8, n => at(x + n % 8, y + n / 8))
+      .filter(point => model_contains(wide, point) and model_contains(small, point))
+
+    for found in [shared_by(wide, small), shared_by(small, wide)] {
+      expect if found is some(point) { in_both.has(point) } else { in_both.is_empty() }
+    }
+  }
 }
 
 // A sweep's time is its bands, of which there are about as many as walls, times the walls in each.
@@ -121,11 +144,10 @@ test "a sweep's work doesn't grow with the edges that are far from the other sha
   (first, second) = (Shape.of(own), Shape.of(other))
   near = edges_near(own, second) + edges_near(other, first)
 
-  south = max(first.bounds().south, second.bounds().south)
-  north = min(first.bounds().north, second.bounds().north)
-  walls = walls_of_both(first, second, south, north)
+  window = first.bounds().shared_with(second.bounds()) else return
+  walls = walls_of_both(first, second, window)
   expect walls.size <= 4 * near.size + 8
-  for row in south..north {
+  for row in window.south..window.north {
     expect walls.count(wall => wall.bottom.y <= row < wall.top.y)
       <= near.count(edge => (edge.from.y > row) != (edge.to.y > row)) + 6
   }

@@ -115,6 +115,27 @@ pub fn Bounds.joined(self, other: Bounds) -> Bounds {
   }
 }
 
+// The rectangle that's in both, or none if it has no area.
+pub fn Bounds.shared_with(self, other: Bounds) -> Bounds? {
+  claim every point: Point {
+    (result is some(both) and both.holds(point)) == (@holds(point) and other.holds(point))
+  }
+
+  both = Bounds {
+    west: max(@west, other.west),
+    south: max(@south, other.south),
+    east: min(@east, other.east),
+    north: min(@north, other.north),
+  }
+
+  if both.west < both.east and both.south < both.north { both } else { none }
+}
+
+// Like a district, it holds the points on its west and south sides, and not those on the others.
+pub spec fn Bounds.holds(self, point: Point) -> Bool {
+  @west <= point.x < @east and @south <= point.y < @north
+}
+
 pub spec fn Bounds.covers(self, other: Bounds) -> Bool {
   @west <= other.west and @south <= other.south and other.east <= @east and other.north <= @north
 }

@@ -1,5 +1,5 @@
 // One district's shape, with its edges indexed.
-part proofs/shapes
+part proofs/shapes, proofs/windows
 
 import ./boundaries { Ring, Rings }
 import ./plane { Bounds, Circle, Coordinate, Edge, Point, Zone, edges_around, encloses, ring_edges }
@@ -21,42 +21,139 @@ pub fn Shape.of(rings: Rings) -> Shape {
 
 pub fn Shape.bounds(self) -> Bounds { @edges.bounds() }
 
-// The edges that reach the rows south..=north.
-pub fn Shape.edges_in_rows(self, south: Coordinate, north: Coordinate) -> List<Edge> {
-  // In those rows, they go around just what the whole shape does.
+// An outline that's the same as the shape's within the window. The edges that miss the window,
+// however many, are replaced by a few upright ones along its east and west sides.
+pub fn Shape.outline_within(self, window: Bounds) -> List<Edge> {
   claim every point: Point {
-    if south <= point.y <= north {
+    if window.holds(point) {
       encloses(result, point) == @holds(point)
         and result.count(edge => edge.spans(point.y)) % 2 == 0
     }
   }
 
-  far = plane.max_coordinate
-  rows = Zone { bounds: Bounds { west: -far, south, east: far, north } }
+  // No ray meets these, but they close the outline.
+  edges = @open_outline(window)
+  west_side = uprights(ends_of(edges), window.west, window)
   prove every point: Point {
-    if south <= point.y <= north {
-      spec found = @edges.items().filter(edge => rows.meets(edge.bounds()))
-      encloses(found, point) == @holds(point) and found.count(edge => edge.spans(point.y)) % 2 == 0
+    if window.holds(point) {
+      east_count(west_side, point) == 0
+        and span_count(west_side, point.y) % 2 == span_count(edges, point.y) % 2
     }
   } by {
-    search_keeps_crossings(@edges.items(), rows, point)
-    search_keeps_row(@edges.items(), rows, point.y)
-    row_is_crossed_evenly(@rings, point.y)
+    ends_show_spans(edges, point.y)
   }
 
-  @edges.search(rows)
+  edges + west_side
+}
+
+// All that a ray from within the window has to meet.
+fn Shape.open_outline(self, window: Bounds) -> List<Edge> {
+  claim every point: Point {
+    if window.holds(point) { encloses(result, point) == @holds(point) }
+  }
+
+  // These are right for all of the window, or else wrong for all of it.
+  edges = @near_outline(window)
+  corner = Point { x: window.west, y: window.south }
+  prove every point: Point {
+    if window.holds(point) {
+      (encloses(edges, point) == @holds(point)) == (encloses(edges, corner) == @holds(corner))
+    }
+  } by {
+    far_edges_are_steady(@edges.items(), window, point, corner)
+  }
+
+  is_enclosed = edges.count(edge => edge.is_east_of(corner)) % 2 == 1
+  if is_enclosed == @contains(corner) { return edges }
+
+  east_side = Edge {
+    from: Point { x: window.east, y: window.south },
+    to: Point { x: window.east, y: window.north },
+  }
+
+  prove every point: Point {
+    if window.holds(point) { east_side.is_east_of(point) }
+  }
+
+  edges + [east_side]
+}
+
+// The edges that meet the window, and uprights for where the outline comes and goes to its east.
+fn Shape.near_outline(self, window: Bounds) -> List<Edge> {
+  claim every point: Point {
+    if window.holds(point) {
+      (encloses(result, point) != @holds(point)) == is_off(@edges.items(), window, point)
+    }
+  }
+
+  near = @edges.search(Zone { bounds: window })
+  prove every row: Int {
+    count_up_to(ends(near).filter(end => end.x > window.east), row) % 2
+        == turn_count(near, window, row) % 2
+      and turn_count(@edges.items(), window, row) % 2 == 0
+  } by {
+    exits_show_turns(near, window, row)
+    turns_are_even(@rings, window, row)
+  }
+
+  near + uprights(ends_of(near).filter(end => end.x > window.east), window.east, window)
+}
+
+fn ends_of(edges: [Edge]) -> List<Point> {
+  claim result == ends(edges)
+
+  edges.flat_map(edge => [edge.from, edge.to])
+}
+
+// Edges in the column x, which go through each of the window's rows that has an odd number of the
+// points in it or south of it.
+fn uprights(points: [Point], x: Coordinate, window: Bounds) -> List<Edge> {
+  claim every point: Point {
+    if window.holds(point) {
+      span_count(result, point.y) % 2 == count_up_to(points, point.y) % 2
+        and east_count(result, point) == if point.x < x { span_count(result, point.y) } else { 0 }
+    }
+  }
+
+  var rows = points.map(point => max(window.south, min(point.y, window.north)))
+  if rows.size % 2 == 1 { rows.push(window.north) }
+  spec unsorted = rows
+  rows.sort()  // so that no two of the edges go through the same row
+  edges = List.filled_by(rows.size / 2, i => Edge {
+    from: Point { x, y: rows[2 * i] },
+    to: Point { x, y: rows[2 * i + 1] },
+  })
+
+  prove every point: Point {
+    if window.holds(point) {
+      span_count(edges, point.y) % 2 == count_up_to(points, point.y) % 2
+        and east_count(edges, point) == if point.x < x { span_count(edges, point.y) } else { 0 }
+    }
+  } by {
+    pairs_show_spans(rows, edges, point.y)
+    prove unsorted.count(y => y <= point.y) == count_up_to(points, point.y)
+    prove rows.count(y => y <= point.y) == unsorted.count(y => y <= point.y)
+    uprights_are_east(edges, x, point)
+  }
+
+  edges
 }
 
 pub proof fn held_point_is_in_bounds(shape: Shape, point: Point) {
   require shape.holds(point)
 
-  claim shape.bounds().covers(point.bounds()) and point.y < shape.bounds().north
+  claim shape.bounds().holds(point)
 
   if not shape.bounds().covers(point.bounds()) {
     outside_bounds(shape.rings, shape.bounds(), point)
   }
 
   prove any edge in outline(shape.rings) { edge.is_east_of(point) }
+  prove every edge in outline(shape.rings) {
+    if edge.is_east_of(point) { point.x < edge.bounds().east }
+  } by {
+    east_edge_meets_ray(edge, point)
+  }
 }
 
 pub fn Shape.contains(self, point: Point) -> Bool {

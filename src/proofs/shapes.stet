@@ -3,7 +3,7 @@ part of shape
 
 proof fn east_edge_meets_ray(edge: Edge, point: Point) {
   claim if edge.is_east_of(point) {
-    edge.bounds().south <= point.y <= edge.bounds().north and point.x <= edge.bounds().east
+    edge.bounds().south <= point.y <= edge.bounds().north and point.x < edge.bounds().east
   }
 }
 
@@ -60,33 +60,4 @@ proof fn crossings_from_the_west(ring: [Point], point: Point, done: Int) {
     spec edge = ring_edges(ring)[done - 1]
     prove edge.is_east_of(point) == ((edge.from.y > point.y) != (edge.to.y > point.y))
   }
-}
-
-proof fn search_keeps_row(edges: [Edge], zone: Zone, row: Int) {
-  require every edge in edges {
-    if edge.spans(row) { zone.meets(edge.bounds()) }
-  }
-
-  claim edges.filter(edge => zone.meets(edge.bounds())).count(edge => edge.spans(row))
-    == edges.count(edge => edge.spans(row))
-}
-
-// Each ring is closed, so it comes back through a row as often as it leaves.
-proof fn row_is_crossed_evenly(rings: [Ring], row: Int) {
-  claim outline(rings).count(edge => edge.spans(row)) % 2 == 0
-
-  if rings.last() is some(ring) {
-    row_is_crossed_evenly(rings[..rings.size - 1], row)
-    crossings_of_a_row(ring, row, ring.size)
-  }
-}
-
-proof fn crossings_of_a_row(ring: [Point], row: Int, done: Int) {
-  require ring.size > 0, 0 <= done <= ring.size
-
-  decreases done
-  claim (ring_edges(ring)[..done].count(edge => edge.spans(row)) % 2 == 1)
-    == ((ring[0].y > row) != (ring[done % ring.size].y > row))
-
-  if done > 0 { crossings_of_a_row(ring, row, done - 1) }
 }
