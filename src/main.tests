@@ -361,6 +361,16 @@ test "rows wait for credit, and each gives the client credit for another point" 
   })
 }
 
+test "a point that's written in Latin-1 spoils only its own row" {
+  with_server(() => {
+    expect load(two_councils()) == "LOADED 1 2"
+    degrees = concat(["POINT 50", [0xb0], " 50 2027-01-09 0\n"])
+    lines = concat(["BULK\nCREDIT 3\n{in_west}", degrees, "{in_east}END\n"])
+    expect write_bytes("client", lines, 5s).bytes().utf8_lossy()
+      == "READY 1 1024\nROW 1 certain:council/west\nROW 2 ERR bad\nROW 3 certain:council/east\nDONE 3\n"
+  })
+}
+
 test "a canceled call says how many rows were sent, and sends no more" {
   with_server(() => {
     expect load(two_councils()) == "LOADED 1 2"
