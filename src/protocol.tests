@@ -51,6 +51,10 @@ test "FIND and POINT read back the numbers that were written" (
   expect parse_command("POINT {arguments}".bytes) == :bulk(:point(query))
 }
 
+test "whatever follows POINT, it's a point, and so gets a row" (rest: List<u8>) {
+  expect parse_command(concat(["POINT ", rest])) is :bulk(:point(_))
+}
+
 test "a line that isn't UTF-8 is refused" {
   expect parse_command(concat(["AUTH ", [0xff]])) fails :unknown
   expect parse_load_line(concat(["BOUNDARY council ", [0xff], " 2020-01-01 -"])) fails :bad
