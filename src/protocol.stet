@@ -38,7 +38,12 @@ pub type BulkLine =
   | cancel
 
 pub fn parse_command(line: [u8]) -> Command {
-  match (line.utf8() else fail Rejection.unknown).words().list() {
+  text = line.utf8() else {
+    if begins_with(line, "POINT") { return :bulk(:point(none)) }
+    fail Rejection.unknown
+  }
+
+  match text.words().list() {
     ["FIND", x, y, date, radius] => :find(parse_query(x, y, date, radius))
     ["STATUS"] => :status
     ["AUTH", token] => :auth(token)
@@ -81,9 +86,14 @@ pub fn parse_load_line(line: [u8]) -> LoadLine {
 }
 
 // Whether this is a load's COMMIT, even a malformed one.
-pub fn ends_load(line: [u8]) -> Bool { line.words().first() is some(word) and word == "COMMIT" }
+pub fn ends_load(line: [u8]) -> Bool { begins_with(line, "COMMIT") }
 
 // ## Values
+
+// This works on a line that isn't UTF-8, too.
+fn begins_with(line: [u8], command: Str) -> Bool {
+  line.words().first() is some(word) and word == command
+}
 
 fn words_of(line: [u8]) -> List<Str> { (line.utf8() else fail Rejection.bad).words().list() }
 
