@@ -294,15 +294,24 @@ def check_files_are_private():
         assert os.stat(os.path.join(FOLDER, name)).st_mode & 0o077 == 0, name
 
 
-def main():
-    os.umask(0o022)
-    server = start(STET_MEMORY="400M")
+def check_load_without_room(memory):
+    server = start(STET_MEMORY=memory)
     try:
-        assert staff().ask(f"LOAD\n{grid()}COMMIT") == "ERR busy"
+        client = staff()
+        assert client.ask(f"LOAD\n{grid()}COMMIT") == "ERR busy"
+        assert client.ask("STATUS") == "STATUS 0 0"
+    finally:
         server.kill()
         server.wait()
 
-        server = start()
+
+def main():
+    os.umask(0o022)
+    check_load_without_room("128M")
+    check_load_without_room("400M")
+
+    server = start()
+    try:
         check_grid()
         check_widest_circle()
         check_overtaking()
