@@ -50,8 +50,8 @@ def staff():
     return client
 
 
-def start(**settings):
-    command = [os.environ["PROGRAM"], "--listen", f"127.0.0.1:{PORT}", "--data", FOLDER]
+def start(folder=FOLDER, **settings):
+    command = [os.environ["PROGRAM"], "--listen", f"127.0.0.1:{PORT}", "--data", folder]
     environment = {**os.environ, "TOKENS": f"clerk:{TOKEN}", **settings}
     server = subprocess.Popen(command, env=environment, stdout=subprocess.PIPE)
     assert server.stdout.readline().startswith(b"listening")
@@ -294,12 +294,17 @@ def check_files_are_private():
         assert os.stat(os.path.join(FOLDER, name)).st_mode & 0o077 == 0, name
 
 
-def check_load_without_room(memory):
-    server = start(STET_MEMORY=memory)
+def check_loads_without_room(memory):
+    """Whichever kind of line makes a load too large, it's refused, and a small one still fits."""
+    small = boundary("office", "small", ["0 0", "9 0", "9 9"])
+    many_rings = small + "RING 0 0 9 0 9 9\n" * 1_000_000
+    long_ring = small + f"MORE{' 1 2' * 16_000}\n" * 249
+    server = start(FOLDER + memory, STET_MEMORY=memory)
     try:
         client = staff()
-        assert client.ask(f"LOAD\n{grid()}COMMIT") == "ERR busy"
-        assert client.ask("STATUS") == "STATUS 0 0"
+        for lines in [grid(), many_rings, long_ring]:
+            assert client.ask(f"LOAD\n{lines}COMMIT") == "ERR busy"
+        assert client.ask(f"LOAD\n{small}COMMIT") == "LOADED 1 1"
     finally:
         server.kill()
         server.wait()
@@ -307,8 +312,8 @@ def check_load_without_room(memory):
 
 def main():
     os.umask(0o022)
-    check_load_without_room("128M")
-    check_load_without_room("400M")
+    for memory in ["32M", "64M", "128M", "400M"]:
+        check_loads_without_room(memory)
 
     server = start()
     try:
