@@ -68,6 +68,9 @@ fn Draft.count_corners(edit self, count: Size) {
   @corner_count += count
 }
 
+// The most that indexing and saving this much were measured to take, in bytes.
+pub fn Draft.memory_to_publish(self) -> Int { 1000 * @boundaries.size + 140 * @corner_count }
+
 spec fn clash(a: Boundary, b: Boundary) -> Bool {
   a.district == b.district and any date: time.Date { a.period.has(date) and b.period.has(date) }
 }

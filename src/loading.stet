@@ -26,8 +26,6 @@ pub fn receive(edit connection: listener.Connection, staff: Staff) {
     return connection.send("ERR {fault.reason.name} {fault.place}\n")
   }
 
-  if not config.has_memory_for_growth(memory_to_publish(boundaries)) { fail Rejection.busy }
-
   atlas = build_index(boundaries)
   edition = state.publish(staff, boundaries, atlas) catch error.Error(failure) {
     Log.line("can't save a load: {failure}")
@@ -50,22 +48,33 @@ fn build_index(boundaries: [Boundary]) -> Frozen<Atlas> {
   cores.compute(() => Frozen.of(Atlas.of(boundaries))) else fail Rejection.busy
 }
 
-// The most that indexing and saving were measured to take, in bytes.
-fn memory_to_publish(boundaries: [Boundary]) -> Int {
-  boundaries.sum(boundary => 1000 + 140 * boundary.rings.sum(ring => ring.size))
-}
-
 // It reads on past a fault, since a client that's still sending wouldn't see a reply.
 fn read_draft(edit connection: listener.Connection) -> Draft {
   var lines = Draft()
   loop {
-    connection.mark_idle()  // A shutdown drops a load that hasn't all arrived.
-    line: List<u8>? = connection.read_line(max_line_size) catch :too_long {
-      connection.skip_line()
-      none
+    is_last = lines.add_line(next_line(edit connection))
+    if not config.has_memory_for_growth(lines.memory_to_publish()) {
+      if not is_last { skip_rest_of_load(edit connection) }
+      fail Rejection.busy
     }
 
-    if lines.add_line(line) { return lines }
-    if not tasks.yield_now() { fail listener.EndReason.aborted }
+    if is_last { return lines }
+  }
+}
+
+fn skip_rest_of_load(edit connection: listener.Connection) {
+  loop {
+    if next_line(edit connection) is some(line) and protocol.ends_load(line) { return }
+  }
+}
+
+// Returns none if the line is too long.
+fn next_line(edit connection: listener.Connection) -> List<u8>? {
+  if not tasks.yield_now() { fail listener.EndReason.aborted }
+
+  connection.mark_idle()  // A shutdown drops a load that hasn't all arrived.
+  connection.read_line(max_line_size) catch :too_long {
+    connection.skip_line()
+    none
   }
 }
