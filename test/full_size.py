@@ -287,6 +287,23 @@ def check_towns():
     assert found.startswith("OVERLAP council/shire council/t4899 ")
 
 
+def processor_ticks(folder):
+    with open(f"{folder}/stat") as file:
+        return sum(map(int, file.read().rsplit(")", 1)[1].split()[11:13]))
+
+
+def check_indexing_is_elsewhere(server):
+    """The serving thread does little of a load's work. Processor time is steady on a busy machine."""
+    corners = [f"{i * i % 997} {i * i % 991}" for i in range(1000)] * 2000
+    lines = boundary("office", "dense", corners)
+    process, serving_thread = f"/proc/{server.pid}", f"/proc/{server.pid}/task/{server.pid}"
+    all_before, own_before = processor_ticks(process), processor_ticks(serving_thread)
+    assert staff().ask(f"LOAD\n{lines}COMMIT") == "LOADED 6 1"
+    share = (processor_ticks(serving_thread) - own_before) / (processor_ticks(process) - all_before)
+    print(f"the serving thread's share of a load: {share:.0%}")
+    assert share < 0.75, "the index was built on the serving thread"
+
+
 def check_files_are_private():
     names = os.listdir(FOLDER)
     assert names
@@ -331,6 +348,7 @@ def main():
         check_banks()
         check_slow_work()
         check_towns()
+        check_indexing_is_elsewhere(server)
         check_files_are_private()
         server.terminate()
         assert server.wait(20) == 0
