@@ -132,8 +132,8 @@ tested by simulation, and it's tested that a stranger learns nothing of a token 
   point is checked each time that one is reported.
 - A report is kept under the edition that it was worked out from, and given for no other.
 
-That's of audits that finish. That they do, with no overflow, and that a load cancels one, is only
-tested. One that panicked would be reported as `failed`.
+An audit can't loop forever, though it may take very long. That it never overflows, and that a load
+cancels it, are only tested. One that panicked would be reported as `failed`.
 
 **The proofs stop at the protocol's words.** Reading and wording the lines, and fetching the latest
 edition, are tested by running the whole server against a plain model. The limits on sizes and times

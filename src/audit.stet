@@ -52,6 +52,7 @@ pub fn report_on(atlas: Atlas, limit: Size = max_overlaps) -> Report {
   }
 
   claim result.overlaps.size <= limit and (result.is_complete or result.overlaps.size == limit)
+  claim terminates
 
   var overlaps = List<Overlap>()
   for position, area in atlas.areas {

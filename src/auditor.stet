@@ -16,6 +16,8 @@ pub type Board { edition: Int = 0, outcome: Outcome = :running }
 pub fn Board.new() -> Board { Board {} }
 
 fn Board.post(edit self, edition: Int, take outcome: Outcome) {
+  claim @edition == edition and identical(@outcome, old outcome)
+
   @edition = edition
   @outcome = outcome
 }

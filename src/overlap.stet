@@ -212,6 +212,7 @@ fn advance(edit walls: List<Wall>, edit ahead: List<Wall>, row: Coordinate) {
 fn end_of_band(walls: [Wall], ahead: [Wall], row: Coordinate, north: Coordinate) -> Int {
   proved require row < north, every wall in walls { spans(wall, row) }
   proved require is_southernmost_last(ahead), every wall in ahead { wall.bottom.y > row }
+  proved require are_in_order(walls, row)
 
   claim result >= row and are_in_order(walls, result)
   claim every wall in walls { spans(wall, result) }
@@ -221,7 +222,12 @@ fn end_of_band(walls: [Wall], ahead: [Wall], row: Coordinate, north: Coordinate)
   for wall in walls { last = min(last, wall.top.y - 1) }
 
   // Walls are straight, so if they're in order at both ends of a band, none cross within it.
-  while not is_in_order(walls, last) { last = row + (last - row) / 2 }
+  while not is_in_order(walls, last) {
+    invariant last >= row
+    decreases last - row
+
+    last = row + (last - row) / 2
+  }
 
   last
 }
