@@ -86,7 +86,8 @@ that are waiting.
 
 **Errors** are `ERR word`, and src/protocol.stet explains each word. A faulty load's error also has
 the line's number, counting from the one after LOAD, or the district. Outside a load, the server
-closes the connection after `unknown`, `denied`, `order`, `overrun`, `expired` and `too_long`.
+closes the connection after `unknown`, `denied`, `order`, `overrun`, `expired` and `too_long`. It
+also does after `busy`, unless that's the reply to a load.
 
 ## What's proved
 
@@ -115,8 +116,8 @@ That batches do get sent, and the numbers in READY, CREDIT and DONE, are only te
 
 **Loads**
 - A connection can't load boundaries or read an audit until its token has been accepted.
-- A load saves all of the boundaries that it read, each with all of its rings, and is confirmed only
-  after that. None is saved if a line was found faulty, or a district has two shapes on one date.
+- A load saves all of the boundaries that were built from its lines, and is confirmed only after
+  that. None is saved if a line was found faulty, or a district has two shapes on one date.
 - After every change to the store, including the one at startup, the index that's served is of just
   the saved boundaries. They never change without a new edition number, and numbers never go down.
   That last rule is also checked at each change.
@@ -142,9 +143,12 @@ are only tested too, and test/full_size.py runs the built server at the largest 
 ## Size and speed
 
 A load may have 100,000 boundaries and 4,000,000 corners. At that size, on four cores, it takes
-about 3 s, and pauses lookups for about 60 ms while it's saved. Allow 2 GB of memory. Bulk lists run
-at over a million rows a second. A FIND takes 0.1 ms when the server is idle, 1 ms beside 32 bulk
-lists at full speed, and 7 ms beside 200.
+about 3 s, and pauses lookups for up to 0.3 s while it's saved. Bulk lists run at over a million
+rows a second. A FIND takes 0.1 ms when the server is idle, 1 ms beside 32 bulk lists at full speed,
+and up to 7 ms beside 200.
+
+Allow 2 GB of memory, and set `STET_MEMORY=2G` to hold the server to it. Callers who don't read
+their replies can fill that, as NOTES.md describes.
 
 An audit of that size usually takes a few seconds. It compares each two districts whose bounding
 rectangles overlap, and the time for one pair grows with the corners in that overlap, multiplied by
