@@ -38,7 +38,7 @@
 - A reply lists councils, then schools, then offices, each in the order of their names' bytes.
 - A name is one word of up to 100 bytes, with no control characters. Names are compared exactly.
 - A load is refused if it has no boundaries, or gives one district two shapes on the same date.
-- A load that doesn't fit in memory gets `ERR busy`, even if it's faulty too.
+- A load that doesn't fit in memory gets `ERR busy`, and its remaining lines aren't checked.
 - A load isn't refused for overlaps. A lookup in one names both districts, even as certain.
 - Rings may go either way round, and may cross. A place that an even number of one district's rings
   go around is outside it, and every ring counts as a border, even where two of them adjoin.

@@ -243,8 +243,8 @@ fn sweep(first: Shape, second: Shape) -> Point? {
       first.bounds().holds(point) and second.bounds().holds(point)
     }
   } by {
-    shape.held_point_is_in_bounds(first, point)
-    shape.held_point_is_in_bounds(second, point)
+    shape.held_point_is_in_bounds(first, point)   // by the rule for a point on a border
+    shape.held_point_is_in_bounds(second, point)  // likewise
   }
 
   window = try first.bounds().shared_with(second.bounds())

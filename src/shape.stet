@@ -71,10 +71,6 @@ fn Shape.open_outline(self, window: Bounds) -> List<Edge> {
     to: Point { x: window.east, y: window.north },
   }
 
-  prove every point: Point {
-    if window.holds(point) { east_side.is_east_of(point) }
-  }
-
   edges + [east_side]
 }
 
@@ -148,11 +144,8 @@ pub proof fn held_point_is_in_bounds(shape: Shape, point: Point) {
     outside_bounds(shape.rings, shape.bounds(), point)
   }
 
-  prove any edge in outline(shape.rings) { edge.is_east_of(point) }
   prove every edge in outline(shape.rings) {
     if edge.is_east_of(point) { point.x < edge.bounds().east }
-  } by {
-    east_edge_meets_ray(edge, point)
   }
 }
 

@@ -34,10 +34,10 @@ proof fn far_edge_is_steady(edge: Edge, window: Bounds, a: Point, b: Point) {
   claim (edge.is_east_of(a) != turns(edge, window, a.y))
     == (edge.is_east_of(b) != turns(edge, window, b.y))
 
-  east_edge_meets_ray(edge, a)
-  east_edge_meets_ray(edge, b)
-  eastern_edge_is_crossed(edge, a)
-  eastern_edge_is_crossed(edge, b)
+  east_edge_meets_ray(edge, a)      // A ray misses an edge that's north, south or west of it,
+  east_edge_meets_ray(edge, b)      // from either point.
+  eastern_edge_is_crossed(edge, a)  // It meets one to the east just where that spans its row,
+  eastern_edge_is_crossed(edge, b)  // from either point too.
 }
 
 proof fn eastern_edge_is_crossed(edge: Edge, point: Point) {
@@ -102,7 +102,6 @@ proof fn pairs_show_spans(rows: [Coordinate], edges: [Edge], row: Int) {
 
   if edges.size > 0 {
     pairs_show_spans(rows[..rows.size - 2], edges[..edges.size - 1], row)
-    prove rows == rows[..rows.size - 2] + [rows[rows.size - 2], rows[rows.size - 1]]
   }
 }
 
@@ -110,11 +109,4 @@ proof fn uprights_are_east(edges: [Edge], x: Int, point: Point) {
   require every edge in edges { edge.from.x == x and edge.to.x == x }
 
   claim east_count(edges, point) == if point.x < x { span_count(edges, point.y) } else { 0 }
-
-  prove every edge in edges {
-    edge.is_east_of(point) == (point.x < x and edge.spans(point.y))
-  } by {
-    east_edge_meets_ray(edge, point)
-    eastern_edge_is_crossed(edge, point)
-  }
 }
