@@ -1,24 +1,12 @@
 # Notes
 
 ## Open questions about the spec
-- **Does a circle that only touches a border cross it?** Taken as yes, since the caller could be
-  standing on the border, and it may belong to the neighbor.
-- **Is a sliver that holds no integer point an overlap?** Taken as no. No call can name a place in
-  it, and an audit has no place there to report.
-- **Who may load boundaries?** The spec doesn't say. Loading and reading audits need a staff token,
-  and anyone may look up.
 - **How much memory may strangers hold?** There's no quota, since one would refuse honest callers
   too. On the largest map, the widest circle's reply is 12 MB, and a few hundred connections that
   don't read theirs fill 2 GB. Ordinary lookups and lists go on, but a large load or a list of wide
   circles may have its connection reset. An open bulk call also keeps its edition for up to an hour,
   and with four of the largest held, the next load gets `ERR busy`. The alternatives are a smaller
   greatest radius, or a token for wide circles and bulk calls.
-- **Should a district's rings be merged?** Taken as no. A council that's loaded as two adjoining
-  rings is only `possible` along their seam, and a ring that's given twice cancels itself, with no
-  warning. The alternative is to merge such rings, or to refuse the load.
-- **Should a very jagged or tangled boundary be refused?** Taken as no. Its audit may stay `running`
-  for days, and a FIND across millions of its edges holds up other lookups for about 50 ms. The
-  alternative is a limit on the edges that one east-west line may cross.
 
 ## Rules that must always hold
 1. If I stand on a border that two districts share, I'm in exactly one of them.
@@ -36,15 +24,21 @@
 
 ## Other rules
 - A reply lists councils, then schools, then offices, each in the order of their names' bytes.
+- A circle that only touches a border crosses it.
+- Loading and reading audits need a staff token, and anyone may look up.
 - A name is one word of up to 100 bytes, with no control characters. Names are compared exactly.
 - A load is refused if it has no boundaries, or gives one district two shapes on the same date.
 - A load that doesn't fit in memory gets `ERR busy`, and its remaining lines aren't checked.
 - A load isn't refused for overlaps. A lookup in one names both districts, even as certain.
 - Rings may go either way round, and may cross. A place that an even number of one district's rings
-  go around is outside it, and every ring counts as a border, even where two of them adjoin.
+  go around is outside it, and every ring counts as a border.
+- Adjoining rings aren't merged, so a district is only `possible` along their seam.
+- A jagged or tangled boundary isn't refused. Its audit may stay `running` for days, and a FIND
+  across millions of its edges holds up other lookups for about 50 ms.
 - Of two loads at the same time, the one that's saved later stays.
 - Before the first load, FIND, BULK and AUDIT get `ERR unloaded`, and not an empty answer.
 - An audit gives one place for each pair of boundaries, with the dates that they share.
+- A sliver that holds no integer point isn't an overlap.
 - A connection has one bulk call at a time. CREDIT and CANCEL are ignored if none is open.
 - A malformed POINT spoils only its own row, even if it isn't UTF-8, unless its line is too long.
 - A line has 30 seconds to arrive, from its first byte. Its ending doesn't count toward its size.
