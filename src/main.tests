@@ -615,6 +615,52 @@ test "a bulk call can't hold its edition for more than an hour" {
   })
 }
 
+// ## Wide circles
+
+// 1,001 schools in a row, of which the last closes in 2030, and a shire around them during 2028.
+fn schools_and_shire() -> Text {
+  schools = List.filled_by(1001, i => {
+    (west, east) = (10 * i, 10 * i + 10)
+    until = if i == 1000 { "2030-01-01" } else { "-" }
+    ring = "RING {west} 0 {east} 0 {east} 10 {west} 10"
+    "BOUNDARY school s{i.zero_pad(4)} 2020-01-01 {until}\n{ring}\n"
+  })
+
+  schools.join("")
+    + "BOUNDARY council shire 2028-01-01 2029-01-01\n"
+    + "RING -20000 -20000 20000 -20000 20000 20000 -20000 20000\n"
+}
+
+fn possible_schools(count: Size) -> Text {
+  List.filled_by(count, i => " possible:school/s{i.zero_pad(4)}").join("")
+}
+
+test "an answer names up to 1,000 districts, of all kinds together, that are in force on its date" {
+  with_server(() => {
+    expect load(schools_and_shire()) == "LOADED 1 1002"
+    expect send("client", "FIND 0 5 2027-01-09 9999") == "FOUND 1{possible_schools(1000)}"
+    expect send("client", "FIND 0 5 2027-01-09 10000") == "ERR too_wide"
+    expect send("client", "STATUS") == "STATUS 1 1002"
+
+    expect send("client", "FIND 0 5 2030-01-01 1000000000") == "FOUND 1{possible_schools(1000)}"
+    expect send("client", "FIND 0 5 2029-12-31 1000000000") == "ERR too_wide"
+
+    expect send("client", "FIND 0 5 2028-06-01 9999") == "ERR too_wide"
+    expect send("client", "FIND 0 5 2028-06-01 9989")
+      == "FOUND 1 certain:council/shire{possible_schools(999)}"
+  })
+}
+
+test "a point that's too wide uses one row of credit, and the list goes on" {
+  with_server(() => {
+    expect load(schools_and_shire()) == "LOADED 1 1002"
+    points = "POINT 5 5 2027-01-09 0\nPOINT 0 5 2027-01-09 10000\nPOINT 15 5 2027-01-09 0\n"
+    expect send("client", "BULK\n{points}END\nCREDIT 2")
+      == "READY 1 1024\nROW 1 certain:school/s0000\nROW 2 ERR too_wide"
+    expect send("client", "CREDIT 1") == "ROW 3 certain:school/s0001\nDONE 3"
+  })
+}
+
 // ## Audits
 
 test "each load is audited, and so are the saved boundaries after a restart" {

@@ -1,0 +1,86 @@
+#!/usr/bin/env python3
+"""Has staff load the built server while other callers send requests and read no replies.
+
+The test runner starts this in an empty folder, and sets PROGRAM and PORT.
+"""
+import contextlib
+import functools
+import resource
+import sys
+import tempfile
+import time
+
+sys.dont_write_bytecode = True
+from full_size import DATE, FAR, Client, boundary, staff, start, timed
+
+WIDEST = f"0 0 {DATE} {FAR}"
+LONG_BUT_ALLOWED = f"15000 15000 {DATE} 1700"
+
+
+@functools.cache
+def schools(count):
+    """Squares of side 100, with 40 corners and the longest names, side by side and 316 to a row."""
+    steps = range(0, 100, 10)
+    outline = [(i, 0) for i in steps] + [(100, i) for i in steps]
+    outline += [(100 - i, 100) for i in steps] + [(0, 100 - i) for i in steps]
+    return "".join(
+        boundary(
+            "school",
+            f"{i:0100}",
+            [f"{i % 316 * 100 + x} {i // 316 * 100 + y}" for x, y in outline],
+        )
+        for i in range(count)
+    )
+
+
+def load(client, count):
+    return client.ask(f"LOAD\n{schools(count)}COMMIT")
+
+
+def bulk(credit, query, count):
+    return f"BULK\nCREDIT {credit}\n" + f"POINT {query}\n" * count
+
+
+@contextlib.contextmanager
+def new_server(memory):
+    with tempfile.TemporaryDirectory(dir=".") as folder:
+        server = start(folder, STET_MEMORY=memory)
+        try:
+            yield
+        finally:
+            server.kill()
+            server.wait()
+
+
+@contextlib.contextmanager
+def non_readers(requests):
+    """Opens a connection for each text, and sends it."""
+    clients = [Client() for _ in requests]
+    try:
+        for client, text in zip(clients, requests):
+            client.send(text)
+        yield
+    finally:
+        for client in clients:
+            client.lines.close()
+            client.socket.close()
+
+
+def check_largest_load(label, requests):
+    with new_server("2G"):
+        assert load(staff(), 100_000) == "LOADED 1 100000"
+        with non_readers(requests):
+            time.sleep(8)
+            assert timed(label, lambda: load(staff(), 100_000)) == "LOADED 2 100000"
+
+
+def main():
+    _, most_files = resource.getrlimit(resource.RLIMIT_NOFILE)
+    resource.setrlimit(resource.RLIMIT_NOFILE, (min(most_files, 4096), most_files))
+
+    check_largest_load("beside wide circles", [bulk(9, WIDEST, 3), f"FIND {WIDEST}\n"] * 400)
+    check_largest_load("beside long rows", [bulk(1024, LONG_BUT_ALLOWED, 1024)] * 400)
+
+
+if __name__ == "__main__":
+    main()
