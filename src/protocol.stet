@@ -62,6 +62,9 @@ pub fn parse_command(line: [u8]) -> Command {
 
 // What follows the start of a reply: a space and a word for each district.
 pub fn describe(matches: [Match]) -> Text {
+  // A reply stays in memory until it's read, and anyone may ask for one.
+  proved require matches.size <= 1000
+
   var words = ""
   for found in matches { words.add(" {found.presence.name}:{found.district.label()}") }
 
