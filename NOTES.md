@@ -1,17 +1,12 @@
 # Notes
 
 ## Open questions about the spec
-- **How much memory may strangers hold?** There's no quota, since one would refuse honest callers
-  too. On the largest map, the widest circle's reply is 12 MB, and a few hundred connections that
-  don't read theirs fill 2 GB. Ordinary lookups and lists go on, but a large load or a list of wide
-  circles may have its connection reset. An open bulk call also keeps its edition for up to an hour,
-  and with four of the largest held, the next load gets `ERR busy`. The alternatives are a smaller
-  greatest radius, or a token for wide circles and bulk calls.
+None.
 
 ## Rules that must always hold
 1. If I stand on a border that two districts share, I'm in exactly one of them.
-2. Every district that I could be in is named, and one is called certain only if I'm in it wherever
-   in my circle I really am.
+2. I'm told every district that I could be in, or else that there are over 1,000 of them. I never
+   get part of an answer. One is called certain only if I'm in it wherever in my circle I really am.
 3. I'm answered from the borders that are in force on my date, islands and holes included.
 4. My whole bulk list is answered from one set of boundaries: each row once, in order, and never
    more rows than I gave credit for.
@@ -21,11 +16,12 @@
 7. Only staff change the boundaries. A load takes effect whole or not at all, and one that was
    confirmed survives a crash. A restart changes no answer.
 8. Someone who isn't staff learns nothing of a token or an audit, and no token is logged or saved.
+9. A few hundred callers who don't read their replies can't keep staff from loading the largest map.
 
 ## Other rules
 - A reply lists councils, then schools, then offices, each in the order of their names' bytes.
 - A circle that only touches a border crosses it.
-- Loading and reading audits need a staff token, and anyone may look up.
+- Loading and reading audits need a staff token, and anyone may look up. Callers have no quota.
 - A name is one word of up to 100 bytes, with no control characters. Names are compared exactly.
 - A load is refused if it has no boundaries, or gives one district two shapes on the same date.
 - A load that doesn't fit in memory gets `ERR busy`, and its remaining lines aren't checked.

@@ -61,12 +61,15 @@ A district is possible if the circle touches its border, and certain if the circ
 it. With a radius of 0, a point on a border belongs to the district on its east, or on a level
 border to the one on its north.
 
+An answer names 1,000 districts at most, and is never cut short. A FIND that would name more, certain
+and possible and of all kinds together, gets `ERR too_wide`.
+
 **Bulk calls** have credit in both directions, and keep the edition that READY names.
 
 | Send | To |
 |-|-|
 | `POINT x y date radius` | Add a point. You may send 1024, and n more for each `CREDIT n` from the server |
-| `CREDIT n` | Allow n more rows. Each is `ROW number` and the districts, or `ROW number ERR bad` |
+| `CREDIT n` | Allow n more rows. Each is `ROW number`, and then the districts, `ERR bad` or `ERR too_wide` |
 | `END` | End the list. `DONE rows` follows the last row |
 | `CANCEL` | Drop the rest. The reply is `CANCELED rows`, unless DONE was already sent |
 
@@ -92,9 +95,10 @@ also does after `busy`, unless that's the reply to a load.
 ## What's proved
 
 **Lookups**
-- If you're in a district on your date, wherever in your circle you really are, it's named. If a
-  district is called certain, you're in it. It's called possible just when your circle has a radius
-  and reaches one of its edges.
+- A lookup is refused as too wide just when its whole answer would name over 1,000 districts.
+- Otherwise, if you're in a district on your date, wherever in your circle you really are, it's
+  named. If a district is called certain, you're in it. It's called possible just when your circle
+  has a radius and reaches one of its edges.
 - The indexes change nothing: the list is what a scan of every boundary would give, in the same
   order. A lookup's geometry can't overflow.
 - Where two districts share a border, a point within the two together is in exactly one. An extra
@@ -147,8 +151,8 @@ about 3 s, and pauses lookups for up to 0.3 s while it's saved. Bulk lists run a
 rows a second. A FIND takes 0.1 ms when the server is idle, 1 ms beside 32 bulk lists at full speed,
 and up to 7 ms beside 200.
 
-Allow 2 GB of memory, and set `STET_MEMORY=2G` to hold the server to it. Callers who don't read
-their replies can fill that, as NOTES.md describes.
+Allow 2 GB of memory, and set `STET_MEMORY=2G` to hold the server to it. A caller who doesn't
+read its replies holds about 250 KB of that.
 
 An audit of that size usually takes a few seconds. It compares each two districts whose bounding
 rectangles overlap, and the time for one pair grows with the corners in that overlap, multiplied by

@@ -5,6 +5,8 @@ import ./plane { Bounded, Bounds, Circle, Point, Zone }
 import ./shape { Presence, Shape }
 import ./tree { Tree }
 
+const max_matches = 1000  // in one answer
+
 pub data Area { district: District, period: Period, shape: Shape }
 
 // What the index keeps for an area.
@@ -85,16 +87,25 @@ pub spec fn explains(area: Area, query: Query, found: Match) -> Bool {
     and area.shape.answer_for(query.circle) == found.presence
 }
 
-// The districts that the caller is in or may be in, in the order of the atlas's boundaries.
-pub fn Atlas.look_up(self, query: Query) -> List<Match> {
+// The districts that the caller is in or may be in, in the order of the atlas's boundaries. It's
+// none if there are too many to name.
+pub fn Atlas.look_up(self, query: Query) -> List<Match>? {
+  // Only the areas that would be named count toward the limit.
+  claim (result is none) == (@areas.filter_map(area => answer_of(area, query)).size > max_matches)
+
   // The index changes nothing: these are the answers of the areas that are in force on the date.
-  claim every area in @areas { is_reported(area, query, result) }
-  claim every found in result {
-    any area in @areas { explains(area, query, found) }
+  claim if result is some(named) {
+    every area in @areas { is_reported(area, query, named) }
+  }
+
+  claim if result is some(named) {
+    every found in named {
+      any area in @areas { explains(area, query, found) }
+    }
   }
 
   // No area is named twice, and they keep their order.
-  claim result == @areas.filter_map(area => answer_of(area, query))
+  claim if result is some(named) { named == @areas.filter_map(area => answer_of(area, query)) }
 
   prove every area in @areas {
     if not query.circle.zone().meets(area.shape.bounds()) {
@@ -106,17 +117,19 @@ pub fn Atlas.look_up(self, query: Query) -> List<Match> {
 
   var matches = List<Match>()
   positions = @areas_near(query.circle.zone())
+  proof skipping_changes_nothing(@areas, positions, query)
   for done, position in positions {
     invariant every earlier in positions[..done] { is_reported(@areas[earlier], query, matches) }
     invariant matches == positions[..done].filter_map(earlier => answer_of(@areas[earlier], query))
+    invariant matches.size <= max_matches
 
     area = @areas[position]
     if area.period.has(query.date) and area.shape.presence(query.circle) is some(presence) {
+      if matches.size == max_matches { return none }
       matches.push(Match { district: area.district, presence })
     }
   }
 
-  proof skipping_changes_nothing(@areas, positions, query)
   matches
 }
 
@@ -154,18 +167,26 @@ proof fn skipping_changes_nothing(areas: [Area], positions: [Size], query: Query
 pub proof fn nobody_is_misled(atlas: Atlas, query: Query, place: Point) {
   require query.circle.holds(place)
 
-  // Each district that they're in is named.
-  claim every area in atlas.areas {
-    if area.period.has(query.date) and area.shape.holds(place) {
-      any found in atlas.look_up(query) { found.district == area.district }
+  // Each district that they're in is named, or else they're told that there are over 1,000.
+  claim if atlas.look_up(query) is some(named) {
+    every area in atlas.areas {
+      if area.period.has(query.date) and area.shape.holds(place) {
+        any found in named { found.district == area.district }
+      }
     }
+  } else {
+    atlas.areas.filter_map(area => answer_of(area, query)).size > 1000
   }
 
   // They're in each district that's called certain.
-  claim every found in atlas.look_up(query) {
-    if found.presence is :certain {
-      any area in atlas.areas {
-        area.district == found.district and area.period.has(query.date) and area.shape.holds(place)
+  claim if atlas.look_up(query) is some(named) {
+    every found in named {
+      if found.presence is :certain {
+        any area in atlas.areas {
+          area.district == found.district
+            and area.period.has(query.date)
+            and area.shape.holds(place)
+        }
       }
     }
   }

@@ -10,6 +10,7 @@ fn find(
   on: Str = "2027-01-09",
 ) -> Text {
   matches = atlas.look_up(Query { circle: Circle { center: at(x, y), radius }, date: date(on) })
+    else return "too wide"
   matches.map(found => "{found.presence.name} {found.district.name}").join(", ")
 }
 
@@ -61,7 +62,7 @@ test "an answer is true of every point in the circle" (seed: u16) {
 
   atlas = Atlas.of(all)
   circle = Circle { center: at(rng.below(25) - 2, rng.below(25) - 2), radius: rng.below(4) }
-  matches = atlas.look_up(Query { circle, date: date("2027-01-09") })
+  matches = atlas.look_up(Query { circle, date: date("2027-01-09") }) else panic("there are 12")
   for each in all {
     presence = matches.first_where(found => found.district == each.district)?.presence
     if circle.radius == 0 { expect presence != :possible }

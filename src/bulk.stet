@@ -63,8 +63,9 @@ pub fn Bulk.next_rows(self) -> List<Text> {
   for i in 0..min(@rows_due(), max_batch_rows) {
     row = row_for(@edition, @rows_sent + i + 1, @waiting[i])
     bytes += row.size
+    was_too_wide = row.ends_with(protocol.too_wide)  // It's short, but took more work than any.
     rows.push(row)
-    if bytes >= max_batch_bytes { break }
+    if bytes >= max_batch_bytes or was_too_wide { break }
   }
 
   rows
@@ -90,7 +91,8 @@ pub spec fn Bulk.extends(self, earlier: Bulk) -> Bool {
 
 fn row_for(edition: Edition, number: Int, point: Query?) -> Text {
   query = point else return "ROW {number} ERR bad\n"
-  "ROW {number}{protocol.describe(edition.atlas.look_up(query))}\n"
+  matches = edition.atlas.look_up(query) else return "ROW {number} {protocol.too_wide}"
+  "ROW {number}{protocol.describe(matches)}\n"
 }
 
 pub fn Bulk.mark_sent(edit self, count: Size) {

@@ -56,10 +56,17 @@ test "a client gets room for one more point with each row" {
   expect call.add_point(point(5)) fails :overrun
 }
 
-test "long rows make a short batch" {
-  var call = bulk_on(List.filled_by(2000, i => boundary("district-{i}", [square(0, 0, 9)])))
+// The first rows of a list whose ten points are each in this many districts.
+fn first_batch_in_a_pile(count: Size) -> List<Text> {
+  var call = bulk_on(List.filled_by(count, i => boundary(i.zero_pad(30), [square(0, 0, 9)])))
   for _ in 0..10 { call.add_point(point(5)) }
 
   call.add_credit(10)
-  expect call.next_rows().size == 2
+  call.next_rows()
+}
+
+test "long rows make a short batch" { expect first_batch_in_a_pile(1000).size == 2 }
+
+test "a row that's too wide ends its batch" {
+  expect first_batch_in_a_pile(1001) == ["ROW 1 ERR too_wide\n"]
 }

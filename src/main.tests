@@ -791,7 +791,7 @@ fn Expected.feed(edit self, asks: [Ask], credit: Int) {
 fn ExpectedCall.rows_due(edit self) -> List<Text> {
   var rows = List<Text>()
   while @sent < min(@asks.size, @credit) {
-    rows.push("ROW {@sent + 1}{model.districts(@plots, @asks[@sent])}\n")
+    rows.push("{model.row(@sent + 1, @plots, @asks[@sent])}\n")
     @sent += 1
   }
 
@@ -828,9 +828,20 @@ test "the server agrees with a plain model, through loads, bulk calls and power 
       }
 
       expect send(expected.client(), asks.map(ask => "FIND {ask.words()}").join("\n"))
-        == asks
-          .map(ask => "FOUND {expected.edition}{model.districts(expected.plots, ask)}")
-          .join("\n")
+        == asks.map(ask => model.found(expected.edition, expected.plots, ask)).join("\n")
+    }
+  })
+}
+
+test "the server agrees with the model where answers are near their limit" {
+  set_time_limit(120s)
+  with_server(() => {
+    var rng = random.new(each(0..4)), expected = Expected {}
+    expected.load(model.crowd(999) + model.random_plots(edit rng))
+    for _ in 0..20 {
+      ask = model.random_ask(edit rng)
+      expected.feed([ask], credit: 1)
+      expect send(expected.client(), "FIND {ask.words()}") == model.found(1, expected.plots, ask)
     }
   })
 }

@@ -41,6 +41,18 @@ pub fn random_plots(edit rng: random.Rng) -> List<Plot> {
   plots
 }
 
+// Offices that each cover the whole map.
+pub fn crowd(count: Size) -> List<Plot> {
+  patch = Patch { west: -1, south: -1, east: map_size, north: map_size }
+  List.filled_by(count, i => Plot {
+    kind: 2,
+    name: "c{i}",
+    from: 2020,
+    until: none,
+    patches: [patch],
+  })
+}
+
 pub fn random_ask(edit rng: random.Rng) -> Ask {
   (x, y) = (rng.below(map_size), rng.below(map_size))
   Ask { x, y, year: 2020 + rng.below(3), radius: max(rng.below(5) - 2, 0) }
@@ -84,8 +96,15 @@ fn Patch.is_reached_by(self, ask: Ask) -> Bool {
 
 fn in_order(plots: [Plot]) -> List<Plot> { plots.sorted_by(it => (it.kind, it.name[..], it.from)) }
 
-// What follows "FOUND edition" or "ROW number".
-pub fn districts(plots: [Plot], ask: Ask) -> Text {
+pub fn found(edition: Int, plots: [Plot], ask: Ask) -> Text {
+  districts(plots, ask).map(words => "FOUND {edition}{words}") else "ERR too_wide"
+}
+
+pub fn row(number: Int, plots: [Plot], ask: Ask) -> Text {
+  "ROW {number}{districts(plots, ask) else " ERR too_wide"}"
+}
+
+fn districts(plots: [Plot], ask: Ask) -> Text? {
   var words = ""
   for plot in in_order(plots) {
     if ask.year < plot.from or ask.year >= (plot.until else 9999) { continue }
@@ -96,7 +115,7 @@ pub fn districts(plots: [Plot], ask: Ask) -> Text {
     }
   }
 
-  words
+  if words.words().count() > 1000 { none } else { words }
 }
 
 // For each two plots that overlap, every line that could report them.

@@ -10,6 +10,7 @@ pub type Rejection =
   | bad        // An argument is missing, extra, malformed or out of range.
   | order      // The line isn't allowed at this point.
   | too_long   // The line is too long.
+  | too_wide   // The answer would name too many districts.
   | overrun    // A point was sent without credit, or too much credit was given to count.
   | expired    // The bulk call has been open for too long.
   | too_large  // The load has too many boundaries or corners.
@@ -59,6 +60,9 @@ pub fn parse_command(line: [u8]) -> Command {
     else => fail Rejection.unknown
   }
 }
+
+// What's sent in place of an answer that's too wide, by itself or after a row's number.
+pub const too_wide: Text = "ERR {Rejection.too_wide.name}\n"
 
 // What follows the start of a reply: a space and a word for each district.
 pub fn describe(matches: [Match]) -> Text {

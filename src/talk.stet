@@ -16,7 +16,6 @@ import ./stream { Stream }
 
 const max_line_size = 512
 const max_areas_for_quick_find = 256  // A circle that's near more is worked out on another thread.
-const memory_per_match = 512
 
 pub const options: listener.Options = listener.Options {
   request_read_timeout: 30s,
@@ -165,12 +164,12 @@ fn answer_find(edit connection: listener.Connection, query: Query) {
   if nearby <= max_areas_for_quick_find { return connection.send(found_line(edition, query)) }
 
   connection.flush()
-  connection.reserve_memory(nearby * memory_per_match)
   connection.send(lanes.run(:wide_circles, () => found_line(edition, query)))
 }
 
 fn found_line(edition: Edition, query: Query) -> Text {
-  "FOUND {edition.number}{protocol.describe(edition.atlas.look_up(query))}\n"
+  matches = edition.atlas.look_up(query) else return protocol.too_wide
+  "FOUND {edition.number}{protocol.describe(matches)}\n"
 }
 
 // The listener calls this whenever a connection ends, unless handle_connection returned normally.

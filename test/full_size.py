@@ -23,6 +23,7 @@ FOLDER = "boundaries"
 COLUMNS, ROWS, STEPS, STEP = 400, 250, 10, 480_000
 SIDE = STEPS * STEP
 ORIGIN = -COLUMNS * SIDE // 2
+WIDE = 80_000_000  # A circle of this radius reaches nearly 1,000 of them.
 
 
 class Client:
@@ -183,21 +184,23 @@ def check_grid():
     timed("500,000 bulk rows", lambda: run_bulk(500_000, 1))
 
 
-def check_widest_circle():
+def check_wide_circles():
     reply = timed("the widest circle", lambda: Client().ask(f"FIND 0 0 {DATE} {FAR}"))
-    named = set(reply.split()[2:])
+    assert reply == "ERR too_wide"
+
+    named = set(Client().ask(f"FIND 0 0 {DATE} {WIDE}").split()[2:])
     for cell in range(COLUMNS * ROWS):
         query, answer = query_in(cell)
         distance = math.hypot(*map(int, query.split()[:2]))
-        if abs(distance - FAR) > SIDE:
-            assert (answer.replace("certain", "possible") in named) == (distance < FAR)
+        if abs(distance - WIDE) > SIDE:
+            assert (answer.replace("certain", "possible") in named) == (distance < WIDE)
 
 
 def check_overtaking():
     """A FIND that's sent once a slow list is under way is answered before most of that list."""
     client = Client()
     assert client.ask("BULK") == "READY 1 1024"
-    client.send("CREDIT 1024\n" + f"POINT 0 0 {DATE} 100000000\n" * 1024 + "END\n")
+    client.send("CREDIT 1024\n" + f"POINT 0 0 {DATE} {WIDE}\n" * 1024 + "END\n")
     assert client.read().startswith("ROW 1 ")
 
     query, answer = query_in(0)
@@ -335,7 +338,7 @@ def main():
     server = start()
     try:
         check_grid()
-        check_widest_circle()
+        check_wide_circles()
         check_overtaking()
         check_half_closed_list()
         check_new_callers_in_a_flood()
