@@ -15,6 +15,7 @@ from full_size import DATE, FAR, Client, boundary, staff, start, timed
 
 WIDEST = f"0 0 {DATE} {FAR}"
 LONG_BUT_ALLOWED = f"15000 15000 {DATE} 1700"
+BESIDE_THE_SAW = f"0 500 {DATE} 0"  # This takes 20,000 edges to answer, and its reply is 8 bytes.
 
 
 @functools.cache
@@ -74,12 +75,25 @@ def check_largest_load(label, requests):
             assert timed(label, lambda: load(staff(), 100_000)) == "LOADED 2 100000"
 
 
+def check_load_gets_its_turn(label, request):
+    """400 callers each send the request, which may be minutes of work between them."""
+    teeth = [f"{x} {x % 2 * 1000}" for x in range(20_000)]
+    with new_server("2G"):
+        client = staff()
+        assert client.ask(f"LOAD\n{boundary('office', 'saw', teeth)}COMMIT") == "LOADED 1 1"
+        with non_readers([request] * 400):
+            began = time.monotonic()
+            assert timed(label, lambda: load(client, 20_000)) == "LOADED 2 20000"
+            assert time.monotonic() - began < 15, "the load waited behind the lookups"
+
+
 def main():
     _, most_files = resource.getrlimit(resource.RLIMIT_NOFILE)
     resource.setrlimit(resource.RLIMIT_NOFILE, (min(most_files, 4096), most_files))
 
     check_largest_load("beside wide circles", [bulk(9, WIDEST, 3), f"FIND {WIDEST}\n"] * 400)
     check_largest_load("beside long rows", [bulk(1024, LONG_BUT_ALLOWED, 1024)] * 400)
+    check_load_gets_its_turn("beside slow lookups", f"FIND {BESIDE_THE_SAW}\n" * 4000)
 
 
 if __name__ == "__main__":
