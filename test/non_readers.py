@@ -83,8 +83,8 @@ def check_load_gets_its_turn(label, request):
         assert client.ask(f"LOAD\n{boundary('office', 'saw', teeth)}COMMIT") == "LOADED 1 1"
         with non_readers([request] * 400):
             began = time.monotonic()
-            assert timed(label, lambda: load(client, 20_000)) == "LOADED 2 20000"
-            assert time.monotonic() - began < 15, "the load waited behind the lookups"
+            assert timed(label, lambda: load(client, 100_000)) == "LOADED 2 100000"
+            assert time.monotonic() - began < 45, "the load waited behind the lookups"
 
 
 def main():
@@ -93,7 +93,12 @@ def main():
 
     check_largest_load("beside wide circles", [bulk(9, WIDEST, 3), f"FIND {WIDEST}\n"] * 400)
     check_largest_load("beside long rows", [bulk(1024, LONG_BUT_ALLOWED, 1024)] * 400)
-    check_load_gets_its_turn("beside slow lookups", f"FIND {BESIDE_THE_SAW}\n" * 4000)
+
+    slow_find = f"FIND {BESIDE_THE_SAW}\n"
+    every_kind = f"{slow_find}FIND nowhere\nSTATUS\nCREDIT 0\nFIND {WIDEST}\n"
+    slow_list = bulk(1024, BESIDE_THE_SAW, 1024)  # Lines are read in another loop while it waits.
+    check_load_gets_its_turn("beside slow lookups", slow_find * 4000)
+    check_load_gets_its_turn("beside slow lists", slow_list + every_kind * 2000)
 
 
 if __name__ == "__main__":
