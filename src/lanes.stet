@@ -24,3 +24,15 @@ pub fn run<R: Copy + Owned>(lane: Lane, work: pure fn() -> R) -> R {
   some(some(answer)) = outcome else fail listener.EndReason.aborted
   answer
 }
+
+// Call this between a connection's lines, so that one that sends many doesn't keep others waiting.
+// Returns false if the task is canceled.
+pub fn give_way() -> Bool {
+  began = Clock.monotonic()
+  if not tasks.yield_now() { return false }  // It only yields after a millisecond of work.
+  if Clock.monotonic() - began < 1ms { return true }
+
+  // Others are busy too. Such connections go on one at a time, so that hundreds of them take no
+  // more of the thread from a load than one does.
+  slots.run_when_free("busy_connections", () => 1, forever, () => tasks.sleep(0s)) is not none
+}

@@ -42,8 +42,7 @@ pub fn handle_connection(edit connection: listener.Connection, tokens: config.To
       return send_error(edit connection, reason)
     }
 
-    // A client that sends many lines at once mustn't keep the others waiting.
-    if not tasks.yield_now() { return }
+    if not lanes.give_way() { return }
   }
 }
 
@@ -74,6 +73,7 @@ fn Session.serve_batch(edit self, edit connection: listener.Connection, tokens: 
 
           @handle_line(edit connection, tokens)
           if not @stream.has_work() { return tasks.cancel_siblings() }  // The line was CANCEL.
+          if not lanes.give_way() { return }
         }
       },
       () => {
