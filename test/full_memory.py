@@ -3,12 +3,13 @@
 
 The test runner starts this in an empty folder, and sets PROGRAM and PORT.
 """
+import concurrent.futures
 import contextlib
 import sys
 import time
 
 sys.dont_write_bytecode = True
-from full_size import DATE, staff
+from full_size import DATE, boundary, ring, staff
 from non_readers import bulk, new_server, non_readers, schools
 
 LONG_ROWS = bulk(1024, f"15000 1700 {DATE} 1700", 1024)
@@ -38,8 +39,49 @@ def check_beside_unread_rows():
         assert outcomes[0] and not outcomes[-1], outcomes
 
 
+def every_kind_of_load():
+    """Many boundaries, many rings and one long ring, far to the east of 1,000 schools."""
+    corners = [f"{1_000_000 + i // 3 * 10 + i % 3} {i % 3 % 2}" for i in range(240_000)]
+    triangles = [corners[at:at + 3] for at in range(0, len(corners), 3)]
+    many_boundaries = "".join(boundary("office", i, it) for i, it in enumerate(triangles[:20_000]))
+    many_rings = boundary("office", "isles", triangles[0]) + "".join(map(ring, triangles[1:]))
+    long_ring = boundary("office", "long", corners)
+    return [schools(1000) + lines for lines in [many_boundaries, many_rings, long_ring]]
+
+
+def check_every_level():
+    """However full memory is, and even if it fills partway through, every load gets its reply."""
+    loads, long_rows = every_kind_of_load(), bulk(1024, f"0 0 {DATE} 100000", 1024)
+    with new_server("300M"):
+        client, halting = staff(), staff()
+        halting.send(f"LOAD\n{loads[0]}")
+        assert all(try_load(client, lines) for lines in loads)
+        with contextlib.ExitStack() as crowds:
+            for _ in range(14):
+                crowds.enter_context(non_readers([long_rows] * 20))
+                time.sleep(0.2)
+                outcomes = [try_load(client, lines) for lines in loads]
+            assert not any(outcomes)
+            assert halting.ask(f"{loads[2]}COMMIT") == "ERR busy"
+
+        time.sleep(2)
+        assert all(try_load(halting, lines) for lines in loads)
+
+
+def check_beside_other_loads():
+    with new_server("150M"), concurrent.futures.ThreadPoolExecutor(12) as pool:
+        loads = every_kind_of_load() * 4
+        replies = list(pool.map(lambda lines: staff().ask(f"LOAD\n{lines}COMMIT"), loads))
+        editions = sorted(int(reply.split()[1]) for reply in replies if reply != "ERR busy")
+        assert editions == list(range(1, len(editions) + 1)), replies
+        assert try_load(staff(), loads[0])
+        assert staff().ask("STATUS") == f"STATUS {len(editions) + 1} 21000"
+
+
 def main():
     check_beside_unread_rows()
+    check_every_level()
+    check_beside_other_loads()
 
 
 if __name__ == "__main__":
