@@ -24,7 +24,9 @@ None.
 - Loading and reading audits need a staff token, and anyone may look up. Callers have no quota.
 - A name is one word of up to 100 bytes, with no control characters. Names are compared exactly.
 - A load is refused if it has no boundaries, or gives one district two shapes on the same date.
-- A load that doesn't fit in memory gets `ERR busy`, and its remaining lines aren't checked.
+- A load that doesn't fit in memory gets `ERR busy`, and its remaining lines aren't checked. That's
+  so whoever holds the memory, even an open bulk call that keeps an old edition and reads no rows.
+  If memory runs out once the load has begun to be written to disk, it gets `ERR unsure`.
 - A load isn't refused for overlaps. A lookup in one names both districts, even as certain.
 - Rings may go either way round, and may cross. A place that an even number of one district's rings
   go around is outside it, and every ring counts as a border.

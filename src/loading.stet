@@ -1,6 +1,7 @@
 // Carries out a LOAD: it reads the lines up to COMMIT, indexes and saves them, and replies.
 import cores
 import error
+import queue
 import tasks
 import server/config
 import server/listener
@@ -12,7 +13,20 @@ import ./staff { Staff }
 import ./state
 
 const max_line_size = 64 << 10
+const chunk_size = 32 << 10
+const memory_per_line = 32  // besides its bytes
 
+// Some of a load's lines. One that was too long to read is none.
+type Chunk = List<List<u8>?>
+
+shared port Chunks = queue.Queue<Chunk> { handle }
+
+fn chunks(take request: queue.Request<Chunk>) -> queue.Response<Chunk> { Chunks.handle(request) }
+
+data Saved { edition: Int, count: Size }
+
+// When memory runs out, the runtime stops a task that holds a lot. So the connection's own task
+// only passes the lines on, and is left to say so.
 pub fn receive(edit connection: listener.Connection, staff: Staff) {
   // What's saved is the whole of a draft that passed its checks.
   claim before state.publish(_, saved, _) {
@@ -22,23 +36,48 @@ pub fn receive(edit connection: listener.Connection, staff: Staff) {
   // A load is only confirmed once it's saved.
   claim before confirm(_, number, _) { state.publish returned number }
 
-  boundaries = read_draft(edit connection).finish() catch Fault(fault) {
-    return connection.send("ERR {fault.reason.name} {fault.place}\n")
-  }
+  with Chunks = queue.Queue<Chunk>.new(1) {
+    (_, saved) = tasks.all(
+      () => pass_lines_on(edit connection),
+      () => load_or_skip(staff),
+    ) catch Fault(fault) {
+      return connection.send("ERR {fault.reason.name} {fault.place}\n")
+    }
 
+    Log.line("{staff.owner()} loaded edition {saved.edition}, with {saved.count} boundaries")
+    confirm(edit connection, saved.edition, saved.count)
+  }
+}
+
+fn confirm(edit connection: listener.Connection, edition: Int, count: Size) {
+  connection.send("LOADED {edition} {count}\n")
+  connection.flush()
+}
+
+fn load_or_skip(staff: Staff) -> Saved {
+  load_in_isolation(staff) catch failure {
+    // A client that's still sending wouldn't see the reply, so the rest is read first.
+    while queue.pop(chunks) is :ok(_) {}
+    fail failure
+  }
+}
+
+fn load_in_isolation(staff: Staff) -> Saved {
+  tasks.isolated(() => load(staff)) catch tasks.StopReport(stop) {
+    if stop.reason is not :memory { fail listener.EndReason.aborted }
+    fail if stop.had_side_effect { Rejection.unsure } else { Rejection.busy }
+  }
+}
+
+fn load(staff: Staff) -> Saved {
+  boundaries = read_draft().finish()
   atlas = build_index(boundaries)
   edition = state.publish(staff, boundaries, atlas) catch error.Error(failure) {
     Log.line("can't save a load: {failure}")
     fail if failure.had_no_effect() { Rejection.unsaved } else { Rejection.unsure }
   }
 
-  Log.line("{staff.owner()} loaded edition {edition}, with {boundaries.size} boundaries")
-  confirm(edit connection, edition, boundaries.size)
-}
-
-fn confirm(edit connection: listener.Connection, edition: Int, count: Size) {
-  connection.send("LOADED {edition} {count}\n")
-  connection.flush()
+  Saved { edition, count: boundaries.size }
 }
 
 // It's built on another thread, while lookups go on with the old one.
@@ -48,23 +87,31 @@ fn build_index(boundaries: [Boundary]) -> Frozen<Atlas> {
   cores.compute(() => Frozen.of(Atlas.of(boundaries))) else fail Rejection.busy
 }
 
-// It reads on past a fault, since a client that's still sending wouldn't see a reply.
-fn read_draft(edit connection: listener.Connection) -> Draft {
+fn read_draft() -> Draft {
   var lines = Draft()
   loop {
-    is_last = lines.add_line(next_line(edit connection))
-    if not config.has_memory_for_growth(lines.memory_to_publish()) {
-      if not is_last { skip_rest_of_load(edit connection) }
-      fail Rejection.busy
+    :ok(chunk) = queue.pop(chunks) else fail listener.EndReason.aborted
+    for line in chunk {
+      is_last = lines.add_line(line)
+      if not config.has_memory_for_growth(lines.memory_to_publish()) { fail Rejection.busy }
+      if is_last { return lines }
     }
-
-    if is_last { return lines }
   }
 }
 
-fn skip_rest_of_load(edit connection: listener.Connection) {
+fn pass_lines_on(edit connection: listener.Connection) {
+  var chunk: Chunk = [], size = 0
   loop {
-    if next_line(edit connection) is some(line) and protocol.ends_load(line) { return }
+    line = next_line(edit connection)
+    is_last = line is some(text) and protocol.ends_load(text)
+    size += memory_per_line + (line?.size else 0)
+    chunk.push(line)
+    if is_last or size >= chunk_size {
+      if not queue.put(chunks, replace(edit chunk, [])) { fail listener.EndReason.aborted }
+      size = 0
+    }
+
+    if is_last { return queue.close(chunks) }
   }
 }
 
