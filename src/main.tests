@@ -242,6 +242,23 @@ test "a load that's faulty, dropped or not saved changes nothing" {
   })
 }
 
+test "a load that gives a boundary the same ring twice is refused, but two may share one" {
+  with_server(() => {
+    expect load(schools_and_shire()) == "LOADED 1 1002"
+    expect load("{block("council west", 0)}RING 0 0 100 0 100 100 0 100\n")
+      == "ERR repeated council/west"
+
+    reordered = "RING 200 0 300 0 300 100\nRING 100 100 100 0 0 0\nMORE 0 100 100 100\n"
+    expect load(block("council west", 0) + reordered) == "ERR repeated council/west"
+    expect send("staff", "STATUS") == "STATUS 1 1002"
+
+    hole = "RING 40 40 60 40 60 60 40 60\n"
+    expect load("{block("council shire", 0)}{hole}BOUNDARY council town 2020-01-01 -\n{hole}")
+      == "LOADED 2 2"
+    expect send("client", "FIND 50 50 2027-01-09 5") == "FOUND 2 certain:council/town"
+  })
+}
+
 test "a shutdown drops a load that hasn't all arrived, and doesn't wait for it" {
   with_server(() => {
     expect load(block("school one", 0)) == "LOADED 1 1"
