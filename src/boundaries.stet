@@ -44,3 +44,14 @@ pub type Rings = List<Ring> where it.size >= 1
 // A district's shape during one period. A ring inside another is a hole, and a ring inside a hole
 // is an island.
 pub data Boundary { district: District, period: Period, rings: Rings }
+
+pub spec fn have_same_corners(a: [Point], b: [Point]) -> Bool {
+  (every corner in a { b.has(corner) }) and (every corner in b { a.has(corner) })
+}
+
+// Two such rings may cancel each other. A load can't have them, but saved data may.
+pub spec fn Boundary.repeats_a_ring(self) -> Bool {
+  any later in 0..@rings.size {
+    any earlier in 0..later { have_same_corners(@rings[earlier], @rings[later]) }
+  }
+}

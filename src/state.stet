@@ -63,6 +63,7 @@ pub State is saved_state.Stored {
 // Replaces every boundary, and returns the new edition's number once it's on disk.
 pub fn publish(_staff: Staff, boundaries: [Boundary], atlas: Frozen<Atlas>) -> Int {
   proved require atlas.is_index_of(boundaries)
+  proved require every boundary in boundaries { not boundary.repeats_a_ring() }
 
   claim if succeeds { State.begin_edition(_, boundaries, _) returned result }
 
