@@ -17,6 +17,7 @@ None.
    confirmed survives a crash. A restart changes no answer.
 8. Someone who isn't staff learns nothing of a token or an audit, and no token is logged or saved.
 9. A few hundred callers who don't read their replies can't keep staff from loading the largest map.
+10. A load that gives one boundary the same ring twice changes nothing.
 
 ## Other rules
 - A reply lists councils, then schools, then offices, each in the order of their names' bytes.
@@ -24,6 +25,9 @@ None.
 - Loading and reading audits need a staff token, and anyone may look up. Callers have no quota.
 - A name is one word of up to 100 bytes, with no control characters. Names are compared exactly.
 - A load is refused if it has no boundaries, or gives one district two shapes on the same date.
+- A faulty line is reported ahead of a `clash`, and a `clash` ahead of a repeated ring. Of several
+  districts with a repeated ring, the one that a reply would list first is named.
+- Saved data with a repeated ring still opens, and there the two rings cancel each other.
 - A load that doesn't fit in memory gets `ERR busy`, and its remaining lines aren't checked. That's
   so whoever holds the memory, even an open bulk call that keeps an old edition and reads no rows.
   If memory runs out once the load has begun to be written to disk, it gets `ERR unsure`.

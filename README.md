@@ -84,6 +84,10 @@ that are waiting.
 | `RING x y x y x y …` | A closed line of that shape. One inside another is a hole, and any other is an island |
 | `MORE x y …` | More corners for the latest ring |
 
+If two rings of one boundary have the same set of corners, in any order and however often each is
+given, the load gets `ERR repeated kind/name`. Different boundaries may share a ring. Two rings that
+trace one outline with different corners aren't caught, and cancel each other.
+
 **An audit** starts by itself after each load and restart. Its state is `running`, `complete`,
 `partial` (there are over 10,000 overlaps) or `failed`.
 
@@ -121,14 +125,16 @@ That batches do get sent, and the numbers in READY, CREDIT and DONE, are only te
 **Loads**
 - A connection can't load boundaries or read an audit until its token has been accepted.
 - A load saves all of the boundaries that were built from its lines, and is confirmed only after
-  that. None is saved if a line was found faulty, or a district has two shapes on one date.
+  that. None is saved if a line was found faulty, a district has two shapes on one date, or a
+  boundary has two rings with the same corners. No other rings are taken for repeats.
 - After every change to the store, including the one at startup, the index that's served is of just
   the saved boundaries. They never change without a new edition number, and numbers never go down.
   That last rule is also checked at each change.
 
-Finding the faulty lines, building boundaries from the rest and accepting a good load are only
-tested. The proofs trust Stet's store and its token check. Surviving crashes and disk faults is
-tested by simulation, and it's tested that a stranger learns nothing of a token or an audit.
+Finding the faulty lines, building boundaries from the rest, choosing which fault to report and
+accepting a good load are only tested. The proofs trust Stet's store and its token check. Surviving
+crashes and disk faults is tested by simulation, and it's tested that a stranger learns nothing of a
+token or an audit.
 
 **Audits**
 - A report that's called `complete` lists every two boundaries of one kind that hold the same

@@ -1,6 +1,7 @@
 // Collects the lines of a load into boundaries, and checks them.
 import time
-import ./boundaries { Boundary, District, Period, Ring }
+import ./boundaries { Boundary, District, Period, Ring, have_same_corners }
+import ./plane { Point }
 import ./protocol { Rejection }
 
 // A load of this size fits in one change to the store.
@@ -101,4 +102,65 @@ pub fn Draft.finish(take self) -> List<Boundary> {
   }
 
   all
+}
+
+// Call this with what `finish` returned. It isn't part of that, since it may take a second.
+pub fn find_repeated_ring(all: [Boundary]) -> Fault? {
+  claim (result is none) == every boundary in all { not boundary.repeats_a_ring() }
+
+  first = try all.first_where(boundary => has_repeated_ring(boundary))
+  Fault { reason: :repeated, place: first.district.label() }
+}
+
+fn has_repeated_ring(boundary: Boundary) -> Bool {
+  claim result == boundary.repeats_a_ring()
+
+  if boundary.rings.size == 1 { return false }
+
+  prove every a in boundary.rings {
+    every b in boundary.rings { (corner_set(a) == corner_set(b)) == have_same_corners(a, b) }
+  } by {
+    sets_are_equal_for_same_corners(a, b)
+  }
+
+  var seen = Set<CornerSet>()
+  for done, ring in boundary.rings {
+    invariant every corners: CornerSet {
+      seen.has(corners) == any i in 0..done { corner_set(boundary.rings[i]) == corners }
+    }
+
+    invariant every later in 0..done {
+      every earlier in 0..later {
+        not have_same_corners(boundary.rings[earlier], boundary.rings[later])
+      }
+    }
+
+    if not seen.put(corner_set(ring)) { return true }
+  }
+
+  false
+}
+
+// Each corner's x and y, once and in order.
+type CornerSet = List<(Int, Int)>
+
+fn corner_set(ring: [Point]) -> CornerSet {
+  claim result.strictly_sorted((a, b) => a < b)
+  claim every corner in ring { result.has((corner.x, corner.y)) }
+  claim every pair in result {
+    any corner in ring { pair == (corner.x, corner.y) }
+  }
+
+  var corners: CornerSet = ring.map(corner => (corner.x, corner.y))
+  corners.sort()
+  corners.dedup()
+  corners
+}
+
+proof fn sets_are_equal_for_same_corners(a: [Point], b: [Point]) {
+  claim (corner_set(a) == corner_set(b)) == have_same_corners(a, b)
+
+  if have_same_corners(a, b) {
+    same_members_sorted(corner_set(a), corner_set(b), (p, q) => p < q)
+  }
 }

@@ -5,7 +5,9 @@ fn read(lines: Str, limits: Limits = Limits {}) -> List<Boundary> {
   for line in lines.split(';') { expect not draft.add_line(line.bytes) }
 
   expect draft.add_line("COMMIT".bytes)
-  draft.finish()
+  all = draft.finish()
+  if find_repeated_ring(all) is some(fault) { fail fault }
+  all
 }
 
 fn fault_in(lines: Str, limits: Limits = Limits {}) -> Text {
@@ -50,6 +52,34 @@ test "a district has one shape on any date" {
   expect fault_in("{later};BOUNDARY council a 2020-01-01 2021-01-02;{ring}") == "clash council/a"
   expect fault_in("{later};{later}") == "clash council/a"
   expect fault_in("{later};BOUNDARY school a 2020-01-01 -;{ring}") == "none"
+}
+
+test "two rings of one boundary can't have the same set of corners" {
+  for again in [
+    ring,
+    "RING 9 9 9 0 0 0 0 9",
+    "RING 0 0 9 9 9 0 0 9",
+    "RING 0 9 0 9 9 9;MORE 9 0 0 0",
+  ] {
+    expect fault_in("{header};{ring};RING 1 1 2 1 2 2;{again}") == "repeated council/a"
+  }
+
+  expect fault_in("{header};{ring};{ring};{ring}") == "repeated council/a"
+  expect fault_in("{header};RING 1 1 1 1 1 1;RING 1 1 1 1 1 1 1 1") == "repeated council/a"
+  expect fault_in("{header};{ring};{ring};MORE 0 5") == "none"  // one outline, with another corner
+  expect fault_in("{header};RING 0 1 2 3 4 5;RING 1 0 3 2 5 4") == "none"
+
+  earlier = "BOUNDARY council a 2019-01-01 2020-01-01"
+  expect fault_in("{header};{ring};{earlier};{ring}") == "none"
+}
+
+test "a repeated ring is reported after any other fault, and for the district that's listed first" {
+  twice = ["school a", "council z", "council b", "office a"]
+    .map(name => "BOUNDARY {name} 2020-01-01 -;{ring};{ring}")
+    .join(";")
+  expect fault_in("{header};{ring};{twice}") == "repeated council/b"
+  expect fault_in("{twice};MORE 1") == "bad 13"
+  expect fault_in("{twice};BOUNDARY office a 2021-01-01 -;{ring}") == "clash office/a"
 }
 
 test "a load may reach its limits, but not pass them" {

@@ -71,6 +71,7 @@ fn load_in_isolation(staff: Staff) -> Saved {
 
 fn load(staff: Staff) -> Saved {
   boundaries = read_draft().finish()
+  check_rings(boundaries)
   atlas = build_index(boundaries)
   edition = state.publish(staff, boundaries, atlas) catch error.Error(failure) {
     Log.line("can't save a load: {failure}")
@@ -78,6 +79,15 @@ fn load(staff: Staff) -> Saved {
   }
 
   Saved { edition, count: boundaries.size }
+}
+
+fn check_rings(boundaries: [Boundary]) {
+  claim if succeeds {
+    every boundary in boundaries { not boundary.repeats_a_ring() }
+  }
+
+  some(found) = cores.compute(() => draft.find_repeated_ring(boundaries)) else fail Rejection.busy
+  if found is some(fault) { fail fault }
 }
 
 // It's built on another thread, while lookups go on with the old one.

@@ -767,10 +767,15 @@ fn Expected.client(self) -> Text { "client-{@restarts}" }
 fn Expected.staff(self) -> Text { "staff-{@restarts}" }
 
 fn Expected.load(edit self, plots: [Plot]) {
+  reply = load(plots.map(plot => plot.lines()).join(""), @staff())
+  if model.refusal(plots) is some(refusal) {
+    expect reply == refusal
+    return
+  }
+
   @edition += 1
   @plots = plots
-  expect load(plots.map(plot => plot.lines()).join(""), @staff())
-    == "LOADED {@edition} {plots.size}"
+  expect reply == "LOADED {@edition} {plots.size}"
 }
 
 fn Expected.restart(edit self) {
@@ -831,7 +836,8 @@ test "the server agrees with a plain model, through loads, bulk calls and power 
   set_time_limit(120s)
   with_server(() => {
     var rng = random.new(seed), expected = Expected {}
-    expected.load(model.random_plots(edit rng))
+    while expected.edition == 0 { expected.load(model.random_plots(edit rng)) }
+
     for _ in 0..12 {
       var asks = List<Ask>()
       for _ in 0..3 { asks.push(model.random_ask(edit rng)) }
@@ -854,7 +860,10 @@ test "the server agrees with the model where answers are near their limit" {
   set_time_limit(120s)
   with_server(() => {
     var rng = random.new(each(0..4)), expected = Expected {}
-    expected.load(model.crowd(999) + model.random_plots(edit rng))
+    while expected.edition == 0 {
+      expected.load(model.crowd(999) + model.random_plots(edit rng))
+    }
+
     for _ in 0..20 {
       ask = model.random_ask(edit rng)
       expected.feed([ask], credit: 1)

@@ -22,6 +22,7 @@ fn random_patches(edit rng: random.Rng) -> List<Patch> {
   var patches = List<Patch>()
   for _ in 0..=rng.below(3) { patches.push(random_patch(edit rng)) }
 
+  if rng.below(25) == 0 { patches.push(patches[0]) }
   patches
 }
 
@@ -95,6 +96,17 @@ fn Patch.is_reached_by(self, ask: Ask) -> Bool {
 }
 
 fn in_order(plots: [Plot]) -> List<Plot> { plots.sorted_by(it => (it.kind, it.name[..], it.from)) }
+
+// The reply to a load that's refused. Two rectangles have the same corners only if they're equal.
+pub fn refusal(plots: [Plot]) -> Text? {
+  for plot in in_order(plots) {
+    if plot.patches.any(it => plot.patches.count(other => other == it) > 1) {
+      return "ERR repeated {plot.label()}"
+    }
+  }
+
+  none
+}
 
 pub fn found(edition: Int, plots: [Plot], ask: Ask) -> Text {
   districts(plots, ask).map(words => "FOUND {edition}{words}") else "ERR too_wide"

@@ -21,6 +21,7 @@ pub type Rejection =
   | unsure     // The load may or may not have been saved.
   | empty      // The load has no boundaries.
   | clash      // The load gives a district two shapes on one date.
+  | repeated   // The load gives a boundary two rings with the same corners.
 
 // After these, the client may be speaking another protocol, guessing at tokens, or out of step.
 pub fn Rejection.ends_connection(self) -> Bool {

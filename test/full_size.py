@@ -307,6 +307,21 @@ def check_indexing_is_elsewhere(server):
     assert share < 0.75, "the index was built on the serving thread"
 
 
+def check_repeated_rings():
+    """The most corners, as the most rings and as two rings that differ only in their last corner."""
+    isles = [[f"{i} 0", f"{i + 1} 0", f"{i} 1"] for i in range(1_333_332)]
+    coast = [f"{i * 7919 % 2_000_003} {i % 1000}" for i in range(2_000_000)]
+    for label, rings, reply in [
+        ("many rings", isles + [isles[0][::-1]], "ERR repeated office/a"),
+        ("two long rings", [coast, coast[::-1]], "ERR repeated office/a"),
+        ("two that differ", [coast, coast[:-1] + [f"{FAR} 0"]], "LOADED 7 1"),
+    ]:
+        lines = boundary("office", "a", rings[0]) + "".join(map(ring, rings[1:]))
+        began = time.monotonic()
+        assert timed(label, lambda: staff().ask(f"LOAD\n{lines}COMMIT")) == reply
+        assert time.monotonic() - began < 60
+
+
 def check_files_are_private():
     names = os.listdir(FOLDER)
     assert names
@@ -352,6 +367,7 @@ def main():
         check_slow_work()
         check_towns()
         check_indexing_is_elsewhere(server)
+        check_repeated_rings()
         check_files_are_private()
         server.terminate()
         assert server.wait(20) == 0
