@@ -1,7 +1,10 @@
 # Notes
 
 ## Open questions about the spec
-None.
+- **Does rule 9 cover callers who also keep old editions?** Taken as no, since a load that has no
+  room gets `ERR busy` even for those. In 2 GB, the largest map is refused while bulk calls keep
+  three or four earlier ones. A call that reads nothing is ended after a minute. The alternative is
+  to end the oldest calls to make room.
 
 ## Rules that must always hold
 1. If I stand on a border that two districts share, I'm in exactly one of them.
@@ -43,6 +46,8 @@ None.
 - A sliver that holds no integer point isn't an overlap.
 - A connection has one bulk call at a time. CREDIT and CANCEL are ignored if none is open.
 - A malformed POINT spoils only its own row, even if it isn't UTF-8, unless its line is too long.
+- Connections that each send many lines at once take turns, and together get about as much of the
+  server's time as one load does.
 - A line has 30 seconds to arrive, from its first byte. Its ending doesn't count toward its size.
 - A bulk call is ended after an hour, and a connection after a minute of silence, unless it's owed
   rows. A list without its DONE, as after a shutdown, is incomplete.

@@ -148,7 +148,8 @@ cancels it, are only tested. One that panicked would be reported as `failed`.
 
 **The proofs stop at the protocol's words.** Reading and wording the lines, and fetching the latest
 edition, are tested by running the whole server against a plain model. The limits on sizes and times
-are only tested too, and test/full_size.py runs the built server at the largest sizes.
+are only tested too, and test/full_size.py runs the built server at the largest sizes. So is loading
+beside callers who don't read, by test/non_readers.py, and `ERR busy`, by test/full_memory.py.
 
 ## Size and speed
 
@@ -158,7 +159,9 @@ rows a second. A FIND takes 0.1 ms when the server is idle, 1 ms beside 32 bulk 
 and up to 7 ms beside 200.
 
 Allow 2 GB of memory, and set `STET_MEMORY=2G` to hold the server to it. A caller who doesn't
-read its replies holds about 250 KB of that.
+read its replies holds about 250 KB of that, and the largest load takes 3 to 8 s beside 400 of them.
+A load that has no room gets `ERR busy`. But if old editions and over a thousand such callers fill
+seven eighths of memory between them, the runtime may reset any connection, even a load's.
 
 An audit of that size usually takes a few seconds. It compares each two districts whose bounding
 rectangles overlap, and the time for one pair grows with the corners in that overlap, multiplied by
