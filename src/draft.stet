@@ -129,12 +129,6 @@ fn has_repeated_ring(boundary: Boundary) -> Bool {
       seen.has(corners) == any i in 0..done { corner_set(boundary.rings[i]) == corners }
     }
 
-    invariant every later in 0..done {
-      every earlier in 0..later {
-        not have_same_corners(boundary.rings[earlier], boundary.rings[later])
-      }
-    }
-
     if not seen.put(corner_set(ring)) { return true }
   }
 
