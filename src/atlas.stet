@@ -7,7 +7,22 @@ import ./tree { Tree }
 
 const max_matches = 1000  // in one answer
 
-pub data Area { district: District, period: Period, shape: Shape }
+// A boundary, ready for lookups. `row` is its key in the table or the list that it came from.
+// Editions share the areas that they have in common, and the shapes of those whose dates differ.
+pub data Area { row: Int, district: District, period: Period, shape: Frozen<Shape> }
+
+pub spec fn Area.is_of(self, boundary: Boundary) -> Bool {
+  @district == boundary.district and @period == boundary.period and @shape.rings == boundary.rings
+}
+
+pub fn Area.of(row: Int, boundary: Boundary) -> Area {
+  claim result.row == row and result.is_of(boundary)
+
+  shape = Frozen.of(Shape.of(boundary.rings))
+  Area { row, district: boundary.district, period: boundary.period, shape }
+}
+
+fn Area.rank(self) -> ((Int, Str), time.Date, Int) { (@district.rank(), @period.from, @row) }
 
 // What the index keeps for an area.
 data Entry { position: Size, extent: Bounds }
@@ -16,7 +31,7 @@ Entry is Bounded {
   fn bounds(self) -> Bounds { @extent }
 }
 
-pub type Atlas { pub readonly areas: List<Area>, index: Tree<Entry> }
+pub type Atlas { pub readonly areas: List<Frozen<Area>>, index: Tree<Entry> }
   claim every entry in @index.items() { entry.position < @areas.size }
   claim every position, area in @areas {
     @index.items().has(Entry { position, extent: area.shape.bounds() })
@@ -25,10 +40,14 @@ pub type Atlas { pub readonly areas: List<Area>, index: Tree<Entry> }
 
 // It has just these boundaries, in this order, each with all of its rings.
 pub spec fn Atlas.is_index_of(self, boundaries: [Boundary]) -> Bool {
-  @areas.size == boundaries.size and every i, area in @areas {
-    area.district == boundaries[i].district
-      and area.period == boundaries[i].period
-      and area.shape.rings == boundaries[i].rings
+  @areas.size == boundaries.size
+    and every i, area in @areas { area.row == i and area.is_of(boundaries[i]) }
+}
+
+// Its areas are in order of kind, name and date. No two tie, so there's only one such order.
+pub spec fn Atlas.is_in_order(self) -> Bool {
+  every later in 0..@areas.size {
+    every earlier in 0..later { @areas[earlier].rank() < @areas[later].rank() }
   }
 }
 
@@ -37,11 +56,23 @@ pub fn Atlas.of(boundaries: [Boundary]) -> Atlas {
 
   claim result.is_index_of(boundaries)
 
-  areas = boundaries.map(boundary => Area {
-    district: boundary.district,
-    period: boundary.period,
-    shape: Shape.of(boundary.rings),
-  })
+  Atlas.of_areas(List.filled_by(boundaries.size, i => Frozen.of(Area.of(i, boundaries[i]))))
+}
+
+pub fn Atlas.sorted(take areas: List<Frozen<Area>>) -> Atlas {
+  require areas.size > 0
+
+  claim is_permutation(result.areas, old areas)
+  claim if (old areas).all_distinct(area => area.row) { result.is_in_order() }
+
+  areas.sort_by(area => area.rank())
+  Atlas.of_areas(areas)
+}
+
+pub fn Atlas.of_areas(take areas: List<Frozen<Area>>) -> Atlas {
+  require areas.size > 0
+
+  claim identical(result.areas, old areas)
 
   entries = List.filled_by(areas.size, i => Entry { position: i, extent: areas[i].shape.bounds() })
   Atlas { areas, index: Tree.of(entries) }
@@ -133,7 +164,7 @@ pub fn Atlas.look_up(self, query: Query) -> List<Match>? {
   matches
 }
 
-proof fn skipping_changes_nothing(areas: [Area], positions: [Size], query: Query) {
+proof fn skipping_changes_nothing(areas: [Frozen<Area>], positions: [Size], query: Query) {
   require every position in positions { position < areas.size }
   require every i in 0..positions.size {
     every j in 0..i { positions[j] < positions[i] }

@@ -17,6 +17,9 @@ pub data District { kind: Kind, name: Name }
 
 pub fn District.label(self) -> Text { "{@kind.name}/{@name}" }
 
+// Replies list districts in this order.
+pub fn District.rank(self) -> (Int, Str) { (Int(@kind), @name[..]) }
+
 // The days from `from` up to the day before `until`, or for good if there's no `until`.
 pub data Period { from: time.Date, until: time.Date? }
 
@@ -44,6 +47,15 @@ pub type Rings = List<Ring> where it.size >= 1
 // A district's shape during one period. A ring inside another is a hole, and a ring inside a hole
 // is an island.
 pub data Boundary { district: District, period: Period, rings: Rings }
+
+pub spec fn are_in_order(all: [Boundary]) -> Bool {
+  every later in 0..all.size {
+    every earlier in 0..later {
+      (all[earlier].district.rank(), all[earlier].period.from)
+        <= (all[later].district.rank(), all[later].period.from)
+    }
+  }
+}
 
 pub spec fn have_same_corners(a: [Point], b: [Point]) -> Bool {
   (every corner in a { b.has(corner) }) and (every corner in b { a.has(corner) })

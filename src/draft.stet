@@ -1,6 +1,6 @@
 // Collects the lines of a load into boundaries, and checks them.
 import time
-import ./boundaries { Boundary, District, Period, Ring, have_same_corners }
+import ./boundaries { Boundary, District, Period, Ring, are_in_order, have_same_corners }
 import ./plane { Point }
 import ./protocol { Rejection }
 
@@ -82,6 +82,8 @@ pub fn Draft.finish(take self) -> List<Boundary> {
     old @fault is none and is_permutation(result, old @boundaries)
   }
 
+  claim if succeeds { are_in_order(result) }
+
   // No district has two shapes on one date.
   claim if succeeds {
     every later in 0..result.size {
@@ -92,7 +94,7 @@ pub fn Draft.finish(take self) -> List<Boundary> {
   if @fault is some(fault) { fail fault }
 
   var all = take @boundaries
-  all.sort_by(each => (Int(each.district.kind), each.district.name[..], each.period.from))
+  all.sort_by(each => (each.district.rank(), each.period.from))
   for i in 1..all.size {
     earlier = all[i - 1]
     later = all[i]

@@ -4,13 +4,13 @@ import tasks
 import server/rules
 import server/saved_state
 import server/store
-import ./atlas { Atlas }
-import ./boundaries { Boundary }
+import ./atlas { Area, Atlas }
+import ./boundaries { Boundary, are_in_order }
 import ./staff { Staff }
 
 pub type State {
   pub readonly edition: Int = 0,  // This is 0 until the first load.
-  pub readonly boundaries: store.Table<Int, Boundary> = store.Table(),
+  pub readonly boundaries: store.Table<Int, Boundary> = store.Table(),  // in no order
 
   // The index of `boundaries`, under its edition's number. It isn't saved, but it's kept here so
   // that one change replaces both.
@@ -23,12 +23,23 @@ pub const database = saved_state.Database<State>.new()
 
 spec fn State.saved_boundaries(self) -> [Boundary] { @boundaries.entries().map(entry => entry.1) }
 
-// The only index is the latest edition's, and it's of just what's saved. So a restart, which builds
-// it again, changes no answer.
+// Each row has its area, and there are no others.
+spec fn are_of_rows(areas: [Frozen<Area>], rows: store.Table<Int, Boundary>) -> Bool {
+  areas.all_distinct(area => area.row)
+    and (every area in areas {
+      rows.row(area.row) is some(boundary) and area.is_of(boundary)
+    })
+    and every key: Int {
+      rows.row(key) is none or any area in areas { area.row == key }
+    }
+}
+
+// The only index is the latest edition's, and it's of just what's saved, in the one right order. So
+// a restart, which builds it again, changes no answer.
 spec fn State.serves_what_is_saved(self) -> Bool {
   every number: Int {
     if @atlases.row(number) is some(atlas) {
-      number == @edition and atlas.is_index_of(@saved_boundaries())
+      number == @edition and are_of_rows(atlas.areas, @boundaries) and atlas.is_in_order()
     }
   }
 }
@@ -62,7 +73,7 @@ pub State is saved_state.Stored {
 
 // Replaces every boundary, and returns the new edition's number once it's on disk.
 pub fn publish(_staff: Staff, boundaries: [Boundary], atlas: Frozen<Atlas>) -> Int {
-  proved require atlas.is_index_of(boundaries)
+  proved require atlas.is_index_of(boundaries) and are_in_order(boundaries)
   proved require every boundary in boundaries { not boundary.repeats_a_ring() }
 
   claim if succeeds { State.begin_edition(_, boundaries, _) returned result }
@@ -99,9 +110,9 @@ fn State.rebuild_index(edit self) {
   claim @edition == old @edition
   claim @saved_boundaries().is_empty() or @atlases.row(@edition) is not none
 
-  boundaries = @boundaries.all().values()
-  if boundaries.is_empty() { return }
-  @atlases.insert(@edition, Frozen.of(Atlas.of(boundaries)))
+  areas = @boundaries.all().to_list().map(((key, boundary)) => Frozen.of(Area.of(key, boundary)))
+  if areas.is_empty() { return }
+  @atlases.insert(@edition, Frozen.of(Atlas.sorted(areas)))
 }
 
 // Whoever holds an Edition keeps its boundaries, whatever is loaded later.

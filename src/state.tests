@@ -23,3 +23,17 @@ test "saved data with a repeated ring still opens, and the two rings cancel each
     expect names_at(50) == [] and names_at(250) == ["council/west"]
   }
 }
+
+test "a restart lists districts in order, whatever keys they were saved under" {
+  with saved_state.Store = database.open_in("data") {
+    database.change(rules.no_caller(), (state, _) => {
+      state.edition = 1
+      state.boundaries.put(3, boundary("a", [square(0, 0, 100)], :office))
+      state.boundaries.put(7, boundary("b", [square(0, 0, 100)]))
+      state.boundaries.put(9, boundary("a", [square(0, 0, 100)]))
+    })
+
+    restore()
+    expect names_at(50) == ["council/a", "council/b", "office/a"]
+  }
+}
