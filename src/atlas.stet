@@ -94,6 +94,12 @@ pub fn Atlas.areas_near(self, zone: Zone) -> List<Size> {
   positions.sorted()
 }
 
+// One district's areas, in date order. The atlas has to be in order.
+pub fn Atlas.history(self, district: District) -> [Frozen<Area>] {
+  rest = @areas[@areas.partition_point(area => area.district.rank() < district.rank())..]
+  rest[..rest.partition_point(area => area.district == district)]
+}
+
 pub fn Atlas.count_near(self, zone: Zone) -> Size { @index.search(zone).size }
 
 pub data Query { circle: Circle, date: time.Date }

@@ -97,6 +97,5 @@ fn Outcome.word(self) -> Str {
 
 fn line_for(found: Overlap) -> Text {
   districts = "{found.first.label()} {found.second.label()}"
-  until = found.period.until.map(date => "{date}") else "-"
-  "OVERLAP {districts} {found.place.x} {found.place.y} {found.period.from} {until}\n"
+  "OVERLAP {districts} {found.place.x} {found.place.y} {found.period.words()}\n"
 }

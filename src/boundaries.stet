@@ -27,6 +27,9 @@ pub fn Period.has(self, date: time.Date) -> Bool {
   if @until is some(until) { @from <= date < until } else { @from <= date }
 }
 
+// As a load gives it.
+pub fn Period.words(self) -> Text { "{@from} {@until.map(date => "{date}") else "-"}" }
+
 // The days that are in both, or none if there aren't any.
 pub fn Period.shared_with(self, other: Period) -> Period? {
   claim every date: time.Date {

@@ -133,6 +133,7 @@ test "a stranger learns nothing of the token or the audit" {
     for i, line in [
       "AUDIT",
       "LOAD",
+      "SHOW council west",
       "AUTH clerk",
       "AUTH a-secret-",
       "AUTH a-secret-of-one-serve",
@@ -306,6 +307,41 @@ test "loads at the same time get different editions, and the later one is served
 
     last = replies.find("LOADED 3 1") else panic("it's in the list")
     expect send("reader", "FIND 5 5 2027-01-09 0") == "FOUND 3 certain:office/o{last}"
+  })
+}
+
+// ## Reading a district
+
+test "staff read back one district, in date order and with its corners as they were sent" {
+  with_server(() => {
+    expect send("staff", "AUTH {token}\nSHOW council west") == "OK\nERR unloaded"
+
+    late = "BOUNDARY council west 2020-01-01 -\nRING 9 9 9 9 -5 0 0 9\nRING 1 1 3 1 2 2\n"
+    early = block("council west", 0, "2001-02-03 2010-01-01")
+    others = block("council wes", 0) + block("council west2", 0) + block("school west", 0)
+    expect load(late + others + early) == "LOADED 1 5"
+    expect send("staff", "SHOW council west") == "SHOWN 1 5\n{early}{late.trim_end()}"
+    for unknown in ["council a", "council wesa", "office west"] {
+      expect send("staff", "SHOW {unknown}") == "SHOWN 1 0"
+    }
+
+    expect last_words("stranger", "SHOW council west") == "ERR denied"
+  })
+}
+
+fn corners(from: Int, until: Int) -> Text {
+  List.filled_by(until - from, i => " {from + i} {i % 2 - 1_000_000_000}").join("")
+}
+
+test "a ring is shown with 1,000 corners to a line, however it was sent" {
+  with_server(() => {
+    heading = "BOUNDARY office long 2020-01-01 -\n"
+    sent = "RING{corners(0, 4)}\nMORE{corners(4, 2001)}\nRING{corners(0, 1000)}\n"
+    expect load(heading + sent) == "LOADED 1 1"
+
+    long_ring = "RING{corners(0, 1000)}\nMORE{corners(1000, 2000)}\nMORE{corners(2000, 2001)}\n"
+    expect send("staff", "SHOW office long\nSTATUS")
+      == "SHOWN 1 5\n{heading}{long_ring}RING{corners(0, 1000)}\nSTATUS 1 1"
   })
 }
 

@@ -30,7 +30,14 @@ pub fn Rejection.ends_connection(self) -> Bool {
 
 // ## Commands
 
-pub type Command = find(Query) | status | auth(token: Text) | load | audit | bulk(BulkLine)
+pub type Command =
+  | find(Query)
+  | status
+  | auth(token: Text)
+  | load
+  | show(District)
+  | audit
+  | bulk(BulkLine)
 
 pub type BulkLine =
   | begin
@@ -50,8 +57,9 @@ pub fn parse_command(line: [u8]) -> Command {
     ["STATUS"] => :status
     ["AUTH", token] => :auth(token)
     ["LOAD"] => :load
+    ["SHOW", kind, name] => :show(parse_district(kind, name))
     ["AUDIT"] => :audit
-    ["FIND" | "STATUS" | "AUTH" | "LOAD" | "AUDIT", ..] => fail Rejection.bad
+    ["FIND" | "STATUS" | "AUTH" | "LOAD" | "SHOW" | "AUDIT", ..] => fail Rejection.bad
     ["BULK"] => :bulk(:begin)
     ["POINT", x, y, date, radius] => :bulk(:point(parse_query(x, y, date, radius) catch _ { none }))
     ["POINT", ..] => :bulk(:point(none))

@@ -119,12 +119,18 @@ fn State.rebuild_index(edit self) {
 pub data Edition { number: Int, atlas: Frozen<Atlas> }
 
 // The latest edition, or none before the first load.
-pub fn current() -> Edition? {
-  state = database.state()
-  if state.edition == 0 { return none }
+pub fn current() -> Edition? { database.state().latest() }
 
-  atlas = state.atlases.get(state.edition) else panic("every edition is indexed before it's served")
-  Edition { number: state.edition, atlas }
+pub fn State.latest(self) -> Edition? {
+  if @edition == 0 { return none }
+
+  atlas = @atlases.get(@edition) else panic("every edition is indexed before it's served")
+  Edition { number: @edition, atlas }
+}
+
+// Lends the boundary of one of the latest edition's areas.
+pub fn State.read_row<R: Owned, E>(self, row: Int, use: fn(Boundary) -> R fails E) -> R fails E {
+  @boundaries.read(row, use) else panic("every area has its row")
 }
 
 // Returns false if the task is canceled first.

@@ -10,6 +10,7 @@ import ./bulk { Batch }
 import ./lanes
 import ./loading
 import ./protocol { Command, Rejection }
+import ./showing
 import ./staff { Staff }
 import ./state { database, Edition }
 import ./stream { Stream }
@@ -30,8 +31,9 @@ pub const options: listener.Options = listener.Options {
 type Session { staff: Staff? = none, stream: Stream = Stream() }
 
 pub fn handle_connection(edit connection: listener.Connection, tokens: config.Tokens) {
-  // Until it has signed in itself, a connection can't load boundaries or read an audit.
+  // Until it has signed in itself, a connection can't change boundaries, or read them or an audit.
   claim before state.publish(_, _, _) { staff.sign_in returned _ }
+  claim before showing.send_district(_, _, _) { staff.sign_in returned _ }
   claim before Reports.outcome_for(_) { staff.sign_in returned _ }
 
   var session = Session {}
@@ -142,6 +144,8 @@ fn Session.run(
       connection.send("OK\n")
     }
     :load => loading.receive(edit connection, @staff else fail Rejection.denied)
+    :show(district) =>
+      showing.send_district(edit connection, @staff else fail Rejection.denied, district)
     :audit => auditor.send_report(edit connection, @staff else fail Rejection.denied)
   }
 }
