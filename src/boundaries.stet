@@ -60,6 +60,25 @@ pub spec fn are_in_order(all: [Boundary]) -> Bool {
   }
 }
 
+// The district and dates that an amendment's BOUNDARY or DROP line names.
+pub data Target { district: District, period: Period, is_drop: Bool }
+
+pub fn Boundary.target(self) -> Target {
+  Target { district: @district, period: @period, is_drop: false }
+}
+
+// They're in order of kind, name and date, and each of a district's ends before the next begins.
+pub spec fn are_apart(targets: [Target]) -> Bool {
+  every later in 0..targets.size {
+    every earlier in 0..later { targets[earlier].precedes(targets[later]) }
+  }
+}
+
+pub spec fn Target.precedes(self, later: Target) -> Bool {
+  if @district != later.district { return @district.rank() < later.district.rank() }
+  @period.from <= later.period.from and not @period.has(later.period.from)
+}
+
 pub spec fn have_same_corners(a: [Point], b: [Point]) -> Bool {
   (every corner in a { b.has(corner) }) and (every corner in b { a.has(corner) })
 }

@@ -1,6 +1,8 @@
-// Collects the lines of a load into boundaries, and checks them.
+// Collects the lines of a load or an amendment into boundaries, and checks them.
 import time
-import ./boundaries { Boundary, District, Period, Ring, are_in_order, have_same_corners }
+import ./boundaries {
+  Boundary, District, Period, Ring, Target, are_apart, are_in_order, have_same_corners,
+}
 import ./plane { Point }
 import ./protocol { Rejection }
 
@@ -12,14 +14,19 @@ pub data Fault { reason: Rejection, place: Text }
 
 pub type Draft {
   limits: Limits,
+  is_amendment: Bool,
   boundaries: List<Boundary> = [],
+  drops: List<Target> = [],
+  follows_drop: Bool = false,
   awaiting_ring: (District, Period)? = none,  // a BOUNDARY line that no RING has followed yet
   corner_count: Size = 0,
   line_count: Size = 0,
   fault: Fault? = none,  // the first, after which lines are only skipped
 }
 
-pub fn Draft.new(limits: Limits = Limits {}) -> Draft { Draft { limits } }
+pub fn Draft.new(limits: Limits = Limits {}, is_amendment: Bool = false) -> Draft {
+  Draft { limits, is_amendment }
+}
 
 // Takes the next line, which is none if it was too long to read. Returns true if it ends the load.
 pub fn Draft.add_line(edit self, line: [u8]?) -> Bool {
@@ -37,13 +44,18 @@ pub fn Draft.add_line(edit self, line: [u8]?) -> Bool {
 }
 
 fn Draft.apply(edit self, text: [u8]?) {
-  line = protocol.parse_load_line(text else fail Rejection.too_long)
+  line = protocol.parse_load_line(text else fail Rejection.too_long, @is_amendment)
   if @awaiting_ring is not none and line is not :ring(_) { fail Rejection.order }
 
   match take line {
     :boundary(district, period) => {
       if @boundaries.size >= @limits.boundaries { fail Rejection.too_large }
       @awaiting_ring = (district, period)
+      @follows_drop = false
+    }
+    :drop(district, period) => {
+      @drops.push(Target { district, period, is_drop: true })
+      @follows_drop = true
     }
     :ring(corners) => {
       @count_corners(corners.size)
@@ -51,17 +63,22 @@ fn Draft.apply(edit self, text: [u8]?) {
       if @awaiting_ring.take() is some((district, period)) {
         @boundaries.push(Boundary { district, period, rings: [ring] })
       } else {
-        edit boundary = @boundaries.last() else fail Rejection.order
+        edit boundary = @open_boundary() else fail Rejection.order
         boundary.rings.push(ring)
       }
     }
     :more(corners) => {
       @count_corners(corners.size)
-      edit boundary = @boundaries.last() else fail Rejection.order
+      edit boundary = @open_boundary() else fail Rejection.order
       boundary.rings[boundary.rings.size - 1].append(corners)
     }
-    :commit => if @boundaries.is_empty() { fail Rejection.empty }
+    :commit => if @boundaries.is_empty() and @drops.is_empty() { fail Rejection.empty }
   }
+}
+
+// The one that more rings and corners would be added to.
+fn Draft.open_boundary(self) -> edit Boundary? {
+  if @follows_drop { none } else { @boundaries.last() }
 }
 
 fn Draft.count_corners(edit self, count: Size) {
@@ -70,7 +87,9 @@ fn Draft.count_corners(edit self, count: Size) {
 }
 
 // The most that indexing and saving this much were measured to take, in bytes.
-pub fn Draft.memory_to_publish(self) -> Int { 1000 * @boundaries.size + 140 * @corner_count }
+pub fn Draft.memory_to_publish(self) -> Int {
+  1000 * (@boundaries.size + @drops.size) + 140 * @corner_count
+}
 
 spec fn clash(a: Boundary, b: Boundary) -> Bool {
   a.district == b.district and any date: time.Date { a.period.has(date) and b.period.has(date) }
@@ -104,6 +123,32 @@ pub fn Draft.finish(take self) -> List<Boundary> {
   }
 
   all
+}
+
+// Call this in place of `finish` for an amendment. It also returns what each of its lines names.
+pub fn Draft.finish_amendment(take self) -> (List<Target>, List<Boundary>) {
+  claim if succeeds {
+    old @fault is none and is_permutation(result.1, old @boundaries)
+  }
+
+  claim if succeeds {
+    are_apart(result.0)
+      and is_permutation(result.0, old @drops + (old @boundaries).map(each => each.target()))
+  }
+
+  if @fault is some(fault) { fail fault }
+
+  var targets = @drops + @boundaries.map(each => each.target())
+  targets.sort_by(each => (each.district.rank(), each.period.from))
+  for i in 1..targets.size {
+    earlier = targets[i - 1]
+    later = targets[i]
+    if earlier.district == later.district and earlier.period.has(later.period.from) {
+      fail Fault { reason: :clash, place: later.district.label() }
+    }
+  }
+
+  (targets, @finish())
 }
 
 // Call this with what `finish` returned. It isn't part of that, since it may take a second.

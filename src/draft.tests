@@ -43,6 +43,8 @@ test fault_in {
   "{ring}"                                   => "order 1"
   "MORE 1 1"                                 => "order 1"
   "{header};{ring};RING 0 0 9 0"             => "bad 3"
+  "DROP council a 2020-01-01 -"              => "unknown 1"
+  "{header};DROP"                            => "unknown 2"
   "STATUS;{ring}"                            => "unknown 1"
 }
 
@@ -104,4 +106,42 @@ test "a load with nothing in it is refused" {
   var draft = Draft()
   expect draft.add_line("COMMIT".bytes)
   expect draft.finish() fails Fault { reason: :empty, .. }
+}
+
+// What an amendment's lines name, in order, or else its fault.
+fn targets_in(lines: Str, limits: Limits = Limits {}) -> Text {
+  var draft = Draft(limits, is_amendment: true)
+  for line in "{lines}COMMIT".split(';') { _ = draft.add_line(line.bytes) }
+
+  (targets, _) = draft.finish_amendment() catch fault { return "{fault.reason.name} {fault.place}" }
+  targets.map(it => "{if it.is_drop { "-" } else { "+" }}{it.district.name}").join(" ")
+}
+
+const drop_b = "DROP council b 2020-01-01 2021-01-01"
+
+test targets_in {
+  "{drop_b};"                             => "-b"
+  "{drop_b};{header};{ring};MORE 0 5;{ring};" => "+a -b"
+  "BOUNDARY council b 2021-01-01 -;{ring};{drop_b};" => "-b +b"
+  "BOUNDARY council b 2020-12-31 -;{ring};{drop_b};" => "clash council/b"
+  "{drop_b};{drop_b};"                    => "clash council/b"
+  "{drop_b};{drop_b};MORE;"               => "bad 3"
+  ""                                      => "empty 1"
+  "DROP council b 2020-01-01;"            => "bad 1"
+  "DROP council b 2020-01-01 2020-01-01;" => "bad 1"
+  "{header};{drop_b};"                    => "order 2"
+  "{header};{ring};{drop_b};{ring};"      => "order 4"
+  "{header};{ring};{drop_b};MORE 0 5;"    => "order 4"
+}
+
+test "the clash that's named is the first, whether it's of DROPs or of BOUNDARYs" {
+  expect targets_in("{drop_b};{header};{ring};".repeat(2)) == "clash council/a"
+  expect targets_in("BOUNDARY council c 2020-01-01 -;{ring};{drop_b};".repeat(2))
+    == "clash council/b"
+}
+
+test "DROPs don't count toward an amendment's own limits" {
+  limits = Limits { boundaries: 1, corners: 4 }
+  expect targets_in("{drop_b};DROP office c 2020-01-01 -;{header};{ring};", limits) == "+a -b -c"
+  expect targets_in("{header};{ring};{drop_b};{header};", limits) == "too_large 4"
 }

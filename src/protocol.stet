@@ -84,17 +84,25 @@ pub fn describe(matches: [Match]) -> Text {
   words
 }
 
-// ## Loads
+// ## Loads and amendments
 
-pub type LoadLine = boundary(District, Period) | ring(List<Point>) | more(List<Point>) | commit
+pub type LoadLine =
+  | boundary(District, Period)
+  | ring(List<Point>)
+  | more(List<Point>)
+  | drop(District, Period)
+  | commit
 
-pub fn parse_load_line(line: [u8]) -> LoadLine {
+pub fn parse_load_line(line: [u8], is_amendment: Bool = false) -> LoadLine {
   words = words_of(line)
   match words {
     ["BOUNDARY", kind, name, from, until] =>
       :boundary(parse_district(kind, name), parse_period(from, until))
     ["RING", ..] => :ring(parse_points(words[1..]))
     ["MORE", ..] => :more(parse_points(words[1..]))
+    ["DROP", kind, name, from, until] if is_amendment =>
+      :drop(parse_district(kind, name), parse_period(from, until))
+    ["DROP", ..] if is_amendment => fail Rejection.bad
     ["COMMIT"] => :commit
     ["BOUNDARY" | "COMMIT", ..] => fail Rejection.bad
     else => fail Rejection.unknown
