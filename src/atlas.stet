@@ -22,6 +22,17 @@ pub fn Area.of(row: Int, boundary: Boundary) -> Area {
   Area { row, district: boundary.district, period: boundary.period, shape }
 }
 
+pub spec fn are_areas_of(areas: [Frozen<Area>], boundaries: [Boundary]) -> Bool {
+  areas.size == boundaries.size
+    and every i, area in areas { area.row == i and area.is_of(boundaries[i]) }
+}
+
+pub fn areas_of(boundaries: [Boundary]) -> List<Frozen<Area>> {
+  claim are_areas_of(result, boundaries)
+
+  List.filled_by(boundaries.size, i => Frozen.of(Area.of(i, boundaries[i])))
+}
+
 fn Area.rank(self) -> ((Int, Str), time.Date, Int) { (@district.rank(), @period.from, @row) }
 
 // What the index keeps for an area.
@@ -40,8 +51,7 @@ pub type Atlas { pub readonly areas: List<Frozen<Area>>, index: Tree<Entry> }
 
 // It has just these boundaries, in this order, each with all of its rings.
 pub spec fn Atlas.is_index_of(self, boundaries: [Boundary]) -> Bool {
-  @areas.size == boundaries.size
-    and every i, area in @areas { area.row == i and area.is_of(boundaries[i]) }
+  are_areas_of(@areas, boundaries)
 }
 
 // Its areas are in order of kind, name and date. No two tie, so there's only one such order.
@@ -56,7 +66,7 @@ pub fn Atlas.of(boundaries: [Boundary]) -> Atlas {
 
   claim result.is_index_of(boundaries)
 
-  Atlas.of_areas(List.filled_by(boundaries.size, i => Frozen.of(Area.of(i, boundaries[i]))))
+  Atlas.of_areas(areas_of(boundaries))
 }
 
 pub fn Atlas.sorted(take areas: List<Frozen<Area>>) -> Atlas {

@@ -43,6 +43,33 @@ pub fn Period.shared_with(self, other: Period) -> Period? {
   if @has(from) and other.has(from) { Period { from, until } } else { none }
 }
 
+// The days that none of the cuts has, in as few periods as they fit in.
+pub fn Period.without(self, cuts: [Period]) -> List<Period> {
+  proved require every later in 0..cuts.size {
+    every earlier in 0..later { cuts[earlier].precedes(cuts[later]) }
+  }
+
+  claim every date: time.Date {
+    (any piece in result { piece.has(date) })
+      == (@has(date) and every cut in cuts { not cut.has(date) })
+  }
+
+  var pieces = List<Period>(), rest = self
+  for cut in cuts {
+    taken = rest.shared_with(cut) else continue
+    if rest.from < taken.from { pieces.push(Period { from: rest.from, until: taken.from }) }
+    from = taken.until else return pieces
+    if not rest.has(from) { return pieces }
+    rest.from = from
+  }
+
+  pieces + [rest]
+}
+
+pub spec fn Period.precedes(self, later: Period) -> Bool {
+  @from <= later.from and not @has(later.from)
+}
+
 // A closed line, whose last corner joins its first.
 pub type Ring = List<Point> where it.size >= 3
 pub type Rings = List<Ring> where it.size >= 1
@@ -76,7 +103,7 @@ pub spec fn are_apart(targets: [Target]) -> Bool {
 
 pub spec fn Target.precedes(self, later: Target) -> Bool {
   if @district != later.district { return @district.rank() < later.district.rank() }
-  @period.from <= later.period.from and not @period.has(later.period.from)
+  @period.precedes(later.period)
 }
 
 pub spec fn have_same_corners(a: [Point], b: [Point]) -> Bool {

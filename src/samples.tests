@@ -1,7 +1,10 @@
 // Boundaries for tests, and a slow model of what's inside them that shares no code with the server.
 import random
 import time
+import ./amendment { Amendment }
+import ./atlas { Atlas }
 import ./boundaries { Boundary, District, Kind, Name, Period, Ring, Rings }
+import ./draft { Draft }
 import ./plane { Coordinate, Point }
 
 pub fn at(x: Coordinate, y: Coordinate) -> Point { Point { x, y } }
@@ -21,6 +24,35 @@ pub fn boundary(
 ) -> Boundary {
   period = Period { from: date(from), until: until.map(text => date(text)) }
   Boundary { district: District { kind, name }, period, rings }
+}
+
+// Each of these lines ends with a semicolon.
+fn draft_of(lines: Str, is_amendment: Bool) -> Draft {
+  var draft = Draft(is_amendment: is_amendment)
+  for line in "{lines}COMMIT".split(';') { _ = draft.add_line(line.bytes) }
+
+  draft
+}
+
+pub fn map_of(lines: Str) -> Atlas { Atlas.of(draft_of(lines, false).finish()) }
+
+pub fn amendment_of(lines: Str) -> Amendment {
+  (targets, boundaries) = draft_of(lines, true).finish_amendment()
+  Amendment.of(targets, boundaries)
+}
+
+// From the start of one year to the start of another, or for good if that's 0.
+pub fn years(from: Int, until: Int) -> Text {
+  "{from}-01-01 {if until == 0 { "-" } else { "{until}-01-01" }}"
+}
+
+// The lines for a district that's 10 wide and 10 high, and whose southwest corner is (west, 0).
+pub fn tile(district: Str, west: Int, from: Int = 2020, until: Int = 0) -> Text {
+  "BOUNDARY {district} {years(from, until)};RING {west} 0 {west + 10} 0 {west + 10} 10 {west} 10;"
+}
+
+pub fn drop(district: Str, from: Int = 2020, until: Int = 0) -> Text {
+  "DROP {district} {years(from, until)};"
 }
 
 // One to three rings with corners in 0..=size, which may cross themselves and each other.
