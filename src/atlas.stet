@@ -110,6 +110,19 @@ pub fn Atlas.history(self, district: District) -> [Frozen<Area>] {
   rest[..rest.partition_point(area => area.district == district)]
 }
 
+// The district's earliest area that has any of these dates. The atlas has to be in order.
+pub fn Atlas.first_during(self, district: District, period: Period) -> read Area? {
+  history = @history(district)
+  begun = history.partition_point(area => area.period.from <= period.from)
+
+  // Of the areas that begin no later than the period, only the last can reach into it.
+  for area in history[max(begun - 1, 0)..].first_items(2) {
+    if area.period.shared_with(period) is not none { return area.value }
+  }
+
+  none
+}
+
 pub fn Atlas.count_near(self, zone: Zone) -> Size { @index.search(zone).size }
 
 pub data Query { circle: Circle, date: time.Date }

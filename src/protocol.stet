@@ -13,15 +13,16 @@ pub type Rejection =
   | too_wide   // The answer would name too many districts.
   | overrun    // A point was sent without credit, or too much credit was given to count.
   | expired    // The bulk call has been open for too long.
-  | too_large  // The load has too many boundaries or corners.
+  | too_large  // The load, or the amended map, has too many boundaries or corners.
   | unloaded   // No boundaries have been loaded yet.
   | denied     // The token is wrong, or the command is only for staff.
   | busy       // The server has no room for this now.
   | unsaved    // The load couldn't be saved.
   | unsure     // The load may or may not have been saved.
-  | empty      // The load has no boundaries.
+  | empty      // The load, or the amended map, has no boundaries.
   | clash      // The load gives a district two shapes on one date.
   | repeated   // The load gives a boundary two rings with the same corners.
+  | missing    // The amendment has a DROP that would take nothing away.
 
 // After these, the client may be speaking another protocol, guessing at tokens, or out of step.
 pub fn Rejection.ends_connection(self) -> Bool {

@@ -7,7 +7,11 @@ import ./tree { Tree }
 
 pub spec fn outline(rings: [Ring]) -> [Edge] { rings.flat_map(ring => ring_edges(ring)) }
 
-pub type Shape { pub readonly rings: ProofOnly<List<Ring>>, edges: Tree<Edge> }
+pub type Shape {
+  pub readonly rings: ProofOnly<List<Ring>>,
+  pub readonly corner_count: Size,
+  edges: Tree<Edge>,
+}
   claim is_permutation(@edges.items(), outline(@rings))
 
 // What it means to be in the shape, with no index involved.
@@ -16,7 +20,8 @@ pub spec fn Shape.holds(self, point: Point) -> Bool { encloses(outline(@rings), 
 pub fn Shape.of(rings: Rings) -> Shape {
   claim result.rings == rings
 
-  Shape { rings: proof_only(rings), edges: Tree.of(rings.flat_map(ring => edges_around(ring))) }
+  edges = rings.flat_map(ring => edges_around(ring))
+  Shape { rings: proof_only(rings), corner_count: edges.size, edges: Tree.of(edges) }
 }
 
 pub fn Shape.bounds(self) -> Bounds { @edges.bounds() }
