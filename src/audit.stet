@@ -82,7 +82,7 @@ pub fn report_on(atlas: Atlas, limit: Size = max_overlaps) -> Report {
   Report { overlaps, is_complete: true }
 }
 
-fn overlap_of(first: Area, second: Area) -> Overlap? {
+pub fn overlap_of(first: Area, second: Area) -> Overlap? {
   claim if result is some(found) { found.is_true_of(first, second) }
   claim (result is not none) == collide(first, second)
 
@@ -94,7 +94,7 @@ fn overlap_of(first: Area, second: Area) -> Overlap? {
 }
 
 // This is what lets the index skip a pair.
-proof fn colliding_areas_are_near(first: Area, second: Area) {
+pub proof fn colliding_areas_are_near(first: Area, second: Area) {
   require collide(first, second)
 
   spec zone = Zone { bounds: first.shape.bounds() }

@@ -23,6 +23,7 @@ pub type Rejection =
   | clash      // The load gives a district two shapes on one date.
   | repeated   // The load gives a boundary two rings with the same corners.
   | missing    // The amendment has a DROP that would take nothing away.
+  | overlap    // The amendment would make two districts overlap on a date when they didn't.
 
 // After these, the client may be speaking another protocol, guessing at tokens, or out of step.
 pub fn Rejection.ends_connection(self) -> Bool {

@@ -41,3 +41,44 @@ test "the amended map may reach a load's limits, and each piece of a boundary co
   expect verdict(map, split, Limits { boundaries: 3, corners: 11 }) == "too_large"
   expect verdict(map, split + drop("council b"), Limits { boundaries: 2, corners: 8 }) == "ok"
 }
+
+test "an overlap is refused from its earliest new date, even if older ones come before it" {
+  map = tile("office a", 0)
+    + tile("office b", 5, 2020, 2022)
+    + tile("office b", 6, 2022, 2024)
+    + tile("office b", 10, 2024, 2026)
+    + tile("office b", 5, 2027, 2028)
+  for (from, until, reply) in [
+    (2010, 2024, "ok"),
+    (2027, 2028, "ok"),
+    (2021, 0, "overlap office/a office/b 9 0 2024-01-01"),
+    (2026, 2028, "overlap office/a office/b 9 0 2026-01-01"),
+    (2027, 0, "overlap office/a office/b 9 0 2028-01-01"),
+  ] {
+    expect verdict(map, tile("office b", 9, from, until)) == reply
+  }
+}
+
+test "it's the amended map that's judged" {
+  map = tile("council a", 0) + tile("council b", 10)
+  expect verdict(map, tile("school c", 5) + tile("council a", -5, 2022)) == "ok"
+  expect verdict(map, tile("council a", 1, 2022) + tile("council b", 11, 2022)) == "ok"
+  expect verdict(map, tile("council a", 1, 2022) + drop("council b", 2021, 2030))
+    == "overlap council/a council/b 10 0 2030-01-01"
+  expect verdict(map, tile("council d", 50, 2022) + tile("council c", 59))
+    == "overlap council/c council/d 59 0 2022-01-01"
+  expect verdict(map, tile("council c", 5), Limits { boundaries: 2 }) == "too_large"
+}
+
+test "the first pair is named, whatever the dates and whichever district is amended" {
+  map = tile("council a", 0) + tile("council n", 100) + tile("council z", 200)
+  expect verdict(
+    map,
+    tile("council m", 100) + tile("council y", 0, 2040) + tile("council y", 1, 2030, 2031),
+  ) == "overlap council/a council/y 1 0 2030-01-01"
+}
+
+test "an old overlap with one district doesn't excuse a new one with another" {
+  map = tile("council a", 0) + tile("council b", 5) + tile("council c", 15)
+  expect verdict(map, tile("council b", 6)) == "overlap council/b council/c 15 0 2020-01-01"
+}
