@@ -10,7 +10,7 @@ import ./boundaries { Boundary }
 import ./draft { Draft, Fault }
 import ./protocol { Rejection }
 import ./staff { Staff }
-import ./state
+import ./state { Saved }
 
 const max_line_size = 64 << 10
 const chunk_size = 32 << 10
@@ -22,8 +22,6 @@ type Chunk = List<List<u8>?>
 shared port Chunks = queue.Queue<Chunk> { handle }
 
 fn chunks(take request: queue.Request<Chunk>) -> queue.Response<Chunk> { Chunks.handle(request) }
-
-data Saved { edition: Int, count: Size }
 
 // When memory runs out, the runtime stops a task that holds a lot. So the connection's own task
 // only passes the lines on, and is left to say so.

@@ -13,7 +13,7 @@ import ./state { database }
 import ./talk
 
 // There's no way around the claims of these functions.
-claim never uses saved_state.Database.change except [state.publish, state.restore]
+claim never uses saved_state.Database.change except [state.publish, state.amend, state.restore]
 claim never uses state.publish except [talk.handle_connection]
 
 data Options is cli.Cli {

@@ -22,6 +22,7 @@ pub type Rejection =
   | empty      // The load, or the amended map, has no boundaries.
   | clash      // The load gives a district two shapes on one date.
   | repeated   // The load gives a boundary two rings with the same corners.
+  | stale      // The amendment's edition never existed, or its districts have changed since.
   | missing    // The amendment has a DROP that would take nothing away.
   | overlap    // The amendment would make two districts overlap on a date when they didn't.
 

@@ -27,17 +27,19 @@ pub fn boundary(
 }
 
 // Each of these lines ends with a semicolon.
-fn draft_of(lines: Str, is_amendment: Bool) -> Draft {
-  var draft = Draft(is_amendment: is_amendment)
+fn draft_of(lines: Str) -> Draft {
+  var draft = Draft(is_amendment: true)
   for line in "{lines}COMMIT".split(';') { _ = draft.add_line(line.bytes) }
 
   draft
 }
 
-pub fn map_of(lines: Str) -> Atlas { Atlas.of(draft_of(lines, false).finish()) }
+pub fn map_of(lines: Str) -> Atlas { Atlas.of(boundaries_of(lines)) }
+
+pub fn boundaries_of(lines: Str) -> List<Boundary> { draft_of(lines).finish() }
 
 pub fn amendment_of(lines: Str) -> Amendment {
-  (targets, boundaries) = draft_of(lines, true).finish_amendment()
+  (targets, boundaries) = draft_of(lines).finish_amendment()
   Amendment.of(targets, boundaries)
 }
 

@@ -1,16 +1,24 @@
-// The saved boundaries. Each load replaces all of them, and makes a new edition.
+// The saved boundaries. A load replaces all of them, and an amendment some. Each makes a new
+// edition.
 import error
 import tasks
 import server/rules
 import server/saved_state
 import server/store
+import ./amendment { Amendment }
 import ./atlas { Area, Atlas }
-import ./boundaries { Boundary, are_in_order }
+import ./boundaries { Boundary, District, are_in_order }
+import ./protocol { Rejection }
 import ./staff { Staff }
 
 pub type State {
   pub readonly edition: Int = 0,  // This is 0 until the first load.
   pub readonly boundaries: store.Table<Int, Boundary> = store.Table(),  // in no order
+
+  // How many amendments have followed the latest load, and the edition that was made by the last of
+  // them to name each district. The key is a district's kind and name.
+  amendments: Int = 0,
+  amended_in: store.Table<(Text, Text), Int> = store.Table(),
 
   // The index of `boundaries`, under its edition's number. It isn't saved, but it's kept here so
   // that one change replaces both.
@@ -96,9 +104,85 @@ fn State.begin_edition(edit self, boundaries: [Boundary], atlas: Frozen<Atlas>) 
   }
 
   @edition += 1
+  @amendments = 0
+  @amended_in.clear()
   @atlases.clear()
   @atlases.insert(@edition, atlas)
   @edition
+}
+
+fn key_of(district: District) -> (Text, Text) { (district.kind.name, district.name) }
+
+// The latest edition that was made by a load, or by an amendment that named the district.
+fn State.last_change(self, district: District) -> Int {
+  @amended_in.get(key_of(district)) else @edition - @amendments
+}
+
+// Editions that never existed are stale too. Those below 1 are older than any load.
+pub fn State.is_stale(self, amendment: Amendment, worked_from: Int) -> Bool {
+  worked_from > @edition
+    or amendment.targets.any(target => @last_change(target.district) > worked_from)
+}
+
+pub data Saved { edition: Int, count: Size }
+
+// Amends the edition that `vetted` names, and returns once that's on disk. It returns none, and
+// changes nothing, if another edition has followed that one.
+pub fn amend(
+  _staff: Staff,
+  amendment: Amendment,
+  boundaries: [Boundary],
+  worked_from: Int,
+  vetted: Int,
+) -> Saved? {
+  proved require atlas.are_areas_of(amendment.areas, boundaries)
+
+  // A change is paused regularly, so lookups go on while the index is rebuilt in it.
+  database.change(rules.no_caller(), (state, _) => {
+    if state.is_stale(amendment, worked_from) { fail Rejection.stale }
+    if state.edition != vetted { return none }
+
+    state.apply(amendment, boundaries)
+    some(Saved { edition: state.edition, count: state.boundaries.size() })
+  })
+}
+
+fn State.apply(edit self, amendment: Amendment, boundaries: [Boundary]) {
+  before = @latest() else panic("an amendment is vetted against an edition")
+  areas = rewrite_rows(edit @boundaries, before.atlas, amendment, boundaries)
+  @edition += 1
+  @amendments += 1
+  for target in amendment.targets { @amended_in.put(key_of(target.district), @edition) }
+
+  @atlases.clear()
+  @atlases.insert(@edition, Frozen.of(Atlas.sorted(areas)))
+}
+
+// Returns the amended map's areas, each with its row.
+fn rewrite_rows(
+  edit rows: store.Table<Int, Boundary>,
+  before: Atlas,
+  amendment: Amendment,
+  boundaries: [Boundary],
+) -> List<Frozen<Area>> {
+  left = amendment.cut_from(before)
+  var areas = left.kept, row = before.areas.map(area => area.row).max() else 0
+  for piece in left.pieces {
+    whole = rows.get(piece.row) else panic("every area has its row")
+    row += 1
+    rows.insert(row, Boundary { ..whole, period: piece.period })
+    areas.push(Frozen.of(Area { ..piece.value, row }))
+  }
+
+  for i, area in amendment.areas {
+    row += 1
+    rows.insert(row, boundaries[i])
+    areas.push(Frozen.of(Area { ..area.value, row }))
+  }
+
+  for key in left.cut_rows { rows.remove(key) }
+
+  areas
 }
 
 // Rebuilds the index of the saved boundaries. Call it once, before serving.

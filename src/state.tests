@@ -1,7 +1,7 @@
 import server/scenarios
 import ./atlas { Query }
 import ./plane { Circle }
-import ./samples { at, boundary, date, square }
+import ./samples { amendment_of, at, boundaries_of, boundary, date, drop, map_of, square, tile }
 
 with scenarios
 
@@ -36,4 +36,47 @@ test "a restart lists districts in order, whatever keys they were saved under" {
     restore()
     expect names_at(50) == ["council/a", "council/b", "office/a"]
   }
+}
+
+fn State.load(edit self, lines: Str) {
+  _ = @begin_edition(boundaries_of(lines), Frozen.of(map_of(lines)))
+}
+
+fn State.amend(edit self, lines: Str) { @apply(amendment_of(lines), boundaries_of(lines)) }
+
+// The editions from which an amendment of this district could be made.
+fn State.fresh_editions(self, district: Str) -> List<Int> {
+  amendment = amendment_of(drop(district))
+  List.filled_by(12, i => i - 2).filter(number => not @is_stale(amendment, number))
+}
+
+test "an amendment rewrites the rows that it cuts, and no others" {
+  var state = State {}
+  state.load(tile("council a", 0) + tile("council b", 10) + tile("council c", 20))
+  state.amend(tile("council b", 11, 2022, 2023) + drop("council c"))
+
+  expect state.boundaries.all().keys() == [0, 3, 4, 5]
+  expect state.boundaries.all().values()
+    == boundaries_of(tile("council a", 0))
+      + boundaries_of(tile("council b", 10, 2020, 2022) + tile("council b", 10, 2023))
+      + boundaries_of(tile("council b", 11, 2022, 2023))
+  expect state.latest()?.atlas.areas.map(area => area.row) == [0, 3, 5, 4]
+}
+
+test "an edition is stale for a district once a load or an amendment of it has followed" {
+  var state = State {}
+  for _ in 0..2 { state.load(tile("council a", 0) + tile("school a", 0)) }
+
+  state.amend(drop("council a"))
+  state.amend(tile("office new", 0))
+  expect state.fresh_editions("school a") == [2, 3, 4]
+  expect state.fresh_editions("council a") == [3, 4]
+  expect state.fresh_editions("office new") == [4]
+
+  state.load(tile("school a", 0))
+  expect state.fresh_editions("council a") == [5]
+}
+
+test "data that was saved before there were amendments was loaded at its latest edition" {
+  expect State { edition: 7 }.fresh_editions("council a") == [7]
 }
