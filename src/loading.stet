@@ -1,10 +1,12 @@
-// Carries out a LOAD: it reads the lines up to COMMIT, indexes and saves them, and replies.
+// Carries out a LOAD or an AMEND: it reads the lines up to COMMIT, has them saved, and replies.
 import cores
 import error
 import queue
 import tasks
 import server/config
 import server/listener
+import ./amending
+import ./amendment { Amendment }
 import ./atlas { Atlas }
 import ./boundaries { Boundary }
 import ./draft { Draft, Fault }
@@ -23,60 +25,88 @@ shared port Chunks = queue.Queue<Chunk> { handle }
 
 fn chunks(take request: queue.Request<Chunk>) -> queue.Response<Chunk> { Chunks.handle(request) }
 
+pub type Job = load | amend(worked_from: Int)
+
 // When memory runs out, the runtime stops a task that holds a lot. So the connection's own task
 // only passes the lines on, and is left to say so.
-pub fn receive(edit connection: listener.Connection, staff: Staff) {
+pub fn receive(edit connection: listener.Connection, staff: Staff, job: Job) {
   // What's saved is the whole of a draft that passed its checks.
   claim before state.publish(_, saved, _) {
     any Draft.finish(_) returned checked { saved == checked }
   }
 
-  // A load is only confirmed once it's saved.
-  claim before confirm(_, number, _) { state.publish returned number }
+  claim before state.amend(_, amendment, saved, _, _) {
+    any Draft.finish_amendment(_) returned checked {
+      amendment.targets == checked.0 and saved == checked.1
+    }
+  }
+
+  // It's only confirmed once it's saved.
+  claim before confirm(_, _, number, _) {
+    state.publish returned number
+      or any state.amend(_, _, _, _, _) returned outcome { outcome?.edition == number }
+  }
 
   with Chunks = queue.Queue<Chunk>.new(1) {
     (_, saved) = tasks.all(
       () => pass_lines_on(edit connection),
-      () => load_or_skip(staff),
+      () => load_or_skip(staff, job),
     ) catch Fault(fault) {
       return connection.send("ERR {fault.reason.name} {fault.place}\n")
     }
 
-    Log.line("{staff.owner()} loaded edition {saved.edition}, with {saved.count} boundaries")
-    confirm(edit connection, saved.edition, saved.count)
+    verb = if job is :load { "loaded" } else { "amended to" }
+    Log.line("{staff.owner()} {verb} edition {saved.edition}, with {saved.count} boundaries")
+    confirm(edit connection, job, saved.edition, saved.count)
   }
 }
 
-fn confirm(edit connection: listener.Connection, edition: Int, count: Size) {
-  connection.send("LOADED {edition} {count}\n")
+fn confirm(edit connection: listener.Connection, job: Job, edition: Int, count: Size) {
+  word = if job is :load { "LOADED" } else { "AMENDED" }
+  connection.send("{word} {edition} {count}\n")
   connection.flush()
 }
 
-fn load_or_skip(staff: Staff) -> Saved {
-  load_in_isolation(staff) catch failure {
+fn load_or_skip(staff: Staff, job: Job) -> Saved {
+  load_in_isolation(staff, job) catch failure {
     // A client that's still sending wouldn't see the reply, so the rest is read first.
     while queue.pop(chunks) is :ok(_) {}
     fail failure
   }
 }
 
-fn load_in_isolation(staff: Staff) -> Saved {
-  tasks.isolated(() => load(staff)) catch tasks.StopReport(stop) {
+fn load_in_isolation(staff: Staff, job: Job) -> Saved {
+  tasks.isolated(() => carry_out(staff, job)) catch tasks.StopReport(stop) {
     if stop.reason is not :memory { fail listener.EndReason.aborted }
     fail if stop.had_side_effect { Rejection.unsure } else { Rejection.busy }
   }
 }
 
-fn load(staff: Staff) -> Saved {
-  boundaries = read_draft().finish()
-  check_rings(boundaries)
-  atlas = build_index(boundaries)
-  edition = state.publish(staff, boundaries, atlas) catch error.Error(failure) {
-    Log.line("can't save a load: {failure}")
+fn carry_out(staff: Staff, job: Job) -> Saved {
+  {
+    match job {
+      :load => load(staff)
+      :amend(worked_from) => amend(staff, worked_from)
+    }
+  } catch error.Error(failure) {
+    Log.line("can't save the boundaries: {failure}")
     fail if failure.had_no_effect() { Rejection.unsaved } else { Rejection.unsure }
   }
+}
 
-  Saved { edition, count: boundaries.size }
+fn load(staff: Staff) -> Saved {
+  boundaries = read_draft(Draft()).finish()
+  check_rings(boundaries)
+  atlas = build_index(boundaries)
+  Saved { edition: state.publish(staff, boundaries, atlas), count: boundaries.size }
+}
+
+fn amend(staff: Staff, worked_from: Int) -> Saved {
+  (targets, boundaries) = read_draft(Draft(is_amendment: true)).finish_amendment()
+  check_rings(boundaries)
+  amendment =
+    cores.compute(() => Frozen.of(Amendment.of(targets, boundaries))) else fail Rejection.busy
+  amending.vet_and_save(staff, amendment, boundaries, worked_from)
 }
 
 fn check_rings(boundaries: [Boundary]) {
@@ -95,8 +125,7 @@ fn build_index(boundaries: [Boundary]) -> Frozen<Atlas> {
   cores.compute(() => Frozen.of(Atlas.of(boundaries))) else fail Rejection.busy
 }
 
-fn read_draft() -> Draft {
-  var lines = Draft()
+fn read_draft(take lines: Draft) -> Draft {
   loop {
     :ok(chunk) = queue.pop(chunks) else fail listener.EndReason.aborted
     for line in chunk {

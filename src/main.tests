@@ -133,6 +133,7 @@ test "a stranger learns nothing of the token or the audit" {
     for i, line in [
       "AUDIT",
       "LOAD",
+      "AMEND 1",
       "SHOW council west",
       "AUTH clerk",
       "AUTH a-secret-",
@@ -342,6 +343,130 @@ test "a ring is shown with 1,000 corners to a line, however it was sent" {
     long_ring = "RING{corners(0, 1000)}\nMORE{corners(1000, 2000)}\nMORE{corners(2000, 2001)}\n"
     expect send("staff", "SHOW office long\nSTATUS")
       == "SHOWN 1 5\n{heading}{long_ring}RING{corners(0, 1000)}\nSTATUS 1 1"
+  })
+}
+
+// ## Amendments
+
+// Signs in, sends an amendment, and returns the reply to it.
+fn amend(worked_from: Int, lines: Str, connection: Str = "staff") -> Text {
+  _ = send(connection, "AUTH {token}")
+  send(connection, "AMEND {worked_from}\n{lines}COMMIT")
+}
+
+// Whether it names the pair and the date, and a point with x in this range and y from 0 to 99.
+fn is_overlap(reply: Str, pair: Str, first_x: Int, last_x: Int, date: Str) -> Bool {
+  ["ERR", "overlap", first, second, x, y, day] = reply.words().list() else return false
+  "{first} {second}" == pair
+    and day == date
+    and x.to_int() is some(column)
+    and y.to_int() is some(row)
+    and first_x <= column <= last_x
+    and 0 <= row <= 99
+}
+
+const wider_west = "BOUNDARY council west 2027-04-01 -\nRING 0 0 120 0 120 100 0 100\n"
+const narrower_east = "BOUNDARY council east 2027-04-01 -\nRING 120 0 200 0 200 100 120 100\n"
+const vale = "BOUNDARY school vale 2020-01-01 -\nRING 0 0 200 0 200 100 0 100\n"
+const west_from_2030 = "DROP council west 2030-01-01 -\n"
+
+fn rival_offices() -> List<Text> {
+  [block("office a", 0), block("office b", 50, "2020-01-01 2025-01-01")]
+}
+
+fn move_a_border() {
+  reply = amend(1, wider_west)
+  expect is_overlap(reply, "council/east council/west", 100, 119, "2027-04-01")
+  expect send("staff", "STATUS") == "STATUS 1 3"
+  expect last_words("stranger", "AMEND 1") == "ERR denied"
+  expect last_words("another", "SHOW council west") == "ERR denied"
+
+  expect send("lister", "BULK") == "READY 1 1024"
+  expect amend(1, wider_west + narrower_east) == "AMENDED 2 5"
+  expect send("client", "FIND 110 50 2027-04-01 0")
+    == "FOUND 2 certain:council/west certain:school/vale"
+  expect send("client", "FIND 110 50 2027-03-31 0")
+    == "FOUND 2 certain:council/east certain:school/vale"
+  expect send("lister", "CREDIT 1\nPOINT 110 50 2027-04-01 0\nEND")
+    == "ROW 1 certain:council/east certain:school/vale\nDONE 1"
+  expect send("staff", "SHOW council west")
+    == "SHOWN 2 4\n{block("council west", 0, "2020-01-01 2027-04-01")}{wider_west.trim_end()}"
+}
+
+fn drop_some_dates() {
+  expect amend(1, "DROP school vale 2028-01-01 2029-01-01\n") == "AMENDED 3 6"
+  expect send("client", "FIND 50 50 2028-12-31 0") == "FOUND 3 certain:council/west"
+  expect send("client", "FIND 50 50 2029-01-01 0")
+    == "FOUND 3 certain:council/west certain:school/vale"
+
+  expect amend(3, "DROP council wets 2030-01-01 -\n") == "ERR missing council/wets"
+  expect amend(3, "{west_from_2030}DROP council west 2031-01-01 2032-01-01\n")
+    == "ERR clash council/west"
+  expect amend(3, "{west_from_2030}RING 0 0 9 0 9 9\n") == "ERR order 2"
+  expect send("staff", "STATUS") == "STATUS 3 6"
+}
+
+fn stay_stale_through_a_restart() {
+  expect amend(3, "DROP school vale 2020-01-01 -\n") == "AMENDED 4 4"
+  start([])
+  expect send("after", "AUTH {token}\nSHOW school vale") == "OK\nSHOWN 4 0"
+  expect amend(3, "BOUNDARY school vale 2040-01-01 -\nRING 0 0 9 0 9 9\n", "after") == "ERR stale"
+  for edition in [1, 5] {
+    expect amend(edition, west_from_2030, "after") == "ERR stale"
+  }
+}
+
+fn commit_rivals_together() {
+  for i, lines in rival_offices() {
+    expect send("clerk-{i}", "AUTH {token}\nAMEND 4\n{lines.trim_end()}") == "OK"
+  }
+
+  replies = simulate(only: [], () => tasks.map_index(2, i => send("clerk-{i}", "COMMIT"))).sorted()
+  expect replies[0] == "AMENDED 5 5"
+  expect is_overlap(replies[1], "office/a office/b", 50, 99, "2020-01-01")
+}
+
+fn keep_an_old_overlap() {
+  expect load(rival_offices().join(""), "after") == "LOADED 6 2"
+  expect amend(5, "BOUNDARY school new 2020-01-01 -\nRING 0 0 9 0 9 9\n", "after") == "ERR stale"
+
+  ring = "RING 90 0 150 0 150 100 90 100\n"
+  reply = amend(6, "BOUNDARY office b 2024-01-01 2026-01-01\n{ring}", "after")
+  expect is_overlap(reply, "office/a office/b", 90, 99, "2025-01-01")
+  expect amend(6, "BOUNDARY office b 2024-01-01 2025-01-01\n{ring}", "after") == "AMENDED 7 3"
+  expect send("after", "AUDIT").starts_with("AUDIT 7 complete 2\n")
+}
+
+test "clerks amend a map, one order after another" {
+  with_server(() => {
+    expect load(two_councils() + vale) == "LOADED 1 3"
+    move_a_border()
+    drop_some_dates()
+    stay_stale_through_a_restart()
+    commit_rivals_together()
+    keep_an_old_overlap()
+  })
+}
+
+test "an amendment gets the first refusal that applies, and the connection stays open" {
+  with_server(() => {
+    twice = "{block("office a", 0)}RING 0 0 100 0 100 100 0 100\n"
+    expect amend(9, "{twice}DROP office z 2020-01-01 -\n".repeat(2)) == "ERR clash office/a"
+    expect amend(9, twice) == "ERR repeated office/a"
+    expect amend(0, west_from_2030) == "ERR unloaded"
+
+    expect load(two_councils()) == "LOADED 1 2"
+    expect amend(1, "") == "ERR empty 1"
+    expect load(west_from_2030) == "ERR unknown 1"
+
+    all_gone = "DROP council west 2020-01-01 -\nDROP council east 2000-01-01 -\n"
+    unknown = "DROP office z 2020-01-01 -\n"
+    for edition in [-1, 0, 2] { expect amend(edition, all_gone + unknown) == "ERR stale" }
+
+    expect amend(1, all_gone + unknown) == "ERR missing office/z"
+    expect amend(1, wider_west + unknown) == "ERR missing office/z"
+    expect amend(1, all_gone) == "ERR empty"
+    expect send("staff", "STATUS") == "STATUS 1 2"
   })
 }
 

@@ -4,7 +4,7 @@ import ./atlas { Match, Query }
 import ./boundaries { District, Kind, Name, Period }
 import ./plane { Circle, Coordinate, Point, Radius }
 
-// The client gets "ERR" and the case's name.
+// The client gets "ERR" and the case's name. What's said of a load goes for an amendment too.
 pub type Rejection =
   | unknown    // There's no such command, or it's a malformed line that steers a bulk call.
   | bad        // An argument is missing, extra, malformed or out of range.
@@ -13,18 +13,19 @@ pub type Rejection =
   | too_wide   // The answer would name too many districts.
   | overrun    // A point was sent without credit, or too much credit was given to count.
   | expired    // The bulk call has been open for too long.
-  | too_large  // The load, or the amended map, has too many boundaries or corners.
+  | too_large  // The load or the amended map has too many boundaries or corners.
   | unloaded   // No boundaries have been loaded yet.
   | denied     // The token is wrong, or the command is only for staff.
   | busy       // The server has no room for this now.
   | unsaved    // The load couldn't be saved.
   | unsure     // The load may or may not have been saved.
-  | empty      // The load, or the amended map, has no boundaries.
+  | empty      // The load or the amended map has no boundaries.
   | clash      // The load gives a district two shapes on one date.
   | repeated   // The load gives a boundary two rings with the same corners.
   | stale      // The amendment's edition never existed, or its districts have changed since.
   | missing    // The amendment has a DROP that would take nothing away.
   | overlap    // The amendment would make two districts overlap on a date when they didn't.
+  | too_slow   // It took too long to find out whether it would.
 
 // After these, the client may be speaking another protocol, guessing at tokens, or out of step.
 pub fn Rejection.ends_connection(self) -> Bool {
@@ -38,6 +39,7 @@ pub type Command =
   | status
   | auth(token: Text)
   | load
+  | amend(worked_from: Int)
   | show(District)
   | audit
   | bulk(BulkLine)
@@ -60,9 +62,10 @@ pub fn parse_command(line: [u8]) -> Command {
     ["STATUS"] => :status
     ["AUTH", token] => :auth(token)
     ["LOAD"] => :load
+    ["AMEND", edition] => :amend(parse_int(edition))
     ["SHOW", kind, name] => :show(parse_district(kind, name))
     ["AUDIT"] => :audit
-    ["FIND" | "STATUS" | "AUTH" | "LOAD" | "SHOW" | "AUDIT", ..] => fail Rejection.bad
+    ["FIND" | "STATUS" | "AUTH" | "LOAD" | "AMEND" | "SHOW" | "AUDIT", ..] => fail Rejection.bad
     ["BULK"] => :bulk(:begin)
     ["POINT", x, y, date, radius] => :bulk(:point(parse_query(x, y, date, radius) catch _ { none }))
     ["POINT", ..] => :bulk(:point(none))

@@ -36,6 +36,9 @@ test verdict {
   "AUTH"                            => "ERR bad"
   "AUTH a b"                        => "ERR bad"
   "LOAD all"                        => "ERR bad"
+  "AMEND"                           => "ERR bad"
+  "AMEND latest"                    => "ERR bad"
+  "AMEND 1 2"                       => "ERR bad"
   "SHOW council"                    => "ERR bad"
   "SHOW parish a"                   => "ERR bad"
   "SHOW council a b"                => "ERR bad"

@@ -33,6 +33,7 @@ type Session { staff: Staff? = none, stream: Stream = Stream() }
 pub fn handle_connection(edit connection: listener.Connection, tokens: config.Tokens) {
   // Until it has signed in itself, a connection can't change boundaries, or read them or an audit.
   claim before state.publish(_, _, _) { staff.sign_in returned _ }
+  claim before state.amend(_, _, _, _, _) { staff.sign_in returned _ }
   claim before showing.send_district(_, _, _) { staff.sign_in returned _ }
   claim before Reports.outcome_for(_) { staff.sign_in returned _ }
 
@@ -143,7 +144,9 @@ fn Session.run(
       @staff = staff.sign_in(connection.socket, token, tokens)
       connection.send("OK\n")
     }
-    :load => loading.receive(edit connection, @staff else fail Rejection.denied)
+    :load => loading.receive(edit connection, @staff else fail Rejection.denied, :load)
+    :amend(edition) =>
+      loading.receive(edit connection, @staff else fail Rejection.denied, :amend(edition))
     :show(district) =>
       showing.send_district(edit connection, @staff else fail Rejection.denied, district)
     :audit => auditor.send_report(edit connection, @staff else fail Rejection.denied)

@@ -1,0 +1,58 @@
+// Vets an amendment against the latest edition, and saves it while that's still the latest.
+import cores
+import tasks
+import server/listener
+import server/slots
+import ./amendment { Amendment }
+import ./boundaries { Boundary }
+import ./protocol { Rejection }
+import ./staff { Staff }
+import ./state { database, Edition, Saved }
+import ./vetting
+import ./atlas
+
+const max_vetting_time = 30s
+
+pub fn vet_and_save(
+  staff: Staff,
+  amendment: Amendment,
+  boundaries: [Boundary],
+  worked_from: Int,
+) -> Saved {
+  proved require atlas.are_areas_of(amendment.areas, boundaries)
+
+  // It's first vetted out of turn, so that one that's too slow holds up nobody. If another was
+  // saved meanwhile, it's vetted again in its turn, where others can't keep getting ahead of it.
+  var vetted = vet_on_latest(amendment, worked_from)
+  slots.run_when_free("amendments", () => 1, forever, () => {
+    loop {
+      if database.state().edition != vetted { vetted = vet_on_latest(amendment, worked_from) }
+      if state.amend(staff, amendment, boundaries, worked_from, vetted) is some(saved) {
+        return saved
+      }
+    }
+  }) else fail listener.EndReason.aborted
+}
+
+// Returns the number of the edition that it may be made to.
+fn vet_on_latest(amendment: Amendment, worked_from: Int) -> Int {
+  edition = latest_unless_stale(amendment, worked_from)
+  outcome = tasks.cancel_when(
+    () => cores.compute(() => vetting.vet(amendment, edition.atlas)),
+    () => { _ = tasks.sleep(max_vetting_time) },
+  )
+  if outcome is not none { return edition.number }
+
+  _ = latest_unless_stale(amendment, worked_from)  // That refusal would come first.
+  fail Rejection.too_slow
+}
+
+fn latest_unless_stale(amendment: Amendment, worked_from: Int) -> Edition {
+  saved = database.state()
+  edition = saved.latest() else fail Rejection.unloaded
+  is_stale =
+    cores.compute(() => saved.is_stale(amendment, worked_from)) else fail listener.EndReason.aborted
+  if is_stale { fail Rejection.stale }
+
+  edition
+}
