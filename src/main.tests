@@ -1000,6 +1000,7 @@ data Expected {
   plots: List<Plot> = [],
   call: ExpectedCall? = none,
   restarts: Int = 0,
+  named: List<List<Text>?> = [],  // for each edition, its amendment's districts, or none for a load
 }
 
 data ExpectedCall { plots: List<Plot>, asks: List<Ask> = [], sent: Int = 0, credit: Int = 0 }
@@ -1009,7 +1010,7 @@ fn Expected.client(self) -> Text { "client-{@restarts}" }
 fn Expected.staff(self) -> Text { "staff-{@restarts}" }
 
 fn Expected.load(edit self, plots: [Plot]) {
-  reply = load(plots.map(plot => plot.lines()).join(""), @staff())
+  reply = load(lines_of(plots), @staff())
   if model.refusal(plots) is some(refusal) {
     expect reply == refusal
     return
@@ -1017,7 +1018,40 @@ fn Expected.load(edit self, plots: [Plot]) {
 
   @edition += 1
   @plots = plots
+  @named.push(none)
   expect reply == "LOADED {@edition} {plots.size}"
+}
+
+fn Expected.is_stale(self, worked_from: Int, districts: [Text]) -> Bool {
+  if worked_from < 1 or worked_from > @edition { return true }
+  @named[worked_from..].any(later => later?.any(district => districts.has(district)) else true)
+}
+
+// Returns false if the model wouldn't give this reply now.
+fn Expected.accept(edit self, worked_from: Int, changes: [Plot], reply: Str) -> Bool {
+  districts = changes.map(change => change.district())
+  refusals = model.refusals(@plots, changes, @is_stale(worked_from, districts))
+  if not refusals.is_empty() { return refusals.any(refusal => refusal == reply) }
+
+  @edition += 1
+  @plots = model.amended(@plots, changes)
+  @named.push(districts)
+  reply == "AMENDED {@edition} {@plots.size}"
+}
+
+fn lines_of(plots: [Plot]) -> Text { plots.map(plot => plot.lines()).join("") }
+
+fn Expected.amend(edit self, edit rng: random.Rng) {
+  changes = model.random_changes(edit rng, @plots)
+  worked_from = @edition + [0, 0, 0, 0, -1, -1, -2, 1][rng.below(8)]
+  expect @accept(worked_from, changes, amend(worked_from, lines_of(changes), @staff()))
+  @check_districts(changes)
+}
+
+fn Expected.check_districts(self, others: [Plot]) {
+  districts = Set.of((@plots + others).map(plot => plot.district())).keys()
+  expect send(@staff(), districts.map(district => "SHOW {district}").join("\n"))
+    == districts.map(district => model.shown(@edition, @plots, district)).join("\n")
 }
 
 fn Expected.restart(edit self) {
@@ -1095,6 +1129,51 @@ test "the server agrees with a plain model, through loads, bulk calls and power 
       expect send(expected.client(), asks.map(ask => "FIND {ask.words()}").join("\n"))
         == asks.map(ask => model.found(expected.edition, expected.plots, ask)).join("\n")
     }
+  })
+}
+
+test "the server agrees with the model through amendments, with bulk calls and power failures" (
+  seed: u16,
+) {
+  set_time_limit(120s)
+  with_server(() => {
+    var rng = random.new(seed), expected = Expected {}
+    while expected.edition == 0 { expected.load(model.random_plots(edit rng)) }
+
+    for _ in 0..16 {
+      ask = model.random_ask(edit rng)
+      match rng.below(12) {
+        0 => expected.load(model.random_plots(edit rng))
+        1 => expected.restart()
+        2 => expected.check_audit()
+        3 => expected.feed([ask], credit: 1)
+        else => expected.amend(edit rng)
+      }
+
+      expect send(expected.client(), "FIND {ask.words()}")
+        == model.found(expected.edition, expected.plots, ask)
+    }
+  })
+}
+
+test "amendments at the same moment get what the model gives them in some order" (seed: u16) {
+  set_time_limit(120s)
+  with_server(() => {
+    var rng = random.new(seed), before = Expected {}, orders = List<List<Plot>>()
+    while before.edition == 0 { before.load(model.random_plots(edit rng)) }
+
+    for _ in 0..3 {
+      orders.push(model.random_changes(edit rng, before.plots).first_items(1))
+    }
+
+    replies = race(orders.map(changes => "AMEND 1\n{lines_of(changes)}"))
+    var explained: Expected? = none
+    for sequence in [[0, 1, 2], [0, 2, 1], [1, 0, 2], [1, 2, 0], [2, 0, 1], [2, 1, 0]] {
+      var after = copy before
+      if sequence.all(i => after.accept(1, orders[i], replies[i])) { explained = after }
+    }
+
+    (explained else panic("no order explains {replies}")).check_districts(orders.join([]))
   })
 }
 

@@ -4,12 +4,14 @@ import random
 
 data Patch { west: Int, south: Int, east: Int, north: Int }
 
-// It's in force from the start of one year to the start of another.
+// It's in force from the start of one year to the start of another. With no patches, it's a DROP.
 pub data Plot { kind: Int, name: Text, from: Int, until: Int?, patches: List<Patch> }
 pub data Ask { x: Int, y: Int, year: Int, radius: Int }
 
 const kinds: [Str] = ["council", "school", "office"]
 const map_size = 12
+const first_year = 2019
+const last_year = 2026  // Nothing begins or ends this late, so it stands for all later years too.
 
 // ## Random inputs
 
@@ -42,6 +44,21 @@ pub fn random_plots(edit rng: random.Rng) -> List<Plot> {
   plots
 }
 
+// One to three lines, mostly for districts that are on the map.
+pub fn random_changes(edit rng: random.Rng, plots: [Plot]) -> List<Plot> {
+  var changes = List<Plot>()
+  for _ in 0..=rng.below(3) {
+    var change = plots[rng.below(plots.size)]
+    if rng.below(4) == 0 { change.name = "d{rng.below(8)}" }
+    change.from = first_year + rng.below(5)
+    change.until = if rng.below(3) == 0 { none } else { some(change.from + 1 + rng.below(2)) }
+    change.patches = if rng.below(3) == 0 { [] } else { random_patches(edit rng) }
+    changes.push(change)
+  }
+
+  changes
+}
+
 // Offices that each cover the whole map.
 pub fn crowd(count: Size) -> List<Plot> {
   patch = Patch { west: -1, south: -1, east: map_size, north: map_size }
@@ -56,7 +73,7 @@ pub fn crowd(count: Size) -> List<Plot> {
 
 pub fn random_ask(edit rng: random.Rng) -> Ask {
   (x, y) = (rng.below(map_size), rng.below(map_size))
-  Ask { x, y, year: 2020 + rng.below(3), radius: max(rng.below(5) - 2, 0) }
+  Ask { x, y, year: 2020 + rng.below(5), radius: max(rng.below(5) - 2, 0) }
 }
 
 // ## What a client sends
@@ -67,12 +84,16 @@ fn dates(from: Int, until: Int?) -> Text {
   "{from}-01-01 {until.map(year => "{year}-01-01") else "-"}"
 }
 
+pub fn Plot.district(self) -> Text { "{kinds[@kind]} {@name}" }
+
 pub fn Plot.lines(self) -> Text {
+  if @patches.is_empty() { return "DROP {@district()} {dates(@from, @until)}\n" }
+
   rings = @patches.map(it => {
     "RING {it.west} {it.south} {it.east} {it.south} {it.east} {it.north}\nMORE {it.west} {it.north}\n"
   })
 
-  "BOUNDARY {kinds[@kind]} {@name} {dates(@from, @until)}\n{rings.join("")}"
+  "BOUNDARY {@district()} {dates(@from, @until)}\n{rings.join("")}"
 }
 
 // ## What it should get back
@@ -149,4 +170,89 @@ pub fn overlaps(plots: [Plot]) -> List<List<Text>> {
   }
 
   pairs
+}
+
+pub fn shown(edition: Int, plots: [Plot], district: Str) -> Text {
+  lines = in_order(plots)
+    .filter(plot => plot.district() == district)
+    .map(plot => plot.lines().replace("\nMORE", ""))
+    .join("")
+  "SHOWN {edition} {lines.count("\n")}\n{lines}".trim_end()
+}
+
+// ## Amendments
+
+fn Plot.is_in_force(self, district: Str, year: Int) -> Bool {
+  @district() == district and @from <= year < (@until else 9999)
+}
+
+fn years() -> List<Int> {
+  List.filled_by(last_year + 1 - first_year, i => first_year + i)
+}
+
+// It goes through each old plot a year at a time.
+pub fn amended(plots: [Plot], changes: [Plot]) -> List<Plot> {
+  var all = changes.filter(change => not change.patches.is_empty())
+  for plot in plots {
+    var began: Int? = none
+    for year in years() {
+      stays = plot.is_in_force(plot.district(), year)
+        and not changes.any(change => change.is_in_force(plot.district(), year))
+      if stays and began is none { began = year }
+      if not stays and began.take() is some(from) { all.push(Plot { ..plot, from, until: year }) }
+    }
+
+    if began is some(from) { all.push(Plot { ..plot, from, until: none }) }
+  }
+
+  all
+}
+
+// The places that both districts hold in that year.
+fn shared_places(plots: [Plot], a: Str, b: Str, year: Int) -> List<(Int, Int)> {
+  one = plots.first_where(plot => plot.is_in_force(a, year)) else return []
+  other = plots.first_where(plot => plot.is_in_force(b, year)) else return []
+  List
+    .filled_by(map_size * map_size, n => (n % map_size, n / map_size))
+    .filter(((x, y)) => one.kind == other.kind and one.holds(x, y) and other.holds(x, y))
+}
+
+// Every reply that could refuse the amendment, and none if it has to be accepted.
+pub fn refusals(plots: [Plot], changes: [Plot], is_stale: Bool) -> List<Text> {
+  for change in in_order(changes) {
+    if years().any(year => changes.count(it => it.is_in_force(change.district(), year)) > 1) {
+      return ["ERR clash {change.label()}"]
+    }
+  }
+
+  if refusal(changes) is some(reply) { return [reply] }
+  if is_stale { return ["ERR stale"] }
+
+  for change in in_order(changes).filter(it => it.patches.is_empty()) {
+    named = years().filter(year => change.is_in_force(change.district(), year))
+    if not named.any(year => plots.any(it => it.is_in_force(change.district(), year))) {
+      return ["ERR missing {change.label()}"]
+    }
+  }
+
+  after = amended(plots, changes)
+  if after.is_empty() { ["ERR empty"] } else { new_overlaps(plots, after) }
+}
+
+fn new_overlaps(before: [Plot], after: [Plot]) -> List<Text> {
+  var districts = in_order(after)
+  districts.dedup_by(plot => plot.district())
+  for i, a in districts {
+    for b in districts[i + 1..] {
+      for year in years() {
+        places = shared_places(after, a.district(), b.district(), year)
+        if places.is_empty() { continue }
+        if shared_places(before, a.district(), b.district(), year).is_empty() {
+          return places.map(((x, y)) => "ERR overlap {a.label()} {b.label()} {x} {y} {year}-01-01")
+        }
+      }
+    }
+  }
+
+  []
 }
