@@ -1,3 +1,5 @@
+import random
+import ./model { Plot }
 import ./samples { amendment_of, drop, map_of, tile }
 
 fn verdict(map: Str, lines: Str, limits: Limits = Limits {}) -> Text {
@@ -81,4 +83,24 @@ test "the first pair is named, whatever the dates and whichever district is amen
 test "an old overlap with one district doesn't excuse a new one with another" {
   map = tile("council a", 0) + tile("council b", 5) + tile("council c", 15)
   expect verdict(map, tile("council b", 6)) == "overlap council/b council/c 15 0 2020-01-01"
+}
+
+fn lines_of(plots: [Plot]) -> Text { plots.map(plot => plot.lines()).join("").replace("\n", ";") }
+
+// Its districts are all of one kind, so most have old overlaps, and these begin and end often.
+test "a crowded map's verdicts are the plain model's" (seed: u16) {
+  var rng = random.new(seed), plots = model.random_plots(edit rng).map(it => Plot { ..it, kind: 0 })
+  for _ in 0..30 {
+    changes = model.random_changes(edit rng, plots)
+    refusals = model.refusals(plots, changes, is_stale: false)
+    if refusals.any(it => it.starts_with("ERR clash") or it.starts_with("ERR repeated")) {
+      continue
+    }
+
+    reply = verdict(lines_of(plots), lines_of(changes))
+    expect if refusals.is_empty() { reply == "ok" } else { refusals.has("ERR {reply}") }
+
+    // It's made even if it was refused, as a load could have.
+    if reply != "empty" { plots = model.amended(plots, changes) }
+  }
 }
