@@ -78,14 +78,14 @@ fn first_new_overlap(before: Atlas, after: Atlas, old_count: Int) -> NewOverlap?
 
 // The two areas' earliest new overlap, if it would be reported ahead of `best`.
 fn new_overlap(before: Atlas, first: Area, second: Area, best: NewOverlap?) -> NewOverlap? {
-  // Comparing two shapes may take long, so it's skipped where the answer can't matter.
+  // Comparing shapes may take long, so the order is settled first. If `best` is for these two
+  // districts, its date is in other areas of theirs, and so is before or after all that these
+  // share.
   shared = try first.period.shared_with(second.period)
   if not is_ahead(first.district, second.district, shared.from, best) { return none }
 
   found = try audit.overlap_of(first, second)
   date = try first_day_apart(before, first.district, second.district, shared)
-  if not is_ahead(first.district, second.district, date, best) { return none }
-
   NewOverlap { first: first.district, second: second.district, place: found.place, date }
 }
 
