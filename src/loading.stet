@@ -55,7 +55,7 @@ pub fn receive(edit connection: listener.Connection, staff: Staff, job: Job) {
       return connection.send("ERR {fault.reason.name} {fault.place}\n")
     }
 
-    verb = if job is :load { "loaded" } else { "amended to" }
+    verb: Literal = if job is :load { "loaded" } else { "amended to" }
     Log.line("{staff.owner()} {verb} edition {saved.edition}, with {saved.count} boundaries")
     confirm(edit connection, job, saved.edition, saved.count)
   }

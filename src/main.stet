@@ -37,7 +37,7 @@ fn serve(address: net.Address, tokens: config.Tokens) {
 
 fn run(options: Options, tokens: config.Tokens) {
   folder: Path = options.data?.path() else "data"
-  with saved_state.Store = database.open_in(folder), Reports = auditor.Board() {
+  with saved_state.Store = database.open_in(folder, state.options), Reports = auditor.Board() {
     state.restore()
     database.upkeep().run(() => serve(options.listen, tokens))
   }

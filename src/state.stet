@@ -29,6 +29,9 @@ pub State is store.Tables
 
 pub const database = saved_state.Database<State>.new()
 
+// The largest amendment writes as much as the largest load, and the names of 200,000 districts.
+pub const options = saved_state.Options { max_change_bytes: 128 << 20 }
+
 spec fn State.saved_boundaries(self) -> [Boundary] { @boundaries.entries().map(entry => entry.1) }
 
 // Each row has its area, and there are no others.
