@@ -1,5 +1,6 @@
 // Vets an amendment against the latest edition, and saves it while that's still the latest.
 import cores
+import runtime
 import tasks
 import server/listener
 import server/slots
@@ -37,8 +38,9 @@ pub fn vet_and_save(
 // Returns the number of the edition that it may be made to.
 fn vet_on_latest(amendment: Amendment, worked_from: Int) -> Int {
   edition = latest_unless_stale(amendment, worked_from)
+  memory = runtime.read(:memory_limit).map(limit => limit / 10 * 7)  // as for a load
   outcome = tasks.cancel_when(
-    () => cores.compute(() => vetting.vet(amendment, edition.atlas)),
+    () => cores.compute(() => vetting.vet(amendment, edition.atlas, memory)),
     () => { _ = tasks.sleep(max_vetting_time) },
   )
   if outcome is not none { return edition.number }

@@ -87,8 +87,10 @@ fn Draft.count_corners(edit self, count: Size) {
 }
 
 // The most that indexing and saving this much were measured to take, in bytes.
+pub fn memory_for(boundaries: Int, corners: Int) -> Int { 1000 * boundaries + 140 * corners }
+
 pub fn Draft.memory_to_publish(self) -> Int {
-  1000 * (@boundaries.size + @drops.size) + 140 * @corner_count
+  memory_for(@boundaries.size + @drops.size, @corner_count)
 }
 
 spec fn clash(a: Boundary, b: Boundary) -> Bool {

@@ -21,8 +21,9 @@ pub spec fn overlap_on(areas: [Frozen<Area>], a: District, b: District, date: ti
   }
 }
 
-// Fails with the first refusal that applies.
-pub fn vet(amendment: Amendment, before: Atlas, limits: Limits = Limits {}) {
+// Fails with the first refusal that applies. `memory` is the most that a load could be given, if
+// there's a limit.
+pub fn vet(amendment: Amendment, before: Atlas, memory: Int?, limits: Limits = Limits {}) {
   // No two districts come to overlap on a date when they didn't.
   claim every a: District {
     every b: District {
@@ -45,6 +46,9 @@ pub fn vet(amendment: Amendment, before: Atlas, limits: Limits = Limits {}) {
 
   corners = areas.sum(area => area.shape.corner_count)
   if areas.size > limits.boundaries or corners > limits.corners { fail Rejection.too_large }
+
+  // A split takes little memory now, but a restart gives each piece a shape of its own.
+  if memory is some(most) and draft.memory_for(areas.size, corners) > most { fail Rejection.busy }
 
   // What's left of the old areas can only overlap where it did.
   old_count = areas.size - amendment.areas.size

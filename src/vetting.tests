@@ -4,7 +4,7 @@ import ./samples { amendment_of, drop, map_of, tile }
 
 fn verdict(map: Str, lines: Str, limits: Limits = Limits {}) -> Text {
   (amendment, before) = (amendment_of(lines), map_of(map))
-  vet(amendment, before, limits) catch failure {
+  vet(amendment, before, none, limits) catch failure {
     return match failure {
       Fault(fault) => "{fault.reason.name} {fault.place}"
       Rejection(reason) => reason.name

@@ -9,7 +9,7 @@ import sys
 import time
 
 sys.dont_write_bytecode = True
-from full_size import DATE, boundary, ring, staff
+from full_size import DATE, boundary, ring, staff, start
 from non_readers import bulk, new_server, non_readers, schools
 
 LONG_ROWS = bulk(1024, f"15000 1700 {DATE} 1700", 1024)
@@ -78,10 +78,62 @@ def check_beside_other_loads():
         assert staff().ask("STATUS") == f"STATUS {len(editions) + 1} 21000"
 
 
+def try_amendment(client, lines):
+    """As `try_load`, for lines that leave the map with as many boundaries."""
+    before = client.ask("STATUS")
+    _, edition, count = before.split()
+    reply = client.ask(f"AMEND {edition}\n{lines}COMMIT")
+    assert reply in ["ERR busy", f"AMENDED {int(edition) + 1} {count}"], reply
+    assert client.ask("STATUS") == (before if reply == "ERR busy" else reply.replace("AMENDED", "STATUS"))
+    return reply != "ERR busy"
+
+
+def check_amendments_at_every_level():
+    """Callers who read no rows keep each edition, until there's no room for another."""
+    long_rows = bulk(1024, f"0 0 {DATE} 100000", 1024)
+    reshape = boundary("council", "a", [f"{i} {i % 7}" for i in range(50_000)])
+    with new_server("150M"):
+        client, outcomes = staff(), []
+        assert try_load(client, every_kind_of_load()[2] + reshape)
+        with contextlib.ExitStack() as crowds:
+            for year in range(9000, 8960, -1):
+                crowds.enter_context(non_readers([long_rows] * 3))
+                time.sleep(0.1)
+                shorten = f"DROP office long {year}-01-01 -\n"
+                outcomes.append([try_amendment(client, lines) for lines in [shorten, reshape]])
+        assert all(outcomes[0]) and not all(outcomes[-1]), outcomes
+
+        time.sleep(2)
+        assert try_amendment(client, reshape)
+
+
+def check_restart_after_splits():
+    """The pieces of a split share one shape until a restart, which must have room for them all."""
+    coast = boundary("office", "a", [f"{i} {i % 7}" for i in range(200_000)])
+    server = start("splits", STET_MEMORY="200M")
+    try:
+        client = staff()
+        assert try_load(client, coast)
+        replies = [
+            client.ask(f"AMEND {n}\nDROP office a {2020 + n}-01-01 {2020 + n}-02-01\nCOMMIT")
+            for n in range(1, 6)
+        ]
+        assert replies == [f"AMENDED {n} {n}" for n in range(2, 6)] + ["ERR busy"], replies
+        server.kill()
+        server.wait()
+        server = start("splits", STET_MEMORY="200M")
+        assert staff().ask("STATUS") == "STATUS 5 5"
+    finally:
+        server.kill()
+        server.wait()
+
+
 def main():
     check_beside_unread_rows()
     check_every_level()
     check_beside_other_loads()
+    check_amendments_at_every_level()
+    check_restart_after_splits()
 
 
 if __name__ == "__main__":
