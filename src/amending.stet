@@ -5,12 +5,12 @@ import tasks
 import server/listener
 import server/slots
 import ./amendment { Amendment }
+import ./atlas { Atlas }
 import ./boundaries { Boundary }
 import ./protocol { Rejection }
 import ./staff { Staff }
 import ./state { database, Edition, Saved }
 import ./vetting
-import ./atlas
 
 const max_vetting_time = 30s
 
@@ -21,6 +21,16 @@ pub fn vet_and_save(
   worked_from: Int,
 ) -> Saved {
   proved require atlas.are_areas_of(amendment.areas, boundaries)
+  proved require every boundary in boundaries { not boundary.repeats_a_ring() }
+
+  // What's saved has passed its vetting, on the edition that it's made to.
+  claim before state.amend(_, saved, _, named, number) {
+    identical(saved, amendment)
+      and named == worked_from
+      and vet_on_latest(amendment, _) returned number
+  }
+
+  claim if succeeds { state.amend returned some(result) }
 
   // It's first vetted out of turn, so that one that's too slow holds up nobody. If another was
   // saved meanwhile, it's vetted again in its turn, where others can't keep getting ahead of it.
@@ -37,16 +47,34 @@ pub fn vet_and_save(
 
 // Returns the number of the edition that it may be made to.
 fn vet_on_latest(amendment: Amendment, worked_from: Int) -> Int {
+  claim if succeeds {
+    any latest_unless_stale(_, _) returned latest {
+      latest.number == result and vetting.is_safe(amendment, latest.atlas)
+    }
+  }
+
   edition = latest_unless_stale(amendment, worked_from)
-  memory = runtime.read(:memory_limit).map(limit => limit / 10 * 7)  // as for a load
-  outcome = tasks.cancel_when(
-    () => cores.compute(() => vetting.vet(amendment, edition.atlas, memory)),
+  has_passed = tasks.cancel_when(
+    () => vet_elsewhere(amendment, edition.atlas),
     () => { _ = tasks.sleep(max_vetting_time) },
   )
-  if outcome is not none { return edition.number }
+  if has_passed { return edition.number }
 
   _ = latest_unless_stale(amendment, worked_from)  // That refusal would come first.
   fail Rejection.too_slow
+}
+
+// It's vetted on another thread, while lookups go on. Returns false if that's canceled.
+fn vet_elsewhere(amendment: Amendment, before: Atlas) -> Bool {
+  claim if succeeds and result { vetting.is_safe(amendment, before) }
+
+  memory = runtime.read(:memory_limit).map(limit => limit / 10 * 7)  // as for a load
+  has_passed = cores.compute(() => {
+    vetting.vet(amendment, before, memory)
+    true  // so that a proof can tell that it ran to its end
+  })
+
+  has_passed == true
 }
 
 fn latest_unless_stale(amendment: Amendment, worked_from: Int) -> Edition {

@@ -1,6 +1,6 @@
 // A whole set of boundaries, indexed for lookups. It never changes once it's built.
 import time
-import ./boundaries { Boundary, District, Period }
+import ./boundaries { Boundary, District, Period, are_in_order }
 import ./plane { Bounded, Bounds, Circle, Point, Zone }
 import ./shape { Presence, Shape }
 import ./tree { Tree }
@@ -13,6 +13,10 @@ pub data Area { row: Int, district: District, period: Period, shape: Frozen<Shap
 
 pub spec fn Area.is_of(self, boundary: Boundary) -> Bool {
   @district == boundary.district and @period == boundary.period and @shape.rings == boundary.rings
+}
+
+pub spec fn Area.is_piece_of(self, whole: Area) -> Bool {
+  @row == whole.row and @district == whole.district and @shape.rings == whole.shape.rings
 }
 
 pub fn Area.of(row: Int, boundary: Boundary) -> Area {
@@ -31,6 +35,11 @@ pub fn areas_of(boundaries: [Boundary]) -> List<Frozen<Area>> {
   claim are_areas_of(result, boundaries)
 
   List.filled_by(boundaries.size, i => Frozen.of(Area.of(i, boundaries[i])))
+}
+
+spec fn Area.precedes(self, later: Area) -> Bool {
+  (Int(@district.kind), @district.name[..], @period.from, @row)
+    < (Int(later.district.kind), later.district.name[..], later.period.from, later.row)
 }
 
 fn Area.rank(self) -> ((Int, Str), time.Date, Int) { (@district.rank(), @period.from, @row) }
@@ -57,7 +66,7 @@ pub spec fn Atlas.is_index_of(self, boundaries: [Boundary]) -> Bool {
 // Its areas are in order of kind, name and date. No two tie, so there's only one such order.
 pub spec fn Atlas.is_in_order(self) -> Bool {
   every later in 0..@areas.size {
-    every earlier in 0..later { @areas[earlier].rank() < @areas[later].rank() }
+    every earlier in 0..later { @areas[earlier].precedes(@areas[later]) }
   }
 }
 
@@ -65,6 +74,7 @@ pub fn Atlas.of(boundaries: [Boundary]) -> Atlas {
   require boundaries.size > 0
 
   claim result.is_index_of(boundaries)
+  claim if are_in_order(boundaries) { result.is_in_order() }
 
   Atlas.of_areas(areas_of(boundaries))
 }
@@ -112,12 +122,17 @@ pub fn Atlas.history(self, district: District) -> [Frozen<Area>] {
 
 // The district's earliest area that has any of these dates. The atlas has to be in order.
 pub fn Atlas.first_during(self, district: District, period: Period) -> read Area? {
-  history = @history(district)
-  begun = history.partition_point(area => area.period.from <= period.from)
+  claim if result is some(found) {
+    found.district == district and any area in @areas { identical(area.value, found) }
+  }
 
   // Of the areas that begin no later than the period, only the last can reach into it.
-  for area in history[max(begun - 1, 0)..].first_items(2) {
-    if area.period.shared_with(period) is not none { return area.value }
+  start = (district.rank(), period.from)
+  begun = @areas.partition_point(area => (area.district.rank(), area.period.from) <= start)
+  for area in @areas[max(begun - 1, 0)..].first_items(2) {
+    if area.district == district and area.period.shared_with(period) is not none {
+      return area.value
+    }
   }
 
   none

@@ -55,7 +55,23 @@ pub fn Period.without(self, cuts: [Period]) -> List<Period> {
   }
 
   var pieces = List<Period>(), rest = self
-  for cut in cuts {
+  for done, cut in cuts {
+    invariant every date: time.Date {
+      (rest.has(date) or any piece in pieces { piece.has(date) })
+        == (@has(date) and every earlier in cuts[..done] { not earlier.has(date) })
+    }
+
+    // The cuts that are still to come begin after every piece.
+    invariant every date: time.Date {
+      every piece in pieces {
+        every later in done..cuts.size { not (piece.has(date) and cuts[later].has(date)) }
+      }
+    }
+
+    invariant every date: time.Date {
+      every piece in pieces { not (piece.has(date) and rest.has(date)) }
+    }
+
     taken = rest.shared_with(cut) else continue
     if rest.from < taken.from { pieces.push(Period { from: rest.from, until: taken.from }) }
     from = taken.until else return pieces

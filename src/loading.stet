@@ -7,8 +7,8 @@ import server/config
 import server/listener
 import ./amending
 import ./amendment { Amendment }
-import ./atlas { Atlas }
-import ./boundaries { Boundary }
+import ./atlas { Area, Atlas }
+import ./boundaries { Boundary, are_in_order }
 import ./draft { Draft, Fault }
 import ./protocol { Rejection }
 import ./staff { Staff }
@@ -44,7 +44,7 @@ pub fn receive(edit connection: listener.Connection, staff: Staff, job: Job) {
   // It's only confirmed once it's saved.
   claim before confirm(_, _, number, _) {
     state.publish returned number
-      or any state.amend(_, _, _, _, _) returned outcome { outcome?.edition == number }
+      or any amending.vet_and_save(_, _, _, _) returned saved { saved.edition == number }
   }
 
   with Chunks = queue.Queue<Chunk>.new(1) {
@@ -104,8 +104,7 @@ fn load(staff: Staff) -> Saved {
 fn amend(staff: Staff, worked_from: Int) -> Saved {
   (targets, boundaries) = read_draft(Draft(is_amendment: true)).finish_amendment()
   check_rings(boundaries)
-  amendment =
-    cores.compute(() => Frozen.of(Amendment.of(targets, boundaries))) else fail Rejection.busy
+  amendment = Amendment.of(targets, build_areas(boundaries))
   amending.vet_and_save(staff, amendment, boundaries, worked_from)
 }
 
@@ -121,8 +120,15 @@ fn check_rings(boundaries: [Boundary]) {
 // It's built on another thread, while lookups go on with the old one.
 fn build_index(boundaries: [Boundary]) -> Frozen<Atlas> {
   claim if succeeds { result.is_index_of(boundaries) }
+  claim if succeeds and are_in_order(boundaries) { result.is_in_order() }
 
   cores.compute(() => Frozen.of(Atlas.of(boundaries))) else fail Rejection.busy
+}
+
+fn build_areas(boundaries: [Boundary]) -> List<Frozen<Area>> {
+  claim if succeeds { atlas.are_areas_of(result, boundaries) }
+
+  cores.compute(() => atlas.areas_of(boundaries)) else fail Rejection.busy
 }
 
 fn read_draft(take lines: Draft) -> Draft {

@@ -40,7 +40,7 @@ pub fn boundaries_of(lines: Str) -> List<Boundary> { draft_of(lines).finish() }
 
 pub fn amendment_of(lines: Str) -> Amendment {
   (targets, boundaries) = draft_of(lines).finish_amendment()
-  Amendment.of(targets, boundaries)
+  Amendment.of(targets, atlas.areas_of(boundaries))
 }
 
 // From the start of one year to the start of another, or for good if that's 0.

@@ -7,13 +7,16 @@ import server/saved_state
 import server/store
 import ./amendment { Amendment }
 import ./atlas { Area, Atlas }
-import ./boundaries { Boundary, District, are_in_order }
+import ./boundaries { Boundary, District }
 import ./protocol { Rejection }
+import ./rewriting { are_of_rows, rewrite_rows }
 import ./staff { Staff }
 
 pub type State {
   pub readonly edition: Int = 0,  // This is 0 until the first load.
-  pub readonly boundaries: store.Table<Int, Boundary> = store.Table(),  // in no order
+
+  // Their keys say nothing of their order.
+  pub readonly boundaries: store.Table<Int, Boundary> = store.Table(),
 
   // How many amendments have followed the latest load, and the edition that was made by the last of
   // them to name each district. The key is a district's kind and name.
@@ -34,17 +37,6 @@ pub const options = saved_state.Options { max_change_bytes: 128 << 20 }
 
 spec fn State.saved_boundaries(self) -> [Boundary] { @boundaries.entries().map(entry => entry.1) }
 
-// Each row has its area, and there are no others.
-spec fn are_of_rows(areas: [Frozen<Area>], rows: store.Table<Int, Boundary>) -> Bool {
-  areas.all_distinct(area => area.row)
-    and (every area in areas {
-      rows.row(area.row) is some(boundary) and area.is_of(boundary)
-    })
-    and every key: Int {
-      rows.row(key) is none or any area in areas { area.row == key }
-    }
-}
-
 // The only index is the latest edition's, and it's of just what's saved, in the one right order. So
 // a restart, which builds it again, changes no answer.
 spec fn State.serves_what_is_saved(self) -> Bool {
@@ -56,8 +48,8 @@ spec fn State.serves_what_is_saved(self) -> Bool {
 }
 
 // The server starts with no index, whatever it had saved.
-pub proof fn starts_out_valid(edition: Int, boundaries: store.Table<Int, Boundary>) {
-  claim State { edition, boundaries }.serves_what_is_saved()
+pub proof fn starts_out_valid(saved: State) {
+  claim State { ..saved, atlases: store.Table() }.serves_what_is_saved()
 }
 
 pub State is saved_state.Stored {
@@ -84,7 +76,8 @@ pub State is saved_state.Stored {
 
 // Replaces every boundary, and returns the new edition's number once it's on disk.
 pub fn publish(_staff: Staff, boundaries: [Boundary], atlas: Frozen<Atlas>) -> Int {
-  proved require atlas.is_index_of(boundaries) and are_in_order(boundaries)
+  proved require atlas.is_index_of(boundaries)
+  proved require atlas.is_in_order()
   proved require every boundary in boundaries { not boundary.repeats_a_ring() }
 
   claim if succeeds { State.begin_edition(_, boundaries, _) returned result }
@@ -94,9 +87,12 @@ pub fn publish(_staff: Staff, boundaries: [Boundary], atlas: Frozen<Atlas>) -> I
 
 fn State.begin_edition(edit self, boundaries: [Boundary], atlas: Frozen<Atlas>) -> Int {
   proved require atlas.is_index_of(boundaries)
+  proved require atlas.is_in_order()
 
   claim @saved_boundaries() == boundaries
   claim result == @edition and @edition == old @edition + 1
+  claim @serves_what_is_saved()
+  claim every district: District { @last_change(district) == @edition }
 
   @boundaries.clear()
   for position, boundary in boundaries {
@@ -106,6 +102,8 @@ fn State.begin_edition(edit self, boundaries: [Boundary], atlas: Frozen<Atlas>) 
     @boundaries.insert(position, boundary)
   }
 
+  prove every i in 0..boundaries.size { @boundaries.row(i) == boundaries[i] }
+  prove are_of_rows(atlas.areas, @boundaries)
   @edition += 1
   @amendments = 0
   @amended_in.clear()
@@ -139,6 +137,19 @@ pub fn amend(
   vetted: Int,
 ) -> Saved? {
   proved require atlas.are_areas_of(amendment.areas, boundaries)
+  proved require every boundary in boundaries { not boundary.repeats_a_ring() }
+
+  // It never overwrites a later change, and is only made to the edition that it was vetted on.
+  claim before State.apply(state, applied, _) {
+    identical(applied, amendment)
+      and worked_from <= state.edition
+      and state.edition == vetted
+      and every target in amendment.targets { state.last_change(target.district) <= worked_from }
+  }
+
+  claim if succeeds and result is some(saved) {
+    saved.edition == vetted + 1 and State.apply returned _
+  }
 
   // A change is paused regularly, so lookups go on while the index is rebuilt in it.
   database.change(rules.no_caller(), (state, _) => {
@@ -151,6 +162,26 @@ pub fn amend(
 }
 
 fn State.apply(edit self, amendment: Amendment, boundaries: [Boundary]) {
+  proved require atlas.are_areas_of(amendment.areas, boundaries)
+
+  claim @edition == old @edition + 1
+  claim if (old self).serves_what_is_saved() { @serves_what_is_saved() }
+
+  // It changes only the districts and dates that it names.
+  claim (old @atlases).row(old @edition) is some(was)
+    and @atlases.row(@edition) is some(now)
+    and amendment.turns(was.areas, now.areas)
+
+  // It makes earlier editions stale for those districts, and for no others.
+  claim every district: District {
+    @last_change(district)
+      == if (any target in amendment.targets { target.district == district }) {
+        @edition
+      } else {
+        (old self).last_change(district)
+      }
+  }
+
   before = @latest() else panic("an amendment is vetted against an edition")
   areas = rewrite_rows(edit @boundaries, before.atlas, amendment, boundaries)
   @edition += 1
@@ -161,33 +192,6 @@ fn State.apply(edit self, amendment: Amendment, boundaries: [Boundary]) {
   @atlases.insert(@edition, Frozen.of(Atlas.sorted(areas)))
 }
 
-// Returns the amended map's areas, each with its row.
-fn rewrite_rows(
-  edit rows: store.Table<Int, Boundary>,
-  before: Atlas,
-  amendment: Amendment,
-  boundaries: [Boundary],
-) -> List<Frozen<Area>> {
-  left = amendment.cut_from(before)
-  var areas = left.kept, row = before.areas.map(area => area.row).max() else 0
-  for piece in left.pieces {
-    whole = rows.get(piece.row) else panic("every area has its row")
-    row += 1
-    rows.insert(row, Boundary { ..whole, period: piece.period })
-    areas.push(Frozen.of(Area { ..piece.value, row }))
-  }
-
-  for i, area in amendment.areas {
-    row += 1
-    rows.insert(row, boundaries[i])
-    areas.push(Frozen.of(Area { ..area.value, row }))
-  }
-
-  for key in left.cut_rows { rows.remove(key) }
-
-  areas
-}
-
 // Rebuilds the index of the saved boundaries. Call it once, before serving.
 pub fn restore() {
   database.change(rules.no_caller(), (state, _) => state.rebuild_index())
@@ -195,14 +199,20 @@ pub fn restore() {
 
 fn State.rebuild_index(edit self) {
   claim @edition == old @edition
+  claim if (old self).serves_what_is_saved() { @serves_what_is_saved() }
   claim @saved_boundaries().is_empty() or @atlases.row(@edition) is not none
 
   areas = @boundaries.all().to_list().map(((key, boundary)) => Frozen.of(Area.of(key, boundary)))
   if areas.is_empty() { return }
+  prove areas.size == @boundaries.entries().size and every i, area in areas {
+    area.row == @boundaries.entries()[i].0 and area.is_of(@boundaries.entries()[i].1)
+  }
+
+  prove are_of_rows(areas, @boundaries)
   @atlases.insert(@edition, Frozen.of(Atlas.sorted(areas)))
 }
 
-// Whoever holds an Edition keeps its boundaries, whatever is loaded later.
+// Whoever holds an Edition keeps its boundaries, whatever is saved later.
 pub data Edition { number: Int, atlas: Frozen<Atlas> }
 
 // The latest edition, or none before the first load.

@@ -1,6 +1,8 @@
 // Decides whether an amendment may be made to a map.
+part proofs/neighbors
+
 import time
-import ./amendment { Amendment }
+import ./amendment { Amendment, agree }
 import ./atlas { Area, Atlas }
 import ./audit { collide }
 import ./boundaries { District, Period }
@@ -21,19 +23,28 @@ pub spec fn overlap_on(areas: [Frozen<Area>], a: District, b: District, date: ti
   }
 }
 
-// Fails with the first refusal that applies. `memory` is the most that a load could be given, if
-// there's a limit.
-pub fn vet(amendment: Amendment, before: Atlas, memory: Int?, limits: Limits = Limits {}) {
-  // No two districts come to overlap on a date when they didn't.
-  claim every a: District {
+spec fn has_no_new_overlap(before: [Frozen<Area>], after: [Frozen<Area>]) -> Bool {
+  every a: District {
     every b: District {
       every date: time.Date {
-        if succeeds and a != b and overlap_on(amendment.applied_to(before), a, b, date) {
-          overlap_on(before.areas, a, b, date)
-        }
+        if a != b and overlap_on(after, a, b, date) { overlap_on(before, a, b, date) }
       }
     }
   }
+}
+
+// In the map that the amendment makes, no two districts overlap on a date when they didn't.
+pub spec fn is_safe(amendment: Amendment, before: Atlas) -> Bool {
+  opaque
+  every after: List<Frozen<Area>> {
+    if amendment.turns(before.areas, after) { has_no_new_overlap(before.areas, after) }
+  }
+}
+
+// Fails with the first refusal that applies. `memory` is the most that a load could be given, if
+// there's a limit.
+pub fn vet(amendment: Amendment, before: Atlas, memory: Int?, limits: Limits = Limits {}) {
+  claim if succeeds { is_safe(amendment, before) }
 
   for target in amendment.targets {
     if target.is_drop and before.first_during(target.district, target.period) is none {
@@ -52,20 +63,52 @@ pub fn vet(amendment: Amendment, before: Atlas, memory: Int?, limits: Limits = L
 
   // What's left of the old areas can only overlap where it did.
   old_count = areas.size - amendment.areas.size
-  found = first_new_overlap(before, Atlas.of_areas(areas), old_count) else return
-  districts = "{found.first.label()} {found.second.label()}"
-  fail Fault { reason: :overlap, place: "{districts} {found.place.x} {found.place.y} {found.date}" }
+  after = Atlas.of_areas(areas)
+  if first_new_overlap(before, after, old_count) is some(found) {
+    districts = "{found.first.label()} {found.second.label()}"
+    fail Fault {
+      reason: :overlap,
+      place: "{districts} {found.place.x} {found.place.y} {found.date}",
+    }
+  }
+
+  proof checked_pairs_are_enough(amendment, before, after.areas, old_count)
 }
 
 data NewOverlap { first: District, second: District, place: Point, date: time.Date }
 
 // Compares each area from position `old_count` on with those before it.
-fn first_new_overlap(before: Atlas, after: Atlas, old_count: Int) -> NewOverlap? {
+fn first_new_overlap(before: Atlas, after: Atlas, old_count: Size) -> NewOverlap? {
+  claim if result is none {
+    every later in old_count..after.areas.size {
+      every earlier in 0..later { is_excused(before, after.areas[earlier], after.areas[later]) }
+    }
+  }
+
   var best: NewOverlap? = none
   for position in old_count..after.areas.size {
+    invariant best is not none or every later in old_count..position {
+      every earlier in 0..later { is_excused(before, after.areas[earlier], after.areas[later]) }
+    }
+
     area = after.areas[position]
-    for near in after.areas_near(Zone { bounds: area.shape.bounds() }) {
-      if near >= position { break }
+    neighbors = after.areas_near(Zone { bounds: area.shape.bounds() })
+    prove every j, other in after.areas {
+      if collide(area, other) { neighbors.has(j) }
+    } by {
+      audit.colliding_areas_are_near(area, other)
+    }
+
+    for done, near in neighbors {
+      invariant best is not none or every later in old_count..position {
+        every earlier in 0..later { is_excused(before, after.areas[earlier], after.areas[later]) }
+      }
+
+      invariant best is not none or every j in neighbors[..done] {
+        j >= position or is_excused(before, after.areas[j], area)
+      }
+
+      if near >= position { continue }
       other = after.areas[near]
       found = if area.district.rank() < other.district.rank() {
         new_overlap(before, area, other, best)
@@ -82,6 +125,10 @@ fn first_new_overlap(before: Atlas, after: Atlas, old_count: Int) -> NewOverlap?
 
 // The two areas' earliest new overlap, if it would be reported ahead of `best`.
 fn new_overlap(before: Atlas, first: Area, second: Area, best: NewOverlap?) -> NewOverlap? {
+  claim if result is none and best is none {
+    is_excused(before, first, second) and is_excused(before, second, first)
+  }
+
   // Comparing shapes may take long, so the order is settled first. If `best` is for these two
   // districts, its date is in other areas of theirs, and so is before or after all that these
   // share.
@@ -100,8 +147,17 @@ fn is_ahead(first: District, second: District, date: time.Date, best: NewOverlap
 
 // The period's earliest date on which the two districts don't overlap.
 fn first_day_apart(map: Atlas, first: District, second: District, period: Period) -> time.Date? {
+  claim every date: time.Date {
+    if result is none and period.has(date) { overlap_on(map.areas, first, second, date) }
+  }
+
   var rest = period
   while rest.has(rest.from) {
+    invariant rest.until == period.until
+    invariant every date: time.Date {
+      if period.has(date) and date < rest.from { overlap_on(map.areas, first, second, date) }
+    }
+
     one = map.first_during(first, rest) else return rest.from
     other = map.first_during(second, rest) else return rest.from
     if not (one.period.has(rest.from) and other.period.has(rest.from)) { return rest.from }
