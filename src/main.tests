@@ -530,6 +530,7 @@ test "an amendment that isn't saved changes nothing, and makes nobody stale" {
     set_disk_fault(:error)
     expect amend(2, west_from_2030) == "ERR unsure"
     expect send("client", "FIND 110 50 2030-01-01 0") == "FOUND 2 certain:council/west"
+    expect amend(2, vale, "colleague") == "ERR unsaved"
   })
 }
 

@@ -47,7 +47,7 @@ def new_server(memory):
     with tempfile.TemporaryDirectory(dir=".") as folder:
         server = start(folder, STET_MEMORY=memory)
         try:
-            yield
+            yield server
         finally:
             server.kill()
             server.wait()

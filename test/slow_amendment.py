@@ -15,7 +15,7 @@ from non_readers import load, new_server
 
 def main():
     lines = tangle()
-    with new_server("2G"):
+    with new_server("2G") as server:
         slow, overtaken, quick = staff(), staff(), staff()
         assert load(quick, 1000) == "LOADED 1 1000"
         began = time.monotonic()
@@ -33,6 +33,12 @@ def main():
         assert 30 <= time.monotonic() - began < 45
         assert overtaken.read() == "ERR stale"
         assert slow.ask("STATUS") == "STATUS 6 1005"
+
+        # Nor does a shutdown wait for one.
+        slow.send(f"AMEND 6\n{lines}COMMIT\n")
+        time.sleep(2)
+        server.terminate()
+        assert server.wait(15) == 0
 
 
 if __name__ == "__main__":
