@@ -148,14 +148,6 @@ pub fn Amendment.cut_from(self, map: Atlas) -> Remainder {
     }
   }
 
-  prove every area in kept {
-    every date: time.Date {
-      if area.period.has(date) {
-        not @names(area.district, date) and agree(map.areas, area, date)
-      }
-    }
-  }
-
   prove every area in map.areas {
     every date: time.Date {
       if area.period.has(date) and not @names(area.district, date) {

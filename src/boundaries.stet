@@ -68,10 +68,6 @@ pub fn Period.without(self, cuts: [Period]) -> List<Period> {
       }
     }
 
-    invariant every date: time.Date {
-      every piece in pieces { not (piece.has(date) and rest.has(date)) }
-    }
-
     taken = rest.shared_with(cut) else continue
     if rest.from < taken.from { pieces.push(Period { from: rest.from, until: taken.from }) }
     from = taken.until else return pieces

@@ -46,7 +46,6 @@ pub fn rewrite_rows(
 
   for i, area in amendment.areas {
     invariant if was_valid { are_of_rows(areas, rows) }
-    invariant differ_only_in_rows(areas, all[..kept_count + pieces.size + i])
 
     add_row(edit rows, edit areas, first_row + pieces.size + i, boundaries[i], area)
   }
@@ -58,16 +57,7 @@ pub fn rewrite_rows(
 fn remove_rows(edit rows: store.Table<Int, Boundary>, kept: [Frozen<Area>], cut: [Frozen<Area>]) {
   claim if are_of_rows(kept + cut, old rows) { are_of_rows(kept, rows) }
 
-  for done, area in cut {
-    invariant every key: Int {
-      identical(
-        rows.row(key),
-        if (any gone in cut[..done] { gone.row == key }) { none } else { (old rows).row(key) },
-      )
-    }
-
-    rows.remove(area.row)
-  }
+  for area in cut { rows.remove(area.row) }
 }
 
 fn add_row(

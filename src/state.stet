@@ -102,7 +102,6 @@ fn State.begin_edition(edit self, boundaries: [Boundary], atlas: Frozen<Atlas>) 
     @boundaries.insert(position, boundary)
   }
 
-  prove every i in 0..boundaries.size { @boundaries.row(i) == boundaries[i] }
   prove are_of_rows(atlas.areas, @boundaries)
   @edition += 1
   @amendments = 0

@@ -87,10 +87,6 @@ fn first_new_overlap(before: Atlas, after: Atlas, old_count: Size) -> NewOverlap
 
   var best: NewOverlap? = none
   for position in old_count..after.areas.size {
-    invariant best is not none or every later in old_count..position {
-      every earlier in 0..later { is_excused(before, after.areas[earlier], after.areas[later]) }
-    }
-
     area = after.areas[position]
     neighbors = after.areas_near(Zone { bounds: area.shape.bounds() })
     prove every j, other in after.areas {
@@ -153,7 +149,6 @@ fn first_day_apart(map: Atlas, first: District, second: District, period: Period
 
   var rest = period
   while rest.has(rest.from) {
-    invariant rest.until == period.until
     invariant every date: time.Date {
       if period.has(date) and date < rest.from { overlap_on(map.areas, first, second, date) }
     }

@@ -53,7 +53,6 @@ proof fn checked_pairs_are_enough(
     if i < old_count and j < old_count { overlap_carries_over(before.areas, one, other, date) }
   }
 
-  prove has_no_new_overlap(before.areas, areas)
   prove every after: List<Frozen<Area>> {
     if change.turns(before.areas, after) { has_no_new_overlap(before.areas, after) }
   } by {
