@@ -40,7 +40,7 @@
 - A load that doesn't fit in memory gets `ERR busy`, and its remaining lines aren't checked. That's
   so whoever holds the memory, even an open bulk call that keeps an old edition and reads no rows.
   If memory runs out once the load has begun to be written to disk, it gets `ERR unsure`. The same
-  goes for an amendment.
+  goes for an amendment, which is also `busy` if its whole map couldn't be loaded in this memory.
 - A load isn't refused for overlaps. A lookup in one names both districts, even as certain.
 - Rings may go either way round, and may cross. A place that an even number of one district's rings
   go around is outside it, and every ring counts as a border.

@@ -1,8 +1,8 @@
 # Which District Am I In
 
 A TCP server that tells people which council, school district and local office serve them. Staff
-load dated boundaries, which it saves, indexes and audits for overlaps. Anyone can then ask about a
-point, a date and how uncertain the position is, singly or in bulk.
+load and amend dated boundaries, which it saves, indexes and audits for overlaps. Anyone can then
+ask about a point, a date and how uncertain the position is, singly or in bulk.
 
 ## Running it
 
@@ -46,7 +46,8 @@ That prints:
 
 Each command is a line of UTF-8 words, of up to 512 bytes. Coordinates are integers within
 ±1,000,000,000 on a flat map, in whatever unit the boundaries use. A radius is from 0 to
-1,000,000,000 of that unit, and a date is `yyyy-mm-dd`. Each load makes a new *edition*.
+1,000,000,000 of that unit, and a date is `yyyy-mm-dd`. Each load or amendment makes a new
+*edition*.
 
 | Send | Reply |
 |-|-|
@@ -55,14 +56,16 @@ Each command is a line of UTF-8 words, of up to 512 bytes. Coordinates are integ
 | `BULK` | `READY edition 1024`, which opens a bulk call |
 | `AUTH token` | `OK` |
 | `LOAD` … `COMMIT` (staff) | `LOADED edition boundaries`, once they're on disk |
+| `AMEND edition` … `COMMIT` (staff) | `AMENDED edition boundaries`, likewise, with the whole map's count |
+| `SHOW kind name` (staff) | `SHOWN edition n`, and n lines that give the district's boundaries |
 | `AUDIT` (staff) | `AUDIT edition state n`, and n lines of `OVERLAP kind/name kind/name x y from until` |
 
 A district is possible if the circle touches its border, and certain if the circle is wholly inside
 it. With a radius of 0, a point on a border belongs to the district on its east, or on a level
 border to the one on its north.
 
-An answer names 1,000 districts at most, and is never cut short. A FIND that would name more, certain
-and possible and of all kinds together, gets `ERR too_wide`.
+An answer names 1,000 districts at most, and is never cut short. A FIND that would name more,
+certain and possible and of all kinds together, gets `ERR too_wide`.
 
 **Bulk calls** have credit in both directions, and keep the edition that READY names.
 
@@ -88,13 +91,41 @@ If two rings of one boundary have the same set of corners, in any order and howe
 given, the load gets `ERR repeated kind/name`. Different boundaries may share a ring. Two rings that
 trace one outline with different corners aren't caught, and cancel each other.
 
-**An audit** starts by itself after each load and restart. Its state is `running`, `complete`,
-`partial` (there are over 10,000 overlaps) or `failed`.
+**SHOW** gives a district's boundaries in date order, as a load would, with rings and corners as
+they were sent. A line has 1,000 corners at most. An unknown district has no lines.
+
+**An amendment** changes a few districts. It names the edition that the clerk worked from, and has a
+load's lines, and also `DROP kind name from until`, which takes no rings.
+
+    AMEND 1
+    BOUNDARY council west 2027-04-01 -
+    RING 0 0 200 0 200 100 0 100
+    DROP council east 2027-04-01 -
+    COMMIT
+
+A BOUNDARY gives its district that shape on just those dates, and a DROP leaves it none. The old
+boundaries keep their other dates, so one may be shortened, removed or split. Pieces are never
+joined. It's made to the map as it is when it's saved, or else gets the first of these that applies:
+
+| Refusal | Reason |
+|-|-|
+| A faulty line, `clash` or `repeated` | As in a load, among its own lines. A DROP can clash too |
+| `ERR unloaded` | There has been no load |
+| `ERR stale` | Its edition never existed, or was followed by a load, or by an amendment of one of its districts |
+| `ERR missing kind/name` | A DROP would take nothing away |
+| `ERR empty` or `ERR too_large` | The map would have no boundaries, or exceed a load's limits |
+| `ERR overlap kind/name kind/name x y date` | The two would overlap on a date when they didn't. It's the earliest such date, and a point that both then hold |
+| `ERR too_slow` | That couldn't be settled in 30 seconds |
+
+Of several districts or pairs, the one that a reply would list first is named.
+
+**An audit** starts by itself after each load, amendment and restart. Its state is `running`,
+`complete`, `partial` (there are over 10,000 overlaps) or `failed`.
 
 **Errors** are `ERR word`, and src/protocol.stet explains each word. A faulty load's error also has
 the line's number, counting from the one after LOAD, or the district. Outside a load, the server
 closes the connection after `unknown`, `denied`, `order`, `overrun`, `expired` and `too_long`. It
-also does after `busy`, unless that's the reply to a load.
+also does after `busy`, unless that's the reply to a load. All of that goes for an amendment too.
 
 ## What's proved
 
@@ -123,7 +154,8 @@ really is answered first, on a busy server or a bulk call's own connection, is o
 That batches do get sent, and the numbers in READY, CREDIT and DONE, are only tested.
 
 **Loads**
-- A connection can't load boundaries or read an audit until its token has been accepted.
+- A connection can't load, amend or show boundaries, or read an audit, until its token has been
+  accepted.
 - A load saves all of the boundaries that were built from its lines, and is confirmed only after
   that. None is saved if a line was found faulty, a district has two shapes on one date, or a
   boundary has two rings with the same corners. No other rings are taken for repeats.
@@ -135,6 +167,20 @@ Finding the faulty lines, building boundaries from the rest, choosing which faul
 accepting a good load are only tested. The proofs trust Stet's store and its token check. Surviving
 crashes and disk faults is tested by simulation, and it's tested that a stranger learns nothing of a
 token or an audit.
+
+**Amendments**
+- On the dates that an amendment names, a district gets just the shape that it gives, or none. Every
+  other district and date keeps the shape that it had.
+- It's never saved over a load, or an amendment of one of its districts, that came after the edition
+  that it names. It makes earlier editions stale for its own districts, and for no others.
+- No two districts come to overlap on a date when they didn't. That's settled on one edition, and
+  the amendment is saved only if no other has followed that one, however many clerks commit at once.
+- It's confirmed only once it's saved. None is saved if a line was found faulty, two lines name one
+  district on one date, or a boundary has two rings with the same corners.
+
+That a good amendment is accepted is only tested, against a plain model. So are `missing`, `empty`
+and `too_large`, which refusal, pair and date are given, where old boundaries are divided, and what
+SHOW sends.
 
 **Audits**
 - A report that's called `complete` lists every two boundaries of one kind that hold the same
@@ -150,6 +196,7 @@ cancels it, are only tested. One that panicked would be reported as `failed`.
 edition, are tested by running the whole server against a plain model. The limits on sizes and times
 are only tested too, and test/full_size.py runs the built server at the largest sizes. So is loading
 beside callers who don't read, by test/non_readers.py, and `ERR busy`, by test/full_memory.py.
+test/large_amendments.py amends the largest maps, and test/slow_amendment.py waits for `too_slow`.
 
 ## Size and speed
 
@@ -163,15 +210,22 @@ read its replies holds about 250 KB of that, and the largest load takes 3 to 8 s
 A load that has no room gets `ERR busy`. But if old editions and over a thousand such callers fill
 seven eighths of memory between them, the runtime may reset any connection, even a load's.
 
+A small amendment to a map of that size takes about 0.15 s, and pauses lookups for up to 25 ms. A
+boundary that it cuts is saved again whole, which for 4,000,000 corners takes 0.5 s and pauses them
+for up to 0.2 s. Amendments are saved one at a time. One that replaces every district takes 6 s, and
+pauses them for up to 0.5 s. Editions share their shapes, so a bulk call on one that has since been
+amended holds only about 7 MB, and the shapes that were replaced.
+
 An audit of that size usually takes a few seconds. It compares each two districts whose bounding
 rectangles overlap, and the time for one pair grows with the corners in that overlap, multiplied by
 the edges that one east-west line crosses there. So a jagged east-west border of 2,000,000 corners
 took 50 s, and a ring that crosses itself billions of times could take days. Lookups go on
-meanwhile, and the next load cancels it.
+meanwhile, and the next load or amendment cancels it.
 
 ## The code
 
 In src/, `plane`, `tree`, `shape` and `atlas` are the geometry and the index, and `overlap` and
-`audit` find overlaps. `protocol`, `draft` and `bulk` have the protocol's rules, and never wait.
-`talk` runs a connection, with `loading`, `stream`, `lanes`, `bell` and `staff`. `state` is what's
-saved, and `auditor` is the background work. The longer proofs are in src/proofs/.
+`audit` find overlaps. `protocol`, `draft`, `bulk`, `amendment` and `vetting` have the protocol's
+rules, and never wait. `talk` runs a connection, with `loading`, `amending`, `showing`, `stream`,
+`lanes`, `bell` and `staff`. `state` is what's saved, with `rewriting` for an amendment's rows, and
+`auditor` is the background work. The longer proofs are in src/proofs/.

@@ -29,7 +29,7 @@ fn Board.outcome_for(self, edition: Int) -> Outcome {
   if edition == @edition { @outcome } else { :running }
 }
 
-// Runs until the server stops. A load cancels the audit of the edition that it replaces.
+// Runs until the server stops. A new edition cancels the audit of the one that it replaces.
 pub fn run() {
   var audited = 0
   while state.wait_for_edition_after(audited) {
