@@ -1,12 +1,11 @@
 # Notes
 
 ## Open questions about the spec
-- **What does an amendment with no lines get?** Taken as `ERR empty 1`, as a load with none does.
-  The alternative is a new edition that changes nothing.
-- **Do the 30 seconds start again if another amendment is saved first?** Taken as yes. The amendment
-  is then checked again, against the new map, and other amendments wait for that so that it can't
-  lose twice. So a small one can take over a second beside one that's slow to check. The alternative
-  is to give the slow one `ERR too_slow` whenever other clerks are busy.
+- **Can a colleague carry on with an amendment that uses a rename's old or new name?** Taken as no:
+  if it was worked from an edition before the rename, it gets `ERR stale`. The ticket lets colleagues
+  carry on, but here that would break rule 11. Under the old name, the amendment would bring back
+  what the rename took away. Under the new one, it would overwrite a district that its clerk never
+  saw there. Amendments of all other districts do carry on.
 
 ## Rules that must always hold
 1. If I stand on a border that two districts share, I'm in exactly one of them.
@@ -18,8 +17,8 @@
 5. My single lookup isn't queued behind a bulk list, even one on my own connection.
 6. An audit reports every two districts of one kind that hold the same place on the same date, and
    no others. If it has no room for them all, it doesn't say that it's complete.
-7. Only staff change the boundaries or read them back. A load or an amendment takes effect whole or
-   not at all, and one that was confirmed survives a crash. A restart changes no answer.
+7. Only staff change the boundaries or read them back. A load, an amendment or a rename takes effect
+   whole or not at all, and one that was confirmed survives a crash. A restart changes no answer.
 8. Someone who isn't staff learns nothing of a token or an audit, and no token is logged or saved.
 9. A few hundred callers who don't read their replies can't keep staff from loading the largest map.
 10. A load or an amendment that gives one boundary the same ring twice changes nothing.
@@ -27,6 +26,8 @@
     after the edition that I worked from.
 12. No amendment makes two districts overlap on a date when they didn't, even if two clerks commit
     at once.
+13. My rename changes only that district's name. It keeps its shapes and dates, and is never merged
+    with another.
 
 ## Other rules
 - A reply lists councils, then schools, then offices, each in the order of their names' bytes.
@@ -40,7 +41,8 @@
 - A load that doesn't fit in memory gets `ERR busy`, and its remaining lines aren't checked. That's
   so whoever holds the memory, even an open bulk call that keeps an old edition and reads no rows.
   If memory runs out once the load has begun to be written to disk, it gets `ERR unsure`. The same
-  goes for an amendment, which is also `busy` if its whole map couldn't be loaded in this memory.
+  goes for a rename, and for an amendment, which is also `busy` if its whole map couldn't be loaded
+  in this memory.
 - A load isn't refused for overlaps. A lookup in one names both districts, even as certain.
 - Rings may go either way round, and may cross. A place that an even number of one district's rings
   go around is outside it, and every ring counts as a border.
@@ -50,11 +52,17 @@
 - Of two loads at the same time, the one that's saved later stays.
 - A small amendment to the largest map takes a second at most, and twenty in a row fit in 2 GB with
   a bulk call open on each earlier edition.
+- An amendment with no lines gets `ERR empty 1`.
+- If another amendment is saved while one is being checked, that one is checked again, with a new 30
+  seconds. Other amendments wait for that, so a small one can then take over a second.
 - An AMEND line without one integer gets `ERR bad` at once, and opens no amendment.
 - An amendment's own BOUNDARY lines and corners have a load's limits. Its DROP lines have none.
 - A DROP needs only one of its dates to have a shape. In a load, it's an `unknown` line.
 - A BOUNDARY that repeats a district's shape is still a change, and makes older amendments stale.
 - Data saved before there were amendments counts as loaded at its latest edition.
+- Renaming a small district on the largest map takes a second at most. A rename doesn't wait for an
+  amendment's check, and doesn't make it start again.
+- A RENAME that isn't UTF-8 gets `ERR bad`, as such a name does in a load.
 - Before the first load, FIND, BULK and AUDIT get `ERR unloaded`, and not an empty answer.
 - An audit gives one place for each pair of boundaries, with the dates that they share.
 - A sliver that holds no integer point isn't an overlap.
