@@ -114,6 +114,9 @@ pub fn Atlas.areas_near(self, zone: Zone) -> List<Size> {
   positions.sorted()
 }
 
+// Whether the district has a boundary on any date.
+pub fn Atlas.has(self, district: District) -> Bool { @areas.any(area => area.district == district) }
+
 // One district's areas, in date order. The atlas has to be in order.
 pub fn Atlas.history(self, district: District) -> [Frozen<Area>] {
   rest = @areas[@areas.partition_point(area => area.district.rank() < district.rank())..]

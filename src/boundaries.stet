@@ -20,6 +20,11 @@ pub fn District.label(self) -> Text { "{@kind.name}/{@name}" }
 // Replies list districts in this order.
 pub fn District.rank(self) -> (Int, Str) { (Int(@kind), @name[..]) }
 
+// Gives the district a new name. It keeps its kind.
+pub data Rename { district: District, name: Name }
+
+pub fn Rename.renamed(self) -> District { District { ..@district, name: @name } }
+
 // The days from `from` up to the day before `until`, or for good if there's no `until`.
 pub data Period { from: time.Date, until: time.Date? }
 

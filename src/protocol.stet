@@ -23,9 +23,10 @@ pub type Rejection =
   | clash      // The load gives a district two shapes on one date.
   | repeated   // The load gives a boundary two rings with the same corners.
   | stale      // The amendment's edition never existed, or its districts have changed since.
-  | missing    // The amendment has a DROP that would take nothing away.
+  | missing    // A DROP would take nothing away, or there's no such district to rename.
   | overlap    // The amendment would make two districts overlap on a date when they didn't.
   | too_slow   // It took too long to find out whether it would.
+  | taken      // A district of that kind already has the new name.
 
 // After these, the client may be speaking another protocol, guessing at tokens, or out of step.
 pub fn Rejection.ends_connection(self) -> Bool {

@@ -1,8 +1,8 @@
-// Makes an amendment to the saved rows. It writes only those that it cuts or adds.
+// Makes an amendment or a rename to the saved rows. It writes only those that change.
 import server/store
 import ./amendment { Amendment, Remainder }
 import ./atlas { Area, Atlas }
-import ./boundaries { Boundary }
+import ./boundaries { Boundary, Rename }
 
 // Each row has its area, and there are no others.
 pub spec fn are_of_rows(areas: [Frozen<Area>], rows: store.Table<Int, Boundary>) -> Bool {
@@ -94,4 +94,22 @@ proof fn rows_change_nothing(
   require differ_only_in_rows(a, b), amendment.turns(before, b)
 
   claim amendment.turns(before, a)
+}
+
+// Returns the renamed map's areas, which keep their rows and share their shapes.
+pub fn rename_rows(
+  edit rows: store.Table<Int, Boundary>,
+  before: Atlas,
+  rename: Rename,
+) -> List<Frozen<Area>> {
+  var areas = copy before.areas
+  for i, area in before.areas {
+    if area.district != rename.district { continue }
+
+    boundary = rows.get(area.row) else panic("every area has its row")
+    rows.put(area.row, Boundary { ..boundary, district: rename.renamed() })
+    areas[i] = Frozen.of(Area { ..area, district: rename.renamed() })
+  }
+
+  areas
 }

@@ -1,5 +1,5 @@
-// The saved boundaries. A load replaces all of them, and an amendment some. Each makes a new
-// edition.
+// The saved boundaries. A load replaces all of them, and an amendment or a rename some. Each makes
+// a new edition.
 import error
 import tasks
 import server/rules
@@ -7,9 +7,10 @@ import server/saved_state
 import server/store
 import ./amendment { Amendment }
 import ./atlas { Area, Atlas }
-import ./boundaries { Boundary, District }
+import ./boundaries { Boundary, District, Rename }
+import ./draft { Fault }
 import ./protocol { Rejection }
-import ./rewriting { are_of_rows, rewrite_rows }
+import ./rewriting { are_of_rows, rename_rows, rewrite_rows }
 import ./staff { Staff }
 
 pub type State {
@@ -19,7 +20,8 @@ pub type State {
   pub readonly boundaries: store.Table<Int, Boundary> = store.Table(),
 
   // How many amendments have followed the latest load, and the edition that was made by the last of
-  // them to name each district. The key is a district's kind and name.
+  // them to name each district. The key is a district's kind and name. A rename counts here as an
+  // amendment that names both the old name and the new.
   amendments: Int = 0,
   amended_in: store.Table<(Text, Text), Int> = store.Table(),
 
@@ -113,7 +115,8 @@ fn State.begin_edition(edit self, boundaries: [Boundary], atlas: Frozen<Atlas>) 
 
 fn key_of(district: District) -> (Text, Text) { (district.kind.name, district.name) }
 
-// The latest edition that was made by a load, or by an amendment that named the district.
+// The latest edition that was made by a load, or by an amendment or a rename that named the
+// district.
 fn State.last_change(self, district: District) -> Int {
   @amended_in.get(key_of(district)) else @edition - @amendments
 }
@@ -186,6 +189,28 @@ fn State.apply(edit self, amendment: Amendment, boundaries: [Boundary]) {
   @edition += 1
   @amendments += 1
   for target in amendment.targets { @amended_in.put(key_of(target.district), @edition) }
+
+  @atlases.clear()
+  @atlases.insert(@edition, Frozen.of(Atlas.sorted(areas)))
+}
+
+fn State.rename(edit self, change: Rename) {
+  before = @latest() else fail Rejection.unloaded
+  if not before.atlas.has(change.district) {
+    fail Fault { reason: :missing, place: change.district.label() }
+  }
+
+  if before.atlas.has(change.renamed()) {
+    fail Fault { reason: :taken, place: change.renamed().label() }
+  }
+
+  areas = rename_rows(edit @boundaries, before.atlas, change)
+  @edition += 1
+  @amendments += 1
+
+  // An older amendment would bring the old name back, or overwrite what now has the new one.
+  @amended_in.put(key_of(change.district), @edition)
+  @amended_in.put(key_of(change.renamed()), @edition)
 
   @atlases.clear()
   @atlases.insert(@edition, Frozen.of(Atlas.sorted(areas)))

@@ -1,5 +1,6 @@
 import server/scenarios
 import ./atlas { Query }
+import ./boundaries { Name }
 import ./plane { Circle }
 import ./samples { amendment_of, at, boundaries_of, boundary, date, drop, map_of, square, tile }
 
@@ -79,4 +80,55 @@ test "an edition is stale for a district once a load or an amendment of it has f
 
 test "data that was saved before there were amendments was loaded at its latest edition" {
   expect State { edition: 7 }.fresh_editions("council a") == [7]
+}
+
+fn council_rename(from: Name, to: Name) -> Rename {
+  Rename { district: District { kind: :council, name: from }, name: to }
+}
+
+test "a rename rewrites its district's rows in place, and moves it in the index" {
+  var state = State {}
+  others = tile("council b", 5) + tile("school a", 0)
+  state.load(tile("council a", 0, 2020, 2022) + tile("council a", 1, 2024) + others)
+  state.rename(council_rename("a", "c"))
+
+  expect state.boundaries.all().values()
+    == boundaries_of(tile("council c", 0, 2020, 2022) + tile("council c", 1, 2024))
+      + boundaries_of(others)
+  expect state.latest()?.atlas.areas.map(area => area.row) == [2, 0, 1, 3]
+}
+
+test "a rename needs a district that has boundaries, and a name that has none on any date" {
+  var state = State {}
+  expect state.rename(council_rename("a", "b")) fails Rejection.unloaded
+
+  state.load(tile("council a", 0, 2020, 2022) + tile("council b", 0, 2030) + tile("school c", 0))
+  expect state.rename(council_rename("c", "a")) fails Fault { reason: :missing, place: "council/c" }
+  expect state.rename(council_rename("c", "c")) fails Fault { reason: :missing, place: "council/c" }
+  expect state.rename(council_rename("a", "b")) fails Fault { reason: :taken, place: "council/b" }
+  expect state.rename(council_rename("a", "a")) fails Fault { reason: :taken, place: "council/a" }
+  expect state.edition == 1
+
+  state.amend(drop("council b"))
+  state.rename(council_rename("a", "b"))
+  state.rename(council_rename("b", "c"))
+  expect state.edition == 4
+}
+
+test "a rename makes earlier editions stale for its two names, and for no others" {
+  var state = State {}
+  state.load(tile("council a", 0) + tile("council b", 10) + tile("school a", 0))
+  state.amend(tile("council b", 11))
+  state.rename(council_rename("a", "c"))
+  expect state.fresh_editions("council a") == [3] and state.fresh_editions("council c") == [3]
+  expect state.fresh_editions("council b") == [2, 3]
+  expect state.fresh_editions("school a") == [1, 2, 3]
+}
+
+test "a district that was saved with a repeated ring can be renamed" {
+  var state = State {}
+  rings = [square(0, 0, 100), square(0, 0, 100)]
+  _ = state.begin_edition([boundary("a", rings)], Frozen.of(Atlas.of([boundary("a", rings)])))
+  state.rename(council_rename("a", "b"))
+  expect state.boundaries.all().values() == [boundary("b", rings)]
 }
