@@ -1,6 +1,5 @@
 // Carries out a LOAD or an AMEND: it reads the lines up to COMMIT, has them saved, and replies.
 import cores
-import error
 import queue
 import tasks
 import server/config
@@ -11,6 +10,7 @@ import ./atlas { Area, Atlas }
 import ./boundaries { Boundary, are_in_order }
 import ./draft { Draft, Fault }
 import ./protocol { Rejection }
+import ./saving
 import ./staff { Staff }
 import ./state { Saved }
 
@@ -68,29 +68,17 @@ fn confirm(edit connection: listener.Connection, job: Job, edition: Int, count: 
 }
 
 fn load_or_skip(staff: Staff, job: Job) -> Saved {
-  load_in_isolation(staff, job) catch failure {
+  saving.in_isolation(() => carry_out(staff, job)) catch failure {
     // A client that's still sending wouldn't see the reply, so the rest is read first.
     while queue.pop(chunks) is :ok(_) {}
     fail failure
   }
 }
 
-fn load_in_isolation(staff: Staff, job: Job) -> Saved {
-  tasks.isolated(() => carry_out(staff, job)) catch tasks.StopReport(stop) {
-    if stop.reason is not :memory { fail listener.EndReason.aborted }
-    fail if stop.had_side_effect { Rejection.unsure } else { Rejection.busy }
-  }
-}
-
 fn carry_out(staff: Staff, job: Job) -> Saved {
-  {
-    match job {
-      :load => load(staff)
-      :amend(worked_from) => amend(staff, worked_from)
-    }
-  } catch error.Error(failure) {
-    Log.line("can't save the boundaries: {failure}")
-    fail if failure.had_no_effect() { Rejection.unsaved } else { Rejection.unsure }
+  match job {
+    :load => load(staff)
+    :amend(worked_from) => amend(staff, worked_from)
   }
 }
 
