@@ -12,6 +12,8 @@ pub data Limits { boundaries: Size = 100_000, corners: Size = 4_000_000 }
 // `place` is the number of the line at fault, or else the district.
 pub data Fault { reason: Rejection, place: Text }
 
+pub fn Fault.reply(self) -> Text { "ERR {@reason.name} {@place}\n" }
+
 pub type Draft {
   limits: Limits,
   is_amendment: Bool,

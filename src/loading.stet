@@ -52,7 +52,7 @@ pub fn receive(edit connection: listener.Connection, staff: Staff, job: Job) {
       () => pass_lines_on(edit connection),
       () => load_or_skip(staff, job),
     ) catch Fault(fault) {
-      return connection.send("ERR {fault.reason.name} {fault.place}\n")
+      return connection.send(fault.reply())
     }
 
     verb: Literal = if job is :load { "loaded" } else { "amended to" }

@@ -13,9 +13,16 @@ import ./state { database }
 import ./talk
 
 // There's no way around the claims of these functions.
-claim never uses saved_state.Database.change except [state.publish, state.amend, state.restore]
+claim never uses saved_state.Database.change except [
+  state.publish,
+  state.amend,
+  state.rename,
+  state.restore,
+]
+
 claim never uses state.publish except [talk.handle_connection]
 claim never uses state.amend except [talk.handle_connection]
+claim never uses state.rename except [talk.handle_connection]
 
 data Options is cli.Cli {
   listen: net.Address,  // where clients connect

@@ -134,6 +134,8 @@ test "a stranger learns nothing of the token or the audit" {
       "AUDIT",
       "LOAD",
       "AMEND 1",
+      "RENAME council west east",
+      "RENAME council rival new",
       "SHOW council west",
       "AUTH clerk",
       "AUTH a-secret-",
@@ -470,12 +472,13 @@ test "an amendment gets the first refusal that applies, and the connection stays
   })
 }
 
-// Sends each request on a staff connection of its own, all at the same moment.
+// Sends each request on a staff connection of its own, all at the same moment. It adds the COMMIT
+// of a load or an amendment.
 fn race(requests: [Text]) -> List<Text> {
   for i in 0..requests.size { expect send("clerk-{i}", "AUTH {token}") == "OK" }
 
   simulate(only: [], () => tasks.map_index(requests.size, i => {
-    send("clerk-{i}", "{requests[i]}COMMIT")
+    send("clerk-{i}", requests[i] + if requests[i].starts_with("RENAME") { "" } else { "COMMIT" })
   }))
 }
 
@@ -549,6 +552,120 @@ test "whatever fails, an amendment happens whole or not at all, and a confirmed 
     power_loss()
     start([])
     if was_saved { expect amend(1, west_from_2030, "after") == "ERR stale" }
+  })
+}
+
+// ## Renames
+
+fn reach_edition_7() {
+  for edition in 1..=6 {
+    expect load(rival_offices().join("")) == "LOADED {edition} 2"
+  }
+
+  expect amend(6, "BOUNDARY office b 2024-01-01 2025-01-01\nRING 90 0 150 0 150 100 90 100\n")
+    == "AMENDED 7 3"
+}
+
+fn refuse_some_renames() {
+  expect send("staff", "RENAME office b") == "ERR bad"
+  expect send("staff", "RENAME parish b c") == "ERR bad"
+  expect send("staff", "RENAME school b c") == "ERR missing school/b"
+  expect send("staff", "RENAME office b a") == "ERR taken office/a"
+  expect send("staff", "RENAME office b b") == "ERR taken office/b"
+  expect last_words("stranger", "RENAME office b c") == "ERR denied"
+  expect send("staff", "STATUS") == "STATUS 7 3"
+}
+
+fn rename_a_district_that_overlaps() {
+  expect send("lister", "BULK") == "READY 7 1024"
+  expect send("staff", "RENAME office b Quay") == "RENAMED 8 3"
+  expect send("client", "FIND 95 50 2024-06-01 0") == "FOUND 8 certain:office/Quay certain:office/a"
+  expect send("lister", "CREDIT 1\nPOINT 95 50 2024-06-01 0\nEND")
+    == "ROW 1 certain:office/a certain:office/b\nDONE 1"
+  expect send("staff", "AUDIT").lines() == [
+    "AUDIT 8 complete 2",
+    "OVERLAP office/Quay office/a 50 0 2020-01-01 2024-01-01",
+    "OVERLAP office/Quay office/a 90 0 2024-01-01 2025-01-01",
+  ]
+  expect send("staff", "SHOW office b") == "SHOWN 8 0"
+  expect send("staff", "SHOW office Quay").lines() == [
+    "SHOWN 8 4",
+    "BOUNDARY office Quay 2020-01-01 2024-01-01",
+    "RING 50 0 150 0 150 100 50 100",
+    "BOUNDARY office Quay 2024-01-01 2025-01-01",
+    "RING 90 0 150 0 150 100 90 100",
+  ]
+}
+
+fn keep_names_through_a_kill() {
+  expect amend(7, vale) == "AMENDED 9 4"
+  expect send("staff", "RENAME school vale a") == "RENAMED 10 4"
+  kill()
+  start([])
+  expect send("after", "FIND 95 50 2024-06-01 0")
+    == "FOUND 10 certain:school/a certain:office/Quay certain:office/a"
+}
+
+fn use_the_old_name_again() {
+  narrower = "BOUNDARY office Quay 2024-01-01 2025-01-01\nRING 95 0 150 0 150 100 95 100\n"
+  expect amend(10, narrower, "after") == "AMENDED 11 4"
+  expect amend(11, "BOUNDARY office b 2030-01-01 -\nRING 300 0 400 0 400 100\n", "after")
+    == "AMENDED 12 5"
+  expect send("after", "RENAME office Quay b") == "ERR taken office/b"
+}
+
+test "clerks correct districts' names, one after another and then two at once" {
+  with_server(() => {
+    reach_edition_7()
+    refuse_some_renames()
+    rename_a_district_that_overlaps()
+    keep_names_through_a_kill()
+    use_the_old_name_again()
+    expect race(["RENAME office Quay c", "RENAME office b c"]).sorted()
+      == ["ERR taken office/c", "RENAMED 13 5"]
+  })
+}
+
+test "a rename gets the first refusal that applies, and the connection stays open" {
+  with_server(() => {
+    too_long = "x".repeat(101)
+    expect send("staff", "AUTH {token}\nRENAME office a {too_long}") == "OK\nERR bad"
+    expect send("staff", "RENAME office a b") == "ERR unloaded"
+
+    expect load(two_councils()) == "LOADED 1 2"
+    expect send("staff", "RENAME council wets {too_long}") == "ERR bad"
+    expect send("staff", "RENAME council wets east") == "ERR missing council/wets"
+
+    in_latin_1 = concat(["RENAME council west C", [0xf4], "te\n"])
+    expect write_bytes("staff", in_latin_1, 5s).bytes() == "ERR bad\n"
+    expect send("staff", "RENAME council west {"ô".repeat(50)}") == "RENAMED 2 2"
+  })
+}
+
+test "an amendment from before a rename can neither undo it nor overwrite the renamed district" {
+  with_server(() => {
+    expect load(two_councils()) == "LOADED 1 2"
+    expect send("staff", "RENAME council west Quay") == "RENAMED 2 2"
+    if each(false, true) { start([]) }
+
+    for name in ["west", "Quay"] {
+      expect amend(1, block("council {name}", 500), "colleague") == "ERR stale"
+      expect amend(1, "DROP council {name} 2030-01-01 -\n", "colleague") == "ERR stale"
+    }
+
+    expect amend(1, narrower_east + block("school west", 0), "colleague") == "AMENDED 3 4"
+    expect amend(2, block("council west", 500), "colleague") == "AMENDED 4 5"
+  })
+}
+
+test "a rename is answered during the connection's own bulk call, which keeps the old name" {
+  with_full_lane(:bulk, () => {
+    expect load(two_councils()) == "LOADED 1 2"
+    expect send("staff", "BULK\nCREDIT 1\n{in_west}END") == "READY 1 1024"
+    expect send("staff", "RENAME council west Quay") == "RENAMED 2 2"
+
+    wait(30s)
+    expect listen("staff") == "ROW 1 certain:council/west\nDONE 1"
   })
 }
 

@@ -1,10 +1,11 @@
 // The words of the protocol: how a line is read, and why one is rejected.
 import time
 import ./atlas { Match, Query }
-import ./boundaries { District, Kind, Name, Period }
+import ./boundaries { District, Kind, Name, Period, Rename }
 import ./plane { Circle, Coordinate, Point, Radius }
 
-// The client gets "ERR" and the case's name. What's said of a load goes for an amendment too.
+// The client gets "ERR" and the case's name. What's said of a load goes for an amendment too,
+// and `unsaved` and `unsure` for a rename.
 pub type Rejection =
   | unknown    // There's no such command, or it's a malformed line that steers a bulk call.
   | bad        // An argument is missing, extra, malformed or out of range.
@@ -41,6 +42,7 @@ pub type Command =
   | auth(token: Text)
   | load
   | amend(worked_from: Int)
+  | rename(Rename)
   | show(District)
   | audit
   | bulk(BulkLine)
@@ -55,6 +57,7 @@ pub type BulkLine =
 pub fn parse_command(line: [u8]) -> Command {
   text = line.utf8() else {
     if begins_with(line, "POINT") { return :bulk(:point(none)) }
+    if begins_with(line, "RENAME") { fail Rejection.bad }
     fail Rejection.unknown
   }
 
@@ -64,9 +67,12 @@ pub fn parse_command(line: [u8]) -> Command {
     ["AUTH", token] => :auth(token)
     ["LOAD"] => :load
     ["AMEND", edition] => :amend(parse_int(edition))
+    ["RENAME", kind, name, new_name] =>
+      :rename(Rename { district: parse_district(kind, name), name: parse_name(new_name) })
     ["SHOW", kind, name] => :show(parse_district(kind, name))
     ["AUDIT"] => :audit
-    ["FIND" | "STATUS" | "AUTH" | "LOAD" | "AMEND" | "SHOW" | "AUDIT", ..] => fail Rejection.bad
+    ["FIND" | "STATUS" | "AUTH" | "LOAD" | "AMEND" | "RENAME" | "SHOW" | "AUDIT", ..] =>
+      fail Rejection.bad
     ["BULK"] => :bulk(:begin)
     ["POINT", x, y, date, radius] => :bulk(:point(parse_query(x, y, date, radius) catch _ { none }))
     ["POINT", ..] => :bulk(:point(none))
@@ -129,11 +135,10 @@ fn begins_with(line: [u8], command: Str) -> Bool {
 fn words_of(line: [u8]) -> List<Str> { (line.utf8() else fail Rejection.bad).words().list() }
 
 fn parse_district(kind: Str, name: Str) -> District {
-  District {
-    kind: Kind.from_name(kind) else fail Rejection.bad,
-    name: Name.of(name) else fail Rejection.bad,
-  }
+  District { kind: Kind.from_name(kind) else fail Rejection.bad, name: parse_name(name) }
 }
+
+fn parse_name(word: Str) -> Name { Name.of(word) else fail Rejection.bad }
 
 fn parse_date(word: Str) -> time.Date { time.Date.parse(word) else fail Rejection.bad }
 

@@ -39,6 +39,10 @@ test verdict {
   "AMEND"                           => "ERR bad"
   "AMEND latest"                    => "ERR bad"
   "AMEND 1 2"                       => "ERR bad"
+  "RENAME"                          => "ERR bad"
+  "RENAME office a b c"             => "ERR bad"
+  "RENAME office a\u{1b} b"         => "ERR bad"
+  "RENAME office a b\u{a0}"         => "ERR bad"
   "SHOW council"                    => "ERR bad"
   "SHOW parish a"                   => "ERR bad"
   "SHOW council a b"                => "ERR bad"
@@ -63,6 +67,7 @@ test "whatever follows POINT, it's a point, and so gets a row" (rest: List<u8>) 
 
 test "a line that isn't UTF-8 is refused" {
   expect parse_command(concat(["AUTH ", [0xff]])) fails :unknown
+  expect parse_command(concat(["RENAME office a ", [0xff]])) fails :bad
   expect parse_load_line(concat(["BOUNDARY council ", [0xff], " 2020-01-01 -"])) fails :bad
 }
 

@@ -194,6 +194,14 @@ fn State.apply(edit self, amendment: Amendment, boundaries: [Boundary]) {
   @atlases.insert(@edition, Frozen.of(Atlas.sorted(areas)))
 }
 
+// Renames a district of the latest edition, and returns once that's on disk.
+pub fn rename(_staff: Staff, change: Rename) -> Saved {
+  database.change(rules.no_caller(), (state, _) => {
+    state.rename(change)
+    Saved { edition: state.edition, count: state.boundaries.size() }
+  })
+}
+
 fn State.rename(edit self, change: Rename) {
   before = @latest() else fail Rejection.unloaded
   if not before.atlas.has(change.district) {

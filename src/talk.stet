@@ -10,6 +10,7 @@ import ./bulk { Batch }
 import ./lanes
 import ./loading
 import ./protocol { Command, Rejection }
+import ./renaming
 import ./showing
 import ./staff { Staff }
 import ./state { database, Edition }
@@ -34,6 +35,7 @@ pub fn handle_connection(edit connection: listener.Connection, tokens: config.To
   // Until it has signed in itself, a connection can't change boundaries, or read them or an audit.
   claim before state.publish(_, _, _) { staff.sign_in returned _ }
   claim before state.amend(_, _, _, _, _) { staff.sign_in returned _ }
+  claim before state.rename(_, _) { staff.sign_in returned _ }
   claim before showing.send_district(_, _, _) { staff.sign_in returned _ }
   claim before Reports.outcome_for(_) { staff.sign_in returned _ }
 
@@ -147,6 +149,8 @@ fn Session.run(
     :load => loading.receive(edit connection, @staff else fail Rejection.denied, :load)
     :amend(edition) =>
       loading.receive(edit connection, @staff else fail Rejection.denied, :amend(edition))
+    :rename(rename) =>
+      renaming.carry_out(edit connection, @staff else fail Rejection.denied, rename)
     :show(district) =>
       showing.send_district(edit connection, @staff else fail Rejection.denied, district)
     :audit => auditor.send_report(edit connection, @staff else fail Rejection.denied)
