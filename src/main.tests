@@ -669,6 +669,68 @@ test "a rename is answered during the connection's own bulk call, which keeps th
   })
 }
 
+test "a rename that isn't saved changes nothing, and makes nobody stale" {
+  with_server(() => {
+    expect load(two_councils()) == "LOADED 1 2"
+    set_disk_fault(:full)
+    expect send("staff", "RENAME council west Quay") == "ERR unsaved"
+    expect send("staff", "RENAME council west east") == "ERR taken council/east"
+    set_disk_fault(:ok)
+    wait(30s)
+    expect amend(1, west_from_2030) == "AMENDED 2 2"
+
+    set_disk_fault(:error)
+    expect send("staff", "RENAME council west Quay") == "ERR unsure"
+    expect send("client", "FIND 50 50 2027-01-09 0") == "FOUND 2 certain:council/west"
+    expect send("staff", "RENAME council west east") == "ERR taken council/east"
+    expect send("staff", "RENAME council east Quay") == "ERR unsaved"
+  })
+}
+
+test "whatever fails, a rename happens whole or not at all, and a confirmed one is kept" {
+  with_server(() => {
+    early = block("council west", 0, "2020-01-01 2027-04-01")
+    expect load(early + wider_west) == "LOADED 1 2"
+    reply = simulate(() => send("staff", "RENAME council west Quay"))
+
+    finds = "FIND 50 50 2027-03-31 0\nFIND 50 50 2027-04-01 0"
+    answers = send("reader", finds)
+    was_saved = answers == "FOUND 2 certain:council/Quay\nFOUND 2 certain:council/Quay"
+    was_dropped = answers == "FOUND 1 certain:council/west\nFOUND 1 certain:council/west"
+    if reply == "RENAMED 2 2" { expect was_saved }
+    if reply == "ERR unsaved" { expect was_dropped }
+    expect was_saved or was_dropped
+
+    power_loss()
+    start([])
+    if was_saved {
+      expect send("after", finds) == answers
+      expect amend(1, west_from_2030, "after") == "ERR stale"
+    }
+  })
+}
+
+test "a rename and an amendment that both want a name never both get it" {
+  with_server(() => {
+    expect load(two_councils()) == "LOADED 1 2"
+    replies = race(["RENAME council west Quay", "AMEND 1\n{block("council Quay", 500)}"])
+    expect replies == ["RENAMED 2 2", "ERR stale"]
+      or replies == ["ERR taken council/Quay", "AMENDED 2 3"]
+  })
+}
+
+test "a rename that races with a load is made to one whole map or the other" {
+  with_server(() => {
+    expect load(two_councils()) == "LOADED 1 2"
+    replies = race(["RENAME council west Quay", "LOAD\n{block("council west", 500)}"])
+    expect replies == ["RENAMED 2 2", "LOADED 3 1"] or replies == ["RENAMED 3 1", "LOADED 2 1"]
+
+    name = if replies[1] == "LOADED 3 1" { "west" } else { "Quay" }
+    expect send("client", "FIND 550 50 2027-01-09 0\nFIND 50 50 2027-01-09 0")
+      == "FOUND 3 certain:council/{name}\nFOUND 3"
+  })
+}
+
 // ## Single lookups
 
 test "a lookup names each kind of district, for its own date" {

@@ -6,18 +6,24 @@ import ./draft { Fault }
 import ./protocol { Rejection }
 import ./saving
 import ./staff { Staff }
-import ./state
+import ./state { database, Saved }
 
 pub fn carry_out(edit connection: listener.Connection, staff: Staff, rename: Rename) {
   connection.flush()
-  if not config.has_memory_for_growth() { fail Rejection.busy }
-
-  saved = saving.in_isolation(() => state.rename(staff, rename)) catch Fault(fault) {
+  saved = saving.in_isolation(() => save(staff, rename)) catch Fault(fault) {
     return connection.send(fault.reply())
   }
 
   Log.line("{staff.owner()} renamed a district in edition {saved.edition}")
   confirm(edit connection, saved.edition, saved.count)
+}
+
+fn save(staff: Staff, rename: Rename) -> Saved {
+  // It's checked again as it's saved. This puts its refusals ahead of `busy` and `unsaved`.
+  _ = database.state().check_rename(rename)
+  if not config.has_memory_for_growth() { fail Rejection.busy }
+
+  state.rename(staff, rename)
 }
 
 fn confirm(edit connection: listener.Connection, edition: Int, count: Size) {

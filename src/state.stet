@@ -202,16 +202,22 @@ pub fn rename(_staff: Staff, change: Rename) -> Saved {
   })
 }
 
-fn State.rename(edit self, change: Rename) {
-  before = @latest() else fail Rejection.unloaded
-  if not before.atlas.has(change.district) {
+// Fails with the first refusal that applies, or else returns the edition that it would be made to.
+pub fn State.check_rename(self, change: Rename) -> Edition {
+  edition = @latest() else fail Rejection.unloaded
+  if not edition.atlas.has(change.district) {
     fail Fault { reason: :missing, place: change.district.label() }
   }
 
-  if before.atlas.has(change.renamed()) {
+  if edition.atlas.has(change.renamed()) {
     fail Fault { reason: :taken, place: change.renamed().label() }
   }
 
+  edition
+}
+
+fn State.rename(edit self, change: Rename) {
+  before = @check_rename(change)
   areas = rename_rows(edit @boundaries, before.atlas, change)
   @edition += 1
   @amendments += 1
