@@ -6,7 +6,7 @@ import server/scenarios {
 }
 import server/slots
 import ./lanes { Lane }
-import ./model { Ask, Plot }
+import ./model { Ask, NewName, Plot }
 
 with scenarios
 
@@ -1180,7 +1180,8 @@ data Expected {
   plots: List<Plot> = [],
   call: ExpectedCall? = none,
   restarts: Int = 0,
-  named: List<List<Text>?> = [],  // for each edition, its amendment's districts, or none for a load
+  // for each edition, the districts that it named, or none for a load
+  named: List<List<Text>?> = [],
 }
 
 data ExpectedCall { plots: List<Plot>, asks: List<Ask> = [], sent: Int = 0, credit: Int = 0 }
@@ -1226,6 +1227,24 @@ fn Expected.amend(edit self, edit rng: random.Rng) {
   worked_from = @edition + [0, 0, 0, 0, -1, -1, -2, 1][rng.below(8)]
   expect @accept(worked_from, changes, amend(worked_from, lines_of(changes), @staff()))
   @check_districts(changes)
+}
+
+// Returns false if the model wouldn't give this reply now.
+fn Expected.accept_rename(edit self, new: NewName, reply: Str) -> Bool {
+  if new.refusal(@plots) is some(refusal) { return reply == refusal }
+
+  @edition += 1
+  @plots = model.renamed(@plots, new)
+  @named.push(new.districts())
+  reply == "RENAMED {@edition} {@plots.size}"
+}
+
+fn Expected.rename(edit self, edit rng: random.Rng) {
+  new = model.random_new_name(edit rng, @plots)
+  before = copy @plots
+  expect send(@staff(), "AUTH {token}") == "OK"
+  expect @accept_rename(new, send(@staff(), new.line()))
+  @check_districts(before)
 }
 
 fn Expected.check_districts(self, others: [Plot]) {
@@ -1354,6 +1373,70 @@ test "amendments at the same moment get what the model gives them in some order"
     }
 
     (explained else panic("no order explains {replies}")).check_districts(orders.join([]))
+  })
+}
+
+test "the server agrees with the model through renames, among amendments and power failures" (
+  seed: u16,
+) {
+  set_time_limit(120s)
+  with_server(() => {
+    var rng = random.new(seed), expected = Expected {}
+    while expected.edition == 0 { expected.load(model.random_plots(edit rng)) }
+
+    for _ in 0..16 {
+      ask = model.random_ask(edit rng)
+      match rng.below(14) {
+        0 => expected.load(model.random_plots(edit rng))
+        1 => expected.restart()
+        2 => expected.check_audit()
+        3 | 4 => expected.feed([ask], credit: 1)
+        5..=8 => expected.amend(edit rng)
+        else => expected.rename(edit rng)
+      }
+
+      expect send(expected.client(), "FIND {ask.words()}")
+        == model.found(expected.edition, expected.plots, ask)
+    }
+  })
+}
+
+test "renames and amendments at the same moment get what the model gives them in some order" (
+  seed: u16,
+) {
+  set_time_limit(120s)
+  with_server(() => {
+    var rng = random.new(seed), before = Expected {}
+    while before.edition == 0 { before.load(model.random_plots(edit rng)) }
+
+    var names = List<NewName>(), orders = List<List<Plot>>()
+    for _ in 0..2 {
+      names.push(model.random_new_name(edit rng, before.plots))
+      orders.push(model.random_changes(edit rng, before.plots).first_items(1))
+    }
+
+    replies =
+      race(names.map(new => new.line()) + orders.map(changes => "AMEND 1\n{lines_of(changes)}"))
+    var explained: Expected? = none
+    for code in 0..256 {
+      sequence = [code % 4, code / 4 % 4, code / 16 % 4, code / 64]
+      if Set.of(sequence).size < 4 { continue }
+
+      var after = copy before
+      is_explained = sequence.all(i => {
+        if i < 2 {
+          after.accept_rename(names[i], replies[i])
+        } else {
+          after.accept(1, orders[i - 2], replies[i])
+        }
+      })
+
+      if is_explained { explained = after }
+    }
+
+    (explained else panic("no order explains {replies}")).check_districts(
+      before.plots + orders.join([])
+    )
   })
 }
 

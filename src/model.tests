@@ -7,6 +7,7 @@ data Patch { west: Int, south: Int, east: Int, north: Int }
 // It's in force from the start of one year to the start of another. With no patches, it's a DROP.
 pub data Plot { kind: Int, name: Text, from: Int, until: Int?, patches: List<Patch> }
 pub data Ask { x: Int, y: Int, year: Int, radius: Int }
+pub data NewName { kind: Int, from: Text, to: Text }
 
 const kinds: [Str] = ["council", "school", "office"]
 const map_size = 12
@@ -59,6 +60,13 @@ pub fn random_changes(edit rng: random.Rng, plots: [Plot]) -> List<Plot> {
   changes
 }
 
+// Mostly of a district that's on the map, and often to a name that another has or had.
+pub fn random_new_name(edit rng: random.Rng, plots: [Plot]) -> NewName {
+  plot = plots[rng.below(plots.size)]
+  from: Text = if rng.below(6) == 0 { "d{rng.below(8)}" } else { plot.name }
+  NewName { kind: plot.kind, from, to: "d{rng.below(8)}" }
+}
+
 // Offices that each cover the whole map.
 pub fn crowd(count: Size) -> List<Plot> {
   patch = Patch { west: -1, south: -1, east: map_size, north: map_size }
@@ -95,6 +103,8 @@ pub fn Plot.lines(self) -> Text {
 
   "BOUNDARY {@district()} {dates(@from, @until)}\n{rings.join("")}"
 }
+
+pub fn NewName.line(self) -> Text { "RENAME {kinds[@kind]} {@from} {@to}" }
 
 // ## What it should get back
 
@@ -255,4 +265,24 @@ fn new_overlaps(before: [Plot], after: [Plot]) -> List<Text> {
   }
 
   []
+}
+
+// ## Renames
+
+pub fn NewName.districts(self) -> List<Text> { ["{kinds[@kind]} {@from}", "{kinds[@kind]} {@to}"] }
+
+pub fn NewName.refusal(self, plots: [Plot]) -> Text? {
+  names = plots.filter(plot => plot.kind == @kind).map(plot => plot.name)
+  if not names.has(@from) { return "ERR missing {kinds[@kind]}/{@from}" }
+  if names.has(@to) { "ERR taken {kinds[@kind]}/{@to}" } else { none }
+}
+
+pub fn renamed(plots: [Plot], new: NewName) -> List<Plot> {
+  plots.map(plot => {
+    if plot.kind == new.kind and plot.name == new.from {
+      Plot { ..plot, name: new.to }
+    } else {
+      plot
+    }
+  })
 }
