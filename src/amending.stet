@@ -1,4 +1,4 @@
-// Vets an amendment against the latest edition, and saves it while that's still the latest.
+// Vets an amendment against the latest edition, and saves it unless a border has moved since.
 import cores
 import runtime
 import tasks
@@ -34,10 +34,14 @@ pub fn vet_and_save(
 
   // It's first vetted out of turn, so that one that's too slow holds up nobody. If another was
   // saved meanwhile, it's vetted again in its turn, where others can't keep getting ahead of it.
+  // Renames take no turn, since they leave its vetting good.
   var vetted = vet_on_latest(amendment, worked_from)
   slots.run_when_free("amendments", () => 1, forever, () => {
     loop {
-      if database.state().edition != vetted { vetted = vet_on_latest(amendment, worked_from) }
+      if not database.state().has_borders_of(vetted) {
+        vetted = vet_on_latest(amendment, worked_from)
+      }
+
       if state.amend(staff, amendment, boundaries, worked_from, vetted) is some(saved) {
         return saved
       }

@@ -25,6 +25,8 @@ pub type State {
   amendments: Int = 0,
   amended_in: store.Table<(Text, Text), Int> = store.Table(),
 
+  renames: Int = 0,  // how many have followed the latest load or amendment
+
   // The index of `boundaries`, under its edition's number. It isn't saved, but it's kept here so
   // that one change replaces both.
   atlases: store.Table<Int, Frozen<Atlas>, store.Unsaved> = store.Table(),
@@ -107,6 +109,7 @@ fn State.begin_edition(edit self, boundaries: [Boundary], atlas: Frozen<Atlas>) 
   prove are_of_rows(atlas.areas, @boundaries)
   @edition += 1
   @amendments = 0
+  @renames = 0
   @amended_in.clear()
   @atlases.clear()
   @atlases.insert(@edition, atlas)
@@ -127,10 +130,13 @@ pub fn State.is_stale(self, amendment: Amendment, worked_from: Int) -> Bool {
     or amendment.targets.any(target => @last_change(target.district) > worked_from)
 }
 
+// Whether that edition is the latest, or has been followed only by renames.
+pub fn State.has_borders_of(self, number: Int) -> Bool { @edition - @renames <= number <= @edition }
+
 pub data Saved { edition: Int, count: Size }
 
-// Amends the edition that `vetted` names, and returns once that's on disk. It returns none, and
-// changes nothing, if another edition has followed that one.
+// Amends the latest edition, and returns once that's on disk. It returns none, and changes nothing,
+// if a load or another amendment has followed the edition that `vetted` names.
 pub fn amend(
   _staff: Staff,
   amendment: Amendment,
@@ -156,7 +162,7 @@ pub fn amend(
   // A change is paused regularly, so lookups go on while the index is rebuilt in it.
   database.change(rules.no_caller(), (state, _) => {
     if state.is_stale(amendment, worked_from) { fail Rejection.stale }
-    if state.edition != vetted { return none }
+    if not state.has_borders_of(vetted) { return none }
 
     state.apply(amendment, boundaries)
     some(Saved { edition: state.edition, count: state.boundaries.size() })
@@ -188,6 +194,7 @@ fn State.apply(edit self, amendment: Amendment, boundaries: [Boundary]) {
   areas = rewrite_rows(edit @boundaries, before.atlas, amendment, boundaries)
   @edition += 1
   @amendments += 1
+  @renames = 0
   for target in amendment.targets { @amended_in.put(key_of(target.district), @edition) }
 
   @atlases.clear()
@@ -221,6 +228,7 @@ fn State.rename(edit self, change: Rename) {
   areas = rename_rows(edit @boundaries, before.atlas, change)
   @edition += 1
   @amendments += 1
+  @renames += 1
 
   // An older amendment would bring the old name back, or overwrite what now has the new one.
   @amended_in.put(key_of(change.district), @edition)

@@ -132,3 +132,20 @@ test "a district that was saved with a repeated ring can be renamed" {
   state.rename(council_rename("a", "b"))
   expect state.boundaries.all().values() == [boundary("b", rings)]
 }
+
+test "an edition's borders last through renames, until a load or an amendment" {
+  var state = State {}
+  state.load(tile("council a", 0))
+  state.rename(council_rename("a", "b"))
+  if each(false, true) {
+    state.load(tile("council b", 0))
+  } else {
+    state.amend(tile("school a", 0))
+  }
+
+  expect [2, 3, 4].filter(number => state.has_borders_of(number)) == [3]
+
+  state.rename(council_rename("b", "c"))
+  state.rename(council_rename("c", "d"))
+  expect [2, 3, 4, 5, 6].filter(number => state.has_borders_of(number)) == [3, 4, 5]
+}

@@ -119,13 +119,13 @@ def two_banks():
     return boundary("school", "north", north) + boundary("school", "south", south)
 
 
-def tangle():
+def tangle(corner_count=600_000):
     """A district that crosses itself billions of times, between two islands of another.
 
     They don't overlap, so an audit has to go through every crossing, which would take days.
     """
     rng = random.Random(2)
-    corners = [f"{rng.randrange(FAR // 2)} {rng.randrange(FAR // 2)}" for _ in range(600_000)]
+    corners = [f"{rng.randrange(FAR // 2)} {rng.randrange(FAR // 2)}" for _ in range(corner_count)]
     corners[0] = "0 0"  # so that a point due north of it is outside, but within the bounds
     islands = "".join(f"RING {x} 0 {x + 100} 0 {x} {FAR}\n" for x in (-1000, FAR - 1000))
     return boundary("office", "tangle", corners) + f"BOUNDARY office isles {DATE} -\n{islands}"
