@@ -107,6 +107,35 @@ def check_amendments_at_every_level():
         assert try_amendment(client, reshape)
 
 
+def try_rename(client, old, new):
+    """As `try_load`. A name that's taken is refused as that, however full memory is."""
+    _, edition, count = client.ask("STATUS").split()
+    assert client.ask(f"RENAME office {old} {old}") == f"ERR taken office/{old}"
+    reply = client.ask(f"RENAME office {old} {new}")
+    assert reply in ["ERR busy", f"RENAMED {int(edition) + 1} {count}"], reply
+    assert client.ask("STATUS") == f"STATUS {int(edition) + (reply != 'ERR busy')} {count}"
+    return reply != "ERR busy"
+
+
+def check_renames_at_every_level():
+    """Each edition that's kept has its own index of 21,000 boundaries."""
+    long_rows = bulk(1024, f"0 0 {DATE} 100000", 1024)
+    with new_server("150M"):
+        client, name, outcomes = staff(), "long", []
+        long_ring = boundary("office", "long", [f"{1_000_000 + i} {i % 7}" for i in range(240_000)])
+        assert try_load(client, every_kind_of_load()[0] + long_ring)
+        with contextlib.ExitStack() as crowds:
+            for i in range(40):
+                crowds.enter_context(non_readers([long_rows] * 3))
+                time.sleep(0.1)
+                outcomes.append(try_rename(client, name, f"n{i}"))
+                name = f"n{i}" if outcomes[-1] else name
+        assert outcomes[0] and not outcomes[-1], outcomes
+
+        time.sleep(2)
+        assert try_rename(client, name, "long")
+
+
 def check_restart_after_splits():
     """The pieces of a split share one shape until a restart, which must have room for them all."""
     coast = boundary("office", "a", [f"{i} {i % 7}" for i in range(200_000)])
@@ -133,6 +162,7 @@ def main():
     check_every_level()
     check_beside_other_loads()
     check_amendments_at_every_level()
+    check_renames_at_every_level()
     check_restart_after_splits()
 
 

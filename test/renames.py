@@ -3,13 +3,15 @@
 
 The test runner starts this in an empty folder, and sets PROGRAM and PORT.
 """
+import datetime
 import select
+import statistics
 import sys
 import time
 
 sys.dont_write_bytecode = True
-from full_size import staff, tangle
-from large_amendments import amend, triangle_in
+from full_size import DATE, boundary, ring, staff, start, tangle, timed
+from large_amendments import amend, open_bulk_call, triangle_in
 from non_readers import load, new_server
 
 
@@ -40,7 +42,59 @@ def check_beside_a_slow_amendment():
         assert slow.ask("STATUS") == f"STATUS {3 + len(times)} 1003"
 
 
+def check_largest_map():
+    """Twenty small districts in a row, with a bulk call open on each earlier edition."""
+    with new_server("2G"):
+        client, listers, times = staff(), [], []
+        assert load(client, 100_000) == "LOADED 1 100000"
+        for i in range(20):
+            listers.append(open_bulk_call(i + 1))
+            began = time.monotonic()
+            assert client.ask(f"RENAME school {i:0100} s{i}") == f"RENAMED {i + 2} 100000"
+            times.append(time.monotonic() - began)
+        print(f"rename one school: {statistics.median(times):.2f} s each, and {max(times):.2f} s at most")
+        assert statistics.median(times) < 1
+
+        points = "".join(f"POINT {i * 100 + 50} 50 {DATE} 0\n" for i in range(20))
+        for renamed, lister in enumerate(listers):
+            lister.send(f"CREDIT 20\n{points}END\n")
+            rows = [line for line in iter(lister.read, "DONE 20") if line.startswith("ROW")]
+            names = [f"s{i}" if i < renamed else f"{i:0100}" for i in range(20)]
+            assert rows == [f"ROW {i + 1} certain:school/{name}" for i, name in enumerate(names)]
+
+
+def longest_history():
+    """One district has all 100,000 boundaries, each for a day, and all 4,000,000 corners."""
+    days = [datetime.date(2020, 1, 1) + datetime.timedelta(i) for i in range(100_001)]
+    corners = ring([f"{i * 25_000_000} {i % 7}" for i in range(39)] + ["0 1000000000"])
+    return "".join(f"BOUNDARY office a {day} {after}\n{corners}" for day, after in zip(days, days[1:]))
+
+
+def check_largest_district(label, lines):
+    """The whole map is one district, which gets the longest name and keeps it through a kill."""
+    name, count = "n" * 100, lines.count("BOUNDARY")
+    server = start(label, STET_MEMORY="2G")
+    try:
+        client = staff()
+        assert client.ask(f"LOAD\n{lines}COMMIT") == f"LOADED 1 {count}"
+        assert timed(f"rename a {label}", lambda: client.ask(f"RENAME office a {name}")) == f"RENAMED 2 {count}"
+        server.kill()
+        server.wait()
+        server = start(label, STET_MEMORY="2G")
+        client = staff()
+        assert client.ask(f"FIND 5 500 {DATE} 0") == f"FOUND 2 certain:office/{name}"
+        assert client.ask("SHOW office a") == "SHOWN 2 0"
+        assert client.ask("STATUS") == f"STATUS 2 {count}"
+    finally:
+        server.kill()
+        server.wait()
+
+
 def main():
+    check_largest_map()
+    coast = [f"{i * 100} {i % 7}" for i in range(3_999_999)] + ["0 1000"]
+    check_largest_district("coast", boundary("office", "a", coast))
+    check_largest_district("history", longest_history())
     check_beside_a_slow_amendment()
 
 
