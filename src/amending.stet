@@ -51,6 +51,7 @@ pub fn vet_and_save(
 
 // Returns the number of the edition that it may be made to.
 fn vet_on_latest(amendment: Amendment, worked_from: Int) -> Int {
+  claim if succeeds { worked_from <= result }
   claim if succeeds {
     any latest_unless_stale(_, _) returned latest {
       latest.number == result and vetting.is_safe(amendment, latest.atlas)
@@ -82,6 +83,8 @@ fn vet_elsewhere(amendment: Amendment, before: Atlas) -> Bool {
 }
 
 fn latest_unless_stale(amendment: Amendment, worked_from: Int) -> Edition {
+  claim if succeeds { worked_from <= result.number }
+
   saved = database.state()
   edition = saved.latest() else fail Rejection.unloaded
   is_stale =

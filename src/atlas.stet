@@ -1,6 +1,6 @@
 // A whole set of boundaries, indexed for lookups. It never changes once it's built.
 import time
-import ./boundaries { Boundary, District, Period, are_in_order }
+import ./boundaries { Boundary, District, Period, Rename, are_in_order }
 import ./plane { Bounded, Bounds, Circle, Point, Zone }
 import ./shape { Presence, Shape }
 import ./tree { Tree }
@@ -29,6 +29,14 @@ pub fn Area.of(row: Int, boundary: Boundary) -> Area {
 pub spec fn are_areas_of(areas: [Frozen<Area>], boundaries: [Boundary]) -> Bool {
   areas.size == boundaries.size
     and every i, area in areas { area.row == i and area.is_of(boundaries[i]) }
+}
+
+pub spec fn Area.is_renamed(self, was: Area, rename: Rename) -> Bool {
+  identical(self, Area { ..was, district: rename.applied_to(was.district) })
+}
+
+pub spec fn are_renamed(before: [Frozen<Area>], after: [Frozen<Area>], rename: Rename) -> Bool {
+  after.size == before.size and every i, area in after { area.is_renamed(before[i], rename) }
 }
 
 pub fn areas_of(boundaries: [Boundary]) -> List<Frozen<Area>> {
@@ -115,7 +123,11 @@ pub fn Atlas.areas_near(self, zone: Zone) -> List<Size> {
 }
 
 // Whether the district has a boundary on any date.
-pub fn Atlas.has(self, district: District) -> Bool { @areas.any(area => area.district == district) }
+pub fn Atlas.has(self, district: District) -> Bool {
+  claim result == any area in @areas { area.district == district }
+
+  @areas.any(area => area.district == district)
+}
 
 // One district's areas, in date order. The atlas has to be in order.
 pub fn Atlas.history(self, district: District) -> [Frozen<Area>] {

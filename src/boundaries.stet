@@ -25,6 +25,11 @@ pub data Rename { district: District, name: Name }
 
 pub fn Rename.renamed(self) -> District { District { ..@district, name: @name } }
 
+// What a district is called afterward.
+pub spec fn Rename.applied_to(self, district: District) -> District {
+  if district == @district { District { kind: district.kind, name: @name } } else { district }
+}
+
 // The days from `from` up to the day before `until`, or for good if there's no `until`.
 pub data Period { from: time.Date, until: time.Date? }
 

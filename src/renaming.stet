@@ -9,6 +9,11 @@ import ./staff { Staff }
 import ./state { database, Saved }
 
 pub fn carry_out(edit connection: listener.Connection, staff: Staff, rename: Rename) {
+  // It's only confirmed once it's saved.
+  claim before confirm(_, number, _) {
+    any state.rename(_, _) returned saved { saved.edition == number }
+  }
+
   connection.flush()
   saved = saving.in_isolation(() => save(staff, rename)) catch Fault(fault) {
     return connection.send(fault.reply())
@@ -19,6 +24,8 @@ pub fn carry_out(edit connection: listener.Connection, staff: Staff, rename: Ren
 }
 
 fn save(staff: Staff, rename: Rename) -> Saved {
+  claim if succeeds { state.rename(_, rename) returned result }
+
   // It's checked again as it's saved. This puts its refusals ahead of `busy` and `unsaved`.
   _ = database.state().check_rename(rename)
   if not config.has_memory_for_growth() { fail Rejection.busy }

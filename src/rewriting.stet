@@ -96,14 +96,41 @@ proof fn rows_change_nothing(
   claim amendment.turns(before, a)
 }
 
+// Every row keeps its dates and rings, and only the district's own get its new name.
+pub spec fn are_rows_renamed(
+  before: store.Table<Int, Boundary>,
+  after: store.Table<Int, Boundary>,
+  rename: Rename,
+) -> Bool {
+  every key: Int {
+    if before.row(key) is some(was) {
+      after.row(key) == Boundary { ..was, district: rename.applied_to(was.district) }
+    } else {
+      after.row(key) is none
+    }
+  }
+}
+
 // Returns the renamed map's areas, which keep their rows and share their shapes.
 pub fn rename_rows(
   edit rows: store.Table<Int, Boundary>,
   before: Atlas,
   rename: Rename,
 ) -> List<Frozen<Area>> {
+  claim if are_of_rows(before.areas, old rows) {
+    are_of_rows(result, rows) and are_rows_renamed(old rows, rows, rename)
+  }
+
+  claim atlas.are_renamed(before.areas, result, rename)
+
+  spec was_valid = are_of_rows(before.areas, rows)
   var areas = copy before.areas
   for i, area in before.areas {
+    invariant areas.size == before.areas.size
+    invariant every j in 0..i { areas[j].is_renamed(before.areas[j], rename) }
+    invariant every j in i..areas.size { identical(areas[j], before.areas[j]) }
+    invariant if was_valid { are_of_rows(areas, rows) }
+
     if area.district != rename.district { continue }
 
     boundary = rows.get(area.row) else panic("every area has its row")

@@ -10,8 +10,9 @@ import ./atlas { Area, Atlas }
 import ./boundaries { Boundary, District, Rename }
 import ./draft { Fault }
 import ./protocol { Rejection }
-import ./rewriting { are_of_rows, rename_rows, rewrite_rows }
+import ./rewriting { are_of_rows, are_rows_renamed, rename_rows, rewrite_rows }
 import ./staff { Staff }
+import ./vetting
 
 pub type State {
   pub readonly edition: Int = 0,  // This is 0 until the first load.
@@ -51,6 +52,23 @@ spec fn State.serves_what_is_saved(self) -> Bool {
   }
 }
 
+// The change that made the latest edition named the district, so all earlier ones are stale for it.
+spec fn State.has_just_named(self, district: District) -> Bool {
+  @amended_in.row(key_of(district)) == @edition
+}
+
+// An amendment that was safe for the earlier edition is safe for this one, unless it's now stale.
+spec fn State.keeps_vettings_of(self, earlier: State) -> Bool {
+  opaque
+  earlier.atlases.row(earlier.edition) is some(was)
+    and @atlases.row(@edition) is some(now)
+    and every amendment: Amendment {
+      vetting.is_safe(amendment, now)
+        or not vetting.is_safe(amendment, was)
+        or any target in amendment.targets { @has_just_named(target.district) }
+    }
+}
+
 // The server starts with no index, whatever it had saved.
 pub proof fn starts_out_valid(saved: State) {
   claim State { ..saved, atlases: store.Table() }.serves_what_is_saved()
@@ -74,6 +92,17 @@ pub State is saved_state.Stored {
       proved require if after.edition == before.edition {
         after.saved_boundaries() == before.saved_boundaries()
       }
+
+      // An edition only counts as a rename if it leaves the vettings of the one before it good.
+      proved require if after.edition == before.edition {
+        after.renames == before.renames
+      } else if after.renames != 0 {
+        after.edition == before.edition + 1
+          and after.renames == before.renames + 1
+          and after.keeps_vettings_of(before)
+      } else {
+        true
+      }
     }
   }
 }
@@ -94,7 +123,7 @@ fn State.begin_edition(edit self, boundaries: [Boundary], atlas: Frozen<Atlas>) 
   proved require atlas.is_in_order()
 
   claim @saved_boundaries() == boundaries
-  claim result == @edition and @edition == old @edition + 1
+  claim result == @edition and @edition == old @edition + 1 and @renames == 0
   claim @serves_what_is_saved()
   claim every district: District { @last_change(district) == @edition }
 
@@ -146,17 +175,19 @@ pub fn amend(
 ) -> Saved? {
   proved require atlas.are_areas_of(amendment.areas, boundaries)
   proved require every boundary in boundaries { not boundary.repeats_a_ring() }
+  proved require worked_from <= vetted
 
-  // It never overwrites a later change, and is only made to the edition that it was vetted on.
+  // It never overwrites a later change. It's only made to the edition that it was vetted on, or to
+  // one that differs by renames of other districts.
   claim before State.apply(state, applied, _) {
     identical(applied, amendment)
-      and worked_from <= state.edition
-      and state.edition == vetted
+      and worked_from <= vetted
+      and state.has_borders_of(vetted)
       and every target in amendment.targets { state.last_change(target.district) <= worked_from }
   }
 
   claim if succeeds and result is some(saved) {
-    saved.edition == vetted + 1 and State.apply returned _
+    saved.edition > vetted and State.apply returned saved.edition
   }
 
   // A change is paused regularly, so lookups go on while the index is rebuilt in it.
@@ -164,15 +195,15 @@ pub fn amend(
     if state.is_stale(amendment, worked_from) { fail Rejection.stale }
     if not state.has_borders_of(vetted) { return none }
 
-    state.apply(amendment, boundaries)
-    some(Saved { edition: state.edition, count: state.boundaries.size() })
+    edition = state.apply(amendment, boundaries)
+    some(Saved { edition, count: state.boundaries.size() })
   })
 }
 
-fn State.apply(edit self, amendment: Amendment, boundaries: [Boundary]) {
+fn State.apply(edit self, amendment: Amendment, boundaries: [Boundary]) -> Int {
   proved require atlas.are_areas_of(amendment.areas, boundaries)
 
-  claim @edition == old @edition + 1
+  claim result == @edition and @edition == old @edition + 1 and @renames == 0
   claim if (old self).serves_what_is_saved() { @serves_what_is_saved() }
 
   // It changes only the districts and dates that it names.
@@ -199,18 +230,34 @@ fn State.apply(edit self, amendment: Amendment, boundaries: [Boundary]) {
 
   @atlases.clear()
   @atlases.insert(@edition, Frozen.of(Atlas.sorted(areas)))
+  @edition
 }
 
 // Renames a district of the latest edition, and returns once that's on disk.
 pub fn rename(_staff: Staff, change: Rename) -> Saved {
+  claim if succeeds { State.rename(_, change) returned result.edition }
+
   database.change(rules.no_caller(), (state, _) => {
-    state.rename(change)
-    Saved { edition: state.edition, count: state.boundaries.size() }
+    edition = state.rename(change)
+    Saved { edition, count: state.boundaries.size() }
   })
+}
+
+spec fn State.has_saved(self, district: District) -> Bool {
+  any key: Int { @boundaries.row(key)?.district == district }
 }
 
 // Fails with the first refusal that applies, or else returns the edition that it would be made to.
 pub fn State.check_rename(self, change: Rename) -> Edition {
+  claim if @serves_what_is_saved() {
+    succeeds == (@edition != 0 and @has_saved(change.district) and not @has_saved(change.renamed()))
+  }
+
+  claim if succeeds {
+    identical(@atlases.row(@edition), some(result.atlas))
+      and every area in result.atlas.areas { area.district != change.renamed() }
+  }
+
   edition = @latest() else fail Rejection.unloaded
   if not edition.atlas.has(change.district) {
     fail Fault { reason: :missing, place: change.district.label() }
@@ -223,9 +270,50 @@ pub fn State.check_rename(self, change: Rename) -> Edition {
   edition
 }
 
-fn State.rename(edit self, change: Rename) {
+fn State.rename(edit self, change: Rename) -> Int {
+  claim if fails {
+    identical(self, old self)
+  } else {
+    result == @edition and @edition == old @edition + 1
+  }
+
+  claim if (old self).serves_what_is_saved() { @serves_what_is_saved() }
+
+  // It changes only that district's name.
+  claim if succeeds and (old self).serves_what_is_saved() {
+    are_rows_renamed(old @boundaries, @boundaries, change)
+  }
+
+  // No two districts are merged, and none is split.
+  claim if (old self).serves_what_is_saved() {
+    every a: Int {
+      every b: Int {
+        (@boundaries.row(a)?.district == @boundaries.row(b)?.district)
+          == ((old @boundaries).row(a)?.district == (old @boundaries).row(b)?.district)
+      }
+    }
+  }
+
+  // It makes earlier editions stale for its two names, and for no others.
+  claim if succeeds {
+    every district: District {
+      @last_change(district)
+        == if district == change.district or district == change.renamed() {
+          @edition
+        } else {
+          (old self).last_change(district)
+        }
+    }
+  }
+
+  // Colleagues' other amendments needn't be vetted again.
+  claim if succeeds {
+    @renames == old @renames + 1 and @keeps_vettings_of(old self)
+  }
+
   before = @check_rename(change)
   areas = rename_rows(edit @boundaries, before.atlas, change)
+  prove if (old self).serves_what_is_saved() { are_of_rows(areas, @boundaries) }
   @edition += 1
   @amendments += 1
   @renames += 1
@@ -235,7 +323,35 @@ fn State.rename(edit self, change: Rename) {
   @amended_in.put(key_of(change.renamed()), @edition)
 
   @atlases.clear()
-  @atlases.insert(@edition, Frozen.of(Atlas.sorted(areas)))
+  spec unsorted = areas
+  after = Frozen.of(Atlas.sorted(areas))
+  spec sorted = after
+  prove if are_of_rows(unsorted, @boundaries) {
+    are_of_rows(after.areas, @boundaries) and after.is_in_order()
+  }
+
+  @atlases.insert(@edition, after)
+  proof rename_keeps_vettings(old self, self, change, before.atlas, unsorted, sorted)
+  @edition
+}
+
+proof fn rename_keeps_vettings(
+  before: State,
+  after: State,
+  change: Rename,
+  was: Frozen<Atlas>,
+  areas: [Frozen<Area>],
+  now: Frozen<Atlas>,
+) {
+  require identical(before.atlases.row(before.edition), some(was))
+  require identical(after.atlases.row(after.edition), some(now))
+  require every area in was.areas { area.district != change.renamed() }
+  require atlas.are_renamed(was.areas, areas, change), is_permutation(now.areas, areas)
+  require after.has_just_named(change.district), after.has_just_named(change.renamed())
+
+  claim after.keeps_vettings_of(before)
+
+  vetting.rename_keeps_amendments_safe(change, was, areas, now)
 }
 
 // Rebuilds the index of the saved boundaries. Call it once, before serving.
@@ -244,7 +360,7 @@ pub fn restore() {
 }
 
 fn State.rebuild_index(edit self) {
-  claim @edition == old @edition
+  claim @edition == old @edition and @renames == old @renames
   claim if (old self).serves_what_is_saved() { @serves_what_is_saved() }
   claim @saved_boundaries().is_empty() or @atlases.row(@edition) is not none
 

@@ -43,7 +43,7 @@ fn State.load(edit self, lines: Str) {
   _ = @begin_edition(boundaries_of(lines), Frozen.of(map_of(lines)))
 }
 
-fn State.amend(edit self, lines: Str) { @apply(amendment_of(lines), boundaries_of(lines)) }
+fn State.amend(edit self, lines: Str) { _ = @apply(amendment_of(lines), boundaries_of(lines)) }
 
 // The editions from which an amendment of this district could be made.
 fn State.fresh_editions(self, district: Str) -> List<Int> {
@@ -90,7 +90,7 @@ test "a rename rewrites its district's rows in place, and moves it in the index"
   var state = State {}
   others = tile("council b", 5) + tile("school a", 0)
   state.load(tile("council a", 0, 2020, 2022) + tile("council a", 1, 2024) + others)
-  state.rename(council_rename("a", "c"))
+  _ = state.rename(council_rename("a", "c"))
 
   expect state.boundaries.all().values()
     == boundaries_of(tile("council c", 0, 2020, 2022) + tile("council c", 1, 2024))
@@ -110,8 +110,8 @@ test "a rename needs a district that has boundaries, and a name that has none on
   expect state.edition == 1
 
   state.amend(drop("council b"))
-  state.rename(council_rename("a", "b"))
-  state.rename(council_rename("b", "c"))
+  _ = state.rename(council_rename("a", "b"))
+  _ = state.rename(council_rename("b", "c"))
   expect state.edition == 4
 }
 
@@ -119,7 +119,7 @@ test "a rename makes earlier editions stale for its two names, and for no others
   var state = State {}
   state.load(tile("council a", 0) + tile("council b", 10) + tile("school a", 0))
   state.amend(tile("council b", 11))
-  state.rename(council_rename("a", "c"))
+  _ = state.rename(council_rename("a", "c"))
   expect state.fresh_editions("council a") == [3] and state.fresh_editions("council c") == [3]
   expect state.fresh_editions("council b") == [2, 3]
   expect state.fresh_editions("school a") == [1, 2, 3]
@@ -129,14 +129,14 @@ test "a district that was saved with a repeated ring can be renamed" {
   var state = State {}
   rings = [square(0, 0, 100), square(0, 0, 100)]
   _ = state.begin_edition([boundary("a", rings)], Frozen.of(Atlas.of([boundary("a", rings)])))
-  state.rename(council_rename("a", "b"))
+  _ = state.rename(council_rename("a", "b"))
   expect state.boundaries.all().values() == [boundary("b", rings)]
 }
 
 test "an edition's borders last through renames, until a load or an amendment" {
   var state = State {}
   state.load(tile("council a", 0))
-  state.rename(council_rename("a", "b"))
+  _ = state.rename(council_rename("a", "b"))
   if each(false, true) {
     state.load(tile("council b", 0))
   } else {
@@ -145,7 +145,7 @@ test "an edition's borders last through renames, until a load or an amendment" {
 
   expect [2, 3, 4].filter(number => state.has_borders_of(number)) == [3]
 
-  state.rename(council_rename("b", "c"))
-  state.rename(council_rename("c", "d"))
+  _ = state.rename(council_rename("b", "c"))
+  _ = state.rename(council_rename("c", "d"))
   expect [2, 3, 4, 5, 6].filter(number => state.has_borders_of(number)) == [3, 4, 5]
 }

@@ -1,11 +1,11 @@
 // Decides whether an amendment may be made to a map.
-part proofs/neighbors
+part proofs/neighbors, proofs/renames
 
 import time
 import ./amendment { Amendment, agree }
 import ./atlas { Area, Atlas }
 import ./audit { collide }
-import ./boundaries { District, Period }
+import ./boundaries { District, Period, Rename }
 import ./draft { Fault, Limits }
 import ./plane { Point, Zone }
 import ./protocol { Rejection }
