@@ -126,7 +126,6 @@ pub fn rename_rows(
   spec was_valid = are_of_rows(before.areas, rows)
   var areas = copy before.areas
   for i, area in before.areas {
-    invariant areas.size == before.areas.size
     invariant every j in 0..i { areas[j].is_renamed(before.areas[j], rename) }
     invariant every j in i..areas.size { identical(areas[j], before.areas[j]) }
     invariant if was_valid { are_of_rows(areas, rows) }

@@ -32,10 +32,6 @@ proof fn swap_keeps_overlaps(a: [Frozen<Area>], b: [Frozen<Area>], rename: Renam
       }
     }
   }
-
-  prove every i, one in a {
-    every j, other in a { collide(one, other) == collide(b[i], b[j]) }
-  }
 }
 
 proof fn swap_keeps_amendments(
@@ -68,6 +64,8 @@ proof fn renamed_map_gains_no_overlap(
   spec undone =
     after.map(area => Frozen.of(Area { ..area, district: swapped(area.district, rename) }))
   swap_keeps_amendments(amendment, rename, now, after, was.areas, undone)
+
+  // This is where the vetting is used.
   prove has_no_new_overlap(was.areas, undone) by { unfold is_safe(amendment, was) }
   swap_keeps_overlaps(after, undone, rename)
   swap_keeps_overlaps(was.areas, now, rename)
