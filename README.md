@@ -46,7 +46,7 @@ That prints:
 
 Each command is a line of UTF-8 words, of up to 512 bytes. Coordinates are integers within
 ±1,000,000,000 on a flat map, in whatever unit the boundaries use. A radius is from 0 to
-1,000,000,000 of that unit, and a date is `yyyy-mm-dd`. Each load or amendment makes a new
+1,000,000,000 of that unit, and a date is `yyyy-mm-dd`. Each load, amendment or rename makes a new
 *edition*.
 
 | Send | Reply |
@@ -57,6 +57,7 @@ Each command is a line of UTF-8 words, of up to 512 bytes. Coordinates are integ
 | `AUTH token` | `OK` |
 | `LOAD` … `COMMIT` (staff) | `LOADED edition boundaries`, once they're on disk |
 | `AMEND edition` … `COMMIT` (staff) | `AMENDED edition boundaries`, likewise, with the whole map's count |
+| `RENAME kind old new` (staff) | `RENAMED edition boundaries`, likewise |
 | `SHOW kind name` (staff) | `SHOWN edition n`, and n lines that give the district's boundaries |
 | `AUDIT` (staff) | `AUDIT edition state n`, and n lines of `OVERLAP kind/name kind/name x y from until` |
 
@@ -111,7 +112,7 @@ joined. It's made to the map as it is when it's saved, or else gets the first of
 |-|-|
 | A faulty line, `clash` or `repeated` | As in a load, among its own lines. A DROP can clash too |
 | `ERR unloaded` | There has been no load |
-| `ERR stale` | Its edition never existed, or was followed by a load, or by an amendment of one of its districts |
+| `ERR stale` | Its edition never existed, or was followed by a load, or by an amendment or a rename that names one of its districts |
 | `ERR missing kind/name` | A DROP would take nothing away |
 | `ERR empty` or `ERR too_large` | The map would have no boundaries, or exceed a load's limits |
 | `ERR overlap kind/name kind/name x y date` | The two would overlap on a date when they didn't. It's the earliest such date, and a point that both then hold |
@@ -119,13 +120,27 @@ joined. It's made to the map as it is when it's saved, or else gets the first of
 
 Of several districts or pairs, the one that a reply would list first is named.
 
-**An audit** starts by itself after each load, amendment and restart. Its state is `running`,
+**A rename** gives all of a district's boundaries a new name, on all of their dates, and frees the
+old one. It names no edition, and overlaps don't block it. It gets the first of these that applies:
+
+| Refusal | Reason |
+|-|-|
+| `ERR bad` | A word is missing or extra, or a load wouldn't take the kind or a name |
+| `ERR unloaded` | There has been no load |
+| `ERR missing kind/old` | That district has no boundaries |
+| `ERR taken kind/new` | A district of that kind, even this one, has a boundary under the new name, on any date |
+
+Amendments that were worked from earlier editions carry on, unless they use the old name or the new
+one for that kind. Those get `ERR stale`, since they would undo the rename or overwrite its district.
+
+**An audit** starts by itself after each new edition and restart. Its state is `running`,
 `complete`, `partial` (there are over 10,000 overlaps) or `failed`.
 
 **Errors** are `ERR word`, and src/protocol.stet explains each word. A faulty load's error also has
 the line's number, counting from the one after LOAD, or the district. Outside a load, the server
 closes the connection after `unknown`, `denied`, `order`, `overrun`, `expired` and `too_long`. It
-also does after `busy`, unless that's the reply to a load. All of that goes for an amendment too.
+also does after `busy`, unless that's the reply to a load. All of that goes for an amendment too, and
+a rename's `busy` also leaves the connection open.
 
 ## What's proved
 
@@ -154,8 +169,8 @@ really is answered first, on a busy server or a bulk call's own connection, is o
 That batches do get sent, and the numbers in READY, CREDIT and DONE, are only tested.
 
 **Loads**
-- A connection can't load, amend or show boundaries, or read an audit, until its token has been
-  accepted.
+- A connection can't load, amend, rename or show boundaries, or read an audit, until its token has
+  been accepted.
 - A load saves all of the boundaries that were built from its lines, and is confirmed only after
   that. None is saved if a line was found faulty, a district has two shapes on one date, or a
   boundary has two rings with the same corners. No other rings are taken for repeats.
@@ -171,16 +186,28 @@ token or an audit.
 **Amendments**
 - On the dates that an amendment names, a district gets just the shape that it gives, or none. Every
   other district and date keeps the shape that it had.
-- It's never saved over a load, or an amendment of one of its districts, that came after the edition
-  that it names. It makes earlier editions stale for its own districts, and for no others.
+- It's never saved over a load, or an amendment or a rename of one of its districts, that came after
+  the edition that it names. It makes earlier editions stale for its own districts, and no others.
 - No two districts come to overlap on a date when they didn't. That's settled on one edition, and
-  the amendment is saved only if no other has followed that one, however many clerks commit at once.
+  the amendment is saved only if nothing but renames of other districts has followed that one,
+  however many clerks commit at once. Each such rename leaves what was settled true.
 - It's confirmed only once it's saved. None is saved if a line was found faulty, two lines name one
   district on one date, or a boundary has two rings with the same corners.
 
 That a good amendment is accepted is only tested, against a plain model. So are `missing`, `empty`
 and `too_large`, which refusal, pair and date are given, where old boundaries are divided, and what
 SHOW sends.
+
+**Renames**
+- Each of the district's boundaries gets the new name, and keeps its kind, rings and dates. Every
+  other boundary stays as it was, and no two districts are merged.
+- It passes its check just when the old name has a boundary and the new one has none. One that fails
+  the check changes nothing.
+- It makes earlier editions stale for its two names, and for no others.
+- It's confirmed only once it's saved.
+
+Which refusal is given, the count in its reply, and that it neither waits for an amendment's check
+nor restarts one are only tested.
 
 **Audits**
 - A report that's called `complete` lists every two boundaries of one kind that hold the same
@@ -197,6 +224,7 @@ edition, are tested by running the whole server against a plain model. The limit
 are only tested too, and test/full_size.py runs the built server at the largest sizes. So is loading
 beside callers who don't read, by test/non_readers.py, and `ERR busy`, by test/full_memory.py.
 test/large_amendments.py amends the largest maps, and test/slow_amendment.py waits for `too_slow`.
+test/renames.py renames the largest districts, and others beside a slow amendment.
 
 ## Size and speed
 
@@ -216,16 +244,22 @@ for up to 0.2 s. Amendments are saved one at a time. One that replaces every dis
 pauses them for up to 0.5 s. Editions share their shapes, so a bulk call on one that has since been
 amended holds only about 7 MB, and the shapes that were replaced.
 
+Renaming a small district on that map takes about 0.08 s, and pauses lookups for up to 25 ms. Renames
+are saved one at a time, and wait for a load or an amendment that's being written. The district's
+boundaries are saved again whole, so one of 4,000,000 corners takes up to 0.7 s, and pauses lookups
+for up to 0.2 s.
+
 An audit of that size usually takes a few seconds. It compares each two districts whose bounding
 rectangles overlap, and the time for one pair grows with the corners in that overlap, multiplied by
 the edges that one east-west line crosses there. So a jagged east-west border of 2,000,000 corners
 took 50 s, and a ring that crosses itself billions of times could take days. Lookups go on
-meanwhile, and the next load or amendment cancels it.
+meanwhile, and the next edition cancels it.
 
 ## The code
 
 In src/, `plane`, `tree`, `shape` and `atlas` are the geometry and the index, and `overlap` and
 `audit` find overlaps. `protocol`, `draft`, `bulk`, `amendment` and `vetting` have the protocol's
-rules, and never wait. `talk` runs a connection, with `loading`, `amending`, `showing`, `stream`,
-`lanes`, `bell` and `staff`. `state` is what's saved, with `rewriting` for an amendment's rows, and
-`auditor` is the background work. The longer proofs are in src/proofs/.
+rules, and never wait. `talk` runs a connection, with `loading`, `amending`, `renaming`, `saving`,
+`showing`, `stream`, `lanes`, `bell` and `staff`. `state` is what's saved, with `rewriting` for the
+rows of an amendment or a rename, and `auditor` is the background work. The longer proofs are in
+src/proofs/.
