@@ -144,6 +144,17 @@ a rename's `busy` also leaves the connection open.
 
 ## What's proved
 
+These limits apply to every list below:
+- **The proofs stop at the protocol's words.** Reading each line, passing on what it says, fetching
+  the latest edition and wording the reply are only tested, by running the whole server against a
+  plain model.
+- "Inside" means that a ray crosses an odd number of edges. That this matches ordinary geometry is
+  only tested, and so is which days a boundary's two dates cover.
+- The proofs trust Stet's store and its token check. Surviving crashes and disk faults is tested by
+  simulation.
+- That a good load, amendment or rename is accepted is only tested. So are which refusal a bad one
+  gets, and the limits on sizes and times.
+
 **Lookups**
 - A lookup is refused as too wide just when its whole answer would name over 1,000 districts.
 - Otherwise, if you're in a district on your date, wherever in your circle you really are, it's
@@ -153,61 +164,60 @@ a rename's `busy` also leaves the connection open.
   order. A lookup's geometry can't overflow.
 - Where two districts share a border, a point within the two together is in exactly one. An extra
   corner partway along an edge changes nothing.
-- A FIND never joins the line in which bulk lists wait.
+- A FIND is never put in the queue where bulk lists wait to be worked out.
 
-"Inside" means that a ray crosses an odd number of edges. That this matches ordinary geometry is
-tested against separate models, and so is which days a boundary's two dates cover. That a FIND
-really is answered first, on a busy server or a bulk call's own connection, is only tested.
+That a FIND really is answered first, on a busy server or a bulk call's own connection, is only
+tested.
 
 **Bulk calls**
 - An open call keeps one edition, and holds at most 1024 points.
-- Each batch answers the oldest waiting points, in order, from that edition and within the credit
-  that's left, whatever lines arrive while it's worked out. It's sent once, and the call moves on by
-  just that many rows.
+- Rows answer the points in order, from that edition and within the credit, whatever lines arrive
+  meanwhile. No row is sent twice or skipped.
 - Only CANCEL drops a point from an open connection, and CANCELED counts the rows that were sent.
 
-That batches do get sent, and the numbers in READY, CREDIT and DONE, are only tested.
+That rows do get sent, and the numbers in READY, CREDIT and DONE, are only tested.
 
-**Loads**
+**Staff**
 - A connection can't load, amend, rename or show boundaries, or read an audit, until its token has
   been accepted.
-- A load saves all of the boundaries that were built from its lines, and is confirmed only after
-  that. None is saved if a line was found faulty, a district has two shapes on one date, or a
-  boundary has two rings with the same corners. No other rings are taken for repeats.
-- After every change to the store, including the one at startup, the index that's served is of just
-  the saved boundaries. They never change without a new edition number, and numbers never go down.
-  That last rule is also checked at each change.
 
-Finding the faulty lines, building boundaries from the rest, choosing which fault to report and
-accepting a good load are only tested. The proofs trust Stet's store and its token check. Surviving
-crashes and disk faults is tested by simulation, and it's tested that a stranger learns nothing of a
-token or an audit.
+That a stranger learns nothing of a token or an audit is only tested, and so is what SHOW sends.
+
+**Loads, amendments and renames**
+- Each is confirmed only once it's saved.
+- A load or an amendment is never saved if a line was found faulty, it names one district twice for
+  one date, or one of its boundaries has two rings with the same corners. No other rings are taken
+  for repeats.
+- A load saves all of the boundaries that were built from its lines.
+- After every change, and at startup, the index that lookups use has just the saved boundaries.
+- The boundaries never change without a new edition number, and numbers never go down. That they
+  don't go down is also checked at each change.
+
+Finding the faulty lines, and building boundaries from the rest, are only tested.
 
 **Amendments**
 - On the dates that an amendment names, a district gets just the shape that it gives, or none. Every
   other district and date keeps the shape that it had.
-- It's never saved over a load, or an amendment or a rename of one of its districts, that came after
-  the edition that it names. It makes earlier editions stale for its own districts, and no others.
-- No two districts come to overlap on a date when they didn't. That's settled on one edition, and
-  the amendment is saved only if nothing but renames of other districts has followed that one,
-  however many clerks commit at once. Each such rename leaves what was settled true.
-- It's confirmed only once it's saved. None is saved if a line was found faulty, two lines name one
-  district on one date, or a boundary has two rings with the same corners.
+- It never overwrites a change made after the edition that it names. What's proved is that each
+  change records which districts it changed (a load changes them all), and that an amendment is never
+  saved against that record. That the record lasts through a restart is only tested.
+- It never makes two districts of one kind overlap on a date when they didn't, though it may enlarge
+  an overlap that's already there. That's proved for the map that it was checked against, and stays
+  true if other districts are then renamed. That it's checked again if another clerk's amendment is
+  saved first is only tested.
 
-That a good amendment is accepted is only tested, against a plain model. So are `missing`, `empty`
-and `too_large`, which refusal, pair and date are given, where old boundaries are divided, and what
-SHOW sends.
+Also only tested are the refusals `missing`, `empty` and `too_large`, and that an old boundary is cut
+into the fewest pieces, with no date in two of them.
 
 **Renames**
 - Each of the district's boundaries gets the new name, and keeps its kind, rings and dates. Every
   other boundary stays as it was, and no two districts are merged.
-- It passes its check just when the old name has a boundary and the new one has none. One that fails
-  the check changes nothing.
-- It makes earlier editions stale for its two names, and for no others.
-- It's confirmed only once it's saved.
+- Its two names are accepted just when the old one has a boundary and the new one has none. If they
+  aren't, nothing changes.
+- It's recorded as a change to those two names, and to no others.
 
-Which refusal is given, the count in its reply, and that it neither waits for an amendment's check
-nor restarts one are only tested.
+The count in its reply is only tested, and so is that it neither waits for an amendment's check nor
+restarts one.
 
 **Audits**
 - A report that's called `complete` lists every two boundaries of one kind that hold the same
@@ -215,16 +225,15 @@ nor restarts one are only tested.
 - Each overlap names two such boundaries, and just the dates that they share. That both hold its
   point is checked each time that one is reported.
 - A report is kept under the edition that it was worked out from, and given for no other.
+- An audit can't loop forever, though it may take very long.
 
-An audit can't loop forever, though it may take very long. That it never overflows, and that a load
-cancels it, are only tested. One that panicked would be reported as `failed`.
+That an audit never overflows, and that a load cancels it, are only tested. One that panicked would
+be reported as `failed`.
 
-**The proofs stop at the protocol's words.** Reading and wording the lines, and fetching the latest
-edition, are tested by running the whole server against a plain model. The limits on sizes and times
-are only tested too, and test/full_size.py runs the built server at the largest sizes. So is loading
-beside callers who don't read, by test/non_readers.py, and `ERR busy`, by test/full_memory.py.
-test/large_amendments.py amends the largest maps, and test/slow_amendment.py waits for `too_slow`.
-test/renames.py renames the largest districts, and others beside a slow amendment.
+**The scripts in test/** run the built server. full_size.py tries the largest sizes, non_readers.py
+loads beside callers who don't read, and full_memory.py tries `ERR busy`. large_amendments.py amends
+the largest maps, and slow_amendment.py waits for `too_slow`. renames.py renames the largest
+districts, and others beside a slow amendment.
 
 ## Size and speed
 
