@@ -92,3 +92,80 @@ in the program, but README.md called the rules that they break proved, and is co
 - `State.has_borders_of` accepts one edition too many, so two clerks at once could make an overlap.
 - `State.rebuild_index` clears `amended_in`, so a restart forgets which districts were changed.
 - `loading.amend` passes on the latest edition, in place of the one that the clerk named.
+
+## 2027-01-09, a second review, at 1e82efb
+
+This one looked where the first didn't, on the same setup. It found two more bugs, and both are about
+time. It found no wrong answer and no lost data. The code hasn't changed since bugs 1 and 2.
+
+### Bug 3. Five strangers who don't read make a 3 s load take over four minutes
+
+It needs a map with a very long east-west border, such as a parallel that's given point by point.
+
+**Input.** Load two councils from 2020-01-01, with no end. They share a straight border, with a corner
+at (10 i, 0) for each i from 0 to 1,999,997. `north` then closes by `19999970 1000000 0 1000000`, and
+`south` by `19999970 -1000000 0 -1000000`. The audit is clean at once.
+
+Open five connections without a token. Each sends `FIND 5 0 2027-01-09 0` 5,000 times (110 KB), and
+reads nothing. Five seconds later, as staff, load 100,000 schools. They're squares of side 100 with
+40 corners each, side by side, 316 to a row.
+
+**Right answer.** `LOADED 2 100000`, in about twice the 3 s that it takes alone. NOTES.md says that
+connections that send many lines at once "together get about as much of the server's time as one load
+does", and its rule 9 is that a few hundred such callers can't keep staff from loading. README.md gives
+3 to 8 s beside 400. NOTES.md lets one such FIND hold up others for about 50 ms, and here it takes 90.
+
+**What happened.** `LOADED 2 100000` came after 287 s. With three strangers, it took 6 s.
+- With each corner's y drawn from -1 to 1, it took 259 s beside five, and 273 s beside 300. Beside
+  300, an ordinary FIND also waited 23 s. With a tenth of the corners, the load took 20 s beside 300.
+- Beside 50 strangers who each send that FIND, read its reply and send it again, the load had no reply
+  until they stopped, after seven minutes.
+- On a map of 99,000 four-corner schools and such a border of 1,799,000 corners, five who don't read
+  made a one-line DROP take 1.6 to 2.3 s. Alone it takes 0.3 s, and the rule is a second at most.
+
+### Bug 4. A small amendment to a district with a distant island takes over a second
+
+It's minor. Unlike in bug 1, every district is a plain square.
+
+**Input.** Load 316 × 316 schools as above, from (0, 0), with `s00000` in that corner. Wait for the
+audit. Then send `AMEND 1` with these lines for each year from 2030 to 2034, and `COMMIT`. The island
+is off the far corner of the map, and its side grows by 1 each year.
+
+    BOUNDARY school s00000 2030-01-01 2031-01-01
+    RING 0 0 100 0 100 100 0 100
+    RING 31600 31600 31700 31600 31700 31700 31600 31700
+
+**Right answer.** `AMENDED 2 99862` within a second, since it has just 40 corners and the server is idle.
+
+**What happened.** That reply came after 2.4 s. With one period in place of five, it took 0.6 s.
+
+### More for the owner to decide
+
+5. **A bulk caller that holds back credit for a minute loses its list.** Send `BULK`, a POINT and
+   `END`, with no CREDIT. After 60 s the connection is closed, with no error. NOTES.md spares a silent
+   connection that's "owed rows", and this one has a row waiting. README.md doesn't mention the minute,
+   or that `CREDIT 0` keeps a call open.
+6. **Two parcels of one district that partly overlap leave a gap, with no warning.** One boundary with
+   `RING 0 0 100 0 100 100 0 100` and `RING 50 0 150 0 150 100 50 100` loads with a clean audit, and
+   `FIND 75 50 2027-01-09 5` names nobody. That's NOTES.md's rule, but README.md calls any ring that isn't
+   inside another an island. A RING that goes around its outline twice makes the district vanish too.
+7. **Three slow lists hold up every other list, even once their callers have gone.** On bug 3's map with
+   the uneven border, three callers each sent 1,024 of that point with credit, and hung up. Another
+   caller's list of one ordinary point then waited 27 s. Single lookups don't wait for slow lists.
+
+### Tried, with nothing found
+
+- Data saved by the builds at 5622217, 9b0bd53 and 9e12c19, after a stop and after a kill. It opens,
+  with the right answers and staleness. Those builds refuse the newer data.
+- 56,000 pairs of shapes with corners at the coordinates' limits, and slivers between them. Their
+  audits, amendments and 677,000 lookups agreed with checks in exact fractions, and nothing overflowed.
+- 4,900 bulk calls from 12 callers, with lines split at random, CANCELs and FINDs, through 1,100 loads.
+- A call kept open for a real hour (`ERR expired`), and a load and lists drawn out over 200 s.
+- Small amendments, renames and the largest load beside up to 400 busy callers, on a plain grid. The
+  slowest load took 12 s, and no amendment or rename took over 0.3 s.
+- The largest load many times over, and six at once. Stops and kills during it. A SHOW of 2,000,000
+  corners that was read slowly, through a rename and 25 loads. A data folder reached through a link.
+- The largest maps that 64, 160 and 400 MB accept, with a restart in the same memory. Renames and
+  amendments of a large district as memory fills. An amendment of 1,300,000 DROPs.
+- Histories of up to 1,000 dates for each district. One district with 100,000 dates is slow (its audit
+  was still running after 100 s, and sending it back got `too_slow`), but no real map has one.
