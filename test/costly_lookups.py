@@ -1,0 +1,80 @@
+#!/usr/bin/env python3
+"""Has staff load the built server while strangers ask for lookups that take much work.
+
+The test runner starts this in an empty folder, and sets PROGRAM and PORT.
+"""
+import contextlib
+import functools
+import multiprocessing
+import random
+import select
+import sys
+import time
+
+sys.dont_write_bytecode = True
+from full_size import DATE, Client, boundary, staff, timed
+from non_readers import new_server, non_readers, schools
+
+ON_THE_BORDER = f"FIND 5 0 {DATE} 0\n"
+
+
+@functools.cache
+def long_border(spread):
+    """Two councils, whose border has 1,999,998 corners that are this close to y = 0."""
+    rng = random.Random(1)
+    border = [f"{10 * i} {rng.randint(-spread, spread)}" for i in range(1_999_998)]
+    north = boundary("council", "north", border + ["19999970 1000000", "0 1000000"])
+    return north + boundary("council", "south", border + ["19999970 -1000000", "0 -1000000"])
+
+
+def keep_asking(requests, stop):
+    sockets = {Client().socket: text.encode() for text in requests}
+    for connection, text in sockets.items():
+        connection.sendall(text)
+    while not stop.is_set():
+        for ready in select.select(sockets, [], [], 0.1)[0]:
+            if ready.recv(1 << 20).endswith(b"\n"):
+                ready.sendall(sockets[ready])
+
+
+@contextlib.contextmanager
+def readers(requests):
+    """Opens a connection for each line, and sends it again whenever its reply has come."""
+    stop = multiprocessing.Event()
+    askers = [
+        multiprocessing.Process(target=keep_asking, args=(requests[i::2], stop), daemon=True)
+        for i in range(2)
+    ]
+    for asker in askers:
+        asker.start()
+    try:
+        yield
+    finally:
+        stop.set()
+        for asker in askers:
+            asker.join()
+    assert all(asker.exitcode == 0 for asker in askers)
+
+
+def check_largest_load(label, map_lines, strangers):
+    lines = f"LOAD\n{schools(100_000)}COMMIT"
+    with new_server("2G"):
+        client = staff()
+        assert client.ask(f"LOAD\n{map_lines}COMMIT").startswith("LOADED 1 ")
+        with strangers:
+            time.sleep(5)
+            began = time.monotonic()
+            client.socket.settimeout(20)
+            assert timed(label, lambda: client.ask(lines)) == "LOADED 2 100000"
+            assert time.monotonic() - began < 20
+
+
+def main():
+    many = ON_THE_BORDER * 5000
+    check_largest_load("beside five", long_border(0), non_readers([many] * 5))
+    check_largest_load("beside 300", long_border(1), non_readers([many] * 300))
+    check_largest_load("beside 50 who read", long_border(0), readers([ON_THE_BORDER] * 50))
+
+
+if __name__ == "__main__":
+    main()
