@@ -994,6 +994,36 @@ test "a wide circle holds up neither an ordinary lookup nor a bulk list" {
   })
 }
 
+// The lines for an office with this many corners, which zigzag between two places.
+fn zigzag(name: Str, count: Size, from: (Int, Int), to: (Int, Int)) -> Text {
+  pair = " {from.0} {from.1} {to.0} {to.1}"
+  "BOUNDARY office {name} 2020-01-01 -\nRING{pair.repeat(2)}\n"
+    + "MORE{pair.repeat(50)}\n".repeat(count / 100)
+}
+
+// Work takes no time in a scene, but a lookup that waits for a lane isn't on the serving thread.
+test "a lookup that takes tens of thousands of edges is never worked out on the serving thread" {
+  set_time_limit(120s)
+  with_full_lane(:wide_circles, () => {
+    (from, to, radius) = each(
+      ((-9, 0), (9, 0), 0),       // It's on these edges.
+      ((-9, -9), (900, 9), 0),    // They're to its east.
+      ((-9, -9), (900, 9), 3),    // They're to its east, and its circle misses them.
+      ((-90, 1), (90, 900), 50),  // Its circle meets only their rectangles.
+    )
+
+    count = each(1, 10, 200)
+    offices = List.filled_by(count, i => zigzag("z{i}", 40_000 / count, from, to)).join("")
+    expect load(offices + block("council far", 5000)) == "LOADED 1 {count + 1}"
+    expect send("costly", "FIND 0 0 2027-01-09 {radius}") == ""
+    expect send("ordinary", "FIND 5050 50 2027-01-09 9") == "FOUND 1 certain:council/far"
+    expect send("early", "FIND 0 0 2019-01-09 {radius}") == "FOUND 1"
+
+    wait(30s)
+    expect listen("costly") == "FOUND 1"
+  })
+}
+
 test "a bulk call keeps its boundaries while others are loaded" {
   with_server(() => {
     expect load(two_councils()) == "LOADED 1 2"

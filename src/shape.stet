@@ -200,6 +200,9 @@ pub proof fn distant_shape_has_no_answer(shape: Shape, circle: Circle) {
 pub fn Shape.presence(self, circle: Circle) -> Presence? {
   claim result == @answer_for(circle)
 
+  // However many edges a stranger's lookup takes, it uses none of the room that staff need.
+  claim never allocates
+
   // An exact position is never in doubt, even on a border.
   if circle.radius > 0 and @edges.has_any(circle.zone(), edge => circle.touches(edge)) {
     return :possible
