@@ -20,7 +20,8 @@
 7. Only staff change the boundaries or read them back. A load, an amendment or a rename takes effect
    whole or not at all, and one that was confirmed survives a crash. A restart changes no answer.
 8. Someone who isn't staff learns nothing of a token or an audit, and no token is logged or saved.
-9. A few hundred callers who don't read their replies can't keep staff from loading the largest map.
+9. A few hundred callers without a token can't keep staff from loading, amending or renaming,
+   whatever they ask or keep open.
 10. A load or an amendment that gives one boundary the same ring twice changes nothing.
 11. My amendment changes only the districts and dates that I name, and never overwrites a change made
     after the edition that I worked from.
@@ -47,8 +48,9 @@
 - Rings may go either way round, and may cross. A place that an even number of one district's rings
   go around is outside it, and every ring counts as a border.
 - Adjoining rings aren't merged, so a district is only `possible` along their seam.
-- A jagged or tangled boundary isn't refused. Its audit may stay `running` for days, and a FIND
-  across millions of its edges holds up other lookups for about 50 ms.
+- A jagged or tangled boundary isn't refused. Its audit may stay `running` for days.
+- A FIND that takes thousands of edges, or is near over 256 boundaries, waits in line with others
+  like it. No other FIND waits for those, and nor do staff.
 - Of two loads at the same time, the one that's saved later stays.
 - A small amendment to the largest map takes a second at most, and twenty in a row fit in 2 GB with
   a bulk call open on each earlier edition.

@@ -165,9 +165,10 @@ These limits apply to every list below:
 - Where two districts share a border, a point within the two together is in exactly one. An extra
   corner partway along an edge changes nothing.
 - A FIND is never put in the queue where bulk lists wait to be worked out.
+- Trying a circle against a boundary takes no memory, however many edges it has.
 
 That a FIND really is answered first, on a busy server or a bulk call's own connection, is only
-tested.
+tested. So is that costly lookups don't hold up staff.
 
 **Bulk calls**
 - An open call keeps one edition, and holds at most 1024 points.
@@ -231,8 +232,8 @@ That an audit never overflows, and that a load cancels it, are only tested. One 
 be reported as `failed`.
 
 **The scripts in test/** run the built server. full_size.py tries the largest sizes, non_readers.py
-loads beside callers who don't read, and full_memory.py tries `ERR busy`. large_amendments.py amends
-the largest maps, and slow_amendment.py waits for `too_slow`. renames.py renames the largest
+and costly_lookups.py load beside strangers, and full_memory.py tries `ERR busy`. large_amendments.py
+amends the largest maps, and slow_amendment.py waits for `too_slow`. renames.py renames the largest
 districts, and others beside a slow amendment.
 
 ## Size and speed
@@ -240,7 +241,8 @@ districts, and others beside a slow amendment.
 A load may have 100,000 boundaries and 4,000,000 corners. At that size, on four cores, it takes
 about 3 s, and pauses lookups for up to 0.3 s while it's saved. Bulk lists run at over a million
 rows a second. A FIND takes 0.1 ms when the server is idle, 1 ms beside 32 bulk lists at full speed,
-and up to 7 ms beside 200.
+and up to 7 ms beside 200. One that takes thousands of edges, as along a long east-west border, is
+worked out on another thread, and the largest load takes 2 to 5 s beside 300 callers who send those.
 
 Allow 2 GB of memory, and set `STET_MEMORY=2G` to hold the server to it. A caller who doesn't
 read its replies holds about 250 KB of that, and the largest load takes 3 to 8 s beside 400 of them.

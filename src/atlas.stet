@@ -7,6 +7,10 @@ import ./tree { Tree }
 
 const max_matches = 1000  // in one answer
 
+// A lookup within these takes about a tenth of a millisecond at most.
+const max_quick_areas = 256
+const max_quick_steps = 4096  // in the index of areas, and again in those of their edges
+
 // A boundary, ready for lookups. `row` is its key in the table or the list that it came from.
 // Editions share the areas that they have in common, and the shapes of those whose dates differ.
 pub data Area { row: Int, district: District, period: Period, shape: Frozen<Shape> }
@@ -153,8 +157,6 @@ pub fn Atlas.first_during(self, district: District, period: Period) -> read Area
   none
 }
 
-pub fn Atlas.count_near(self, zone: Zone) -> Size { @index.search(zone).size }
-
 pub data Query { circle: Circle, date: time.Date }
 pub data Match { district: District, presence: Presence }
 
@@ -221,6 +223,17 @@ pub fn Atlas.look_up(self, query: Query) -> List<Match>? {
   }
 
   matches
+}
+
+// Whether `look_up` would take little work. Finding that out takes little in any case.
+pub fn Atlas.is_quick(self, query: Query) -> Bool {
+  var index_steps = max_quick_steps, edge_steps = max_quick_steps, areas = 0
+  not @index.rehearse(query.circle.zone(), edit index_steps, entry => {
+    area = @areas[entry.position]
+    if area.period.has(query.date) { area.shape.rehearse_presence(query.circle, edit edge_steps) }
+    areas += 1
+    areas > max_quick_areas or edge_steps < 0
+  })
 }
 
 proof fn skipping_changes_nothing(areas: [Frozen<Area>], positions: [Size], query: Query) {

@@ -5,7 +5,7 @@ import server/listener
 import server/slots
 
 // Each has its own line, so a single lookup is never queued behind bulk lists.
-pub type Lane = bulk | wide_circles
+pub type Lane = bulk | slow_finds
 
 // How many lookups a lane runs at once: all but one of the cores.
 pub fn width() -> Int { max(cores.count() - 1, 1) }

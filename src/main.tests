@@ -982,7 +982,7 @@ test "whatever a connection has sent, only its rows wait for the bulk lists' lan
 }
 
 test "a wide circle holds up neither an ordinary lookup nor a bulk list" {
-  with_full_lane(:wide_circles, () => {
+  with_full_lane(:slow_finds, () => {
     expect load(row_of_offices(300)) == "LOADED 1 300"
     expect send("wide", "STATUS\nFIND 0 0 2027-01-09 30000") == "STATUS 1 300"
     expect send("narrow", "FIND 50 50 2027-01-09 0") == "FOUND 1 certain:office/000"
@@ -1004,7 +1004,7 @@ fn zigzag(name: Str, count: Size, from: (Int, Int), to: (Int, Int)) -> Text {
 // Work takes no time in a scene, but a lookup that waits for a lane isn't on the serving thread.
 test "a lookup that takes tens of thousands of edges is never worked out on the serving thread" {
   set_time_limit(120s)
-  with_full_lane(:wide_circles, () => {
+  with_full_lane(:slow_finds, () => {
     (from, to, radius) = each(
       ((-9, 0), (9, 0), 0),       // It's on these edges.
       ((-9, -9), (900, 9), 0),    // They're to its east.

@@ -157,10 +157,13 @@ pub proof fn held_point_is_in_bounds(shape: Shape, point: Point) {
 pub fn Shape.contains(self, point: Point) -> Bool {
   claim result == @holds(point)
 
-  ray = Zone { bounds: Bounds { ..point.bounds(), east: plane.max_coordinate } }
-
+  ray = ray_from(point)
   proof search_keeps_crossings(@edges.items(), ray, point)
-  @edges.search(ray).count(edge => edge.is_east_of(point)) % 2 == 1
+  @edges.count(ray, edge => edge.is_east_of(point)) % 2 == 1
+}
+
+fn ray_from(point: Point) -> Zone {
+  Zone { bounds: Bounds { ..point.bounds(), east: plane.max_coordinate } }
 }
 
 pub type Presence = certain | possible
@@ -209,4 +212,14 @@ pub fn Shape.presence(self, circle: Circle) -> Presence? {
   }
 
   if @contains(circle.center) { :certain } else { none }
+}
+
+// Uses the steps that `presence` would take, and gives up once they're below 0.
+pub fn Shape.rehearse_presence(self, circle: Circle, edit steps: Int) {
+  if circle.radius > 0
+      and @edges.rehearse(circle.zone(), edit steps, edge => circle.touches(edge)) {
+    return
+  }
+
+  _ = @edges.rehearse(ray_from(circle.center), edit steps, _ => false)
 }

@@ -17,7 +17,6 @@ import ./state { database, Edition }
 import ./stream { Stream }
 
 const max_line_size = 512
-const max_areas_for_quick_find = 256  // A circle that's near more is worked out on another thread.
 
 pub const options: listener.Options = listener.Options {
   request_read_timeout: 30s,
@@ -171,11 +170,10 @@ fn answer_find(edit connection: listener.Connection, query: Query) {
   }
 
   edition = state.current() else fail Rejection.unloaded
-  nearby = edition.atlas.count_near(query.circle.zone())
-  if nearby <= max_areas_for_quick_find { return connection.send(found_line(edition, query)) }
+  if edition.atlas.is_quick(query) { return connection.send(found_line(edition, query)) }
 
   connection.flush()
-  connection.send(lanes.run(:wide_circles, () => found_line(edition, query)))
+  connection.send(lanes.run(:slow_finds, () => found_line(edition, query)))
 }
 
 fn found_line(edition: Edition, query: Query) -> Text {

@@ -121,3 +121,41 @@ fn Node.has_any(self, zone: Zone, test: pure fn(T) -> Bool) -> Bool {
     :fork(first, second) => first.has_any(zone, test) or second.has_any(zone, test)
   }
 }
+
+// How many of the items that `search` would find pass the test.
+pub fn Tree.count(self, zone: Zone, test: pure fn(T) -> Bool) -> Int {
+  claim result == @items().count(item => zone.meets(item.bounds()) and test(item))
+
+  @root.count(zone, test)
+}
+
+fn Node.count(self, zone: Zone, test: pure fn(T) -> Bool) -> Int {
+  proved require @is_nested()
+
+  claim result == @items().count(item => zone.meets(item.bounds()) and test(item))
+
+  if not zone.meets(@bounds) { return 0 }
+
+  match @content {
+    :leaf(items) => items.count(item => zone.meets(item.bounds()) and test(item))
+    :fork(first, second) => first.count(zone, test) + second.count(zone, test)
+  }
+}
+
+// Finds out what a search would cost, without paying more than `steps`. It uses one for each
+// rectangle that the search would try. Returns true if they ran out, or `stops_at` an item.
+pub fn Tree.rehearse(self, zone: Zone, edit steps: Int, stops_at: fn(T) -> Bool) -> Bool {
+  @root.rehearse(zone, edit steps, stops_at)
+}
+
+fn Node.rehearse(self, zone: Zone, edit steps: Int, stops_at: fn(T) -> Bool) -> Bool {
+  steps -= if @content is :leaf(items) and zone.meets(@bounds) { 1 + items.size } else { 1 }
+  if steps < 0 { return true }
+  if not zone.meets(@bounds) { return false }
+
+  match @content {
+    :leaf(items) => items.any(item => zone.meets(item.bounds()) and stops_at(item))
+    :fork(first, second) =>
+      first.rehearse(zone, edit steps, stops_at) or second.rehearse(zone, edit steps, stops_at)
+  }
+}

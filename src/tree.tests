@@ -17,5 +17,6 @@ test "a search finds what a scan finds" (seed: u16) {
   expected = pins.filter(pin => zone.meets(pin.bounds()))
   tree = Tree.of(pins)
   expect tree.search(zone).sorted_by(pin => pin.id) == expected
+  expect tree.count(zone, pin => pin.id % 2 == 0) == expected.count(pin => pin.id % 2 == 0)
   expect tree.has_any(zone, pin => pin.id == 7) == expected.any(pin => pin.id == 7)
 }

@@ -13,7 +13,7 @@ import time
 
 sys.dont_write_bytecode = True
 from full_size import DATE, Client, boundary, staff, timed
-from non_readers import new_server, non_readers, schools
+from non_readers import bulk, new_server, non_readers, schools
 
 ON_THE_BORDER = f"FIND 5 0 {DATE} 0\n"
 
@@ -56,13 +56,13 @@ def readers(requests):
     assert all(asker.exitcode == 0 for asker in askers)
 
 
-def check_largest_load(label, map_lines, strangers):
+def check_largest_load(label, map_lines, strangers, head_start=5):
     lines = f"LOAD\n{schools(100_000)}COMMIT"
     with new_server("2G"):
         client = staff()
         assert client.ask(f"LOAD\n{map_lines}COMMIT").startswith("LOADED 1 ")
         with strangers:
-            time.sleep(5)
+            time.sleep(head_start)
             began = time.monotonic()
             client.socket.settimeout(20)
             assert timed(label, lambda: client.ask(lines)) == "LOADED 2 100000"
@@ -74,6 +74,14 @@ def main():
     check_largest_load("beside five", long_border(0), non_readers([many] * 5))
     check_largest_load("beside 300", long_border(1), non_readers([many] * 300))
     check_largest_load("beside 50 who read", long_border(0), readers([ON_THE_BORDER] * 50))
+
+    slow_list = bulk(1024, f"5 0 {DATE} 0", 1024)
+    check_largest_load("beside lists too", long_border(1), non_readers([slow_list, many] * 150), 1)
+
+    # These two are on either side of the most work that the serving thread takes on.
+    for count in [2000, 15_000]:
+        slant = boundary("office", "slant", ["-90 1", "90 900"] * (count // 2))
+        check_largest_load(f"{count} edges each", slant, readers([f"FIND 0 0 {DATE} 50\n"] * 300), 1)
 
 
 if __name__ == "__main__":

@@ -12,7 +12,7 @@ proof fn search_keeps_crossings(edges: [Edge], ray: Zone, point: Point) {
     if edge.is_east_of(point) { ray.meets(edge.bounds()) }
   }
 
-  claim edges.filter(edge => ray.meets(edge.bounds())).count(edge => edge.is_east_of(point))
+  claim edges.count(edge => ray.meets(edge.bounds()) and edge.is_east_of(point))
     == edges.count(edge => edge.is_east_of(point))
 }
 
