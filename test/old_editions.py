@@ -10,9 +10,9 @@ import sys
 import time
 
 sys.dont_write_bytecode = True
-from full_size import DATE, staff, timed
+from full_size import DATE, Client, boundary, staff, timed
 from large_amendments import amend, open_bulk_call
-from non_readers import new_server, schools
+from non_readers import bulk, new_server, schools
 
 
 @functools.cache
@@ -76,7 +76,65 @@ def check_three_hundred(count, memory):
         assert not outcomes[0] and all(outcomes[-20:])
 
 
+def stranger(opening, repeated):
+    """Sends the opening, and then repeats the rest until the server is stuck on a reply."""
+    client = Client()
+    client.send(opening)
+    client.socket.settimeout(0.1)
+    with contextlib.suppress(TimeoutError):
+        while repeated:
+            client.send(repeated * 10_000)
+    time.sleep(0.02)
+    return client
+
+
+STRANGERS = {
+    "an empty call": ("BULK\n", ""),
+    "a call without credit": (bulk(0, f"5 5 {DATE} 0", 9), ""),
+    "unread rows": (bulk(1024, f"0 0 {DATE} 9999", 1024), ""),
+    "unread FINDs in a call": ("BULK\n", f"FIND 5 5 {DATE} 0\n"),
+    "unread FINDs": ("", f"FIND 5 5 {DATE} 0\n"),
+    "unread wide FINDs": ("", f"FIND 0 0 {DATE} 9999\n"),
+    "unread STATUS": ("", "STATUS\n"),
+    "unread empty lists": ("", "BULK\nEND\n"),
+    "unread CANCELs": ("", "BULK\nCANCEL\n"),
+}
+
+
+def check_every_stranger():
+    """There's room for one or two of these editions, and a stranger tries to keep each one."""
+    coast = boundary("office", "a", [f"{1_000_000 + i} {i % 7}" for i in range(400_000)])
+    held_up = []
+    for label, (opening, repeated) in STRANGERS.items():
+        with new_server("150M"):
+            client, strangers = staff(), []
+            for edition in range(6):
+                job = f"AMEND {edition}\n" if edition % 4 else f"LOAD\n{schools(300)}"
+                if client.ask(f"{job}{coast}COMMIT").split()[1:] != [str(edition + 1), "301"]:
+                    held_up.append(label)
+                    break
+                strangers.append(stranger(opening, repeated))
+    assert not held_up, held_up
+
+
+def check_small_changes_to_a_large_district():
+    """Each is one line, but has all of the district saved again."""
+    coast = boundary("office", "n0", [f"{1_000_000 + i} {i % 7}" for i in range(600_000)])
+    specks = "".join(boundary("school", i, [f"{i} 0", f"{i} 1", f"{i + 1} 0"]) for i in range(20_000))
+    with new_server("250M"):
+        client, listers = staff(), []
+        assert client.ask(f"LOAD\n{specks}{coast}COMMIT") == "LOADED 1 20001"
+        for i in range(50):
+            listers.append(open_bulk_call(2 * i + 1))
+            assert client.ask(f"RENAME office n{i} n{i + 1}") == f"RENAMED {2 * i + 2} 20001"
+            listers.append(open_bulk_call(2 * i + 2))
+            shorten = f"DROP office n{i + 1} {9000 - i}-01-01 -\n"
+            assert amend(client, 2 * i + 2, shorten) == f"AMENDED {2 * i + 3} 20001"
+
+
 def main():
+    check_every_stranger()
+    check_small_changes_to_a_large_district()
     check_twenty_are_kept()
     check_three_hundred(10_000, "200M")
 
