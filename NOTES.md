@@ -39,18 +39,20 @@
 - A faulty line is reported ahead of a `clash`, and a `clash` ahead of a repeated ring. Of several
   districts with a repeated ring, the one that a reply would list first is named.
 - Saved data with a repeated ring still opens, and there the two rings cancel each other.
-- A load that doesn't fit in memory gets `ERR busy`, and its remaining lines aren't checked. That's
-  so whoever holds the memory, even an open bulk call that keeps an old edition and reads no rows.
-  If memory runs out once the load has begun to be written to disk, it gets `ERR unsure`. The same
-  goes for a rename, and for an amendment, which is also `busy` if its whole map couldn't be loaded
-  in this memory.
+- Old calls are only ended when a change is short of room. A load that plainly can't fit beside the
+  latest edition ends none, and nor does a faulty one, unless there's no room to check its lines.
+- A clerk's own call that's ended during their change gets `ERR expired` after that change's reply.
+- A load that doesn't fit in memory gets `ERR busy`, and its remaining lines may not be checked. An
+  unread SHOW keeps its edition, and isn't ended for room. If memory runs out once the load has
+  begun to be written to disk, it gets `ERR unsure`. The same goes for a rename, and for an
+  amendment, which is also `busy` if its whole map couldn't be loaded in this memory.
 - A load isn't refused for overlaps. A lookup in one names both districts, even as certain.
 - Rings may go either way round, and may cross. A place that an even number of one district's rings
   go around is outside it, and every ring counts as a border.
 - Adjoining rings aren't merged, so a district is only `possible` along their seam.
 - A jagged or tangled boundary isn't refused. Its audit may stay `running` for days.
 - A FIND that takes thousands of edges, or is near over 256 boundaries, waits in line with others
-  like it. No other FIND waits for those, and nor do staff.
+  like it, and gets the edition that's latest at its turn. Staff and other FINDs don't wait for it.
 - Of two loads at the same time, the one that's saved later stays.
 - A small amendment to the largest map takes a second at most, and twenty in a row fit in 2 GB with
   a bulk call open on each earlier edition.

@@ -80,6 +80,11 @@ certain and possible and of all kinds together, gets `ERR too_wide`.
 A FIND may be sent during a bulk call. It's answered from the latest edition, ahead of the points
 that are waiting.
 
+Staff come first. If a change is short of memory, the server ends bulk calls that are on old editions,
+the oldest edition first. Such a call gets `ERR expired` and its connection is closed, though a caller
+who doesn't read may miss that line. A call is never moved to another edition, and one on the latest
+isn't ended for room. With 2 GB, nor are those on twenty small amendments in a row.
+
 **A load** replaces all of the boundaries. Its lines may have 64 KB, and only COMMIT gets a reply.
 
 | Line | Meaning |
@@ -172,11 +177,14 @@ tested. So is that costly lookups don't hold up staff.
 
 **Bulk calls**
 - An open call keeps one edition, and holds at most 1024 points.
-- Rows answer the points in order, from that edition and within the credit, whatever lines arrive
-  meanwhile. No row is sent twice or skipped.
+- Each batch of rows is worked out from that edition. Rows answer the points in order and within the
+  credit, whatever lines arrive meanwhile. No row is sent twice or skipped.
 - Only CANCEL drops a point from an open connection, and CANCELED counts the rows that were sent.
+- When calls are ended for room, they're just those on the oldest edition that has any, and never
+  those on the latest.
 
-That rows do get sent, and the numbers in READY, CREDIT and DONE, are only tested.
+That rows do get sent, and the numbers in READY, CREDIT and DONE, are only tested. So are when calls
+are ended, that their callers are told, and that it leaves staff enough room.
 
 **Staff**
 - A connection can't load, amend, rename or show boundaries, or read an audit, until its token has
@@ -232,9 +240,10 @@ That an audit never overflows, and that a load cancels it, are only tested. One 
 be reported as `failed`.
 
 **The scripts in test/** run the built server. full_size.py tries the largest sizes, non_readers.py
-and costly_lookups.py load beside strangers, and full_memory.py tries `ERR busy`. large_amendments.py
-amends the largest maps, and slow_amendment.py waits for `too_slow`. renames.py renames the largest
-districts, and others beside a slow amendment.
+and costly_lookups.py load beside strangers, old_editions.py changes the map beside their open calls,
+and full_memory.py tries `ERR busy`. large_amendments.py amends the largest maps, and
+slow_amendment.py waits for `too_slow`. renames.py renames the largest districts, and others beside a
+slow amendment. The scripts in slow/ take a minute or more each, and are run by hand.
 
 ## Size and speed
 
@@ -246,8 +255,8 @@ worked out on another thread, and the largest load takes 2 to 5 s beside 300 cal
 
 Allow 2 GB of memory, and set `STET_MEMORY=2G` to hold the server to it. A caller who doesn't
 read its replies holds about 250 KB of that, and the largest load takes 3 to 8 s beside 400 of them.
-A load that has no room gets `ERR busy`. But if old editions and over a thousand such callers fill
-seven eighths of memory between them, the runtime may reset any connection, even a load's.
+A change that has no room even without the old editions gets `ERR busy`. But if thousands of such
+callers fill seven eighths of memory, the runtime may reset any connection, even a load's.
 
 A small amendment to a map of that size takes about 0.15 s, and pauses lookups for up to 25 ms. A
 boundary that it cuts is saved again whole, which for 4,000,000 corners takes 0.5 s and pauses them
@@ -271,6 +280,7 @@ meanwhile, and the next edition cancels it.
 In src/, `plane`, `tree`, `shape` and `atlas` are the geometry and the index, and `overlap` and
 `audit` find overlaps. `protocol`, `draft`, `bulk`, `amendment` and `vetting` have the protocol's
 rules, and never wait. `talk` runs a connection, with `loading`, `amending`, `renaming`, `saving`,
-`showing`, `stream`, `lanes`, `bell` and `staff`. `state` is what's saved, with `rewriting` for the
+`showing`, `stream`, `lanes`, `bell` and `staff`. `calls` keeps the open calls' editions, and `room`
+ends old ones for a change. `state` is what's saved, with `rewriting` for the
 rows of an amendment or a rename, and `auditor` is the background work. The longer proofs are in
 src/proofs/.

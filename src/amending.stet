@@ -1,6 +1,5 @@
 // Vets an amendment against the latest edition, and saves it unless a border has moved since.
 import cores
-import runtime
 import tasks
 import server/listener
 import server/slots
@@ -8,6 +7,7 @@ import ./amendment { Amendment }
 import ./atlas { Atlas }
 import ./boundaries { Boundary }
 import ./protocol { Rejection }
+import ./room
 import ./staff { Staff }
 import ./state { database, Edition, Saved }
 import ./vetting
@@ -73,7 +73,7 @@ fn vet_on_latest(amendment: Amendment, worked_from: Int) -> Int {
 fn vet_elsewhere(amendment: Amendment, before: Atlas) -> Bool {
   claim if succeeds and result { vetting.is_safe(amendment, before) }
 
-  memory = runtime.read(:memory_limit).map(limit => limit / 10 * 7)  // as for a load
+  memory = room.most()
   has_passed = cores.compute(() => {
     vetting.vet(amendment, before, memory)
     true  // so that a proof can tell that it ran to its end

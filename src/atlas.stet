@@ -63,7 +63,11 @@ Entry is Bounded {
   fn bounds(self) -> Bounds { @extent }
 }
 
-pub type Atlas { pub readonly areas: List<Frozen<Area>>, index: Tree<Entry> }
+pub type Atlas {
+  pub readonly areas: List<Frozen<Area>>,
+  pub readonly corner_count: Int,
+  index: Tree<Entry>,
+}
   claim every entry in @index.items() { entry.position < @areas.size }
   claim every position, area in @areas {
     @index.items().has(Entry { position, extent: area.shape.bounds() })
@@ -107,7 +111,8 @@ pub fn Atlas.of_areas(take areas: List<Frozen<Area>>) -> Atlas {
   claim identical(result.areas, old areas)
 
   entries = List.filled_by(areas.size, i => Entry { position: i, extent: areas[i].shape.bounds() })
-  Atlas { areas, index: Tree.of(entries) }
+  corner_count = areas.sum(area => area.shape.corner_count)
+  Atlas { areas, corner_count, index: Tree.of(entries) }
 }
 
 // The positions of the areas whose bounds meet the zone, in rising order.

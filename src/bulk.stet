@@ -1,5 +1,6 @@
-// One bulk call: its edition, the points that await an answer, and the credit in each direction.
-// Nothing here waits.
+// One bulk call: the points that await an answer, and the credit in each direction. Nothing here
+// waits.
+import tasks
 import ./atlas { Query }
 import ./protocol { Rejection }
 import ./state { Edition }
@@ -12,16 +13,16 @@ const max_batch_rows = 256
 const max_batch_bytes = 64 << 10
 
 pub type Bulk {
-  pub readonly edition: Edition,
+  pub readonly key: tasks.Notify,           // `calls` keeps its edition under this.
   pub readonly waiting: List<Query?> = [],  // A malformed point is none, and still gets its row.
   pub readonly rows_granted: Size = 0,
   pub readonly rows_sent: Size = 0,
   pub readonly has_all_points: Bool = false,
 }
   claim @rows_sent <= @rows_granted and @waiting.size <= window
-  claim every method { identical(@edition, old @edition) }
+  claim every method { @key == old @key }
 
-pub fn Bulk.new(take edition: Edition) -> Bulk { Bulk { edition } }
+pub fn Bulk.new(key: tasks.Notify) -> Bulk { Bulk { key } }
 
 pub fn Bulk.add_point(edit self, point: Query?) {
   claim succeeds == (not old @has_all_points and old @waiting.size < window)
@@ -55,13 +56,13 @@ pub fn Bulk.rows_due(self) -> Size { min(@waiting.size, @rows_granted - @rows_se
 pub fn Bulk.is_done(self) -> Bool { @has_all_points and @waiting.is_empty() }
 
 // Works out some of the rows that are due. Call `mark_sent` with their number.
-pub fn Bulk.next_rows(self) -> List<Text> {
+pub fn Bulk.next_rows(self, edition: Edition) -> List<Text> {
   claim result.size <= @rows_due() and (result.size > 0) == (@rows_due() > 0)
-  claim every i, row in result { row == row_for(@edition, @rows_sent + i + 1, @waiting[i]) }
+  claim every i, row in result { row == row_for(edition, @rows_sent + i + 1, @waiting[i]) }
 
   var rows = List<Text>(), bytes = 0
   for i in 0..min(@rows_due(), max_batch_rows) {
-    row = row_for(@edition, @rows_sent + i + 1, @waiting[i])
+    row = row_for(edition, @rows_sent + i + 1, @waiting[i])
     bytes += row.size
     was_too_wide = row.ends_with(protocol.too_wide)  // It's short, but took more work than any.
     rows.push(row)
@@ -74,16 +75,16 @@ pub fn Bulk.next_rows(self) -> List<Text> {
 // Some rows, ready to send.
 pub data Batch { count: Size, text: Text }
 
-pub fn Bulk.next_batch(self) -> Batch {
-  claim result.count == @next_rows().size and result.text == @next_rows().join("")
+pub fn Bulk.next_batch(self, edition: Edition) -> Batch {
+  claim result.count == @next_rows(edition).size and result.text == @next_rows(edition).join("")
 
-  rows = @next_rows()
+  rows = @next_rows(edition)
   Batch { count: rows.size, text: rows.join("") }
 }
 
 // It has only gained points and credit since, so the rows that were next then are still next.
 pub spec fn Bulk.extends(self, earlier: Bulk) -> Bool {
-  identical(@edition, earlier.edition)
+  @key == earlier.key
     and @rows_sent == earlier.rows_sent
     and @rows_granted >= earlier.rows_granted
     and @waiting.starts_with(earlier.waiting)

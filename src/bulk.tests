@@ -3,8 +3,8 @@ import ./boundaries { Boundary }
 import ./plane { Circle }
 import ./samples { at, boundary, date, square }
 
-fn bulk_on(boundaries: [Boundary]) -> Bulk {
-  Bulk(Edition { number: 1, atlas: Frozen.of(Atlas.of(boundaries)) })
+fn edition_of(boundaries: [Boundary]) -> Edition {
+  Edition { number: 1, atlas: Frozen.of(Atlas.of(boundaries)) }
 }
 
 fn point(x: plane.Coordinate) -> Query {
@@ -14,7 +14,8 @@ fn point(x: plane.Coordinate) -> Query {
 type Step = inside | outside | malformed | credit(u8) | batch
 
 test "rows come once each, in order and within the credit" (steps: List<Step>) {
-  var call = bulk_on([boundary("a", [square(0, 0, 9)])])
+  edition = edition_of([boundary("a", [square(0, 0, 9)])])
+  var call = Bulk(tasks.Notify.new())
   var expected = List<Text>(), sent = List<Text>(), credit = 0
   for step in steps {
     number = expected.size + 1
@@ -36,7 +37,7 @@ test "rows come once each, in order and within the credit" (steps: List<Step>) {
         credit += rows % 4
       }
       :batch => {
-        rows = call.next_rows()
+        rows = call.next_rows(edition)
         call.mark_sent(rows.size)
         sent.append(rows)
         expect sent == expected.first_items(credit)
@@ -46,7 +47,7 @@ test "rows come once each, in order and within the credit" (steps: List<Step>) {
 }
 
 test "a client gets room for one more point with each row" {
-  var call = bulk_on([boundary("a", [square(0, 0, 9)])])
+  var call = Bulk(tasks.Notify.new())
   for _ in 0..window { call.add_point(point(5)) }
 
   expect call.add_point(point(5)) fails :overrun
@@ -58,11 +59,12 @@ test "a client gets room for one more point with each row" {
 
 // The first rows of a list whose ten points are each in this many districts.
 fn first_batch_in_a_pile(count: Size) -> List<Text> {
-  var call = bulk_on(List.filled_by(count, i => boundary(i.zero_pad(30), [square(0, 0, 9)])))
+  edition = edition_of(List.filled_by(count, i => boundary(i.zero_pad(30), [square(0, 0, 9)])))
+  var call = Bulk(tasks.Notify.new())
   for _ in 0..10 { call.add_point(point(5)) }
 
   call.add_credit(10)
-  call.next_rows()
+  call.next_rows(edition)
 }
 
 test "long rows make a short batch" { expect first_batch_in_a_pile(1000).size == 2 }

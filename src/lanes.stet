@@ -3,6 +3,7 @@ import cores
 import tasks
 import server/listener
 import server/slots
+import ./state { Edition }
 
 // Each has its own line, so a single lookup is never queued behind bulk lists.
 pub type Lane = bulk | slow_finds
@@ -10,17 +11,19 @@ pub type Lane = bulk | slow_finds
 // How many lookups a lane runs at once: all but one of the cores.
 pub fn width() -> Int { max(cores.count() - 1, 1) }
 
-// Waits for its turn, and runs `work` on another thread.
-pub fn run<R: Copy + Owned>(lane: Lane, work: pure fn() -> R) -> R {
+// Waits for its turn, and runs `work` on another thread. It only fetches the edition then, so that
+// those who are in line keep none in memory.
+pub fn run<R: Copy + Owned>(lane: Lane, fetch: fn() -> Edition?, work: pure fn(Edition) -> R) -> R {
   turns = width()
   outcome = slots.run_when_free(lane.name, () => turns, forever, () => {
     // Everything else that's ready goes first. The turn is held meanwhile, or each busy connection
     // would get some work done between one single lookup and the next.
     _ = tasks.sleep(0s)
-    cores.compute(work)
+    edition = try fetch()
+    cores.compute(() => work(edition))
   })
 
-  // There's no answer only if a shutdown or a CANCEL stops the wait or the work.
+  // There's no answer only if a shutdown, or the end of a bulk call, stops the wait or the work.
   some(some(answer)) = outcome else fail listener.EndReason.aborted
   answer
 }

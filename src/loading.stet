@@ -2,7 +2,6 @@
 import cores
 import queue
 import tasks
-import server/config
 import server/listener
 import ./amending
 import ./amendment { Amendment }
@@ -10,6 +9,7 @@ import ./atlas { Area, Atlas }
 import ./boundaries { Boundary, are_in_order }
 import ./draft { Draft, Fault }
 import ./protocol { Rejection }
+import ./room
 import ./saving
 import ./staff { Staff }
 import ./state { Saved }
@@ -83,15 +83,21 @@ fn carry_out(staff: Staff, job: Job) -> Saved {
 }
 
 fn load(staff: Staff) -> Saved {
-  boundaries = read_draft(Draft()).finish()
+  lines = read_draft(Draft())
+  bytes = lines.memory_to_publish()
+  boundaries = lines.finish()
   check_rings(boundaries)
+  room.make(bytes, bytes)
   atlas = build_index(boundaries)
   Saved { edition: state.publish(staff, boundaries, atlas), count: boundaries.size }
 }
 
 fn amend(staff: Staff, worked_from: Int) -> Saved {
-  (targets, boundaries) = read_draft(Draft(is_amendment: true)).finish_amendment()
+  lines = read_draft(Draft(is_amendment: true))
+  bytes = lines.memory_to_publish()
+  (targets, boundaries) = lines.finish_amendment()
   check_rings(boundaries)
+  room.make_for_rewriting(bytes)
   amendment = Amendment.of(targets, build_areas(boundaries))
   amending.vet_and_save(staff, amendment, boundaries, worked_from)
 }
@@ -124,7 +130,10 @@ fn read_draft(take lines: Draft) -> Draft {
     :ok(chunk) = queue.pop(chunks) else fail listener.EndReason.aborted
     for line in chunk {
       is_last = lines.add_line(line)
-      if not config.has_memory_for_growth(lines.memory_to_publish()) { fail Rejection.busy }
+
+      // The lines may yet prove faulty or too many, so it only takes the room to check them.
+      bytes = lines.memory_to_publish()
+      room.make(bytes / 2, in_all: bytes)
       if is_last { return lines }
     }
   }

@@ -9,6 +9,7 @@ import server/config
 import server/listener
 import server/saved_state
 import ./auditor { Reports }
+import ./calls { Calls }
 import ./state { database }
 import ./talk
 
@@ -44,7 +45,9 @@ fn serve(address: net.Address, tokens: config.Tokens) {
 
 fn run(options: Options, tokens: config.Tokens) {
   folder: Path = options.data?.path() else "data"
-  with saved_state.Store = database.open_in(folder, state.options), Reports = auditor.Board() {
+  with saved_state.Store = database.open_in(folder, state.options),
+      Reports = auditor.Board(),
+      Calls = calls.OpenCalls() {
     state.restore()
     database.upkeep().run(() => serve(options.listen, tokens))
   }

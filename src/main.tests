@@ -1,5 +1,6 @@
 // These tests run the real main on a simulated network, disk and clock.
 import random
+import runtime
 import tasks
 import server/scenarios {
   checkpoint, close, kill, power_loss, send_sigterm, set_disk_fault, start, wait, write_bytes,
@@ -1081,6 +1082,63 @@ test "a bulk call can't hold its edition for more than an hour" {
 
     wait(55s)
     expect last_words("client", "STATUS") == "STATUS 1 2\nERR expired"
+  })
+}
+
+// Each kind of change, to `two_councils`.
+fn any_change(edition: Int) -> Text {
+  each("LOAD\n{vale}COMMIT", "AMEND {edition}\n{vale}COMMIT", "RENAME council west Quay")
+}
+
+test "a change that's short of room ends the calls on old editions, whatever they're waiting for" {
+  with_full_lane(:bulk, () => {
+    expect load(two_councils()) == "LOADED 1 2"
+    calls = ["BULK", "BULK\n{in_west}END", "BULK\nCREDIT 1\n{in_west}END"]
+    for i, lines in calls { expect send("old-{i}", lines) == "READY 1 1024" }
+
+    expect load(two_councils()) == "LOADED 2 2"
+    expect send("latest", "BULK\nCREDIT 1\n{in_west}END") == "READY 2 1024"
+
+    // This shortage lasts, so the change has no room even without them.
+    runtime.simulate_memory_shortage(true)
+    expect send("staff", any_change(2)) == "ERR busy"
+    runtime.simulate_memory_shortage(false)
+    for i in 0..calls.size { expect listen("old-{i}") == "ERR expired" }
+
+    wait(30s)
+    expect listen("latest") == "ROW 1 certain:council/west\nDONE 1"
+  })
+}
+
+test "a clerk's own old call is only ended once the change has its reply" {
+  with_server(() => {
+    expect load(two_councils()) == "LOADED 1 2"
+    expect send("staff", "BULK") == "READY 1 1024"
+    expect load(two_councils()) == "LOADED 2 2"
+    runtime.simulate_memory_shortage(true)
+    expect last_words("staff", any_change(2)) == "ERR busy\nERR expired"
+  })
+}
+
+test "a lookup that waits for its lane keeps no edition, and is answered from the latest" {
+  with_full_lane(:slow_finds, () => {
+    expect load(row_of_offices(300)) == "LOADED 1 300"
+    expect send("wide", "FIND 0 0 2027-01-09 30000") == ""
+    expect load(row_of_offices(2)) == "LOADED 2 2"
+
+    wait(30s)
+    expect listen("wide") == "FOUND 2{all_possible(2)}"
+  })
+}
+
+test "a shutdown doesn't wait for an open call" {
+  with_server(() => {
+    expect load(two_councils()) == "LOADED 1 2"
+    expect send("client", each("BULK", "BULK\n{in_west}END")) == "READY 1 1024"
+    since = checkpoint()
+    send_sigterm()
+    expect since.exit_codes() == [0]
+    expect checkpoint().at - since.at < 1000
   })
 }
 

@@ -13,7 +13,7 @@ pub type Rejection =
   | too_long   // The line is too long.
   | too_wide   // The answer would name too many districts.
   | overrun    // A point was sent without credit, or too much credit was given to count.
-  | expired    // The bulk call has been open for too long.
+  | expired    // The bulk call has been open for too long, or staff needed its old edition's room.
   | too_large  // The load or the amended map has too many boundaries or corners.
   | unloaded   // No boundaries have been loaded yet.
   | denied     // The token is wrong, or the command is only for staff.

@@ -1,9 +1,8 @@
 // Carries out a RENAME: it has the new name saved, and replies.
-import server/config
 import server/listener
 import ./boundaries { Rename }
 import ./draft { Fault }
-import ./protocol { Rejection }
+import ./room
 import ./saving
 import ./staff { Staff }
 import ./state { database, Saved }
@@ -28,8 +27,7 @@ fn save(staff: Staff, rename: Rename) -> Saved {
 
   // It's checked again as it's saved. This puts its refusals ahead of `busy` and `unsaved`.
   _ = database.state().check_rename(rename)
-  if not config.has_memory_for_growth() { fail Rejection.busy }
-
+  room.make_for_rewriting(0)
   state.rename(staff, rename)
 }
 

@@ -1,20 +1,22 @@
 // Runs a connection's bulk calls, one at a time.
+import tasks
 import server/listener
 import ./bulk { Batch, Bulk }
+import ./calls { Calls, Ticket }
 import ./lanes
 import ./protocol { BulkLine, Rejection }
-import ./state
+import ./state { Edition }
 
 // An open call keeps its edition in memory, so it can't be allowed to stay open for good.
 const max_age = 1h
 
-type OpenCall { progress: Bulk, began: MonotonicTime }
+type OpenCall { progress: Bulk, began: MonotonicTime, ticket: Ticket }
 
 pub type Stream { call: OpenCall? = none }
   // Nothing swaps an open call's edition, or gives it more time.
   claim every method {
     if old @call is some(was) and @call is some(now) {
-      identical(now.progress.edition, was.progress.edition) and now.began == was.began
+      now.progress.key == was.progress.key and now.began == was.began
     }
   }
 
@@ -59,8 +61,10 @@ pub fn Stream.handle(edit self, edit connection: listener.Connection, line: Bulk
     :begin => {
       if @call is not none { fail Rejection.order }
       edition = state.current() else fail Rejection.unloaded
-      @call = OpenCall { progress: Bulk(edition), began: Clock.monotonic() }
-      connection.send("READY {edition.number} {bulk.window}\n")
+      number = edition.number
+      ticket = calls.open(edition)
+      @call = OpenCall { progress: Bulk(ticket.key), began: Clock.monotonic(), ticket }
+      connection.send("READY {number} {bulk.window}\n")
     }
     :point(point) => {
       edit call = @call else fail Rejection.order
@@ -80,25 +84,50 @@ pub fn Stream.handle(edit self, edit connection: listener.Connection, line: Bulk
   }
 }
 
-pub fn Stream.check_age(self) {
-  if @call is some(call) and Clock.monotonic() - call.began > max_age { fail Rejection.expired }
+pub fn Stream.check_expiry(self) {
+  call = @call else return
+  if Clock.monotonic() - call.began > max_age or call.was_ended() { fail Rejection.expired }
+}
+
+fn OpenCall.was_ended(self) -> Bool { Calls.edition_of(@progress.key) is none }
+
+pub fn Stream.is_open(self) -> Bool { @call is not none }
+
+// Waits for the client to send more, and fails if the open call expires first.
+pub fn Stream.wait_for_input(self, edit connection: listener.Connection) {
+  call = @call else panic("a call is open")
+  patience = connection.idle_timeout
+  connection.mark_idle()
+  match connection.wait_for_more_input_or(call.progress.key, patience, () => call.was_ended()) {
+    :input => {}
+    :condition_met => fail Rejection.expired
+    :timed_out => fail listener.EndReason.idle
+  }
 }
 
 pub fn Stream.has_work(self) -> Bool { @call is some(call) and call.progress.rows_due() > 0 }
 
 pub fn Stream.progress(self) -> Bulk { @call?.progress else panic("a call is open") }
 
-// Waits for the call's turn among the bulk lists.
+// Waits for the call's turn among the bulk lists. It gives up if the call is ended meanwhile.
 pub fn work_out(progress: Bulk) -> Batch {
-  claim before lanes.run(lane, _) { lane is :bulk }
-  claim if succeeds { result == progress.next_batch() }
+  claim before lanes.run(lane, _, _) { lane is :bulk }
+  claim if succeeds {
+    any Calls.edition_of(key) returned some(edition) {
+      key == progress.key and result == progress.next_batch(edition)
+    }
+  }
 
-  lanes.run(:bulk, () => progress.next_batch())
+  tasks.cancel_on_wake(progress.key, () => {
+    lanes.run(:bulk, () => Calls.edition_of(progress.key), edition => progress.next_batch(edition))
+  })
 }
 
 pub fn Stream.send_batch(edit self, edit connection: listener.Connection, batch: Batch) {
   // Whatever lines came while the batch was worked out, it's still the call's next rows.
-  proved require any earlier: Bulk { @extends(earlier) and batch == earlier.next_batch() }
+  proved require any earlier: Bulk {
+    @extends(earlier) and any edition: Edition { batch == earlier.next_batch(edition) }
+  }
 
   // It sends those rows.
   claim if succeeds {

@@ -57,10 +57,14 @@ fn send_error(edit connection: listener.Connection, reason: Rejection) {
 // Every line that has arrived is handled before any more of a bulk list, so that a FIND overtakes
 // the points that were sent before it.
 fn Session.take_turn(edit self, edit connection: listener.Connection, tokens: config.Tokens) {
-  @stream.check_age()
+  @stream.check_expiry()
   if @stream.has_work() and not has_line_arrived(edit connection) {
     @serve_batch(edit connection, tokens)
   } else {
+    while @stream.is_open() and not has_line_buffered(connection) {
+      @stream.wait_for_input(edit connection)
+    }
+
     @handle_line(edit connection, tokens)
   }
 }
@@ -87,6 +91,7 @@ fn Session.serve_batch(edit self, edit connection: listener.Connection, tokens: 
       },
     )
 
+    @stream.check_expiry()
     if @stream.has_work() {
       @stream.send_batch(edit connection, outcome else fail listener.EndReason.aborted)
     }
@@ -137,10 +142,7 @@ fn Session.run(
   match command {
     :find(query) => answer_find(edit connection, query)
     :bulk(line) => @stream.handle(edit connection, line)
-    :status => {
-      saved = database.state()
-      connection.send("STATUS {saved.edition} {saved.boundaries.size()}\n")
-    }
+    :status => connection.send(status_line())
     :auth(token) => {
       @staff = staff.sign_in(connection.socket, token, tokens)
       connection.send("OK\n")
@@ -156,9 +158,16 @@ fn Session.run(
   }
 }
 
+// This and `quick_answer` return before their reply is sent. A client that doesn't read can make
+// that take long, and mustn't keep an edition in memory meanwhile.
+fn status_line() -> Text {
+  saved = database.state()
+  "STATUS {saved.edition} {saved.boundaries.size()}\n"
+}
+
 fn answer_find(edit connection: listener.Connection, query: Query) {
   // A single lookup never joins the bulk lists' line.
-  claim before lanes.run(lane, _) { lane is not :bulk }
+  claim before lanes.run(lane, _, _) { lane is not :bulk }
 
   // In either lane, the reply is the latest edition's answer to this query.
   claim before found_line(used, asked) {
@@ -169,11 +178,18 @@ fn answer_find(edit connection: listener.Connection, query: Query) {
     any found_line(_, _) returned line { bytes == line.bytes }
   }
 
-  edition = state.current() else fail Rejection.unloaded
-  if edition.atlas.is_quick(query) { return connection.send(found_line(edition, query)) }
+  if quick_answer(query) is some(line) { return connection.send(line) }
 
   connection.flush()
-  connection.send(lanes.run(:slow_finds, () => found_line(edition, query)))
+  connection.send(
+    lanes.run(:slow_finds, () => state.current(), latest => found_line(latest, query))
+  )
+}
+
+// It's none if the lookup would hold up the serving thread.
+fn quick_answer(query: Query) -> Text? {
+  edition = state.current() else fail Rejection.unloaded
+  if edition.atlas.is_quick(query) { found_line(edition, query) } else { none }
 }
 
 fn found_line(edition: Edition, query: Query) -> Text {

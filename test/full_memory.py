@@ -9,7 +9,7 @@ import sys
 import time
 
 sys.dont_write_bytecode = True
-from full_size import DATE, boundary, ring, staff, start
+from full_size import DATE, TOKEN, boundary, ring, staff, start
 from non_readers import bulk, new_server, non_readers, schools
 
 LONG_ROWS = bulk(1024, f"15000 1700 {DATE} 1700", 1024)
@@ -27,8 +27,13 @@ def try_load(client, lines):
     return True
 
 
+def unread_show(office):
+    """A clerk who doesn't read this keeps the edition, and isn't ended for room as a bulk call is."""
+    return f"AUTH {TOKEN}\n" + f"SHOW office {office}\n" * 20
+
+
 def check_beside_unread_rows():
-    """Each edition is kept by another 120 callers, who don't read their rows."""
+    """Each edition has calls from another 120 callers, who don't read their rows."""
     with new_server("500M"), contextlib.ExitStack() as crowds:
         client, outcomes = staff(), []
         assert try_load(client, schools(20_000))
@@ -36,7 +41,7 @@ def check_beside_unread_rows():
             crowds.enter_context(non_readers([LONG_ROWS] * 120))
             time.sleep(1)
             outcomes.append(try_load(client, schools(20_000)))
-        assert outcomes[0] and not outcomes[-1], outcomes
+        assert all(outcomes), outcomes
 
 
 def every_kind_of_load():
@@ -58,7 +63,7 @@ def check_every_level():
         assert all(try_load(client, lines) for lines in loads)
         with contextlib.ExitStack() as crowds:
             for _ in range(14):
-                crowds.enter_context(non_readers([long_rows] * 20))
+                crowds.enter_context(non_readers([long_rows] * 20 + [unread_show("long")]))
                 time.sleep(0.2)
                 outcomes = [try_load(client, lines) for lines in loads]
             assert not any(outcomes)
@@ -88,8 +93,8 @@ def try_amendment(client, lines):
     return reply != "ERR busy"
 
 
-def check_amendments_at_every_level():
-    """Callers who read no rows keep each edition, until there's no room for another."""
+def check_amendments_at_every_level(clerks):
+    """Callers who read no rows are on each edition. Only clerks can leave no room for another."""
     long_rows = bulk(1024, f"0 0 {DATE} 100000", 1024)
     reshape = boundary("council", "a", [f"{i} {i % 7}" for i in range(50_000)])
     with new_server("150M"):
@@ -97,11 +102,12 @@ def check_amendments_at_every_level():
         assert try_load(client, every_kind_of_load()[2] + reshape)
         with contextlib.ExitStack() as crowds:
             for year in range(9000, 8960, -1):
-                crowds.enter_context(non_readers([long_rows] * 3))
+                crowds.enter_context(non_readers([long_rows] * 3 + [unread_show("long")] * clerks))
                 time.sleep(0.1)
                 shorten = f"DROP office long {year}-01-01 -\n"
                 outcomes.append([try_amendment(client, lines) for lines in [shorten, reshape]])
-        assert all(outcomes[0]) and not all(outcomes[-1]), outcomes
+        assert all(outcomes[0]), outcomes
+        assert not all(outcomes[-1]) if clerks else all(map(all, outcomes)), outcomes
 
         time.sleep(2)
         assert try_amendment(client, reshape)
@@ -117,7 +123,7 @@ def try_rename(client, old, new):
     return reply != "ERR busy"
 
 
-def check_renames_at_every_level():
+def check_renames_at_every_level(clerks):
     """Each edition that's kept has its own index of 21,000 boundaries."""
     long_rows = bulk(1024, f"0 0 {DATE} 100000", 1024)
     with new_server("150M"):
@@ -126,11 +132,11 @@ def check_renames_at_every_level():
         assert try_load(client, every_kind_of_load()[0] + long_ring)
         with contextlib.ExitStack() as crowds:
             for i in range(40):
-                crowds.enter_context(non_readers([long_rows] * 3))
+                crowds.enter_context(non_readers([long_rows] * 3 + [unread_show(name)] * clerks))
                 time.sleep(0.1)
                 outcomes.append(try_rename(client, name, f"n{i}"))
                 name = f"n{i}" if outcomes[-1] else name
-        assert outcomes[0] and not outcomes[-1], outcomes
+        assert outcomes[0] and (not outcomes[-1] if clerks else all(outcomes)), outcomes
 
         time.sleep(2)
         assert try_rename(client, name, "long")
@@ -161,8 +167,9 @@ def main():
     check_beside_unread_rows()
     check_every_level()
     check_beside_other_loads()
-    check_amendments_at_every_level()
-    check_renames_at_every_level()
+    for clerks in [0, 1]:
+        check_amendments_at_every_level(clerks)
+        check_renames_at_every_level(clerks)
     check_restart_after_splits()
 
 

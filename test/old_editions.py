@@ -136,7 +136,7 @@ def main():
     check_every_stranger()
     check_small_changes_to_a_large_district()
     check_twenty_are_kept()
-    check_three_hundred(10_000, "200M")
+    check_three_hundred(10_000, "250M")
 
 
 if __name__ == "__main__":
