@@ -149,3 +149,36 @@ test "an edition's borders last through renames, until a load or an amendment" {
   _ = state.rename(council_rename("c", "d"))
   expect [2, 3, 4, 5, 6].filter(number => state.has_borders_of(number)) == [3, 4, 5]
 }
+
+type Step = add(u8) | rename
+
+// The limit is enough for any one of these changes, and for a few dozen names.
+const small_changes = saved_state.Options { max_change_bytes: 4096 }
+
+fn long_name(number: Int) -> Name { number.zero_pad(100) }
+
+test "what a load has to write doesn't grow with the changes before it" (steps: List<Step>) {
+  with saved_state.Store = database.open_in("data", small_changes) {
+    database.change(rules.no_caller(), (state, _) => state.load(tile("council {long_name(0)}", 0)))
+    var name = 0
+    for i, step in steps {
+      match step {
+        :add(count) => for j in 0..count % 16 {
+          office = "office {long_name(i * 16 + j)}"
+          database.change(rules.no_caller(), (state, _) => state.amend(tile(office, 0)))
+          database.change(rules.no_caller(), (state, _) => state.amend(drop(office)))
+        }
+        :rename => {
+          database.change(
+            rules.no_caller(),
+            (state, _) => _ = state.rename(council_rename(long_name(name), long_name(name + 1))),
+          )
+          name += 1
+        }
+      }
+    }
+
+    database.change(rules.no_caller(), (state, _) => state.load(tile("school a", 0)))
+    expect database.state().boundaries.size() == 1
+  }
+}

@@ -58,7 +58,31 @@ def check_twelve_replacements():
         server.wait()
 
 
+def check_history_that_fills_memory():
+    """Amendments go on until there's no room for one. A load that fitted before them still does."""
+    server = start("full", STET_MEMORY="100M")
+    try:
+        client, edition = staff(), 2
+        assert load(client, 6000) == "LOADED 1 6000"
+        assert client.ask(f"LOAD\n{squares(2, 1000)}COMMIT") == "LOADED 2 1000"
+        while (reply := amend(client, edition, replacement(edition + 1, 1000))) != "ERR busy":
+            edition += 1
+            assert reply == f"AMENDED {edition} 1000"
+
+        # Neither of these is a reason to make a clerk's edition stale.
+        assert load(client, 100_000) == "ERR busy"
+        assert client.ask(f"LOAD\n{WEST}{WEST}COMMIT") == "ERR clash council/w"
+        assert amend(client, 2, "DROP council w 2020-01-01 -\n") == "ERR missing council/w"
+
+        server = restart(server, "full", "100M")
+        assert load(staff(), 6000) == f"LOADED {edition + 1} 6000"
+    finally:
+        server.kill()
+        server.wait()
+
+
 def main():
+    check_history_that_fills_memory()
     check_twelve_replacements()
 
 
