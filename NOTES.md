@@ -1,11 +1,10 @@
 # Notes
 
 ## Open questions about the spec
-- **Can a colleague carry on with an amendment that uses a rename's old or new name?** Taken as no:
-  if it was worked from an edition before the rename, it gets `ERR stale`. The ticket lets colleagues
-  carry on, but here that would break rule 11. Under the old name, the amendment would bring back
-  what the rename took away. Under the new one, it would overwrite a district that its clerk never
-  saw there. Amendments of all other districts do carry on.
+- **May a load make clerks' editions stale before it's saved?** Taken as yes, but only if the record
+  of which districts have changed is what leaves it no room. With 2 GB, that takes about three
+  million names. The record is then dropped, and amendments from before the latest edition get
+  `ERR stale`, even if the load goes on to fail. No boundary changes, and rules 11 and 14 both hold.
 
 ## Rules that must always hold
 1. If I stand on a border that two districts share, I'm in exactly one of them.
@@ -29,6 +28,7 @@
     at once.
 13. My rename changes only that district's name. It keeps its shapes and dates, and is never merged
     with another.
+14. A load within the limits is never refused because of the changes that came before it.
 
 ## Other rules
 - A reply lists councils, then schools, then offices, each in the order of their names' bytes.

@@ -202,7 +202,8 @@ That a stranger learns nothing of a token or an audit is only tested, and so is 
 - The boundaries never change without a new edition number, and numbers never go down. That they
   don't go down is also checked at each change.
 
-Finding the faulty lines, and building boundaries from the rest, are only tested.
+Finding the faulty lines, and building boundaries from the rest, are only tested. So is that no
+history of changes gets a load refused.
 
 **Amendments**
 - On the dates that an amendment names, a district gets just the shape that it gives, or none. Every
@@ -241,7 +242,7 @@ be reported as `failed`.
 
 **The scripts in test/** run the built server. full_size.py tries the largest sizes, non_readers.py
 and costly_lookups.py load beside strangers, old_editions.py changes the map beside their open calls,
-and full_memory.py tries `ERR busy`. large_amendments.py amends the largest maps, and
+long_history.py loads after many amendments, and full_memory.py tries `ERR busy`. large_amendments.py amends the largest maps, and
 slow_amendment.py waits for `too_slow`. renames.py renames the largest districts, and others beside a
 slow amendment. The scripts in slow/ take a minute or more each, and are run by hand.
 
@@ -268,6 +269,9 @@ Renaming a small district on that map takes about 0.08 s, and pauses lookups for
 are saved one at a time, and wait for a load or an amendment that's being written. The district's
 boundaries are saved again whole, so one of 4,000,000 corners takes up to 0.7 s, and pauses lookups
 for up to 0.2 s.
+
+The server records each district that's been amended or renamed since the latest load, in up to 200
+bytes. The next load clears that, which adds about 4 s for each million names.
 
 An audit of that size usually takes a few seconds. It compares each two districts whose bounding
 rectangles overlap, and the time for one pair grows with the corners in that overlap, multiplied by

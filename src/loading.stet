@@ -83,11 +83,11 @@ fn carry_out(staff: Staff, job: Job) -> Saved {
 }
 
 fn load(staff: Staff) -> Saved {
-  lines = read_draft(Draft())
+  lines = read_draft(Draft(), loader: staff)
   bytes = lines.memory_to_publish()
   boundaries = lines.finish()
   check_rings(boundaries)
-  room.make(bytes, bytes)
+  room.make_for_publishing(bytes, staff)
   atlas = build_index(boundaries)
   Saved { edition: state.publish(staff, boundaries, atlas), count: boundaries.size }
 }
@@ -125,7 +125,7 @@ fn build_areas(boundaries: [Boundary]) -> List<Frozen<Area>> {
   cores.compute(() => atlas.areas_of(boundaries)) else fail Rejection.busy
 }
 
-fn read_draft(take lines: Draft) -> Draft {
+fn read_draft(take lines: Draft, loader: Staff? = none) -> Draft {
   loop {
     :ok(chunk) = queue.pop(chunks) else fail listener.EndReason.aborted
     for line in chunk {
@@ -133,7 +133,7 @@ fn read_draft(take lines: Draft) -> Draft {
 
       // The lines may yet prove faulty or too many, so it only takes the room to check them.
       bytes = lines.memory_to_publish()
-      room.make(bytes / 2, in_all: bytes)
+      room.make(bytes / 2, in_all: bytes, loader: loader)
       if is_last { return lines }
     }
   }

@@ -18,10 +18,12 @@ claim never uses saved_state.Database.change except [
   state.publish,
   state.amend,
   state.rename,
+  state.forget_changes,
   state.restore,
 ]
 
 claim never uses state.publish except [talk.handle_connection]
+claim never uses state.forget_changes except [talk.handle_connection]
 claim never uses state.amend except [talk.handle_connection]
 claim never uses state.rename except [talk.handle_connection]
 

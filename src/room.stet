@@ -6,21 +6,40 @@ import server/listener
 import ./calls { Calls }
 import ./draft
 import ./protocol { Rejection }
+import ./staff { Staff }
 import ./state { database }
 
 // The most that a load could be given, if there's a limit.
 pub fn most() -> Int? { runtime.read(:memory_limit).map(limit => limit / 10 * 7) }
 
 // Makes room for `bytes` more, for a change that will need `in_all` by the time that it's saved. If
-// that plainly can't fit beside the latest edition, it fails without ending any call.
-pub fn make(bytes: Int, in_all: Int) {
+// that plainly can't fit beside the latest edition, it fails without ending any call. A load also
+// has a last resort, since a long history of amendments mustn't keep it out.
+pub fn make(bytes: Int, in_all: Int, loader: Staff? = none) {
   if is_ample(in_all) { return }
 
   is_hopeless = most() is some(limit) and in_all + least_for_map() > limit
   if is_hopeless and not config.has_memory_for_growth(in_all) { fail Rejection.busy }
 
   end_old_calls_for(bytes)
+  if config.has_memory_for_growth(bytes) { return }
+
+  records = database.state().memory_for_records()
+  if loader is some(staff) and config.has_memory_for_growth(bytes - records) {
+    forget_changes(staff)
+  }
+
   if not config.has_memory_for_growth(bytes) { fail Rejection.busy }
+}
+
+// As `make`, for a load that has passed its checks. The history of amendments is about to be of no
+// use, so it goes ahead of any call.
+pub fn make_for_publishing(bytes: Int, staff: Staff) {
+  if not is_ample(bytes) and is_ample(bytes - database.state().memory_for_records()) {
+    forget_changes(staff)
+  }
+
+  make(bytes, bytes, staff)
 }
 
 // As `make`, for an amendment or a rename. However short it is, it builds a new index, and may save
@@ -46,8 +65,16 @@ fn is_ample(bytes: Int) -> Bool {
 }
 
 fn end_old_calls_for(bytes: Int) {
-  while not is_ample(bytes) and Calls.end_oldest(database.state().edition) {
-    // Their batches have to stop, and the runtime only measures its memory every 10 ms.
-    if tasks.sleep(15ms) is not :woke { fail listener.EndReason.aborted }
-  }
+  while not is_ample(bytes) and Calls.end_oldest(database.state().edition) { let_memory_settle() }
+}
+
+fn forget_changes(staff: Staff) {
+  Log.line("forgetting which districts have changed, to make room for a load")
+  state.forget_changes(staff)
+  let_memory_settle()
+}
+
+// Ended calls' batches have to stop, and the runtime only measures its memory every 10 ms.
+fn let_memory_settle() {
+  if tasks.sleep(15ms) is not :woke { fail listener.EndReason.aborted }
 }

@@ -20,9 +20,9 @@ pub type State {
   // Their keys say nothing of their order.
   pub readonly boundaries: store.Table<Int, Boundary> = store.Table(),
 
-  // How many amendments have followed the latest load, and the edition that was made by the last of
-  // them to name each district. The key is a district's kind and name. A rename counts here as an
-  // amendment that names both the old name and the new.
+  // How many amendments have followed the latest load, and the edition that was made by the last
+  // one to name each district. The key is a district's kind and name. A rename counts here as an
+  // amendment that names both the old name and the new. Records from before the load mean nothing.
   amendments: Int = 0,
   amended_in: store.Table<(Text, Text), Int> = store.Table(),
 
@@ -49,6 +49,13 @@ spec fn State.serves_what_is_saved(self) -> Bool {
     if @atlases.row(number) is some(atlas) {
       number == @edition and are_of_rows(atlas.areas, @boundaries) and atlas.is_in_order()
     }
+  }
+}
+
+// No district is on record as changed by an edition that's still to come.
+spec fn State.has_only_past_changes(self) -> Bool {
+  @amendments >= 0 and every key: (Text, Text) {
+    if @amended_in.row(key) is some(number) { number <= @edition }
   }
 }
 
@@ -82,6 +89,7 @@ pub State is saved_state.Stored {
 
     if not tx.skips_proof {
       proved require if before.serves_what_is_saved() { after.serves_what_is_saved() }
+      proved require if before.has_only_past_changes() { after.has_only_past_changes() }
 
       // A new edition comes with its index.
       proved require if after.edition != before.edition {
@@ -115,7 +123,48 @@ pub fn publish(_staff: Staff, boundaries: [Boundary], atlas: Frozen<Atlas>) -> I
 
   claim if succeeds { State.begin_edition(_, boundaries, _) returned result }
 
-  database.change(rules.no_caller(), (state, _) => state.begin_edition(boundaries, atlas))
+  edition = database.change(rules.no_caller(), (state, _) => state.begin_edition(boundaries, atlas))
+  remove_old_records() catch error.Error(failure) {
+    Log.line("can't remove the records of old changes, so the next load will: {failure}")
+  }
+
+  edition
+}
+
+// There may be millions, which is more than one change can remove.
+fn remove_old_records() {
+  if database.state().amended_in.size() == 0 { return }
+
+  parts = database.state().amended_in.split(:all)
+  for part in parts {
+    database.change(rules.no_caller(), (state, _) => state.remove_old_records_in(part))
+  }
+}
+
+fn State.remove_old_records_in(edit self, part: store.Range<(Text, Text)>) {
+  claim identical(self, State { ..old self, amended_in: @amended_in })
+  claim every district: District { @last_change(district) == (old self).last_change(district) }
+  claim if (old self).has_only_past_changes() { @has_only_past_changes() }
+
+  for key in @amended_in.keys_in(part) {
+    if @amended_in.get(key) is some(number) and number <= @last_load() { @amended_in.remove(key) }
+  }
+}
+
+// The most that the records of changes were measured to take, in bytes.
+pub fn State.memory_for_records(self) -> Int { 200 * @amended_in.size() }
+
+// Frees that memory, for a load that needs it. Every earlier edition becomes stale for every
+// district, as the load is about to make it.
+pub fn forget_changes(_staff: Staff) {
+  database.change(rules.no_caller(), (state, _) => state.count_as_loaded())
+  remove_old_records()
+}
+
+fn State.count_as_loaded(edit self) {
+  claim every district: District { @last_change(district) >= @edition }
+
+  @amendments = 0
 }
 
 fn State.begin_edition(edit self, boundaries: [Boundary], atlas: Frozen<Atlas>) -> Int {
@@ -125,7 +174,9 @@ fn State.begin_edition(edit self, boundaries: [Boundary], atlas: Frozen<Atlas>) 
   claim @saved_boundaries() == boundaries
   claim result == @edition and @edition == old @edition + 1 and @renames == 0
   claim @serves_what_is_saved()
-  claim every district: District { @last_change(district) == @edition }
+  claim if (old self).has_only_past_changes() {
+    @has_only_past_changes() and every district: District { @last_change(district) == @edition }
+  }
 
   @boundaries.clear()
   for position, boundary in boundaries {
@@ -139,7 +190,6 @@ fn State.begin_edition(edit self, boundaries: [Boundary], atlas: Frozen<Atlas>) 
   @edition += 1
   @amendments = 0
   @renames = 0
-  @amended_in.clear()
   @atlases.clear()
   @atlases.insert(@edition, atlas)
   @edition
@@ -147,10 +197,16 @@ fn State.begin_edition(edit self, boundaries: [Boundary], atlas: Frozen<Atlas>) 
 
 fn key_of(district: District) -> (Text, Text) { (district.kind.name, district.name) }
 
+fn State.last_load(self) -> Int { @edition - @amendments }
+
 // The latest edition that was made by a load, or by an amendment or a rename that named the
 // district.
 fn State.last_change(self, district: District) -> Int {
-  @amended_in.get(key_of(district)) else @edition - @amendments
+  if @amended_in.get(key_of(district)) is some(number) {
+    max(number, @last_load())
+  } else {
+    @last_load()
+  }
 }
 
 // Editions that never existed are stale too. Those below 1 are older than any load.
@@ -212,13 +268,15 @@ fn State.apply(edit self, amendment: Amendment, boundaries: [Boundary]) -> Int {
     and amendment.turns(was.areas, now.areas)
 
   // It makes earlier editions stale for those districts, and for no others.
-  claim every district: District {
-    @last_change(district)
-      == if (any target in amendment.targets { target.district == district }) {
-        @edition
-      } else {
-        (old self).last_change(district)
-      }
+  claim if (old self).has_only_past_changes() {
+    @has_only_past_changes() and every district: District {
+      @last_change(district)
+        == if (any target in amendment.targets { target.district == district }) {
+          @edition
+        } else {
+          (old self).last_change(district)
+        }
+    }
   }
 
   before = @latest() else panic("an amendment is vetted against an edition")
@@ -295,8 +353,8 @@ fn State.rename(edit self, change: Rename) -> Int {
   }
 
   // It makes earlier editions stale for its two names, and for no others.
-  claim if succeeds {
-    every district: District {
+  claim if succeeds and (old self).has_only_past_changes() {
+    @has_only_past_changes() and every district: District {
       @last_change(district)
         == if district == change.district or district == change.renamed() {
           @edition
@@ -360,7 +418,7 @@ pub fn restore() {
 }
 
 fn State.rebuild_index(edit self) {
-  claim @edition == old @edition and @renames == old @renames
+  claim identical(self, State { ..old self, atlases: @atlases })
   claim if (old self).serves_what_is_saved() { @serves_what_is_saved() }
   claim @saved_boundaries().is_empty() or @atlases.row(@edition) is not none
 

@@ -68,9 +68,11 @@ def check_history_that_fills_memory():
         while (reply := amend(client, edition, replacement(edition + 1, 1000))) != "ERR busy":
             edition += 1
             assert reply == f"AMENDED {edition} 1000"
+            if edition == 100:
+                assert load(client, 100_000) == "ERR busy"
 
-        # Neither of these is a reason to make a clerk's edition stale.
-        assert load(client, 100_000) == "ERR busy"
+        # Neither that load nor this one makes a clerk's edition stale.
+        assert edition > 100
         assert client.ask(f"LOAD\n{WEST}{WEST}COMMIT") == "ERR clash council/w"
         assert amend(client, 2, "DROP council w 2020-01-01 -\n") == "ERR missing council/w"
 
