@@ -1,0 +1,90 @@
+#!/usr/bin/env python3
+"""Sends the built server amendments of a few corners, beside the largest districts.
+
+The test runner starts this in an empty folder, and sets PROGRAM and PORT.
+"""
+import math
+import os
+import random
+import sys
+
+sys.dont_write_bytecode = True
+from full_size import Client, boundary, finished_audit, processor_ticks, ring, staff
+from large_amendments import amend
+from non_readers import new_server
+
+SIDE = 31_600_000
+
+
+def islands(per_row, corner_count):
+    rng, scale = random.Random(4), 316 / per_row
+    angles = [math.tau * i / corner_count for i in range(corner_count)]
+    offsets = [(round(33_000 * scale * math.cos(a)), round(33_000 * scale * math.sin(a))) for a in angles]
+    for place in range(per_row * per_row):
+        x, y = (round((i * 100_000 + rng.randrange(40_000, 60_000)) * scale) for i in divmod(place, per_row))
+        yield [f"{x + dx} {y + dy}" for dx, dy in offsets]
+
+
+def edge(dates, corners):
+    return f"BOUNDARY council edge {dates}\nRING {corners}\n"
+
+
+def strip(n, dates):
+    return edge(dates, f"-{n} -{n} {SIDE} -{n} {SIDE} 0 0 0 0 {SIDE} -{n} {SIDE}")
+
+
+def amend_quickly(server, label, edition, lines):
+    """It goes by processor time, which is steady on a busy machine."""
+    finished_audit()
+    client, before = staff(), processor_ticks(f"/proc/{server.pid}")
+    reply = amend(client, edition, lines)
+    seconds = (processor_ticks(f"/proc/{server.pid}") - before) / os.sysconf("SC_CLK_TCK")
+    print(f"{label}: {seconds:.2f} s", flush=True)
+    assert seconds < 1
+    return reply
+
+
+def move_the_strip(server, label, count):
+    moved = strip(2000, "2028-01-01 -")
+    assert amend_quickly(server, f"move a strip beside {label}", 1, moved) == f"AMENDED 2 {count + 1}"
+    stages = strip(2000, "2028-01-01 2029-01-01") + strip(3000, "2029-01-01 -")
+    assert amend_quickly(server, "in two stages", 2, stages) == f"AMENDED 3 {count + 2}"
+
+
+def check_overlap(reply, other, date):
+    """The point is in the other district. Returns it."""
+    words = reply.split()
+    assert words[:4] + words[6:] == ["ERR", "overlap", "council/edge", f"council/{other}", date], reply
+    x, y = map(int, words[4:6])
+    assert Client().ask(f"FIND {x} {y} {date} 0").endswith(f" certain:council/{other}")
+    return x, y
+
+
+def check_islands():
+    isles = "BOUNDARY council isles 2020-01-01 -\n" + "".join(map(ring, islands(316, 40)))
+    with new_server("2G") as server:
+        assert staff().ask(f"LOAD\n{isles}{strip(1000, '2020-01-01 -')}COMMIT") == "LOADED 1 2"
+        move_the_strip(server, "islands", 2)
+
+        hook = f"-1000 -1000 {SIDE} -1000 {SIDE} 0 0 0 0 31500000 50000 31500000 50000 {SIDE} -1000 {SIDE}"
+        reply = amend_quickly(server, "onto an island", 3, edge("2030-01-01 -", hook))
+        x, y = check_overlap(reply, "isles", "2030-01-01")
+        assert x < 50_000 and 31_500_000 <= y < SIDE
+
+
+def check_towns():
+    towns = list(islands(70, 400))
+    shire = boundary("council", "shire", ["0 0", f"{SIDE} 0", f"{SIDE} {SIDE}", f"0 {SIDE}"])
+    shire += "".join(map(ring, towns)) + "".join(boundary("council", f"t{i}", it) for i, it in enumerate(towns))
+    with new_server("2G") as server:
+        assert staff().ask(f"LOAD\n{shire}{strip(1000, '2020-01-01 -')}COMMIT") == "LOADED 1 4902"
+        move_the_strip(server, "towns", 4902)
+
+
+def main():
+    check_islands()
+    check_towns()
+
+
+if __name__ == "__main__":
+    main()
