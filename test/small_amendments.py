@@ -11,7 +11,7 @@ import sys
 sys.dont_write_bytecode = True
 from full_size import Client, boundary, finished_audit, processor_ticks, ring, staff
 from large_amendments import amend
-from non_readers import new_server
+from non_readers import load, new_server
 
 SIDE = 31_600_000
 
@@ -81,7 +81,46 @@ def check_towns():
         move_the_strip(server, "towns", 4902)
 
 
+def thin_shapes(rng):
+    """Each spans the islands and holds none. A channel runs along each multiple of 100,000."""
+    a, b = (rng.randrange(1, 316) * 100_000 for _ in range(2))
+    far = SIDE + 900
+    return {
+        "a frame": f"-900 -900 {far} -900 {far} {far} -900 {far}\nRING 0 0 {SIDE} 0 {SIDE} {SIDE} 0 {SIDE}",
+        "two channels": f"{a} 0 {a + 9} 0 {a + 9} {b} {SIDE} {b} {SIDE} {b + 9} {a} {b + 9}",
+        "a diagonal": f"0 0 9 0 {SIDE} {SIDE - 9} {SIDE} {SIDE}",
+        "distant specks": f"0 {SIDE} 9 {SIDE} 0 {SIDE - 9}\nRING {SIDE} 0 {SIDE} 9 {SIDE - 9} 0",
+    }
+
+
+def check_thin_shapes():
+    """A small shape's time goes by what's near it, and not by what's within its bounds."""
+    rings = [it for place, it in enumerate(islands(316, 40)) if place // 316 != place % 316]
+    as_one = "BOUNDARY council isles 2020-01-01 -\n" + "".join(map(ring, rings))
+    as_many = "".join(boundary("council", i, it) for i, it in enumerate(rings))
+    for neighbors, lines in [("one district", as_one), ("many", as_many)]:
+        with new_server("2G") as server:
+            assert staff().ask(f"LOAD\n{lines}COMMIT").startswith("LOADED 1 ")
+            for edition, (label, corners) in enumerate(thin_shapes(random.Random(5)).items(), 1):
+                years = "".join(edge(f"{y}-01-01 {y + 1}-01-01", corners) for y in range(2030, 2033))
+                reply = amend_quickly(server, f"{label} among {neighbors}", edition, years)
+                assert reply.startswith(f"AMENDED {edition + 1} "), reply
+
+
+def check_distant_island():
+    lines = "".join(
+        f"BOUNDARY school {0:0100} {2030 + i}-01-01 {2031 + i}-01-01\nRING 0 0 100 0 100 100 0 100\n"
+        f"RING 31600 31600 {31700 + i} 31600 {31700 + i} {31700 + i} 31600 {31700 + i}\n"
+        for i in range(5)
+    )
+    with new_server("2G") as server:
+        assert load(staff(), 316 * 316) == "LOADED 1 99856"
+        assert amend_quickly(server, "a distant island", 1, lines) == "AMENDED 2 99862"
+
+
 def main():
+    check_thin_shapes()
+    check_distant_island()
     check_islands()
     check_towns()
 
