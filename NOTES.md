@@ -2,7 +2,7 @@
 
 ## Open questions about the spec
 - **May a load make clerks' editions stale before it's saved?** Taken as yes, but only if the record
-  of which districts have changed is what leaves it no room. With 2 GB, that takes about three
+  of which districts have changed is what leaves it no room. With 2 GB, that takes about four
   million names. The record is then dropped, and amendments from before the latest edition get
   `ERR stale`, even if the load goes on to fail. No boundary changes, and rules 11 and 14 both hold.
 
@@ -54,8 +54,6 @@
 - A FIND that takes thousands of edges, or is near over 256 boundaries, waits in line with others
   like it, and gets the edition that's latest at its turn. Staff and other FINDs don't wait for it.
 - Of two loads at the same time, the one that's saved later stays.
-- A small amendment to the largest map takes a second at most, and twenty in a row fit in 2 GB with
-  a bulk call open on each earlier edition.
 - An amendment with no lines gets `ERR empty 1`.
 - If another amendment is saved while one is being checked, that one is checked again, with a new 30
   seconds. Other amendments wait for that, so a small one can then take over a second.

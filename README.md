@@ -265,6 +265,14 @@ for up to 0.2 s. Amendments are saved one at a time. One that replaces every dis
 pauses them for up to 0.5 s. Editions share their shapes, so a bulk call on one that has since been
 amended holds only about 7 MB, and the shapes that were replaced.
 
+A small amendment takes a second at most, even if its shape spans the map, as a long strip or a
+district with a distant island does. These can take longer, or get `too_slow`:
+- A shape that lies among many thousands of one neighbor's long edges, as between the teeth of a comb
+  or the loops of a ring that crosses itself.
+- A shape that runs along millions of a neighbor's corners, which takes about 0.25 s for each period
+  that's given. One whose bounding rectangle covers 100,000 boundaries takes 0.04 s for each.
+- One that keeps an old overlap, if the two old shapes are slow to audit.
+
 Renaming a small district on that map takes about 0.08 s, and pauses lookups for up to 25 ms. Renames
 are saved one at a time, and wait for a load or an amendment that's being written. The district's
 boundaries are saved again whole, so one of 4,000,000 corners takes up to 0.7 s, and pauses lookups
@@ -275,7 +283,8 @@ bytes. The next load clears that, which adds about 4 s for each million names.
 
 An audit of that size usually takes a few seconds. It compares each two districts whose bounding
 rectangles overlap, and the time for one pair grows with the corners in that overlap, multiplied by
-the edges that one east-west line crosses there. So a jagged east-west border of 2,000,000 corners
+the edges that one east-west line crosses there. If one has far fewer corners, only those near it
+count. So a jagged east-west border of 2,000,000 corners
 took 50 s, and a ring that crosses itself billions of times could take days. Lookups go on
 meanwhile, and the next edition cancels it.
 

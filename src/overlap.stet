@@ -4,10 +4,15 @@
 // edge begins, ends or crosses another. Within a band, the gap between two neighboring edges is
 // either wholly in a shape or wholly out of it. The points in a gap are counted by arithmetic, so
 // even a long sliver takes only a few steps.
+//
+// Where one shape has far more edges than the other, the window is first cut down to the parts that
+// the simpler shape is in.
 part proofs/bands, proofs/order, proofs/sums, proofs/sweep
 
-import ./plane { Bounds, Coordinate, Edge, Point }
+import ./plane { Bounds, Coordinate, Edge, Point, Zone }
 import ./shape { Shape }
+
+const min_steps_to_halve = 1024  // With fewer edges than this, a window is quick to sweep.
 
 // An edge that isn't level. As in `Edge.is_east_of`, it has its bottom row and not its top one.
 type Wall { bottom: Point, top: Point, is_of_first: Bool } where bottom.y < top.y
@@ -93,12 +98,26 @@ fn point_between(west: Wall, east: Wall, first: Int, last: Int) -> Point? {
   Point { x: Int(west.column_sum(low, low)), y: low }
 }
 
+// Whether the gap between two walls is beside the window, in all of the rows first..=last.
+fn is_beside(west: Wall, east: Wall, first: Int, last: Int, window: Bounds) -> Bool {
+  claim every point: Point {
+    if result and window.holds(point) { not is_between(west, east, first, last, point) }
+  } by {
+    gap_is_beside(west, east, first, last, window, point)
+  }
+
+  max(east.scaled_x(first), east.scaled_x(last)) <= window.west * east.rise()
+    or min(west.scaled_x(first), west.scaled_x(last)) >= window.east * west.rise()
+}
+
 // `walls` is in order from west to east, in all of the rows first..=last.
-fn point_in_band(walls: [Wall], first: Int, last: Int) -> Point? {
+fn point_in_band(walls: [Wall], first: Int, last: Int, window: Bounds) -> Point? {
   proved require are_in_order(walls, first) and are_in_order(walls, last)
 
   claim every point: Point {
-    if first <= point.y <= last and is_within_both(walls, point) { result is not none }
+    if window.holds(point) and first <= point.y <= last and is_within_both(walls, point) {
+      result is not none
+    }
   } by {
     point_is_in_a_gap(walls, first, last, point)
   }
@@ -108,13 +127,15 @@ fn point_in_band(walls: [Wall], first: Int, last: Int) -> Point? {
     invariant walls.size == 0 or is_in_first == (count_of(walls[..i - 1], true) % 2 == 1)
     invariant walls.size == 0 or is_in_second == (count_of(walls[..i - 1], false) % 2 == 1)
     invariant every done in 1..i {
-      every point: Point { not gap_has(walls, done, first, last, point) }
+      every point: Point {
+        not (window.holds(point) and gap_has(walls, done, first, last, point))
+      }
     }
 
     west = walls[i - 1]
     if west.is_of_first { is_in_first = not is_in_first } else { is_in_second = not is_in_second }
-    if is_in_first and is_in_second and point_between(west, walls[i], first, last) is some(point) {
-      return point
+    if is_in_first and is_in_second and not is_beside(west, walls[i], first, last, window) {
+      if point_between(west, walls[i], first, last) is some(point) { return point }
     }
   }
 
@@ -162,6 +183,25 @@ fn walls_of(shape: Shape, window: Bounds, is_of_first: Bool) -> List<Wall> {
   edges.filter_map(edge => wall_of(edge, is_of_first))
 }
 
+// Walls are only right within the window, so no gap may be partly in it. These go along its two
+// sides, in pairs that enclose nothing. None are needed where a shape ends at each side.
+fn side_walls(first: Shape, second: Shape, window: Bounds) -> List<Wall> {
+  claim every point: Point { is_neutral(result, point) }
+
+  if first.bounds().shared_with(second.bounds()) == window { return [] }
+
+  (west, east) = (side_wall(window, window.west), side_wall(window, window.east))
+  [west, west, east, east]
+}
+
+fn side_wall(window: Bounds, x: Coordinate) -> Wall {
+  Wall {
+    bottom: Point { x, y: window.south },
+    top: Point { x, y: window.north },
+    is_of_first: true,
+  }
+}
+
 // The next wall to begin is at the end.
 fn walls_of_both(first: Shape, second: Shape, window: Bounds) -> List<Wall> {
   claim is_southernmost_last(result)
@@ -173,15 +213,16 @@ fn walls_of_both(first: Shape, second: Shape, window: Bounds) -> List<Wall> {
 
   own = walls_of(first, window, true)
   other = walls_of(second, window, false)
+  sides = side_walls(first, second, window)
   prove every point: Point {
     if is_walled_in(own, true, point) and is_walled_in(other, false, point) {
-      surround(own + other, point)
+      surround(own + other + sides, point)
     }
   } by {
-    joined_walls_surround(own, other, point)
+    joined_walls_surround(own, other, sides, point)
   }
 
-  var walls = own + other
+  var walls = own + other + sides
   spec unsorted = walls
   walls.sort_by_int(wall => -wall.bottom.y)
   proof order_changes_nothing(unsorted, walls)
@@ -232,7 +273,87 @@ fn end_of_band(walls: [Wall], ahead: [Wall], row: Coordinate, north: Coordinate)
   last
 }
 
-fn sweep(first: Shape, second: Shape) -> Point? {
+fn sweep(first: Shape, second: Shape, window: Bounds) -> Point? {
+  claim every point: Point {
+    if is_shared(first, second, window, point) { result is not none }
+  }
+
+  var ahead = walls_of_both(first, second, window)
+  var walls = List<Wall>(), row: Int = window.south
+  while row < window.north {
+    // No shared point has been passed, and each still has its walls.
+    invariant every point: Point {
+      if is_shared(first, second, window, point) {
+        point.y >= row and surround(walls + ahead, point)
+      }
+    }
+
+    advance(edit walls, edit ahead, row)
+    spec unsorted = walls
+    sort_in_row(edit walls, row)
+    proof order_changes_nothing(unsorted + ahead, walls + ahead)
+    last = end_of_band(walls, ahead, row, window.north)
+    prove every point: Point {
+      if is_shared(first, second, window, point) and point.y <= last {
+        is_within_both(walls, point)
+      }
+    } by {
+      band_surrounds(walls, ahead, point)
+    }
+
+    if point_in_band(walls, row, last, window) is some(point) { return point }
+    row = last + 1
+  }
+
+  none
+}
+
+// As `sweep`, but it leaves out the parts of a crowded window that `simple` isn't in.
+fn search(simple: Shape, other: Shape, window: Bounds) -> Point? {
+  claim every point: Point {
+    if is_shared(simple, other, window, point) { result is not none }
+  }
+
+  claim terminates
+  decreases window.span()
+
+  if simple.is_clear_of(window) { return none }
+  if not is_lopsided(simple, other, window) { return sweep(simple, other, window) }
+
+  (a, b) = window.halves() else return sweep(simple, other, window)
+  is_in_a = sweep(simple, simple, a) is not none
+  is_in_b = sweep(simple, simple, b) is not none
+  if is_in_a and is_in_b and not is_cheap_to_halve(simple, other, a, b) {
+    return sweep(simple, other, window)
+  }
+
+  // allow(deep-input): each level halves one of the window's sides.
+  if is_in_a and search(simple, other, a) is some(point) { return point }
+  if is_in_b { search(simple, other, b) } else { none }
+}
+
+// Whether `other` has so many more edges there that sweeping `simple` by itself adds little.
+fn is_lopsided(simple: Shape, other: Shape, window: Bounds) -> Bool {
+  if other.corner_count < min_steps_to_halve { return false }
+
+  zone = Zone { bounds: window }
+  limit = min_steps_to_halve + 8 * simple.steps_in(zone)
+  other.steps_in(zone, limit) > limit
+}
+
+// Each half has to sweep the edges that cross the cut, and to cast a ray of its own at each shape.
+// A ray's step is far quicker than a sweep's.
+fn is_cheap_to_halve(simple: Shape, other: Shape, a: Bounds, b: Bounds) -> Bool {
+  cut = Zone { bounds: Bounds { west: b.west, south: b.south, east: a.east, north: a.north } }
+  ray = shape.ray_from(Point { x: b.west, y: b.south })
+  limit = 4 * other.steps_in(cut) + (simple.steps_in(ray) + other.steps_in(ray)) / 4
+  other.steps_in(Zone { bounds: a.joined(b) }, limit) > limit
+}
+
+pub fn shared_point(first: Shape, second: Shape) -> Point? {
+  claim if result is some(point) { first.holds(point) and second.holds(point) }
+
+  // However thin the overlap is, it isn't missed.
   claim every point: Point {
     if first.holds(point) and second.holds(point) { result is not none }
   }
@@ -248,45 +369,12 @@ fn sweep(first: Shape, second: Shape) -> Point? {
   }
 
   window = try first.bounds().shared_with(second.bounds())
-  var ahead = walls_of_both(first, second, window)
-  var walls = List<Wall>(), row: Int = window.south
-  while row < window.north {
-    // No shared point has been passed, and each still has its walls.
-    invariant every point: Point {
-      if first.holds(point) and second.holds(point) {
-        point.y >= row and surround(walls + ahead, point)
-      }
-    }
-
-    advance(edit walls, edit ahead, row)
-    spec unsorted = walls
-    sort_in_row(edit walls, row)
-    proof order_changes_nothing(unsorted + ahead, walls + ahead)
-    last = end_of_band(walls, ahead, row, window.north)
-    prove every point: Point {
-      if first.holds(point) and second.holds(point) and point.y <= last {
-        is_within_both(walls, point)
-      }
-    } by {
-      band_surrounds(walls, ahead, point)
-    }
-
-    if point_in_band(walls, row, last) is some(point) { return point }
-    row = last + 1
+  point = try if first.corner_count <= second.corner_count {
+    search(first, second, window)
+  } else {
+    search(second, first, window)
   }
 
-  none
-}
-
-pub fn shared_point(first: Shape, second: Shape) -> Point? {
-  claim if result is some(point) { first.holds(point) and second.holds(point) }
-
-  // However thin the overlap is, it isn't missed.
-  claim every point: Point {
-    if first.holds(point) and second.holds(point) { result is not none }
-  }
-
-  point = try sweep(first, second)
   if not (first.contains(point) and second.contains(point)) {
     panic("the sweep found a false overlap")
   }

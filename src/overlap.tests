@@ -152,3 +152,43 @@ test "a sweep's work doesn't grow with the edges that are far from the other sha
       <= near.count(edge => (edge.from.y > row) != (edge.to.y > row)) + 6
   }
 }
+
+test "a sweep of any window finds a point that's shared there, just when there is one" (seed: u16) {
+  var rng = random.new(seed)
+  for _ in 0..20 {
+    (own, other) = (scribble(edit rng, 24), splinter(edit rng, 24) + scribble(edit rng, 24))
+    (x, y, width, height) = (rng.below(20), rng.below(20), 1 + rng.below(6), 1 + rng.below(6))
+    in_both = List
+      .filled_by(width * height, n => at(x + n % width, y + n / width))
+      .filter(point => model_contains(own, point) and model_contains(other, point))
+
+    window = Bounds { west: x, south: y, east: x + width, north: y + height }
+    found = sweep(Shape.of(own), Shape.of(other), window)
+    expect if found is some(point) { in_both.has(point) } else { in_both.is_empty() }
+  }
+}
+
+// Hundreds of small triangles, which leave most of the map free, and now and then a long one.
+fn skerries(edit rng: random.Rng, size: Int) -> Rings {
+  var rings = if rng.below(4) == 0 { splinter(edit rng, size) } else { [square(0, 0, 1)] }
+  for _ in 0..1500 {
+    (x, y) = (rng.below(size), rng.below(size))
+    rings.push([at(x, y), at(x + 1 + rng.below(3), y), at(x + rng.below(3), y + 1 + rng.below(3))])
+  }
+
+  rings
+}
+
+test "cutting a crowded window down finds an overlap just when sweeping all of it does" (
+  seed: u16,
+) {
+  set_time_limit(120s)
+  var rng = random.new(seed)
+  size = 200 + rng.below(2000)
+  crowd = Shape.of(skerries(edit rng, size))
+  for _ in 0..5 {
+    thin = Shape.of(splinter(edit rng, size) + splinter(edit rng, size))
+    window = thin.bounds().shared_with(crowd.bounds()) else continue
+    expect (shared_point(crowd, thin) is none) == (sweep(crowd, thin, window) is none)
+  }
+}

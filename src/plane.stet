@@ -131,6 +131,26 @@ pub fn Bounds.shared_with(self, other: Bounds) -> Bounds? {
   if both.west < both.east and both.south < both.north { both } else { none }
 }
 
+// Cuts it across its longer side. It's none if it holds just one point.
+pub fn Bounds.halves(self) -> (Bounds, Bounds)? {
+  claim if result is some((a, b)) {
+    a.span() < @span()
+      and b.span() < @span()
+      and every point: Point { @holds(point) == (a.holds(point) or b.holds(point)) }
+  }
+
+  if max(@east - @west, @north - @south) < 2 { return none }
+  if @east - @west > @north - @south {
+    x = @west + (@east - @west) / 2
+    return (Bounds { ..self, east: x }, Bounds { ..self, west: x })
+  }
+
+  y = @south + (@north - @south) / 2
+  (Bounds { ..self, north: y }, Bounds { ..self, south: y })
+}
+
+pub spec fn Bounds.span(self) -> Int { max(@east - @west, 0) + max(@north - @south, 0) }
+
 // Like a district, it holds the points on its west and south sides, and not those on the others.
 pub spec fn Bounds.holds(self, point: Point) -> Bool {
   @west <= point.x < @east and @south <= point.y < @north
@@ -160,6 +180,25 @@ pub fn Circle.holds(self, point: Point) -> Bool {
   dx = point.x - @center.x
   dy = point.y - @center.y
   dx * dx + dy * dy <= @radius * @radius
+}
+
+// A circle that holds all of the rectangle, or none if its radius would be too large.
+pub fn Circle.around(bounds: Bounds) -> Circle? {
+  claim every point: Point {
+    if result is some(circle) and bounds.holds(point) { circle.holds(point) }
+  }
+
+  center = Point { x: (bounds.west + bounds.east) / 2, y: (bounds.south + bounds.north) / 2 }
+  across = max(bounds.east - center.x, center.x - bounds.west)
+  up = max(bounds.north - center.y, center.y - bounds.south)
+  circle = Circle { center, radius: try Radius.of(across + up) }
+  prove every point: Point {
+    if bounds.holds(point) { circle.holds(point) }
+  } by {
+    no_way_is_longer_than_both_sides(point.x - center.x, point.y - center.y, across, up)
+  }
+
+  circle
 }
 
 // Whether any part of the edge is in the circle.

@@ -162,7 +162,7 @@ pub fn Shape.contains(self, point: Point) -> Bool {
   @edges.count(ray, edge => edge.is_east_of(point)) % 2 == 1
 }
 
-fn ray_from(point: Point) -> Zone {
+pub fn ray_from(point: Point) -> Zone {
   Zone { bounds: Bounds { ..point.bounds(), east: plane.max_coordinate } }
 }
 
@@ -222,4 +222,28 @@ pub fn Shape.rehearse_presence(self, circle: Circle, edit steps: Int) {
   }
 
   _ = @edges.rehearse(ray_from(circle.center), edit steps, _ => false)
+}
+
+// A quick test, which is only true if the shape holds none of the window.
+pub fn Shape.is_clear_of(self, window: Bounds) -> Bool {
+  claim every point: Point {
+    if result and window.holds(point) { not @holds(point) }
+  }
+
+  circle = Circle.around(window) else return false
+  if @presence(circle) is not none { return false }
+  prove every point: Point {
+    if circle.holds(point) { not @holds(point) }
+  } by {
+    answer_is_true_everywhere(self, circle, point)
+  }
+
+  true
+}
+
+// The steps that it takes to find the edges in the zone. It stops counting once it's past `limit`.
+pub fn Shape.steps_in(self, zone: Zone, limit: Size = 1 << 32) -> Int {
+  var left: Int = limit
+  _ = @edges.rehearse(zone, edit left, _ => false)
+  limit - left
 }

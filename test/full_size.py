@@ -120,7 +120,7 @@ def two_banks():
 
 
 def tangle(corner_count=600_000):
-    """A district that crosses itself billions of times, between two islands of another.
+    """A district that crosses itself billions of times, among the islands of another.
 
     They don't overlap, so an audit has to go through every crossing, which would take days.
     """
@@ -128,6 +128,10 @@ def tangle(corner_count=600_000):
     corners = [f"{rng.randrange(FAR // 2)} {rng.randrange(FAR // 2)}" for _ in range(corner_count)]
     corners[0] = "0 0"  # so that a point due north of it is outside, but within the bounds
     islands = "".join(f"RING {x} 0 {x + 100} 0 {x} {FAR}\n" for x in (-1000, FAR - 1000))
+
+    # With a speck in two corners of its bounds, no half of those can be left out.
+    corners[1] = f"{FAR // 2} {FAR // 2}"
+    islands += "".join(f"RING {x} {y} {x + 5} {y} {x} {y + 5}\n" for x, y in [(9, FAR // 2 - 9), (FAR // 2 - 9, 9)])
     return boundary("office", "tangle", corners) + f"BOUNDARY office isles {DATE} -\n{islands}"
 
 

@@ -114,6 +114,31 @@ proof fn point_shows_in_totals(west: Wall, east: Wall, first: Int, last: Int, po
   if exact_gap(west, east, point.y) == 0 { columns_keep_order(east, west, point.y) }
 }
 
+proof fn gap_is_beside(
+  west: Wall,
+  east: Wall,
+  first: Int,
+  last: Int,
+  window: Bounds,
+  point: Point,
+) {
+  require window.holds(point), is_between(west, east, first, last, point)
+
+  claim max(exact_x(east, first), exact_x(east, last)) > window.west * east.rise()
+  claim min(exact_x(west, first), exact_x(west, last)) < window.east * west.rise()
+
+  wall_is_straight(east, first, last, point.y)
+  wall_is_straight(west, first, last, point.y)
+}
+
+proof fn wall_is_straight(wall: Wall, first: Int, last: Int, row: Int) {
+  require first <= row <= last
+
+  claim min(exact_x(wall, first), exact_x(wall, last))
+    <= exact_x(wall, row)
+    <= max(exact_x(wall, first), exact_x(wall, last))
+}
+
 // ## A row of walls
 
 spec fn are_in_order(walls: [Wall], row: Int) -> Bool {

@@ -31,11 +31,23 @@ proof fn order_changes_nothing(walls: [Wall], reordered: [Wall]) {
   claim every point: Point { surround(reordered, point) == surround(walls, point) }
 }
 
-proof fn joined_walls_surround(own: [Wall], other: [Wall], point: Point) {
+spec fn is_shared(first: Shape, second: Shape, window: Bounds, point: Point) -> Bool {
+  window.holds(point) and first.holds(point) and second.holds(point)
+}
+
+// Adding these walls would neither wall the point in nor let it out.
+spec fn is_neutral(walls: [Wall], point: Point) -> Bool {
+  every is_of_first: Bool {
+    every is_east: Bool { crossings(walls, is_of_first, is_east, point) % 2 == 0 }
+  }
+}
+
+proof fn joined_walls_surround(own: [Wall], other: [Wall], sides: [Wall], point: Point) {
+  require is_neutral(sides, point)
   require is_walled_in(own, true, point), every wall in own { wall.is_of_first }
   require is_walled_in(other, false, point), every wall in other { not wall.is_of_first }
 
-  claim surround(own + other, point)
+  claim surround(own + other + sides, point)
 
   prove every is_east: Bool {
     crossings(own, false, is_east, point) == 0 and crossings(other, true, is_east, point) == 0
