@@ -1071,6 +1071,16 @@ test "a client that's out of step is disconnected" {
   })
 }
 
+test "a caller who holds back credit keeps its list, while a silent connection is closed" {
+  with_server(() => {
+    expect load(block("council w", 0)) == "LOADED 1 1"
+    expect send("pauser", "BULK\n{in_west}END") == "READY 1 1024"
+    expect write_bytes("silent", "", 90s).is_closed()
+    wait(30s)
+    expect send("pauser", "CREDIT 1") == "ROW 1 certain:council/w\nDONE 1"
+  })
+}
+
 test "a bulk call can't hold its edition for more than an hour" {
   with_server(() => {
     expect load(two_councils()) == "LOADED 1 2"
