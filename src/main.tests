@@ -4,6 +4,7 @@ import runtime
 import tasks
 import server/scenarios {
   checkpoint, close, kill, power_loss, send_sigterm, set_disk_fault, start, wait, write_bytes,
+  write_bytes_until,
 }
 import server/slots
 import ./lanes { Lane }
@@ -1078,6 +1079,40 @@ test "a caller who holds back credit keeps its list, while a silent connection i
     expect write_bytes("silent", "", 90s).is_closed()
     wait(30s)
     expect send("pauser", "CREDIT 1") == "ROW 1 certain:council/w\nDONE 1"
+  })
+}
+
+test "silence ends a call after its hour if a point waits for credit, and else after a minute" {
+  with_server(() => {
+    expect load(two_councils()) == "LOADED 1 2"
+    (points, credit, has_ended) = (each(0..3), each(0..3), each(false, true))
+    opened = checkpoint().at
+    expect send("client", "BULK") == "READY 1 1024"
+    wait(40s)
+    _ = send(
+      "client",
+      "{in_west.repeat(points)}{if has_ended { "END\n" } else { "" }}CREDIT {credit}",
+    )
+
+    silent_since = checkpoint().at
+    reply = write_bytes_until("client", "", 2h, it => it.is_closed())
+    expect reply.is_closed()
+    if points > credit {
+      expect reply.bytes() == "ERR expired\n" and (checkpoint().at - opened) / 1000 == 3600
+    } else {
+      expect reply.bytes() == "" and 54_000 < checkpoint().at - silent_since < 61_000
+    }
+  })
+}
+
+// The rows that it has credit for are more than the network holds, so the server is stuck on them.
+test "a caller with a point that waits for credit may pause its reading too" {
+  with_server(() => {
+    expect load(row_of_offices(300)) == "LOADED 1 300"
+    expect send("client", "BULK\n{"POINT 0 0 2027-01-09 30000\n".repeat(100)}END") == "READY 1 1024"
+    _ = write_bytes("client", "CREDIT 99\n", 0s)
+    wait(59m)
+    expect send("client", "CREDIT 1").ends_with("ROW 100{all_possible(300)}\nDONE 100")
   })
 }
 
