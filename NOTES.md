@@ -12,7 +12,8 @@
    get part of an answer. One is called certain only if I'm in it wherever in my circle I really am.
 3. I'm answered from the borders that are in force on my date, islands and holes included.
 4. My whole bulk list is answered from one set of boundaries: each row once, in order, and never
-   more rows than I gave credit for.
+   more rows than I gave credit for. Or else it's visibly ended, and my pausing alone doesn't end it
+   within its hour.
 5. My single lookup isn't queued behind a bulk list, even one on my own connection.
 6. An audit reports every two districts of one kind that hold the same place on the same date, and
    no others. If it has no room for them all, it doesn't say that it's complete.
@@ -73,5 +74,6 @@
 - Connections that each send many lines at once take turns, and together get about as much of the
   server's time as one load does.
 - A line has 30 seconds to arrive, from its first byte. Its ending doesn't count toward its size.
-- A bulk call is ended after an hour, and a connection after a minute of silence, unless it's owed
-  rows. A list without its DONE, as after a shutdown, is incomplete.
+- A caller with a point that's waiting for credit may also leave its replies unread for the call's
+  hour, where others have a minute. A half-sent line or load keeps its usual limit.
+- A list without its DONE, as after a shutdown, is incomplete.

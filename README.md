@@ -80,6 +80,10 @@ certain and possible and of all kinds together, gets `ERR too_wide`.
 A FIND may be sent during a bulk call. It's answered from the latest edition, ahead of the points
 that are waiting.
 
+A call may stay open for an hour, and then gets `ERR expired`. A connection that's silent for a minute
+is closed, unless it has a point that's waiting for credit or for its row. So a caller may pause for
+the rest of the hour by holding back credit. `CREDIT 0` keeps any other connection open.
+
 Staff come first. If a change is short of memory, the server ends bulk calls that are on old editions,
 the oldest edition first. Such a call gets `ERR expired` and its connection is closed, though a caller
 who doesn't read may miss that line. A call is never moved to another edition, and one on the latest
@@ -184,7 +188,7 @@ tested. So is that costly lookups don't hold up staff.
   those on the latest.
 
 That rows do get sent, and the numbers in READY, CREDIT and DONE, are only tested. So are when calls
-are ended, that their callers are told, and that it leaves staff enough room.
+are ended, that their callers are told, that it leaves staff enough room, and that a pause ends none.
 
 **Staff**
 - A connection can't load, amend, rename or show boundaries, or read an audit, until its token has

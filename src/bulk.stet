@@ -53,6 +53,9 @@ pub fn Bulk.end_points(edit self) {
 // How many rows have both a point and credit.
 pub fn Bulk.rows_due(self) -> Size { min(@waiting.size, @rows_granted - @rows_sent) }
 
+// Whether the client is holding back the credit for some point.
+pub fn Bulk.is_paused(self) -> Bool { @waiting.size > @rows_due() }
+
 pub fn Bulk.is_done(self) -> Bool { @has_all_points and @waiting.is_empty() }
 
 // Works out some of the rows that are due. Call `mark_sent` with their number.

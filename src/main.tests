@@ -94,6 +94,11 @@ test "a connection is closed after a minute of silence" {
 
 test "a line has 30 seconds to arrive, however it's drawn out" {
   with_server(() => {
+    if each(false, true) {
+      expect load(two_councils()) == "LOADED 1 2"
+      expect send("client", each("BULK", "BULK\n{in_west}END")) == "READY 1 1024"
+    }
+
     expect not write_bytes("client", "STA", 20s).is_closed()
     expect not write_bytes("client", "T", 9s).is_closed()
     expect write_bytes("client", "U", 2s).is_closed()

@@ -86,8 +86,10 @@ pub fn Stream.handle(edit self, edit connection: listener.Connection, line: Bulk
 
 pub fn Stream.check_expiry(self) {
   call = @call else return
-  if Clock.monotonic() - call.began > max_age or call.was_ended() { fail Rejection.expired }
+  if call.time_left() < 0s or call.was_ended() { fail Rejection.expired }
 }
+
+fn OpenCall.time_left(self) -> Duration { max_age - (Clock.monotonic() - @began) }
 
 fn OpenCall.was_ended(self) -> Bool { Calls.edition_of(@progress.key) is none }
 
@@ -96,13 +98,22 @@ pub fn Stream.is_open(self) -> Bool { @call is not none }
 // Waits for the client to send more, and fails if the open call expires first.
 pub fn Stream.wait_for_input(self, edit connection: listener.Connection) {
   call = @call else panic("a call is open")
-  patience = connection.idle_timeout
+  is_paused = call.progress.is_paused()
+  patience = if is_paused { call.time_left() } else { connection.idle_timeout }
   connection.mark_idle()
   match connection.wait_for_more_input_or(call.progress.key, patience, () => call.was_ended()) {
     :input => {}
     :condition_met => fail Rejection.expired
+    :timed_out if is_paused => fail Rejection.expired
     :timed_out => fail listener.EndReason.idle
   }
+}
+
+// A paused client may leave replies unread until a minute after its call's hour. For any other it's
+// none, which is the listener's own limit.
+pub fn Stream.write_timeout(self) -> Duration? {
+  call = try @call
+  if call.progress.is_paused() { call.time_left() + 1m } else { none }
 }
 
 pub fn Stream.has_work(self) -> Bool { @call is some(call) and call.progress.rows_due() > 0 }

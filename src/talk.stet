@@ -58,7 +58,7 @@ fn send_error(edit connection: listener.Connection, reason: Rejection) {
 // Every line that has arrived is handled before any more of a bulk list, so that a FIND overtakes
 // the points that were sent before it.
 fn Session.take_turn(edit self, edit connection: listener.Connection, tokens: config.Tokens) {
-  @stream.check_expiry()
+  @check_call(edit connection)
   if @stream.has_work() and not has_line_arrived(edit connection) {
     @serve_batch(edit connection, tokens)
   } else {
@@ -68,6 +68,12 @@ fn Session.take_turn(edit self, edit connection: listener.Connection, tokens: co
 
     @handle_line(edit connection, tokens)
   }
+}
+
+fn Session.check_call(self, edit connection: listener.Connection) {
+  connection.write_timeout = none  // An expired call has no longer than anyone to read its error.
+  @stream.check_expiry()
+  connection.write_timeout = @stream.write_timeout()
 }
 
 // A batch may be in line behind many other lists, so the client's lines are handled meanwhile.
@@ -92,7 +98,7 @@ fn Session.serve_batch(edit self, edit connection: listener.Connection, tokens: 
       },
     )
 
-    @stream.check_expiry()
+    @check_call(edit connection)
     if @stream.has_work() {
       @stream.send_batch(edit connection, outcome else fail listener.EndReason.aborted)
     }
