@@ -94,12 +94,16 @@ isn't ended for room. With 2 GB, nor are those on twenty small amendments in a r
 | Line | Meaning |
 |-|-|
 | `BOUNDARY kind name from until` | A district's shape from one date to the day before another, or `-` for no end. The kind is `council`, `school` or `office` |
-| `RING x y x y x y …` | A closed line of that shape. One inside another is a hole, and any other is an island |
+| `RING x y x y x y …` | A closed line of that shape. One inside another is a hole, and one apart from the rest is an island |
 | `MORE x y …` | More corners for the latest ring |
 
 If two rings of one boundary have the same set of corners, in any order and however often each is
 given, the load gets `ERR repeated kind/name`. Different boundaries may share a ring. Two rings that
 trace one outline with different corners aren't caught, and cancel each other.
+
+**Beware of rings that overlap.** Where two rings of one boundary partly overlap, or one goes around
+twice, that place is outside the district. The load is accepted, and the audit doesn't report it. So
+give overlapping parcels as one ring around them both.
 
 **SHOW** gives a district's boundaries in date order, as a load would, with rings and corners as
 they were sent. A line has 1,000 corners at most. An unknown district has no lines.
@@ -213,8 +217,9 @@ history of changes gets a load refused.
 - On the dates that an amendment names, a district gets just the shape that it gives, or none. Every
   other district and date keeps the shape that it had.
 - It never overwrites a change made after the edition that it names. What's proved is that each
-  change records which districts it changed (a load changes them all), and that an amendment is never
-  saved against that record. That the record lasts through a restart is only tested.
+  change records which districts it changed (a load changes them all), and that an amendment is
+  never saved against that record. Clearing old entries from it makes no stale edition fresh. That
+  the record lasts through a restart is only tested.
 - It never makes two districts of one kind overlap on a date when they didn't, though it may enlarge
   an overlap that's already there. That's proved for the map that it was checked against, and stays
   true if other districts are then renamed. That it's checked again if another clerk's amendment is
@@ -245,10 +250,11 @@ That an audit never overflows, and that a load cancels it, are only tested. One 
 be reported as `failed`.
 
 **The scripts in test/** run the built server. full_size.py tries the largest sizes, non_readers.py
-and costly_lookups.py load beside strangers, old_editions.py changes the map beside their open calls,
-long_history.py loads after many amendments, and full_memory.py tries `ERR busy`. large_amendments.py amends the largest maps, and
-slow_amendment.py waits for `too_slow`. renames.py renames the largest districts, and others beside a
-slow amendment. The scripts in slow/ take a minute or more each, and are run by hand.
+and costly_lookups.py load beside strangers, old_editions.py changes the map beside their open
+calls, long_history.py loads after many amendments, and full_memory.py tries `ERR busy`.
+large_amendments.py amends the largest maps, and slow_amendment.py waits for `too_slow`. renames.py
+renames the largest districts, and others beside a slow amendment. The scripts in slow/ take a
+minute or more each, and are run by hand.
 
 ## Size and speed
 
