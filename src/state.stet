@@ -424,9 +424,6 @@ fn State.rebuild_index(edit self) {
 
   areas = @boundaries.all().to_list().map(((key, boundary)) => Frozen.of(Area.of(key, boundary)))
   if areas.is_empty() { return }
-  prove areas.size == @boundaries.entries().size and every i, area in areas {
-    area.row == @boundaries.entries()[i].0 and area.is_of(@boundaries.entries()[i].1)
-  }
 
   prove are_of_rows(areas, @boundaries)
   @atlases.insert(@edition, Frozen.of(Atlas.sorted(areas)))

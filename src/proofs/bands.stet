@@ -127,8 +127,8 @@ proof fn gap_is_beside(
   claim max(exact_x(east, first), exact_x(east, last)) > window.west * east.rise()
   claim min(exact_x(west, first), exact_x(west, last)) < window.east * west.rise()
 
-  wall_is_straight(east, first, last, point.y)
-  wall_is_straight(west, first, last, point.y)
+  wall_is_straight(east, first, last, point.y)  // The point is west of this wall,
+  wall_is_straight(west, first, last, point.y)  // and not west of this one.
 }
 
 proof fn wall_is_straight(wall: Wall, first: Int, last: Int, row: Int) {

@@ -238,6 +238,4 @@ proof fn no_way_is_longer_than_both_sides(dx: Int, dy: Int, across: Int, up: Int
   require -across <= dx <= across, -up <= dy <= up
 
   claim dx * dx + dy * dy <= (across + up) * (across + up)
-
-  prove dx * dx <= across * across and dy * dy <= up * up and across * up >= 0
 }
