@@ -216,6 +216,12 @@ pub fn Shape.presence(self, circle: Circle) -> Presence? {
 
 // Uses the steps that `presence` would take, and gives up once they're below 0.
 pub fn Shape.rehearse_presence(self, circle: Circle, edit steps: Int) {
+  // While steps are plenty, a small shape is charged for all of its edges, which saves a search.
+  if @corner_count < steps / 80 {
+    steps -= @corner_count
+    return
+  }
+
   if circle.radius > 0
       and @edges.rehearse(circle.zone(), edit steps, edge => circle.touches(edge)) {
     return
