@@ -78,6 +78,9 @@ fn Session.check_call(self, edit connection: listener.Connection) {
 
 // A batch may be in line behind many other lists, so the client's lines are handled meanwhile.
 fn Session.serve_batch(edit self, edit connection: listener.Connection, tokens: config.Tokens) {
+  // The rows that are sent were worked out from the call's own edition.
+  claim before Stream.send_batch(_, _, batch) { stream.work_out returned batch }
+
   progress = @stream.progress()
   key = tasks.Notify.new()
   with Bell = bell.Chime() {
