@@ -62,6 +62,17 @@ def check_twenty_are_kept():
         assert all(answers(lister, k) for k, lister in enumerate(listers, 1))
 
 
+def check_refused_loads_end_no_call():
+    """One is too large for this memory. The other would need the calls' room, but is faulty."""
+    with new_server("250M"):
+        client = staff()
+        assert client.ask(f"LOAD\n{grid(10_000)}COMMIT") == "LOADED 1 10000"
+        listers = drop_schools(client, 10_000, 20)
+        assert client.ask(f"LOAD\n{grid(100_000)}COMMIT") == "ERR busy"
+        assert client.ask(f"LOAD\n{grid(20_000)}RING 1\nCOMMIT") == "ERR bad 40001"
+        assert all(answers(lister, k) for k, lister in enumerate(listers, 1))
+
+
 def check_three_hundred(count, memory):
     with new_server(memory):
         client, load = staff(), f"LOAD\n{grid(count)}COMMIT"
@@ -136,6 +147,7 @@ def main():
     check_every_stranger()
     check_small_changes_to_a_large_district()
     check_twenty_are_kept()
+    check_refused_loads_end_no_call()
     check_three_hundred(10_000, "250M")
 
 
