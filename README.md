@@ -252,9 +252,9 @@ be reported as `failed`.
 **The scripts in test/** run the built server. full_size.py tries the largest sizes, non_readers.py
 and costly_lookups.py load beside strangers, old_editions.py changes the map beside their open
 calls, long_history.py loads after many amendments, and full_memory.py tries `ERR busy`.
-large_amendments.py amends the largest maps, and slow_amendment.py waits for `too_slow`. renames.py
-renames the largest districts, and others beside a slow amendment. The scripts in slow/ take a
-minute or more each, and are run by hand.
+large_amendments.py amends the largest maps, small_amendments.py times small shapes beside large
+ones, and slow_amendment.py waits for `too_slow`. renames.py renames the largest districts, and
+others beside a slow amendment. slow/open_calls.py takes about a minute, and is run by hand.
 
 ## Size and speed
 
@@ -280,7 +280,7 @@ district with a distant island does. These can take longer, or get `too_slow`:
 - A shape that lies among many thousands of one neighbor's long edges, as between the teeth of a comb
   or the loops of a ring that crosses itself.
 - A shape that runs along millions of a neighbor's corners, which takes about 0.25 s for each period
-  that's given. One whose bounding rectangle covers 100,000 boundaries takes 0.04 s for each.
+  that's given. One whose bounding rectangle covers 100,000 boundaries takes 0.04 s a period.
 - One that keeps an old overlap, if the two old shapes are slow to audit.
 
 Renaming a small district on that map takes about 0.08 s, and pauses lookups for up to 25 ms. Renames
@@ -294,9 +294,8 @@ bytes. The next load clears that, which adds about 4 s for each million names.
 An audit of that size usually takes a few seconds. It compares each two districts whose bounding
 rectangles overlap, and the time for one pair grows with the corners in that overlap, multiplied by
 the edges that one east-west line crosses there. If one has far fewer corners, only those near it
-count. So a jagged east-west border of 2,000,000 corners
-took 50 s, and a ring that crosses itself billions of times could take days. Lookups go on
-meanwhile, and the next edition cancels it.
+count. A jagged east-west border of 2,000,000 corners took 50 s, and a ring that crosses itself
+billions of times could take days. Lookups go on meanwhile, and the next edition cancels it.
 
 ## The code
 
