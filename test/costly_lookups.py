@@ -3,17 +3,15 @@
 
 The test runner starts this in an empty folder, and sets PROGRAM and PORT.
 """
-import contextlib
 import functools
-import multiprocessing
 import random
-import select
 import sys
 import time
 
 sys.dont_write_bytecode = True
-from full_size import DATE, Client, boundary, staff, timed
-from non_readers import bulk, new_server, non_readers, schools
+from support.maps import DATE, boundary, schools
+from support.server import new_server, staff, timed
+from support.strangers import bulk, non_readers, readers
 
 ON_THE_BORDER = f"FIND 5 0 {DATE} 0\n"
 
@@ -25,35 +23,6 @@ def long_border(spread):
     border = [f"{10 * i} {rng.randint(-spread, spread)}" for i in range(1_999_998)]
     north = boundary("council", "north", border + ["19999970 1000000", "0 1000000"])
     return north + boundary("council", "south", border + ["19999970 -1000000", "0 -1000000"])
-
-
-def keep_asking(requests, stop):
-    sockets = {Client().socket: text.encode() for text in requests}
-    for connection, text in sockets.items():
-        connection.sendall(text)
-    while not stop.is_set():
-        for ready in select.select(sockets, [], [], 0.1)[0]:
-            if ready.recv(1 << 20).endswith(b"\n"):
-                ready.sendall(sockets[ready])
-
-
-@contextlib.contextmanager
-def readers(requests):
-    """Opens a connection for each line, and sends it again whenever its reply has come."""
-    stop = multiprocessing.Event()
-    askers = [
-        multiprocessing.Process(target=keep_asking, args=(requests[i::2], stop), daemon=True)
-        for i in range(2)
-    ]
-    for asker in askers:
-        asker.start()
-    try:
-        yield
-    finally:
-        stop.set()
-        for asker in askers:
-            asker.join()
-    assert all(asker.exitcode == 0 for asker in askers)
 
 
 def check_largest_load(label, map_lines, strangers, head_start=5):

@@ -9,8 +9,9 @@ import sys
 import time
 
 sys.dont_write_bytecode = True
-from full_size import DATE, TOKEN, boundary, ring, staff, start
-from non_readers import bulk, new_server, non_readers, schools
+from support.maps import DATE, boundary, ring, schools
+from support.server import TOKEN, new_server, staff, start
+from support.strangers import bulk, non_readers
 
 LONG_ROWS = bulk(1024, f"15000 1700 {DATE} 1700", 1024)
 

@@ -3,106 +3,21 @@
 
 The test runner starts this in an empty folder, and sets PROGRAM and PORT.
 """
-import functools
 import math
 import multiprocessing
 import os
 import random
 import select
 import socket
-import subprocess
+import sys
 import time
 
-PORT = int(os.environ["PORT"])
-TOKEN = "a-token-made-up-for-tests"
-DATE = "2027-01-09"
-FAR = 1_000_000_000
+sys.dont_write_bytecode = True
+from support.maps import COLUMNS, DATE, FAR, ROWS, SIDE, boundary, grid, query_in, ring, tangle
+from support.server import Client, finished_audit, processor_ticks, staff, start, timed
+
 FOLDER = "boundaries"
-
-# A grid of 100,000 districts with 40 corners each, which covers most of the plane.
-COLUMNS, ROWS, STEPS, STEP = 400, 250, 10, 480_000
-SIDE = STEPS * STEP
-ORIGIN = -COLUMNS * SIDE // 2
-WIDE = 80_000_000  # A circle of this radius reaches nearly 1,000 of them.
-
-
-class Client:
-    def __init__(self):
-        self.socket = socket.create_connection(("127.0.0.1", PORT), timeout=120)
-        self.socket.setsockopt(socket.IPPROTO_TCP, socket.TCP_NODELAY, 1)
-        self.lines = self.socket.makefile(encoding="utf-8")
-
-    def send(self, text):
-        self.socket.sendall(text.encode())
-
-    def read(self):
-        line = self.lines.readline()
-        assert line, "the server closed the connection"
-        return line.rstrip("\n")
-
-    def ask(self, request):
-        self.send(request + "\n")
-        return self.read()
-
-
-def staff():
-    client = Client()
-    assert client.ask(f"AUTH {TOKEN}") == "OK"
-    return client
-
-
-def start(folder=FOLDER, **settings):
-    command = [os.environ["PROGRAM"], "--listen", f"127.0.0.1:{PORT}", "--data", folder]
-    environment = {**os.environ, "TOKENS": f"clerk:{TOKEN}", **settings}
-    server = subprocess.Popen(command, env=environment, stdout=subprocess.PIPE)
-    assert server.stdout.readline().startswith(b"listening")
-    return server
-
-
-def timed(label, work):
-    began = time.monotonic()
-    result = work()
-    print(f"{label}: {time.monotonic() - began:.2f} s", flush=True)
-    return result
-
-
-def ring(corners):
-    return "".join(
-        f"{'MORE' if at else 'RING'} {' '.join(corners[at:at + 2000])}\n"
-        for at in range(0, len(corners), 2000)
-    )
-
-
-def boundary(kind, name, corners):
-    return f"BOUNDARY {kind} {name} 2020-01-01 9999-12-31\n{ring(corners)}"
-
-
-def name_of(column, row):
-    return f"{column:03}-{row:03}".ljust(100, "x")
-
-
-@functools.cache
-def grid():
-    """Each border zigzags, in the same way for the districts on its two sides."""
-    steps = range(STEPS)
-    outline = [(i, 0) for i in steps] + [(STEPS, i) for i in steps]
-    outline += [(STEPS - i, STEPS) for i in steps] + [(0, STEPS - i) for i in steps]
-    outline = [(x * STEP + y % 2 * 99_991, y * STEP + x % 2 * 77_773) for x, y in outline]
-    return "".join(
-        boundary(
-            "council",
-            name_of(column, row),
-            [f"{ORIGIN + column * SIDE + x} {ORIGIN + row * SIDE + y}" for x, y in outline],
-        )
-        for column in range(COLUMNS)
-        for row in range(ROWS)
-    )
-
-
-def query_in(cell):
-    column, row = divmod(cell % (COLUMNS * ROWS), ROWS)
-    x, y = (ORIGIN + index * SIDE + SIDE // 2 for index in (column, row))
-    return f"{x} {y} {DATE} 1000", f"certain:council/{name_of(column, row)}"
+WIDE = 80_000_000  # A circle of this radius reaches nearly 1,000 of the grid's districts.
 
 
 def two_banks():
@@ -119,22 +34,6 @@ def two_banks():
     return boundary("school", "north", north) + boundary("school", "south", south)
 
 
-def tangle(corner_count=600_000):
-    """A district that crosses itself billions of times, among the islands of another.
-
-    They don't overlap, so an audit has to go through every crossing, which would take days.
-    """
-    rng = random.Random(2)
-    corners = [f"{rng.randrange(FAR // 2)} {rng.randrange(FAR // 2)}" for _ in range(corner_count)]
-    corners[0] = "0 0"  # so that a point due north of it is outside, but within the bounds
-    islands = "".join(f"RING {x} 0 {x + 100} 0 {x} {FAR}\n" for x in (-1000, FAR - 1000))
-
-    # With a speck in two corners of its bounds, no half of those can be left out.
-    corners[1] = f"{FAR // 2} {FAR // 2}"
-    islands += "".join(f"RING {x} {y} {x + 5} {y} {x} {y + 5}\n" for x, y in [(9, FAR // 2 - 9), (FAR // 2 - 9, 9)])
-    return boundary("office", "tangle", corners) + f"BOUNDARY office isles {DATE} -\n{islands}"
-
-
 def shire_with_towns():
     """A district with a hole for each of 4,900 towns, of 400 corners. The last hole is missing."""
     rng, towns = random.Random(3), []
@@ -145,16 +44,6 @@ def shire_with_towns():
     shire = boundary("council", "shire", ["0 0", "7000000 0", "7000000 7000000", "0 7000000"])
     holes = "".join(ring(town) for town in towns[:-1])
     return shire + holes + "".join(boundary("council", f"t{i}", town) for i, town in enumerate(towns))
-
-
-def finished_audit(seconds=300):
-    client = staff()
-    for _ in range(seconds * 10):
-        head = client.ask("AUDIT")
-        if "running" not in head:
-            return [head] + [client.read() for _ in range(int(head.split()[-1]))]
-        time.sleep(0.1)
-    raise AssertionError("the audit didn't finish")
 
 
 def run_bulk(count, edition):
@@ -294,11 +183,6 @@ def check_towns():
     assert found.startswith("OVERLAP council/shire council/t4899 ")
 
 
-def processor_ticks(folder):
-    with open(f"{folder}/stat") as file:
-        return sum(map(int, file.read().rsplit(")", 1)[1].split()[11:13]))
-
-
 def check_indexing_is_elsewhere(server):
     """The serving thread does little of a load's work. Processor time is steady on a busy machine."""
     corners = [f"{i * i % 997} {i * i % 991}" for i in range(1000)] * 2000
@@ -354,7 +238,7 @@ def main():
     for memory in ["32M", "64M", "128M", "400M"]:
         check_loads_without_room(memory)
 
-    server = start()
+    server = start(FOLDER)
     try:
         check_grid()
         check_wide_circles()
@@ -363,7 +247,7 @@ def main():
         check_new_callers_in_a_flood()
         server.kill()
         server.wait()
-        server = timed("restart", start)
+        server = timed("restart", lambda: start(FOLDER))
         query, answer = query_in(12345)
         assert Client().ask(f"FIND {query}") == f"FOUND 1 {answer}"
 

@@ -8,23 +8,8 @@ import sys
 import time
 
 sys.dont_write_bytecode = True
-from full_size import COLUMNS, DATE, ROWS, Client, boundary, grid, name_of, query_in, staff, timed
-from non_readers import load, new_server
-
-
-def amend(client, edition, lines):
-    return client.ask(f"AMEND {edition}\n{lines}COMMIT")
-
-
-def triangle_in(school):
-    x, y = school % 316 * 100, school // 316 * 100
-    return f"BOUNDARY school {school:0100} 2028-01-01 -\nRING {x} {y} {x + 50} {y} {x} {y + 50}\n"
-
-
-def open_bulk_call(edition):
-    lister = Client()
-    assert lister.ask("BULK") == f"READY {edition} 1024"
-    return lister
+from support.maps import COLUMNS, DATE, ROWS, boundary, grid, name_of, query_in, triangle_in
+from support.server import Client, amend, load, new_server, open_bulk_call, staff, timed
 
 
 def amend_in_a_row(label, orders):

@@ -6,9 +6,8 @@ The test runner starts this in an empty folder, and sets PROGRAM and PORT.
 import sys
 
 sys.dont_write_bytecode = True
-from full_size import boundary, staff, start, timed
-from large_amendments import amend
-from non_readers import load
+from support.maps import boundary
+from support.server import amend, load, staff, start, timed
 
 WEST = boundary("council", "w", ["0 0", "100 0", "100 100", "0 100"])
 EAST = boundary("council", "e", ["100 0", "200 0", "200 100", "100 100"])

@@ -3,68 +3,18 @@
 
 The test runner starts this in an empty folder, and sets PROGRAM and PORT.
 """
-import contextlib
-import functools
 import resource
 import sys
-import tempfile
 import time
 
 sys.dont_write_bytecode = True
-from full_size import DATE, FAR, Client, boundary, staff, start, timed
+from support.maps import DATE, FAR, boundary
+from support.server import load, new_server, staff, timed
+from support.strangers import bulk, non_readers
 
 WIDEST = f"0 0 {DATE} {FAR}"
 LONG_BUT_ALLOWED = f"15000 15000 {DATE} 1700"
 BESIDE_THE_SAW = f"0 500 {DATE} 0"  # This takes 20,000 edges to answer, and its reply is 8 bytes.
-
-
-@functools.cache
-def schools(count):
-    """Squares of side 100, with 40 corners and the longest names, side by side and 316 to a row."""
-    steps = range(0, 100, 10)
-    outline = [(i, 0) for i in steps] + [(100, i) for i in steps]
-    outline += [(100 - i, 100) for i in steps] + [(0, 100 - i) for i in steps]
-    return "".join(
-        boundary(
-            "school",
-            f"{i:0100}",
-            [f"{i % 316 * 100 + x} {i // 316 * 100 + y}" for x, y in outline],
-        )
-        for i in range(count)
-    )
-
-
-def load(client, count):
-    return client.ask(f"LOAD\n{schools(count)}COMMIT")
-
-
-def bulk(credit, query, count):
-    return f"BULK\nCREDIT {credit}\n" + f"POINT {query}\n" * count
-
-
-@contextlib.contextmanager
-def new_server(memory):
-    with tempfile.TemporaryDirectory(dir=".") as folder:
-        server = start(folder, STET_MEMORY=memory)
-        try:
-            yield server
-        finally:
-            server.kill()
-            server.wait()
-
-
-@contextlib.contextmanager
-def non_readers(requests):
-    """Opens a connection for each text, and sends it."""
-    clients = [Client() for _ in requests]
-    try:
-        for client, text in zip(clients, requests):
-            client.send(text)
-        yield
-    finally:
-        for client in clients:
-            client.lines.close()
-            client.socket.close()
 
 
 def check_largest_load(label, requests):

@@ -10,9 +10,9 @@ import sys
 import time
 
 sys.dont_write_bytecode = True
-from full_size import DATE, Client, boundary, staff, timed
-from large_amendments import amend, open_bulk_call
-from non_readers import bulk, new_server, schools
+from support.maps import DATE, boundary, schools
+from support.server import Client, amend, new_server, open_bulk_call, staff, timed
+from support.strangers import bulk
 
 
 @functools.cache

@@ -10,9 +10,8 @@ import sys
 import time
 
 sys.dont_write_bytecode = True
-from full_size import DATE, boundary, ring, staff, start, tangle, timed
-from large_amendments import amend, open_bulk_call, triangle_in
-from non_readers import load, new_server
+from support.maps import DATE, boundary, ring, tangle, triangle_in
+from support.server import amend, load, new_server, open_bulk_call, staff, start, timed
 
 
 def check_beside_a_slow_amendment():

@@ -8,9 +8,8 @@ import sys
 import time
 
 sys.dont_write_bytecode = True
-from full_size import DATE, Client, staff, tangle
-from large_amendments import amend, triangle_in
-from non_readers import load, new_server
+from support.maps import DATE, tangle, triangle_in
+from support.server import Client, amend, load, new_server, staff
 
 
 def main():

@@ -9,9 +9,8 @@ import random
 import sys
 
 sys.dont_write_bytecode = True
-from full_size import Client, boundary, finished_audit, processor_ticks, ring, staff
-from large_amendments import amend
-from non_readers import load, new_server
+from support.maps import boundary, ring
+from support.server import Client, amend, finished_audit, load, new_server, processor_ticks, staff
 
 SIDE = 31_600_000
 
