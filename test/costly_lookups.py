@@ -10,7 +10,7 @@ import time
 
 sys.dont_write_bytecode = True
 from support.maps import DATE, boundary, schools
-from support.server import new_server, staff, timed
+from support.server import Clerk, Server, timed
 from support.strangers import bulk, non_readers, readers
 
 ON_THE_BORDER = f"FIND 5 0 {DATE} 0\n"
@@ -26,15 +26,15 @@ def long_border(spread):
 
 
 def check_largest_load(label, map_lines, strangers, head_start=5):
-    lines = f"LOAD\n{schools(100_000)}COMMIT"
-    with new_server("2G"):
-        client = staff()
-        assert client.ask(f"LOAD\n{map_lines}COMMIT").startswith("LOADED 1 ")
+    lines = schools(100_000)
+    with Server("2G"):
+        client = Clerk()
+        assert client.load(map_lines).startswith("LOADED 1 ")
         with strangers:
             time.sleep(head_start)
             began = time.monotonic()
             client.socket.settimeout(20)
-            assert timed(label, lambda: client.ask(lines)) == "LOADED 2 100000"
+            assert timed(label, lambda: client.load(lines)) == "LOADED 2 100000"
             assert time.monotonic() - began < 20
 
 

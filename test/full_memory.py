@@ -10,7 +10,7 @@ import time
 
 sys.dont_write_bytecode = True
 from support.maps import DATE, boundary, ring, schools
-from support.server import TOKEN, new_server, staff, start
+from support.server import TOKEN, Clerk, Server
 from support.strangers import bulk, non_readers
 
 LONG_ROWS = bulk(1024, f"15000 1700 {DATE} 1700", 1024)
@@ -19,7 +19,7 @@ LONG_ROWS = bulk(1024, f"15000 1700 {DATE} 1700", 1024)
 def try_load(client, lines):
     """It's either saved or refused as busy, and the connection stays open. Returns which."""
     before = client.ask("STATUS")
-    reply = client.ask(f"LOAD\n{lines}COMMIT")
+    reply = client.load(lines)
     if reply == "ERR busy":
         assert client.ask("STATUS") == before
         return False
@@ -35,8 +35,8 @@ def unread_show(office):
 
 def check_beside_unread_rows():
     """Each edition has calls from another 120 callers, who don't read their rows."""
-    with new_server("500M"), contextlib.ExitStack() as crowds:
-        client, outcomes = staff(), []
+    with Server("500M"), contextlib.ExitStack() as crowds:
+        client, outcomes = Clerk(), []
         assert try_load(client, schools(20_000))
         for _ in range(4):
             crowds.enter_context(non_readers([LONG_ROWS] * 120))
@@ -58,8 +58,8 @@ def every_kind_of_load():
 def check_every_level():
     """However full memory is, and even if it fills partway through, every load gets its reply."""
     loads, long_rows = every_kind_of_load(), bulk(1024, f"0 0 {DATE} 100000", 1024)
-    with new_server("300M"):
-        client, halting = staff(), staff()
+    with Server("300M"):
+        client, halting = Clerk(), Clerk()
         halting.send(f"LOAD\n{loads[0]}")
         assert all(try_load(client, lines) for lines in loads)
         with contextlib.ExitStack() as crowds:
@@ -75,20 +75,20 @@ def check_every_level():
 
 
 def check_beside_other_loads():
-    with new_server("150M"), concurrent.futures.ThreadPoolExecutor(12) as pool:
+    with Server("150M"), concurrent.futures.ThreadPoolExecutor(12) as pool:
         loads = every_kind_of_load() * 4
-        replies = list(pool.map(lambda lines: staff().ask(f"LOAD\n{lines}COMMIT"), loads))
+        replies = list(pool.map(lambda lines: Clerk().load(lines), loads))
         editions = sorted(int(reply.split()[1]) for reply in replies if reply != "ERR busy")
         assert editions == list(range(1, len(editions) + 1)), replies
-        assert try_load(staff(), loads[0])
-        assert staff().ask("STATUS") == f"STATUS {len(editions) + 1} 21000"
+        assert try_load(Clerk(), loads[0])
+        assert Clerk().ask("STATUS") == f"STATUS {len(editions) + 1} 21000"
 
 
 def try_amendment(client, lines):
     """As `try_load`, for lines that leave the map with as many boundaries."""
     before = client.ask("STATUS")
     _, edition, count = before.split()
-    reply = client.ask(f"AMEND {edition}\n{lines}COMMIT")
+    reply = client.amend(edition, lines)
     assert reply in ["ERR busy", f"AMENDED {int(edition) + 1} {count}"], reply
     assert client.ask("STATUS") == (before if reply == "ERR busy" else reply.replace("AMENDED", "STATUS"))
     return reply != "ERR busy"
@@ -98,8 +98,8 @@ def check_amendments_at_every_level(clerks):
     """Callers who read no rows are on each edition. Only clerks can leave no room for another."""
     long_rows = bulk(1024, f"0 0 {DATE} 100000", 1024)
     reshape = boundary("council", "a", [f"{i} {i % 7}" for i in range(50_000)])
-    with new_server("150M"):
-        client, outcomes = staff(), []
+    with Server("150M"):
+        client, outcomes = Clerk(), []
         assert try_load(client, every_kind_of_load()[2] + reshape)
         with contextlib.ExitStack() as crowds:
             for year in range(9000, 8960, -1):
@@ -117,8 +117,8 @@ def check_amendments_at_every_level(clerks):
 def try_rename(client, old, new):
     """As `try_load`. A name that's taken is refused as that, however full memory is."""
     _, edition, count = client.ask("STATUS").split()
-    assert client.ask(f"RENAME office {old} {old}") == f"ERR taken office/{old}"
-    reply = client.ask(f"RENAME office {old} {new}")
+    assert client.rename(f"office {old}", old) == f"ERR taken office/{old}"
+    reply = client.rename(f"office {old}", new)
     assert reply in ["ERR busy", f"RENAMED {int(edition) + 1} {count}"], reply
     assert client.ask("STATUS") == f"STATUS {int(edition) + (reply != 'ERR busy')} {count}"
     return reply != "ERR busy"
@@ -127,8 +127,8 @@ def try_rename(client, old, new):
 def check_renames_at_every_level(clerks):
     """Each edition that's kept has its own index of 21,000 boundaries."""
     long_rows = bulk(1024, f"0 0 {DATE} 100000", 1024)
-    with new_server("150M"):
-        client, name, outcomes = staff(), "long", []
+    with Server("150M"):
+        client, name, outcomes = Clerk(), "long", []
         long_ring = boundary("office", "long", [f"{1_000_000 + i} {i % 7}" for i in range(240_000)])
         assert try_load(client, every_kind_of_load()[0] + long_ring)
         with contextlib.ExitStack() as crowds:
@@ -146,22 +146,16 @@ def check_renames_at_every_level(clerks):
 def check_restart_after_splits():
     """The pieces of a split share one shape until a restart, which must have room for them all."""
     coast = boundary("office", "a", [f"{i} {i % 7}" for i in range(200_000)])
-    server = start("splits", STET_MEMORY="200M")
-    try:
-        client = staff()
+    with Server("200M") as server:
+        client = Clerk()
         assert try_load(client, coast)
         replies = [
-            client.ask(f"AMEND {n}\nDROP office a {2020 + n}-01-01 {2020 + n}-02-01\nCOMMIT")
+            client.amend(n, f"DROP office a {2020 + n}-01-01 {2020 + n}-02-01\n")
             for n in range(1, 6)
         ]
         assert replies == [f"AMENDED {n} {n}" for n in range(2, 6)] + ["ERR busy"], replies
-        server.kill()
-        server.wait()
-        server = start("splits", STET_MEMORY="200M")
-        assert staff().ask("STATUS") == "STATUS 5 5"
-    finally:
-        server.kill()
-        server.wait()
+        server.kill_and_restart()
+        assert Clerk().ask("STATUS") == "STATUS 5 5"
 
 
 def main():

@@ -14,9 +14,8 @@ import time
 
 sys.dont_write_bytecode = True
 from support.maps import COLUMNS, DATE, FAR, ROWS, SIDE, boundary, grid, query_in, ring, tangle
-from support.server import Client, finished_audit, processor_ticks, staff, start, timed
+from support.server import Clerk, Client, Server, finished_audit, timed
 
-FOLDER = "boundaries"
 WIDE = 80_000_000  # A circle of this radius reaches nearly 1,000 of the grid's districts.
 
 
@@ -72,7 +71,7 @@ def run_bulk(count, edition):
 
 def check_grid():
     lines = grid()
-    assert timed("load the grid", lambda: staff().ask(f"LOAD\n{lines}COMMIT")) == "LOADED 1 100000"
+    assert timed("load the grid", lambda: Clerk().load(lines)) == "LOADED 1 100000"
     assert timed("audit it", finished_audit) == ["AUDIT 1 complete 0"]
     timed("500,000 bulk rows", lambda: run_bulk(500_000, 1))
 
@@ -146,7 +145,7 @@ def check_new_callers_in_a_flood():
 
 def check_banks():
     lines = two_banks()
-    assert timed("load two banks", lambda: staff().ask(f"LOAD\n{lines}COMMIT")) == "LOADED 2 2"
+    assert timed("load two banks", lambda: Clerk().load(lines)) == "LOADED 2 2"
     head, found = timed("audit them", finished_audit)
     assert head == "AUDIT 2 complete 1"
     x, y = found.split()[3:5]
@@ -156,7 +155,7 @@ def check_banks():
 
 def check_slow_work():
     """Neither a slow batch of rows nor an endless audit keeps a single lookup waiting."""
-    assert staff().ask(f"LOAD\n{tangle()}COMMIT") == "LOADED 3 2"
+    assert Clerk().load(tangle()) == "LOADED 3 2"
     lister, caller = Client(), Client()
     assert lister.ask("BULK") == "READY 3 1024"
 
@@ -169,28 +168,29 @@ def check_slow_work():
     assert timed("a slow batch", lister.read) == "ROW 1"
 
     # The next load has to cancel this audit, or its own would never start.
-    assert staff().ask("AUDIT") == "AUDIT 3 running 0"
+    assert Clerk().ask("AUDIT") == "AUDIT 3 running 0"
     small = boundary("office", "small", ["0 0", "9 0", "9 9"])
-    assert staff().ask(f"LOAD\n{small}COMMIT") == "LOADED 4 1"
+    assert Clerk().load(small) == "LOADED 4 1"
     assert finished_audit() == ["AUDIT 4 complete 0"]
 
 
 def check_towns():
     lines = shire_with_towns()
-    assert timed("load the towns", lambda: staff().ask(f"LOAD\n{lines}COMMIT")) == "LOADED 5 4901"
+    assert timed("load the towns", lambda: Clerk().load(lines)) == "LOADED 5 4901"
     head, found = timed("audit them", lambda: finished_audit(seconds=30))
     assert head == "AUDIT 5 complete 1"
     assert found.startswith("OVERLAP council/shire council/t4899 ")
 
 
 def check_indexing_is_elsewhere(server):
-    """The serving thread does little of a load's work. Processor time is steady on a busy machine."""
+    """The serving thread does little of a load's work."""
     corners = [f"{i * i % 997} {i * i % 991}" for i in range(1000)] * 2000
     lines = boundary("office", "dense", corners)
-    process, serving_thread = f"/proc/{server.pid}", f"/proc/{server.pid}/task/{server.pid}"
-    all_before, own_before = processor_ticks(process), processor_ticks(serving_thread)
-    assert staff().ask(f"LOAD\n{lines}COMMIT") == "LOADED 6 1"
-    share = (processor_ticks(serving_thread) - own_before) / (processor_ticks(process) - all_before)
+    all_before = server.processor_seconds()
+    own_before = server.processor_seconds(serving_thread_only=True)
+    assert Clerk().load(lines) == "LOADED 6 1"
+    own = server.processor_seconds(serving_thread_only=True) - own_before
+    share = own / (server.processor_seconds() - all_before)
     print(f"the serving thread's share of a load: {share:.0%}")
     assert share < 0.75, "the index was built on the serving thread"
 
@@ -206,15 +206,15 @@ def check_repeated_rings():
     ]:
         lines = boundary("office", "a", rings[0]) + "".join(map(ring, rings[1:]))
         began = time.monotonic()
-        assert timed(label, lambda: staff().ask(f"LOAD\n{lines}COMMIT")) == reply
+        assert timed(label, lambda: Clerk().load(lines)) == reply
         assert time.monotonic() - began < 60
 
 
-def check_files_are_private():
-    names = os.listdir(FOLDER)
+def check_files_are_private(folder):
+    names = os.listdir(folder)
     assert names
     for name in names:
-        assert os.stat(os.path.join(FOLDER, name)).st_mode & 0o077 == 0, name
+        assert os.stat(os.path.join(folder, name)).st_mode & 0o077 == 0, name
 
 
 def check_loads_without_room(memory):
@@ -222,15 +222,11 @@ def check_loads_without_room(memory):
     small = boundary("office", "small", ["0 0", "9 0", "9 9"])
     many_rings = small + "RING 0 0 9 0 9 9\n" * 1_000_000
     long_ring = small + f"MORE{' 1 2' * 16_000}\n" * 249
-    server = start(FOLDER + memory, STET_MEMORY=memory)
-    try:
-        client = staff()
+    with Server(memory):
+        client = Clerk()
         for lines in [grid(), many_rings, long_ring]:
-            assert client.ask(f"LOAD\n{lines}COMMIT") == "ERR busy"
-        assert client.ask(f"LOAD\n{small}COMMIT") == "LOADED 1 1"
-    finally:
-        server.kill()
-        server.wait()
+            assert client.load(lines) == "ERR busy"
+        assert client.load(small) == "LOADED 1 1"
 
 
 def main():
@@ -238,16 +234,13 @@ def main():
     for memory in ["32M", "64M", "128M", "400M"]:
         check_loads_without_room(memory)
 
-    server = start(FOLDER)
-    try:
+    with Server() as server:
         check_grid()
         check_wide_circles()
         check_overtaking()
         check_half_closed_list()
         check_new_callers_in_a_flood()
-        server.kill()
-        server.wait()
-        server = timed("restart", lambda: start(FOLDER))
+        timed("restart", server.kill_and_restart)
         query, answer = query_in(12345)
         assert Client().ask(f"FIND {query}") == f"FOUND 1 {answer}"
 
@@ -256,11 +249,8 @@ def main():
         check_towns()
         check_indexing_is_elsewhere(server)
         check_repeated_rings()
-        check_files_are_private()
-        server.terminate()
-        assert server.wait(20) == 0
-    finally:
-        server.kill()
+        check_files_are_private(server.folder)
+        server.shut_down(20)
 
 
 if __name__ == "__main__":

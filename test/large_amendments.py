@@ -8,17 +8,19 @@ import sys
 import time
 
 sys.dont_write_bytecode = True
-from support.maps import COLUMNS, DATE, ROWS, boundary, grid, name_of, query_in, triangle_in
-from support.server import Client, amend, load, new_server, open_bulk_call, staff, timed
+from support.maps import (
+    COLUMNS, DATE, ROWS, boundary, grid, name_of, query_in, schools, triangle_in,
+)
+from support.server import Clerk, Client, Server, open_bulk_call, timed
 
 
 def amend_in_a_row(label, orders):
     """Each order is its lines and its reply. Returns the bulk call that was opened before each."""
-    client, listers, times = staff(), [], []
+    client, listers, times = Clerk(), [], []
     for edition, (worked_from, lines, reply) in enumerate(orders, 1):
         listers.append(open_bulk_call(edition))
         began = time.monotonic()
-        assert amend(client, worked_from, lines) == reply
+        assert client.amend(worked_from, lines) == reply
         times.append(time.monotonic() - began)
     print(f"{label}: {statistics.median(times):.2f} s each, and {max(times):.2f} s at most")
     return listers, statistics.median(times)
@@ -27,8 +29,8 @@ def amend_in_a_row(label, orders):
 def check_twenty_in_a_row():
     chosen = [i * 4998 for i in range(21)]
     replies = [f"AMENDED {2 + i} {99_981 + i}" for i in range(20)] + ["ERR too_large"]
-    with new_server("2G"):
-        assert load(staff(), 99_980) == "LOADED 1 99980"
+    with Server("2G"):
+        assert Clerk().load(schools(99_980)) == "LOADED 1 99980"
         orders = [(1, triangle_in(school), reply) for school, reply in zip(chosen, replies)]
         listers, seconds = amend_in_a_row("amend one school", orders)
         assert seconds < 1
@@ -47,10 +49,10 @@ def check_twenty_in_a_row():
 def check_largest_boundary():
     """Editions share one shape of 4,000,000 corners, whose dates are cut shorter each time."""
     coast = [f"{i * 100} {i % 7}" for i in range(3_999_999)] + ["0 1000"]
-    with new_server("2G"):
-        client = staff()
-        assert client.ask(f"LOAD\n{boundary('office', 'a', coast)}COMMIT") == "LOADED 1 1"
-        assert amend(client, 1, "DROP office a 2030-01-01 2031-01-01\n") == "ERR too_large"
+    with Server("2G"):
+        client = Clerk()
+        assert client.load(boundary("office", "a", coast)) == "LOADED 1 1"
+        assert client.amend(1, "DROP office a 2030-01-01 2031-01-01\n") == "ERR too_large"
 
         orders = [(n, f"DROP office a {2100 - n}-01-01 -\n", f"AMENDED {n + 1} 1") for n in range(1, 21)]
         listers, _ = amend_in_a_row("shorten it", orders)
@@ -59,7 +61,7 @@ def check_largest_boundary():
 
         # Lookups go on while this reply is unread, and it's all from the edition that it names.
         assert client.ask("SHOW office a") == "SHOWN 21 4001"
-        assert amend(staff(), 21, boundary("office", "a", coast[:3])) == "AMENDED 22 1"
+        assert Clerk().amend(21, boundary("office", "a", coast[:3])) == "AMENDED 22 1"
         assert Client().ask(f"FIND 5 500 {DATE} 0") == "FOUND 22"
         assert client.read() == "BOUNDARY office a 2020-01-01 2080-01-01"
         for at in range(0, len(coast), 1000):
@@ -71,10 +73,10 @@ def check_largest_amendment():
     cells = [(column, row) for column in range(COLUMNS) for row in range(ROWS)]
     drops = "".join(f"DROP council {name_of(*cell)} 2020-01-01 -\n" for cell in cells)
     lines = drops + grid().replace("council", "office")
-    with new_server("2G"):
-        client = staff()
-        assert client.ask(f"LOAD\n{grid()}COMMIT") == "LOADED 1 100000"
-        assert timed("replace the grid", lambda: amend(client, 1, lines)) == "AMENDED 2 100000"
+    with Server("2G"):
+        client = Clerk()
+        assert client.load(grid()) == "LOADED 1 100000"
+        assert timed("replace the grid", lambda: client.amend(1, lines)) == "AMENDED 2 100000"
         query, answer = query_in(12345)
         assert client.ask(f"FIND {query}") == f"FOUND 2 {answer.replace('council', 'office')}"
 

@@ -6,8 +6,8 @@ The test runner starts this in an empty folder, and sets PROGRAM and PORT.
 import sys
 
 sys.dont_write_bytecode = True
-from support.maps import boundary
-from support.server import amend, load, staff, start, timed
+from support.maps import boundary, schools
+from support.server import Clerk, Server, timed
 
 WEST = boundary("council", "w", ["0 0", "100 0", "100 100", "0 100"])
 EAST = boundary("council", "e", ["100 0", "200 0", "200 100", "100 100"])
@@ -32,54 +32,40 @@ def replacement(generation, count):
     return drops + squares(generation, count)
 
 
-def restart(server, folder, memory):
-    server.kill()
-    server.wait()
-    return start(folder, STET_MEMORY=memory)
-
-
 def check_twelve_replacements():
-    server = start("twelve", STET_MEMORY="2G")
-    try:
-        client = staff()
-        assert client.ask(f"LOAD\n{squares(0, 100_000)}COMMIT") == "LOADED 1 100000"
+    with Server("2G") as server:
+        client = Clerk()
+        assert client.load(squares(0, 100_000)) == "LOADED 1 100000"
         for k in range(1, 13):
-            assert amend(client, k, replacement(k, 100_000)) == f"AMENDED {k + 1} 100000"
-        assert timed("load one square", lambda: client.ask(f"LOAD\n{WEST}COMMIT")) == "LOADED 14 1"
+            assert client.amend(k, replacement(k, 100_000)) == f"AMENDED {k + 1} 100000"
+        assert timed("load one square", lambda: client.load(WEST)) == "LOADED 14 1"
 
-        server = restart(server, "twelve", "2G")
-        client = staff()
-        assert amend(client, 13, EAST) == "ERR stale"
-        assert amend(client, 14, EAST) == "AMENDED 15 2"
-        assert load(client, 100_000) == "LOADED 16 100000"
-    finally:
-        server.kill()
-        server.wait()
+        server.kill_and_restart()
+        client = Clerk()
+        assert client.amend(13, EAST) == "ERR stale"
+        assert client.amend(14, EAST) == "AMENDED 15 2"
+        assert client.load(schools(100_000)) == "LOADED 16 100000"
 
 
 def check_history_that_fills_memory():
     """Amendments go on until there's no room for one. A load that fitted before them still does."""
-    server = start("full", STET_MEMORY="100M")
-    try:
-        client, edition = staff(), 2
-        assert load(client, 6000) == "LOADED 1 6000"
-        assert client.ask(f"LOAD\n{squares(2, 1000)}COMMIT") == "LOADED 2 1000"
-        while (reply := amend(client, edition, replacement(edition + 1, 1000))) != "ERR busy":
+    with Server("100M") as server:
+        client, edition = Clerk(), 2
+        assert client.load(schools(6000)) == "LOADED 1 6000"
+        assert client.load(squares(2, 1000)) == "LOADED 2 1000"
+        while (reply := client.amend(edition, replacement(edition + 1, 1000))) != "ERR busy":
             edition += 1
             assert reply == f"AMENDED {edition} 1000"
             if edition == 100:
-                assert load(client, 100_000) == "ERR busy"
+                assert client.load(schools(100_000)) == "ERR busy"
 
         # Neither that load nor this one makes a clerk's edition stale.
         assert edition > 100
-        assert client.ask(f"LOAD\n{WEST}{WEST}COMMIT") == "ERR clash council/w"
-        assert amend(client, 2, "DROP council w 2020-01-01 -\n") == "ERR missing council/w"
+        assert client.load(WEST + WEST) == "ERR clash council/w"
+        assert client.amend(2, "DROP council w 2020-01-01 -\n") == "ERR missing council/w"
 
-        server = restart(server, "full", "100M")
-        assert load(staff(), 6000) == f"LOADED {edition + 1} 6000"
-    finally:
-        server.kill()
-        server.wait()
+        server.kill_and_restart()
+        assert Clerk().load(schools(6000)) == f"LOADED {edition + 1} 6000"
 
 
 def main():

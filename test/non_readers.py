@@ -8,8 +8,8 @@ import sys
 import time
 
 sys.dont_write_bytecode = True
-from support.maps import DATE, FAR, boundary
-from support.server import load, new_server, staff, timed
+from support.maps import DATE, FAR, boundary, schools
+from support.server import Clerk, Server, timed
 from support.strangers import bulk, non_readers
 
 WIDEST = f"0 0 {DATE} {FAR}"
@@ -18,22 +18,22 @@ BESIDE_THE_SAW = f"0 500 {DATE} 0"  # This takes 20,000 edges to answer, and its
 
 
 def check_largest_load(label, requests):
-    with new_server("2G"):
-        assert load(staff(), 100_000) == "LOADED 1 100000"
+    with Server("2G"):
+        assert Clerk().load(schools(100_000)) == "LOADED 1 100000"
         with non_readers(requests):
             time.sleep(8)
-            assert timed(label, lambda: load(staff(), 100_000)) == "LOADED 2 100000"
+            assert timed(label, lambda: Clerk().load(schools(100_000))) == "LOADED 2 100000"
 
 
 def check_load_gets_its_turn(label, request):
     """400 callers each send the request, which may be minutes of work between them."""
     teeth = [f"{x} {x % 2 * 1000}" for x in range(20_000)]
-    with new_server("2G"):
-        client = staff()
-        assert client.ask(f"LOAD\n{boundary('office', 'saw', teeth)}COMMIT") == "LOADED 1 1"
+    with Server("2G"):
+        client = Clerk()
+        assert client.load(boundary("office", "saw", teeth)) == "LOADED 1 1"
         with non_readers([request] * 400):
             began = time.monotonic()
-            assert timed(label, lambda: load(client, 100_000)) == "LOADED 2 100000"
+            assert timed(label, lambda: client.load(schools(100_000))) == "LOADED 2 100000"
             assert time.monotonic() - began < 45, "the load waited behind the lookups"
 
 

@@ -11,7 +11,7 @@ import time
 
 sys.dont_write_bytecode = True
 from support.maps import DATE, boundary, schools
-from support.server import Client, amend, new_server, open_bulk_call, staff, timed
+from support.server import Clerk, Client, Server, open_bulk_call, timed
 from support.strangers import bulk
 
 
@@ -32,7 +32,7 @@ def drop_schools(client, count, amendments):
     listers, pinged = [], time.monotonic()
     for k in range(1, amendments + 1):
         listers.append(open_bulk_call(k))
-        assert amend(client, k, f"DROP school s{k:05} 2020-01-01 -\n") == f"AMENDED {k + 1} {count - k}"
+        assert client.amend(k, f"DROP school s{k:05} 2020-01-01 -\n") == f"AMENDED {k + 1} {count - k}"
         if time.monotonic() - pinged > 15:
             keep_open(listers)
             pinged = time.monotonic()
@@ -54,32 +54,32 @@ def answers(lister, k):
 
 
 def check_twenty_are_kept():
-    with new_server("2G"):
-        client = staff()
-        assert client.ask(f"LOAD\n{grid(100_000)}COMMIT") == "LOADED 1 100000"
+    with Server("2G"):
+        client = Clerk()
+        assert client.load(grid(100_000)) == "LOADED 1 100000"
         listers = drop_schools(client, 100_000, 20)
-        assert client.ask(f"LOAD\n{grid(100_000)}COMMIT") == "LOADED 22 100000"
+        assert client.load(grid(100_000)) == "LOADED 22 100000"
         assert all(answers(lister, k) for k, lister in enumerate(listers, 1))
 
 
 def check_refused_loads_end_no_call():
     """One is too large for this memory. The other would need the calls' room, but is faulty."""
-    with new_server("250M"):
-        client = staff()
-        assert client.ask(f"LOAD\n{grid(10_000)}COMMIT") == "LOADED 1 10000"
+    with Server("250M"):
+        client = Clerk()
+        assert client.load(grid(10_000)) == "LOADED 1 10000"
         listers = drop_schools(client, 10_000, 20)
-        assert client.ask(f"LOAD\n{grid(100_000)}COMMIT") == "ERR busy"
-        assert client.ask(f"LOAD\n{grid(20_000)}RING 1\nCOMMIT") == "ERR bad 40001"
+        assert client.load(grid(100_000)) == "ERR busy"
+        assert client.load(grid(20_000) + "RING 1\n") == "ERR bad 40001"
         assert all(answers(lister, k) for k, lister in enumerate(listers, 1))
 
 
 def check_three_hundred(count, memory):
-    with new_server(memory):
-        client, load = staff(), f"LOAD\n{grid(count)}COMMIT"
-        assert client.ask(load) == f"LOADED 1 {count}"
+    with Server(memory):
+        client = Clerk()
+        assert client.load(grid(count)) == f"LOADED 1 {count}"
         listers = timed("300 amendments", lambda: drop_schools(client, count, 300))
-        assert client.ask(f"RENAME school s{count - 1:05} t") == f"RENAMED 302 {count - 300}"
-        assert timed("a load after them", lambda: client.ask(load)) == f"LOADED 303 {count}"
+        assert client.rename(f"school s{count - 1:05}", "t") == f"RENAMED 302 {count - 300}"
+        assert timed("a load after them", lambda: client.load(grid(count))) == f"LOADED 303 {count}"
 
         outcomes = [answers(lister, k) for k, lister in enumerate(listers, 1)]
         print(f"{sum(outcomes)} calls were kept")
@@ -117,11 +117,11 @@ def check_every_stranger():
     coast = boundary("office", "a", [f"{1_000_000 + i} {i % 7}" for i in range(400_000)])
     held_up = []
     for label, (opening, repeated) in STRANGERS.items():
-        with new_server("150M"):
-            client, strangers = staff(), []
+        with Server("150M"):
+            client, strangers = Clerk(), []
             for edition in range(6):
-                job = f"AMEND {edition}\n" if edition % 4 else f"LOAD\n{schools(300)}"
-                if client.ask(f"{job}{coast}COMMIT").split()[1:] != [str(edition + 1), "301"]:
+                reply = client.amend(edition, coast) if edition % 4 else client.load(schools(300) + coast)
+                if reply.split()[1:] != [str(edition + 1), "301"]:
                     held_up.append(label)
                     break
                 strangers.append(stranger(opening, repeated))
@@ -132,15 +132,15 @@ def check_small_changes_to_a_large_district():
     """Each is one line, but has all of the district saved again."""
     coast = boundary("office", "n0", [f"{1_000_000 + i} {i % 7}" for i in range(600_000)])
     specks = "".join(boundary("school", i, [f"{i} 0", f"{i} 1", f"{i + 1} 0"]) for i in range(20_000))
-    with new_server("250M"):
-        client, listers = staff(), []
-        assert client.ask(f"LOAD\n{specks}{coast}COMMIT") == "LOADED 1 20001"
+    with Server("250M"):
+        client, listers = Clerk(), []
+        assert client.load(specks + coast) == "LOADED 1 20001"
         for i in range(50):
             listers.append(open_bulk_call(2 * i + 1))
-            assert client.ask(f"RENAME office n{i} n{i + 1}") == f"RENAMED {2 * i + 2} 20001"
+            assert client.rename(f"office n{i}", f"n{i + 1}") == f"RENAMED {2 * i + 2} 20001"
             listers.append(open_bulk_call(2 * i + 2))
             shorten = f"DROP office n{i + 1} {9000 - i}-01-01 -\n"
-            assert amend(client, 2 * i + 2, shorten) == f"AMENDED {2 * i + 3} 20001"
+            assert client.amend(2 * i + 2, shorten) == f"AMENDED {2 * i + 3} 20001"
 
 
 def main():

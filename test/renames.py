@@ -10,26 +10,26 @@ import sys
 import time
 
 sys.dont_write_bytecode = True
-from support.maps import DATE, boundary, ring, tangle, triangle_in
-from support.server import amend, load, new_server, open_bulk_call, staff, start, timed
+from support.maps import DATE, boundary, ring, schools, tangle, triangle_in
+from support.server import Clerk, Server, open_bulk_call, timed
 
 
 def check_beside_a_slow_amendment():
     """Its check takes seconds. Renames go on throughout, and neither holds up the other."""
-    with new_server("2G"):
-        slow, renamer = staff(), staff()
-        assert load(renamer, 1000) == "LOADED 1 1000"
-        slow.send(f"AMEND 1\n{tangle(700)}COMMIT\n")
+    with Server("2G"):
+        slow, renamer = Clerk(), Clerk()
+        assert renamer.load(schools(1000)) == "LOADED 1 1000"
+        slow.send_amendment(1, tangle(700))
 
         # This has it checked a second time, in its turn.
         time.sleep(0.3)
-        assert amend(renamer, 1, triangle_in(1)) == "AMENDED 2 1001"
+        assert renamer.amend(1, triangle_in(1)) == "AMENDED 2 1001"
 
         name, times, began = f"{0:0100}", [], time.monotonic()
         while not select.select([slow.socket], [], [], 0.02)[0]:
             sent = time.monotonic()
             assert sent - began < 70, "the renames kept the amendment from being saved"
-            assert renamer.ask(f"RENAME school {name} n{len(times)}").startswith("RENAMED ")
+            assert renamer.rename(f"school {name}", f"n{len(times)}").startswith("RENAMED ")
             name = f"n{len(times)}"
             times.append(time.monotonic() - sent)
 
@@ -43,13 +43,13 @@ def check_beside_a_slow_amendment():
 
 def check_largest_map():
     """Twenty small districts in a row, with a bulk call open on each earlier edition."""
-    with new_server("2G"):
-        client, listers, times = staff(), [], []
-        assert load(client, 100_000) == "LOADED 1 100000"
+    with Server("2G"):
+        client, listers, times = Clerk(), [], []
+        assert client.load(schools(100_000)) == "LOADED 1 100000"
         for i in range(20):
             listers.append(open_bulk_call(i + 1))
             began = time.monotonic()
-            assert client.ask(f"RENAME school {i:0100} s{i}") == f"RENAMED {i + 2} 100000"
+            assert client.rename(f"school {i:0100}", f"s{i}") == f"RENAMED {i + 2} 100000"
             times.append(time.monotonic() - began)
         print(f"rename one school: {statistics.median(times):.2f} s each, and {max(times):.2f} s at most")
         assert statistics.median(times) < 1
@@ -72,21 +72,16 @@ def longest_history():
 def check_largest_district(label, lines):
     """The whole map is one district, which gets the longest name and keeps it through a kill."""
     name, count = "n" * 100, lines.count("BOUNDARY")
-    server = start(label, STET_MEMORY="2G")
-    try:
-        client = staff()
-        assert client.ask(f"LOAD\n{lines}COMMIT") == f"LOADED 1 {count}"
-        assert timed(f"rename a {label}", lambda: client.ask(f"RENAME office a {name}")) == f"RENAMED 2 {count}"
-        server.kill()
-        server.wait()
-        server = start(label, STET_MEMORY="2G")
-        client = staff()
+    with Server("2G") as server:
+        client = Clerk()
+        assert client.load(lines) == f"LOADED 1 {count}"
+        reply = timed(f"rename a {label}", lambda: client.rename("office a", name))
+        assert reply == f"RENAMED 2 {count}"
+        server.kill_and_restart()
+        client = Clerk()
         assert client.ask(f"FIND 5 500 {DATE} 0") == f"FOUND 2 certain:office/{name}"
         assert client.ask("SHOW office a") == "SHOWN 2 0"
         assert client.ask("STATUS") == f"STATUS 2 {count}"
-    finally:
-        server.kill()
-        server.wait()
 
 
 def main():

@@ -8,23 +8,23 @@ import sys
 import time
 
 sys.dont_write_bytecode = True
-from support.maps import DATE, tangle, triangle_in
-from support.server import Client, amend, load, new_server, staff
+from support.maps import DATE, schools, tangle, triangle_in
+from support.server import Clerk, Client, Server
 
 
 def main():
     lines = tangle()
-    with new_server("2G") as server:
-        slow, overtaken, quick = staff(), staff(), staff()
-        assert load(quick, 1000) == "LOADED 1 1000"
+    with Server("2G") as server:
+        slow, overtaken, quick = Clerk(), Clerk(), Clerk()
+        assert quick.load(schools(1000)) == "LOADED 1 1000"
         began = time.monotonic()
-        slow.send(f"AMEND 1\n{lines}COMMIT\n")
-        overtaken.send(f"AMEND 1\n{lines}{triangle_in(0)}COMMIT\n")
+        slow.send_amendment(1, lines)
+        overtaken.send_amendment(1, lines + triangle_in(0))
 
         # Neither holds up another clerk, or a lookup.
         for school in range(5):
             time.sleep(2)
-            assert amend(quick, 1, triangle_in(school)) == f"AMENDED {school + 2} {school + 1001}"
+            assert quick.amend(1, triangle_in(school)) == f"AMENDED {school + 2} {school + 1001}"
             assert Client().ask(f"FIND -5 5 {DATE} 0") == f"FOUND {school + 2}"
         assert not select.select([slow.socket], [], [], 0)[0], "they waited for the slow one"
 
@@ -34,10 +34,9 @@ def main():
         assert slow.ask("STATUS") == "STATUS 6 1005"
 
         # Nor does a shutdown wait for one.
-        slow.send(f"AMEND 6\n{lines}COMMIT\n")
+        slow.send_amendment(6, lines)
         time.sleep(2)
-        server.terminate()
-        assert server.wait(15) == 0
+        server.shut_down(15)
 
 
 if __name__ == "__main__":

@@ -4,13 +4,12 @@
 The test runner starts this in an empty folder, and sets PROGRAM and PORT.
 """
 import math
-import os
 import random
 import sys
 
 sys.dont_write_bytecode = True
-from support.maps import boundary, ring
-from support.server import Client, amend, finished_audit, load, new_server, processor_ticks, staff
+from support.maps import boundary, ring, schools
+from support.server import Clerk, Client, Server, finished_audit
 
 SIDE = 31_600_000
 
@@ -35,9 +34,9 @@ def strip(n, dates):
 def amend_quickly(server, label, edition, lines):
     """It goes by processor time, which is steady on a busy machine."""
     finished_audit()
-    client, before = staff(), processor_ticks(f"/proc/{server.pid}")
-    reply = amend(client, edition, lines)
-    seconds = (processor_ticks(f"/proc/{server.pid}") - before) / os.sysconf("SC_CLK_TCK")
+    client, before = Clerk(), server.processor_seconds()
+    reply = client.amend(edition, lines)
+    seconds = server.processor_seconds() - before
     print(f"{label}: {seconds:.2f} s", flush=True)
     assert seconds < 1
     return reply
@@ -61,8 +60,8 @@ def check_overlap(reply, other, date):
 
 def check_islands():
     isles = "BOUNDARY council isles 2020-01-01 -\n" + "".join(map(ring, islands(316, 40)))
-    with new_server("2G") as server:
-        assert staff().ask(f"LOAD\n{isles}{strip(1000, '2020-01-01 -')}COMMIT") == "LOADED 1 2"
+    with Server("2G") as server:
+        assert Clerk().load(isles + strip(1000, "2020-01-01 -")) == "LOADED 1 2"
         move_the_strip(server, "islands", 2)
 
         hook = f"-1000 -1000 {SIDE} -1000 {SIDE} 0 0 0 0 31500000 50000 31500000 50000 {SIDE} -1000 {SIDE}"
@@ -75,8 +74,8 @@ def check_towns():
     towns = list(islands(70, 400))
     shire = boundary("council", "shire", ["0 0", f"{SIDE} 0", f"{SIDE} {SIDE}", f"0 {SIDE}"])
     shire += "".join(map(ring, towns)) + "".join(boundary("council", f"t{i}", it) for i, it in enumerate(towns))
-    with new_server("2G") as server:
-        assert staff().ask(f"LOAD\n{shire}{strip(1000, '2020-01-01 -')}COMMIT") == "LOADED 1 4902"
+    with Server("2G") as server:
+        assert Clerk().load(shire + strip(1000, "2020-01-01 -")) == "LOADED 1 4902"
         move_the_strip(server, "towns", 4902)
 
 
@@ -98,8 +97,8 @@ def check_thin_shapes():
     as_one = "BOUNDARY council isles 2020-01-01 -\n" + "".join(map(ring, rings))
     as_many = "".join(boundary("council", i, it) for i, it in enumerate(rings))
     for neighbors, lines in [("one district", as_one), ("many", as_many)]:
-        with new_server("2G") as server:
-            assert staff().ask(f"LOAD\n{lines}COMMIT").startswith("LOADED 1 ")
+        with Server("2G") as server:
+            assert Clerk().load(lines).startswith("LOADED 1 ")
             for edition, (label, corners) in enumerate(thin_shapes(random.Random(5)).items(), 1):
                 years = "".join(edge(f"{y}-01-01 {y + 1}-01-01", corners) for y in range(2030, 2033))
                 reply = amend_quickly(server, f"{label} among {neighbors}", edition, years)
@@ -112,8 +111,8 @@ def check_distant_island():
         f"RING 31600 31600 {31700 + i} 31600 {31700 + i} {31700 + i} 31600 {31700 + i}\n"
         for i in range(5)
     )
-    with new_server("2G") as server:
-        assert load(staff(), 316 * 316) == "LOADED 1 99856"
+    with Server("2G") as server:
+        assert Clerk().load(schools(316 * 316)) == "LOADED 1 99856"
         assert amend_quickly(server, "a distant island", 1, lines) == "AMENDED 2 99862"
 
 

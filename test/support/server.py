@@ -1,12 +1,9 @@
 """Starts the built server, and talks to it. PROGRAM is its path, and PORT is a free port."""
-import contextlib
 import os
 import socket
 import subprocess
 import tempfile
 import time
-
-from .maps import schools
 
 PORT = int(os.environ["PORT"])
 TOKEN = "a-token-made-up-for-tests"
@@ -31,37 +28,70 @@ class Client:
         return self.read()
 
 
-def staff():
-    client = Client()
-    assert client.ask(f"AUTH {TOKEN}") == "OK"
-    return client
+class Clerk(Client):
+    """A client that has signed in. Each of its changes returns the server's reply."""
+
+    def __init__(self):
+        super().__init__()
+        assert self.ask(f"AUTH {TOKEN}") == "OK"
+
+    def load(self, lines):
+        return self.ask(f"LOAD\n{lines}COMMIT")
+
+    def amend(self, edition, lines):
+        self.send_amendment(edition, lines)
+        return self.read()
+
+    def send_amendment(self, edition, lines):
+        """As `amend`, but it leaves the reply to be read later."""
+        self.send(f"AMEND {edition}\n{lines}COMMIT\n")
+
+    def rename(self, district, new_name):
+        return self.ask(f"RENAME {district} {new_name}")
 
 
-def start(folder, **settings):
-    command = [os.environ["PROGRAM"], "--listen", f"127.0.0.1:{PORT}", "--data", folder]
-    environment = {**os.environ, "TOKENS": f"clerk:{TOKEN}", **settings}
-    server = subprocess.Popen(command, env=environment, stdout=subprocess.PIPE)
-    assert server.stdout.readline().startswith(b"listening")
-    return server
+class Server:
+    """Runs the server on a new folder, for the length of a `with` block. `memory` is its limit."""
 
+    def __init__(self, memory=None):
+        self.settings = {"STET_MEMORY": memory} if memory else {}
 
-@contextlib.contextmanager
-def new_server(memory):
-    with tempfile.TemporaryDirectory(dir=".") as folder:
-        server = start(folder, STET_MEMORY=memory)
-        try:
-            yield server
-        finally:
-            server.kill()
-            server.wait()
+    def __enter__(self):
+        self.scratch = tempfile.TemporaryDirectory(dir=".")
+        self.folder = os.path.join(self.scratch.name, "data")
+        self.start()
+        return self
 
+    def __exit__(self, *_):
+        self.kill()
+        self.scratch.cleanup()
 
-def load(client, count):
-    return client.ask(f"LOAD\n{schools(count)}COMMIT")
+    def start(self):
+        command = [os.environ["PROGRAM"], "--listen", f"127.0.0.1:{PORT}", "--data", self.folder]
+        environment = {**os.environ, "TOKENS": f"clerk:{TOKEN}", **self.settings}
+        self.process = subprocess.Popen(command, env=environment, stdout=subprocess.PIPE)
+        assert self.process.stdout.readline().startswith(b"listening")
 
+    def kill(self):
+        self.process.kill()
+        self.process.wait()
 
-def amend(client, edition, lines):
-    return client.ask(f"AMEND {edition}\n{lines}COMMIT")
+    def kill_and_restart(self):
+        self.kill()
+        self.start()
+
+    def shut_down(self, seconds):
+        """Asks it to stop, which it has to do cleanly and in that time."""
+        self.process.terminate()
+        assert self.process.wait(seconds) == 0
+
+    def processor_seconds(self, serving_thread_only=False):
+        """The processor time that it has used, which is steady on a busy machine."""
+        pid = self.process.pid
+        path = f"/proc/{pid}/task/{pid}/stat" if serving_thread_only else f"/proc/{pid}/stat"
+        with open(path) as file:
+            ticks = sum(map(int, file.read().rsplit(")", 1)[1].split()[11:13]))
+        return ticks / os.sysconf("SC_CLK_TCK")
 
 
 def open_bulk_call(edition):
@@ -71,7 +101,7 @@ def open_bulk_call(edition):
 
 
 def finished_audit(seconds=300):
-    client = staff()
+    client = Clerk()
     for _ in range(seconds * 10):
         head = client.ask("AUDIT")
         if "running" not in head:
@@ -85,8 +115,3 @@ def timed(label, work):
     result = work()
     print(f"{label}: {time.monotonic() - began:.2f} s", flush=True)
     return result
-
-
-def processor_ticks(folder):
-    with open(f"{folder}/stat") as file:
-        return sum(map(int, file.read().rsplit(")", 1)[1].split()[11:13]))
