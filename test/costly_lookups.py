@@ -25,7 +25,7 @@ def long_border(spread):
     return north + boundary("council", "south", border + ["19999970 -1000000", "0 -1000000"])
 
 
-def check_largest_load(label, map_lines, strangers, head_start=5):
+def check_load_is_prompt(label, map_lines, strangers, head_start=5):
     lines = schools(100_000)
     with Server("2G"):
         client = Clerk()
@@ -40,17 +40,19 @@ def check_largest_load(label, map_lines, strangers, head_start=5):
 
 def main():
     many = ON_THE_BORDER * 5000
-    check_largest_load("beside five", long_border(0), non_readers([many] * 5))
-    check_largest_load("beside 300", long_border(1), non_readers([many] * 300))
-    check_largest_load("beside 50 who read", long_border(0), readers([ON_THE_BORDER] * 50))
+    check_load_is_prompt("beside five", long_border(0), non_readers([many] * 5))
+    check_load_is_prompt("beside 300", long_border(1), non_readers([many] * 300))
+    check_load_is_prompt("beside 50 who read", long_border(0), readers([ON_THE_BORDER] * 50))
 
     slow_list = bulk(1024, f"5 0 {DATE} 0", 1024)
-    check_largest_load("beside lists too", long_border(1), non_readers([slow_list, many] * 150), 1)
+    listers = non_readers([slow_list, many] * 150)
+    check_load_is_prompt("beside lists too", long_border(1), listers, head_start=1)
 
     # These two are on either side of the most work that the serving thread takes on.
     for count in [2000, 15_000]:
         slant = boundary("office", "slant", ["-90 1", "90 900"] * (count // 2))
-        check_largest_load(f"{count} edges each", slant, readers([f"FIND 0 0 {DATE} 50\n"] * 300), 1)
+        askers = readers([f"FIND 0 0 {DATE} 50\n"] * 300)
+        check_load_is_prompt(f"{count} edges each", slant, askers, head_start=1)
 
 
 if __name__ == "__main__":

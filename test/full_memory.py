@@ -16,16 +16,36 @@ from support.strangers import bulk, non_readers
 LONG_ROWS = bulk(1024, f"15000 1700 {DATE} 1700", 1024)
 
 
-def try_load(client, lines):
-    """It's either saved or refused as busy, and the connection stays open. Returns which."""
+def try_change(client, word, change, count=None):
+    """It's either saved or refused as busy, and the connection stays open. Returns which.
+
+    `change` is given the latest edition. Without a `count`, it leaves as many boundaries as before.
+    """
     before = client.ask("STATUS")
-    reply = client.load(lines)
+    edition, old_count = map(int, before.split()[1:])
+    reply = change(edition)
     if reply == "ERR busy":
         assert client.ask("STATUS") == before
         return False
 
-    assert reply == f"LOADED {int(before.split()[1]) + 1} {lines.count('BOUNDARY')}", reply
+    after = f"{edition + 1} {count or old_count}"
+    assert reply == f"{word} {after}", reply
+    assert client.ask("STATUS") == f"STATUS {after}"
     return True
+
+
+def try_load(client, lines):
+    return try_change(client, "LOADED", lambda _: client.load(lines), lines.count("BOUNDARY"))
+
+
+def try_amendment(client, lines):
+    return try_change(client, "AMENDED", lambda edition: client.amend(edition, lines))
+
+
+def try_rename(client, old, new):
+    """A name that's taken is refused as that, however full memory is."""
+    assert client.rename(f"office {old}", old) == f"ERR taken office/{old}"
+    return try_change(client, "RENAMED", lambda _: client.rename(f"office {old}", new))
 
 
 def unread_show(office):
@@ -84,16 +104,6 @@ def check_beside_other_loads():
         assert Clerk().ask("STATUS") == f"STATUS {len(editions) + 1} 21000"
 
 
-def try_amendment(client, lines):
-    """As `try_load`, for lines that leave the map with as many boundaries."""
-    before = client.ask("STATUS")
-    _, edition, count = before.split()
-    reply = client.amend(edition, lines)
-    assert reply in ["ERR busy", f"AMENDED {int(edition) + 1} {count}"], reply
-    assert client.ask("STATUS") == (before if reply == "ERR busy" else reply.replace("AMENDED", "STATUS"))
-    return reply != "ERR busy"
-
-
 def check_amendments_at_every_level(clerks):
     """Callers who read no rows are on each edition. Only clerks can leave no room for another."""
     long_rows = bulk(1024, f"0 0 {DATE} 100000", 1024)
@@ -112,16 +122,6 @@ def check_amendments_at_every_level(clerks):
 
         time.sleep(2)
         assert try_amendment(client, reshape)
-
-
-def try_rename(client, old, new):
-    """As `try_load`. A name that's taken is refused as that, however full memory is."""
-    _, edition, count = client.ask("STATUS").split()
-    assert client.rename(f"office {old}", old) == f"ERR taken office/{old}"
-    reply = client.rename(f"office {old}", new)
-    assert reply in ["ERR busy", f"RENAMED {int(edition) + 1} {count}"], reply
-    assert client.ask("STATUS") == f"STATUS {int(edition) + (reply != 'ERR busy')} {count}"
-    return reply != "ERR busy"
 
 
 def check_renames_at_every_level(clerks):

@@ -13,7 +13,9 @@ import sys
 import time
 
 sys.dont_write_bytecode = True
-from support.maps import COLUMNS, DATE, FAR, ROWS, SIDE, boundary, grid, query_in, ring, tangle
+from support.maps import (
+    COLUMNS, DATE, FAR, ROWS, SIDE, boundary, grid, query_in, ring, shire_with_towns, tangle,
+)
 from support.server import Clerk, Client, Server, finished_audit, timed
 
 WIDE = 80_000_000  # A circle of this radius reaches nearly 1,000 of the grid's districts.
@@ -31,18 +33,6 @@ def two_banks():
     x, y = map(int, river[highest].split())
     south[highest] = f"{x} {y + 1}"
     return boundary("school", "north", north) + boundary("school", "south", south)
-
-
-def shire_with_towns():
-    """A district with a hole for each of 4,900 towns, of 400 corners. The last hole is missing."""
-    rng, towns = random.Random(3), []
-    for place in range(70 * 70):
-        x, y = (index * 100_000 + rng.randrange(40_000, 60_000) for index in divmod(place, 70))
-        angles = (math.tau * i / 400 for i in range(400))
-        towns.append([f"{x + 33_000 * math.cos(a):.0f} {y + 33_000 * math.sin(a):.0f}" for a in angles])
-    shire = boundary("council", "shire", ["0 0", "7000000 0", "7000000 7000000", "0 7000000"])
-    holes = "".join(ring(town) for town in towns[:-1])
-    return shire + holes + "".join(boundary("council", f"t{i}", town) for i, town in enumerate(towns))
 
 
 def run_bulk(count, edition):
@@ -70,7 +60,7 @@ def run_bulk(count, edition):
 
 
 def check_grid():
-    lines = grid()
+    lines = grid("council")
     assert timed("load the grid", lambda: Clerk().load(lines)) == "LOADED 1 100000"
     assert timed("audit it", finished_audit) == ["AUDIT 1 complete 0"]
     timed("500,000 bulk rows", lambda: run_bulk(500_000, 1))
@@ -175,7 +165,8 @@ def check_slow_work():
 
 
 def check_towns():
-    lines = shire_with_towns()
+    """The last town has no hole in the shire."""
+    lines = shire_with_towns(7_000_000, seed=3, hole_count=4899)
     assert timed("load the towns", lambda: Clerk().load(lines)) == "LOADED 5 4901"
     head, found = timed("audit them", lambda: finished_audit(seconds=30))
     assert head == "AUDIT 5 complete 1"
@@ -224,7 +215,7 @@ def check_loads_without_room(memory):
     long_ring = small + f"MORE{' 1 2' * 16_000}\n" * 249
     with Server(memory):
         client = Clerk()
-        for lines in [grid(), many_rings, long_ring]:
+        for lines in [grid("council"), many_rings, long_ring]:
             assert client.load(lines) == "ERR busy"
         assert client.load(small) == "LOADED 1 1"
 

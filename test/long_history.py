@@ -6,7 +6,7 @@ The test runner starts this in an empty folder, and sets PROGRAM and PORT.
 import sys
 
 sys.dont_write_bytecode = True
-from support.maps import boundary, schools
+from support.maps import boundary, corner_of, schools
 from support.server import Clerk, Server, timed
 
 WEST = boundary("council", "w", ["0 0", "100 0", "100 100", "0 100"])
@@ -18,11 +18,10 @@ def name(generation, i):
 
 
 def squares(generation, count):
-    places = ((i, i % 316 * 100, i // 316 * 100) for i in range(count))
     return "".join(
         f"BOUNDARY school {name(generation, i)} 2020-01-01 -\n"
         f"RING {x} {y} {x + 100} {y} {x + 100} {y + 100} {x} {y + 100}\n"
-        for i, x, y in places
+        for i, (x, y) in enumerate(map(corner_of, range(count)))
     )
 
 

@@ -17,7 +17,7 @@ LONG_BUT_ALLOWED = f"15000 15000 {DATE} 1700"
 BESIDE_THE_SAW = f"0 500 {DATE} 0"  # This takes 20,000 edges to answer, and its reply is 8 bytes.
 
 
-def check_largest_load(label, requests):
+def check_load_has_room(label, requests):
     with Server("2G"):
         assert Clerk().load(schools(100_000)) == "LOADED 1 100000"
         with non_readers(requests):
@@ -41,8 +41,8 @@ def main():
     _, most_files = resource.getrlimit(resource.RLIMIT_NOFILE)
     resource.setrlimit(resource.RLIMIT_NOFILE, (min(most_files, 4096), most_files))
 
-    check_largest_load("beside wide circles", [bulk(9, WIDEST, 3), f"FIND {WIDEST}\n"] * 400)
-    check_largest_load("beside long rows", [bulk(1024, LONG_BUT_ALLOWED, 1024)] * 400)
+    check_load_has_room("beside wide circles", [bulk(9, WIDEST, 3), f"FIND {WIDEST}\n"] * 400)
+    check_load_has_room("beside long rows", [bulk(1024, LONG_BUT_ALLOWED, 1024)] * 400)
 
     slow_find = f"FIND {BESIDE_THE_SAW}\n"
     every_kind = f"{slow_find}FIND nowhere\nSTATUS\nCREDIT 0\nFIND {WIDEST}\n"

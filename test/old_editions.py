@@ -5,20 +5,15 @@ The test runner starts this in an empty folder, and sets PROGRAM and PORT. slow/
 the same at full size.
 """
 import contextlib
-import functools
 import sys
 import time
 
 sys.dont_write_bytecode = True
-from support.maps import DATE, boundary, schools
+from support.maps import DATE, boundary, corner_of, schools
 from support.server import Clerk, Client, Server, open_bulk_call, timed
 from support.strangers import bulk
 
-
-@functools.cache
-def grid(count):
-    """The same squares as `schools`, named s00000 and so on."""
-    return schools(count).replace("school " + "0" * 95, "school s")
+SHORT_NAME = "s{:05}"
 
 
 def keep_open(listers):
@@ -42,8 +37,9 @@ def drop_schools(client, count, amendments):
 
 def answers(lister, k):
     """The call either finds school k, or has been ended and closed. Returns which."""
+    x, y = corner_of(k)
     with contextlib.suppress(ConnectionError):
-        lister.send(f"CREDIT 1\nPOINT {k % 316 * 100 + 50} {k // 316 * 100 + 50} {DATE} 0\nEND\n")
+        lister.send(f"CREDIT 1\nPOINT {x + 50} {y + 50} {DATE} 0\nEND\n")
     reply = lister.read()
     if reply == "ERR expired":
         assert lister.lines.read() == ""
@@ -56,9 +52,9 @@ def answers(lister, k):
 def check_twenty_are_kept():
     with Server("2G"):
         client = Clerk()
-        assert client.load(grid(100_000)) == "LOADED 1 100000"
+        assert client.load(schools(100_000, SHORT_NAME)) == "LOADED 1 100000"
         listers = drop_schools(client, 100_000, 20)
-        assert client.load(grid(100_000)) == "LOADED 22 100000"
+        assert client.load(schools(100_000, SHORT_NAME)) == "LOADED 22 100000"
         assert all(answers(lister, k) for k, lister in enumerate(listers, 1))
 
 
@@ -66,20 +62,20 @@ def check_refused_loads_end_no_call():
     """One is too large for this memory. The other would need the calls' room, but is faulty."""
     with Server("250M"):
         client = Clerk()
-        assert client.load(grid(10_000)) == "LOADED 1 10000"
+        assert client.load(schools(10_000, SHORT_NAME)) == "LOADED 1 10000"
         listers = drop_schools(client, 10_000, 20)
-        assert client.load(grid(100_000)) == "ERR busy"
-        assert client.load(grid(20_000) + "RING 1\n") == "ERR bad 40001"
+        assert client.load(schools(100_000, SHORT_NAME)) == "ERR busy"
+        assert client.load(schools(20_000, SHORT_NAME) + "RING 1\n") == "ERR bad 40001"
         assert all(answers(lister, k) for k, lister in enumerate(listers, 1))
 
 
 def check_three_hundred(count, memory):
     with Server(memory):
-        client = Clerk()
-        assert client.load(grid(count)) == f"LOADED 1 {count}"
+        client, lines = Clerk(), schools(count, SHORT_NAME)
+        assert client.load(lines) == f"LOADED 1 {count}"
         listers = timed("300 amendments", lambda: drop_schools(client, count, 300))
         assert client.rename(f"school s{count - 1:05}", "t") == f"RENAMED 302 {count - 300}"
-        assert timed("a load after them", lambda: client.load(grid(count))) == f"LOADED 303 {count}"
+        assert timed("a load after them", lambda: client.load(lines)) == f"LOADED 303 {count}"
 
         outcomes = [answers(lister, k) for k, lister in enumerate(listers, 1)]
         print(f"{sum(outcomes)} calls were kept")
@@ -120,7 +116,10 @@ def check_every_stranger():
         with Server("150M"):
             client, strangers = Clerk(), []
             for edition in range(6):
-                reply = client.amend(edition, coast) if edition % 4 else client.load(schools(300) + coast)
+                if edition % 4:
+                    reply = client.amend(edition, coast)
+                else:
+                    reply = client.load(schools(300) + coast)
                 if reply.split()[1:] != [str(edition + 1), "301"]:
                     held_up.append(label)
                     break

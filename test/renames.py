@@ -5,13 +5,12 @@ The test runner starts this in an empty folder, and sets PROGRAM and PORT.
 """
 import datetime
 import select
-import statistics
 import sys
 import time
 
 sys.dont_write_bytecode = True
-from support.maps import DATE, boundary, ring, schools, tangle, triangle_in
-from support.server import Clerk, Server, open_bulk_call, timed
+from support.maps import DATE, boundary, longest_coast, ring, schools, tangle, triangle_in
+from support.server import Clerk, Server, change_in_a_row, rows_for, timed
 
 
 def check_beside_a_slow_amendment():
@@ -44,22 +43,19 @@ def check_beside_a_slow_amendment():
 def check_largest_map():
     """Twenty small districts in a row, with a bulk call open on each earlier edition."""
     with Server("2G"):
-        client, listers, times = Clerk(), [], []
-        assert client.load(schools(100_000)) == "LOADED 1 100000"
-        for i in range(20):
-            listers.append(open_bulk_call(i + 1))
-            began = time.monotonic()
-            assert client.rename(f"school {i:0100}", f"s{i}") == f"RENAMED {i + 2} 100000"
-            times.append(time.monotonic() - began)
-        print(f"rename one school: {statistics.median(times):.2f} s each, and {max(times):.2f} s at most")
-        assert statistics.median(times) < 1
+        assert Clerk().load(schools(100_000)) == "LOADED 1 100000"
+        listers, seconds = change_in_a_row(
+            "rename one school",
+            lambda clerk, i: clerk.rename(f"school {i:0100}", f"s{i}"),
+            [f"RENAMED {i + 2} 100000" for i in range(20)],
+        )
+        assert seconds < 1
 
-        points = "".join(f"POINT {i * 100 + 50} 50 {DATE} 0\n" for i in range(20))
+        queries = [f"{i * 100 + 50} 50 {DATE} 0" for i in range(20)]
         for renamed, lister in enumerate(listers):
-            lister.send(f"CREDIT 20\n{points}END\n")
-            rows = [line for line in iter(lister.read, "DONE 20") if line.startswith("ROW")]
             names = [f"s{i}" if i < renamed else f"{i:0100}" for i in range(20)]
-            assert rows == [f"ROW {i + 1} certain:school/{name}" for i, name in enumerate(names)]
+            rows = [f"ROW {i + 1} certain:school/{name}" for i, name in enumerate(names)]
+            assert rows_for(lister, queries) == rows
 
 
 def longest_history():
@@ -86,7 +82,7 @@ def check_largest_district(label, lines):
 
 def main():
     check_largest_map()
-    coast = [f"{i * 100} {i % 7}" for i in range(3_999_999)] + ["0 1000"]
+    coast = longest_coast()
     check_largest_district("coast", boundary("office", "a", coast))
     check_largest_district("history", longest_history())
     check_beside_a_slow_amendment()

@@ -3,24 +3,18 @@
 
 The test runner starts this in an empty folder, and sets PROGRAM and PORT.
 """
-import math
 import random
 import sys
 
 sys.dont_write_bytecode = True
-from support.maps import boundary, ring, schools
+from support.maps import boundary, ring, round_islands, schools, shire_with_towns
 from support.server import Clerk, Client, Server, finished_audit
 
 SIDE = 31_600_000
 
 
-def islands(per_row, corner_count):
-    rng, scale = random.Random(4), 316 / per_row
-    angles = [math.tau * i / corner_count for i in range(corner_count)]
-    offsets = [(round(33_000 * scale * math.cos(a)), round(33_000 * scale * math.sin(a))) for a in angles]
-    for place in range(per_row * per_row):
-        x, y = (round((i * 100_000 + rng.randrange(40_000, 60_000)) * scale) for i in divmod(place, per_row))
-        yield [f"{x + dx} {y + dy}" for dx, dy in offsets]
+def islands():
+    return round_islands(316, 40, SIDE, seed=4)
 
 
 def edge(dates, corners):
@@ -59,7 +53,7 @@ def check_overlap(reply, other, date):
 
 
 def check_islands():
-    isles = "BOUNDARY council isles 2020-01-01 -\n" + "".join(map(ring, islands(316, 40)))
+    isles = "BOUNDARY council isles 2020-01-01 -\n" + "".join(map(ring, islands()))
     with Server("2G") as server:
         assert Clerk().load(isles + strip(1000, "2020-01-01 -")) == "LOADED 1 2"
         move_the_strip(server, "islands", 2)
@@ -71,9 +65,7 @@ def check_islands():
 
 
 def check_towns():
-    towns = list(islands(70, 400))
-    shire = boundary("council", "shire", ["0 0", f"{SIDE} 0", f"{SIDE} {SIDE}", f"0 {SIDE}"])
-    shire += "".join(map(ring, towns)) + "".join(boundary("council", f"t{i}", it) for i, it in enumerate(towns))
+    shire = shire_with_towns(SIDE, seed=4)
     with Server("2G") as server:
         assert Clerk().load(shire + strip(1000, "2020-01-01 -")) == "LOADED 1 4902"
         move_the_strip(server, "towns", 4902)
@@ -93,7 +85,7 @@ def thin_shapes(rng):
 
 def check_thin_shapes():
     """A small shape's time goes by what's near it, and not by what's within its bounds."""
-    rings = [it for place, it in enumerate(islands(316, 40)) if place // 316 != place % 316]
+    rings = [it for place, it in enumerate(islands()) if place // 316 != place % 316]
     as_one = "BOUNDARY council isles 2020-01-01 -\n" + "".join(map(ring, rings))
     as_many = "".join(boundary("council", i, it) for i, it in enumerate(rings))
     for neighbors, lines in [("one district", as_one), ("many", as_many)]:

@@ -1,6 +1,7 @@
 """Starts the built server, and talks to it. PROGRAM is its path, and PORT is a free port."""
 import os
 import socket
+import statistics
 import subprocess
 import tempfile
 import time
@@ -98,6 +99,28 @@ def open_bulk_call(edition):
     lister = Client()
     assert lister.ask("BULK") == f"READY {edition} 1024"
     return lister
+
+
+def rows_for(lister, queries):
+    """Gives an open bulk call its whole list, and returns the rows."""
+    points = "".join(f"POINT {query}\n" for query in queries)
+    lister.send(f"CREDIT {len(queries)}\n{points}END\n")
+    return [line for line in iter(lister.read, f"DONE {len(queries)}") if line.startswith("ROW")]
+
+
+def change_in_a_row(label, change, replies):
+    """Calls `change(clerk, i)` for each of the replies, from edition 1 on, and expects that reply.
+
+    Returns the bulk call that was opened before each change, and their median time.
+    """
+    clerk, listers, times = Clerk(), [], []
+    for i, reply in enumerate(replies):
+        listers.append(open_bulk_call(i + 1))
+        began = time.monotonic()
+        assert change(clerk, i) == reply
+        times.append(time.monotonic() - began)
+    print(f"{label}: {statistics.median(times):.2f} s each, and {max(times):.2f} s at most")
+    return listers, statistics.median(times)
 
 
 def finished_audit(seconds=300):
