@@ -1310,6 +1310,75 @@ test "an edition is never given the report of the one before it" {
   })
 }
 
+// ## One server, from its first load on
+
+fn refuse_strangers() {
+  expect last_words("stranger", "SHOW parish w\nAMEND latest\nSTATUS\nSHOW council w")
+    == "ERR bad\nERR bad\nSTATUS 1 2\nERR denied"
+  expect last_words("forgetful", "AUTH {token}\nAUTH wrong") == "OK\nERR denied"
+
+  reply = write_bytes("garbled", concat(["AUTH {token}\nSHOW council ", [0xff], "\n"]), 5s)
+  expect reply.bytes() == "OK\nERR unknown\n" and reply.is_closed()
+}
+
+fn drop_a_leap_day_during_a_call() {
+  expect send("staff", "BULK\nPOINT 50 50 2028-02-29 0\nEND") == "READY 1 1024"
+  expect amend(1, "DROP council w 2028-02-29 2028-03-01\n") == "AMENDED 2 3"
+
+  pieces = block("council w", 0, "2020-01-01 2028-02-29") + block("council w", 0, "2028-03-01 -")
+  expect send("staff", "SHOW council w") == "SHOWN 2 4\n{pieces.trim_end()}"
+  expect send("staff", "FIND 50 50 2028-02-29 0") == "FOUND 2"
+  expect send("staff", "CREDIT 1") == "ROW 1 certain:council/w\nDONE 1"
+}
+
+fn swap_two_names() {
+  expect send("staff", "RENAME council w t\nRENAME council e w\nRENAME council t e")
+    == "RENAMED 3 3\nRENAMED 4 3\nRENAMED 5 3"
+  kill()
+  start([])
+  expect send("after", "FIND 50 50 2027-01-09 0") == "FOUND 5 certain:council/e"
+  expect amend(3, "DROP council w 2030-01-01 -\n", "after") == "ERR stale"
+  expect amend(4, "DROP council w 2030-01-01 -\n", "after") == "AMENDED 6 3"
+}
+
+fn give_names_that_look_alike() {
+  expect send("after", "RENAME council e Caf\u{e9}") == "RENAMED 7 3"
+  expect send("after", "RENAME council w Cafe\u{301}") == "RENAMED 8 3"
+  expect send("after", "FIND 100 50 2027-01-09 1")
+    == "FOUND 8 possible:council/Cafe\u{301} possible:council/Caf\u{e9}"
+}
+
+fn load_rings_that_overlap() {
+  expect load(block("council w", 0) + "RING 50 0 150 0 150 100 50 100\n", "after") == "LOADED 9 1"
+  expect send("after", "AUDIT") == "AUDIT 9 complete 0"
+  for (x, districts) in [(25, " certain:council/w"), (75, ""), (100, " possible:council/w")] {
+    expect send("after", "FIND {x} 50 2027-01-09 5") == "FOUND 9{districts}"
+  }
+}
+
+fn enlarge_an_old_overlap() {
+  loaded =
+    "BOUNDARY council w 2020-01-01 -\nRING 0 0 101 0 101 100 0 100\n" + block("council e", 100)
+  expect load(loaded, "after") == "LOADED 10 2"
+  expect amend(10, "BOUNDARY council w 2020-01-01 -\nRING 0 0 200 0 200 100 0 100\n", "after")
+    == "AMENDED 11 2"
+  expect send("after", "FIND 150 50 2027-01-09 5") == "FOUND 11 certain:council/e certain:council/w"
+  expect amend(11, loaded.replace("2020-01-01", "2019-12-31"), "after")
+    == "ERR overlap council/e council/w 100 0 2019-12-31"
+}
+
+test "one server goes through strangers, a leap day, swapped names and overlaps" {
+  with_server(() => {
+    expect load(block("council w", 0) + block("council e", 100)) == "LOADED 1 2"
+    refuse_strangers()
+    drop_a_leap_day_during_a_call()
+    swap_two_names()
+    give_names_that_look_alike()
+    load_rings_that_overlap()
+    enlarge_an_old_overlap()
+  })
+}
+
 // ## Everything together
 
 // What the server should have in mind: its edition, and the client's open bulk call.
