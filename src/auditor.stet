@@ -1,11 +1,12 @@
 // Audits each edition in the background, and keeps the latest report for staff to read.
 import cores
+import error
 import tasks
 import server/listener
 import ./audit { Overlap, Report }
 import ./protocol { Rejection }
 import ./staff { Staff }
-import ./state { Edition }
+import ./state { database, Edition }
 
 pub type Outcome = running | failed | finished(Frozen<Report>)
 
@@ -32,14 +33,28 @@ fn Board.outcome_for(self, edition: Int) -> Outcome {
 // Runs until the server stops. A new edition cancels the audit of the one that it replaces.
 pub fn run() {
   var audited = 0
-  while state.wait_for_edition_after(audited) {
+  while wait_for_edition_after(audited) {
     edition = state.current() else panic("there has been a load")
     audited = edition.number
     tasks.cancel_when(
       () => audit_edition(edition),
-      () => { _ = state.wait_for_edition_after(edition.number) },
+      () => { _ = wait_for_edition_after(edition.number) },
     )
   }
+}
+
+// Returns false if the task is canceled first.
+fn wait_for_edition_after(number: Int) -> Bool {
+  while database.state().edition <= number {
+    news = database.watch(state => state.edition > number) catch error.Error(failure) {
+      if tasks.is_canceled() { return false }
+      panic("the edition's number is in memory, so reading it can't fail: {failure}")
+    }
+
+    if not news.key.wait_until(forever, () => news.is_due()) { return false }
+  }
+
+  not tasks.is_canceled()
 }
 
 fn audit_edition(edition: Edition) {

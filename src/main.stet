@@ -18,12 +18,12 @@ claim never uses saved_state.Database.change except [
   state.publish,
   state.amend,
   state.rename,
-  state.forget_changes,
+  state.drop_record,
   state.restore,
 ]
 
 claim never uses state.publish except [talk.handle_connection]
-claim never uses state.forget_changes except [talk.handle_connection]
+claim never uses state.drop_record except [talk.handle_connection]
 claim never uses state.amend except [talk.handle_connection]
 claim never uses state.rename except [talk.handle_connection]
 

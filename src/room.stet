@@ -14,7 +14,7 @@ pub fn most() -> Int? { runtime.read(:memory_limit).map(limit => limit / 10 * 7)
 
 // Makes room for `bytes` more, for a change that will need `in_all` by the time that it's saved. If
 // that plainly can't fit beside the latest edition, it fails without ending any call. A load also
-// has a last resort, since a long history of amendments mustn't keep it out.
+// has a last resort, since a large change record mustn't keep it out.
 pub fn make(bytes: Int, in_all: Int, loader: Staff? = none) {
   if is_ample(in_all) { return }
 
@@ -24,19 +24,17 @@ pub fn make(bytes: Int, in_all: Int, loader: Staff? = none) {
   end_old_calls_for(bytes)
   if config.has_memory_for_growth(bytes) { return }
 
-  records = database.state().memory_for_records()
-  if loader is some(staff) and config.has_memory_for_growth(bytes - records) {
-    forget_changes(staff)
-  }
+  record = database.state().memory_for_record()
+  if loader is some(staff) and config.has_memory_for_growth(bytes - record) { drop_record(staff) }
 
   if not config.has_memory_for_growth(bytes) { fail Rejection.busy }
 }
 
-// As `make`, for a load that has passed its checks. The history of amendments is about to be of no
+// As `make`, for a load that has passed its checks. The change record is about to be of no
 // use, so it goes ahead of any call.
 pub fn make_for_publishing(bytes: Int, staff: Staff) {
-  if not is_ample(bytes) and is_ample(bytes - database.state().memory_for_records()) {
-    forget_changes(staff)
+  if not is_ample(bytes) and is_ample(bytes - database.state().memory_for_record()) {
+    drop_record(staff)
   }
 
   make(bytes, bytes, staff)
@@ -68,9 +66,9 @@ fn end_old_calls_for(bytes: Int) {
   while not is_ample(bytes) and Calls.end_oldest(database.state().edition) { let_memory_settle() }
 }
 
-fn forget_changes(staff: Staff) {
+fn drop_record(staff: Staff) {
   Log.line("forgetting which districts have changed, to make room for a load")
-  state.forget_changes(staff)
+  state.drop_record(staff)
   let_memory_settle()
 }
 

@@ -1,7 +1,8 @@
 // The saved boundaries. A load replaces all of them, and an amendment or a rename some. Each makes
 // a new edition.
+part state/record
+
 import error
-import tasks
 import server/rules
 import server/saved_state
 import server/store
@@ -20,11 +21,10 @@ pub type State {
   // Their keys say nothing of their order.
   pub readonly boundaries: store.Table<Int, Boundary> = store.Table(),
 
-  // How many amendments have followed the latest load, and the edition that was made by the last
-  // one to name each district. The key is a district's kind and name. A rename counts here as an
-  // amendment that names both the old name and the new. Records from before the load mean nothing.
-  amendments: Int = 0,
-  amended_in: store.Table<(Text, Text), Int> = store.Table(),
+  // These two are the change record, which state/record.stet explains. It covers this many of the
+  // latest editions, and has the last one that named each district, under its kind and name.
+  recorded_editions: Int = 0,
+  record: store.Table<(Text, Text), Int> = store.Table(),
 
   renames: Int = 0,  // how many have followed the latest load or amendment
 
@@ -33,7 +33,10 @@ pub type State {
   atlases: store.Table<Int, Frozen<Atlas>, store.Unsaved> = store.Table(),
 }
 
-pub State is store.Tables
+pub State is store.Tables {
+  recorded_editions as "amendments"
+  record as "amended_in"
+}
 
 pub const database = saved_state.Database<State>.new()
 
@@ -50,18 +53,6 @@ spec fn State.serves_what_is_saved(self) -> Bool {
       number == @edition and are_of_rows(atlas.areas, @boundaries) and atlas.is_in_order()
     }
   }
-}
-
-// No district is on record as changed by an edition that's still to come.
-spec fn State.has_only_past_changes(self) -> Bool {
-  @amendments >= 0 and every key: (Text, Text) {
-    if @amended_in.row(key) is some(number) { number <= @edition }
-  }
-}
-
-// The change that made the latest edition named the district, so all earlier ones are stale for it.
-spec fn State.has_just_named(self, district: District) -> Bool {
-  @amended_in.row(key_of(district)) == @edition
 }
 
 // An amendment that was safe for the earlier edition is safe for this one, unless it's now stale.
@@ -124,47 +115,11 @@ pub fn publish(_staff: Staff, boundaries: [Boundary], atlas: Frozen<Atlas>) -> I
   claim if succeeds { State.begin_edition(_, boundaries, _) returned result }
 
   edition = database.change(rules.no_caller(), (state, _) => state.begin_edition(boundaries, atlas))
-  remove_old_records() catch error.Error(failure) {
+  clear_old_entries() catch error.Error(failure) {
     Log.line("can't remove the records of old changes, so the next load will: {failure}")
   }
 
   edition
-}
-
-// There may be millions, which is more than one change can remove.
-fn remove_old_records() {
-  if database.state().amended_in.size() == 0 { return }
-
-  parts = database.state().amended_in.split(:all)
-  for part in parts {
-    database.change(rules.no_caller(), (state, _) => state.remove_old_records_in(part))
-  }
-}
-
-fn State.remove_old_records_in(edit self, part: store.Range<(Text, Text)>) {
-  claim identical(self, State { ..old self, amended_in: @amended_in })
-  claim every district: District { @last_change(district) == (old self).last_change(district) }
-  claim if (old self).has_only_past_changes() { @has_only_past_changes() }
-
-  for key in @amended_in.keys_in(part) {
-    if @amended_in.get(key) is some(number) and number <= @last_load() { @amended_in.remove(key) }
-  }
-}
-
-// The most that the records of changes were measured to take, in bytes.
-pub fn State.memory_for_records(self) -> Int { 200 * @amended_in.size() }
-
-// Frees that memory, for a load that needs it. Every earlier edition becomes stale for every
-// district, as the load is about to make it.
-pub fn forget_changes(_staff: Staff) {
-  database.change(rules.no_caller(), (state, _) => state.count_as_loaded())
-  remove_old_records()
-}
-
-fn State.count_as_loaded(edit self) {
-  claim every district: District { @last_change(district) >= @edition }
-
-  @amendments = 0
 }
 
 fn State.begin_edition(edit self, boundaries: [Boundary], atlas: Frozen<Atlas>) -> Int {
@@ -188,31 +143,11 @@ fn State.begin_edition(edit self, boundaries: [Boundary], atlas: Frozen<Atlas>) 
 
   prove are_of_rows(atlas.areas, @boundaries)
   @edition += 1
-  @amendments = 0
+  @recorded_editions = 0
   @renames = 0
   @atlases.clear()
   @atlases.insert(@edition, atlas)
   @edition
-}
-
-fn key_of(district: District) -> (Text, Text) { (district.kind.name, district.name) }
-
-fn State.last_load(self) -> Int { @edition - @amendments }
-
-// The latest edition that was made by a load, or by an amendment or a rename that named the
-// district.
-fn State.last_change(self, district: District) -> Int {
-  if @amended_in.get(key_of(district)) is some(number) {
-    max(number, @last_load())
-  } else {
-    @last_load()
-  }
-}
-
-// Editions that never existed are stale too. Those below 1 are older than any load.
-pub fn State.is_stale(self, amendment: Amendment, worked_from: Int) -> Bool {
-  worked_from > @edition
-    or amendment.targets.any(target => @last_change(target.district) > worked_from)
 }
 
 // Whether that edition is the latest, or has been followed only by renames.
@@ -282,9 +217,9 @@ fn State.apply(edit self, amendment: Amendment, boundaries: [Boundary]) -> Int {
   before = @latest() else panic("an amendment is vetted against an edition")
   areas = rewrite_rows(edit @boundaries, before.atlas, amendment, boundaries)
   @edition += 1
-  @amendments += 1
+  @recorded_editions += 1
   @renames = 0
-  for target in amendment.targets { @amended_in.put(key_of(target.district), @edition) }
+  for target in amendment.targets { @record.put(key_of(target.district), @edition) }
 
   @atlases.clear()
   @atlases.insert(@edition, Frozen.of(Atlas.sorted(areas)))
@@ -373,12 +308,12 @@ fn State.rename(edit self, change: Rename) -> Int {
   areas = rename_rows(edit @boundaries, before.atlas, change)
   prove if (old self).serves_what_is_saved() { are_of_rows(areas, @boundaries) }
   @edition += 1
-  @amendments += 1
+  @recorded_editions += 1
   @renames += 1
 
   // An older amendment would bring the old name back, or overwrite what now has the new one.
-  @amended_in.put(key_of(change.district), @edition)
-  @amended_in.put(key_of(change.renamed()), @edition)
+  @record.put(key_of(change.district), @edition)
+  @record.put(key_of(change.renamed()), @edition)
 
   @atlases.clear()
   spec unsorted = areas
@@ -445,18 +380,4 @@ pub fn State.latest(self) -> Edition? {
 // Lends the boundary of one of the latest edition's areas.
 pub fn State.read_row<R: Owned, E>(self, row: Int, use: fn(Boundary) -> R fails E) -> R fails E {
   @boundaries.read(row, use) else panic("every area has its row")
-}
-
-// Returns false if the task is canceled first.
-pub fn wait_for_edition_after(number: Int) -> Bool {
-  while database.state().edition <= number {
-    news = database.watch(state => state.edition > number) catch error.Error(failure) {
-      if tasks.is_canceled() { return false }
-      panic("the edition's number is in memory, so reading it can't fail: {failure}")
-    }
-
-    if not news.key.wait_until(forever, () => news.is_due()) { return false }
-  }
-
-  not tasks.is_canceled()
 }

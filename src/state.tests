@@ -183,15 +183,15 @@ test "what a load has to write doesn't grow with the changes before it" (steps: 
   }
 }
 
-test "removing old records changes no answer, and keeps those that followed the load" {
+test "clearing the record's old entries changes no answer, and keeps those that followed the load" {
   var state = State {}
   state.load(tile("council a", 0) + tile("council b", 10))
   state.amend(tile("council a", 0) + tile("council b", 10))
   state.load(tile("council a", 0) + tile("council b", 10))
   state.amend(drop("council b"))
   for count in [2, 1] {
-    expect state.amended_in.size() == count
+    expect state.record.size() == count
     expect state.fresh_editions("council a") == [3, 4] and state.fresh_editions("council b") == [4]
-    state.remove_old_records_in(:all)
+    state.clear_old_entries_in(:all)
   }
 }

@@ -33,7 +33,7 @@ type Session { staff: Staff? = none, stream: Stream = Stream() }
 pub fn handle_connection(edit connection: listener.Connection, tokens: config.Tokens) {
   // Until it has signed in itself, a connection can't change boundaries, or read them or an audit.
   claim before state.publish(_, _, _) { staff.sign_in returned _ }
-  claim before state.forget_changes(_) { staff.sign_in returned _ }
+  claim before state.drop_record(_) { staff.sign_in returned _ }
   claim before state.amend(_, _, _, _, _) { staff.sign_in returned _ }
   claim before state.rename(_, _) { staff.sign_in returned _ }
   claim before showing.send_district(_, _, _) { staff.sign_in returned _ }
