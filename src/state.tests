@@ -16,7 +16,7 @@ test "saved data with a repeated ring still opens, and the two rings cancel each
   boundaries = [boundary("west", [square(0, 0, 100), square(0, 0, 100), square(200, 0, 100)])]
   with saved_state.Store = database.open_in("data") {
     atlas = Frozen.of(Atlas.of(boundaries))
-    _ = database.change(rules.no_caller(), (state, _) => state.begin_edition(boundaries, atlas))
+    _ = database.change(rules.no_caller(), (state, _) => state.load(boundaries, atlas))
   }
 
   with saved_state.Store = database.open_in("data") {
@@ -39,11 +39,13 @@ test "a restart lists districts in order, whatever keys they were saved under" {
   }
 }
 
-fn State.load(edit self, lines: Str) {
-  _ = @begin_edition(boundaries_of(lines), Frozen.of(map_of(lines)))
+fn State.load_lines(edit self, lines: Str) {
+  _ = @load(boundaries_of(lines), Frozen.of(map_of(lines)))
 }
 
-fn State.amend(edit self, lines: Str) { _ = @apply(amendment_of(lines), boundaries_of(lines)) }
+fn State.amend_lines(edit self, lines: Str) {
+  _ = @amend(amendment_of(lines), boundaries_of(lines))
+}
 
 // The editions from which an amendment of this district could be made.
 fn State.fresh_editions(self, district: Str) -> List<Int> {
@@ -53,8 +55,8 @@ fn State.fresh_editions(self, district: Str) -> List<Int> {
 
 test "an amendment rewrites the rows that it cuts, and no others" {
   var state = State {}
-  state.load(tile("council a", 0) + tile("council b", 10) + tile("council c", 20))
-  state.amend(tile("council b", 11, 2022, 2023) + drop("council c"))
+  state.load_lines(tile("council a", 0) + tile("council b", 10) + tile("council c", 20))
+  state.amend_lines(tile("council b", 11, 2022, 2023) + drop("council c"))
 
   expect state.boundaries.all().keys() == [0, 3, 4, 5]
   expect state.boundaries.all().values()
@@ -66,15 +68,15 @@ test "an amendment rewrites the rows that it cuts, and no others" {
 
 test "an edition is stale for a district once a load or an amendment of it has followed" {
   var state = State {}
-  for _ in 0..2 { state.load(tile("council a", 0) + tile("school a", 0)) }
+  for _ in 0..2 { state.load_lines(tile("council a", 0) + tile("school a", 0)) }
 
-  state.amend(drop("council a"))
-  state.amend(tile("office new", 0))
+  state.amend_lines(drop("council a"))
+  state.amend_lines(tile("office new", 0))
   expect state.fresh_editions("school a") == [2, 3, 4]
   expect state.fresh_editions("council a") == [3, 4]
   expect state.fresh_editions("office new") == [4]
 
-  state.load(tile("school a", 0))
+  state.load_lines(tile("school a", 0))
   expect state.fresh_editions("council a") == [5]
 }
 
@@ -89,7 +91,7 @@ fn council_rename(from: Name, to: Name) -> Rename {
 test "a rename rewrites its district's rows in place, and moves it in the index" {
   var state = State {}
   others = tile("council b", 5) + tile("school a", 0)
-  state.load(tile("council a", 0, 2020, 2022) + tile("council a", 1, 2024) + others)
+  state.load_lines(tile("council a", 0, 2020, 2022) + tile("council a", 1, 2024) + others)
   _ = state.rename(council_rename("a", "c"))
 
   expect state.boundaries.all().values()
@@ -102,14 +104,16 @@ test "a rename needs a district that has boundaries, and a name that has none on
   var state = State {}
   expect state.rename(council_rename("a", "b")) fails Rejection.unloaded
 
-  state.load(tile("council a", 0, 2020, 2022) + tile("council b", 0, 2030) + tile("school c", 0))
+  state.load_lines(
+    tile("council a", 0, 2020, 2022) + tile("council b", 0, 2030) + tile("school c", 0)
+  )
   expect state.rename(council_rename("c", "a")) fails Fault { reason: :missing, place: "council/c" }
   expect state.rename(council_rename("c", "c")) fails Fault { reason: :missing, place: "council/c" }
   expect state.rename(council_rename("a", "b")) fails Fault { reason: :taken, place: "council/b" }
   expect state.rename(council_rename("a", "a")) fails Fault { reason: :taken, place: "council/a" }
   expect state.edition == 1
 
-  state.amend(drop("council b"))
+  state.amend_lines(drop("council b"))
   _ = state.rename(council_rename("a", "b"))
   _ = state.rename(council_rename("b", "c"))
   expect state.edition == 4
@@ -117,8 +121,8 @@ test "a rename needs a district that has boundaries, and a name that has none on
 
 test "a rename makes earlier editions stale for its two names, and for no others" {
   var state = State {}
-  state.load(tile("council a", 0) + tile("council b", 10) + tile("school a", 0))
-  state.amend(tile("council b", 11))
+  state.load_lines(tile("council a", 0) + tile("council b", 10) + tile("school a", 0))
+  state.amend_lines(tile("council b", 11))
   _ = state.rename(council_rename("a", "c"))
   expect state.fresh_editions("council a") == [3] and state.fresh_editions("council c") == [3]
   expect state.fresh_editions("council b") == [2, 3]
@@ -128,19 +132,19 @@ test "a rename makes earlier editions stale for its two names, and for no others
 test "a district that was saved with a repeated ring can be renamed" {
   var state = State {}
   rings = [square(0, 0, 100), square(0, 0, 100)]
-  _ = state.begin_edition([boundary("a", rings)], Frozen.of(Atlas.of([boundary("a", rings)])))
+  _ = state.load([boundary("a", rings)], Frozen.of(Atlas.of([boundary("a", rings)])))
   _ = state.rename(council_rename("a", "b"))
   expect state.boundaries.all().values() == [boundary("b", rings)]
 }
 
 test "an edition's borders last through renames, until a load or an amendment" {
   var state = State {}
-  state.load(tile("council a", 0))
+  state.load_lines(tile("council a", 0))
   _ = state.rename(council_rename("a", "b"))
   if each(false, true) {
-    state.load(tile("council b", 0))
+    state.load_lines(tile("council b", 0))
   } else {
-    state.amend(tile("school a", 0))
+    state.amend_lines(tile("school a", 0))
   }
 
   expect [2, 3, 4].filter(number => state.has_borders_of(number)) == [3]
@@ -159,14 +163,17 @@ fn long_name(number: Int) -> Name { number.zero_pad(100) }
 
 test "what a load has to write doesn't grow with the changes before it" (steps: List<Step>) {
   with saved_state.Store = database.open_in("data", small_changes) {
-    database.change(rules.no_caller(), (state, _) => state.load(tile("council {long_name(0)}", 0)))
+    database.change(
+      rules.no_caller(),
+      (state, _) => state.load_lines(tile("council {long_name(0)}", 0)),
+    )
     var name = 0
     for i, step in steps {
       match step {
         :add(count) => for j in 0..count % 16 {
           office = "office {long_name(i * 16 + j)}"
-          database.change(rules.no_caller(), (state, _) => state.amend(tile(office, 0)))
-          database.change(rules.no_caller(), (state, _) => state.amend(drop(office)))
+          database.change(rules.no_caller(), (state, _) => state.amend_lines(tile(office, 0)))
+          database.change(rules.no_caller(), (state, _) => state.amend_lines(drop(office)))
         }
         :rename => {
           database.change(
@@ -178,17 +185,17 @@ test "what a load has to write doesn't grow with the changes before it" (steps: 
       }
     }
 
-    database.change(rules.no_caller(), (state, _) => state.load(tile("school a", 0)))
+    database.change(rules.no_caller(), (state, _) => state.load_lines(tile("school a", 0)))
     expect database.state().boundaries.size() == 1
   }
 }
 
 test "clearing the record's old entries changes no answer, and keeps those that followed the load" {
   var state = State {}
-  state.load(tile("council a", 0) + tile("council b", 10))
-  state.amend(tile("council a", 0) + tile("council b", 10))
-  state.load(tile("council a", 0) + tile("council b", 10))
-  state.amend(drop("council b"))
+  state.load_lines(tile("council a", 0) + tile("council b", 10))
+  state.amend_lines(tile("council a", 0) + tile("council b", 10))
+  state.load_lines(tile("council a", 0) + tile("council b", 10))
+  state.amend_lines(drop("council b"))
   for count in [2, 1] {
     expect state.record.size() == count
     expect state.fresh_editions("council a") == [3, 4] and state.fresh_editions("council b") == [4]

@@ -10,6 +10,9 @@ fn key_of(district: District) -> (Text, Text) { (district.kind.name, district.na
 
 fn State.record_start(self) -> Int { @edition - @recorded_editions }
 
+// Call this once the edition that changes the district is the latest.
+fn State.record_change_to(edit self, district: District) { @record.put(key_of(district), @edition) }
+
 // The latest edition that counts as having changed the district.
 fn State.last_change(self, district: District) -> Int {
   if @record.get(key_of(district)) is some(number) {
