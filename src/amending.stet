@@ -73,9 +73,9 @@ fn vet_on_latest(amendment: Amendment, worked_from: Int) -> Int {
 fn vet_elsewhere(amendment: Amendment, before: Atlas) -> Bool {
   claim if succeeds and result { vetting.is_safe(amendment, before) }
 
-  memory = room.most()
+  usable_memory = room.usable_memory()
   has_passed = cores.compute(() => {
-    vetting.vet(amendment, before, memory)
+    vetting.vet(amendment, before, usable_memory)
     true  // so that a proof can tell that it ran to its end
   })
 

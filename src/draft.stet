@@ -3,6 +3,7 @@ import time
 import ./boundaries {
   Boundary, District, Period, Ring, Target, are_apart, are_in_order, have_same_corners,
 }
+import ./memory { MapSize }
 import ./plane { Point }
 import ./protocol { Rejection }
 
@@ -88,11 +89,9 @@ fn Draft.count_corners(edit self, count: Size) {
   @corner_count += count
 }
 
-// The most that indexing and saving this much were measured to take, in bytes.
-pub fn memory_for(boundaries: Int, corners: Int) -> Int { 1000 * boundaries + 140 * corners }
-
-pub fn Draft.memory_to_publish(self) -> Int {
-  memory_for(@boundaries.size + @drops.size, @corner_count)
+// How much it has so far. A DROP takes room as a boundary does.
+pub fn Draft.size(self) -> MapSize {
+  MapSize { boundaries: @boundaries.size + @drops.size, corners: @corner_count }
 }
 
 spec fn clash(a: Boundary, b: Boundary) -> Bool {

@@ -8,6 +8,7 @@ import ./amendment { Amendment }
 import ./atlas { Area, Atlas }
 import ./boundaries { Boundary, are_in_order }
 import ./draft { Draft, Fault }
+import ./memory
 import ./protocol { Rejection }
 import ./room
 import ./saving
@@ -16,7 +17,6 @@ import ./state { Saved }
 
 const max_line_size = 64 << 10
 const chunk_size = 32 << 10
-const memory_per_line = 32  // besides its bytes
 
 // Some of a load's lines. One that was too long to read is none.
 type Chunk = List<List<u8>?>
@@ -84,7 +84,7 @@ fn carry_out(staff: Staff, job: Job) -> Saved {
 
 fn load(staff: Staff) -> Saved {
   lines = read_draft(Draft(), loader: staff)
-  bytes = lines.memory_to_publish()
+  bytes = memory.to_save(lines.size())
   boundaries = lines.finish()
   check_rings(boundaries)
   room.make_for_publishing(bytes, staff)
@@ -94,7 +94,7 @@ fn load(staff: Staff) -> Saved {
 
 fn amend(staff: Staff, worked_from: Int) -> Saved {
   lines = read_draft(Draft(is_amendment: true))
-  bytes = lines.memory_to_publish()
+  bytes = memory.to_save(lines.size())
   (targets, boundaries) = lines.finish_amendment()
   check_rings(boundaries)
   room.make_for_rewriting(bytes)
@@ -132,8 +132,8 @@ fn read_draft(take lines: Draft, loader: Staff? = none) -> Draft {
       is_last = lines.add_line(line)
 
       // The lines may yet prove faulty or too many, so it only takes the room to check them.
-      bytes = lines.memory_to_publish()
-      room.make(bytes / 2, in_all: bytes, loader: loader)
+      bytes = memory.to_save(lines.size())
+      room.make(memory.to_check(lines.size()), in_all: bytes, loader: loader)
       if is_last { return lines }
     }
   }
@@ -144,7 +144,7 @@ fn pass_lines_on(edit connection: listener.Connection) {
   loop {
     line = next_line(edit connection)
     is_last = line is some(text) and protocol.ends_load(text)
-    size += memory_per_line + (line?.size else 0)
+    size += memory.for_line(line?.size else 0)
     chunk.push(line)
     if is_last or size >= chunk_size {
       if not queue.put(chunks, replace(edit chunk, [])) { fail listener.EndReason.aborted }

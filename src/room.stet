@@ -4,13 +4,15 @@ import tasks
 import server/config
 import server/listener
 import ./calls { Calls }
-import ./draft
+import ./memory { MapSize }
 import ./protocol { Rejection }
 import ./staff { Staff }
 import ./state { database }
 
 // The most that a load could be given, if there's a limit.
-pub fn most() -> Int? { runtime.read(:memory_limit).map(limit => limit / 10 * 7) }
+pub fn usable_memory() -> Int? {
+  runtime.read(:memory_limit).map(limit => memory.usable(limit))
+}
 
 // Makes room for `bytes` more, for a change that will need `in_all` by the time that it's saved. If
 // that plainly can't fit beside the latest edition, it fails without ending any call. A load also
@@ -18,13 +20,13 @@ pub fn most() -> Int? { runtime.read(:memory_limit).map(limit => limit / 10 * 7)
 pub fn make(bytes: Int, in_all: Int, loader: Staff? = none) {
   if is_ample(in_all) { return }
 
-  is_hopeless = most() is some(limit) and in_all + least_for_map() > limit
+  is_hopeless = usable_memory() is some(limit) and in_all + least_for_map() > limit
   if is_hopeless and not config.has_memory_for_growth(in_all) { fail Rejection.busy }
 
   end_old_calls_for(bytes)
   if config.has_memory_for_growth(bytes) { return }
 
-  record = database.state().memory_for_record()
+  record = memory.for_record(database.state().record_size())
   if loader is some(staff) and config.has_memory_for_growth(bytes - record) { drop_record(staff) }
 
   if not config.has_memory_for_growth(bytes) { fail Rejection.busy }
@@ -33,7 +35,7 @@ pub fn make(bytes: Int, in_all: Int, loader: Staff? = none) {
 // As `make`, for a load that has passed its checks. The change record is about to be of no
 // use, so it goes ahead of any call.
 pub fn make_for_publishing(bytes: Int, staff: Staff) {
-  if not is_ample(bytes) and is_ample(bytes - database.state().memory_for_record()) {
+  if not is_ample(bytes) and is_ample(bytes - memory.for_record(database.state().record_size())) {
     drop_record(staff)
   }
 
@@ -50,12 +52,14 @@ pub fn make_for_rewriting(bytes: Int) {
 // A map keeps over a third of the memory that loading it takes.
 fn least_for_map() -> Int {
   map = state.current()?.atlas else return 0
-  draft.memory_for(map.areas.size, map.corner_count) / 3
+  memory.to_keep(MapSize { boundaries: map.areas.size, corners: map.corner_count })
 }
 
 // `has_memory_for_growth` leaves out what connections hold, though that can get a change stopped.
 fn is_ample(bytes: Int) -> Bool {
-  if most() is some(limit) and runtime.read(:memory) is some(used) and used + bytes > limit {
+  if usable_memory() is some(limit)
+      and runtime.read(:memory) is some(used)
+      and used + bytes > limit {
     return false
   }
 

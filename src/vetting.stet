@@ -7,6 +7,7 @@ import ./atlas { Area, Atlas }
 import ./audit { collide }
 import ./boundaries { District, Period, Rename }
 import ./draft { Fault, Limits }
+import ./memory { MapSize }
 import ./plane { Point, Zone }
 import ./protocol { Rejection }
 
@@ -41,9 +42,8 @@ pub spec fn is_safe(amendment: Amendment, before: Atlas) -> Bool {
   }
 }
 
-// Fails with the first refusal that applies. `memory` is the most that a load could be given, if
-// there's a limit.
-pub fn vet(amendment: Amendment, before: Atlas, memory: Int?, limits: Limits = Limits {}) {
+// Fails with the first refusal that applies. `usable_memory` is none if there's no limit on it.
+pub fn vet(amendment: Amendment, before: Atlas, usable_memory: Int?, limits: Limits = Limits {}) {
   claim if succeeds { is_safe(amendment, before) }
 
   for target in amendment.targets {
@@ -59,7 +59,8 @@ pub fn vet(amendment: Amendment, before: Atlas, memory: Int?, limits: Limits = L
   if areas.size > limits.boundaries or corners > limits.corners { fail Rejection.too_large }
 
   // A split takes little memory now, but a restart gives each piece a shape of its own.
-  if memory is some(most) and draft.memory_for(areas.size, corners) > most { fail Rejection.busy }
+  needed = memory.to_save(MapSize { boundaries: areas.size, corners })
+  if usable_memory is some(most) and needed > most { fail Rejection.busy }
 
   // What's left of the old areas can only overlap where it did.
   old_count = areas.size - amendment.areas.size

@@ -40,8 +40,8 @@ spec fn State.has_just_named(self, district: District) -> Bool {
   @record.row(key_of(district)) == @edition
 }
 
-// The most that the record was measured to take, in bytes.
-pub fn State.memory_for_record(self) -> Int { 200 * @record.size() }
+// How many entries it has, including old ones that haven't been cleared.
+pub fn State.record_size(self) -> Int { @record.size() }
 
 // Frees the record's memory, for a load that needs it. Every earlier edition becomes stale for
 // every district, as the load is about to make it.
@@ -58,7 +58,7 @@ fn State.restart_record(edit self) {
 
 // There may be millions, which is more than one change to the store can remove.
 fn clear_old_entries() {
-  if database.state().record.size() == 0 { return }
+  if database.state().record_size() == 0 { return }
 
   parts = database.state().record.split(:all)
   for part in parts {
