@@ -1,5 +1,6 @@
 // Carries out a LOAD or an AMEND: it reads the lines up to COMMIT, has them saved, and replies.
 import cores
+import error
 import queue
 import tasks
 import server/listener
@@ -8,7 +9,7 @@ import ./amendment { Amendment }
 import ./atlas { Area, Atlas }
 import ./boundaries { Boundary, are_in_order }
 import ./draft { Draft, Fault }
-import ./memory
+import ./memory { MapSize }
 import ./protocol { Rejection }
 import ./room
 import ./saving
@@ -83,21 +84,21 @@ fn carry_out(staff: Staff, job: Job) -> Saved {
 }
 
 fn load(staff: Staff) -> Saved {
-  lines = read_draft(Draft(), loader: staff)
-  bytes = memory.to_save(lines.size())
+  lines = read_draft(Draft(), size => room.make_to_check_load(size, staff))
+  size = lines.size()
   boundaries = lines.finish()
   check_rings(boundaries)
-  room.make_for_publishing(bytes, staff)
+  room.make_to_save_load(size, staff)
   atlas = build_index(boundaries)
   Saved { edition: state.publish(staff, boundaries, atlas), count: boundaries.size }
 }
 
 fn amend(staff: Staff, worked_from: Int) -> Saved {
-  lines = read_draft(Draft(is_amendment: true))
-  bytes = memory.to_save(lines.size())
+  lines = read_draft(Draft(is_amendment: true), size => room.make_to_check_amendment(size))
+  size = lines.size()
   (targets, boundaries) = lines.finish_amendment()
   check_rings(boundaries)
-  room.make_for_rewriting(bytes)
+  room.make_to_save_amendment(size)
   amendment = Amendment.of(targets, build_areas(boundaries))
   amending.vet_and_save(staff, amendment, boundaries, worked_from)
 }
@@ -125,15 +126,15 @@ fn build_areas(boundaries: [Boundary]) -> List<Frozen<Area>> {
   cores.compute(() => atlas.areas_of(boundaries)) else fail Rejection.busy
 }
 
-fn read_draft(take lines: Draft, loader: Staff? = none) -> Draft {
+fn read_draft(
+  take lines: Draft,
+  make_room: fn(MapSize) fails Rejection | listener.EndReason | error.Error,
+) -> Draft {
   loop {
     :ok(chunk) = queue.pop(chunks) else fail listener.EndReason.aborted
     for line in chunk {
       is_last = lines.add_line(line)
-
-      // The lines may yet prove faulty or too many, so it only takes the room to check them.
-      bytes = memory.to_save(lines.size())
-      room.make(memory.to_check(lines.size()), in_all: bytes, loader: loader)
+      make_room(lines.size())
       if is_last { return lines }
     }
   }

@@ -1,7 +1,7 @@
 // Estimates how much memory things take, in bytes.
 
 // How much is in a map, or in a change's lines.
-pub data MapSize { boundaries: Int = 0, corners: Int = 0 }
+pub data MapSize { boundaries: Int, corners: Int }
 
 // The most that indexing and saving this much were measured to take.
 pub fn to_save(size: MapSize) -> Int { 1000 * size.boundaries + 140 * size.corners }

@@ -27,7 +27,7 @@ fn save(staff: Staff, rename: Rename) -> Saved {
 
   // It's checked again as it's saved. This puts its refusals ahead of `busy` and `unsaved`.
   _ = database.state().check_rename(rename)
-  room.make_for_rewriting(0)
+  room.make_to_save_rename()
   state.rename(staff, rename)
 }
 
