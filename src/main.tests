@@ -1,4 +1,4 @@
-// These tests run the real main on a simulated network, disk and clock.
+// Runs the real main on a simulated network, disk and clock, for the tests in scenes/.
 import random
 import runtime
 import tasks
@@ -9,43 +9,45 @@ import server/scenarios {
 import server/slots
 import ./lanes { Lane }
 import ./model { Ask, NewName, Plot }
+import ./scenes/client { amend, last_words, listen, load, race, send, token }
+import ./scenes/maps {
+  all_possible, block, in_east, in_west, narrower_east, row_of_offices, schools_and_shire,
+  two_councils, vale, west_from_2030, wider_west,
+}
 
 with scenarios
 
-const token = "a-token-made-up-for-tests"
-
 const server_settings: [Str] = ["--listen", "127.0.0.1:8090", "TOKENS=clerk:{token}"]
 
-fn with_server(scenario: fn()) { scenarios.run(main, settings: server_settings, scenario) }
+pub fn with_server(scenario: fn()) { scenarios.run(main, settings: server_settings, scenario) }
 
-// Sends lines on the named connection, which stays open, and returns the lines that come back.
-fn send(connection: Str, lines: Str) -> Text {
-  write_bytes(connection, "{lines}\n", 5s).bytes().utf8_lossy().trim_end()
+// As `with_server`, but the clerk has this token.
+pub fn with_token(secret: Str, scenario: fn()) {
+  scenarios.run(main, settings: ["--listen", "127.0.0.1:8090", "TOKENS=clerk:{secret}"], scenario)
 }
 
-// Returns the lines that have come on the named connection since it was last used.
-fn listen(connection: Str) -> Text {
-  write_bytes(connection, "", 5s).bytes().utf8_lossy().trim_end()
+// Work takes no time in a scene, so this stands in for slow lookups. They take every turn in the
+// lane, for a while after the server starts.
+pub fn with_full_lane(lane: Lane, hold: Duration = 30s, scenario: fn()) {
+  scenarios.run(() => serve_beside_slow_lookups(lane, hold), settings: server_settings, scenario)
 }
 
-// Sends lines on a new connection, and expects the server to reply and then close it.
-fn last_words(connection: Str, lines: Str) -> Text {
-  reply = write_bytes(connection, "{lines}\n", 5s)
-  expect reply.is_closed()
-  reply.bytes().utf8_lossy().trim_end()
-}
+// It can't call `main`, which would get lanes of its own.
+fn serve_beside_slow_lookups(lane: Lane, hold: Duration) -> u8 {
+  tasks.cancel_when(
+    () => run(cli.read<Options>("districts"), config.tokens_from_env("TOKENS")),
+    () => {
+      _ = tasks.map_index(lanes.width(), _ => {
+        slots.run_when_free(lane.name, () => lanes.width(), forever, () => tasks.sleep(hold))
+      })
 
-// The lines for a district that's 100 wide and 100 high, and whose southwest corner is (west, 0).
-fn block(district: Str, west: Int, dates: Str = "2020-01-01 -") -> Text {
-  "BOUNDARY {district} {dates}\nRING {west} 0 {west + 100} 0 {west + 100} 100 {west} 100\n"
-}
+      _ = tasks.sleep(forever)
+    },
+  ) catch _ {
+    return 1
+  }
 
-fn two_councils() -> Text { block("council west", 0) + block("council east", 100) }
-
-// Signs in, sends a load, and returns the reply to it.
-fn load(lines: Str, connection: Str = "staff") -> Text {
-  _ = send(connection, "AUTH {token}")
-  send(connection, "LOAD\n{lines}COMMIT")
+  0
 }
 
 // ## Connections
@@ -132,7 +134,7 @@ test "only staff may load" {
 test "a stranger learns nothing of the token or the audit" {
   secret = each("a-secret-of-one-server", "a-secret-that-another-has")
   overlap = each("", block("council rival", 50))
-  scenarios.run(main, settings: ["--listen", "127.0.0.1:8090", "TOKENS=clerk:{secret}"], () => {
+  with_token(secret, () => {
     expect last_words("early", "AUDIT") == "ERR denied"
     expect send("staff", "AUTH {secret}\nLOAD\n{two_councils()}{overlap}COMMIT")
       .starts_with("OK\nLOADED 1")
@@ -357,12 +359,6 @@ test "a ring is shown with 1,000 corners to a line, however it was sent" {
 
 // ## Amendments
 
-// Signs in, sends an amendment, and returns the reply to it.
-fn amend(worked_from: Int, lines: Str, connection: Str = "staff") -> Text {
-  _ = send(connection, "AUTH {token}")
-  send(connection, "AMEND {worked_from}\n{lines}COMMIT")
-}
-
 // Whether it names the pair and the date, and a point with x in this range and y from 0 to 99.
 fn is_overlap(reply: Str, pair: Str, first_x: Int, last_x: Int, date: Str) -> Bool {
   ["ERR", "overlap", first, second, x, y, day] = reply.words().list() else return false
@@ -373,11 +369,6 @@ fn is_overlap(reply: Str, pair: Str, first_x: Int, last_x: Int, date: Str) -> Bo
     and first_x <= column <= last_x
     and 0 <= row <= 99
 }
-
-const wider_west = "BOUNDARY council west 2027-04-01 -\nRING 0 0 120 0 120 100 0 100\n"
-const narrower_east = "BOUNDARY council east 2027-04-01 -\nRING 120 0 200 0 200 100 120 100\n"
-const vale = "BOUNDARY school vale 2020-01-01 -\nRING 0 0 200 0 200 100 0 100\n"
-const west_from_2030 = "DROP council west 2030-01-01 -\n"
 
 fn rival_offices() -> List<Text> {
   [block("office a", 0), block("office b", 50, "2020-01-01 2025-01-01")]
@@ -477,16 +468,6 @@ test "an amendment gets the first refusal that applies, and the connection stays
     expect amend(1, all_gone) == "ERR empty"
     expect send("staff", "STATUS") == "STATUS 1 2"
   })
-}
-
-// Sends each request on a staff connection of its own, all at the same moment. It adds the COMMIT
-// of a load or an amendment.
-fn race(requests: [Text]) -> List<Text> {
-  for i in 0..requests.size { expect send("clerk-{i}", "AUTH {token}") == "OK" }
-
-  simulate(only: [], () => tasks.map_index(requests.size, i => {
-    send("clerk-{i}", requests[i] + if requests[i].starts_with("RENAME") { "" } else { "COMMIT" })
-  }))
 }
 
 test "clerks who amend different districts at the same moment all succeed" {
@@ -755,14 +736,6 @@ test "a lookup names each kind of district, for its own date" {
   })
 }
 
-fn row_of_offices(count: Size) -> Text {
-  List.filled_by(count, i => block("office {i.zero_pad(3)}", i * 100)).join("")
-}
-
-fn all_possible(count: Size) -> Text {
-  List.filled_by(count, i => " possible:office/{i.zero_pad(3)}").join("")
-}
-
 test "a circle over hundreds of districts names them all" {
   with_server(() => {
     expect load(row_of_offices(300)) == "LOADED 1 300"
@@ -787,9 +760,6 @@ test "a lookup with a bad argument is refused, and the connection stays open" {
 }
 
 // ## Bulk lists
-
-const in_west = "POINT 50 50 2027-01-09 0\n"
-const in_east = "POINT 150 50 2027-01-09 0\n"
 
 test "rows wait for credit, and each gives the client credit for another point" {
   with_server(() => {
@@ -851,30 +821,6 @@ test "a single lookup overtakes a bulk list, on its own connection too" {
     expect replies[2..].filter(line => not line.starts_with("CREDIT")).join("\n")
       == "{List.filled_by(1024, i => "ROW {i + 1} certain:council/west\n").join("")}DONE 1024"
   })
-}
-
-// Work takes no time in a scene, so this stands in for slow lookups. They take every turn in the
-// lane, for a while after the server starts.
-fn with_full_lane(lane: Lane, hold: Duration = 30s, scenario: fn()) {
-  scenarios.run(() => serve_beside_slow_lookups(lane, hold), settings: server_settings, scenario)
-}
-
-// It can't call `main`, which would get lanes of its own.
-fn serve_beside_slow_lookups(lane: Lane, hold: Duration) -> u8 {
-  tasks.cancel_when(
-    () => run(cli.read<Options>("districts"), config.tokens_from_env("TOKENS")),
-    () => {
-      _ = tasks.map_index(lanes.width(), _ => {
-        slots.run_when_free(lane.name, () => lanes.width(), forever, () => tasks.sleep(hold))
-      })
-
-      _ = tasks.sleep(forever)
-    },
-  ) catch _ {
-    return 1
-  }
-
-  0
 }
 
 test "no single lookup waits for the bulk lists' lane, however wide its circle" {
@@ -1194,20 +1140,6 @@ test "a shutdown doesn't wait for an open call" {
 
 // ## Wide circles
 
-// 1,001 schools in a row, of which the last closes in 2030, and a shire around them during 2028.
-fn schools_and_shire() -> Text {
-  schools = List.filled_by(1001, i => {
-    (west, east) = (10 * i, 10 * i + 10)
-    until = if i == 1000 { "2030-01-01" } else { "-" }
-    ring = "RING {west} 0 {east} 0 {east} 10 {west} 10"
-    "BOUNDARY school s{i.zero_pad(4)} 2020-01-01 {until}\n{ring}\n"
-  })
-
-  schools.join("")
-    + "BOUNDARY council shire 2028-01-01 2029-01-01\n"
-    + "RING -20000 -20000 20000 -20000 20000 20000 -20000 20000\n"
-}
-
 fn possible_schools(count: Size) -> Text {
   List.filled_by(count, i => " possible:school/s{i.zero_pad(4)}").join("")
 }
@@ -1395,6 +1327,7 @@ data ExpectedCall { plots: List<Plot>, asks: List<Ask> = [], sent: Int = 0, cred
 
 // A restart closes every connection, so each run of the server has its own.
 fn Expected.client(self) -> Text { "client-{@restarts}" }
+
 fn Expected.staff(self) -> Text { "staff-{@restarts}" }
 
 fn Expected.load(edit self, plots: [Plot]) {
