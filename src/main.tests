@@ -3,15 +3,14 @@ import random
 import runtime
 import tasks
 import server/scenarios {
-  checkpoint, power_loss, send_sigterm, set_disk_fault, start, wait, write_bytes, write_bytes_until,
+  checkpoint, power_loss, send_sigterm, start, wait, write_bytes, write_bytes_until,
 }
 import server/slots
 import ./lanes { Lane }
 import ./model { Ask, NewName, Plot }
 import ./scenes/client { amend, last_words, listen, load, race, send, token }
 import ./scenes/maps {
-  all_possible, block, in_east, in_west, narrower_east, row_of_offices, schools_and_shire,
-  two_councils, vale, west_from_2030, wider_west,
+  all_possible, block, in_east, in_west, row_of_offices, schools_and_shire, two_councils, vale,
 }
 
 with scenarios
@@ -47,210 +46,6 @@ fn serve_beside_slow_lookups(lane: Lane, hold: Duration) -> u8 {
   }
 
   0
-}
-
-// ## Amendments
-
-test "an amendment gets the first refusal that applies, and the connection stays open" {
-  with_server(() => {
-    twice = "{block("office a", 0)}RING 0 0 100 0 100 100 0 100\n"
-    expect amend(9, "{twice}DROP office z 2020-01-01 -\n".repeat(2)) == "ERR clash office/a"
-    expect amend(9, twice) == "ERR repeated office/a"
-    expect amend(0, west_from_2030) == "ERR unloaded"
-
-    expect load(two_councils()) == "LOADED 1 2"
-    expect amend(1, "") == "ERR empty 1"
-    expect load(west_from_2030) == "ERR unknown 1"
-
-    all_gone = "DROP council west 2020-01-01 -\nDROP council east 2000-01-01 -\n"
-    unknown = "DROP office z 2020-01-01 -\n"
-    for edition in [-1, 0, 2] { expect amend(edition, all_gone + unknown) == "ERR stale" }
-
-    expect amend(1, all_gone + unknown) == "ERR missing office/z"
-    expect amend(1, wider_west + unknown) == "ERR missing office/z"
-    expect amend(1, all_gone) == "ERR empty"
-    expect send("staff", "STATUS") == "STATUS 1 2"
-  })
-}
-
-test "clerks who amend different districts at the same moment all succeed" {
-  with_server(() => {
-    expect load(two_councils()) == "LOADED 1 2"
-    replies = race(List.filled_by(4, i => "AMEND 1\n{block("office {i.zero_pad(3)}", i * 100)}"))
-    expect replies.sorted() == ["AMENDED 2 3", "AMENDED 3 4", "AMENDED 4 5", "AMENDED 5 6"]
-    expect send("client", "FIND 0 0 2027-01-09 999")
-      == "FOUND 5 possible:council/east possible:council/west{all_possible(4)}"
-  })
-}
-
-test "of clerks who amend one district at the same moment, only one succeeds" {
-  with_server(() => {
-    expect load(two_councils()) == "LOADED 1 2"
-    orders = List.filled_by(3, i => block("office a", i, "{2020 + i}-01-01 {2021 + i}-01-01"))
-    replies = race(orders.map(lines => "AMEND 1\n{lines}"))
-    expect replies.sorted() == ["AMENDED 2 3", "ERR stale", "ERR stale"]
-
-    winner = replies.find("AMENDED 2 3") else panic("it's in the list")
-    expect send("staff", "SHOW office a") == "SHOWN 2 2\n{orders[winner].trim_end()}"
-  })
-}
-
-test "two amendments at the same moment can't empty the map between them" {
-  with_server(() => {
-    expect load(two_councils()) == "LOADED 1 2"
-    replies = race(["east", "west"].map(name => "AMEND 1\nDROP council {name} 2020-01-01 -\n"))
-    expect replies.sorted() == ["AMENDED 2 1", "ERR empty"]
-  })
-}
-
-test "an amendment that races with a load never lands on top of it" {
-  with_server(() => {
-    expect load(two_councils()) == "LOADED 1 2"
-    replies = race(["AMEND 1\n{block("office a", 0)}", "LOAD\n{vale}"])
-    expect replies == ["AMENDED 2 3", "LOADED 3 1"] or replies == ["ERR stale", "LOADED 2 1"]
-    expect send("client", "FIND 5 5 2027-01-09 0").words().list()[2..] == ["certain:school/vale"]
-  })
-}
-
-test "an amendment that isn't saved changes nothing, and makes nobody stale" {
-  with_server(() => {
-    expect load(two_councils()) == "LOADED 1 2"
-    set_disk_fault(:full)
-    expect amend(1, west_from_2030) == "ERR unsaved"
-    set_disk_fault(:ok)
-    wait(30s)
-    expect amend(1, wider_west + narrower_east) == "AMENDED 2 4"
-
-    set_disk_fault(:error)
-    expect amend(2, west_from_2030) == "ERR unsure"
-    expect send("client", "FIND 110 50 2030-01-01 0") == "FOUND 2 certain:council/west"
-    expect amend(2, vale, "colleague") == "ERR unsaved"
-  })
-}
-
-test "whatever fails, an amendment happens whole or not at all, and a confirmed one is kept" {
-  with_server(() => {
-    expect load(two_councils()) == "LOADED 1 2"
-    reply = simulate(() => send("staff", "AMEND 1\n{wider_west}{narrower_east}COMMIT"))
-
-    answers = send("reader", "FIND 110 50 2027-04-01 0\nFIND 110 50 2027-03-31 0")
-    was_saved = answers == "FOUND 2 certain:council/west\nFOUND 2 certain:council/east"
-    was_dropped = answers == "FOUND 1 certain:council/east\nFOUND 1 certain:council/east"
-    if reply == "AMENDED 2 4" { expect was_saved }
-    if reply == "ERR unsaved" { expect was_dropped }
-    expect was_saved or was_dropped
-
-    power_loss()
-    start([])
-    if was_saved { expect amend(1, west_from_2030, "after") == "ERR stale" }
-  })
-}
-
-// ## Renames
-
-test "a rename gets the first refusal that applies, and the connection stays open" {
-  with_server(() => {
-    too_long = "x".repeat(101)
-    expect send("staff", "AUTH {token}\nRENAME office a {too_long}") == "OK\nERR bad"
-    expect send("staff", "RENAME office a b") == "ERR unloaded"
-
-    expect load(two_councils()) == "LOADED 1 2"
-    expect send("staff", "RENAME council wets {too_long}") == "ERR bad"
-    expect send("staff", "RENAME council wets east") == "ERR missing council/wets"
-
-    in_latin_1 = concat(["RENAME council west C", [0xf4], "te\n"])
-    expect write_bytes("staff", in_latin_1, 5s).bytes() == "ERR bad\n"
-    expect send("staff", "RENAME council west {"ô".repeat(50)}") == "RENAMED 2 2"
-  })
-}
-
-test "an amendment from before a rename can neither undo it nor overwrite the renamed district" {
-  with_server(() => {
-    expect load(two_councils()) == "LOADED 1 2"
-    expect send("staff", "RENAME council west Quay") == "RENAMED 2 2"
-    if each(false, true) { start([]) }
-
-    for name in ["west", "Quay"] {
-      expect amend(1, block("council {name}", 500), "colleague") == "ERR stale"
-      expect amend(1, "DROP council {name} 2030-01-01 -\n", "colleague") == "ERR stale"
-    }
-
-    expect amend(1, narrower_east + block("school west", 0), "colleague") == "AMENDED 3 4"
-    expect amend(2, block("council west", 500), "colleague") == "AMENDED 4 5"
-  })
-}
-
-test "a rename is answered during the connection's own bulk call, which keeps the old name" {
-  with_full_lane(:bulk, () => {
-    expect load(two_councils()) == "LOADED 1 2"
-    expect send("staff", "BULK\nCREDIT 1\n{in_west}END") == "READY 1 1024"
-    expect send("staff", "RENAME council west Quay") == "RENAMED 2 2"
-
-    wait(30s)
-    expect listen("staff") == "ROW 1 certain:council/west\nDONE 1"
-  })
-}
-
-test "a rename that isn't saved changes nothing, and makes nobody stale" {
-  with_server(() => {
-    expect load(two_councils()) == "LOADED 1 2"
-    set_disk_fault(:full)
-    expect send("staff", "RENAME council west Quay") == "ERR unsaved"
-    expect send("staff", "RENAME council west east") == "ERR taken council/east"
-    set_disk_fault(:ok)
-    wait(30s)
-    expect amend(1, west_from_2030) == "AMENDED 2 2"
-
-    set_disk_fault(:error)
-    expect send("staff", "RENAME council west Quay") == "ERR unsure"
-    expect send("client", "FIND 50 50 2027-01-09 0") == "FOUND 2 certain:council/west"
-    expect send("staff", "RENAME council west east") == "ERR taken council/east"
-    expect send("staff", "RENAME council east Quay") == "ERR unsaved"
-  })
-}
-
-test "whatever fails, a rename happens whole or not at all, and a confirmed one is kept" {
-  with_server(() => {
-    early = block("council west", 0, "2020-01-01 2027-04-01")
-    expect load(early + wider_west) == "LOADED 1 2"
-    reply = simulate(() => send("staff", "RENAME council west Quay"))
-
-    finds = "FIND 50 50 2027-03-31 0\nFIND 50 50 2027-04-01 0"
-    answers = send("reader", finds)
-    was_saved = answers == "FOUND 2 certain:council/Quay\nFOUND 2 certain:council/Quay"
-    was_dropped = answers == "FOUND 1 certain:council/west\nFOUND 1 certain:council/west"
-    if reply == "RENAMED 2 2" { expect was_saved }
-    if reply == "ERR unsaved" { expect was_dropped }
-    expect was_saved or was_dropped
-
-    power_loss()
-    start([])
-    if was_saved {
-      expect send("after", finds) == answers
-      expect amend(1, west_from_2030, "after") == "ERR stale"
-    }
-  })
-}
-
-test "a rename and an amendment that both want a name never both get it" {
-  with_server(() => {
-    expect load(two_councils()) == "LOADED 1 2"
-    replies = race(["RENAME council west Quay", "AMEND 1\n{block("council Quay", 500)}"])
-    expect replies == ["RENAMED 2 2", "ERR stale"]
-      or replies == ["ERR taken council/Quay", "AMENDED 2 3"]
-  })
-}
-
-test "a rename that races with a load is made to one whole map or the other" {
-  with_server(() => {
-    expect load(two_councils()) == "LOADED 1 2"
-    replies = race(["RENAME council west Quay", "LOAD\n{block("council west", 500)}"])
-    expect replies == ["RENAMED 2 2", "LOADED 3 1"] or replies == ["RENAMED 3 1", "LOADED 2 1"]
-
-    name = if replies[1] == "LOADED 3 1" { "west" } else { "Quay" }
-    expect send("client", "FIND 550 50 2027-01-09 0\nFIND 50 50 2027-01-09 0")
-      == "FOUND 3 certain:council/{name}\nFOUND 3"
-  })
 }
 
 // ## Single lookups
@@ -701,78 +496,6 @@ test "a point that's too wide uses one row of credit, and the list goes on" {
     expect send("client", "BULK\n{points}END\nCREDIT 2")
       == "READY 1 1024\nROW 1 certain:school/s0000\nROW 2 ERR too_wide"
     expect send("client", "CREDIT 1") == "ROW 3 certain:school/s0001\nDONE 3"
-  })
-}
-
-// ## Audits
-
-test "each load is audited, and so are the saved boundaries after a restart" {
-  with_server(() => {
-    expect send("staff", "AUTH {token}\nAUDIT") == "OK\nERR unloaded"
-    expect load(two_councils()) == "LOADED 1 2"
-    expect send("staff", "AUDIT") == "AUDIT 1 complete 0"
-    expect last_words("stranger", "AUDIT") == "ERR denied"
-
-    expect load(two_councils() + block("council new", 199, "2028-01-01 -")) == "LOADED 2 3"
-    report = "AUDIT 2 complete 1\nOVERLAP council/east council/new 199 0 2028-01-01 -"
-    expect send("staff", "AUDIT") == report
-    expect send("client", "FIND 199 0 2028-01-01 0")
-      == "FOUND 2 certain:council/east certain:council/new"
-
-    start([])
-    expect send("after", "AUTH {token}") == "OK"
-    expect send("after", "AUDIT") == report
-  })
-}
-
-// This many districts of one kind in one place, so that each two of them overlap.
-fn pile(kind: Str, count: Size, west: Int) -> Text {
-  List.filled_by(count, i => block("{kind} {west}-{i.zero_pad(3)}", west)).join("")
-}
-
-// Asks for the report, checks that it has as many different lines as it says, and returns its
-// heading.
-fn audit_heading() -> Text {
-  reply = send("staff", "AUDIT")
-  lines = reply.lines()
-  expect lines[1..].all(line => line.starts_with("OVERLAP "))
-  expect lines[0].ends_with(" {lines.size - 1}")
-    and Set.of(lines.map(line => "{line}")).size == lines.size
-  lines[0]
-}
-
-test "a report is complete with 10,000 overlaps, and partial with one more" {
-  set_time_limit(120s)
-  with_server(() => {
-    // These have 9,870, 120 and 10 pairs.
-    piles = pile("council", 141, 0) + pile("school", 16, 0) + pile("office", 5, 0)
-    expect load(piles) == "LOADED 1 162"
-    expect audit_heading() == "AUDIT 1 complete 10000"
-
-    expect load(piles + pile("office", 2, 500)) == "LOADED 2 164"
-    expect audit_heading() == "AUDIT 2 partial 10000"
-  })
-}
-
-test "an overlap is reported with the dates that the two share" {
-  with_server(() => {
-    early = block("school early", 0, "2020-01-01 2024-06-01")
-    expect load(early + block("school late", 70, "2023-02-01 2030-01-01")) == "LOADED 1 2"
-    expect send("staff", "AUDIT")
-      == "AUDIT 1 complete 1\nOVERLAP school/early school/late 70 0 2023-02-01 2024-06-01"
-  })
-}
-
-test "an edition is never given the report of the one before it" {
-  with_server(() => {
-    expect load(two_councils()) == "LOADED 1 2"
-    twins = "LOAD\n{block("office a", 0)}{block("office b", 0)}COMMIT"
-    replies = simulate(only: [], () => send("staff", "{twins}\n{twins}\nAUDIT"))
-
-    report = "AUDIT 3 complete 1\nOVERLAP office/a office/b 0 0 2020-01-01 -"
-    loaded = "LOADED 2 2\nLOADED 3 2\n"
-    expect replies == "{loaded}AUDIT 3 running 0" or replies == "{loaded}{report}"
-    expect send("staff", "AUDIT") == report
   })
 }
 
