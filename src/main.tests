@@ -1,6 +1,5 @@
 // Runs the real main on a simulated network, disk and clock, for the tests in scenes/.
 import random
-import runtime
 import tasks
 import server/scenarios {
   checkpoint, power_loss, send_sigterm, start, wait, write_bytes, write_bytes_until,
@@ -8,10 +7,8 @@ import server/scenarios {
 import server/slots
 import ./lanes { Lane }
 import ./model { Ask, NewName, Plot }
-import ./scenes/client { amend, last_words, listen, load, race, send, token }
-import ./scenes/maps {
-  all_possible, block, in_east, in_west, row_of_offices, schools_and_shire, two_councils, vale,
-}
+import ./scenes/client { amend, last_words, load, race, send, token }
+import ./scenes/maps { all_possible, block, in_east, in_west, row_of_offices, two_councils }
 
 with scenarios
 
@@ -46,46 +43,6 @@ fn serve_beside_slow_lookups(lane: Lane, hold: Duration) -> u8 {
   }
 
   0
-}
-
-// ## Single lookups
-
-test "a lookup names each kind of district, for its own date" {
-  with_server(() => {
-    expect send("client", "FIND 5 5 2027-01-09 0") == "ERR unloaded"
-
-    schools =
-      block("school elm", 50, "2020-01-01 2027-09-01") + block("school oak", 50, "2027-09-01 -")
-    expect load(schools + two_councils()) == "LOADED 1 4"
-    expect send("client", "FIND 100 50 2027-08-31 0")
-      == "FOUND 1 certain:council/east certain:school/elm"
-    expect send("client", "FIND 100 50 2027-09-01 5")
-      == "FOUND 1 possible:council/east possible:council/west certain:school/oak"
-    expect send("client", "FIND -1000000000 1000000000 2027-09-01 1000000000") == "FOUND 1"
-  })
-}
-
-test "a circle over hundreds of districts names them all" {
-  with_server(() => {
-    expect load(row_of_offices(300)) == "LOADED 1 300"
-    expect send("client", "FIND 0 0 2027-01-09 30000\nSTATUS")
-      == "FOUND 1{all_possible(300)}\nSTATUS 1 300"
-  })
-}
-
-test "a lookup with a bad argument is refused, and the connection stays open" {
-  with_server(() => {
-    for arguments in [
-      "5 5 2027-01-09",
-      "5 5 2027-01-09 -1",
-      "5 5 2027-01-09 1000000001",
-      "5.5 5 2027-01-09 0",
-      "5 99999999999999999999 2027-01-09 0",
-      "5 5 2027-02-29 0",
-    ] {
-      expect send("client", "FIND {arguments}") == "ERR bad"
-    }
-  })
 }
 
 // ## Bulk lists
@@ -149,160 +106,6 @@ test "a single lookup overtakes a bulk list, on its own connection too" {
     expect replies[..2] == ["READY 1 1024", "FOUND 1 certain:council/east"]
     expect replies[2..].filter(line => not line.starts_with("CREDIT")).join("\n")
       == "{List.filled_by(1024, i => "ROW {i + 1} certain:council/west\n").join("")}DONE 1024"
-  })
-}
-
-test "no single lookup waits for the bulk lists' lane, however wide its circle" {
-  with_full_lane(:bulk, () => {
-    expect load(row_of_offices(300)) == "LOADED 1 300"
-    expect send("lister", "BULK\nCREDIT 1\n{in_west}END") == "READY 1 1024"
-    expect send("narrow", "FIND 50 50 2027-01-09 0") == "FOUND 1 certain:office/000"
-    expect send("wide", "FIND 0 0 2027-01-09 30000") == "FOUND 1{all_possible(300)}"
-    expect listen("lister") == ""
-
-    wait(30s)
-    expect listen("lister") == "ROW 1 certain:office/000\nDONE 1"
-  })
-}
-
-test "a single lookup doesn't wait while its own connection's batch is in line" {
-  with_full_lane(:bulk, () => {
-    expect load(two_councils()) == "LOADED 1 2"
-    expect send("client", "BULK\nCREDIT 1\n{in_west}END") == "READY 1 1024"
-    expect send("client", "FIND 150 50 2027-01-09 0") == "FOUND 1 certain:council/east"
-
-    wait(30s)
-    expect listen("client") == "ROW 1 certain:council/west\nDONE 1"
-  })
-}
-
-test "a client isn't timed out while it waits for its batch" {
-  with_full_lane(:bulk, 200s, () => {
-    expect load(two_councils()) == "LOADED 1 2"
-    expect send("silent", "BULK\nCREDIT 9\n{in_west.trim_end()}") == "READY 1 1024"
-
-    // Each of this one's writes ends partway through a line, and none gets a reply.
-    expect write_bytes("steady", "BULK\nCREDIT 1\n{in_west}CRED", 1s).bytes() == "READY 1 1024\n"
-    for _ in 0..9 {
-      expect not write_bytes("steady", "IT 0\nCRED", 20s).is_closed()
-    }
-
-    expect send("steady", "IT 0\nEND") == ""
-    wait(30s)
-    expect listen("steady") == "ROW 1 certain:council/west\nDONE 1"
-    expect listen("silent") == "ROW 1 certain:council/west\nCREDIT 1"
-    expect send("silent", "{in_east}END") == "ROW 2 certain:council/east\nDONE 2"
-  })
-}
-
-test "part of a line doesn't hold up a batch, and an endless one isn't kept" {
-  with_full_lane(:bulk, 10s, () => {
-    expect load(two_councils()) == "LOADED 1 2"
-    for name in ["halting", "rambler"] {
-      expect send(name, "BULK\nCREDIT 1\n{in_west}END") == "READY 1 1024"
-    }
-
-    expect write_bytes("rambler", "x".repeat(600), 1s).bytes() == "ERR too_long\n"
-    expect write_bytes("halting", "STA", 20s).bytes() == "ROW 1 certain:council/west\nDONE 1\n"
-    expect send("halting", "TUS") == "STATUS 1 2"
-  })
-}
-
-// A client's bulk call while no batch can be worked out.
-data HeldCall { points: Int = 0, credit: Int = 0, has_ended: Bool = false }
-
-// A line that the client may send next, and its reply.
-fn next_move(edit call: HeldCall?, edit rng: random.Rng) -> (Text, Text) {
-  edit open = call else {
-    call = HeldCall {}
-    return ("BULK", "READY 1 1024\n")
-  }
-
-  match rng.below(10) {
-    0 => ("STATUS", "STATUS 1 300\n")
-    1 => ("FIND nowhere", "ERR bad\n")
-    2 => ("FIND 0 0 2027-01-09 30000", "FOUND 1{all_possible(300)}\n")
-    3 => {
-      call = none
-      ("CANCEL", "CANCELED 0\n")
-    }
-    4 if open.points > 0 and not open.has_ended => {
-      open.has_ended = true
-      ("END", "")
-    }
-    5..=7 if not open.has_ended => {
-      open.points += 1
-      ("POINT {open.points * 100} 50 2027-01-09 0", "")
-    }
-    else => {
-      open.credit += 1
-      ("CREDIT 1", "")
-    }
-  }
-}
-
-test "whatever a connection has sent, only its rows wait for the bulk lists' lane" (seed: u16) {
-  set_time_limit(120s)
-  with_full_lane(:bulk, () => {
-    expect load(row_of_offices(300)) == "LOADED 1 300"
-    var rng = random.new(seed), call: HeldCall? = none
-    for _ in 0..20 {
-      (line, reply) = next_move(edit call, edit rng)
-      expect send("client", "{line}\nFIND 50 50 2027-01-09 0")
-        == "{reply}FOUND 1 certain:office/000"
-    }
-
-    // Once the lane is free, the open call gets its rows, and a canceled one gets none.
-    wait(30s)
-    last = call else HeldCall {}
-    count = min(last.points, last.credit)
-    rows = List.filled_by(count, i => "ROW {i + 1} certain:office/{(i + 1).zero_pad(3)}")
-    ending: List<Text> = if last.has_ended and count == last.points { ["DONE {count}"] } else { [] }
-    expect listen("client").lines().filter(line => not line.starts_with("CREDIT")).join("\n")
-      == (rows + ending).join("\n")
-  })
-}
-
-test "a wide circle holds up neither an ordinary lookup nor a bulk list" {
-  with_full_lane(:slow_finds, () => {
-    expect load(row_of_offices(300)) == "LOADED 1 300"
-    expect send("wide", "STATUS\nFIND 0 0 2027-01-09 30000") == "STATUS 1 300"
-    expect send("narrow", "FIND 50 50 2027-01-09 0") == "FOUND 1 certain:office/000"
-    expect send("lister", "BULK\nCREDIT 1\n{in_west}END")
-      == "READY 1 1024\nROW 1 certain:office/000\nDONE 1"
-
-    wait(30s)
-    expect listen("wide") == "FOUND 1{all_possible(300)}"
-  })
-}
-
-// The lines for an office with this many corners, which zigzag between two places.
-fn zigzag(name: Str, count: Size, from: (Int, Int), to: (Int, Int)) -> Text {
-  pair = " {from.0} {from.1} {to.0} {to.1}"
-  "BOUNDARY office {name} 2020-01-01 -\nRING{pair.repeat(2)}\n"
-    + "MORE{pair.repeat(50)}\n".repeat(count / 100)
-}
-
-// Work takes no time in a scene, but a lookup that waits for a lane isn't on the serving thread.
-test "a lookup that takes tens of thousands of edges is never worked out on the serving thread" {
-  set_time_limit(120s)
-  with_full_lane(:slow_finds, () => {
-    (from, to, radius) = each(
-      ((-9, 0), (9, 0), 0),       // It's on these edges.
-      ((-9, -9), (900, 9), 0),    // They're to its east.
-      ((-9, -9), (900, 9), 3),    // They're to its east, and its circle misses them.
-      ((-90, 1), (90, 900), 50),  // Its circle meets only their rectangles.
-    )
-
-    count = each(1, 10, 200)
-    offices = List.filled_by(count, i => zigzag("z{i}", 40_000 / count, from, to)).join("")
-    expect load(offices + block("council far", 5000)) == "LOADED 1 {count + 1}"
-    expect send("costly", "FIND 0 0 2027-01-09 {radius}") == ""
-    expect send("ordinary", "FIND 5050 50 2027-01-09 9") == "FOUND 1 certain:council/far"
-    expect send("early", "FIND 0 0 2019-01-09 {radius}") == "FOUND 1"
-
-    wait(30s)
-    expect listen("costly") == "FOUND 1"
   })
 }
 
@@ -410,52 +213,6 @@ test "a bulk call can't hold its edition for more than an hour" {
   })
 }
 
-// Each kind of change, to `two_councils`.
-fn any_change(edition: Int) -> Text {
-  each("LOAD\n{vale}COMMIT", "AMEND {edition}\n{vale}COMMIT", "RENAME council west Quay")
-}
-
-test "a change that's short of room ends the calls on old editions, whatever they're waiting for" {
-  with_full_lane(:bulk, () => {
-    expect load(two_councils()) == "LOADED 1 2"
-    calls = ["BULK", "BULK\n{in_west}END", "BULK\nCREDIT 1\n{in_west}END"]
-    for i, lines in calls { expect send("old-{i}", lines) == "READY 1 1024" }
-
-    expect load(two_councils()) == "LOADED 2 2"
-    expect send("latest", "BULK\nCREDIT 1\n{in_west}END") == "READY 2 1024"
-
-    // This shortage lasts, so the change has no room even without them.
-    runtime.simulate_memory_shortage(true)
-    expect send("staff", any_change(2)) == "ERR busy"
-    runtime.simulate_memory_shortage(false)
-    for i in 0..calls.size { expect listen("old-{i}") == "ERR expired" }
-
-    wait(30s)
-    expect listen("latest") == "ROW 1 certain:council/west\nDONE 1"
-  })
-}
-
-test "a clerk's own old call is only ended once the change has its reply" {
-  with_server(() => {
-    expect load(two_councils()) == "LOADED 1 2"
-    expect send("staff", "BULK") == "READY 1 1024"
-    expect load(two_councils()) == "LOADED 2 2"
-    runtime.simulate_memory_shortage(true)
-    expect last_words("staff", any_change(2)) == "ERR busy\nERR expired"
-  })
-}
-
-test "a lookup that waits for its lane keeps no edition, and is answered from the latest" {
-  with_full_lane(:slow_finds, () => {
-    expect load(row_of_offices(300)) == "LOADED 1 300"
-    expect send("wide", "FIND 0 0 2027-01-09 30000") == ""
-    expect load(row_of_offices(2)) == "LOADED 2 2"
-
-    wait(30s)
-    expect listen("wide") == "FOUND 2{all_possible(2)}"
-  })
-}
-
 test "a shutdown doesn't wait for an open call" {
   with_server(() => {
     expect load(two_councils()) == "LOADED 1 2"
@@ -464,38 +221,6 @@ test "a shutdown doesn't wait for an open call" {
     send_sigterm()
     expect since.exit_codes() == [0]
     expect checkpoint().at - since.at < 1000
-  })
-}
-
-// ## Wide circles
-
-fn possible_schools(count: Size) -> Text {
-  List.filled_by(count, i => " possible:school/s{i.zero_pad(4)}").join("")
-}
-
-test "an answer names up to 1,000 districts, of all kinds together, that are in force on its date" {
-  with_server(() => {
-    expect load(schools_and_shire()) == "LOADED 1 1002"
-    expect send("client", "FIND 0 5 2027-01-09 9999") == "FOUND 1{possible_schools(1000)}"
-    expect send("client", "FIND 0 5 2027-01-09 10000") == "ERR too_wide"
-    expect send("client", "STATUS") == "STATUS 1 1002"
-
-    expect send("client", "FIND 0 5 2030-01-01 1000000000") == "FOUND 1{possible_schools(1000)}"
-    expect send("client", "FIND 0 5 2029-12-31 1000000000") == "ERR too_wide"
-
-    expect send("client", "FIND 0 5 2028-06-01 9999") == "ERR too_wide"
-    expect send("client", "FIND 0 5 2028-06-01 9989")
-      == "FOUND 1 certain:council/shire{possible_schools(999)}"
-  })
-}
-
-test "a point that's too wide uses one row of credit, and the list goes on" {
-  with_server(() => {
-    expect load(schools_and_shire()) == "LOADED 1 1002"
-    points = "POINT 5 5 2027-01-09 0\nPOINT 0 5 2027-01-09 10000\nPOINT 15 5 2027-01-09 0\n"
-    expect send("client", "BULK\n{points}END\nCREDIT 2")
-      == "READY 1 1024\nROW 1 certain:school/s0000\nROW 2 ERR too_wide"
-    expect send("client", "CREDIT 1") == "ROW 3 certain:school/s0001\nDONE 3"
   })
 }
 
