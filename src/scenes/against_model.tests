@@ -1,0 +1,291 @@
+// Sends the server random requests, and compares each reply with that of the plain model.
+import random
+import server/scenarios { power_loss, start }
+import ../main { with_server }
+import ../model { Ask, NewName, Plot }
+import ./client { amend, load, race, send, token }
+
+with scenarios
+
+// What the server should have in mind: its edition, and the client's open bulk call.
+data Expected {
+  edition: Int = 0,
+  plots: List<Plot> = [],
+  call: ExpectedCall? = none,
+  restarts: Int = 0,
+  // for each edition, the districts that it named, or none for a load
+  named: List<List<Text>?> = [],
+}
+
+data ExpectedCall { plots: List<Plot>, asks: List<Ask> = [], sent: Int = 0, credit: Int = 0 }
+
+// A restart closes every connection, so each run of the server has its own.
+fn Expected.client(self) -> Text { "client-{@restarts}" }
+
+fn Expected.staff(self) -> Text { "staff-{@restarts}" }
+
+fn Expected.load(edit self, plots: [Plot]) {
+  reply = load(lines_of(plots), @staff())
+  if model.refusal(plots) is some(refusal) {
+    expect reply == refusal
+    return
+  }
+
+  @edition += 1
+  @plots = plots
+  @named.push(none)
+  expect reply == "LOADED {@edition} {plots.size}"
+}
+
+fn Expected.is_stale(self, worked_from: Int, districts: [Text]) -> Bool {
+  if worked_from < 1 or worked_from > @edition { return true }
+  @named[worked_from..].any(later => later?.any(district => districts.has(district)) else true)
+}
+
+// Returns false if the model wouldn't give this reply now.
+fn Expected.accept(edit self, worked_from: Int, changes: [Plot], reply: Str) -> Bool {
+  districts = changes.map(change => change.district())
+  refusals = model.refusals(@plots, changes, @is_stale(worked_from, districts))
+  if not refusals.is_empty() { return refusals.any(refusal => refusal == reply) }
+
+  @edition += 1
+  @plots = model.amended(@plots, changes)
+  @named.push(districts)
+  reply == "AMENDED {@edition} {@plots.size}"
+}
+
+fn lines_of(plots: [Plot]) -> Text { plots.map(plot => plot.lines()).join("") }
+
+fn Expected.amend(edit self, edit rng: random.Rng) {
+  changes = model.random_changes(edit rng, @plots)
+  worked_from = @edition + [0, 0, 0, 0, -1, -1, -2, 1][rng.below(8)]
+  expect @accept(worked_from, changes, amend(worked_from, lines_of(changes), @staff()))
+  @check_districts(changes)
+}
+
+// Returns false if the model wouldn't give this reply now.
+fn Expected.accept_rename(edit self, new: NewName, reply: Str) -> Bool {
+  if new.refusal(@plots) is some(refusal) { return reply == refusal }
+
+  @edition += 1
+  @plots = model.renamed(@plots, new)
+  @named.push(new.districts())
+  reply == "RENAMED {@edition} {@plots.size}"
+}
+
+fn Expected.rename(edit self, edit rng: random.Rng) {
+  new = model.random_new_name(edit rng, @plots)
+  before = copy @plots
+  expect send(@staff(), "AUTH {token}") == "OK"
+  expect @accept_rename(new, send(@staff(), new.line()))
+  @check_districts(before)
+}
+
+fn Expected.check_districts(self, others: [Plot]) {
+  districts = Set.of((@plots + others).map(plot => plot.district())).keys()
+  expect send(@staff(), districts.map(district => "SHOW {district}").join("\n"))
+    == districts.map(district => model.shown(@edition, @plots, district)).join("\n")
+}
+
+fn Expected.restart(edit self) {
+  power_loss()
+  start([])
+  @restarts += 1
+  @call = none
+}
+
+fn Expected.check_audit(self) {
+  pairs = model.overlaps(@plots)
+  reply = send(@staff(), "AUTH {token}\nAUDIT")
+  lines = reply.lines()
+  expect lines[..2] == ["OK", "AUDIT {@edition} complete {pairs.size}"]
+  expect lines.size == 2 + pairs.size
+  for i, choices in pairs { expect choices.has(lines[2 + i]) }
+}
+
+// Sends more points and credit, in a new call if none is open.
+fn Expected.feed(edit self, asks: [Ask], credit: Int) {
+  if @call is none {
+    expect send(@client(), "BULK") == "READY {@edition} 1024"
+    @call = ExpectedCall { plots: @plots }
+  }
+
+  edit call = @call else panic("it was just opened")
+  call.asks.extend(asks)
+  call.credit += credit
+  rows = call.rows_due()
+  points = asks.map(ask => "POINT {ask.words()}\n").join("")
+  expect send(@client(), "{points}CREDIT {credit}")
+    == if rows.is_empty() { "" } else { "{rows.join("")}CREDIT {rows.size}" }
+}
+
+fn ExpectedCall.rows_due(edit self) -> List<Text> {
+  var rows = List<Text>()
+  while @sent < min(@asks.size, @credit) {
+    rows.push("{model.row(@sent + 1, @plots, @asks[@sent])}\n")
+    @sent += 1
+  }
+
+  rows
+}
+
+fn Expected.end_call(edit self, is_canceled: Bool) {
+  var call = @call.take() else return
+  if is_canceled {
+    expect send(@client(), "CANCEL") == "CANCELED {call.sent}"
+  } else {
+    call.credit += 1024
+    expect send(@client(), "END\nCREDIT 1024") == "{call.rows_due().join("")}DONE {call.asks.size}"
+  }
+}
+
+test "the server agrees with a plain model, through loads, bulk calls and power failures" (
+  seed: u16,
+) {
+  set_time_limit(120s)
+  with_server(() => {
+    var rng = random.new(seed), expected = Expected {}
+    while expected.edition == 0 { expected.load(model.random_plots(edit rng)) }
+
+    for _ in 0..12 {
+      var asks = List<Ask>()
+      for _ in 0..3 { asks.push(model.random_ask(edit rng)) }
+
+      match rng.below(10) {
+        0 | 1 => expected.load(model.random_plots(edit rng))
+        2 => expected.restart()
+        3 => expected.check_audit()
+        4 | 5 => expected.end_call(is_canceled: rng.below(2) == 0)
+        else => expected.feed(asks, credit: rng.below(5))
+      }
+
+      expect send(expected.client(), asks.map(ask => "FIND {ask.words()}").join("\n"))
+        == asks.map(ask => model.found(expected.edition, expected.plots, ask)).join("\n")
+    }
+  })
+}
+
+test "the server agrees with the model through amendments, with bulk calls and power failures" (
+  seed: u16,
+) {
+  set_time_limit(120s)
+  with_server(() => {
+    var rng = random.new(seed), expected = Expected {}
+    while expected.edition == 0 { expected.load(model.random_plots(edit rng)) }
+
+    for _ in 0..16 {
+      ask = model.random_ask(edit rng)
+      match rng.below(12) {
+        0 => expected.load(model.random_plots(edit rng))
+        1 => expected.restart()
+        2 => expected.check_audit()
+        3 => expected.feed([ask], credit: 1)
+        else => expected.amend(edit rng)
+      }
+
+      expect send(expected.client(), "FIND {ask.words()}")
+        == model.found(expected.edition, expected.plots, ask)
+    }
+  })
+}
+
+test "amendments at the same moment get what the model gives them in some order" (seed: u16) {
+  set_time_limit(120s)
+  with_server(() => {
+    var rng = random.new(seed), before = Expected {}, orders = List<List<Plot>>()
+    while before.edition == 0 { before.load(model.random_plots(edit rng)) }
+
+    for _ in 0..3 {
+      orders.push(model.random_changes(edit rng, before.plots).first_items(1))
+    }
+
+    replies = race(orders.map(changes => "AMEND 1\n{lines_of(changes)}"))
+    var explained: Expected? = none
+    for sequence in [[0, 1, 2], [0, 2, 1], [1, 0, 2], [1, 2, 0], [2, 0, 1], [2, 1, 0]] {
+      var after = copy before
+      if sequence.all(i => after.accept(1, orders[i], replies[i])) { explained = after }
+    }
+
+    (explained else panic("no order explains {replies}")).check_districts(orders.join([]))
+  })
+}
+
+test "the server agrees with the model through renames, among amendments and power failures" (
+  seed: u16,
+) {
+  set_time_limit(120s)
+  with_server(() => {
+    var rng = random.new(seed), expected = Expected {}
+    while expected.edition == 0 { expected.load(model.random_plots(edit rng)) }
+
+    for _ in 0..16 {
+      ask = model.random_ask(edit rng)
+      match rng.below(14) {
+        0 => expected.load(model.random_plots(edit rng))
+        1 => expected.restart()
+        2 => expected.check_audit()
+        3 | 4 => expected.feed([ask], credit: 1)
+        5..=8 => expected.amend(edit rng)
+        else => expected.rename(edit rng)
+      }
+
+      expect send(expected.client(), "FIND {ask.words()}")
+        == model.found(expected.edition, expected.plots, ask)
+    }
+  })
+}
+
+test "renames and amendments at the same moment get what the model gives them in some order" (
+  seed: u16,
+) {
+  set_time_limit(120s)
+  with_server(() => {
+    var rng = random.new(seed), before = Expected {}
+    while before.edition == 0 { before.load(model.random_plots(edit rng)) }
+
+    var names = List<NewName>(), orders = List<List<Plot>>()
+    for _ in 0..2 {
+      names.push(model.random_new_name(edit rng, before.plots))
+      orders.push(model.random_changes(edit rng, before.plots).first_items(1))
+    }
+
+    replies =
+      race(names.map(new => new.line()) + orders.map(changes => "AMEND 1\n{lines_of(changes)}"))
+    var explained: Expected? = none
+    for code in 0..256 {
+      sequence = [code % 4, code / 4 % 4, code / 16 % 4, code / 64]
+      if Set.of(sequence).size < 4 { continue }
+
+      var after = copy before
+      is_explained = sequence.all(i => {
+        if i < 2 {
+          after.accept_rename(names[i], replies[i])
+        } else {
+          after.accept(1, orders[i - 2], replies[i])
+        }
+      })
+
+      if is_explained { explained = after }
+    }
+
+    (explained else panic("no order explains {replies}")).check_districts(
+      before.plots + orders.join([])
+    )
+  })
+}
+
+test "the server agrees with the model where answers are near their limit" {
+  set_time_limit(120s)
+  with_server(() => {
+    var rng = random.new(each(0..4)), expected = Expected {}
+    while expected.edition == 0 {
+      expected.load(model.crowd(999) + model.random_plots(edit rng))
+    }
+
+    for _ in 0..20 {
+      ask = model.random_ask(edit rng)
+      expected.feed([ask], credit: 1)
+      expect send(expected.client(), "FIND {ask.words()}") == model.found(1, expected.plots, ask)
+    }
+  })
+}
