@@ -7,6 +7,8 @@ import ./client { amend, load, race, send, token }
 
 with scenarios
 
+// ## What the server should do
+
 // What the server should have in mind: its edition, and the client's open bulk call.
 data Expected {
   edition: Int = 0,
@@ -87,6 +89,11 @@ fn Expected.check_districts(self, others: [Plot]) {
     == districts.map(district => model.shown(@edition, @plots, district)).join("\n")
 }
 
+fn Expected.check_lookups(self, asks: [Ask]) {
+  expect send(@client(), asks.map(ask => "FIND {ask.words()}").join("\n"))
+    == asks.map(ask => model.found(@edition, @plots, ask)).join("\n")
+}
+
 fn Expected.restart(edit self) {
   power_loss()
   start([])
@@ -139,55 +146,108 @@ fn Expected.end_call(edit self, is_canceled: Bool) {
   }
 }
 
+// ## Random steps
+
+// Loads maps until one is accepted.
+fn Expected.after_first_load(edit rng: random.Rng) -> Expected {
+  var expected = Expected {}
+  while expected.edition == 0 { expected.load(model.random_plots(edit rng)) }
+
+  expected
+}
+
+type Step =
+  | load
+  | restart
+  | audit
+  | end_call
+  | feed           // with a credit of one row
+  | feed_unevenly  // with a credit of up to four rows, or none
+  | amend
+  | rename
+
+// Each step comes with the number of chances that it has. `asks` points are looked up after it.
+fn take_random_steps(seed: u16, steps: Int, asks: Int, odds: [(Step, Size)]) {
+  chances = odds.flat_map(((step, count)) => List.filled(count, step))
+  with_server(() => {
+    var rng = random.new(seed), expected = Expected.after_first_load(edit rng)
+    for _ in 0..steps {
+      var points = List<Ask>()
+      for _ in 0..asks { points.push(model.random_ask(edit rng)) }
+
+      match chances[rng.below(chances.size)] {
+        :load => expected.load(model.random_plots(edit rng))
+        :restart => expected.restart()
+        :audit => expected.check_audit()
+        :end_call => expected.end_call(is_canceled: rng.below(2) == 0)
+        :feed => expected.feed(points, credit: 1)
+        :feed_unevenly => expected.feed(points, credit: rng.below(5))
+        :amend => expected.amend(edit rng)
+        :rename => expected.rename(edit rng)
+      }
+
+      expected.check_lookups(points)
+    }
+  })
+}
+
 test "the server agrees with a plain model, through loads, bulk calls and power failures" (
   seed: u16,
 ) {
   set_time_limit(120s)
-  with_server(() => {
-    var rng = random.new(seed), expected = Expected {}
-    while expected.edition == 0 { expected.load(model.random_plots(edit rng)) }
-
-    for _ in 0..12 {
-      var asks = List<Ask>()
-      for _ in 0..3 { asks.push(model.random_ask(edit rng)) }
-
-      match rng.below(10) {
-        0 | 1 => expected.load(model.random_plots(edit rng))
-        2 => expected.restart()
-        3 => expected.check_audit()
-        4 | 5 => expected.end_call(is_canceled: rng.below(2) == 0)
-        else => expected.feed(asks, credit: rng.below(5))
-      }
-
-      expect send(expected.client(), asks.map(ask => "FIND {ask.words()}").join("\n"))
-        == asks.map(ask => model.found(expected.edition, expected.plots, ask)).join("\n")
-    }
-  })
+  take_random_steps(seed, steps: 12, asks: 3, odds: [
+    (:load, 2),
+    (:restart, 1),
+    (:audit, 1),
+    (:end_call, 2),
+    (:feed_unevenly, 4),
+  ])
 }
 
 test "the server agrees with the model through amendments, with bulk calls and power failures" (
   seed: u16,
 ) {
   set_time_limit(120s)
+  take_random_steps(seed, steps: 16, asks: 1, odds: [
+    (:load, 1),
+    (:restart, 1),
+    (:audit, 1),
+    (:feed, 1),
+    (:amend, 8),
+  ])
+}
+
+test "the server agrees with the model through renames, among amendments and power failures" (
+  seed: u16,
+) {
+  set_time_limit(120s)
+  take_random_steps(seed, steps: 16, asks: 1, odds: [
+    (:load, 1),
+    (:restart, 1),
+    (:audit, 1),
+    (:feed, 2),
+    (:amend, 4),
+    (:rename, 5),
+  ])
+}
+
+test "the server agrees with the model where answers are near their limit" {
+  set_time_limit(120s)
   with_server(() => {
-    var rng = random.new(seed), expected = Expected {}
-    while expected.edition == 0 { expected.load(model.random_plots(edit rng)) }
+    var rng = random.new(each(0..4)), expected = Expected {}
+    while expected.edition == 0 {
+      expected.load(model.crowd(999) + model.random_plots(edit rng))
+    }
 
-    for _ in 0..16 {
+    for _ in 0..20 {
       ask = model.random_ask(edit rng)
-      match rng.below(12) {
-        0 => expected.load(model.random_plots(edit rng))
-        1 => expected.restart()
-        2 => expected.check_audit()
-        3 => expected.feed([ask], credit: 1)
-        else => expected.amend(edit rng)
-      }
-
-      expect send(expected.client(), "FIND {ask.words()}")
-        == model.found(expected.edition, expected.plots, ask)
+      expected.feed([ask], credit: 1)
+      expected.check_lookups([ask])
     }
   })
 }
+
+// ## Races
 
 test "amendments at the same moment get what the model gives them in some order" (seed: u16) {
   set_time_limit(120s)
@@ -207,31 +267,6 @@ test "amendments at the same moment get what the model gives them in some order"
     }
 
     (explained else panic("no order explains {replies}")).check_districts(orders.join([]))
-  })
-}
-
-test "the server agrees with the model through renames, among amendments and power failures" (
-  seed: u16,
-) {
-  set_time_limit(120s)
-  with_server(() => {
-    var rng = random.new(seed), expected = Expected {}
-    while expected.edition == 0 { expected.load(model.random_plots(edit rng)) }
-
-    for _ in 0..16 {
-      ask = model.random_ask(edit rng)
-      match rng.below(14) {
-        0 => expected.load(model.random_plots(edit rng))
-        1 => expected.restart()
-        2 => expected.check_audit()
-        3 | 4 => expected.feed([ask], credit: 1)
-        5..=8 => expected.amend(edit rng)
-        else => expected.rename(edit rng)
-      }
-
-      expect send(expected.client(), "FIND {ask.words()}")
-        == model.found(expected.edition, expected.plots, ask)
-    }
   })
 }
 
@@ -271,21 +306,5 @@ test "renames and amendments at the same moment get what the model gives them in
     (explained else panic("no order explains {replies}")).check_districts(
       before.plots + orders.join([])
     )
-  })
-}
-
-test "the server agrees with the model where answers are near their limit" {
-  set_time_limit(120s)
-  with_server(() => {
-    var rng = random.new(each(0..4)), expected = Expected {}
-    while expected.edition == 0 {
-      expected.load(model.crowd(999) + model.random_plots(edit rng))
-    }
-
-    for _ in 0..20 {
-      ask = model.random_ask(edit rng)
-      expected.feed([ask], credit: 1)
-      expect send(expected.client(), "FIND {ask.words()}") == model.found(1, expected.plots, ask)
-    }
   })
 }
