@@ -249,62 +249,64 @@ test "the server agrees with the model where answers are near their limit" {
 
 // ## Races
 
+// What a clerk sends in a race. An amendment is worked from the first edition.
+type Request = amend(List<Plot>) | rename(NewName)
+
+fn Request.lines(self) -> Text {
+  match self {
+    :amend(changes) => "AMEND 1\n{lines_of(changes)}"
+    :rename(new) => new.line()
+  }
+}
+
+// What the requests leave, in an order that gives each its reply. It's none if no order does.
+fn Expected.after_some_order(self, outcomes: [(Request, Text)]) -> Expected? {
+  if outcomes.is_empty() { return self }
+
+  for first, (request, reply) in outcomes {
+    var after = copy self
+    is_explained = match request {
+      :amend(changes) => after.accept(1, changes, reply)
+      :rename(new) => after.accept_rename(new, reply)
+    }
+
+    others = outcomes[..first] + outcomes[first + 1..]
+    if is_explained and after.after_some_order(others) is some(last) { return last }
+  }
+
+  none
+}
+
+// Sends that many renames and one-line amendments, all at the same moment.
+fn race_random_changes(seed: u16, renames: Int, amendments: Int) {
+  with_server(() => {
+    var rng = random.new(seed), requests = List<Request>(), changed = List<Plot>()
+    before = Expected.after_first_load(edit rng)
+    for _ in 0..renames {
+      requests.push(:rename(model.random_new_name(edit rng, before.plots)))
+    }
+
+    for _ in 0..amendments {
+      change = model.random_changes(edit rng, before.plots)[0]
+      changed.push(change)
+      requests.push(:amend([change]))
+    }
+
+    replies = race(requests.map(request => request.lines()))
+    outcomes = List.filled_by(requests.size, i => (requests[i], replies[i]))
+    after = before.after_some_order(outcomes) else panic("no order explains {replies}")
+    after.check_districts(before.plots + changed)
+  })
+}
+
 test "amendments at the same moment get what the model gives them in some order" (seed: u16) {
   set_time_limit(120s)
-  with_server(() => {
-    var rng = random.new(seed), before = Expected {}, orders = List<List<Plot>>()
-    while before.edition == 0 { before.load(model.random_plots(edit rng)) }
-
-    for _ in 0..3 {
-      orders.push(model.random_changes(edit rng, before.plots).first_items(1))
-    }
-
-    replies = race(orders.map(changes => "AMEND 1\n{lines_of(changes)}"))
-    var explained: Expected? = none
-    for sequence in [[0, 1, 2], [0, 2, 1], [1, 0, 2], [1, 2, 0], [2, 0, 1], [2, 1, 0]] {
-      var after = copy before
-      if sequence.all(i => after.accept(1, orders[i], replies[i])) { explained = after }
-    }
-
-    (explained else panic("no order explains {replies}")).check_districts(orders.join([]))
-  })
+  race_random_changes(seed, renames: 0, amendments: 3)
 }
 
 test "renames and amendments at the same moment get what the model gives them in some order" (
   seed: u16,
 ) {
   set_time_limit(120s)
-  with_server(() => {
-    var rng = random.new(seed), before = Expected {}
-    while before.edition == 0 { before.load(model.random_plots(edit rng)) }
-
-    var names = List<NewName>(), orders = List<List<Plot>>()
-    for _ in 0..2 {
-      names.push(model.random_new_name(edit rng, before.plots))
-      orders.push(model.random_changes(edit rng, before.plots).first_items(1))
-    }
-
-    replies =
-      race(names.map(new => new.line()) + orders.map(changes => "AMEND 1\n{lines_of(changes)}"))
-    var explained: Expected? = none
-    for code in 0..256 {
-      sequence = [code % 4, code / 4 % 4, code / 16 % 4, code / 64]
-      if Set.of(sequence).size < 4 { continue }
-
-      var after = copy before
-      is_explained = sequence.all(i => {
-        if i < 2 {
-          after.accept_rename(names[i], replies[i])
-        } else {
-          after.accept(1, orders[i - 2], replies[i])
-        }
-      })
-
-      if is_explained { explained = after }
-    }
-
-    (explained else panic("no order explains {replies}")).check_districts(
-      before.plots + orders.join([])
-    )
-  })
+  race_random_changes(seed, renames: 2, amendments: 2)
 }
