@@ -100,13 +100,10 @@ test "clerks amend a map, one order after another" {
 
 // ## Renames
 
-fn reach_edition_7() {
-  for edition in 1..=6 {
-    expect load(rival_offices().join("")) == "LOADED {edition} 2"
-  }
-
-  expect amend(6, "BOUNDARY office b 2024-01-01 2025-01-01\nRING 90 0 150 0 150 100 90 100\n")
-    == "AMENDED 7 3"
+fn give_an_office_two_boundaries() {
+  expect load(rival_offices().join("")) == "LOADED 1 2"
+  expect amend(1, "BOUNDARY office b 2024-01-01 2025-01-01\nRING 90 0 150 0 150 100 90 100\n")
+    == "AMENDED 2 3"
 }
 
 fn refuse_some_renames() {
@@ -116,23 +113,23 @@ fn refuse_some_renames() {
   expect send("staff", "RENAME office b a") == "ERR taken office/a"
   expect send("staff", "RENAME office b b") == "ERR taken office/b"
   expect last_words("stranger", "RENAME office b c") == "ERR denied"
-  expect send("staff", "STATUS") == "STATUS 7 3"
+  expect send("staff", "STATUS") == "STATUS 2 3"
 }
 
 fn rename_a_district_that_overlaps() {
-  expect send("lister", "BULK") == "READY 7 1024"
-  expect send("staff", "RENAME office b Quay") == "RENAMED 8 3"
-  expect send("client", "FIND 95 50 2024-06-01 0") == "FOUND 8 certain:office/Quay certain:office/a"
+  expect send("lister", "BULK") == "READY 2 1024"
+  expect send("staff", "RENAME office b Quay") == "RENAMED 3 3"
+  expect send("client", "FIND 95 50 2024-06-01 0") == "FOUND 3 certain:office/Quay certain:office/a"
   expect send("lister", "CREDIT 1\nPOINT 95 50 2024-06-01 0\nEND")
     == "ROW 1 certain:office/a certain:office/b\nDONE 1"
   expect send("staff", "AUDIT").lines() == [
-    "AUDIT 8 complete 2",
+    "AUDIT 3 complete 2",
     "OVERLAP office/Quay office/a 50 0 2020-01-01 2024-01-01",
     "OVERLAP office/Quay office/a 90 0 2024-01-01 2025-01-01",
   ]
-  expect send("staff", "SHOW office b") == "SHOWN 8 0"
+  expect send("staff", "SHOW office b") == "SHOWN 3 0"
   expect send("staff", "SHOW office Quay").lines() == [
-    "SHOWN 8 4",
+    "SHOWN 3 4",
     "BOUNDARY office Quay 2020-01-01 2024-01-01",
     "RING 50 0 150 0 150 100 50 100",
     "BOUNDARY office Quay 2024-01-01 2025-01-01",
@@ -141,31 +138,31 @@ fn rename_a_district_that_overlaps() {
 }
 
 fn keep_names_through_a_kill() {
-  expect amend(7, vale) == "AMENDED 9 4"
-  expect send("staff", "RENAME school vale a") == "RENAMED 10 4"
+  expect amend(2, vale) == "AMENDED 4 4"
+  expect send("staff", "RENAME school vale a") == "RENAMED 5 4"
   kill()
   start([])
   expect send("after", "FIND 95 50 2024-06-01 0")
-    == "FOUND 10 certain:school/a certain:office/Quay certain:office/a"
+    == "FOUND 5 certain:school/a certain:office/Quay certain:office/a"
 }
 
 fn use_the_old_name_again() {
   narrower = "BOUNDARY office Quay 2024-01-01 2025-01-01\nRING 95 0 150 0 150 100 95 100\n"
-  expect amend(10, narrower, "after") == "AMENDED 11 4"
-  expect amend(11, "BOUNDARY office b 2030-01-01 -\nRING 300 0 400 0 400 100\n", "after")
-    == "AMENDED 12 5"
+  expect amend(5, narrower, "after") == "AMENDED 6 4"
+  expect amend(6, "BOUNDARY office b 2030-01-01 -\nRING 300 0 400 0 400 100\n", "after")
+    == "AMENDED 7 5"
   expect send("after", "RENAME office Quay b") == "ERR taken office/b"
 }
 
 test "clerks correct districts' names, one after another and then two at once" {
   with_server(() => {
-    reach_edition_7()
+    give_an_office_two_boundaries()
     refuse_some_renames()
     rename_a_district_that_overlaps()
     keep_names_through_a_kill()
     use_the_old_name_again()
     expect race(["RENAME office Quay c", "RENAME office b c"]).sorted()
-      == ["ERR taken office/c", "RENAMED 13 5"]
+      == ["ERR taken office/c", "RENAMED 8 5"]
   })
 }
 
