@@ -5,15 +5,10 @@ import ./boundaries {
 }
 import ./memory { MapSize }
 import ./plane { Point }
-import ./protocol { Rejection }
+import ./protocol { Fault, Rejection }
 
 // A load of this size fits in one change to the store.
 pub data Limits { boundaries: Size = 100_000, corners: Size = 4_000_000 }
-
-// `place` is the number of the line at fault, or else the district.
-pub data Fault { reason: Rejection, place: Text }
-
-pub fn Fault.reply(self) -> Text { "ERR {@reason.name} {@place}\n" }
 
 pub type Draft {
   limits: Limits,

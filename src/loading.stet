@@ -8,9 +8,9 @@ import ./amending
 import ./amendment { Amendment }
 import ./atlas { Area, Atlas }
 import ./boundaries { Boundary, are_in_order }
-import ./draft { Draft, Fault }
+import ./draft { Draft }
 import ./memory { MapSize }
-import ./protocol { Rejection }
+import ./protocol { Fault, Rejection }
 import ./room
 import ./saving
 import ./staff { Staff }

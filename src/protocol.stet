@@ -34,6 +34,14 @@ pub fn Rejection.ends_connection(self) -> Bool {
   self is :unknown | :denied | :order | :overrun | :expired
 }
 
+// A rejection that says where the trouble is. `place` follows the word in the reply, and is:
+// - for `clash`, `repeated`, `missing` and `taken`, the district
+// - for `overlap`, the two districts, the x and y of a point that both would hold, and the date
+// - for any other, the number of the line at fault
+pub data Fault { reason: Rejection, place: Text }
+
+pub fn Fault.reply(self) -> Text { "ERR {@reason.name} {@place}\n" }
+
 // ## Commands
 
 pub type Command =

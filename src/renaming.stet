@@ -1,7 +1,7 @@
 // Carries out a RENAME: it has the new name saved, and replies.
 import server/listener
 import ./boundaries { Rename }
-import ./draft { Fault }
+import ./protocol { Fault }
 import ./room
 import ./saving
 import ./staff { Staff }

@@ -2,8 +2,7 @@
 import error
 import tasks
 import server/listener
-import ./draft { Fault }
-import ./protocol { Rejection }
+import ./protocol { Fault, Rejection }
 import ./state { Saved }
 
 // The work has a task of its own, so that the connection's is left to reply if memory runs out.

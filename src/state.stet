@@ -9,8 +9,7 @@ import server/store
 import ./amendment { Amendment }
 import ./atlas { Area, Atlas }
 import ./boundaries { Boundary, District, Rename }
-import ./draft { Fault }
-import ./protocol { Rejection }
+import ./protocol { Fault, Rejection }
 import ./rewriting { are_of_rows, are_rows_renamed, rename_rows, rewrite_rows }
 import ./staff { Staff }
 import ./vetting

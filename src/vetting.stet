@@ -6,10 +6,10 @@ import ./amendment { Amendment, agree }
 import ./atlas { Area, Atlas }
 import ./audit { collide }
 import ./boundaries { District, Period, Rename }
-import ./draft { Fault, Limits }
+import ./draft { Limits }
 import ./memory { MapSize }
 import ./plane { Point, Zone }
-import ./protocol { Rejection }
+import ./protocol { Fault, Rejection }
 
 // The two districts are of one kind, and hold the same place on this date.
 pub spec fn overlap_on(areas: [Frozen<Area>], a: District, b: District, date: time.Date) -> Bool {
