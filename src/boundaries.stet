@@ -112,10 +112,6 @@ pub spec fn are_in_order(all: [Boundary]) -> Bool {
 // The district and dates that an amendment's BOUNDARY or DROP line names.
 pub data Target { district: District, period: Period, is_drop: Bool }
 
-pub fn Boundary.target(self) -> Target {
-  Target { district: @district, period: @period, is_drop: false }
-}
-
 // They're in order of kind, name and date, and each of a district's ends before the next begins.
 pub spec fn are_apart(targets: [Target]) -> Bool {
   every later in 0..targets.size {

@@ -1,7 +1,7 @@
 // Collects the lines of a load or an amendment into boundaries, and checks them.
 import time
 import ./boundaries {
-  Boundary, District, Period, Ring, Target, are_apart, are_in_order, have_same_corners,
+  Boundary, District, Period, Ring, Rings, Target, are_apart, are_in_order, have_same_corners,
 }
 import ./memory { MapSize }
 import ./plane { Point }
@@ -10,13 +10,29 @@ import ./protocol { Fault, Rejection }
 // A load of this size fits in one change to the store.
 pub data Limits { boundaries: Size = 100_000, corners: Size = 4_000_000 }
 
+// A BOUNDARY line with its rings, or a DROP line, which has none.
+pub data Item { district: District, period: Period, rings: Rings? }
+
+pub fn Item.target(self) -> Target {
+  Target { district: @district, period: @period, is_drop: @rings is none }
+}
+
+pub spec fn Item.boundary(self) -> Boundary? {
+  Boundary { district: @district, period: @period, rings: try @rings }
+}
+
+// Which lines may come next.
+type Next =
+  | new_item                      // at the start, or after a DROP: neither RING nor MORE
+  | first_ring(District, Period)  // after a BOUNDARY: only RING
+  | anything                      // after a RING or a MORE
+
 pub type Draft {
   limits: Limits,
   is_amendment: Bool,
-  boundaries: List<Boundary> = [],
-  drops: List<Target> = [],
-  follows_drop: Bool = false,
-  awaiting_ring: (District, Period)? = none,  // a BOUNDARY line that no RING has followed yet
+  items: List<Item> = [],
+  next: Next = :new_item,
+  boundary_count: Size = 0,
   corner_count: Size = 0,
   line_count: Size = 0,
   fault: Fault? = none,  // the first, after which lines are only skipped
@@ -43,40 +59,39 @@ pub fn Draft.add_line(edit self, line: [u8]?) -> Bool {
 
 fn Draft.apply(edit self, text: [u8]?) {
   line = protocol.parse_load_line(text else fail Rejection.too_long, @is_amendment)
-  if @awaiting_ring is not none and line is not :ring(_) { fail Rejection.order }
+  if @next is :first_ring(_, _) and line is not :ring(_) { fail Rejection.order }
 
   match take line {
     :boundary(district, period) => {
-      if @boundaries.size >= @limits.boundaries { fail Rejection.too_large }
-      @awaiting_ring = (district, period)
-      @follows_drop = false
+      if @boundary_count >= @limits.boundaries { fail Rejection.too_large }
+      @boundary_count += 1
+      @next = :first_ring(district, period)
     }
     :drop(district, period) => {
-      @drops.push(Target { district, period, is_drop: true })
-      @follows_drop = true
+      @items.push(Item { district, period, rings: none })
+      @next = :new_item
     }
     :ring(corners) => {
       @count_corners(corners.size)
       ring = Ring.of(corners) else fail Rejection.bad
-      if @awaiting_ring.take() is some((district, period)) {
-        @boundaries.push(Boundary { district, period, rings: [ring] })
-      } else {
-        edit boundary = @open_boundary() else fail Rejection.order
-        boundary.rings.push(ring)
+      match replace(edit @next, :anything) {
+        :new_item => fail Rejection.order
+        :first_ring(district, period) => @items.push(Item { district, period, rings: some([ring]) })
+        :anything => @latest_rings().push(ring)
       }
     }
     :more(corners) => {
       @count_corners(corners.size)
-      edit boundary = @open_boundary() else fail Rejection.order
-      boundary.rings[boundary.rings.size - 1].append(corners)
+      if @next is not :anything { fail Rejection.order }
+      edit rings = @latest_rings()
+      rings[rings.size - 1].append(corners)
     }
-    :commit => if @boundaries.is_empty() and @drops.is_empty() { fail Rejection.empty }
+    :commit => if @items.is_empty() { fail Rejection.empty }
   }
 }
 
-// The one that more rings and corners would be added to.
-fn Draft.open_boundary(self) -> edit Boundary? {
-  if @follows_drop { none } else { @boundaries.last() }
+fn Draft.latest_rings(self) -> edit Rings {
+  @items[@items.size - 1].rings else panic("the latest line was a RING or a MORE")
 }
 
 fn Draft.count_corners(edit self, count: Size) {
@@ -85,71 +100,56 @@ fn Draft.count_corners(edit self, count: Size) {
 }
 
 // How much it has so far. A DROP takes room as a boundary does.
-pub fn Draft.size(self) -> MapSize {
-  MapSize { boundaries: @boundaries.size + @drops.size, corners: @corner_count }
-}
+pub fn Draft.size(self) -> MapSize { MapSize { boundaries: @items.size, corners: @corner_count } }
 
 spec fn clash(a: Boundary, b: Boundary) -> Bool {
   a.district == b.district and any date: time.Date { a.period.has(date) and b.period.has(date) }
 }
 
-// Call this after the last line. It returns the boundaries in order of kind, name and date.
-pub fn Draft.finish(take self) -> List<Boundary> {
-  claim if succeeds {
-    old @fault is none and is_permutation(result, old @boundaries)
+pub fn targets_of(items: [Item]) -> List<Target> { items.map(item => item.target()) }
+
+// Call this after the last line. It returns the items in order of kind, name and date.
+pub fn Draft.finish(take self) -> List<Item> {
+  claim if succeeds { old @fault is none and is_permutation(result, old @items) }
+  claim if succeeds { are_apart(result.map(item => item.target())) }
+
+  if @fault is some(fault) { fail fault }
+
+  var items = take @items
+  items.sort_by(item => (item.district.rank(), item.period.from))
+  for i in 1..items.size {
+    earlier = items[i - 1]
+    later = items[i]
+    if earlier.district == later.district and earlier.period.has(later.period.from) {
+      fail Fault { reason: :clash, place: later.district.label() }
+    }
   }
 
-  claim if succeeds { are_in_order(result) }
+  items
+}
+
+// Call this with what `finish` returned. It takes the items, so that no corner is copied.
+pub fn boundaries_of(take items: List<Item>) -> List<Boundary> {
+  proved require are_apart(items.map(item => item.target()))
+
+  claim result == (old items).filter_map(item => item.boundary())
+  claim are_in_order(result)
 
   // No district has two shapes on one date.
-  claim if succeeds {
-    every later in 0..result.size {
-      every earlier in 0..later { not clash(result[earlier], result[later]) }
-    }
+  claim every later in 0..result.size {
+    every earlier in 0..later { not clash(result[earlier], result[later]) }
   }
 
-  if @fault is some(fault) { fail fault }
-
-  var all = take @boundaries
-  all.sort_by(each => (each.district.rank(), each.period.from))
-  for i in 1..all.size {
-    earlier = all[i - 1]
-    later = all[i]
-    if earlier.district == later.district and earlier.period.has(later.period.from) {
-      fail Fault { reason: :clash, place: later.district.label() }
-    }
+  var boundaries = List<Boundary>()
+  for item in take items {
+    Item { district, period, rings } = take item
+    if take rings is some(shape) { boundaries.push(Boundary { district, period, rings: shape }) }
   }
 
-  all
+  boundaries
 }
 
-// Call this in place of `finish` for an amendment. It also returns what each of its lines names.
-pub fn Draft.finish_amendment(take self) -> (List<Target>, List<Boundary>) {
-  claim if succeeds {
-    old @fault is none and is_permutation(result.1, old @boundaries)
-  }
-
-  claim if succeeds {
-    are_apart(result.0)
-      and is_permutation(result.0, old @drops + (old @boundaries).map(each => each.target()))
-  }
-
-  if @fault is some(fault) { fail fault }
-
-  var targets = @drops + @boundaries.map(each => each.target())
-  targets.sort_by(each => (each.district.rank(), each.period.from))
-  for i in 1..targets.size {
-    earlier = targets[i - 1]
-    later = targets[i]
-    if earlier.district == later.district and earlier.period.has(later.period.from) {
-      fail Fault { reason: :clash, place: later.district.label() }
-    }
-  }
-
-  (targets, @finish())
-}
-
-// Call this with what `finish` returned. It isn't part of that, since it may take a second.
+// The boundaries have to be in order. This isn't part of `finish`, since it may take a second.
 pub fn find_repeated_ring(all: [Boundary]) -> Fault? {
   claim (result is none) == every boundary in all { not boundary.repeats_a_ring() }
 

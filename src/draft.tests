@@ -5,7 +5,7 @@ fn read(lines: Str, limits: Limits = Limits {}) -> List<Boundary> {
   for line in lines.split(';') { expect not draft.add_line(line.bytes) }
 
   expect draft.add_line("COMMIT".bytes)
-  all = draft.finish()
+  all = boundaries_of(draft.finish())
   if find_repeated_ring(all) is some(fault) { fail fault }
   all
 }
@@ -113,8 +113,8 @@ fn targets_in(lines: Str, limits: Limits = Limits {}) -> Text {
   var draft = Draft(limits, is_amendment: true)
   for line in "{lines}COMMIT".split(';') { _ = draft.add_line(line.bytes) }
 
-  (targets, _) = draft.finish_amendment() catch fault { return "{fault.reason.name} {fault.place}" }
-  targets.map(it => "{if it.is_drop { "-" } else { "+" }}{it.district.name}").join(" ")
+  items = draft.finish() catch fault { return "{fault.reason.name} {fault.place}" }
+  targets_of(items).map(it => "{if it.is_drop { "-" } else { "+" }}{it.district.name}").join(" ")
 }
 
 const drop_b = "DROP council b 2020-01-01 2021-01-01"
@@ -132,6 +132,7 @@ test targets_in {
   "{header};{drop_b};"                    => "order 2"
   "{header};{ring};{drop_b};{ring};"      => "order 4"
   "{header};{ring};{drop_b};MORE 0 5;"    => "order 4"
+  "{drop_b};RING 0 0 9 0;"                => "bad 2"
 }
 
 test "the clash that's named is the first, whether it's of DROPs or of BOUNDARYs" {

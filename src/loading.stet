@@ -33,12 +33,13 @@ pub type Job = load | amend(worked_from: Int)
 pub fn receive(edit connection: listener.Connection, staff: Staff, job: Job) {
   // What's saved is the whole of a draft that passed its checks.
   claim before state.publish(_, saved, _) {
-    any Draft.finish(_) returned checked { saved == checked }
+    any Draft.finish(_) returned checked { saved == checked.filter_map(item => item.boundary()) }
   }
 
   claim before state.amend(_, amendment, saved, _, _) {
-    any Draft.finish_amendment(_) returned checked {
-      amendment.targets == checked.0 and saved == checked.1
+    any Draft.finish(_) returned checked {
+      amendment.targets == checked.map(item => item.target())
+        and saved == checked.filter_map(item => item.boundary())
     }
   }
 
@@ -86,7 +87,7 @@ fn carry_out(staff: Staff, job: Job) -> Saved {
 fn load(staff: Staff) -> Saved {
   lines = read_draft(Draft(), size => room.make_to_check_load(size, staff))
   size = lines.size()
-  boundaries = lines.finish()
+  boundaries = draft.boundaries_of(lines.finish())
   check_rings(boundaries)
   room.make_to_save_load(size, staff)
   atlas = build_index(boundaries)
@@ -96,7 +97,9 @@ fn load(staff: Staff) -> Saved {
 fn amend(staff: Staff, worked_from: Int) -> Saved {
   lines = read_draft(Draft(is_amendment: true), size => room.make_to_check_amendment(size))
   size = lines.size()
-  (targets, boundaries) = lines.finish_amendment()
+  items = lines.finish()
+  targets = draft.targets_of(items)
+  boundaries = draft.boundaries_of(items)
   check_rings(boundaries)
   room.make_to_save_amendment(size)
   amendment = Amendment.of(targets, build_areas(boundaries))

@@ -36,11 +36,11 @@ fn draft_of(lines: Str) -> Draft {
 
 pub fn map_of(lines: Str) -> Atlas { Atlas.of(boundaries_of(lines)) }
 
-pub fn boundaries_of(lines: Str) -> List<Boundary> { draft_of(lines).finish() }
+pub fn boundaries_of(lines: Str) -> List<Boundary> { draft.boundaries_of(draft_of(lines).finish()) }
 
 pub fn amendment_of(lines: Str) -> Amendment {
-  (targets, boundaries) = draft_of(lines).finish_amendment()
-  Amendment.of(targets, atlas.areas_of(boundaries))
+  items = draft_of(lines).finish()
+  Amendment.of(draft.targets_of(items), atlas.areas_of(draft.boundaries_of(items)))
 }
 
 // From the start of one year to the start of another, or for good if that's 0.
