@@ -1,20 +1,40 @@
-// Vets an amendment against the latest edition, and saves it unless a border has moved since.
+// Carries out an AMEND whose lines have all been read: it checks them, vets them against the latest
+// edition, and saves them unless a border has moved since.
 import cores
 import tasks
 import server/listener
 import server/slots
 import ./amendment { Amendment }
-import ./atlas { Atlas }
+import ./atlas { Area, Atlas }
 import ./boundaries { Boundary }
+import ./draft { Draft }
 import ./protocol { Rejection }
 import ./room
+import ./saving
 import ./staff { Staff }
 import ./state { database, Edition, Saved }
 import ./vetting
 
 const max_vetting_time = 30s
 
-pub fn vet_and_save(
+pub fn carry_out(staff: Staff, take lines: Draft, worked_from: Int) -> Saved {
+  size = lines.size()
+  items = lines.finish()
+  targets = draft.targets_of(items)
+  boundaries = draft.boundaries_of(items)
+  saving.check_rings(boundaries)
+  room.make_to_save_amendment(size)
+  amendment = Amendment.of(targets, build_areas(boundaries))
+  vet_and_save(staff, amendment, boundaries, worked_from)
+}
+
+fn build_areas(boundaries: [Boundary]) -> List<Frozen<Area>> {
+  claim if succeeds { atlas.are_areas_of(result, boundaries) }
+
+  cores.compute(() => atlas.areas_of(boundaries)) else fail Rejection.busy
+}
+
+fn vet_and_save(
   staff: Staff,
   amendment: Amendment,
   boundaries: [Boundary],

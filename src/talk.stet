@@ -8,8 +8,8 @@ import ./auditor { Reports }
 import ./bell { Bell }
 import ./bulk { Batch }
 import ./lanes
-import ./loading
 import ./protocol { Command, Rejection }
+import ./receiving
 import ./renaming
 import ./showing
 import ./staff { Staff }
@@ -157,9 +157,9 @@ fn Session.run(
       @staff = staff.sign_in(connection.socket, token, tokens)
       connection.send("OK\n")
     }
-    :load => loading.receive(edit connection, @staff else fail Rejection.denied, :load)
+    :load => receiving.receive(edit connection, @staff else fail Rejection.denied, :load)
     :amend(edition) =>
-      loading.receive(edit connection, @staff else fail Rejection.denied, :amend(edition))
+      receiving.receive(edit connection, @staff else fail Rejection.denied, :amend(edition))
     :rename(rename) =>
       renaming.carry_out(edit connection, @staff else fail Rejection.denied, rename)
     :show(district) =>
