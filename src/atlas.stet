@@ -232,13 +232,16 @@ pub fn Atlas.look_up(self, query: Query) -> List<Match>? {
 
 // Whether `look_up` would take little work. Finding that out takes little in any case.
 pub fn Atlas.is_quick(self, query: Query) -> Bool {
-  var index_steps = max_quick_steps, edge_steps = max_quick_steps, areas = 0
-  not @index.rehearse(query.circle.zone(), edit index_steps, entry => {
+  near =
+    @index.search_within(query.circle.zone(), max_quick_steps, max_quick_areas) else return false
+  var steps = max_quick_steps
+  for entry in near {
     area = @areas[entry.position]
-    if area.period.has(query.date) { area.shape.rehearse_presence(query.circle, edit edge_steps) }
-    areas += 1
-    areas > max_quick_areas or edge_steps < 0
-  })
+    if area.period.has(query.date) { area.shape.rehearse_presence(query.circle, edit steps) }
+    if steps < 0 { return false }
+  }
+
+  true
 }
 
 proof fn skipping_changes_nothing(areas: [Frozen<Area>], positions: [Size], query: Query) {

@@ -222,12 +222,12 @@ pub fn Shape.rehearse_presence(self, circle: Circle, edit steps: Int) {
     return
   }
 
-  if circle.radius > 0
-      and @edges.rehearse(circle.zone(), edit steps, edge => circle.touches(edge)) {
-    return
+  if circle.radius > 0 {
+    border = @edges.rehearse(circle.zone(), edit steps, edge => circle.touches(edge))
+    if border is :found | :out_of_steps { return }
   }
 
-  _ = @edges.rehearse(ray_from(circle.center), edit steps, _ => false)
+  steps -= @edges.steps_in(ray_from(circle.center), limit: steps)
 }
 
 // A quick test, which is only true if the shape holds none of the window.
@@ -249,7 +249,5 @@ pub fn Shape.is_clear_of(self, window: Bounds) -> Bool {
 
 // The steps that it takes to find the edges in the zone. It stops counting once it's past `limit`.
 pub fn Shape.steps_in(self, zone: Zone, limit: Size = 1 << 32) -> Int {
-  var left: Int = limit
-  _ = @edges.rehearse(zone, edit left, _ => false)
-  limit - left
+  @edges.steps_in(zone, limit)
 }

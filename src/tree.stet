@@ -142,20 +142,74 @@ fn Node.count(self, zone: Zone, test: pure fn(T) -> Bool) -> Int {
   }
 }
 
-// Finds out what a search would cost, without paying more than `steps`. It uses one for each
-// rectangle that the search would try. Returns true if they ran out, or `stops_at` an item.
-pub fn Tree.rehearse(self, zone: Zone, edit steps: Int, stops_at: fn(T) -> Bool) -> Bool {
-  @root.rehearse(zone, edit steps, stops_at)
+// ## What a search costs
+//
+// A step is one rectangle that's tried, a node's or an item's. Each of these gives up once it has
+// used the steps that it was given.
+
+fn Node.steps_to_try(self, zone: Zone) -> Int {
+  if @content is :leaf(items) and zone.meets(@bounds) { 1 + items.size } else { 1 }
 }
 
-fn Node.rehearse(self, zone: Zone, edit steps: Int, stops_at: fn(T) -> Bool) -> Bool {
-  steps -= if @content is :leaf(items) and zone.meets(@bounds) { 1 + items.size } else { 1 }
-  if steps < 0 { return true }
-  if not zone.meets(@bounds) { return false }
+pub type Rehearsal = found | not_found | out_of_steps
+
+// As `has_any`, but it takes what it uses out of `steps`. They end below 0 if they run out.
+pub fn Tree.rehearse(self, zone: Zone, edit steps: Int, test: pure fn(T) -> Bool) -> Rehearsal {
+  @root.rehearse(zone, edit steps, test)
+}
+
+fn Node.rehearse(self, zone: Zone, edit steps: Int, test: pure fn(T) -> Bool) -> Rehearsal {
+  steps -= @steps_to_try(zone)
+  if steps < 0 { return :out_of_steps }
+  if not zone.meets(@bounds) { return :not_found }
 
   match @content {
-    :leaf(items) => items.any(item => zone.meets(item.bounds()) and stops_at(item))
-    :fork(first, second) =>
-      first.rehearse(zone, edit steps, stops_at) or second.rehearse(zone, edit steps, stops_at)
+    :leaf(items) => if items.any(item => zone.meets(item.bounds()) and test(item)) {
+      :found
+    } else {
+      :not_found
+    }
+    :fork(first, second) => {
+      outcome = first.rehearse(zone, edit steps, test)
+      if outcome is :not_found { second.rehearse(zone, edit steps, test) } else { outcome }
+    }
+  }
+}
+
+// The steps that `search` or `count` would take. It stops counting once it's past `limit`.
+pub fn Tree.steps_in(self, zone: Zone, limit: Int) -> Int {
+  var left = limit
+  _ = @rehearse(zone, edit left, _ => false)
+  limit - left
+}
+
+// As `search`, but it's none if that would take more steps, or find more items, than these.
+pub fn Tree.search_within(self, zone: Zone, max_steps: Int, max_items: Int) -> List<T>? {
+  var found = List<T>(), steps = max_steps
+  if @root.search_within(zone, edit steps, max_items, edit found) { found } else { none }
+}
+
+// Returns false if it gave up.
+fn Node.search_within(
+  self,
+  zone: Zone,
+  edit steps: Int,
+  max_items: Int,
+  edit found: List<T>,
+) -> Bool {
+  steps -= @steps_to_try(zone)
+  if steps < 0 { return false }
+  if not zone.meets(@bounds) { return true }
+
+  match @content {
+    :leaf(items) => {
+      for item in items {
+        if zone.meets(item.bounds()) { found.push(item) }
+      }
+
+      found.size <= max_items
+    }
+    :fork(first, second) => first.search_within(zone, edit steps, max_items, edit found)
+      and second.search_within(zone, edit steps, max_items, edit found)
   }
 }
