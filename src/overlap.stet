@@ -12,7 +12,21 @@ part proofs/bands, proofs/order, proofs/sums, proofs/sweep
 import ./plane { Bounds, Coordinate, Edge, Point, Zone }
 import ./shape { Shape }
 
-const min_steps_to_halve = 1024  // With fewer edges than this, a window is quick to sweep.
+// These are rough guesses at when halving a window pays. No overlap is missed whatever they are,
+// but they decide how long a search takes, and which of the shared points it finds.
+
+// With fewer edges than this, a window is quick to sweep.
+const min_steps_to_halve = 1024
+
+// To halve a window, the simpler shape is swept by itself in both halves. That's a small part of
+// the work if the other has this many times its edges there.
+const min_lopsidedness = 8
+
+// An edge that crosses the cut is swept in both halves, so at most one in this many may.
+const min_edges_per_cut_edge = 4
+
+// A ray only counts the edges that it meets, where a sweep sorts them.
+const ray_steps_per_sweep_step = 4
 
 // An edge that isn't level. As in `Edge.is_east_of`, it has its bottom row and not its top one.
 type Wall { bottom: Point, top: Point, is_of_first: Bool } where bottom.y < top.y
@@ -321,8 +335,8 @@ fn search(simple: Shape, other: Shape, window: Bounds) -> Point? {
   if not is_lopsided(simple, other, window) { return sweep(simple, other, window) }
 
   (a, b) = window.halves() else return sweep(simple, other, window)
-  is_in_a = sweep(simple, simple, a) is not none
-  is_in_b = sweep(simple, simple, b) is not none
+  is_in_a = may_be_in(simple, a)
+  is_in_b = may_be_in(simple, b)
   if is_in_a and is_in_b and not is_cheap_to_halve(simple, other, a, b) {
     return sweep(simple, other, window)
   }
@@ -332,21 +346,33 @@ fn search(simple: Shape, other: Shape, window: Bounds) -> Point? {
   if is_in_b { search(simple, other, b) } else { none }
 }
 
+// It's only false if the shape holds none of the window. A shape shares all of its points with
+// itself, so that sweep finds one if there is any. It's slower than `is_clear_of`, but it isn't put
+// off by edges that are only near the window.
+fn may_be_in(shape: Shape, window: Bounds) -> Bool {
+  claim every point: Point {
+    if is_shared(shape, shape, window, point) { result }
+  }
+
+  sweep(shape, shape, window) is not none
+}
+
 // Whether `other` has so many more edges there that sweeping `simple` by itself adds little.
 fn is_lopsided(simple: Shape, other: Shape, window: Bounds) -> Bool {
   if other.corner_count < min_steps_to_halve { return false }
 
   zone = Zone { bounds: window }
-  limit = min_steps_to_halve + 8 * simple.steps_in(zone)
+  limit = min_steps_to_halve + min_lopsidedness * simple.steps_in(zone)
   other.steps_in(zone, limit) > limit
 }
 
 // Each half has to sweep the edges that cross the cut, and to cast a ray of its own at each shape.
-// A ray's step is far quicker than a sweep's.
+// This weighs that against sweeping the whole window at once.
 fn is_cheap_to_halve(simple: Shape, other: Shape, a: Bounds, b: Bounds) -> Bool {
   cut = Zone { bounds: Bounds { west: b.west, south: b.south, east: a.east, north: a.north } }
   ray = shape.ray_from(Point { x: b.west, y: b.south })
-  limit = 4 * other.steps_in(cut) + (simple.steps_in(ray) + other.steps_in(ray)) / 4
+  ray_steps = simple.steps_in(ray) + other.steps_in(ray)
+  limit = min_edges_per_cut_edge * other.steps_in(cut) + ray_steps / ray_steps_per_sweep_step
   other.steps_in(Zone { bounds: a.joined(b) }, limit) > limit
 }
 

@@ -214,10 +214,14 @@ pub fn Shape.presence(self, circle: Circle) -> Presence? {
   if @contains(circle.center) { :certain } else { none }
 }
 
+// Rehearsing a small shape would cost as much as looking it up. So one is just charged a step
+// for each edge, if that's less than one part in this many of the steps that are left. At first
+// that takes in shapes of up to 50 corners. As steps run low, the guess gives way to counting.
+const guess_share = 80
+
 // Uses the steps that `presence` would take, and gives up once they're below 0.
 pub fn Shape.rehearse_presence(self, circle: Circle, edit steps: Int) {
-  // While steps are plenty, a small shape is charged for all of its edges, which saves a search.
-  if @corner_count < steps / 80 {
+  if @corner_count < steps / guess_share {
     steps -= @corner_count
     return
   }
