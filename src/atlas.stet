@@ -170,38 +170,13 @@ pub spec fn answer_of(area: Area, query: Query) -> Match? {
   Match { district: area.district, presence: try area.shape.answer_for(query.circle) }
 }
 
-pub spec fn is_reported(area: Area, query: Query, matches: [Match]) -> Bool {
-  if area.period.has(query.date) and area.shape.answer_for(query.circle) is some(presence) {
-    matches.has(Match { district: area.district, presence })
-  } else {
-    true
-  }
-}
-
-pub spec fn explains(area: Area, query: Query, found: Match) -> Bool {
-  area.district == found.district
-    and area.period.has(query.date)
-    and area.shape.answer_for(query.circle) == found.presence
-}
-
 // The districts that the caller is in or may be in, in the order of the atlas's boundaries. It's
 // none if there are too many to name.
 pub fn Atlas.look_up(self, query: Query) -> List<Match>? {
   // Only the areas that would be named count toward the limit.
   claim (result is none) == (@areas.filter_map(area => answer_of(area, query)).size > max_matches)
 
-  // The index changes nothing: these are the answers of the areas that are in force on the date.
-  claim if result is some(named) {
-    every area in @areas { is_reported(area, query, named) }
-  }
-
-  claim if result is some(named) {
-    every found in named {
-      any area in @areas { explains(area, query, found) }
-    }
-  }
-
-  // No area is named twice, and they keep their order.
+  // The index changes nothing: these are the answers of all the areas, each once and in order.
   claim if result is some(named) { named == @areas.filter_map(area => answer_of(area, query)) }
 
   prove every area in @areas {
@@ -216,7 +191,6 @@ pub fn Atlas.look_up(self, query: Query) -> List<Match>? {
   positions = @areas_near(query.circle.zone())
   proof skipping_changes_nothing(@areas, positions, query)
   for done, position in positions {
-    invariant every earlier in positions[..done] { is_reported(@areas[earlier], query, matches) }
     invariant matches == positions[..done].filter_map(earlier => answer_of(@areas[earlier], query))
     invariant matches.size <= max_matches
 
