@@ -18,6 +18,8 @@ import ./vetting
 const max_vetting_time = 30s
 
 pub fn carry_out(staff: Staff, take lines: Draft, worked_from: Int) -> Saved {
+  claim if succeeds { state.amend returned some(result) }
+
   size = lines.size()
   items = lines.finish()
   targets = draft.targets_of(items)

@@ -43,7 +43,7 @@ pub fn receive(edit connection: listener.Connection, staff: Staff, job: Job) {
   // It's only confirmed once it's saved.
   claim before confirm(_, _, number, _) {
     state.publish returned number
-      or any state.amend(_, _, _, _, _) returned some(saved) { saved.edition == number }
+      or any amending.carry_out(_, _, _) returned saved { saved.edition == number }
   }
 
   with Chunks = queue.Queue<Chunk>.new(1) {
