@@ -19,8 +19,8 @@
    amending or renaming, whatever they ask or keep open. A load within the limits is never refused
    because of the changes that came before it.
 9. A load or an amendment that gives one boundary the same ring twice changes nothing.
-10. My amendment changes only the districts and dates that I name, and never overwrites a change made
-    after the edition that I worked from.
+10. My amendment changes only the districts and dates that I name, and never overwrites a change
+    made after the edition that I worked from.
 11. No amendment makes two districts overlap on a date when they didn't, even if two clerks commit
     at once.
 12. My rename changes only that district's name. It keeps its shapes and dates, and is never merged
@@ -29,22 +29,18 @@
 ## Other rules
 
 ### Names and shapes
-- A name is one word of up to 100 bytes, with no control characters. Names are compared by their
-  bytes, so two that look the same may be different districts.
-- A reply lists councils, then schools, then offices, each in the order of their names' bytes.
+- Names are compared by their bytes, so two that look the same may be different districts.
 - Rings may go either way round, and may cross. A place that an even number of one district's rings
   go around is outside it. Every ring counts as a border, so a district is only `possible` along the
   seam between two of its own.
 - A lookup where districts overlap names them all, even as certain.
-- An audit gives one place for each pair of boundaries, with the dates that they share. A sliver that
-  holds no integer point isn't an overlap.
+- An audit gives one place for each pair of boundaries, with the dates that they share. A sliver
+  that holds no integer point isn't an overlap.
 
 ### Changes
-- A faulty line is reported ahead of a `clash`, and a `clash` ahead of a repeated ring. Of several
-  districts at fault, the one that a reply would list first is named.
+- In a load too, a faulty line is reported ahead of a `clash`, and that ahead of a repeated ring.
 - Of two loads at the same time, the one that's saved later stays.
-- An AMEND line without one integer gets `ERR bad` at once, and opens no amendment. One with no lines
-  before its COMMIT gets `ERR empty 1`.
+- An AMEND line without one integer gets `ERR bad` at once, and opens no amendment.
 - An amendment's own BOUNDARY lines and corners have a load's limits. Its DROP lines have none.
 - A BOUNDARY that repeats a district's shape is still a change, and makes older amendments stale.
 - If another amendment is saved while one is being checked, that one is checked again, with a new 30
@@ -55,24 +51,23 @@
   before repeated rings were refused, two such rings cancel each other.
 
 ### When memory is short
-- A load that has no room otherwise drops the record of which districts have changed. Every edition
-  but the latest is then stale, even if the load goes on to fail. With 2 GB, it takes about four
-  million names in the record for that to happen.
+- A load that has no room otherwise drops the change record. Every edition but the latest is then
+  stale, even if the load goes on to fail. With 2 GB, it takes about four million names in the
+  record for that to happen.
 - A load that plainly can't fit beside the latest edition ends no bulk call. Nor does a faulty one,
   unless there's no room to check its lines.
 - A clerk's unread SHOW keeps its edition, and isn't ended for room. A clerk's own bulk call that's
   ended during their change gets `ERR expired` after that change's reply.
-- A change that doesn't fit gets `ERR busy`, and its remaining lines may not be checked. So does an
-  amendment whose whole map couldn't be loaded in this memory. If memory runs out once a change has
-  begun to be written to disk, it gets `ERR unsure`.
+- The remaining lines of a change that gets `ERR busy` may not have been checked. An amendment is
+  also `busy` if its whole map couldn't be loaded in this memory.
 
 ### Connections
 - A FIND that takes thousands of edges, or is near over 256 boundaries, waits in line with others
   like it, and gets the edition that's latest at its turn. Staff and other FINDs don't wait for it.
 - Connections that each send many lines at once take turns, and together get about as much of the
   server's time as one load does.
-- A connection has one bulk call at a time. CREDIT and CANCEL are ignored if none is open. A list
-  without its DONE, as after a shutdown, is incomplete.
+- CREDIT and CANCEL are ignored if no bulk call is open. A list without its DONE, as after a
+  shutdown, is incomplete.
 - A command that isn't UTF-8 is `unknown`, except that such a RENAME or POINT is `bad`. A malformed
   POINT spoils only its own row, unless its line is too long.
 - A line has 30 seconds to arrive, from its first byte. Its ending doesn't count toward its size.
